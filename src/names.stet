@@ -1,0 +1,13 @@
+// What people call a kitchen, a housemate or a food.
+import unicode
+
+pub type Name = Text where is_name(it), "must have 1 to 100 characters, and no control characters"
+
+fn is_name(text: Str) -> Bool {
+  not unicode.trim(text).is_empty()
+    and text.char_count() <= 100
+    and not text.bytes.any(byte => byte < 32 or byte == 127)
+}
+
+expect Name.of("Zoë") is not none and Name.of("é".repeat(100)) is not none
+expect Name.of(each("", "  ", "a\nb", "a".repeat(101))) is none
