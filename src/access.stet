@@ -2,25 +2,65 @@
 // functions, and the library adds the kitchen's condition, so a handler can't forget it.
 
 import keys
+import sql { Row }
+import time { Date }
+import tzdata
 import server/auth
 import server/db { Tx }
-import server/http { Staff }
+import server/http { SignedIn, Staff }
 import server/owned
+import server/row
 import server/tables
+import server/verbs
 
 // ## Signing in
 
 // The operator runs the service, and lives in no kitchen.
 pub const operator_role = 1
 const operator_id: Str = "0"
+const housemate_role = 0
 
-// The operator's token is a setting.
+data TokenOwner is Row { id: Int }
+
+// The operator's token is a setting. Every other is stored, as its hash.
 pub fn sign_in(request: http.SignInRequest, admin_token: keys.Key) -> auth.SignIn<Text> {
   proof = auth.verify_key("ADMIN_TOKEN", request.bearer(), admin_token) catch e {
     return auth.key_unavailable(e)
   }
 
-  auth.by_proof_lookup(proof, _ => :found(copy operator_id, operator_role))
+  if proof is not none {
+    return auth.by_proof_lookup(proof, _ => :found(copy operator_id, operator_role))
+  }
+
+  auth.by_hash(request.bearer(), hash => {
+    owner = Housemates.whole().find_by_token<TokenOwner>("token_hash", hash) else return :unknown
+    :found("{owner.id}", housemate_role)
+  })
+}
+
+// ## Housemates
+
+// Someone who lives in the kitchen that the path names. Anyone else gets 404. In a change, the
+// kitchen is locked until the commit, so its writes take turns.
+pub check Housemate { pub id: Int, pub today: Date, kitchen: owned.TenantOf<Household> }
+
+data InKitchen { kitchen: Int }
+
+pub Housemate is verbs.Caller<Text> {
+  checks = ["housemate"]
+
+  fn admit(take by: SignedIn<Text>, given: InKitchen, edit tx: Tx) -> Housemate {
+    (kitchen, _) = Housemates.admit_in(edit tx, by.owner(), "{given.kitchen}")
+    time_zone = row.required(tx.one<Text>("select time_zone from {Kitchens.readable(kitchen)}"))
+    Housemate { id: number(by.id), today: today_in(time_zone), kitchen }
+  }
+}
+
+fn number(id: Str) -> Int { id.to_int() else panic("every id is a bigint") }
+
+pub fn today_in(time_zone: Str) -> Date {
+  zone = tzdata.load(time_zone) else panic("a time zone is checked before it's saved")
+  zone.to_local(Clock.now()).date
 }
 
 // ## Tables
@@ -36,11 +76,29 @@ Kitchens is tables.OfTenant {
   tenant_column = "id"
 }
 
-pub fn add_kitchen(
-  _: Staff<Text>,
-  edit tx: Tx,
-  name: Str,
-  time_zone: Str,
-) -> owned.TenantOf<Household> {
-  Kitchens.add_tenant(edit tx, "name = {name}, time_zone = {time_zone}")
+pub fn Housemate.kitchens(self) -> sql.Rows<Kitchens> { Kitchens.readable(@kitchen) }
+
+pub type Housemates {}
+
+Housemates is tables.OfTenant {
+  Tenant = Household
+  name = "housemate"
+  tenant_column = "kitchen_id"
+}
+
+Housemates is tables.Admits { member_column = "id" }
+
+pub fn Housemate.housemates(self) -> sql.Writable<Housemates> { Housemates.writable(@kitchen) }
+
+// ## The operator
+
+pub data EmptyKitchen { id: Int, housemates: sql.Writable<Housemates> }
+
+pub fn add_kitchen(_: Staff<Text>, edit tx: Tx, name: Str, time_zone: Str) -> EmptyKitchen {
+  kitchen = Kitchens.add_tenant(edit tx, "name = {name}, time_zone = {time_zone}")
+  EmptyKitchen { id: number(kitchen.id), housemates: Housemates.writable(kitchen) }
+}
+
+pub fn all_housemates(operator: Staff<Text>) -> sql.Writable<Housemates, sql.Everyone> {
+  Housemates.whole().for_staff(operator)
 }

@@ -17,5 +17,19 @@ pub Migrations is db.Schema {
       "create_kitchen",
       "create table kitchen (id bigserial primary key, name text not null, time_zone text not null)",
     ),
+    db.step(
+      "create_housemate",
+      """
+        create table housemate (
+          id bigserial primary key,
+          kitchen_id bigint not null references kitchen,
+          name text not null,
+          name_key text not null,
+          moved_in date not null,
+          token_hash bytea not null unique,
+          unique (kitchen_id, id),
+          unique (kitchen_id, name_key))
+        """,
+    ),
   ]
 }

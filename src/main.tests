@@ -1,8 +1,10 @@
 // These tests run the real server beside an empty database, on a simulated network and clock. The
 // clock starts on 2027-03-01, just after 09:00 UTC.
+import json
 import keys { FakeKeys }
+import server/access_test { Customer }
 import server/db { Schema }
-import server/scenarios { TestClient, anonymous, as_user }
+import server/scenarios { Reply, TestClient, anonymous, as_user }
 import server/test_db
 
 with scenarios
@@ -21,12 +23,97 @@ fn with_token(name: Str, token: Str) -> TestClient {
 
 fn operator() -> TestClient { with_token("operator", admin_token) }
 
+// A signed-in housemate. Their paths start from their kitchen's.
+data Mate { id: Int, home: Text, client: TestClient }
+
+fn Mate.get(self, path: Str) -> Reply { @client.get("{@home}{path}") }
+fn Mate.post(self, path: Str, body: Str) -> Reply { @client.post("{@home}{path}", body) }
+
+fn newcomer(name: Str) -> json.Writer {
+  json.object().put("name", name).put("moved_in", "2027-01-01")
+}
+
+fn open_kitchen(founder: Str) -> Mate {
+  body = json.object().put("name", "{founder}'s flat").object("housemate", newcomer(founder))
+  reply = operator().post("/kitchens", body.finish())
+  Mate {
+    id: reply.int_at("housemate_id"),
+    home: "/kitchens/{reply.int_at("id")}",
+    client: with_token(founder, reply.text_at("token")),
+  }
+}
+
+fn Mate.add(self, name: Str) -> Mate {
+  reply = @post("/housemates", newcomer(name).finish())
+  Mate { id: reply.int_at("id"), home: @home, client: with_token(name, reply.text_at("token")) }
+}
+
+// Runs a scene in a kitchen that Ann, Bo and Cy share.
+fn with_kitchen(scene: fn(Mate, Mate, Mate)) {
+  with_server(() => {
+    ann = open_kitchen("Ann")
+    scene(ann, ann.add("Bo"), ann.add("Cy"))
+  })
+}
+
 // ## Kitchens and housemates
 
 test "only the operator opens a kitchen, in a real time zone" {
-  with_server(() => {
-    expect anonymous().post("/kitchens", `{"name":"Flat 4"}`).status() == 401
-    expect operator().post("/kitchens", `{"name":"Flat 4"}`).status() == 201
-    expect operator().post("/kitchens", `{"name":"Flat 5","time_zone":"Mars"}`).status() == 400
+  with_kitchen((ann, _, _) => {
+    body = `{"name":"Flat 5","time_zone":"Pacific/Honolulu","housemate":{"name":"Di"}}`
+    expect anonymous().post("/kitchens", body).status() == 401
+    expect ann.client.post("/kitchens", body).status() == 403
+    expect operator().post("/kitchens", body.replace("Pacific", "Mars")).status() == 400
+
+    // It's still yesterday there.
+    opened = operator().post("/kitchens", body)
+    kitchen = with_token("Di", opened.text_at("token")).get("/kitchens/{opened.int_at("id")}")
+    expect kitchen.text_at("housemates.0.moved_in") == "2027-02-28"
   })
+}
+
+test "only its housemates see a kitchen" {
+  with_kitchen((ann, bo, _) => {
+    expect bo.get("").int_at("housemates.size") == 3
+    expect open_kitchen("Di").client.get(ann.home).status() == 404
+    expect operator().get(ann.home).status() == 404
+    expect anonymous().get(ann.home).status() == 401
+  })
+}
+
+test "a kitchen has up to 40 housemates, with different names" {
+  with_kitchen((ann, _, _) => {
+    expect ann.post("/housemates", `{"name":" BO"}`).text_at("code") == "name_taken"
+    for n in 4..=40 { _ = ann.add("Student {n}") }
+    expect ann.post("/housemates", `{"name":"Di"}`).text_at("code") == "over_quota"
+  })
+}
+
+test "a new token ends the last one" {
+  with_kitchen((ann, bo, _) => {
+    renewed = with_token("Bo", bo.post("/token", "").text_at("token"))
+    expect bo.get("").status() == 401 and renewed.get(bo.home).status() == 200
+
+    expect ann.client.post("/housemates/{bo.id}/token", "").status() == 403
+    reissued = with_token("Bo", operator().post("/housemates/{bo.id}/token", "").text_at("token"))
+    expect renewed.get(bo.home).status() == 401 and reissued.get(bo.home).status() == 200
+  })
+}
+
+// ## Every route
+
+fn set_up_household(name: Str) -> Customer {
+  first = open_kitchen(name)
+  second = first.add("{name} junior")
+  Customer { people: [first.client, second.client] }
+}
+
+// This finds each route by itself, and fails if one kitchen can see or change another's data.
+test "each route keeps kitchens apart" {
+  set_time_limit(5m)
+  access_test.run(with_server, set_up_household, [
+    // Only the operator can call these.
+    :untested("POST /kitchens"),
+    :untested("/housemates/*"),
+  ])
 }

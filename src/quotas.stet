@@ -1,0 +1,15 @@
+// How much one kitchen may store. Each is many years' worth for a large household.
+import error
+import sql
+import server/db { Tx }
+import server/row
+
+pub const housemates = 40
+
+// Fails unless `added` more rows fit. The kitchen's lock keeps that true until the commit.
+pub fn require_room<T: sql.Named>(edit tx: Tx, rows: sql.Rows<T>, limit: Int, added: Int = 1) {
+  used = row.required(tx.one<Int>("select count(*) from {rows}"))
+  if used + added > limit {
+    fail error.conflict("The kitchen has no room for more of these.", code: "over_quota")
+  }
+}
