@@ -10,6 +10,7 @@ import server/db { Tx }
 import server/http { SignedIn, Staff }
 import server/owned
 import server/row
+import server/row_ids
 import server/tables
 import server/verbs
 
@@ -90,13 +91,32 @@ Housemates is tables.Admits { member_column = "id" }
 
 pub fn Housemate.housemates(self) -> sql.Writable<Housemates> { Housemates.writable(@kitchen) }
 
+pub type Foods {}
+
+Foods is tables.OfTenant {
+  Tenant = Household
+  name = "food"
+  tenant_column = "kitchen_id"
+}
+
+pub Foods is row_ids.Table {
+  Key = Int
+  fn column() -> row_ids.Column { Foods.whole().ids_in("id") }
+}
+
+pub fn Housemate.foods(self) -> sql.Writable<Foods> { Foods.writable(@kitchen) }
+
 // ## The operator
 
-pub data EmptyKitchen { id: Int, housemates: sql.Writable<Housemates> }
+pub data EmptyKitchen { id: Int, housemates: sql.Writable<Housemates>, foods: sql.Writable<Foods> }
 
 pub fn add_kitchen(_: Staff<Text>, edit tx: Tx, name: Str, time_zone: Str) -> EmptyKitchen {
   kitchen = Kitchens.add_tenant(edit tx, "name = {name}, time_zone = {time_zone}")
-  EmptyKitchen { id: number(kitchen.id), housemates: Housemates.writable(kitchen) }
+  EmptyKitchen {
+    id: number(kitchen.id),
+    housemates: Housemates.writable(kitchen),
+    foods: Foods.writable(kitchen),
+  }
 }
 
 pub fn all_housemates(operator: Staff<Text>) -> sql.Writable<Housemates, sql.Everyone> {

@@ -31,5 +31,19 @@ pub Migrations is db.Schema {
           unique (kitchen_id, name_key))
         """,
     ),
+    db.step(
+      "create_food",
+      """
+        create table food (
+          id bigserial primary key,
+          kitchen_id bigint not null references kitchen,
+          name text not null,
+          name_key text not null,
+          grams_per_cup numeric(9, 3) check (grams_per_cup > 0),
+          grams_per_piece numeric(9, 3) check (grams_per_piece > 0),
+          unique (kitchen_id, id),
+          unique (kitchen_id, name_key))
+        """,
+    ),
   ]
 }

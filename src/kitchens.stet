@@ -11,6 +11,7 @@ import server/http { Staff }
 import server/row
 import server/verbs { Verbs }
 import ./access { Housemate, Housemates }
+import ./foods
 import ./names { Name }
 import ./quotas
 
@@ -31,6 +32,7 @@ data NewKitchen is Json { name: Name, time_zone: ZoneName = "UTC", housemate: Ne
 
 fn open_kitchen(operator: Staff<Text>, edit tx: Tx, new: NewKitchen) -> http.Response {
   kitchen = access.add_kitchen(operator, edit tx, new.name, new.time_zone)
+  foods.add_staples(edit tx, kitchen.foods)
   token = auth.new_token()
   id = move_in(
     edit tx,

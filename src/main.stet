@@ -11,9 +11,11 @@ import server/http
 import ./access
 import ./database
 import ./kitchens
+import ./foods
 
 fn add_routes(edit router: http.Router<Text>) {
   kitchens.add_routes(edit router)
+  foods.add_routes(edit router)
   router.health("/healthz", () => true)
 }
 

@@ -28,6 +28,7 @@ data Mate { id: Int, home: Text, client: TestClient }
 
 fn Mate.get(self, path: Str) -> Reply { @client.get("{@home}{path}") }
 fn Mate.post(self, path: Str, body: Str) -> Reply { @client.post("{@home}{path}", body) }
+fn Mate.put(self, path: Str, body: Str) -> Reply { @client.put("{@home}{path}", body) }
 
 fn newcomer(name: Str) -> json.Writer {
   json.object().put("name", name).put("moved_in", "2027-01-01")
@@ -100,11 +101,28 @@ test "a new token ends the last one" {
   })
 }
 
+// ## Foods
+
+test "a kitchen starts with staples, and can add and correct foods" {
+  with_kitchen((ann, bo, _) => {
+    expect ann.get("/foods").text_at("items.0.name") == "milk"
+    expect ann.post("/foods", `{"name":"Milk"}`).text_at("code") == "name_taken"
+    expect ann.post("/foods", `{"name":"tofu","grams_per_cup":0}`).status() == 400
+
+    id = ann.post("/foods", `{"name":"tofu"}`).int_at("id")
+    expect bo.put("/foods/{id}", `{"name":"rice"}`).text_at("code") == "name_taken"
+    expect bo.put("/foods/{id}", `{"name":"Tofu","grams_per_piece":396.5}`).status() == 200
+    tofu = ann.get("/foods").json_at("items.8")
+    expect tofu == `{"id":` + "{id}" + `,"name":"Tofu","grams_per_piece":396.500}`
+  })
+}
+
 // ## Every route
 
 fn set_up_household(name: Str) -> Customer {
   first = open_kitchen(name)
   second = first.add("{name} junior")
+  _ = first.post("/foods", json.object().put("name", "{name} cake").finish())
   Customer { people: [first.client, second.client] }
 }
 
