@@ -106,6 +106,16 @@ pub Foods is row_ids.Table {
 
 pub fn Housemate.foods(self) -> sql.Writable<Foods> { Foods.writable(@kitchen) }
 
+pub type Packages {}
+
+Packages is tables.OfTenant {
+  Tenant = Household
+  name = "package"
+  tenant_column = "kitchen_id"
+}
+
+pub fn Housemate.packages(self) -> sql.Writable<Packages> { Packages.writable(@kitchen) }
+
 // ## The operator
 
 pub data EmptyKitchen { id: Int, housemates: sql.Writable<Housemates>, foods: sql.Writable<Foods> }

@@ -45,5 +45,26 @@ pub Migrations is db.Schema {
           unique (kitchen_id, name_key))
         """,
     ),
+    db.step(
+      "create_package",
+      """
+        create table package (
+          id bigserial primary key,
+          kitchen_id bigint not null references kitchen,
+          food_id bigint not null,
+          owner_id bigint not null,
+          is_private boolean not null,
+          bought_on date not null,
+          milligrams bigint not null check (milligrams > 0),
+          cents bigint not null,
+          milligrams_left bigint not null check (milligrams_left between 0 and milligrams),
+          cents_left bigint not null check (cents_left between 0 and cents),
+          check (milligrams_left > 0 or cents_left = 0),
+          unique (kitchen_id, id),
+          foreign key (kitchen_id, food_id) references food (kitchen_id, id),
+          foreign key (kitchen_id, owner_id) references housemate (kitchen_id, id));
+        create index package_by_food on package (kitchen_id, food_id, bought_on, id)
+        """,
+    ),
   ]
 }

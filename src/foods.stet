@@ -10,7 +10,7 @@ import server/verbs { Verbs }
 import ./access { Foods, Housemate }
 import ./names { Name }
 import ./quotas
-import ./rules/measures { Weight }
+import ./rules/measures { Measures, Milligrams, Quantity, Unit, Weight }
 
 pub fn add_routes(edit router: http.Router<Text>) {
   router.query("GET /kitchens/:kitchen/foods", list_foods)
@@ -78,4 +78,25 @@ fn replace_food(me: Housemate, edit tx: Tx, id: Int, new: NewFood) -> Food {
       grams_per_piece = {new.grams_per_piece}
     where id = {id} returning *
     """))
+}
+
+// Weighs an amount that a request gives. Fails with 400 if that can't be done.
+pub fn weigh(
+  me: Housemate,
+  edit tx: Tx,
+  food_id: Int,
+  quantity: Quantity,
+  unit: Unit,
+) -> Milligrams {
+  food = tx.one<Measures>("select * from {me.foods()} where id = {food_id}")
+    else fail error.bad_request("The kitchen has no such food.", code: "unknown_food")
+  measures.weigh(quantity, unit, food) catch e {
+    fail match e {
+      :no_cup_weight => error.bad_request("The food has no grams_per_cup.", code: "unmeasurable")
+      :no_piece_weight =>
+        error.bad_request("The food has no grams_per_piece.", code: "unmeasurable")
+      :under_a_milligram => error.bad_request("That's under a milligram.", code: "unmeasurable")
+      :over_a_tonne => error.bad_request("That's over a tonne.", code: "unmeasurable")
+    }
+  }
 }

@@ -11,11 +11,13 @@ import server/http
 import ./access
 import ./database
 import ./kitchens
+import ./packages
 import ./foods
 
 fn add_routes(edit router: http.Router<Text>) {
   kitchens.add_routes(edit router)
   foods.add_routes(edit router)
+  packages.add_routes(edit router)
   router.health("/healthz", () => true)
 }
 

@@ -28,6 +28,7 @@ data Mate { id: Int, home: Text, client: TestClient }
 
 fn Mate.get(self, path: Str) -> Reply { @client.get("{@home}{path}") }
 fn Mate.post(self, path: Str, body: Str) -> Reply { @client.post("{@home}{path}", body) }
+fn Mate.delete(self, path: Str) -> Reply { @client.delete("{@home}{path}") }
 fn Mate.put(self, path: Str, body: Str) -> Reply { @client.put("{@home}{path}", body) }
 
 fn newcomer(name: Str) -> json.Writer {
@@ -117,12 +118,83 @@ test "a kitchen starts with staples, and can add and correct foods" {
   })
 }
 
+// ## Purchases
+
+// The first kitchen's staples.
+const milk = 1
+const eggs = 2
+const rice = 3
+
+// `text` is a quantity and its unit, such as "2 cup".
+fn amount(food_id: Int, text: Str) -> json.Writer {
+  [quantity, unit] = text.words().list() else panic("an amount has two words")
+  json.object().put("food_id", food_id).raw("quantity", quantity).put("unit", unit)
+}
+
+fn Mate.try_buy(
+  self,
+  food_id: Int,
+  size: Str,
+  cents: Int,
+  is_private: Bool = false,
+  on: Str? = none,
+) -> Reply {
+  body = amount(food_id, size).put("cents", cents).put("is_private", is_private)
+  @post("/packages", body.put("bought_on", on).finish())
+}
+
+// Returns the package's id.
+fn Mate.buy(
+  self,
+  food_id: Int,
+  size: Str,
+  cents: Int,
+  is_private: Bool = false,
+  on: Str? = none,
+) -> Int {
+  @try_buy(food_id, size, cents, is_private, on).int_at("id")
+}
+
+test "a purchase is weighed, and goes on the shelf" {
+  with_kitchen((ann, bo, _) => {
+    bought = ann.try_buy(eggs, "12 piece", 360)
+    expect bought.json_at("grams") == "600.000" and bought.text_at("bought_on") == "2027-03-01"
+    expect bought.int_at("owner_id") == ann.id and bought.json_at("is_private") == "false"
+
+    _ = bo.buy(rice, "2 cup", 100, is_private: true)
+    expect ann.get("/packages?on_shelf=true").int_at("items.size") == 2
+    expect ann.get("/packages?food_id={rice}").json_at("items.0.grams_left") == "370.000"
+  })
+}
+
+test "a purchase that makes no sense is refused" {
+  with_kitchen((ann, _, _) => {
+    expect ann.try_buy(eggs, "1 cup", 100).text_at("code") == "unmeasurable"
+    expect ann.try_buy(999, "1 kg", 100).text_at("code") == "unknown_food"
+    expect ann.try_buy(rice, "0 kg", 100).status() == 400
+    expect ann.try_buy(rice, "1 kg", -1).status() == 400
+    expect ann.try_buy(rice, "1 kg", 100, on: "2027-03-02").text_at("field") == "bought_on"
+    expect ann.get("/packages").int_at("items.size") == 0
+  })
+}
+
+test "only its buyer undoes a purchase" {
+  with_kitchen((ann, bo, _) => {
+    id = ann.buy(milk, "1 l", 120)
+    expect bo.delete("/packages/{id}").status() == 403
+    expect ann.delete("/packages/{id}").status() == 204
+    expect ann.delete("/packages/{id}").status() == 404
+  })
+}
+
 // ## Every route
 
 fn set_up_household(name: Str) -> Customer {
   first = open_kitchen(name)
   second = first.add("{name} junior")
-  _ = first.post("/foods", json.object().put("name", "{name} cake").finish())
+  cake = first.post("/foods", json.object().put("name", "{name} cake").finish()).int_at("id")
+  for _ in 0..3 { _ = first.buy(cake, "500 g", 400) }
+  _ = first.get("/packages?after={first.get("/packages?limit=1").text_at("next")}")
   Customer { people: [first.client, second.client] }
 }
 

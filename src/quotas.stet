@@ -6,6 +6,7 @@ import server/row
 
 pub const housemates = 40
 pub const foods = 1000
+pub const packages = 50_000
 
 // Fails unless `added` more rows fit. The kitchen's lock keeps that true until the commit.
 pub fn require_room<T: sql.Named>(edit tx: Tx, rows: sql.Rows<T>, limit: Int, added: Int = 1) {

@@ -9,7 +9,7 @@ pub type Milligrams = Int where 0 <= it <= tonne
 pub type Grams = Decimal(3)
 pub type Weight = Grams where 0 < it <= 100_000
 
-type Thousandths = Decimal(3)
+pub type Thousandths = Decimal(3)
 pub type Quantity = Thousandths where 0 < it <= 1_000_000
 
 pub type Unit = g | kg | ml | l | tsp | tbsp | cup | piece

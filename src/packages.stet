@@ -1,0 +1,90 @@
+// Purchases. Each one puts a package on the shelf, which is communal unless it's marked private.
+import error
+import json { Json }
+import sql { Row }
+import time { Date }
+import server/db { Page, Tx }
+import server/http { Created }
+import server/owned
+import server/row
+import server/verbs { Verbs }
+import ./access { Housemate }
+import ./days
+import ./foods
+import ./quotas
+import ./rules/measures { Grams, Quantity, Unit }
+import ./rules/money { Cents }
+
+pub fn add_routes(edit router: http.Router<Text>) {
+  router.change("POST /kitchens/:kitchen/packages", log_purchase)
+  router.query("GET /kitchens/:kitchen/packages", list_packages)
+  router.change("DELETE /kitchens/:kitchen/packages/:id", undo_purchase)
+}
+
+data PackageView is Json, Row {
+  id: Int,
+  food_id: Int,
+  owner_id: Int,
+  is_private: Bool,
+  bought_on: Date,
+  grams: Grams,
+  cents: Int,
+  grams_left: Grams,
+  cents_left: Int,
+}
+
+fn views(me: Housemate) -> sql.Rows<PackageView> {
+  """
+    select id, food_id, owner_id, is_private, bought_on, milligrams * 0.001 as grams, cents,
+      milligrams_left * 0.001 as grams_left, cents_left
+    from {me.packages()}
+    """
+}
+
+fn find(me: Housemate, edit tx: Tx, id: Int) -> PackageView {
+  error.found(tx.find<PackageView>(views(me), id))
+}
+
+data Purchase is Json {
+  food_id: Int,
+  quantity: Quantity,
+  unit: Unit,
+  cents: Cents,
+  is_private: Bool = false,
+  bought_on: Date? = none,
+}
+
+fn log_purchase(me: Housemate, edit tx: Tx, new: Purchase) -> Created<PackageView> {
+  bought_on = days.not_in_future("bought_on", new.bought_on, me.today)
+  milligrams = foods.weigh(me, edit tx, new.food_id, new.quantity, new.unit)
+  quotas.require_room(edit tx, me.packages().read_only(), quotas.packages)
+  id = row.required(tx.execute_one<Int>("""
+    insert into {me.packages()} (
+      food_id, owner_id, is_private, bought_on, milligrams, cents, milligrams_left, cents_left)
+    values (
+      {new.food_id}, {me.id}, {new.is_private}, {bought_on}, {milligrams}, {new.cents},
+      {milligrams}, {new.cents})
+    returning id
+    """))
+  Created(find(me, edit tx, id))
+}
+
+data Filter is http.Query { food_id: Int? = none, on_shelf: Bool = false }
+
+fn list_packages(
+  me: Housemate,
+  edit tx: Tx,
+  filter: Filter,
+  paging: owned.Wanted<100>,
+) -> Page<PackageView> {
+  var rows = views(me)
+  if filter.food_id is some(food_id) { rows = rows.where("food_id = {food_id}") }
+  if filter.on_shelf { rows = rows.where("grams_left > 0") }
+  tx.page<PackageView>(rows, "id desc", paging.page())
+}
+
+fn undo_purchase(me: Housemate, edit tx: Tx, id: Int) {
+  package = find(me, edit tx, id)
+  if package.owner_id != me.id { fail error.forbidden("Only its buyer can undo a purchase.") }
+  tx.must_change("delete from {me.packages()} where id = {id}")
+}
