@@ -1,0 +1,75 @@
+const ann = 1
+const bo = 2
+const cy = 3
+
+// A full package, at a cent for each milligram unless it has a price.
+fn communal(owner_id: Int, milligrams: PackageSize, price: Cents? = none) -> Package {
+  cents = price else milligrams
+  Package {
+    id: 0,
+    owner_id,
+    is_private: false,
+    milligrams,
+    cents,
+    milligrams_left: milligrams,
+    cents_left: cents,
+  }
+}
+
+fn private(owner_id: Int, milligrams: PackageSize) -> Package {
+  Package { ..communal(owner_id, milligrams), is_private: true }
+}
+
+// Returns each portion's eater, package and weight.
+fn served(
+  take packages: List<Package>,
+  eaters: [Int],
+  amount: Milligrams,
+) -> List<(Int, Int, Int)> {
+  var shelf = packages
+  serve(edit shelf, eaters, amount).map(p => (p.eater_id, Int(p.at), Int(p.milligrams)))
+}
+
+test "an eater uses their private food, then their communal food, then the oldest of the rest" {
+  shelf: List<Package> = [
+    communal(cy, 10),
+    communal(bo, 10),
+    communal(ann, 10),
+    private(ann, 10),
+    private(bo, 10),
+  ]
+  expect served(shelf, [ann], 35) == [(ann, 3, 10), (ann, 2, 10), (ann, 0, 10), (ann, 1, 5)]
+  expect served(shelf, [ann], 41) fails NotEnough { missing: 1 }
+}
+
+test "two eaters who both have food each use their own" {
+  expect served([private(bo, 50), private(ann, 50)], [ann, bo], 21) == [(ann, 1, 11), (bo, 0, 10)]
+}
+
+test "an eater's food goes to the others only after they've had their helping" {
+  shelf: List<Package> = [communal(cy, 50), communal(bo, 12)]
+  expect served(shelf, [ann, bo], 20) == [(bo, 1, 10), (ann, 1, 2), (ann, 0, 8)]
+}
+
+test "an eater's private food is shared at the table only after their communal food" {
+  shelf: List<Package> = [communal(cy, 50), private(ann, 50), communal(ann, 4)]
+  expect served(shelf, [ann, bo], 20) == [(ann, 1, 10), (bo, 2, 4), (bo, 1, 6)]
+}
+
+type Spoonful = Int where 1 <= it <= 40
+
+test "each spoonful costs within a cent of its worth, and they add up to the price" (
+  price: Cents,
+  spoonfuls: List<Spoonful>,
+) {
+  size = spoonfuls.sum()
+  if size == 0 { return }
+  var package = communal(ann, size, price), paid = 0
+  for spoonful in spoonfuls {
+    cost = package.use(spoonful)
+    expect (cost * size - price * spoonful).abs() < size
+    paid += cost
+  }
+
+  expect paid == price
+}
