@@ -59,28 +59,216 @@ fn Package.rank(self, eater: Int, eaters: [Int]) -> Int {
   rank_of(@owner_id == eater, eaters.has(@owner_id), @is_private)
 }
 
-// Takes `amount` of one food from the shelf, in equal helpings. Of packages that rank the same, the
-// earlier on the shelf goes first. A shelf that fails to serve a meal has to be thrown away.
-pub fn serve(edit shelf: List<Package>, eaters: [Int], amount: Milligrams) -> List<Portion> {
-  require not eaters.is_empty()
+// The shelf as the meal leaves it, and what was taken from it.
+pub data Served { shelf: List<Package>, portions: List<Portion> }
 
-  var wanted = money.split_evenly(amount, eaters.size), portions = List<Portion>()
+// Takes `amount` of one food from the shelf, in equal helpings. Of packages that rank the same, the
+// earlier on the shelf goes first.
+pub fn serve(shelf: [Package], eaters: [Int], amount: Milligrams) -> Served {
+  require not eaters.is_empty() and are_distinct(eaters)
+
+  // A meal is refused only if there's too little that it may use.
+  claim fails == (available(shelf, eaters) < amount)
+
+  // Each package loses just the food and the cents that are in its portions.
+  claim if succeeds { is_accounted_for(shelf, result.shelf, result.portions) }
+
+  // The eaters get the whole amount, in helpings that are equal to within a milligram.
+  claim if succeeds { result.portions.sum(portion => portion.milligrams) == amount }
+  claim if succeeds {
+    every portion in result.portions { eaters.has(portion.eater_id) }
+  }
+
+  claim if succeeds {
+    every eater in eaters {
+      0 <= eaten(result.portions, eater) - amount / eaters.size <= 1
+    }
+  }
+
+  // Nobody's private food is taken for a meal that they aren't eating.
+  claim if succeeds {
+    every portion in result.portions {
+      not shelf[portion.at].is_private or eaters.has(shelf[portion.at].owner_id)
+    }
+  }
+
+  // An eater has another's food only when they have none left.
+  claim if succeeds {
+    every portion in result.portions {
+      shelf[portion.at].owner_id == portion.eater_id
+        or has_none_left(result.shelf, portion.eater_id)
+    }
+  }
+
+  // The meal has an outsider's food only when no eater has any left.
+  claim if succeeds {
+    every portion in result.portions {
+      eaters.has(shelf[portion.at].owner_id)
+        or every eater in eaters { has_none_left(result.shelf, eater) }
+    }
+  }
+
+  helpings = money.split_evenly(amount, eaters.size)
+  spec first_helpings = helpings
+  var meal = Meal {
+    shelf,
+    eaters,
+    wanted: helpings,
+    portions: [],
+    first_shelf: proof_only(shelf),
+    helpings: proof_only(helpings),
+  }
 
   // Everyone has their turn at one rank before anyone goes on to the next, so that nobody's own
   // food is handed to the others while they still need it.
   for rank in 0..off_limits {
-    for seat, eater in eaters {
-      for at in 0..shelf.size {
-        if wanted[seat] == 0 { break }
-        if shelf[at].milligrams_left == 0 or shelf[at].rank(eater, eaters) != rank { continue }
-        milligrams = min(wanted[seat], shelf[at].milligrams_left)
-        cents = shelf[at].use(milligrams)
-        portions.push(Portion { at, eater_id: eater, milligrams, cents })
-        wanted[seat] -= milligrams
+    invariant meal.eaters == eaters
+      and meal.first_shelf == shelf
+      and meal.helpings == first_helpings
+    invariant every seat in 0..eaters.size { is_ready_for(meal, seat, rank) }
+
+    for seat in 0..eaters.size {
+      invariant meal.eaters == eaters
+        and meal.first_shelf == shelf
+        and meal.helpings == first_helpings
+      invariant every other in 0..eaters.size {
+        is_ready_for(meal, other, if other < seat { rank + 1 } else { rank })
       }
+
+      meal.take_turn(seat, rank)
     }
   }
 
-  if wanted.sum() > 0 { fail NotEnough { missing: wanted.sum() } }
-  portions
+  missing = meal.wanted.sum()
+  if missing > 0 { fail NotEnough { missing } }
+  Served { shelf: meal.shelf, portions: meal.portions }
+}
+
+// A meal that's being served. `wanted` is how much more each of `eaters` is to get.
+type Meal {
+  shelf: List<Package>,
+  eaters: List<Int>,
+  wanted: List<Size>,
+  portions: List<Portion>,
+  first_shelf: ProofOnly<List<Package>>,
+  helpings: ProofOnly<List<Size>>,
+}
+  claim are_distinct(@eaters) and @wanted.size == @eaters.size and @helpings.size == @eaters.size
+  claim is_accounted_for(@first_shelf, @shelf, @portions)
+  claim every seat in 0..@eaters.size {
+    eaten(@portions, @eaters[seat]) + @wanted[seat] == @helpings[seat]
+  }
+  claim @portions.sum(portion => portion.milligrams) + @wanted.sum() == @helpings.sum()
+  claim available(@shelf, @eaters) - @wanted.sum()
+    == available(@first_shelf, @eaters) - @helpings.sum()
+  claim every portion in @portions { is_best_choice(portion, @shelf, @eaters) }
+
+// Serves one eater from the packages of one rank.
+fn Meal.take_turn(edit self, seat: Size, rank: Int) {
+  proved require seat < @eaters.size and rank < off_limits and is_ready_for(self, seat, rank)
+  claim follows(old self, self)
+  claim is_ready_for(self, seat, rank + 1)
+
+  for at in 0..@shelf.size {
+    invariant follows(old self, self)
+    invariant every done in 0..at {
+      @shelf[done].milligrams_left == 0
+        or @shelf[done].rank(@eaters[seat], @eaters) != rank
+        or @wanted[seat] == 0
+    }
+
+    if @wanted[seat] == 0 { return }
+    if @shelf[at].milligrams_left > 0 and @shelf[at].rank(@eaters[seat], @eaters) == rank {
+      @help(seat, at)
+    }
+  }
+}
+
+// Gives an eater as much of a package as they want.
+fn Meal.help(edit self, seat: Size, at: Size) {
+  proved require seat < @eaters.size and at < @shelf.size
+  proved require is_best_choice(
+    Portion { at, eater_id: @eaters[seat], milligrams: 0, cents: 0 },
+    @shelf,
+    @eaters,
+  )
+  claim follows(old self, self)
+  claim @wanted[seat] == 0 or @shelf[at].milligrams_left == 0
+
+  milligrams = min(@wanted[seat], @shelf[at].milligrams_left)
+  cents = @shelf[at].use(milligrams)
+  @portions.push(Portion { at, eater_id: @eaters[seat], milligrams, cents })
+  @wanted[seat] -= milligrams
+}
+
+pub fn are_distinct(eaters: [Int]) -> Bool {
+  every seat in 0..eaters.size {
+    every other in 0..seat { eaters[other] != eaters[seat] }
+  }
+}
+
+// ## What the claims mean
+
+spec fn available(shelf: [Package], eaters: [Int]) -> Int {
+  shelf.sum(package => {
+    if package.is_private and not eaters.has(package.owner_id) {
+      0
+    } else {
+      package.milligrams_left
+    }
+  })
+}
+
+spec fn eaten(portions: [Portion], eater: Int) -> Int {
+  portions.sum(portion => if portion.eater_id == eater { portion.milligrams } else { 0 })
+}
+
+spec fn has_none_left(shelf: [Package], owner: Int) -> Bool {
+  every package in shelf { package.owner_id != owner or package.milligrams_left == 0 }
+}
+
+spec fn is_accounted_for(before: [Package], after: [Package], portions: [Portion]) -> Bool {
+  after.size == before.size and every at in 0..before.size {
+    is_same_package(before[at], after[at])
+      and before[at].milligrams_left - after[at].milligrams_left
+        == portions.sum(portion => if portion.at == at { portion.milligrams } else { 0 })
+      and before[at].cents_left - after[at].cents_left
+        == portions.sum(portion => if portion.at == at { portion.cents } else { 0 })
+  }
+}
+
+spec fn is_same_package(a: Package, b: Package) -> Bool {
+  a == Package { ..b, milligrams_left: a.milligrams_left, cents_left: a.cents_left }
+}
+
+// ## What the proofs keep track of
+
+spec fn has_nothing_under(rank: Int, shelf: [Package], eater: Int, eaters: [Int]) -> Bool {
+  every package in shelf {
+    package.milligrams_left == 0 or package.rank(eater, eaters) >= rank
+  }
+}
+
+spec fn is_best_choice(portion: Portion, shelf: [Package], eaters: [Int]) -> Bool {
+  if portion.at >= shelf.size or not eaters.has(portion.eater_id) { return false }
+  rank = shelf[portion.at].rank(portion.eater_id, eaters)
+  rank < off_limits and has_nothing_under(rank, shelf, portion.eater_id, eaters)
+}
+
+spec fn is_ready_for(meal: Meal, seat: Int, rank: Int) -> Bool {
+  0 <= seat < meal.eaters.size
+    and (meal.wanted[seat] == 0
+      or has_nothing_under(rank, meal.shelf, meal.eaters[seat], meal.eaters))
+}
+
+// It's the same meal, in which nobody has got hungrier and no package fuller.
+spec fn follows(before: Meal, after: Meal) -> Bool {
+  after.eaters == before.eaters
+    and after.first_shelf == before.first_shelf
+    and after.helpings == before.helpings
+    and (every seat in 0..before.eaters.size { after.wanted[seat] <= before.wanted[seat] })
+    and every at in 0..before.shelf.size {
+      is_same_package(before.shelf[at], after.shelf[at])
+        and after.shelf[at].milligrams_left <= before.shelf[at].milligrams_left
+    }
 }

@@ -21,13 +21,8 @@ fn private(owner_id: Int, milligrams: PackageSize) -> Package {
 }
 
 // Returns each portion's eater, package and weight.
-fn served(
-  take packages: List<Package>,
-  eaters: [Int],
-  amount: Milligrams,
-) -> List<(Int, Int, Int)> {
-  var shelf = packages
-  serve(edit shelf, eaters, amount).map(p => (p.eater_id, Int(p.at), Int(p.milligrams)))
+fn served(shelf: [Package], eaters: [Int], amount: Milligrams) -> List<(Int, Int, Int)> {
+  serve(shelf, eaters, amount).portions.map(p => (p.eater_id, Int(p.at), Int(p.milligrams)))
 }
 
 test "an eater uses their private food, then their communal food, then the oldest of the rest" {
