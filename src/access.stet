@@ -116,6 +116,31 @@ Packages is tables.OfTenant {
 
 pub fn Housemate.packages(self) -> sql.Writable<Packages> { Packages.writable(@kitchen) }
 
+pub type Meals {}
+
+Meals is tables.OfTenant {
+  Tenant = Household
+  name = "meal"
+  tenant_column = "kitchen_id"
+}
+
+pub Meals is row_ids.Table {
+  Key = Int
+  fn column() -> row_ids.Column { Meals.whole().ids_in("id") }
+}
+
+pub fn Housemate.meals(self) -> sql.Writable<Meals> { Meals.writable(@kitchen) }
+
+pub type Portions {}
+
+Portions is tables.OfTenant {
+  Tenant = Household
+  name = "portion"
+  tenant_column = "kitchen_id"
+}
+
+pub fn Housemate.portions(self) -> sql.Writable<Portions> { Portions.writable(@kitchen) }
+
 // ## The operator
 
 pub data EmptyKitchen { id: Int, housemates: sql.Writable<Housemates>, foods: sql.Writable<Foods> }

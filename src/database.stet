@@ -1,5 +1,6 @@
 // The tables. `stet test` checks every statement in the program against them.
 import server/db
+import server/db_rules
 import server/idempotency_sql
 
 pub type Migrations {}
@@ -64,6 +65,43 @@ pub Migrations is db.Schema {
           foreign key (kitchen_id, food_id) references food (kitchen_id, id),
           foreign key (kitchen_id, owner_id) references housemate (kitchen_id, id));
         create index package_by_food on package (kitchen_id, food_id, bought_on, id)
+        """,
+    ),
+    db.step(
+      "create_meal",
+      """
+        create table meal (
+          id bigserial primary key,
+          kitchen_id bigint not null references kitchen,
+          name text,
+          eaten_on date not null,
+          logged_by bigint not null,
+          eater_ids bigint[] not null,
+          unique (kitchen_id, id),
+          foreign key (kitchen_id, logged_by) references housemate (kitchen_id, id));
+        create table portion (
+          id bigserial primary key,
+          kitchen_id bigint not null,
+          meal_id bigint not null,
+          package_id bigint not null,
+          eater_id bigint not null,
+          milligrams bigint not null check (milligrams > 0),
+          cents bigint not null check (cents >= 0),
+          foreign key (kitchen_id, meal_id) references meal (kitchen_id, id),
+          foreign key (kitchen_id, package_id) references package (kitchen_id, id),
+          foreign key (kitchen_id, eater_id) references housemate (kitchen_id, id));
+        create index portion_by_meal on portion (kitchen_id, meal_id, package_id);
+        create index portion_by_package on portion (package_id)
+        """,
+    ),
+    db_rules.always(
+      "package_adds_up",
+      "package",
+      """
+        milligrams - milligrams_left
+            = (select coalesce(sum(milligrams), 0) from portion where package_id = package.id)
+          and cents - cents_left
+            = (select coalesce(sum(cents), 0) from portion where package_id = package.id)
         """,
     ),
   ]

@@ -11,6 +11,7 @@ import server/http
 import ./access
 import ./database
 import ./kitchens
+import ./meals
 import ./packages
 import ./foods
 
@@ -18,6 +19,7 @@ fn add_routes(edit router: http.Router<Text>) {
   kitchens.add_routes(edit router)
   foods.add_routes(edit router)
   packages.add_routes(edit router)
+  meals.add_routes(edit router)
   router.health("/healthz", () => true)
 }
 

@@ -1,7 +1,9 @@
 // These tests run the real server beside an empty database, on a simulated network and clock. The
 // clock starts on 2027-03-01, just after 09:00 UTC.
+import error
 import json
 import keys { FakeKeys }
+import tasks
 import server/access_test { Customer }
 import server/db { Schema }
 import server/scenarios { Reply, TestClient, anonymous, as_user }
@@ -187,14 +189,116 @@ test "only its buyer undoes a purchase" {
   })
 }
 
+// ## Meals
+
+fn Mate.eat(self, eaters: [Mate], food_id: Int, size: Str, on: Str? = none) -> Reply {
+  body = json.object().put("eater_ids", eaters.map(eater => eater.id)).put("eaten_on", on)
+  @post("/meals", body.raw("ingredients", "[{amount(food_id, size).finish()}]").finish())
+}
+
+fn Mate.grams_left(self, food_id: Int) -> List<Text> {
+  listed = @get("/packages?food_id={food_id}")
+  List
+    .filled_by(listed.int_at("items.size"), at => listed.json_at("items.{at}.grams_left"))
+    .reversed()
+}
+
+test "a meal takes its eaters' own food, and then the oldest communal food" {
+  with_kitchen((ann, bo, cy) => {
+    _ = cy.buy(rice, "1 kg", 200, is_private: true, on: "2027-02-01")
+    _ = cy.buy(rice, "1 kg", 200)
+    oldest = bo.buy(rice, "1 kg", 300, on: "2027-02-20")
+    _ = ann.buy(rice, "1 cup", 50)
+
+    meal = ann.eat([ann], rice, "2 cup")
+    expect ann.grams_left(rice) == ["1000.000", "1000.000", "815.000", "0.000"]
+    expect meal.int_at("portions.0.package_id") == oldest and meal.int_at("portions.0.cents") == 56
+    expect meal.int_at("portions.0.owner_id") == bo.id
+    expect cy.get("/meals/{meal.int_at("id")}").body == meal.body
+  })
+}
+
+test "a meal that would need someone else's private food is refused whole" {
+  with_kitchen((ann, bo, _) => {
+    _ = ann.buy(rice, "1 kg", 200)
+    _ = bo.buy(eggs, "6 piece", 180, is_private: true)
+    ingredients = [amount(rice, "1 cup").finish(), amount(eggs, "2 piece").finish()].join(",")
+    body = json.object().put("eater_ids", [ann.id]).raw("ingredients", "[{ingredients}]").finish()
+
+    // It makes no difference that the owner is the one who logs it.
+    refused = each(ann, bo).post("/meals", body)
+    expect refused.status() == 409 and refused.contains("Food 2 is 100.000 g short")
+    expect ann.grams_left(rice) == ["1000.000"] and ann.grams_left(eggs) == ["300.000"]
+    expect ann.get("/meals").int_at("items.size") == 0
+  })
+}
+
+test "a meal needs eaters who live here, and food that had been bought by then" {
+  with_kitchen((ann, _, _) => {
+    _ = ann.buy(rice, "1 kg", 200)
+    expect ann.eat([], rice, "1 cup").status() == 400
+    expect ann.eat([ann, ann], rice, "1 cup").status() == 400
+    expect ann.eat([open_kitchen("Di")], rice, "1 cup").text_at("code") == "unknown_eater"
+    expect ann.eat([ann], rice, "1 cup", on: "2027-03-02").status() == 400
+    expect ann.eat([ann], rice, "1 cup", on: "2027-02-28").text_at("code") == "not_enough"
+  })
+}
+
+test "undoing a meal puts its food back" {
+  with_kitchen((ann, bo, cy) => {
+    package = cy.buy(rice, "1 kg", 200)
+    meal = ann.eat([ann, bo], rice, "1 kg").int_at("id")
+    expect cy.delete("/packages/{package}").text_at("code") == "in_use"
+    expect cy.delete("/meals/{meal}").status() == 403
+    expect bo.delete("/meals/{meal}").status() == 204
+    expect bo.delete("/meals/{meal}").status() == 404
+    expect ann.get("/packages").int_at("items.0.cents_left") == 200
+    expect cy.delete("/packages/{package}").status() == 204
+  })
+}
+
+test "when three housemates reach for the last of the milk, one gets it" {
+  with_kitchen((ann, bo, cy) => {
+    _ = ann.buy(milk, "300 ml", 60)
+    mates = [ann, bo, cy]
+    statuses = tasks.map_index(3, i => mates[i].eat([mates[i]], milk, "1 cup").status())
+    expect statuses.sorted() == [201, 409, 409] and ann.grams_left(milk) == ["62.000"]
+  })
+}
+
+test "a retry doesn't log a meal twice, even if a reply is lost" {
+  with_kitchen((ann, _, _) => {
+    _ = ann.buy(rice, "1 kg", 200)
+    retrying = Mate { ..ann, client: ann.client.with_header("idempotency-key", "k") }
+    _ = simulate(only: [:lost_reply], () => retrying.eat([ann], rice, "100 g"))
+    expect retrying.eat([ann], rice, "100 g").status() == 201
+    expect ann.grams_left(rice) == ["900.000"]
+  })
+}
+
+test "the database refuses a package that doesn't add up" {
+  with_kitchen((ann, _, _) => {
+    _ = ann.buy(rice, "1 kg", 200)
+    with db.Pool = db.new_pool(), db.Db = test_db.of_scene() {
+      expect db.transaction(
+        tx => tx.execute("update package set cents_left = 199")
+      ) fails error.Error { status: 500, .. }
+    }
+  })
+}
+
 // ## Every route
 
 fn set_up_household(name: Str) -> Customer {
   first = open_kitchen(name)
   second = first.add("{name} junior")
-  cake = first.post("/foods", json.object().put("name", "{name} cake").finish()).int_at("id")
+  food =
+    json.object().put("name", "{name} cake").put("grams_per_cup", 90).put("grams_per_piece", 80)
+  cake = first.post("/foods", food.finish()).int_at("id")
   for _ in 0..3 { _ = first.buy(cake, "500 g", 400) }
   _ = first.get("/packages?after={first.get("/packages?limit=1").text_at("next")}")
+  for _ in 0..2 { _ = first.eat([first, second], cake, "50 g") }
+  _ = first.get("/meals?after={first.get("/meals?limit=1").text_at("next")}")
   Customer { people: [first.client, second.client] }
 }
 

@@ -86,5 +86,9 @@ fn list_packages(
 fn undo_purchase(me: Housemate, edit tx: Tx, id: Int) {
   package = find(me, edit tx, id)
   if package.owner_id != me.id { fail error.forbidden("Only its buyer can undo a purchase.") }
+  if package.grams_left != package.grams {
+    fail error.conflict("Some of it has been eaten. Undo those meals first.", code: "in_use")
+  }
+
   tx.must_change("delete from {me.packages()} where id = {id}")
 }

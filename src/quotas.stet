@@ -8,6 +8,9 @@ pub const housemates = 40
 pub const foods = 1000
 pub const packages = 50_000
 
+// A portion is what one eater had from one package, and every meal has at least one.
+pub const portions = 500_000
+
 // Fails unless `added` more rows fit. The kitchen's lock keeps that true until the commit.
 pub fn require_room<T: sql.Named>(edit tx: Tx, rows: sql.Rows<T>, limit: Int, added: Int = 1) {
   used = row.required(tx.one<Int>("select count(*) from {rows}"))

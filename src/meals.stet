@@ -1,0 +1,159 @@
+// Meals. Logging one takes its ingredients from the shelf, and undoing it puts them back.
+import error
+import json { Json }
+import sql { Row }
+import time { Date }
+import server/db { Page, Tx }
+import server/http { Created }
+import server/owned
+import server/row
+import server/row_ids { Id }
+import server/verbs { Verbs }
+import ./access { Housemate, Meals }
+import ./days
+import ./foods
+import ./kitchens
+import ./names { Name }
+import ./quotas
+import ./rules/measures { Grams, Quantity, Unit }
+import ./rules/serving { Package }
+
+pub fn add_routes(edit router: http.Router<Text>) {
+  router.change("POST /kitchens/:kitchen/meals", log_meal)
+  router.query("GET /kitchens/:kitchen/meals", list_meals)
+  router.query("GET /kitchens/:kitchen/meals/:id", show_meal)
+  router.change("DELETE /kitchens/:kitchen/meals/:id", undo_meal)
+}
+
+data Meal is Json, Row {
+  id: Int,
+  name: Text?,
+  eaten_on: Date,
+  logged_by: Int,
+  eater_ids: List<Int>,
+}
+
+data PortionView is Json, Row {
+  eater_id: Int,
+  food_id: Int,
+  package_id: Int,
+  owner_id: Int,
+  grams: Grams,
+  cents: Int,
+}
+
+data MealView is Json {
+  id: Id<Meals>,
+  name: Text?,
+  eaten_on: Date,
+  logged_by: Int,
+  eater_ids: List<Int>,
+  portions: List<PortionView>,
+}
+
+fn list_meals(me: Housemate, edit tx: Tx, paging: owned.Wanted<100>) -> Page<Meal> {
+  tx.page<Meal>(me.meals(), "id desc", paging.page())
+}
+
+fn show_meal(me: Housemate, edit tx: Tx, id: Int) -> MealView {
+  Meal { id: _, name, eaten_on, logged_by, eater_ids } = error.found(tx.find<Meal>(me.meals(), id))
+  portions = tx.all<PortionView>("""
+    select eater_id, food_id, package_id, owner_id, portion.milligrams * 0.001 as grams, portion.cents
+    from {me.portions()} join {me.packages()} on package.id = portion.package_id
+    where meal_id = {id} order by food_id, eater_id, package_id
+    """)
+  MealView { id: Id<Meals>(id), name, eaten_on, logged_by, eater_ids, portions }
+}
+
+data Ingredient { food_id: Int, quantity: Quantity, unit: Unit }
+type Ingredients = List<Ingredient> where 1 <= it.size <= 100, "must have 1 to 100 items"
+
+type Eaters = List<Int>
+  where 1 <= it.size <= quotas.housemates and serving.are_distinct(it), "must name each eater once"
+
+data NewMeal is Json {
+  name: Name? = none,
+  eaten_on: Date? = none,
+  eater_ids: Eaters,
+  ingredients: Ingredients,
+}
+
+fn log_meal(me: Housemate, edit tx: Tx, new: NewMeal) -> Created<MealView> {
+  eaten_on = days.not_in_future("eaten_on", new.eaten_on, me.today)
+  people = kitchens.people(me, edit tx)
+  if not new.eater_ids.all(eater => people.any(person => person.id == eater)) {
+    fail error.bad_request("An eater doesn't live here.", code: "unknown_eater")
+  }
+
+  id = row.required(tx.execute_one<Int>("""
+    insert into {me.meals()} (name, eaten_on, logged_by, eater_ids)
+    values ({new.name}, {eaten_on}, {me.id}, {new.eater_ids}::int8[]) returning id
+    """))
+
+  var portions = List<PortionRow>()
+  for ingredient in new.ingredients {
+    portions += take_from_shelf(me, edit tx, id, eaten_on, new.eater_ids, ingredient)
+  }
+
+  quotas.require_room(edit tx, me.portions().read_only(), quotas.portions, added: portions.size)
+  _ = tx.insert_all(me.portions(), portions)
+  Created(show_meal(me, edit tx, id))
+}
+
+data PortionRow is Row { meal_id: Int, package_id: Int, eater_id: Int, milligrams: Int, cents: Int }
+
+fn take_from_shelf(
+  me: Housemate,
+  edit tx: Tx,
+  meal_id: Int,
+  eaten_on: Date,
+  eaters: Eaters,
+  ingredient: Ingredient,
+) -> List<PortionRow> {
+  Ingredient { food_id, quantity, unit } = ingredient
+  amount = foods.weigh(me, edit tx, food_id, quantity, unit)
+  shelf = tx.all<Package>("""
+    select * from {me.packages()}
+    where food_id = {food_id} and milligrams_left > 0 and bought_on <= {eaten_on}
+    order by bought_on, id
+    """)
+
+  served = serving.serve(shelf, eaters, amount) catch e {
+    fail error.conflict(
+      "Food {food_id} is {Grams.units(e.missing)} g short. Log its purchase first, or use less.",
+      code: "not_enough",
+    )
+  }
+
+  for at, package in served.shelf {
+    if package != shelf[at] { tx.save(me.packages(), shelf[at], package) }
+  }
+
+  served.portions.map(portion => PortionRow {
+    meal_id,
+    package_id: shelf[portion.at].id,
+    eater_id: portion.eater_id,
+    milligrams: portion.milligrams,
+    cents: portion.cents,
+  })
+}
+
+// Later meals keep the packages that they were given.
+fn undo_meal(me: Housemate, edit tx: Tx, id: Int) {
+  meal = error.found(tx.find<Meal>(me.meals(), id))
+  if meal.logged_by != me.id and not meal.eater_ids.has(me.id) {
+    fail error.forbidden("Only its eaters and whoever logged it can undo a meal.")
+  }
+
+  portions = me.portions().where("meal_id = {id}")
+  tx.execute("""
+    update {me.packages()}
+    set milligrams_left = milligrams_left
+        + (select sum(portion.milligrams) from {portions} where portion.package_id = package.id),
+      cents_left = cents_left
+        + (select sum(portion.cents) from {portions} where portion.package_id = package.id)
+    where id in (select portion.package_id from {portions})
+    """)
+  tx.execute("delete from {portions}")
+  tx.must_change("delete from {me.meals()} where id = {id}")
+}
