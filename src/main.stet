@@ -11,6 +11,7 @@ import server/http
 import ./access
 import ./database
 import ./kitchens
+import ./ledger
 import ./meals
 import ./packages
 import ./foods
@@ -20,6 +21,7 @@ fn add_routes(edit router: http.Router<Text>) {
   foods.add_routes(edit router)
   packages.add_routes(edit router)
   meals.add_routes(edit router)
+  ledger.add_routes(edit router)
   router.health("/healthz", () => true)
 }
 

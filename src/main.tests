@@ -287,6 +287,52 @@ test "the database refuses a package that doesn't add up" {
   })
 }
 
+// ## Balances
+
+// Returns each housemate's balance, in the order that they were added.
+fn Mate.balances(self) -> List<Int> {
+  shown = @get("/balances")
+  cents = List.filled_by(shown.int_at("balances.size"), at => shown.int_at("balances.{at}.cents"))
+  expect cents.sum() == 0
+  cents
+}
+
+// Returns each debt's debtor, creditor and cents.
+fn Mate.debts(self) -> List<(Int, Int, Int)> {
+  shown = @get("/balances")
+  List.filled_by(
+    shown.int_at("debts.size"),
+    at => (
+      shown.int_at("debts.{at}.debtor_id"),
+      shown.int_at("debts.{at}.creditor_id"),
+      shown.int_at("debts.{at}.cents"),
+    ),
+  )
+}
+
+test "eaters owe a package's owner, to the last cent" {
+  with_kitchen((ann, bo, cy) => {
+    expect ann.balances() == [0, 0, 0]
+    _ = ann.buy(eggs, "3 piece", 100)
+    meal = bo.eat([ann, bo, cy], eggs, "3 piece").int_at("id")
+    expect cy.balances() == [66, -33, -33]
+
+    _ = cy.delete("/meals/{meal}")
+    expect cy.balances() == [0, 0, 0] and cy.debts() == []
+  })
+}
+
+test "favors that run in a circle cancel" {
+  with_kitchen((ann, bo, cy) => {
+    _ = (ann.buy(milk, "1 l", 120), bo.buy(eggs, "6 piece", 180), cy.buy(rice, "1 kg", 200))
+    _ = (ann.eat([ann], eggs, "3 piece"), bo.eat([bo], rice, "300 g"))
+    expect ann.debts() == [(ann.id, bo.id, 90), (bo.id, cy.id, 60)]
+
+    _ = cy.eat([cy], milk, "0.5 l")
+    expect ann.debts() == [(ann.id, bo.id, 30)] and ann.balances() == [-30, 30, 0]
+  })
+}
+
 // ## Every route
 
 fn set_up_household(name: Str) -> Customer {

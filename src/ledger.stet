@@ -1,0 +1,33 @@
+// Who owes whom. Nothing here is stored. It's worked out from what's been logged each time, so an
+// entry that's late or undone can't leave a balance wrong.
+import json { Json }
+import server/db { Tx }
+import server/http
+import server/verbs { Verbs }
+import ./access { Housemate }
+import ./kitchens
+import ./rules/debts { Balance, Debt }
+
+pub fn add_routes(edit router: http.Router<Text>) {
+  router.query("GET /kitchens/:kitchen/balances", show_balances)
+}
+
+data Statement is Json { balances: List<Balance>, debts: List<Debt> }
+
+fn show_balances(me: Housemate, edit tx: Tx) -> Statement {
+  housemates = kitchens.people(me, edit tx).map(person => person.id)
+  left = debts.cancel_circles(favors(me, edit tx))
+  Statement {
+    balances: debts.balances(housemates, left),
+    debts: left.sorted_by(debt => (debt.debtor_id, debt.creditor_id)),
+  }
+}
+
+// Returns what each housemate has had from each other, in a fixed order.
+fn favors(me: Housemate, edit tx: Tx) -> List<Debt> {
+  tx.all<Debt>("""
+    select eater_id as debtor_id, owner_id as creditor_id, sum(portion.cents)::bigint as cents
+    from {me.portions()} join {me.packages()} on package.id = portion.package_id
+    group by 1, 2 order by 1, 2
+    """)
+}
