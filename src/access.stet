@@ -141,6 +141,20 @@ Portions is tables.OfTenant {
 
 pub fn Housemate.portions(self) -> sql.Writable<Portions> { Portions.writable(@kitchen) }
 
+pub type Absences {}
+
+Absences is tables.OfTenant {
+  Tenant = Household
+  name = "absence"
+  tenant_column = "kitchen_id"
+}
+
+pub fn Housemate.absences(self) -> sql.Rows<Absences> { Absences.readable(@kitchen) }
+
+pub fn Housemate.own_absences(self) -> sql.Writable<Absences> {
+  Absences.writable(@kitchen).restrict_to("housemate_id = {@id}")
+}
+
 // ## The operator
 
 pub data EmptyKitchen { id: Int, housemates: sql.Writable<Housemates>, foods: sql.Writable<Foods> }

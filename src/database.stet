@@ -104,5 +104,18 @@ pub Migrations is db.Schema {
             = (select coalesce(sum(cents), 0) from portion where package_id = package.id)
         """,
     ),
+    db.step(
+      "create_absence",
+      """
+        create table absence (
+          id bigserial primary key,
+          kitchen_id bigint not null,
+          housemate_id bigint not null,
+          first_day date not null,
+          last_day date not null check (last_day >= first_day),
+          foreign key (kitchen_id, housemate_id) references housemate (kitchen_id, id));
+        create index absence_by_housemate on absence (kitchen_id, housemate_id)
+        """,
+    ),
   ]
 }

@@ -11,6 +11,7 @@ import server/http
 import ./access
 import ./database
 import ./kitchens
+import ./absences
 import ./ledger
 import ./meals
 import ./packages
@@ -22,6 +23,7 @@ fn add_routes(edit router: http.Router<Text>) {
   packages.add_routes(edit router)
   meals.add_routes(edit router)
   ledger.add_routes(edit router)
+  absences.add_routes(edit router)
   router.health("/healthz", () => true)
 }
 

@@ -333,6 +333,32 @@ test "favors that run in a circle cancel" {
   })
 }
 
+// ## Absences
+
+fn Mate.leave(self, first_day: Str, last_day: Str) -> Reply {
+  @post("/absences", json.object().put("first_day", first_day).put("last_day", last_day).finish())
+}
+
+test "everyone sees an absence, and only its housemate undoes it" {
+  with_kitchen((ann, bo, _) => {
+    expect bo.leave("2027-03-10", "2027-03-09").text_at("field") == "last_day"
+    id = bo.leave("2027-03-10", "9999-12-31").int_at("id")
+    expect ann.get("/absences").int_at("items.0.housemate_id") == bo.id
+    expect ann.delete("/absences/{id}").status() == 404
+    expect bo.delete("/absences/{id}").status() == 204
+    expect ann.get("/absences").int_at("items.size") == 0
+  })
+}
+
+// The database has no year 0.
+test "a day that can't be stored is the caller's mistake" {
+  with_kitchen((ann, _, _) => {
+    expect ann.leave("0000-01-01", "2027-03-09").status() == 400
+    expect ann.try_buy(rice, "1 kg", 100, on: "0000-01-01").status() == 400
+    expect ann.post("/housemates", `{"name":"Di","moved_in":"0000-01-01"}`).status() == 400
+  })
+}
+
 // ## Every route
 
 fn set_up_household(name: Str) -> Customer {
@@ -345,6 +371,7 @@ fn set_up_household(name: Str) -> Customer {
   _ = first.get("/packages?after={first.get("/packages?limit=1").text_at("next")}")
   for _ in 0..2 { _ = first.eat([first, second], cake, "50 g") }
   _ = first.get("/meals?after={first.get("/meals?limit=1").text_at("next")}")
+  for _ in 0..2 { _ = first.leave("2027-02-10", "2027-02-12") }
   Customer { people: [first.client, second.client] }
 }
 

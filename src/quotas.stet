@@ -5,6 +5,7 @@ import server/db { Tx }
 import server/row
 
 pub const housemates = 40
+pub const absences_each = 200
 pub const foods = 1000
 pub const packages = 50_000
 
