@@ -8,7 +8,9 @@ import server/http { Created }
 import server/row
 import server/verbs { Verbs }
 import ./access { Housemate }
+import ./kitchens
 import ./quotas
+import ./rules/waste { Days, Resident }
 
 pub fn add_routes(edit router: http.Router<Text>) {
   router.change("POST /kitchens/:kitchen/absences", log_absence)
@@ -39,4 +41,21 @@ fn list_absences(me: Housemate, edit tx: Tx) -> AbsenceList {
 
 fn undo_absence(me: Housemate, edit tx: Tx, id: Int) {
   tx.must_change("delete from {me.own_absences()} where id = {id}")
+}
+
+// Returns every housemate with their absences, in the order that they were added.
+pub fn residents(me: Housemate, edit tx: Tx) -> List<Resident> {
+  all = list_absences(me, edit tx).items
+  kitchens.people(me, edit tx).map(person => {
+    own = all.filter(absence => absence.housemate_id == person.id)
+    Resident(
+      person.id,
+      person.moved_in.day_number(),
+      own.map(absence => between(absence.first_day, absence.last_day)),
+    )
+  })
+}
+
+pub fn between(first: Date, last: Date) -> Days {
+  Days { first: first.day_number(), last: last.day_number() }
 }

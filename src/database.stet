@@ -117,5 +117,9 @@ pub Migrations is db.Schema {
         create index absence_by_housemate on absence (kitchen_id, housemate_id)
         """,
     ),
+    db.step(
+      "add_spoilage",
+      "alter table package add spoiled_on date check (spoiled_on >= bought_on)",
+    ),
   ]
 }

@@ -7,6 +7,7 @@ import server/verbs { Verbs }
 import ./access { Housemate }
 import ./kitchens
 import ./rules/debts { Balance, Debt }
+import ./spoilage
 
 pub fn add_routes(edit router: http.Router<Text>) {
   router.query("GET /kitchens/:kitchen/balances", show_balances)
@@ -23,11 +24,18 @@ fn show_balances(me: Housemate, edit tx: Tx) -> Statement {
   }
 }
 
-// Returns what each housemate has had from each other, in a fixed order.
+// Returns what each housemate has had from each other.
 fn favors(me: Housemate, edit tx: Tx) -> List<Debt> {
+  var totals = debts.Totals()
+  totals.add(eaten(me, edit tx))
+  totals.add(spoilage.shares_of(me, edit tx, me.packages().read_only()))
+  totals.list()
+}
+
+fn eaten(me: Housemate, edit tx: Tx) -> List<Debt> {
   tx.all<Debt>("""
     select eater_id as debtor_id, owner_id as creditor_id, sum(portion.cents)::bigint as cents
     from {me.portions()} join {me.packages()} on package.id = portion.package_id
-    group by 1, 2 order by 1, 2
+    group by 1, 2
     """)
 }

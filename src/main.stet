@@ -11,6 +11,7 @@ import server/http
 import ./access
 import ./database
 import ./kitchens
+import ./spoilage
 import ./absences
 import ./ledger
 import ./meals
@@ -24,6 +25,7 @@ fn add_routes(edit router: http.Router<Text>) {
   meals.add_routes(edit router)
   ledger.add_routes(edit router)
   absences.add_routes(edit router)
+  spoilage.add_routes(edit router)
   router.health("/healthz", () => true)
 }
 

@@ -359,6 +359,78 @@ test "a day that can't be stored is the caller's mistake" {
   })
 }
 
+// ## Spoiled food
+
+fn Mate.spoil(self, package: Int, on: Str? = none) -> Reply {
+  @put("/packages/{package}/spoilage", json.object().put("spoiled_on", on).finish())
+}
+
+test "what's left of spoiled communal food is shared, and leaves the shelf" {
+  with_kitchen((ann, bo, cy) => {
+    package = ann.buy(rice, "1 kg", 400)
+    _ = bo.eat([bo], rice, "250 g")
+    spoiled = cy.spoil(package)
+    expect spoiled.int_at("cents") == 300 and spoiled.int_at("shares.size") == 3
+    expect ann.balances() == [300, -200, -100]
+    expect ann.get("/packages?on_shelf=true").int_at("items.size") == 0
+    expect ann.eat([ann], rice, "1 g").text_at("code") == "not_enough"
+
+    expect bo.delete("/packages/{package}/spoilage").status() == 204
+    expect ann.get("/packages/{package}/spoilage").status() == 404
+    expect ann.balances() == [100, -100, 0] and ann.eat([ann], rice, "1 g").status() == 201
+  })
+}
+
+test "nobody pays for food that was bought and spoiled while they were away" {
+  with_kitchen((ann, bo, cy) => {
+    package = ann.buy(milk, "1 l", 120, on: "2027-02-10")
+    _ = ann.spoil(package, on: "2027-02-20")
+    expect ann.balances() == [80, -40, -40]
+
+    // Cy logs two trips afterward, which together cover those days.
+    trip = cy.leave("2027-02-15", "2027-02-20").int_at("id")
+    expect ann.balances() == [80, -40, -40]
+    _ = cy.leave("2027-02-10", "2027-02-14")
+    expect ann.balances() == [60, -60, 0]
+
+    // Reporting it again keeps its day, and a newcomer doesn't inherit it.
+    expect bo.spoil(package).text_at("spoiled_on") == "2027-02-20"
+    _ = bo.post("/housemates", `{"name":"Di"}`)
+    expect ann.balances() == [60, -60, 0, 0]
+
+    _ = cy.delete("/absences/{trip}")
+    expect ann.balances() == [80, -40, -40, 0]
+  })
+}
+
+test "spoiled private food is its owner's loss, and only theirs to throw out" {
+  with_kitchen((ann, bo, _) => {
+    package = ann.buy(milk, "1 l", 120, is_private: true)
+    expect bo.spoil(package).status() == 403
+    expect ann.spoil(package).int_at("shares.size") == 0 and ann.balances() == [0, 0, 0]
+    expect bo.delete("/packages/{package}/spoilage").status() == 403
+  })
+}
+
+test "food spoils between its purchase and today, and only if some is left" {
+  with_kitchen((ann, _, _) => {
+    package = ann.buy(milk, "1 l", 120, on: "2027-02-10")
+    expect ann.spoil(package, on: each("2027-02-09", "2027-03-02")).status() == 400
+    _ = ann.eat([ann], milk, "1 l")
+    expect ann.spoil(package).text_at("code") == "finished"
+  })
+}
+
+test "a meal that's undone goes back into a package that has since spoiled" {
+  with_kitchen((ann, bo, _) => {
+    package = ann.buy(rice, "1 kg", 300)
+    meal = bo.eat([bo], rice, "500 g").int_at("id")
+    _ = ann.spoil(package)
+    _ = bo.delete("/meals/{meal}")
+    expect ann.balances() == [200, -100, -100]
+  })
+}
+
 // ## Every route
 
 fn set_up_household(name: Str) -> Customer {
@@ -372,6 +444,8 @@ fn set_up_household(name: Str) -> Customer {
   for _ in 0..2 { _ = first.eat([first, second], cake, "50 g") }
   _ = first.get("/meals?after={first.get("/meals?limit=1").text_at("next")}")
   for _ in 0..2 { _ = first.leave("2027-02-10", "2027-02-12") }
+  stale = first.buy(cake, "1 piece", 90)
+  _ = (first.spoil(stale), first.get("/packages/{stale}/spoilage"))
   Customer { people: [first.client, second.client] }
 }
 

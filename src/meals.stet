@@ -114,7 +114,8 @@ fn take_from_shelf(
   amount = foods.weigh(me, edit tx, food_id, quantity, unit)
   shelf = tx.all<Package>("""
     select * from {me.packages()}
-    where food_id = {food_id} and milligrams_left > 0 and bought_on <= {eaten_on}
+    where food_id = {food_id} and milligrams_left > 0 and spoiled_on is null
+      and bought_on <= {eaten_on}
     order by bought_on, id
     """)
 

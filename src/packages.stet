@@ -21,7 +21,8 @@ pub fn add_routes(edit router: http.Router<Text>) {
   router.change("DELETE /kitchens/:kitchen/packages/:id", undo_purchase)
 }
 
-data PackageView is Json, Row {
+// If a package has spoiled, what's left is what was thrown out.
+pub data PackageView is Json, Row {
   id: Int,
   food_id: Int,
   owner_id: Int,
@@ -31,17 +32,18 @@ data PackageView is Json, Row {
   cents: Int,
   grams_left: Grams,
   cents_left: Int,
+  spoiled_on: Date?,
 }
 
 fn views(me: Housemate) -> sql.Rows<PackageView> {
   """
     select id, food_id, owner_id, is_private, bought_on, milligrams * 0.001 as grams, cents,
-      milligrams_left * 0.001 as grams_left, cents_left
+      milligrams_left * 0.001 as grams_left, cents_left, spoiled_on
     from {me.packages()}
     """
 }
 
-fn find(me: Housemate, edit tx: Tx, id: Int) -> PackageView {
+pub fn find(me: Housemate, edit tx: Tx, id: Int) -> PackageView {
   error.found(tx.find<PackageView>(views(me), id))
 }
 
@@ -79,7 +81,7 @@ fn list_packages(
 ) -> Page<PackageView> {
   var rows = views(me)
   if filter.food_id is some(food_id) { rows = rows.where("food_id = {food_id}") }
-  if filter.on_shelf { rows = rows.where("grams_left > 0") }
+  if filter.on_shelf { rows = rows.where("grams_left > 0 and spoiled_on is null") }
   tx.page<PackageView>(rows, "id desc", paging.page())
 }
 

@@ -24,6 +24,24 @@ pub spec fn owed(debtor: Int, creditor: Int, debts: [Debt]) -> Int {
   })
 }
 
+// Adds debts up, so that there's one for each debtor and creditor.
+pub type Totals { cents: Map<(Int, Int), Size> }
+
+pub fn Totals.new() -> Totals { Totals { cents: Map() } }
+
+pub fn Totals.add(edit self, debts: [Debt]) {
+  for debt in debts {
+    @cents.get_or_insert((debt.debtor_id, debt.creditor_id), 0) += debt.cents
+  }
+}
+
+// The order doesn't depend on how they were added, so the same circles are canceled each time.
+pub fn Totals.list(self) -> List<Debt> {
+  @cents
+    .map((pair, cents) => Debt { debtor_id: pair.0, creditor_id: pair.1, cents })
+    .sorted_by(debt => (debt.debtor_id, debt.creditor_id))
+}
+
 pub fn balances(housemates: [Int], debts: [Debt]) -> List<Balance> {
   require every i in 0..housemates.size {
     every j in 0..i { housemates[j] != housemates[i] }

@@ -18,6 +18,12 @@ expect canceled([owes(1, 2, 50), owes(2, 3, 50)]) == [owes(1, 2, 50), owes(2, 3,
 
 expect balances([1, 2, 3], [owes(1, 2, 70), owes(2, 1, 30)]).map(b => b.cents) == [-40, 40, 0]
 
+test "totals have one debt for each debtor and creditor" {
+  var totals = Totals()
+  totals.add([owes(2, 1, 5), owes(1, 2, 7), owes(2, 1, 6)])
+  expect totals.list() == [owes(1, 2, 7), owes(2, 1, 11)]
+}
+
 type Someone = Int where 0 <= it <= 4
 
 test "no debt that's left can be followed back to its debtor" (

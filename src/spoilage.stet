@@ -1,0 +1,81 @@
+// Food that's thrown out. A package only records the day that it spoiled. Who shares its cost is
+// worked out when it's asked, so an absence that's logged afterward still counts.
+import error
+import json { Json }
+import sql { Row }
+import time { Date }
+import server/db { Tx }
+import server/http
+import server/verbs { Verbs }
+import ./absences
+import ./access { Housemate }
+import ./days
+import ./packages { PackageView }
+import ./rules/debts { Debt }
+import ./rules/money { Cents }
+import ./rules/waste { Spoiled }
+
+pub fn add_routes(edit router: http.Router<Text>) {
+  router.change("PUT /kitchens/:kitchen/packages/:id/spoilage", throw_out)
+  router.query("GET /kitchens/:kitchen/packages/:id/spoilage", show_spoilage)
+  router.change("DELETE /kitchens/:kitchen/packages/:id/spoilage", put_back)
+}
+
+data Report is Json { spoiled_on: Date? = none }
+data Share is Json { housemate_id: Int, cents: Int }
+data Spoilage is Json { spoiled_on: Date, cents: Int, shares: List<Share> }
+
+// Reporting it again corrects the day.
+fn throw_out(me: Housemate, edit tx: Tx, id: Int, report: Report) -> Spoilage {
+  package = find_to_handle(me, edit tx, id)
+  spoiled_on = days.not_in_future("spoiled_on", report.spoiled_on else package.spoiled_on, me.today)
+  if spoiled_on < package.bought_on {
+    fail error.with_field(error.bad_request("That's before it was bought."), "spoiled_on")
+  }
+
+  if package.grams_left == 0 {
+    fail error.conflict("It's all been eaten.", code: "finished")
+  }
+
+  tx.must_change("update {me.packages()} set spoiled_on = {spoiled_on} where id = {id}")
+  show_spoilage(me, edit tx, id)
+}
+
+fn put_back(me: Housemate, edit tx: Tx, id: Int) {
+  _ = error.found(find_to_handle(me, edit tx, id).spoiled_on)
+  tx.must_change("update {me.packages()} set spoiled_on = null where id = {id}")
+}
+
+fn find_to_handle(me: Housemate, edit tx: Tx, id: Int) -> PackageView {
+  package = packages.find(me, edit tx, id)
+  if package.is_private and package.owner_id != me.id {
+    fail error.forbidden("That's someone else's private food.")
+  }
+
+  package
+}
+
+fn show_spoilage(me: Housemate, edit tx: Tx, id: Int) -> Spoilage {
+  package = packages.find(me, edit tx, id)
+  spoiled_on = error.found(package.spoiled_on)
+  owed = shares_of(me, edit tx, me.packages().where("id = {id}").read_only())
+  shares = owed.map(debt => Share { housemate_id: debt.debtor_id, cents: debt.cents })
+  Spoilage { spoiled_on, cents: package.cents_left, shares }
+}
+
+data Loss is Row { owner_id: Int, cents_left: Cents, bought_on: Date, spoiled_on: Date }
+
+// Returns what each housemate owes each owner for whichever of these packages spoiled. Nobody
+// shares the loss of private food.
+pub fn shares_of(me: Housemate, edit tx: Tx, rows: sql.Rows<access.Packages>) -> List<Debt> {
+  residents = absences.residents(me, edit tx)
+  losses = tx.all<Loss>("select * from {rows} where spoiled_on is not null and not is_private")
+  var totals = debts.Totals()
+  for loss in losses {
+    on_shelf = absences.between(loss.bought_on, loss.spoiled_on)
+    spoiled = Spoiled { owner_id: loss.owner_id, cents: loss.cents_left, on_shelf }
+    totals.add(waste.share_out(spoiled, residents))
+  }
+
+  totals.list()
+}
