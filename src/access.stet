@@ -155,6 +155,16 @@ pub fn Housemate.own_absences(self) -> sql.Writable<Absences> {
   Absences.writable(@kitchen).restrict_to("housemate_id = {@id}")
 }
 
+pub type Errands {}
+
+Errands is tables.OfTenant {
+  Tenant = Household
+  name = "errand"
+  tenant_column = "kitchen_id"
+}
+
+pub fn Housemate.errands(self) -> sql.Writable<Errands> { Errands.writable(@kitchen) }
+
 // ## The operator
 
 pub data EmptyKitchen { id: Int, housemates: sql.Writable<Housemates>, foods: sql.Writable<Foods> }

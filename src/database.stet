@@ -121,5 +121,22 @@ pub Migrations is db.Schema {
       "add_spoilage",
       "alter table package add spoiled_on date check (spoiled_on >= bought_on)",
     ),
+    db.step(
+      "create_errand",
+      """
+        alter table food add is_restocked boolean not null default true;
+        create table errand (
+          kitchen_id bigint not null,
+          food_id bigint not null,
+          milligrams bigint not null,
+          cents bigint not null,
+          buyer_id bigint not null,
+          receiver_id bigint not null,
+          primary key (kitchen_id, food_id),
+          foreign key (kitchen_id, food_id) references food (kitchen_id, id),
+          foreign key (kitchen_id, buyer_id) references housemate (kitchen_id, id),
+          foreign key (kitchen_id, receiver_id) references housemate (kitchen_id, id))
+        """,
+    ),
   ]
 }

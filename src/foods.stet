@@ -18,13 +18,19 @@ pub fn add_routes(edit router: http.Router<Text>) {
   router.change("PUT /kitchens/:kitchen/foods/:id", replace_food)
 }
 
-data NewFood is Json { name: Name, grams_per_cup: Weight? = none, grams_per_piece: Weight? = none }
+data NewFood is Json {
+  name: Name,
+  grams_per_cup: Weight? = none,
+  grams_per_piece: Weight? = none,
+  is_restocked: Bool = true,
+}
 
 data Food is Json, Row {
   id: Id<Foods>,
   name: Text,
   grams_per_cup: Weight?,
   grams_per_piece: Weight?,
+  is_restocked: Bool,
 }
 
 // Every kitchen starts with these.
@@ -45,8 +51,10 @@ pub fn add_staples(edit tx: Tx, foods: sql.Writable<Foods>) {
 
 fn insert(edit tx: Tx, foods: sql.Writable<Foods>, new: NewFood) -> Food {
   tx.execute_one<Food>("""
-    insert into {foods} (name, name_key, grams_per_cup, grams_per_piece)
-    values ({new.name}, {unicode.name_key(new.name)}, {new.grams_per_cup}, {new.grams_per_piece})
+    insert into {foods} (name, name_key, grams_per_cup, grams_per_piece, is_restocked)
+    values (
+      {new.name}, {unicode.name_key(new.name)}, {new.grams_per_cup}, {new.grams_per_piece},
+      {new.is_restocked})
     on conflict (kitchen_id, name_key) do nothing returning *
     """)
     else fail name_taken()
@@ -75,7 +83,7 @@ fn replace_food(me: Housemate, edit tx: Tx, id: Int, new: NewFood) -> Food {
   error.found(tx.execute_one<Food>("""
     update {me.foods()}
     set name = {new.name}, name_key = {key}, grams_per_cup = {new.grams_per_cup},
-      grams_per_piece = {new.grams_per_piece}
+      grams_per_piece = {new.grams_per_piece}, is_restocked = {new.is_restocked}
     where id = {id} returning *
     """))
 }

@@ -10,12 +10,12 @@ import ./rules/debts { Balance, Debt }
 import ./spoilage
 
 pub fn add_routes(edit router: http.Router<Text>) {
-  router.query("GET /kitchens/:kitchen/balances", show_balances)
+  router.query("GET /kitchens/:kitchen/balances", statement)
 }
 
-data Statement is Json { balances: List<Balance>, debts: List<Debt> }
+pub data Statement is Json { balances: List<Balance>, debts: List<Debt> }
 
-fn show_balances(me: Housemate, edit tx: Tx) -> Statement {
+pub fn statement(me: Housemate, edit tx: Tx) -> Statement {
   housemates = kitchens.people(me, edit tx).map(person => person.id)
   left = debts.cancel_circles(favors(me, edit tx))
   Statement {

@@ -11,6 +11,7 @@ import server/http
 import ./access
 import ./database
 import ./kitchens
+import ./shopping
 import ./spoilage
 import ./absences
 import ./ledger
@@ -26,6 +27,7 @@ fn add_routes(edit router: http.Router<Text>) {
   ledger.add_routes(edit router)
   absences.add_routes(edit router)
   spoilage.add_routes(edit router)
+  shopping.add_routes(edit router)
   router.health("/healthz", () => true)
 }
 

@@ -116,7 +116,8 @@ test "a kitchen starts with staples, and can add and correct foods" {
     expect bo.put("/foods/{id}", `{"name":"rice"}`).text_at("code") == "name_taken"
     expect bo.put("/foods/{id}", `{"name":"Tofu","grams_per_piece":396.5}`).status() == 200
     tofu = ann.get("/foods").json_at("items.8")
-    expect tofu == `{"id":` + "{id}" + `,"name":"Tofu","grams_per_piece":396.500}`
+    expect tofu
+      == `{"id":` + "{id}" + `,"name":"Tofu","grams_per_piece":396.500,"is_restocked":true}`
   })
 }
 
@@ -431,6 +432,65 @@ test "a meal that's undone goes back into a package that has since spoiled" {
   })
 }
 
+// ## The shopping list
+
+// Draws up a list, and returns each item's food, buyer and receiver.
+fn Mate.draw_up(self) -> List<(Int, Int, Int)> { errands_in(@post("/shopping-list", "")) }
+
+fn errands_in(list: Reply) -> List<(Int, Int, Int)> {
+  List.filled_by(
+    list.int_at("items.size"),
+    at => (
+      list.int_at("items.{at}.food_id"),
+      list.int_at("items.{at}.buyer_id"),
+      list.int_at("items.{at}.receiver_id"),
+    ),
+  )
+}
+
+// Bo finishes Ann's eggs, and Cy her milk.
+fn raid_the_fridge(ann: Mate, bo: Mate, cy: Mate) {
+  _ = (ann.buy(milk, "1 l", 120), ann.buy(eggs, "12 piece", 360))
+  _ = (bo.eat([bo], eggs, "12 piece"), cy.eat([cy], milk, "1 l"))
+}
+
+test "those who ate the most of others' food buy the replacements" {
+  with_kitchen((ann, bo, cy) => {
+    expect ann.draw_up() == []
+    raid_the_fridge(ann, bo, cy)
+    expect errands_in(ann.get("/shopping-list")) == []
+    expect ann.draw_up() == [(eggs, bo.id, ann.id), (milk, cy.id, ann.id)]
+
+    list = cy.get("/shopping-list")
+    expect list.json_at("items.0.grams") == "600.000" and list.int_at("items.0.cents") == 360
+  })
+}
+
+test "someone who's away today isn't sent shopping" {
+  with_kitchen((ann, bo, cy) => {
+    raid_the_fridge(ann, bo, cy)
+    _ = (bo.leave("2027-03-01", "2027-03-01"), cy.leave("2027-03-02", "2027-03-09"))
+    expect ann.draw_up() == [(eggs, cy.id, ann.id), (milk, cy.id, cy.id)]
+  })
+}
+
+test "the list has communal food that's low or spoiled, like its latest package" {
+  with_kitchen((ann, _, _) => {
+    _ = (ann.buy(rice, "1 kg", 250), ann.buy(rice, "2 kg", 400, on: "2027-02-01"))
+    _ = ann.buy(eggs, "6 piece", 180, is_private: true)
+    _ = (ann.eat([ann], rice, "2749 g"), ann.eat([ann], eggs, "6 piece"))
+    expect ann.draw_up() == []
+
+    _ = (ann.eat([ann], rice, "1 g"), ann.buy(rice, "5 kg", 900, is_private: true))
+    _ = ann.spoil(ann.buy(milk, "1 l", 120))
+    expect ann.draw_up().map(errand => errand.0) == [rice, milk]
+    expect ann.get("/shopping-list").int_at("items.0.cents") == 250
+
+    _ = ann.put("/foods/{rice}", `{"name":"rice","is_restocked":false}`)
+    expect ann.draw_up().map(errand => errand.0) == [milk]
+  })
+}
+
 // ## Every route
 
 fn set_up_household(name: Str) -> Customer {
@@ -446,6 +506,8 @@ fn set_up_household(name: Str) -> Customer {
   for _ in 0..2 { _ = first.leave("2027-02-10", "2027-02-12") }
   stale = first.buy(cake, "1 piece", 90)
   _ = (first.spoil(stale), first.get("/packages/{stale}/spoilage"))
+  _ = (first.eat([second], cake, "1400 g"), first.draw_up())
+  for _ in 0..2 { _ = first.buy(cake, "500 g", 400) }
   Customer { people: [first.client, second.client] }
 }
 

@@ -1,0 +1,72 @@
+// The shopping list. It's saved when it's drawn up, so that it holds still while people shop.
+import json { Json }
+import sql { Row }
+import server/db { Tx }
+import server/http { Created }
+import server/verbs { Verbs }
+import ./absences
+import ./access { Housemate }
+import ./ledger
+import ./rules/errands
+import ./rules/measures { Grams }
+import ./rules/money { Cents }
+
+pub fn add_routes(edit router: http.Router<Text>) {
+  router.change("POST /kitchens/:kitchen/shopping-list", draw_up)
+  router.query("GET /kitchens/:kitchen/shopping-list", show_list)
+}
+
+data Item is Json, Row { food_id: Int, grams: Grams, cents: Int, buyer_id: Int, receiver_id: Int }
+data ShoppingList is Json { items: List<Item> }
+
+fn show_list(me: Housemate, edit tx: Tx) -> ShoppingList {
+  ShoppingList {
+    items: tx.all<Item>(
+      "select *, milligrams * 0.001 as grams from {me.errands()} order by cents desc, food_id"
+    ),
+  }
+}
+
+data ErrandRow is Row { food_id: Int, milligrams: Int, cents: Int, buyer_id: Int, receiver_id: Int }
+
+// The new list replaces the last one.
+fn draw_up(me: Housemate, edit tx: Tx) -> Created<ShoppingList> {
+  needs = running_low(me, edit tx)
+  today = absences.between(me.today, me.today)
+  at_home = absences.residents(me, edit tx).filter(resident => resident.was_home(today))
+  assigned = errands.assign(
+    needs.map(need => need.cents),
+    ledger.statement(me, edit tx).balances,
+    at_home.map(resident => resident.id),
+  )
+
+  rows = List.filled_by(needs.size, at => ErrandRow {
+    food_id: needs[at].food_id,
+    milligrams: needs[at].milligrams,
+    cents: needs[at].cents,
+    buyer_id: assigned[at].buyer_id,
+    receiver_id: assigned[at].receiver_id,
+  })
+
+  tx.execute("delete from {me.errands()}")
+  _ = tx.insert_all(me.errands(), rows)
+  Created(show_list(me, edit tx))
+}
+
+// A food's latest communal package, and how much is left in all of its communal packages.
+data Stock is Row { food_id: Int, milligrams: Int, cents: Cents, in_stock: Int }
+
+// Returns the dearest first.
+fn running_low(me: Housemate, edit tx: Tx) -> List<Stock> {
+  stocks = tx.all<Stock>("""
+    select distinct on (food_id) food_id, milligrams, cents,
+      (sum(case when spoiled_on is null then milligrams_left else 0 end)
+        over (partition by food_id))::bigint as in_stock
+    from {me.packages()} join {me.foods()} on food.id = package.food_id
+    where not is_private and is_restocked
+    order by food_id, bought_on desc, package.id desc
+    """)
+  stocks
+    .filter(stock => errands.is_running_low(stock.in_stock, stock.milligrams))
+    .sorted_by(stock => -stock.cents)
+}
