@@ -138,5 +138,19 @@ pub Migrations is db.Schema {
           foreign key (kitchen_id, receiver_id) references housemate (kitchen_id, id))
         """,
     ),
+    db.step(
+      "add_replacements",
+      """
+        alter table package add buyer_id bigint;
+        update package set buyer_id = owner_id;
+        alter table package
+          alter buyer_id set not null,
+          add foreign key (kitchen_id, buyer_id) references housemate (kitchen_id, id),
+          add check (buyer_id = owner_id or not is_private);
+        alter table errand
+          add package_id bigint,
+          add foreign key (kitchen_id, package_id) references package (kitchen_id, id)
+        """,
+    ),
   ]
 }

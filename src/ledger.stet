@@ -28,6 +28,7 @@ pub fn statement(me: Housemate, edit tx: Tx) -> Statement {
 fn favors(me: Housemate, edit tx: Tx) -> List<Debt> {
   var totals = debts.Totals()
   totals.add(eaten(me, edit tx))
+  totals.add(handed_over(me, edit tx))
   totals.add(spoilage.shares_of(me, edit tx, me.packages().read_only()))
   totals.list()
 }
@@ -37,5 +38,13 @@ fn eaten(me: Housemate, edit tx: Tx) -> List<Debt> {
     select eater_id as debtor_id, owner_id as creditor_id, sum(portion.cents)::bigint as cents
     from {me.portions()} join {me.packages()} on package.id = portion.package_id
     group by 1, 2
+    """)
+}
+
+// A replacement that was bought for someone is a favor to them, which cancels what they were owed.
+fn handed_over(me: Housemate, edit tx: Tx) -> List<Debt> {
+  tx.all<Debt>("""
+    select owner_id as debtor_id, buyer_id as creditor_id, sum(cents)::bigint as cents
+    from {me.packages()} where owner_id <> buyer_id group by 1, 2
     """)
 }

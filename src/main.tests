@@ -491,6 +491,48 @@ test "the list has communal food that's low or spoiled, like its latest package"
   })
 }
 
+test "buying the replacements squares the household" {
+  with_kitchen((ann, bo, cy) => {
+    raid_the_fridge(ann, bo, cy)
+    _ = ann.draw_up()
+    replacement = bo.try_buy(eggs, "12 piece", 360)
+    expect replacement.int_at("owner_id") == ann.id and replacement.int_at("buyer_id") == bo.id
+    expect ann.get("/shopping-list").int_at("items.0.package_id") == replacement.int_at("id")
+    expect ann.balances() == [120, 0, -120]
+
+    // Only the first purchase is the errand.
+    expect bo.try_buy(eggs, "1 piece", 30).int_at("owner_id") == bo.id
+    _ = cy.buy(milk, "1 l", 120)
+    expect ann.balances() == [0, 0, 0] and ann.debts() == [] and ann.draw_up() == []
+  })
+}
+
+test "undoing a replacement brings back the debt and the errand" {
+  with_kitchen((ann, bo, cy) => {
+    raid_the_fridge(ann, bo, cy)
+    _ = ann.draw_up()
+    package = bo.buy(eggs, "12 piece", 360)
+    expect ann.delete("/packages/{package}").status() == 403
+    expect bo.delete("/packages/{package}").status() == 204
+    expect ann.balances() == [480, -360, -120]
+    expect bo.try_buy(eggs, "12 piece", 300).int_at("owner_id") == ann.id
+  })
+}
+
+test "a purchase isn't handed over if it's private, too dear, or someone else's errand" {
+  with_kitchen((ann, bo, cy) => {
+    raid_the_fridge(ann, bo, cy)
+    _ = ann.draw_up()
+    expect cy.try_buy(milk, "1 l", 120, is_private: true).int_at("owner_id") == cy.id
+    expect not ann.get("/shopping-list").contains("package_id")
+
+    expect cy.try_buy(milk, "40 l", 4800).int_at("owner_id") == cy.id
+    expect cy.try_buy(eggs, "6 piece", 180).int_at("owner_id") == cy.id
+    expect bo.try_buy(eggs, "12 piece", 360).int_at("owner_id") == bo.id
+    expect ann.balances() == [480, -360, -120]
+  })
+}
+
 // ## Every route
 
 fn set_up_household(name: Str) -> Customer {

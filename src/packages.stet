@@ -14,6 +14,7 @@ import ./foods
 import ./quotas
 import ./rules/measures { Grams, Quantity, Unit }
 import ./rules/money { Cents }
+import ./shopping
 
 pub fn add_routes(edit router: http.Router<Text>) {
   router.change("POST /kitchens/:kitchen/packages", log_purchase)
@@ -25,6 +26,7 @@ pub fn add_routes(edit router: http.Router<Text>) {
 pub data PackageView is Json, Row {
   id: Int,
   food_id: Int,
+  buyer_id: Int,
   owner_id: Int,
   is_private: Bool,
   bought_on: Date,
@@ -37,8 +39,8 @@ pub data PackageView is Json, Row {
 
 fn views(me: Housemate) -> sql.Rows<PackageView> {
   """
-    select id, food_id, owner_id, is_private, bought_on, milligrams * 0.001 as grams, cents,
-      milligrams_left * 0.001 as grams_left, cents_left, spoiled_on
+    select id, food_id, buyer_id, owner_id, is_private, bought_on, milligrams * 0.001 as grams,
+      cents, milligrams_left * 0.001 as grams_left, cents_left, spoiled_on
     from {me.packages()}
     """
 }
@@ -60,14 +62,23 @@ fn log_purchase(me: Housemate, edit tx: Tx, new: Purchase) -> Created<PackageVie
   bought_on = days.not_in_future("bought_on", new.bought_on, me.today)
   milligrams = foods.weigh(me, edit tx, new.food_id, new.quantity, new.unit)
   quotas.require_room(edit tx, me.packages().read_only(), quotas.packages)
+  owner_id = if new.is_private {
+    me.id
+  } else {
+    shopping.receiver(me, edit tx, new.food_id, new.cents)
+  }
+
   id = row.required(tx.execute_one<Int>("""
     insert into {me.packages()} (
-      food_id, owner_id, is_private, bought_on, milligrams, cents, milligrams_left, cents_left)
+      food_id, buyer_id, owner_id, is_private, bought_on, milligrams, cents,
+      milligrams_left, cents_left)
     values (
-      {new.food_id}, {me.id}, {new.is_private}, {bought_on}, {milligrams}, {new.cents},
+      {new.food_id}, {me.id}, {owner_id}, {new.is_private}, {bought_on}, {milligrams}, {new.cents},
       {milligrams}, {new.cents})
     returning id
     """))
+
+  if not new.is_private { shopping.tick_off(me, edit tx, new.food_id, id) }
   Created(find(me, edit tx, id))
 }
 
@@ -87,10 +98,11 @@ fn list_packages(
 
 fn undo_purchase(me: Housemate, edit tx: Tx, id: Int) {
   package = find(me, edit tx, id)
-  if package.owner_id != me.id { fail error.forbidden("Only its buyer can undo a purchase.") }
+  if package.buyer_id != me.id { fail error.forbidden("Only its buyer can undo a purchase.") }
   if package.grams_left != package.grams {
     fail error.conflict("Some of it has been eaten. Undo those meals first.", code: "in_use")
   }
 
+  shopping.untick(me, edit tx, id)
   tx.must_change("delete from {me.packages()} where id = {id}")
 }

@@ -16,7 +16,16 @@ pub fn add_routes(edit router: http.Router<Text>) {
   router.query("GET /kitchens/:kitchen/shopping-list", show_list)
 }
 
-data Item is Json, Row { food_id: Int, grams: Grams, cents: Int, buyer_id: Int, receiver_id: Int }
+// An item has a package once it's been bought.
+data Item is Json, Row {
+  food_id: Int,
+  grams: Grams,
+  cents: Int,
+  buyer_id: Int,
+  receiver_id: Int,
+  package_id: Int?,
+}
+
 data ShoppingList is Json { items: List<Item> }
 
 fn show_list(me: Housemate, edit tx: Tx) -> ShoppingList {
@@ -69,4 +78,33 @@ fn running_low(me: Housemate, edit tx: Tx) -> List<Stock> {
   stocks
     .filter(stock => errands.is_running_low(stock.in_stock, stock.milligrams))
     .sorted_by(stock => -stock.cents)
+}
+
+// Returns who is to own the communal food that the caller has bought. That's the caller, unless
+// it's their errand and handing it over still squares things up, at the price that they paid.
+pub fn receiver(me: Housemate, edit tx: Tx, food_id: Int, price: Cents) -> Int {
+  receiver_id = tx.one<Int>("""
+    select receiver_id from {me.errands()}
+    where food_id = {food_id} and buyer_id = {me.id} and package_id is null
+    """)
+    else return me.id
+
+  balances = Map.of(ledger.statement(me, edit tx).balances, one => (one.housemate_id, one.cents))
+  if errands.squares_up(balances[me.id], balances[receiver_id], price) {
+    receiver_id
+  } else {
+    me.id
+  }
+}
+
+// Whoever buys the food, nobody else has to.
+pub fn tick_off(me: Housemate, edit tx: Tx, food_id: Int, package_id: Int) {
+  tx.execute("""
+    update {me.errands()} set package_id = {package_id}
+    where food_id = {food_id} and package_id is null
+    """)
+}
+
+pub fn untick(me: Housemate, edit tx: Tx, package_id: Int) {
+  tx.execute("update {me.errands()} set package_id = null where package_id = {package_id}")
 }
