@@ -245,6 +245,20 @@ test "a meal needs eaters who live here, and food that had been bought by then" 
   })
 }
 
+test "a package says who ate it, and who finished it" {
+  with_kitchen((ann, bo, cy) => {
+    package = "/packages/{ann.buy(milk, "1000 g", 120)}"
+    _ = ann.eat([ann, bo], milk, "900 g")
+    expect ann.get(package).json_at("finished_by") == "[]"
+
+    _ = ann.eat([bo, cy], milk, "100 g")
+    history = ann.get(package)
+    expect history.json_at("finished_by") == json.encode([bo.id, cy.id])
+    expect history.int_at("eaters.0.housemate_id") == bo.id
+    expect history.json_at("eaters.0.grams") == "500.000" and history.int_at("eaters.0.cents") == 60
+  })
+}
+
 test "undoing a meal puts its food back" {
   with_kitchen((ann, bo, cy) => {
     package = cy.buy(rice, "1 kg", 200)

@@ -19,6 +19,7 @@ import ./shopping
 pub fn add_routes(edit router: http.Router<Text>) {
   router.change("POST /kitchens/:kitchen/packages", log_purchase)
   router.query("GET /kitchens/:kitchen/packages", list_packages)
+  router.query("GET /kitchens/:kitchen/packages/:id", show_package)
   router.change("DELETE /kitchens/:kitchen/packages/:id", undo_purchase)
 }
 
@@ -94,6 +95,27 @@ fn list_packages(
   if filter.food_id is some(food_id) { rows = rows.where("food_id = {food_id}") }
   if filter.on_shelf { rows = rows.where("grams_left > 0 and spoiled_on is null") }
   tx.page<PackageView>(rows, "id desc", paging.page())
+}
+
+data Eater is Json, Row { housemate_id: Int, grams: Grams, cents: Int }
+
+data History is Json { package: PackageView, eaters: List<Eater>, finished_by: List<Int> }
+
+// Says who ate a package, most first, and who had some in the meal that finished it.
+fn show_package(me: Housemate, edit tx: Tx, id: Int) -> History {
+  package = find(me, edit tx, id)
+  portions = me.portions().where("package_id = {id}")
+  eaters = tx.all<Eater>("""
+    select eater_id as housemate_id, sum(milligrams) * 0.001 as grams, sum(cents)::bigint as cents
+    from {portions} group by 1 order by 2 desc, 1
+    """)
+
+  if package.grams_left > 0 { return History { package, eaters, finished_by: [] } }
+  finished_by = tx.all<Int>("""
+    select distinct eater_id from {portions}
+    where meal_id = (select max(portion.meal_id) from {portions}) order by 1
+    """)
+  History { package, eaters, finished_by }
 }
 
 fn undo_purchase(me: Housemate, edit tx: Tx, id: Int) {
