@@ -63,7 +63,13 @@ fn show_spoilage(me: Housemate, edit tx: Tx, id: Int) -> Spoilage {
   Spoilage { spoiled_on, cents: package.cents_left, shares }
 }
 
-data Loss is Row { owner_id: Int, cents_left: Cents, bought_on: Date, spoiled_on: Date }
+data Loss is Row {
+  buyer_id: Int,
+  owner_id: Int,
+  cents_left: Cents,
+  bought_on: Date,
+  spoiled_on: Date,
+}
 
 // Returns what each housemate owes each owner for whichever of these packages spoiled. Nobody
 // shares the loss of private food.
@@ -73,7 +79,13 @@ pub fn shares_of(me: Housemate, edit tx: Tx, rows: sql.Rows<access.Packages>) ->
   var totals = debts.Totals()
   for loss in losses {
     on_shelf = absences.between(loss.bought_on, loss.spoiled_on)
-    spoiled = Spoiled { owner_id: loss.owner_id, cents: loss.cents_left, on_shelf }
+    spoiled = Spoiled {
+      buyer_id: loss.buyer_id,
+      owner_id: loss.owner_id,
+      cents: loss.cents_left,
+      on_shelf,
+    }
+
     totals.add(waste.share_out(spoiled, residents))
   }
 

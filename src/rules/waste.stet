@@ -45,37 +45,34 @@ pub fn Resident.was_home(self, days: Days) -> Bool {
 }
 
 // What was left of a communal package, and the days from its purchase to its spoiling.
-pub data Spoiled { owner_id: Int, cents: Cents, on_shelf: Days }
+pub data Spoiled { buyer_id: Int, owner_id: Int, cents: Cents, on_shelf: Days }
 
-// Returns what each resident owes the owner. The owner's own share is a debt to themselves. If
-// nobody was home there's no one to share it with, and the owner just isn't paid back.
+// Returns what each resident owes the owner. The owner's own share is a debt to themselves.
 pub fn share_out(spoiled: Spoiled, residents: [Resident]) -> List<Debt> {
   spec home = residents.filter(resident => resident.was_home(spoiled.on_shelf))
 
-  // Those who were home pay the whole cost to the owner, in shares that are equal to within a cent.
-  claim result.size == home.size
-  claim every at, debt in result {
-    debt.debtor_id == home[at].id
-      and debt.creditor_id == spoiled.owner_id
-      and 0 <= debt.cents - spoiled.cents / home.size <= 1
+  // The owner gets exactly what was lost.
+  claim result.sum(debt => debt.cents) == spoiled.cents
+  claim every debt in result { debt.creditor_id == spoiled.owner_id }
+
+  // Those who were home pay shares that are equal to within a cent.
+  claim if home.size > 0 {
+    result.size == home.size and every at, debt in result {
+      debt.debtor_id == home[at].id and 0 <= debt.cents - spoiled.cents / home.size <= 1
+    }
   }
 
-  claim home.is_empty() or result.sum(debt => debt.cents) == spoiled.cents
-
-  // Nobody pays who was away the whole time.
+  // Nobody pays who was away the whole time, except the buyer if everyone was.
   claim every debt in result {
-    any resident in residents {
+    (home.is_empty() and debt.debtor_id == spoiled.buyer_id) or any resident in residents {
       resident.id == debt.debtor_id
         and any day in spoiled.on_shelf.first..=spoiled.on_shelf.last { resident.is_home(day) }
     }
   }
 
-  var sharers = List<Int>()
-  for resident in residents {
-    if resident.was_home(spoiled.on_shelf) { sharers.push(resident.id) }
-  }
-
-  if sharers.is_empty() { return [] }
+  var sharers =
+    residents.filter(resident => resident.was_home(spoiled.on_shelf)).map(resident => resident.id)
+  if sharers.is_empty() { sharers.push(spoiled.buyer_id) }
   shares = money.split_evenly(spoiled.cents, sharers.size)
   List.filled_by(sharers.size, at => Debt {
     debtor_id: sharers[at],
