@@ -547,6 +547,111 @@ test "a purchase isn't handed over if it's private, too dear, or someone else's 
   })
 }
 
+// ## Any sequence of steps
+
+type Seat = Int where 0 <= it <= 2
+type SomeFood = Int where milk <= it <= eggs
+type SomeGrams = Int where 1 <= it <= 9
+type SomeDay = Int where 1 <= it <= 4
+
+type Step =
+  | buy(Seat, SomeFood, SomeGrams, u8, Bool, SomeDay)
+  | eat(Seat, Seat, SomeFood, SomeGrams)
+  | spoil(Seat, Seat, SomeDay)
+  | leave(Seat, SomeDay, SomeDay)
+  | undo_meal(Seat, Seat)
+  | undo_purchase(Seat, Seat)
+  | draw_up
+
+type Steps = List<Step> where it.size <= 12
+
+fn february(day: SomeDay) -> Text { "2027-02-0{day}" }
+
+fn take_step(mates: [Mate], step: Step) -> Reply {
+  match step {
+    :buy(who, food, grams, cents, is_private, day) =>
+      mates[who].try_buy(food, "{grams} g", cents, is_private, february(day))
+    :eat(who, guest, food, grams) => {
+      eaters = if who == guest { [mates[who]][..] } else { [mates[who], mates[guest]][..] }
+      mates[who].eat(eaters, food, "{grams} g")
+    }
+    :spoil(who, nth, day) => mates[who].spoil(nth + 1, on: february(day))
+    :leave(who, first, last) => mates[who].leave(february(first), february(last))
+    :undo_meal(who, nth) => mates[who].delete("/meals/{nth + 1}")
+    :undo_purchase(who, nth) => mates[who].delete("/packages/{nth + 1}")
+    :draw_up => mates[0].post("/shopping-list", "")
+  }
+}
+
+// Works out a balance without any debts: it's what they paid at the till, less what they ate, their
+// part of what spoiled, and what they still own.
+fn balance_by_receipts(who: Int) -> Int {
+  rows = test_db.rows("""
+    with sharer as (
+      select package.id as package_id, housemate.id as housemate_id, cents_left,
+        count(*) over (partition by package.id) as sharers,
+        row_number() over (partition by package.id order by housemate.id) as place
+      from package, housemate
+      where spoiled_on is not null and not is_private and exists (
+        select from generate_series(bought_on, spoiled_on, '1 day') day
+        where not exists (
+          select from absence
+          where housemate_id = housemate.id and day between first_day and last_day))),
+    entry (housemate_id, cents) as (
+      select buyer_id, cents from package
+      union all select eater_id, -cents from portion
+      union all select owner_id, -cents_left from package where (spoiled_on is null or is_private)
+      union all select housemate_id, -(cents_left / sharers + (place <= cents_left % sharers)::int)
+        from sharer
+      union all select buyer_id, -cents_left from package
+        where spoiled_on is not null and not is_private and id not in (select package_id from sharer))
+    select housemate_id, sum(cents) from entry group by 1
+    """)
+  found = rows.first_where(row => row[0] == "{who}") else return 0
+  found[1]?.to_int() else panic("a sum of cents is a number")
+}
+
+test "the balances agree with the receipts, and private food stays at its owner's table" (
+  steps: Steps,
+) {
+  set_time_limit(5m)
+  with_kitchen((ann, bo, cy) => {
+    mates = [ann, bo, cy]
+
+    // Someone already has a replacement to buy.
+    _ = (ann.buy(milk, "9 g", 200, on: february(1)), ann.buy(eggs, "9 g", 99, on: february(2)))
+    _ = (bo.eat([bo], milk, "8 g"), ann.draw_up())
+
+    for step in steps { expect take_step(mates, step).status() < 500 }
+    expect ann.balances() == mates.map(mate => balance_by_receipts(mate.id))
+    expect test_db.rows("""
+      select portion.id from portion
+        join package on package.id = package_id join meal on meal.id = meal_id
+      where is_private and owner_id <> all (eater_ids)
+      """)
+      .is_empty()
+  })
+}
+
+test "housemates who all act at once leave the books right" {
+  with_kitchen((ann, bo, cy) => {
+    mates = [ann, bo, cy]
+    raid_the_fridge(ann, bo, cy)
+    _ = (ann.buy(eggs, "9 g", 100, on: february(1)), ann.draw_up())
+    steps: List<Step> = [
+      :buy(1, eggs, 9, 250, false, 2),
+      :eat(2, 1, eggs, 5),
+      :spoil(0, 2, 3),
+      :undo_meal(1, 0),
+      :leave(2, 1, 4),
+      :draw_up,
+    ]
+    statuses = tasks.map_index(steps.size, at => take_step(mates, steps[at]).status())
+    expect statuses.all(status => status < 300 or status == 409)
+    expect ann.balances() == mates.map(mate => balance_by_receipts(mate.id))
+  })
+}
+
 // ## Every route
 
 fn set_up_household(name: Str) -> Customer {
