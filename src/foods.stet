@@ -98,13 +98,16 @@ pub fn weigh(
 ) -> Milligrams {
   food = tx.one<Measures>("select * from {me.foods()} where id = {food_id}")
     else fail error.bad_request("The kitchen has no such food.", code: "unknown_food")
-  measures.weigh(quantity, unit, food) catch e {
-    fail match e {
-      :no_cup_weight => error.bad_request("The food has no grams_per_cup.", code: "unmeasurable")
-      :no_piece_weight =>
-        error.bad_request("The food has no grams_per_piece.", code: "unmeasurable")
-      :under_a_milligram => error.bad_request("That's under a milligram.", code: "unmeasurable")
-      :over_a_tonne => error.bad_request("That's over a tonne.", code: "unmeasurable")
-    }
+  measures.weigh(quantity, unit, food) catch e { fail refusal(e) }
+}
+
+pub fn refusal(problem: measures.Unmeasurable) -> error.Error {
+  reason: error.Sentence = match problem {
+    :no_cup_weight => "The food has no grams_per_cup."
+    :no_piece_weight => "The food has no grams_per_piece."
+    :under_a_milligram => "That's under a milligram."
+    :over_a_tonne => "That's over a tonne."
   }
+
+  error.bad_request(reason, code: "unmeasurable")
 }

@@ -234,6 +234,17 @@ test "a meal that would need someone else's private food is refused whole" {
   })
 }
 
+test "a food that's listed twice is added up" {
+  with_kitchen((ann, _, _) => {
+    _ = ann.buy(rice, "1 kg", 200)
+    (size, status) = each(("400 g", 201), ("600 g", 409), ("600 kg", 400))
+    twice = "[{amount(rice, size).finish()},{amount(rice, size).finish()}]"
+    body = json.object().put("eater_ids", [ann.id]).raw("ingredients", twice).finish()
+    expect ann.post("/meals", body).status() == status
+    expect ann.grams_left(rice) == [if status == 201 { "200.000" } else { "1000.000" }]
+  })
+}
+
 test "a meal needs eaters who live here, and food that had been bought by then" {
   with_kitchen((ann, _, _) => {
     _ = ann.buy(rice, "1 kg", 200)

@@ -15,7 +15,7 @@ import ./foods
 import ./kitchens
 import ./names { Name }
 import ./quotas
-import ./rules/measures { Grams, Quantity, Unit }
+import ./rules/measures { Grams, Milligrams, Quantity, Unit }
 import ./rules/serving { Package }
 
 pub fn add_routes(edit router: http.Router<Text>) {
@@ -91,13 +91,25 @@ fn log_meal(me: Housemate, edit tx: Tx, new: NewMeal) -> Created<MealView> {
     """))
 
   var portions = List<PortionRow>()
-  for ingredient in new.ingredients {
-    portions += take_from_shelf(me, edit tx, id, eaten_on, new.eater_ids, ingredient)
+  for food_id, amount in weigh_all(me, edit tx, new.ingredients) {
+    portions += take_from_shelf(me, edit tx, id, eaten_on, new.eater_ids, food_id, amount)
   }
 
   quotas.require_room(edit tx, me.portions().read_only(), quotas.portions, added: portions.size)
   _ = tx.insert_all(me.portions(), portions)
   Created(show_meal(me, edit tx, id))
+}
+
+// A recipe may list a food twice, as with butter for the dough and for the pan.
+fn weigh_all(me: Housemate, edit tx: Tx, ingredients: [Ingredient]) -> Map<Int, Milligrams> {
+  var amounts = Map<Int, Milligrams>()
+  for ingredient in ingredients {
+    Ingredient { food_id, quantity, unit } = ingredient
+    total = (amounts.get(food_id) else 0) + foods.weigh(me, edit tx, food_id, quantity, unit)
+    amounts[food_id] = Milligrams.of(total) else fail foods.refusal(:over_a_tonne)
+  }
+
+  amounts
 }
 
 data PortionRow is Row { meal_id: Int, package_id: Int, eater_id: Int, milligrams: Int, cents: Int }
@@ -108,10 +120,9 @@ fn take_from_shelf(
   meal_id: Int,
   eaten_on: Date,
   eaters: Eaters,
-  ingredient: Ingredient,
+  food_id: Int,
+  amount: Milligrams,
 ) -> List<PortionRow> {
-  Ingredient { food_id, quantity, unit } = ingredient
-  amount = foods.weigh(me, edit tx, food_id, quantity, unit)
   shelf = tx.all<Package>("""
     select * from {me.packages()}
     where food_id = {food_id} and milligrams_left > 0 and spoiled_on is null

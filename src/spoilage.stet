@@ -64,6 +64,7 @@ fn show_spoilage(me: Housemate, edit tx: Tx, id: Int) -> Spoilage {
 }
 
 data Loss is Row {
+  id: Int,
   buyer_id: Int,
   owner_id: Int,
   cents_left: Cents,
@@ -71,23 +72,27 @@ data Loss is Row {
   spoiled_on: Date,
 }
 
+fn Loss.spoiled(self) -> Spoiled {
+  on_shelf = absences.between(@bought_on, @spoiled_on)
+  Spoiled { buyer_id: @buyer_id, owner_id: @owner_id, cents: @cents_left, on_shelf }
+}
+
+const batch_size = 1000
+
 // Returns what each housemate owes each owner for whichever of these packages spoiled. Nobody
 // shares the loss of private food.
 pub fn shares_of(me: Housemate, edit tx: Tx, rows: sql.Rows<access.Packages>) -> List<Debt> {
   residents = absences.residents(me, edit tx)
-  losses = tx.all<Loss>("select * from {rows} where spoiled_on is not null and not is_private")
-  var totals = debts.Totals()
-  for loss in losses {
-    on_shelf = absences.between(loss.bought_on, loss.spoiled_on)
-    spoiled = Spoiled {
-      buyer_id: loss.buyer_id,
-      owner_id: loss.owner_id,
-      cents: loss.cents_left,
-      on_shelf,
-    }
+  var totals = debts.Totals(), after = 0
 
-    totals.add(waste.share_out(spoiled, residents))
+  // Other requests get their turn between batches, so a long history doesn't hold them up.
+  loop {
+    losses = tx.all<Loss>("""
+      select * from {rows} where spoiled_on is not null and not is_private and id > {after}
+      order by id limit {batch_size}
+      """)
+    for loss in losses { totals.add(waste.share_out(loss.spoiled(), residents)) }
+    if losses.size < batch_size { return totals.list() }
+    after = losses[batch_size - 1].id
   }
-
-  totals.list()
 }

@@ -1,0 +1,160 @@
+#!/usr/bin/env python3
+"""Fills kitchens to their quotas, and sends the largest request to each route that grows with them.
+
+It takes the built program from PROGRAM, a free port from PORT and an empty database from
+DATABASE_URL, and needs psql.
+"""
+import json
+import os
+import subprocess
+import time
+import urllib.error
+import urllib.request
+
+ADMIN_TOKEN = "the operator's token for scripts"
+URL = f"http://127.0.0.1:{os.environ['PORT']}"
+
+
+def call(token, method, path, body=None, status=200):
+    data = None if body is None else json.dumps(body).encode()
+    headers = {"authorization": f"Bearer {token}", "content-type": "application/json"}
+    began = time.monotonic()
+    try:
+        reply = urllib.request.urlopen(urllib.request.Request(URL + path, data, headers, method=method))
+    except urllib.error.HTTPError as refusal:
+        reply = refusal
+    text = reply.read()
+    print(f"{time.monotonic() - began:6.2f} s {reply.status} {method} {path}", flush=True)
+    assert reply.status == status, text[:500]
+    return json.loads(text) if text else None
+
+
+def sql(statements):
+    command = ["psql", os.environ["DATABASE_URL"], "-qAt1", "-v", "ON_ERROR_STOP=1", "-c", statements]
+    return subprocess.run(command, check=True, stdout=subprocess.PIPE, text=True).stdout.split()
+
+
+class FullKitchen:
+    """Has 40 housemates with 200 absences each, and 1,000 foods."""
+
+    def __init__(self):
+        founder = {"name": "Ann", "moved_in": "2020-01-01"}
+        opened = call(ADMIN_TOKEN, "POST", "/kitchens", {"name": "Hall", "housemate": founder}, 201)
+        self.id, self.token = opened["id"], opened["token"]
+        sql(f"""
+            insert into housemate (kitchen_id, name, name_key, moved_in, token_hash)
+              select {self.id}, n, n, '2020-01-01', sha256(('{self.id}/' || n)::bytea)
+              from generate_series(2, 40) n;
+            insert into absence (kitchen_id, housemate_id, first_day, last_day)
+              select kitchen_id, id, date '2020-01-01' + n, date '2020-01-01' + n
+              from housemate, generate_series(0, 199) n where kitchen_id = {self.id};
+            insert into food (kitchen_id, name, name_key)
+              select {self.id}, n, n from generate_series(9, 1000) n""")
+        self.people = [person["id"] for person in self.call("GET", "")["housemates"]]
+        self.foods = [food["id"] for food in self.call("GET", "/foods")["items"]]
+
+    def call(self, method, path, body=None, status=200):
+        return call(self.token, method, f"/kitchens/{self.id}{path}", body, status)
+
+    def eat(self, foods, grams, status=201):
+        ingredients = [{"food_id": food, "quantity": grams, "unit": "g"} for food in foods]
+        return self.call("POST", "/meals", {"eater_ids": self.people, "ingredients": ingredients}, status)
+
+    def buy(self, food, status=201):
+        return self.call("POST", "/packages", {"food_id": food, "quantity": 1, "unit": "kg", "cents": 1}, status)
+
+    def balances(self):
+        cents = [one["cents"] for one in self.call("GET", "/balances")["balances"]]
+        assert sum(cents) == 0
+        return cents
+
+    def balances_by_receipts(self):
+        """What each paid, less what they ate, what they still own and a 40th of what spoiled."""
+        return [int(cents) for cents in sql(f"""
+            with entry (who, cents) as (
+              select buyer_id, cents from package
+              union all select eater_id, -cents from portion
+              union all select owner_id, -cents_left from package where spoiled_on is null
+              union all select {self.people[0]} + place, -(cents_left / 40 + (place < cents_left % 40)::int)
+                from package, generate_series(0, 39) place where spoiled_on is not null)
+            select sum(cents) from entry group by who order by who""")]
+
+
+def long_history():
+    """All but the last 399 packages were partly eaten by ten people, and then spoiled."""
+    kitchen = FullKitchen()
+    person, food = kitchen.people[0], kitchen.foods[0]
+    sql(f"""
+        insert into package (kitchen_id, food_id, buyer_id, owner_id, is_private, bought_on,
+            spoiled_on, milligrams, cents, milligrams_left, cents_left)
+          select {kitchen.id}, {food} + n % 1000, {person} + n % 40, {person} + n % 40, false,
+            '2020-01-01', case when n < 49600 then date '2020-12-31' end, 1000000, 900 + n % 977,
+            case when n < 49600 then 900000 else 1000000 end,
+            case when n < 49600 then 800 else 900 end + n % 977
+          from generate_series(0, 49998) n;
+        insert into meal (kitchen_id, eaten_on, logged_by, eater_ids)
+          values ({kitchen.id}, '2020-01-01', {person}, array[{person}]);
+        insert into portion (kitchen_id, meal_id, package_id, eater_id, milligrams, cents)
+          select kitchen_id, (select max(id) from meal), id, {person} + (id / 40 + n * 3) % 40, 10000, 10
+          from package, generate_series(1, 10) n
+          where kitchen_id = {kitchen.id} and spoiled_on is not null""")
+    sql("analyze package, portion")
+
+    assert kitchen.balances() == kitchen.balances_by_receipts()
+    assert len(kitchen.call("GET", "/absences")["items"]) == 8000
+    errands = kitchen.call("POST", "/shopping-list", status=201)["items"]
+    assert len(errands) == 601
+    own = next(errand for errand in errands if errand["buyer_id"] == person)
+    package = kitchen.buy(own["food_id"])["id"]
+    kitchen.call("PUT", f"/packages/{package}/spoilage", {})
+    kitchen.call("GET", f"/packages/{package - 1000}")
+    kitchen.call("GET", "/packages?on_shelf=true")
+
+    meal = kitchen.eat(kitchen.foods[600:700], 400)
+    assert len(meal["portions"]) == 4000
+
+    # Now every quota is used up.
+    day = {"first_day": "2021-01-01", "last_day": "2021-01-01"}
+    for refusal in [
+        kitchen.eat(kitchen.foods[600:601], 1, 409),
+        kitchen.buy(food, 409),
+        kitchen.call("POST", "/foods", {"name": "tofu"}, 409),
+        kitchen.call("POST", "/absences", day, 409),
+    ]:
+        assert refusal["code"] == "over_quota"
+    kitchen.call("DELETE", f"/meals/{meal['id']}", status=204)
+
+
+def one_huge_meal():
+    """A meal of 100 ingredients uses 50,000 packages of the same food."""
+    kitchen = FullKitchen()
+    person, food = kitchen.people[0], kitchen.foods[0]
+    sql(f"""
+        insert into package (kitchen_id, food_id, buyer_id, owner_id, is_private, bought_on,
+            milligrams, cents, milligrams_left, cents_left)
+          select {kitchen.id}, {food}, {person}, {person}, false, '2020-01-01', 1000, 7, 1000, 7
+          from generate_series(1, 50000)""")
+    sql("analyze package, portion")
+    meal = kitchen.eat([food] * 100, 500)
+    assert sum(portion["cents"] for portion in meal["portions"]) == 350_000
+    assert kitchen.balances() == [39 * 8750] + [-8750] * 39
+    kitchen.call("DELETE", f"/meals/{meal['id']}", status=204)
+
+
+def wait_until_up():
+    for _ in range(300):
+        try:
+            return urllib.request.urlopen(URL + "/healthz")
+        except OSError:
+            time.sleep(0.1)
+    raise SystemExit("the server didn't start")
+
+
+server = subprocess.Popen([os.environ["PROGRAM"]], env={**os.environ, "ADMIN_TOKEN": ADMIN_TOKEN})
+try:
+    wait_until_up()
+    long_history()
+    one_huge_meal()
+finally:
+    server.terminate()
+    server.wait()
