@@ -16,3 +16,36 @@
 5. Canceling a circle of favors changes nobody's balance, and leaves no circle.
 6. I'm not sent shopping while someone at home who owes more has nothing to buy.
 7. Nobody outside my kitchen can see or change it.
+
+## Other rules
+
+**Measures**
+- A teaspoon is 5 ml, a tablespoon 15 and a cup 240. Amounts are rounded down to a milligram.
+- Correcting a food's weights doesn't change what's been logged.
+- Two housemates, or two foods, can't have names that differ only in case or outer spaces.
+
+**Meals**
+- Each food is split equally among the eaters. Anyone may log a meal for any housemates, even ones who are marked as away.
+- An eater's helping comes from their own private food, their own communal food, the other eaters' communal food, the other eaters' private food, and last everyone else's communal food. Within each, the earliest bought goes first.
+- A meal only uses packages that were bought by its day, and that are still on the shelf when it's logged. If that's too little of any food, the whole meal is refused with 409 `not_enough`.
+- A portion costs its part of the package's price, to about a cent. A finished package has been charged for exactly its price.
+- A meal can be undone by its eaters, or by whoever logged it. Later meals keep their packages. If a package has spoiled since, the food that goes back spoils with it.
+- Only its buyer can undo a purchase, and only while none of it has been eaten.
+- Nothing can be bought, eaten or spoiled on a day that hasn't come.
+
+**Spoiled food**
+- Food spoils when someone reports it. Anyone may report communal food, or undo a report. Private food is for its owner alone to report, and is their loss.
+- The days before someone moved in count as away. Absences that touch or overlap count as one.
+- Odd cents go to the housemates who were added first.
+- If everyone was away the whole time, the buyer bears the loss. That's the one exception to rule 3, since the money has been spent.
+
+**The shopping list**
+- A food is listed if it `is_restocked`, and its communal stock is at most a quarter of its latest communal package. The item has that package's size and price. Private food is never listed.
+- Items are assigned dearest first, to those who are home on the day that the list is drawn up, or to anyone if nobody is. A tie goes to whoever was added first.
+- An item's receiver is whoever has the most credit, counting the items before it. If handing it over wouldn't bring the two nearer to square, the buyer is its receiver.
+- When the buyer logs that purchase, the package becomes the receiver's communal food, and its price counts as a favor to them. That's tested again with the real price and the balances of that moment, and otherwise the buyer keeps it.
+- Anyone's communal purchase of a food ticks its item off. A list doesn't otherwise change until the next one replaces it.
+
+**Quotas**
+- A kitchen may have 40 housemates with 200 absences each, 1,000 foods, 50,000 packages and 500,000 portions, where a portion is what one eater had from one package in one meal. Past that, a write gets 409 `over_quota`.
+- A meal has up to 100 ingredients. A package weighs up to a tonne, and costs up to 10,000,000 cents.
