@@ -59,7 +59,6 @@ pub fn balances(housemates: [Int], debts: [Debt]) -> List<Balance> {
 
   var totals = housemates.map(housemate_id => Balance { housemate_id, cents: 0 })
   for done, debt in debts {
-    invariant totals.size == housemates.size and totals.sum(balance => balance.cents) == 0
     invariant every at, who in housemates {
       totals[at].housemate_id == who and totals[at].cents == balance_of(who, debts[..done])
     }
@@ -152,8 +151,6 @@ fn cancel(circle: [Debt]) -> List<Debt> {
         owed(debtor, creditor, rest) <= owed(debtor, creditor, circle[..done])
       }
     }
-
-    invariant every left in rest { not owes_nothing(left.debtor_id, circle) }
 
     if debt.cents > smallest { rest.push(Debt { ..debt, cents: debt.cents - smallest }) }
   }

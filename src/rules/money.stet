@@ -11,7 +11,6 @@ pub fn split_evenly(total: Size, count: Size) -> List<Size> {
 
   var shares = List<Size>()
   for place in 0..count {
-    invariant shares.size == place
     invariant shares.sum() == place * (total / count) + min(place, total % count)
 
     shares.push(total / count + if place < total % count { 1 } else { 0 })

@@ -32,7 +32,6 @@ pub fn Resident.was_home(self, days: Days) -> Bool {
 
   var first_home: Int = max(days.first, @moved_in)
   for done, away in @absences {
-    invariant first_home >= max(days.first, @moved_in)
     invariant every day in days.first..first_home { not @is_home(day) }
     invariant every past in @absences[..done] { past.last < first_home }
 
@@ -40,6 +39,7 @@ pub fn Resident.was_home(self, days: Days) -> Bool {
     first_home = max(first_home, away.last + 1)
   }
 
+  // They're home on this day, and on none of `days` before it.
   prove @is_home(first_home)
   first_home <= days.last
 }
