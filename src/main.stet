@@ -8,16 +8,16 @@ import system
 import server/config
 import server/db { Db, Tx }
 import server/http
+import ./absences
 import ./access
 import ./database
+import ./foods
 import ./kitchens
-import ./shopping
-import ./spoilage
-import ./absences
 import ./ledger
 import ./meals
 import ./packages
-import ./foods
+import ./shopping
+import ./spoilage
 
 fn add_routes(edit router: http.Router<Text>) {
   kitchens.add_routes(edit router)
