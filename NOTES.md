@@ -2,10 +2,7 @@
 
 ## Open questions about the spec
 
-1. **May a meal use one eater's private food for another eater?** The spec says that *a meal* uses its eaters' own food first and never takes anyone else's private items, so "anyone else" is taken to mean someone who isn't eating. An eater's private food feeds the others at the table only when their own food and the table's communal food have run out, and its owner is credited for it. The stricter reading would never share it at all.
-2. **Who has "eaten the most of others' food"?** It's taken to be whoever has the lowest balance: what they ate of others' food, and their shares of spoiled food, less what others had of theirs and the replacements that they've bought. The gross amount would keep sending someone shopping who gives as much as they take.
-3. **What does "bought and spoiled while they were away" cover?** Being away on every day from the purchase to the spoiling, both included. Someone who was home on any one of those days pays a full share.
-4. **How does someone move out?** The spec doesn't say, and has no cash payments. For now they log an absence that ends far in the future. They keep their balance and their token.
+None.
 
 ## What must always hold
 
@@ -19,6 +16,9 @@
 
 ## Other rules
 
+**Housemates**
+- There's no moving out and no cash payment. Someone who leaves logs an absence that ends far in the future, and keeps their balance and their token.
+
 **Measures**
 - A teaspoon is 5 ml, a tablespoon 15 and a cup 240. Amounts are rounded down to a milligram.
 - Correcting a food's weights doesn't change what's been logged.
@@ -27,6 +27,7 @@
 **Meals**
 - Each food is split equally among the eaters. Anyone may log a meal for any housemates, even ones who are marked as away.
 - An eater's helping comes from their own private food, their own communal food, the other eaters' communal food, the other eaters' private food, and last everyone else's communal food. Within each, the earliest bought goes first.
+- So an eater's private food may feed the others at that meal, and its owner is credited for it.
 - A meal only uses packages that were bought by its day, and that are still on the shelf when it's logged. If that's too little of any food, the whole meal is refused with 409 `not_enough`.
 - A portion costs its part of the package's price, to about a cent. A finished package has been charged for exactly its price.
 - A meal can be undone by its eaters, or by whoever logged it. Later meals keep their packages. If a package has spoiled since, the food that goes back spoils with it.
@@ -35,12 +36,14 @@
 
 **Spoiled food**
 - Food spoils when someone reports it. Anyone may report communal food, or undo a report. Private food is for its owner alone to report, and is their loss.
+- "Away" means on every day from the purchase to the spoiling, both included. Someone who was home on any one of those days pays a full share.
 - The days before someone moved in count as away. Absences that touch or overlap count as one.
 - Odd cents go to the housemates who were added first.
 - If everyone was away the whole time, the buyer bears the loss. That's the one exception to rule 3, since the money has been spent.
 
 **The shopping list**
 - A food is listed if it `is_restocked`, and its communal stock is at most a quarter of its latest communal package. The item has that package's size and price. Private food is never listed.
+- Whoever has the lowest balance has "eaten the most of others' food".
 - Items are assigned dearest first, to those who are home on the day that the list is drawn up, or to anyone if nobody is. A tie goes to whoever was added first.
 - An item's receiver is whoever has the most credit, counting the items before it. If handing it over wouldn't bring the two nearer to square, the buyer is its receiver.
 - When the buyer logs that purchase, the package becomes the receiver's communal food, and its price counts as a favor to them. That's tested again with the real price and the balances of that moment, and otherwise the buyer keeps it.
