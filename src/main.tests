@@ -270,6 +270,21 @@ test "a package says who ate it, and who finished it" {
   })
 }
 
+fn Mate.finishers(self, package: Int) -> List<Int> {
+  json.decode<List<Int>>(@get("/packages/{package}").json_at("finished_by"))
+}
+
+test "a meal that's logged late doesn't take the blame from a later one" {
+  with_kitchen((ann, bo, cy) => {
+    carton = ann.buy(milk, "4 cup", 120, on: "2027-02-20")
+    _ = ann.eat([ann], milk, "1 cup", on: "2027-02-28")
+    _ = bo.eat([bo], milk, "1 cup", on: "2027-02-28")
+    _ = cy.eat([cy], milk, "2 cup", on: "2027-02-24")
+    expect ann.finishers(carton) == [bo.id]
+    expect ann.balances() == [90, -30, -60]
+  })
+}
+
 test "undoing a meal puts its food back" {
   with_kitchen((ann, bo, cy) => {
     package = cy.buy(rice, "1 kg", 200)
