@@ -659,6 +659,33 @@ test "the balances agree with the receipts, and private food stays at its owner'
   })
 }
 
+data Sitting { host: Seat, guest: Seat, day: SomeDay }
+type Sittings = List<Sitting> where 2 <= it.size <= 5
+
+test "a package is finished by its latest meal, in whatever order they're logged" (
+  sittings: Sittings,
+) {
+  set_time_limit(5m)
+  with_kitchen((ann, bo, cy) => {
+    mates = [ann, bo, cy]
+    carton = ann.buy(milk, "{sittings.size} cup", 120, on: february(1))
+    var latest_day = 0, latest_eaters = List<Int>()
+    for sitting in sittings {
+      expect ann.finishers(carton) == []
+      eaters = Set.of([sitting.host, sitting.guest]).map(seat => mates[seat])
+      expect ann.eat(eaters, milk, "1 cup", on: february(sitting.day)).status() == 201
+      if sitting.day >= latest_day {
+        latest_day = sitting.day
+        latest_eaters = eaters.map(eater => eater.id)
+      }
+    }
+
+    // A later meal from another package doesn't count.
+    _ = (ann.buy(milk, "1 cup", 30), ann.eat(mates, milk, "1 cup"))
+    expect ann.finishers(carton) == latest_eaters.sorted()
+  })
+}
+
 test "housemates who all act at once leave the books right" {
   with_kitchen((ann, bo, cy) => {
     mates = [ann, bo, cy]
