@@ -13,6 +13,7 @@ None.
 5. Canceling a circle of favors changes nobody's balance, and leaves no circle.
 6. I'm not sent shopping while someone at home who owes more has nothing to buy.
 7. Nobody outside my kitchen can see or change it.
+8. I'm not said to have finished a package that someone ate from on a later day.
 
 ## Other rules
 
@@ -30,6 +31,7 @@ None.
 - So an eater's private food may feed the others at that meal, and its owner is credited for it.
 - A meal only uses packages that were bought by its day, and that are still on the shelf when it's logged. If that's too little of any food, the whole meal is refused with 409 `not_enough`.
 - A portion costs its part of the package's price, to about a cent. A finished package has been charged for exactly its price.
+- Of the meals that used a finished package, the one eaten on the latest day finished it. If that day has several, it's the one logged last. `finished_by` lists those who had some of the package in that meal.
 - A meal can be undone by its eaters, or by whoever logged it. Later meals keep their packages. If a package has spoiled since, the food that goes back spoils with it.
 - Only its buyer can undo a purchase, and only while none of it has been eaten.
 - Nothing can be bought, eaten or spoiled on a day that hasn't come.

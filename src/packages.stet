@@ -101,7 +101,8 @@ data Eater is Json, Row { housemate_id: Int, grams: Grams, cents: Int }
 
 data History is Json { package: PackageView, eaters: List<Eater>, finished_by: List<Int> }
 
-// Says who ate a package, most first, and who had some in the meal that finished it.
+// Says who ate a package, most first, and who had some in the meal that finished it. That's the
+// one that was eaten on the latest day, and of several that day, the one that was logged last.
 fn show_package(me: Housemate, edit tx: Tx, id: Int) -> History {
   package = find(me, edit tx, id)
   portions = me.portions().where("package_id = {id}")
@@ -113,7 +114,10 @@ fn show_package(me: Housemate, edit tx: Tx, id: Int) -> History {
   if package.grams_left > 0 { return History { package, eaters, finished_by: [] } }
   finished_by = tx.all<Int>("""
     select distinct eater_id from {portions}
-    where meal_id = (select max(portion.meal_id) from {portions}) order by 1
+    where meal_id = (
+      select meal.id from {portions} join {me.meals()} on meal.id = portion.meal_id
+      order by meal.eaten_on desc, meal.id desc limit 1)
+    order by 1
     """)
   History { package, eaters, finished_by }
 }
