@@ -127,6 +127,7 @@ test "a kitchen starts with staples, and can add and correct foods" {
 const milk = 1
 const eggs = 2
 const rice = 3
+const oil = 8
 
 // `text` is a quantity and its unit, such as "2 cup".
 fn amount(food_id: Int, text: Str) -> json.Writer {
@@ -570,6 +571,89 @@ test "a purchase isn't handed over if it's private, too dear, or someone else's 
     expect cy.try_buy(eggs, "6 piece", 180).int_at("owner_id") == cy.id
     expect bo.try_buy(eggs, "12 piece", 360).int_at("owner_id") == bo.id
     expect ann.balances() == [480, -360, -120]
+  })
+}
+
+// ## Amounts that add up exactly
+
+fn Mate.shelf(self) -> List<Int> {
+  listed = @get("/packages?on_shelf=true")
+  List.filled_by(listed.int_at("items.size"), at => listed.int_at("items.{at}.id")).reversed()
+}
+
+fn Mate.has_finished(self, package: Int) -> Bool {
+  shown = @get("/packages/{package}")
+  shown.json_at("package.grams_left") == "0.000"
+    and shown.int_at("package.cents_left") == 0
+    and @finishers(package) == [@id]
+    and not @shelf().has(package)
+}
+
+fn packages_in(meal: Reply) -> List<Int> {
+  List.filled_by(meal.int_at("portions.size"), at => meal.int_at("portions.{at}.package_id"))
+}
+
+test "four glasses finish a liter, and undoing one puts it back" {
+  with_kitchen((ann, bo, cy) => {
+    first = ann.buy(milk, "1 l", 120)
+    glasses = List.filled_by(4, _ => bo.eat([bo], milk, "250 ml").int_at("id"))
+    expect bo.has_finished(first) and ann.balances() == [120, -120, 0]
+
+    second = cy.buy(milk, "1 l", 120)
+    expect packages_in(ann.eat([ann], milk, "1 tsp")) == [second] and bo.has_finished(first)
+
+    expect bo.delete("/meals/{glasses[3]}").status() == 204
+    expect ann.shelf() == [first, second] and ann.finishers(first) == []
+    expect packages_in(ann.eat([ann], milk, "250 ml")) == [first] and ann.has_finished(first)
+  })
+}
+
+test "two hundred teaspoons finish a liter" {
+  set_time_limit(5m)
+  with_kitchen((ann, bo, _) => {
+    bottle = ann.buy(oil, "1 l", 450)
+    for _ in 0..199 { expect bo.eat([bo], oil, "1 tsp").status() == 201 }
+    expect ann.shelf() == [bottle] and ann.finishers(bottle) == []
+
+    _ = bo.eat([bo], oil, "1 tsp")
+    expect bo.has_finished(bottle) and ann.balances() == [450, -450, 0]
+    refused = ann.spoil(bottle)
+    expect refused.status() == 409 and refused.text_at("code") == "finished"
+  })
+}
+
+test "a liter finishes two half liters" {
+  with_kitchen((ann, bo, _) => {
+    cartons = List.filled_by(2, _ => ann.buy(milk, "500 ml", 60))
+    expect bo.eat([bo], milk, "1001 ml").text_at("code") == "not_enough"
+    expect bo.eat([bo], milk, "1 l").status() == 201
+    expect cartons.all(carton => bo.has_finished(carton)) and ann.balances() == [120, -120, 0]
+  })
+}
+
+test "a package with a milligram left isn't finished, and has no more than that" {
+  with_kitchen((ann, bo, cy) => {
+    bag = ann.buy(rice, "1 kg", 200)
+    _ = bo.eat([bo], rice, "999.999 g")
+    expect ann.shelf() == [bag] and ann.grams_left(rice) == ["0.001"] and ann.finishers(bag) == []
+    expect cy.eat([cy], rice, "0.002 g").text_at("code") == "not_enough"
+    expect cy.eat([cy], rice, "0.001 g").status() == 201 and cy.has_finished(bag)
+  })
+}
+
+test "eating the weight that a package shows finishes it" {
+  with_kitchen((ann, bo, _) => {
+    carton = ann.buy(milk, "1 l", 120)
+    expect ann.grams_left(milk) == ["1033.333"]
+    expect bo.eat([bo], milk, "1033.334 g").contains("0.001 g short")
+    expect bo.eat([bo], milk, "1033.333 g").status() == 201 and bo.has_finished(carton)
+  })
+}
+
+test "a liter finishes a package that was logged by a liter's weight" {
+  with_kitchen((ann, bo, _) => {
+    carton = ann.buy(milk, "1033.333 g", 120)
+    expect bo.eat([bo], milk, "1 l").status() == 201 and bo.has_finished(carton)
   })
 }
 
