@@ -8,6 +8,7 @@ import server/access_test { Customer }
 import server/db { Schema }
 import server/scenarios { Reply, TestClient, anonymous, as_user }
 import server/test_db
+import ./rules/measures
 
 with scenarios
 
@@ -654,6 +655,51 @@ test "a liter finishes a package that was logged by a liter's weight" {
   with_kitchen((ann, bo, _) => {
     carton = ann.buy(milk, "1033.333 g", 120)
     expect bo.eat([bo], milk, "1 l").status() == 201 and bo.has_finished(carton)
+  })
+}
+
+// An amount that's bought in equal packages and eaten in equal meals.
+data Batch {
+  unit: measures.Unit,
+  hundredths: SomeGrams,
+  packages: Few,
+  meals: Few,
+  buyer: Seat,
+  eaters: Few,
+}
+
+type Few = Int where 1 <= it <= 3
+type Batches = List<Batch> where 1 <= it.size <= 3
+
+fn Batch.part(self, parts: Few) -> Text {
+  "{measures.Thousandths.units(10 * @hundredths * @packages * @meals / parts)} {@unit.name}"
+}
+
+test "eating just what was bought finishes it all, in any units" (batches: Batches) {
+  set_time_limit(5m)
+  with_kitchen((ann, bo, cy) => {
+    mates = [ann, bo, cy]
+    awkward = `{"name":"tofu","grams_per_cup":251.237,"grams_per_piece":33.331}`
+    tofu = ann.post("/foods", awkward).int_at("id")
+    var paid = 0, charged = 0
+    for batch in batches {
+      for _ in 0..batch.packages {
+        paid += mates[batch.buyer].try_buy(tofu, batch.part(batch.packages), 101).int_at("cents")
+      }
+    }
+
+    for batch in reverse batches {
+      for _ in 0..batch.meals {
+        expect ann.shelf() != []
+        meal = ann.eat(mates[..batch.eaters], tofu, batch.part(batch.meals))
+        expect meal.status() == 201
+        for at in 0..meal.int_at("portions.size") { charged += meal.int_at("portions.{at}.cents") }
+      }
+    }
+
+    expect ann.shelf() == [] and charged == paid
+    expect ann.eat([ann], tofu, "0.001 g").text_at("code") == "not_enough"
+    expect ann.balances() == mates.map(mate => balance_by_receipts(mate.id))
   })
 }
 
