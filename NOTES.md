@@ -9,11 +9,12 @@ None.
 1. Nobody takes my private food for a meal that I'm not eating.
 2. A meal doesn't touch anyone else's food while its eaters have their own.
 3. I don't pay for communal food that was bought and spoiled while I was away, even if I log the trip afterward.
-4. The household's credits and debts add up to exactly zero cents, and a package is never charged for more than it cost.
+4. The household's credits and debts add up to exactly zero cents, and a package is never charged for more than it cost. A finished one has been charged for exactly its price.
 5. Canceling a circle of favors changes nobody's balance, and leaves no circle.
 6. I'm not sent shopping while someone at home who owes more has nothing to buy.
 7. Nobody outside my kitchen can see or change it.
 8. I'm not said to have finished a package that someone ate from on a later day.
+9. If we eat exactly what we bought, in any units, no meal is refused and nothing is left. That needn't hold across a correction of the food's weights.
 
 ## Other rules
 
@@ -21,7 +22,8 @@ None.
 - There's no moving out and no cash payment. Someone who leaves logs an absence that ends far in the future, and keeps their balance and their token.
 
 **Measures**
-- A teaspoon is 5 ml, a tablespoon 15 and a cup 240. Amounts are rounded down to a milligram.
+- A teaspoon is 5 ml, a tablespoon 15 and a cup 240.
+- Weights are kept exactly. They're shown rounded down to 0.001 g, but never to 0, so the ones that are shown may not quite add up.
 - Correcting a food's weights doesn't change what's been logged.
 - Two housemates, or two foods, can't have names that differ only in case or outer spaces.
 
@@ -30,7 +32,9 @@ None.
 - An eater's helping comes from their own private food, their own communal food, the other eaters' communal food, the other eaters' private food, and last everyone else's communal food. Within each, the earliest bought goes first.
 - So an eater's private food may feed the others at that meal, and its owner is credited for it.
 - A meal only uses packages that were bought by its day, and that are still on the shelf when it's logged. If that's too little of any food, the whole meal is refused with 409 `not_enough`.
-- A portion costs its part of the package's price, to about a cent. A finished package has been charged for exactly its price.
+- A shortage of 0.001 g is always too little. A smaller one is, only if the meal and the stock would show as different weights.
+- A meal that would leave under 0.001 g in a package takes that crumb too, and finishes it.
+- A portion costs its part of the package's price, to about a cent.
 - Of the meals that used a finished package, the one eaten on the latest day finished it. If that day has several, it's the one logged last. `finished_by` lists those who had some of the package in that meal.
 - A meal can be undone by its eaters, or by whoever logged it. Later meals keep their packages. If a package has spoiled since, the food that goes back spoils with it.
 - Only its buyer can undo a purchase, and only while none of it has been eaten.

@@ -4,7 +4,7 @@ An HTTP service for a shared student kitchen, on Postgres. Housemates log purcha
 
 ## Running it
 
-Build it with `stet release`, which writes the program to out/. It needs Postgres 14 or later, and makes its own tables.
+Build it with `stet release`, which writes the program to out/. It needs Postgres 14 or later, and makes its own tables. Stop the old build before you start a newer one, which may convert them.
 
 | Setting | |
 |-|-|
@@ -63,7 +63,7 @@ Packages and meals come 100 at a time, or `limit`. Pass a page's `next` as `afte
 
 These are proved of the functions in src/rules/, for every input on which they return:
 
-- **Meals.** A meal takes no private food from anyone who isn't eating. An eater gets another's food only when they have none of their own left, and the meal gets an outsider's only when no eater has any. Helpings are equal to within a milligram, each package loses just the weight and cents that were served from it, and a food is refused only if there's too little that may be used.
+- **Meals.** A meal takes no private food from anyone who isn't eating. An eater gets another's food only when they have none of their own left, and the meal gets an outsider's only when no eater has any. Each package loses just the weight and cents that were served from it. A food is served if there's enough that may be used, and found short if a milligram or more is missing. No package that a meal uses is left with a crumb of under a milligram, and adding those crumbs to the portions takes no larger remainder. Before they're added, helpings are equal to within a milligram.
 - **Spoiled food.** Its shares add up to the loss, are equal to within a cent, and fall on just those who were home on some day from its purchase to its spoiling. If nobody was, the buyer pays.
 - **Balances.** Each is what that housemate is owed less what they owe, and they add up to exactly zero.
 - **Circles.** Canceling them changes no balance, adds to no debt, and leaves no circle.
@@ -71,4 +71,4 @@ These are proved of the functions in src/rules/, for every input on which they r
 
 The database checks at every commit that a package's portions and what's left of it add up to its weight and its price.
 
-The rest is only tested. That includes loading the right rows for those functions and saving their answers, adding portions up into debts, converting units, pricing a part of a package, which of several packages goes first, what's running low, who counts as a shopper, who receives a replacement, keeping kitchens apart, and simultaneous or repeated requests. Random runs compare the balances with a separate count from the receipts. slow/largest.py fills every quota, and then the balances take about a second, and a meal that uses 50,000 packages about 17.
+The rest is only tested. That includes loading the right rows for those functions and saving their answers, adding portions up into debts, converting units, who finished a package, pricing a part of a package, which of several packages goes first, what's running low, who counts as a shopper, who receives a replacement, keeping kitchens apart, and simultaneous or repeated requests. Random runs compare the balances with a separate count from the receipts. slow/largest.py fills every quota, and then the balances take about a second, and a meal that uses 50,000 packages about 17.

@@ -13,6 +13,7 @@ import urllib.request
 
 ADMIN_TOKEN = "the operator's token for scripts"
 URL = f"http://127.0.0.1:{os.environ['PORT']}"
+GRAM = 240_000_000  # in specks
 
 
 def call(token, method, path, body=None, status=200):
@@ -86,16 +87,16 @@ def long_history():
     person, food = kitchen.people[0], kitchen.foods[0]
     sql(f"""
         insert into package (kitchen_id, food_id, buyer_id, owner_id, is_private, bought_on,
-            spoiled_on, milligrams, cents, milligrams_left, cents_left)
+            spoiled_on, specks, cents, specks_left, cents_left)
           select {kitchen.id}, {food} + n % 1000, {person} + n % 40, {person} + n % 40, false,
-            '2020-01-01', case when n < 49600 then date '2020-12-31' end, 1000000, 900 + n % 977,
-            case when n < 49600 then 900000 else 1000000 end,
+            '2020-01-01', case when n < 49600 then date '2020-12-31' end, {1000 * GRAM}, 900 + n % 977,
+            case when n < 49600 then {900 * GRAM} else {1000 * GRAM} end,
             case when n < 49600 then 800 else 900 end + n % 977
           from generate_series(0, 49998) n;
         insert into meal (kitchen_id, eaten_on, logged_by, eater_ids)
           values ({kitchen.id}, '2020-01-01', {person}, array[{person}]);
-        insert into portion (kitchen_id, meal_id, package_id, eater_id, milligrams, cents)
-          select kitchen_id, (select max(id) from meal), id, {person} + (id / 40 + n * 3) % 40, 10000, 10
+        insert into portion (kitchen_id, meal_id, package_id, eater_id, specks, cents)
+          select kitchen_id, (select max(id) from meal), id, {person} + (id / 40 + n * 3) % 40, {10 * GRAM}, 10
           from package, generate_series(1, 10) n
           where kitchen_id = {kitchen.id} and spoiled_on is not null""")
     sql("analyze package, portion")
@@ -131,8 +132,8 @@ def one_huge_meal():
     person, food = kitchen.people[0], kitchen.foods[0]
     sql(f"""
         insert into package (kitchen_id, food_id, buyer_id, owner_id, is_private, bought_on,
-            milligrams, cents, milligrams_left, cents_left)
-          select {kitchen.id}, {food}, {person}, {person}, false, '2020-01-01', 1000, 7, 1000, 7
+            specks, cents, specks_left, cents_left)
+          select {kitchen.id}, {food}, {person}, {person}, false, '2020-01-01', {GRAM}, 7, {GRAM}, 7
           from generate_series(1, 50000)""")
     sql("analyze package, portion")
     meal = kitchen.eat([food] * 100, 500)

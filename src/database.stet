@@ -152,5 +152,28 @@ pub Migrations is db.Schema {
           add foreign key (kitchen_id, package_id) references package (kitchen_id, id)
         """,
     ),
+    db_rules.drop("package_adds_up"),
+    db.step(
+      "weigh_in_specks",
+      """
+        alter table package rename milligrams to specks;
+        alter table package rename milligrams_left to specks_left;
+        alter table portion rename milligrams to specks;
+        alter table errand rename milligrams to specks;
+        update package set specks = specks * 240000, specks_left = specks_left * 240000;
+        update portion set specks = specks * 240000;
+        update errand set specks = specks * 240000
+        """,
+    ).block_rollback(),
+    db_rules.always(
+      "package_adds_up_in_specks",
+      "package",
+      """
+        specks - specks_left
+            = (select coalesce(sum(specks), 0) from portion where package_id = package.id)
+          and cents - cents_left
+            = (select coalesce(sum(cents), 0) from portion where package_id = package.id)
+        """,
+    ),
   ]
 }

@@ -10,7 +10,7 @@ import server/verbs { Verbs }
 import ./access { Foods, Housemate }
 import ./names { Name }
 import ./quotas
-import ./rules/measures { Measures, Milligrams, Quantity, Unit, Weight }
+import ./rules/measures { Measures, Quantity, Specks, Unit, Weight }
 
 pub fn add_routes(edit router: http.Router<Text>) {
   router.query("GET /kitchens/:kitchen/foods", list_foods)
@@ -89,13 +89,7 @@ fn replace_food(me: Housemate, edit tx: Tx, id: Int, new: NewFood) -> Food {
 }
 
 // Weighs an amount that a request gives. Fails with 400 if that can't be done.
-pub fn weigh(
-  me: Housemate,
-  edit tx: Tx,
-  food_id: Int,
-  quantity: Quantity,
-  unit: Unit,
-) -> Milligrams {
+pub fn weigh(me: Housemate, edit tx: Tx, food_id: Int, quantity: Quantity, unit: Unit) -> Specks {
   food = tx.one<Measures>("select * from {me.foods()} where id = {food_id}")
     else fail error.bad_request("The kitchen has no such food.", code: "unknown_food")
   measures.weigh(quantity, unit, food) catch e { fail refusal(e) }

@@ -658,6 +658,45 @@ test "a liter finishes a package that was logged by a liter's weight" {
   })
 }
 
+test "eaters who share just what they each bought finish their own packages" {
+  with_kitchen((ann, bo, cy) => {
+    mates = [ann, bo, cy]
+    eaters = mates[..each(2, 3)]
+    cartons = eaters.map(eater => eater.buy(milk, "500 ml", 60))
+    expect packages_in(ann.eat(eaters, milk, "{500 * eaters.size} ml")) == cartons
+    for at, eater in eaters { expect eater.has_finished(cartons[at]) }
+    expect ann.balances() == [0, 0, 0]
+  })
+}
+
+test "a portion of under a milligram counts as eaten, and can be undone and finished" {
+  with_kitchen((ann, bo, cy) => {
+    _ = ann.buy(milk, "1033.333 g", 120)
+    second = ann.buy(milk, "500 ml", 60)
+    meal = bo.eat([bo], milk, "1 l")
+    expect meal.json_at("portions.1.grams") == "0.001"
+    expect ann.grams_left(milk) == ["0.000", "516.666"]
+    expect ann.delete("/packages/{second}").text_at("code") == "in_use"
+
+    _ = cy.eat([cy], milk, "516.666 g")
+    expect bo.delete("/meals/{meal.int_at("id")}").status() == 204
+    expect ann.grams_left(milk) == ["1033.333", "0.001"]
+    _ = (bo.eat([bo], milk, "1033.333 g"), ann.eat([ann], milk, "0.001 g"))
+    expect ann.has_finished(second)
+  })
+}
+
+test "a liter is running low after three glasses" {
+  with_kitchen((ann, bo, _) => {
+    _ = ann.buy(milk, "1 l", 120)
+    for _ in 0..3 {
+      expect bo.eat([bo], milk, "250 ml").int_at("portions.0.cents") == 30
+    }
+
+    expect ann.draw_up() == [(milk, bo.id, ann.id)]
+  })
+}
+
 // An amount that's bought in equal packages and eaten in equal meals.
 data Batch {
   unit: measures.Unit,

@@ -15,7 +15,7 @@ import ./foods
 import ./kitchens
 import ./names { Name }
 import ./quotas
-import ./rules/measures { Grams, Milligrams, Quantity, Unit }
+import ./rules/measures { Grams, Quantity, Specks, Unit, milligram, shown_milligrams }
 import ./rules/serving { Package }
 
 pub fn add_routes(edit router: http.Router<Text>) {
@@ -58,7 +58,9 @@ fn list_meals(me: Housemate, edit tx: Tx, paging: owned.Wanted<100>) -> Page<Mea
 fn show_meal(me: Housemate, edit tx: Tx, id: Int) -> MealView {
   Meal { id: _, name, eaten_on, logged_by, eater_ids } = error.found(tx.find<Meal>(me.meals(), id))
   portions = tx.all<PortionView>("""
-    select eater_id, food_id, package_id, owner_id, portion.milligrams * 0.001 as grams, portion.cents
+    select eater_id, food_id, package_id, owner_id,
+      greatest(div(portion.specks, {milligram}), least(portion.specks, 1)) * 0.001 as grams,
+      portion.cents
     from {me.portions()} join {me.packages()} on package.id = portion.package_id
     where meal_id = {id} order by food_id, eater_id, package_id
     """)
@@ -101,18 +103,18 @@ fn log_meal(me: Housemate, edit tx: Tx, new: NewMeal) -> Created<MealView> {
 }
 
 // A recipe may list a food twice, as with butter for the dough and for the pan.
-fn weigh_all(me: Housemate, edit tx: Tx, ingredients: [Ingredient]) -> Map<Int, Milligrams> {
-  var amounts = Map<Int, Milligrams>()
+fn weigh_all(me: Housemate, edit tx: Tx, ingredients: [Ingredient]) -> Map<Int, Specks> {
+  var amounts = Map<Int, Specks>()
   for ingredient in ingredients {
     Ingredient { food_id, quantity, unit } = ingredient
     total = (amounts.get(food_id) else 0) + foods.weigh(me, edit tx, food_id, quantity, unit)
-    amounts[food_id] = Milligrams.of(total) else fail foods.refusal(:over_a_tonne)
+    amounts[food_id] = Specks.of(total) else fail foods.refusal(:over_a_tonne)
   }
 
   amounts
 }
 
-data PortionRow is Row { meal_id: Int, package_id: Int, eater_id: Int, milligrams: Int, cents: Int }
+data PortionRow is Row { meal_id: Int, package_id: Int, eater_id: Int, specks: Int, cents: Int }
 
 fn take_from_shelf(
   me: Housemate,
@@ -121,18 +123,19 @@ fn take_from_shelf(
   eaten_on: Date,
   eaters: Eaters,
   food_id: Int,
-  amount: Milligrams,
+  amount: Specks,
 ) -> List<PortionRow> {
   shelf = tx.all<Package>("""
     select * from {me.packages()}
-    where food_id = {food_id} and milligrams_left > 0 and spoiled_on is null
+    where food_id = {food_id} and specks_left > 0 and spoiled_on is null
       and bought_on <= {eaten_on}
     order by bought_on, id
     """)
 
   served = serving.serve(shelf, eaters, amount) catch e {
+    missing = shown_milligrams(amount - e.in_stock)
     fail error.conflict(
-      "Food {food_id} is {Grams.units(e.missing)} g short. Log its purchase first, or use less.",
+      "Food {food_id} is {Grams.units(missing)} g short. Log its purchase first, or use less.",
       code: "not_enough",
     )
   }
@@ -145,7 +148,7 @@ fn take_from_shelf(
     meal_id,
     package_id: shelf[portion.at].id,
     eater_id: portion.eater_id,
-    milligrams: portion.milligrams,
+    specks: portion.specks,
     cents: portion.cents,
   })
 }
@@ -160,8 +163,8 @@ fn undo_meal(me: Housemate, edit tx: Tx, id: Int) {
   portions = me.portions().where("meal_id = {id}")
   tx.execute("""
     update {me.packages()}
-    set milligrams_left = milligrams_left
-        + (select sum(portion.milligrams) from {portions} where portion.package_id = package.id),
+    set specks_left = specks_left
+        + (select sum(portion.specks) from {portions} where portion.package_id = package.id),
       cents_left = cents_left
         + (select sum(portion.cents) from {portions} where portion.package_id = package.id)
     where id in (select portion.package_id from {portions})

@@ -12,7 +12,7 @@ import ./access { Housemate }
 import ./days
 import ./foods
 import ./quotas
-import ./rules/measures { Grams, Quantity, Unit }
+import ./rules/measures { Grams, Quantity, Unit, milligram }
 import ./rules/money { Cents }
 import ./shopping
 
@@ -40,8 +40,10 @@ pub data PackageView is Json, Row {
 
 fn views(me: Housemate) -> sql.Rows<PackageView> {
   """
-    select id, food_id, buyer_id, owner_id, is_private, bought_on, milligrams * 0.001 as grams,
-      cents, milligrams_left * 0.001 as grams_left, cents_left, spoiled_on
+    select id, food_id, buyer_id, owner_id, is_private, bought_on,
+      greatest(div(specks, {milligram}), least(specks, 1)) * 0.001 as grams,
+      cents, greatest(div(specks_left, {milligram}), least(specks_left, 1)) * 0.001 as grams_left,
+      cents_left, spoiled_on
     from {me.packages()}
     """
 }
@@ -61,7 +63,7 @@ data Purchase is Json {
 
 fn log_purchase(me: Housemate, edit tx: Tx, new: Purchase) -> Created<PackageView> {
   bought_on = days.not_in_future("bought_on", new.bought_on, me.today)
-  milligrams = foods.weigh(me, edit tx, new.food_id, new.quantity, new.unit)
+  specks = foods.weigh(me, edit tx, new.food_id, new.quantity, new.unit)
   quotas.require_room(edit tx, me.packages().read_only(), quotas.packages)
   owner_id = if new.is_private {
     me.id
@@ -71,11 +73,11 @@ fn log_purchase(me: Housemate, edit tx: Tx, new: Purchase) -> Created<PackageVie
 
   id = row.required(tx.execute_one<Int>("""
     insert into {me.packages()} (
-      food_id, buyer_id, owner_id, is_private, bought_on, milligrams, cents,
-      milligrams_left, cents_left)
+      food_id, buyer_id, owner_id, is_private, bought_on, specks, cents,
+      specks_left, cents_left)
     values (
-      {new.food_id}, {me.id}, {owner_id}, {new.is_private}, {bought_on}, {milligrams}, {new.cents},
-      {milligrams}, {new.cents})
+      {new.food_id}, {me.id}, {owner_id}, {new.is_private}, {bought_on}, {specks}, {new.cents},
+      {specks}, {new.cents})
     returning id
     """))
 
@@ -107,7 +109,9 @@ fn show_package(me: Housemate, edit tx: Tx, id: Int) -> History {
   package = find(me, edit tx, id)
   portions = me.portions().where("package_id = {id}")
   eaters = tx.all<Eater>("""
-    select eater_id as housemate_id, sum(milligrams) * 0.001 as grams, sum(cents)::bigint as cents
+    select eater_id as housemate_id,
+      greatest(div(sum(specks), {milligram}), least(sum(specks), 1)) * 0.001 as grams,
+      sum(cents)::bigint as cents
     from {portions} group by 1 order by 2 desc, 1
     """)
 
@@ -125,7 +129,7 @@ fn show_package(me: Housemate, edit tx: Tx, id: Int) -> History {
 fn undo_purchase(me: Housemate, edit tx: Tx, id: Int) {
   package = find(me, edit tx, id)
   if package.buyer_id != me.id { fail error.forbidden("Only its buyer can undo a purchase.") }
-  if package.grams_left != package.grams {
+  if tx.one<Int>("select id from {me.portions()} where package_id = {id} limit 1") is not none {
     fail error.conflict("Some of it has been eaten. Undo those meals first.", code: "in_use")
   }
 

@@ -8,7 +8,7 @@ import ./absences
 import ./access { Housemate }
 import ./ledger
 import ./rules/errands
-import ./rules/measures { Grams }
+import ./rules/measures { Grams, milligram }
 import ./rules/money { Cents }
 
 pub fn add_routes(edit router: http.Router<Text>) {
@@ -30,13 +30,14 @@ data ShoppingList is Json { items: List<Item> }
 
 fn show_list(me: Housemate, edit tx: Tx) -> ShoppingList {
   ShoppingList {
-    items: tx.all<Item>(
-      "select *, milligrams * 0.001 as grams from {me.errands()} order by cents desc, food_id"
-    ),
+    items: tx.all<Item>("""
+      select *, greatest(div(specks, {milligram}), least(specks, 1)) * 0.001 as grams
+      from {me.errands()} order by cents desc, food_id
+      """),
   }
 }
 
-data ErrandRow is Row { food_id: Int, milligrams: Int, cents: Int, buyer_id: Int, receiver_id: Int }
+data ErrandRow is Row { food_id: Int, specks: Int, cents: Int, buyer_id: Int, receiver_id: Int }
 
 // The new list replaces the last one.
 fn draw_up(me: Housemate, edit tx: Tx) -> Created<ShoppingList> {
@@ -51,7 +52,7 @@ fn draw_up(me: Housemate, edit tx: Tx) -> Created<ShoppingList> {
 
   rows = List.filled_by(needs.size, at => ErrandRow {
     food_id: needs[at].food_id,
-    milligrams: needs[at].milligrams,
+    specks: needs[at].specks,
     cents: needs[at].cents,
     buyer_id: assigned[at].buyer_id,
     receiver_id: assigned[at].receiver_id,
@@ -63,20 +64,20 @@ fn draw_up(me: Housemate, edit tx: Tx) -> Created<ShoppingList> {
 }
 
 // A food's latest communal package, and how much is left in all of its communal packages.
-data Stock is Row { food_id: Int, milligrams: Int, cents: Cents, in_stock: Int }
+data Stock is Row { food_id: Int, specks: Int, cents: Cents, in_stock: i128 }
 
 // Returns the dearest first.
 fn running_low(me: Housemate, edit tx: Tx) -> List<Stock> {
   stocks = tx.all<Stock>("""
-    select distinct on (food_id) food_id, milligrams, cents,
-      (sum(case when spoiled_on is null then milligrams_left else 0 end)
-        over (partition by food_id))::bigint as in_stock
+    select distinct on (food_id) food_id, specks, cents,
+      (sum(case when spoiled_on is null then specks_left else 0 end)
+        over (partition by food_id))::text as in_stock
     from {me.packages()} join {me.foods()} on food.id = package.food_id
     where not is_private and is_restocked
     order by food_id, bought_on desc, package.id desc
     """)
   stocks
-    .filter(stock => errands.is_running_low(stock.in_stock, stock.milligrams))
+    .filter(stock => errands.is_running_low(stock.in_stock, stock.specks))
     .sorted_by(stock => -stock.cents)
 }
 

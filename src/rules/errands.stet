@@ -3,8 +3,8 @@ import ./debts { Balance }
 import ./money { Cents }
 
 // A food is replaced once the communal stock is down to a quarter of its usual package.
-pub fn is_running_low(milligrams_left: Int, usual_package: Int) -> Bool {
-  milligrams_left * 4 <= usual_package
+pub fn is_running_low(specks_left: i128, usual_package: Int) -> Bool {
+  specks_left * 4 <= usual_package
 }
 
 // Returns each item's buyer, as a position in `shoppers`. Pass the dearest item first, so that it

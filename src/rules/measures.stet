@@ -1,9 +1,14 @@
-// Turns spoons, cups and pieces into weights. All food is counted in whole milligrams.
+// Turns spoons, cups and pieces into weights. All food is counted in whole specks.
 import json { Json }
 import sql { Row }
 
-pub const tonne = 1_000_000_000
-pub type Milligrams = Int where 0 <= it <= tonne
+const ml_per_cup = 240
+
+// A milligram has a speck for each microliter in a cup, which makes every amount that can be logged
+// a whole number of specks. The database's weights are in specks too.
+pub const milligram = 1000 * ml_per_cup
+pub const tonne = 1_000_000_000 * milligram
+pub type Specks = Int where 0 <= it <= tonne
 
 // What people read and write. Its smallest step is a milligram.
 pub type Grams = Decimal(3)
@@ -21,32 +26,36 @@ pub Measures is Row
 
 pub type Unmeasurable = no_cup_weight | no_piece_weight | under_a_milligram | over_a_tonne
 
-const ml_per_cup = 240
-
-// This rounds down, so a cup that was bought always has 48 teaspoons in it.
-pub fn weigh(quantity: Quantity, unit: Unit, food: Measures) -> Milligrams {
-  thousandths = quantity.units
-  milligrams = match unit {
-    :g => thousandths
-    :kg => thousandths * 1000
-    :ml => by_volume(thousandths, food)
-    :l => by_volume(thousandths * 1000, food)
-    :tsp => by_volume(thousandths * 5, food)
-    :tbsp => by_volume(thousandths * 15, food)
-    :cup => by_volume(thousandths * ml_per_cup, food)
-    :piece => {
-      piece = food.grams_per_piece else fail Unmeasurable.no_piece_weight
-      thousandths * piece.units / 1000
-    }
-  }
-
-  if milligrams == 0 { fail Unmeasurable.under_a_milligram }
-  Milligrams.of(milligrams) else fail Unmeasurable.over_a_tonne
+// This rounds nothing, so amounts that add up have weights that add up.
+pub fn weigh(quantity: Quantity, unit: Unit, food: Measures) -> Specks {
+  specks = i128(quantity.units) * weigh_thousandth(unit, food)
+  if specks < milligram { fail Unmeasurable.under_a_milligram }
+  Specks.of(specks) else fail Unmeasurable.over_a_tonne
 }
 
-fn by_volume(microliters: Int, food: Measures) -> Int {
-  cup = food.grams_per_cup else fail Unmeasurable.no_cup_weight
+fn weigh_thousandth(unit: Unit, food: Measures) -> Int {
+  match unit {
+    :g => milligram
+    :kg => 1000 * milligram
+    :ml => weigh_microliter(food)
+    :l => 1000 * weigh_microliter(food)
+    :tsp => 5 * weigh_microliter(food)
+    :tbsp => 15 * weigh_microliter(food)
+    :cup => ml_per_cup * weigh_microliter(food)
+    :piece => {
+      piece = food.grams_per_piece else fail Unmeasurable.no_piece_weight
+      piece.units * (milligram / 1000)
+    }
+  }
+}
 
-  // The product can overflow an Int, but the quotient can't.
-  Int(i128(microliters) * cup.units / (ml_per_cup * 1000))
+// A microliter weighs as many specks as a cup does milligrams.
+fn weigh_microliter(food: Measures) -> Int {
+  cup = food.grams_per_cup else fail Unmeasurable.no_cup_weight
+  cup.units
+}
+
+// People see a weight rounded down, but never to nothing. The replies' SQL does the same.
+pub fn shown_milligrams(weight: Specks) -> Int {
+  if 0 < weight < milligram { 1 } else { weight / milligram }
 }

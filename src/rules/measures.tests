@@ -1,11 +1,11 @@
 const rice = Measures { grams_per_cup: 185 }
 const egg = Measures { grams_per_piece: 50 }
 
-expect weigh(2.5, :g, rice) == 2500 and weigh(2.5, :kg, egg) == 2_500_000
-expect weigh(2, :cup, rice) == 370_000 and weigh(16, :tbsp, rice) == 185_000
-expect weigh(1, :tsp, rice) == 3854
-expect weigh(240, :ml, rice) == 185_000 and weigh(1.2, :l, rice) == 925_000
-expect weigh(1.5, :piece, egg) == 75_000
+expect weigh(2.5, :g, rice) == 2500 * milligram and weigh(2.5, :kg, egg) == 2_500_000 * milligram
+expect weigh(2, :cup, rice) == 370_000 * milligram and weigh(16, :tbsp, rice) == 185_000 * milligram
+expect shown_milligrams(weigh(1, :tsp, rice)) == 3854
+expect weigh(240, :ml, rice) == 185_000 * milligram and weigh(1.2, :l, rice) == 925_000 * milligram
+expect weigh(1.5, :piece, egg) == 75_000 * milligram
 
 expect weigh(1, :cup, egg) fails :no_cup_weight
 expect weigh(1, :piece, rice) fails :no_piece_weight
@@ -15,5 +15,5 @@ expect weigh(1_000_000, :l, Measures { grams_per_cup: 100_000 }) fails :over_a_t
 test "a cup can always be eaten by the spoonful" (grams_per_cup: Weight) {
   food = Measures { grams_per_cup }
   spoon = weigh(1, :tsp, food) catch :under_a_milligram { return }
-  expect 0 <= weigh(1, :cup, food) - 48 * spoon < 48
+  expect weigh(1, :cup, food) == 48 * spoon
 }

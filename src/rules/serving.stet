@@ -1,43 +1,43 @@
 // Decides whose packages a meal used, and what each eater's part of them cost.
 import sql { Row }
-import ./measures { Milligrams }
+import ./measures { Specks, milligram, shown_milligrams }
 import ./money { Cents }
 
-pub type PackageSize = Milligrams where it > 0
+pub type PackageSize = Specks where it > 0
 
 pub data Package {
   id: Int,
   owner_id: Int,
   is_private: Bool,
-  milligrams: PackageSize,
+  specks: PackageSize,
   cents: Cents,
-  milligrams_left: Milligrams,
+  specks_left: Specks,
   cents_left: Cents,
 }
 
 pub Package is Row
 
 // What one eater had from one package. `at` is the package's position on the shelf.
-pub data Portion { at: Size, eater_id: Int, milligrams: Milligrams, cents: Cents }
+pub data Portion { at: Size, eater_id: Int, specks: Specks, cents: Cents }
 
-pub data NotEnough { missing: Int }
+pub data NotEnough { in_stock: Specks }
 
 // Returns what the amount cost. What's left is priced from the whole package, so rounding doesn't
 // pile up over many spoonfuls, and whoever finishes it pays the last cent.
-fn Package.use(edit self, amount: Milligrams) -> Cents {
-  require amount <= @milligrams_left
+fn Package.use(edit self, amount: Specks) -> Cents {
+  require amount <= @specks_left
   claim self == Package {
     ..old self,
-    milligrams_left: old @milligrams_left - amount,
+    specks_left: old @specks_left - amount,
     cents_left: old @cents_left - result,
   }
 
-  claim if @milligrams_left == 0 { @cents_left == 0 }
+  claim if @specks_left == 0 { @cents_left == 0 }
 
-  @milligrams_left -= amount
+  @specks_left -= amount
 
   // After a meal is undone, what's left can be worth a little less than its weight says.
-  worth = min(@cents_left, @cents * @milligrams_left / @milligrams)
+  worth = Int(min(i128(@cents_left), i128(@cents) * @specks_left / @specks))
   cost = @cents_left - worth
   @cents_left = worth
   cost
@@ -62,27 +62,21 @@ fn Package.rank(self, eater: Int, eaters: [Int]) -> Int {
 // The shelf as the meal leaves it, and what was taken from it.
 pub data Served { shelf: List<Package>, portions: List<Portion> }
 
-// Takes `amount` of one food from the shelf, in equal helpings. Of packages that rank the same, the
-// earlier on the shelf goes first.
-pub fn serve(shelf: [Package], eaters: [Int], amount: Milligrams) -> Served {
+// Takes `amount` of one food from the shelf. People see weights in whole milligrams, so less than
+// one is neither a shortage nor a remainder.
+pub fn serve(shelf: [Package], eaters: [Int], amount: Specks) -> Served {
   require not eaters.is_empty() and are_distinct(eaters)
 
-  // A meal is refused only if there's too little that it may use.
-  claim fails == (available(shelf, eaters) < amount)
+  // A meal is accepted if there's enough that it may use, and refused if it's a milligram short.
+  claim if available(shelf, eaters) >= amount { succeeds }
+  claim if available(shelf, eaters) <= amount - milligram { fails }
 
   // Each package loses just the food and the cents that are in its portions.
   claim if succeeds { is_accounted_for(shelf, result.shelf, result.portions) }
 
-  // The eaters get the whole amount, in helpings that are equal to within a milligram.
-  claim if succeeds { result.portions.sum(portion => portion.milligrams) == amount }
+  // No package that it uses is left looking empty, for the next person to finish.
   claim if succeeds {
-    every portion in result.portions { eaters.has(portion.eater_id) }
-  }
-
-  claim if succeeds {
-    every eater in eaters {
-      0 <= eaten(result.portions, eater) - amount / eaters.size <= 1
-    }
+    every portion in result.portions { not (0 < result.shelf[portion.at].specks_left < milligram) }
   }
 
   // Nobody's private food is taken for a meal that they aren't eating.
@@ -108,7 +102,77 @@ pub fn serve(shelf: [Package], eaters: [Int], amount: Milligrams) -> Served {
     }
   }
 
-  helpings = money.split_evenly(amount, eaters.size)
+  var served = serve_exactly(shelf, eaters, amount) catch e {
+    if amount - e.in_stock >= milligram { fail e }
+    if shown_milligrams(e.in_stock) < shown_milligrams(amount) { fail e }
+    serve_exactly(shelf, eaters, e.in_stock)
+  }
+
+  served.add_crumbs(proof_only(shelf), proof_only(eaters))
+  served
+}
+
+// A crumb is a remainder of under a milligram. It goes to the last eater who had from its package.
+fn Served.add_crumbs(
+  edit self,
+  first_shelf: ProofOnly<List<Package>>,
+  eaters: ProofOnly<List<Int>>,
+) {
+  proved require is_sound(self, first_shelf, eaters)
+  claim is_sound(self, first_shelf, eaters)
+  claim every portion in @portions { not (0 < @shelf[portion.at].specks_left < milligram) }
+
+  // A milligram or more stays on the shelf.
+  claim keeps_remainders(old @shelf, @shelf)
+
+  for nth in reverse 0..@portions.size {
+    invariant is_sound(self, first_shelf, eaters) and keeps_remainders(old @shelf, @shelf)
+    invariant every done in nth..@portions.size {
+      not (0 < @shelf[@portions[done].at].specks_left < milligram)
+    }
+
+    at = @portions[nth].at
+    left = @shelf[at].specks_left
+    if 0 < left < milligram {
+      cents = @shelf[at].use(left)
+      @portions[nth] = Portion {
+        ..@portions[nth],
+        specks: @portions[nth].specks + left,
+        cents: @portions[nth].cents + cents,
+      }
+    }
+  }
+}
+
+// Takes just `amount`, in equal helpings. Of packages that rank the same, the earlier on the shelf
+// goes first.
+fn serve_exactly(shelf: [Package], eaters: [Int], amount: Specks) -> Served {
+  require not eaters.is_empty() and are_distinct(eaters)
+
+  // A meal is refused only if there's too little that it may use.
+  claim fails == (available(shelf, eaters) < amount)
+  claim if fails NotEnough { in_stock } { in_stock == available(shelf, eaters) }
+
+  // Each package loses just the food and the cents that are in its portions.
+  claim if succeeds { is_accounted_for(shelf, result.shelf, result.portions) }
+
+  // The eaters get the whole amount, in helpings that are equal to within a milligram.
+  claim if succeeds { result.portions.sum(portion => portion.specks) == amount }
+  claim if succeeds {
+    every portion in result.portions { eaters.has(portion.eater_id) }
+  }
+
+  claim if succeeds {
+    every eater in eaters {
+      0 <= eaten(result.portions, eater) - amount / milligram / eaters.size * milligram <= milligram
+    }
+  }
+
+  claim if succeeds {
+    every portion in result.portions { is_best_choice(portion, result.shelf, eaters) }
+  }
+
+  helpings = split_helpings(shelf, amount, eaters.size)
   spec first_helpings = helpings
   var meal = Meal {
     shelf,
@@ -140,8 +204,23 @@ pub fn serve(shelf: [Package], eaters: [Int], amount: Milligrams) -> Served {
   }
 
   missing = meal.wanted.sum()
-  if missing > 0 { fail NotEnough { missing } }
+  if missing > 0 { fail NotEnough { in_stock: amount - missing } }
   Served { shelf: meal.shelf, portions: meal.portions }
+}
+
+// Food that's all in whole milligrams stays that way, so that the weights that people see add up.
+fn split_helpings(shelf: [Package], amount: Specks, count: Size) -> List<Size> {
+  require count > 0
+  claim result.size == count and result.sum() == amount
+  claim every helping in result {
+    0 <= helping - amount / milligram / count * milligram <= milligram
+  }
+
+  if amount % milligram == 0 and shelf.all(package => package.specks_left % milligram == 0) {
+    money.split_evenly(amount / milligram, count).map(share => Size(share * milligram))
+  } else {
+    money.split_evenly(amount, count)
+  }
 }
 
 // A meal that's being served. `wanted` is how much more each of `eaters` is to get.
@@ -158,7 +237,7 @@ type Meal {
   claim every seat in 0..@eaters.size {
     eaten(@portions, @eaters[seat]) + @wanted[seat] == @helpings[seat]
   }
-  claim @portions.sum(portion => portion.milligrams) + @wanted.sum() == @helpings.sum()
+  claim @portions.sum(portion => portion.specks) + @wanted.sum() == @helpings.sum()
   claim available(@shelf, @eaters) - @wanted.sum()
     == available(@first_shelf, @eaters) - @helpings.sum()
   claim every portion in @portions { is_best_choice(portion, @shelf, @eaters) }
@@ -172,13 +251,13 @@ fn Meal.take_turn(edit self, seat: Size, rank: Int) {
   for at in 0..@shelf.size {
     invariant follows(old self, self)
     invariant every done in 0..at {
-      @shelf[done].milligrams_left == 0
+      @shelf[done].specks_left == 0
         or @shelf[done].rank(@eaters[seat], @eaters) != rank
         or @wanted[seat] == 0
     }
 
     if @wanted[seat] == 0 { return }
-    if @shelf[at].milligrams_left > 0 and @shelf[at].rank(@eaters[seat], @eaters) == rank {
+    if @shelf[at].specks_left > 0 and @shelf[at].rank(@eaters[seat], @eaters) == rank {
       @help(seat, at)
     }
   }
@@ -188,17 +267,17 @@ fn Meal.take_turn(edit self, seat: Size, rank: Int) {
 fn Meal.help(edit self, seat: Size, at: Size) {
   proved require seat < @eaters.size and at < @shelf.size
   proved require is_best_choice(
-    Portion { at, eater_id: @eaters[seat], milligrams: 0, cents: 0 },
+    Portion { at, eater_id: @eaters[seat], specks: 0, cents: 0 },
     @shelf,
     @eaters,
   )
   claim follows(old self, self)
-  claim @wanted[seat] == 0 or @shelf[at].milligrams_left == 0
+  claim @wanted[seat] == 0 or @shelf[at].specks_left == 0
 
-  milligrams = min(@wanted[seat], @shelf[at].milligrams_left)
-  cents = @shelf[at].use(milligrams)
-  @portions.push(Portion { at, eater_id: @eaters[seat], milligrams, cents })
-  @wanted[seat] -= milligrams
+  specks = min(@wanted[seat], @shelf[at].specks_left)
+  cents = @shelf[at].use(specks)
+  @portions.push(Portion { at, eater_id: @eaters[seat], specks, cents })
+  @wanted[seat] -= specks
 }
 
 pub fn are_distinct(eaters: [Int]) -> Bool {
@@ -211,41 +290,43 @@ pub fn are_distinct(eaters: [Int]) -> Bool {
 
 spec fn available(shelf: [Package], eaters: [Int]) -> Int {
   shelf.sum(package => {
-    if package.is_private and not eaters.has(package.owner_id) {
-      0
-    } else {
-      package.milligrams_left
-    }
+    if package.is_private and not eaters.has(package.owner_id) { 0 } else { package.specks_left }
   })
 }
 
 spec fn eaten(portions: [Portion], eater: Int) -> Int {
-  portions.sum(portion => if portion.eater_id == eater { portion.milligrams } else { 0 })
+  portions.sum(portion => if portion.eater_id == eater { portion.specks } else { 0 })
 }
 
 spec fn has_none_left(shelf: [Package], owner: Int) -> Bool {
-  every package in shelf { package.owner_id != owner or package.milligrams_left == 0 }
+  every package in shelf { package.owner_id != owner or package.specks_left == 0 }
 }
 
 spec fn is_accounted_for(before: [Package], after: [Package], portions: [Portion]) -> Bool {
   after.size == before.size and every at in 0..before.size {
     is_same_package(before[at], after[at])
-      and before[at].milligrams_left - after[at].milligrams_left
-        == portions.sum(portion => if portion.at == at { portion.milligrams } else { 0 })
+      and before[at].specks_left - after[at].specks_left
+        == portions.sum(portion => if portion.at == at { portion.specks } else { 0 })
       and before[at].cents_left - after[at].cents_left
         == portions.sum(portion => if portion.at == at { portion.cents } else { 0 })
   }
 }
 
+spec fn keeps_remainders(before: [Package], after: [Package]) -> Bool {
+  after.size == before.size and every at in 0..before.size {
+    before[at].specks_left < milligram or after[at] == before[at]
+  }
+}
+
 spec fn is_same_package(a: Package, b: Package) -> Bool {
-  a == Package { ..b, milligrams_left: a.milligrams_left, cents_left: a.cents_left }
+  a == Package { ..b, specks_left: a.specks_left, cents_left: a.cents_left }
 }
 
 // ## What the proofs keep track of
 
 spec fn has_nothing_under(rank: Int, shelf: [Package], eater: Int, eaters: [Int]) -> Bool {
   every package in shelf {
-    package.milligrams_left == 0 or package.rank(eater, eaters) >= rank
+    package.specks_left == 0 or package.rank(eater, eaters) >= rank
   }
 }
 
@@ -253,6 +334,12 @@ spec fn is_best_choice(portion: Portion, shelf: [Package], eaters: [Int]) -> Boo
   if portion.at >= shelf.size or not eaters.has(portion.eater_id) { return false }
   rank = shelf[portion.at].rank(portion.eater_id, eaters)
   rank < off_limits and has_nothing_under(rank, shelf, portion.eater_id, eaters)
+}
+
+spec fn is_sound(served: Served, first_shelf: [Package], eaters: [Int]) -> Bool {
+  eaters.size <= Size.max_items()
+    and is_accounted_for(first_shelf, served.shelf, served.portions)
+    and every portion in served.portions { is_best_choice(portion, served.shelf, eaters) }
 }
 
 spec fn is_ready_for(meal: Meal, seat: Int, rank: Int) -> Bool {
@@ -269,6 +356,6 @@ spec fn follows(before: Meal, after: Meal) -> Bool {
     and (every seat in 0..before.eaters.size { after.wanted[seat] <= before.wanted[seat] })
     and every at in 0..before.shelf.size {
       is_same_package(before.shelf[at], after.shelf[at])
-        and after.shelf[at].milligrams_left <= before.shelf[at].milligrams_left
+        and after.shelf[at].specks_left <= before.shelf[at].specks_left
     }
 }

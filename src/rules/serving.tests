@@ -3,26 +3,27 @@ const bo = 2
 const cy = 3
 
 // A full package, at a cent for each milligram unless it has a price.
-fn communal(owner_id: Int, milligrams: PackageSize, price: Cents? = none) -> Package {
+fn communal(owner_id: Int, milligrams: Int, price: Cents? = none) -> Package {
   cents = price else milligrams
   Package {
     id: 0,
     owner_id,
     is_private: false,
-    milligrams,
+    specks: milligrams * milligram,
     cents,
-    milligrams_left: milligrams,
+    specks_left: milligrams * milligram,
     cents_left: cents,
   }
 }
 
-fn private(owner_id: Int, milligrams: PackageSize) -> Package {
+fn private(owner_id: Int, milligrams: Int) -> Package {
   Package { ..communal(owner_id, milligrams), is_private: true }
 }
 
-// Returns each portion's eater, package and weight.
-fn served(shelf: [Package], eaters: [Int], amount: Milligrams) -> List<(Int, Int, Int)> {
-  serve(shelf, eaters, amount).portions.map(p => (p.eater_id, Int(p.at), Int(p.milligrams)))
+// Returns each portion's eater, package and milligrams.
+fn served(shelf: [Package], eaters: [Int], milligrams: Int) -> List<(Int, Int, Int)> {
+  serve(shelf, eaters, milligrams * milligram).portions
+    .map(p => (p.eater_id, Int(p.at), p.specks / milligram))
 }
 
 test "an eater uses their private food, then their communal food, then the oldest of the rest" {
@@ -34,7 +35,7 @@ test "an eater uses their private food, then their communal food, then the oldes
     private(bo, 10),
   ]
   expect served(shelf, [ann], 35) == [(ann, 3, 10), (ann, 2, 10), (ann, 0, 10), (ann, 1, 5)]
-  expect served(shelf, [ann], 41) fails NotEnough { missing: 1 }
+  expect served(shelf, [ann], 41) fails NotEnough { in_stock: 40 * milligram }
 }
 
 test "two eaters who both have food each use their own" {
@@ -61,7 +62,7 @@ test "each spoonful costs within a cent of its worth, and they add up to the pri
   if size == 0 { return }
   var package = communal(ann, size, price), paid = 0
   for spoonful in spoonfuls {
-    cost = package.use(spoonful)
+    cost = package.use(spoonful * milligram)
     expect (cost * size - price * spoonful).abs() < size
     paid += cost
   }
