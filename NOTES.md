@@ -2,7 +2,7 @@
 
 ## Open questions about the spec
 
-None.
+1. **May a meal be made of crumbs alone?** Eating 1033.333 g from each of three 1 l cartons finishes them, and is 0.001 g less than was bought. A meal of that 0.001 g is refused, despite rule 9, since finished packages give nothing to a later meal.
 
 ## What must always hold
 
@@ -32,8 +32,8 @@ None.
 - An eater's helping comes from their own private food, their own communal food, the other eaters' communal food, the other eaters' private food, and last everyone else's communal food. Within each, the earliest bought goes first.
 - So an eater's private food may feed the others at that meal, and its owner is credited for it.
 - A meal only uses packages that were bought by its day, and that are still on the shelf when it's logged. If that's too little of any food, the whole meal is refused with 409 `not_enough`.
-- A shortage of 0.001 g is always too little. A smaller one is, only if the meal and the stock would show as different weights.
-- A meal that would leave under 0.001 g in a package takes that crumb too, and finishes it.
+- A shortage of 0.001 g is too little. A smaller one is, only if the meal and the stock would show as different weights.
+- A meal that would leave under 0.001 g in a package takes that crumb too, and finishes it. A later meal that's short by just what such crumbs came to is accepted, and finishes what's there.
 - A portion costs its part of the package's price, to about a cent.
 - Of the meals that used a finished package, the one eaten on the latest day finished it. If that day has several, it's the one logged last. `finished_by` lists those who had some of the package in that meal.
 - A meal can be undone by its eaters, or by whoever logged it. Later meals keep their packages. If a package has spoiled since, the food that goes back spoils with it.

@@ -71,4 +71,4 @@ These are proved of the functions in src/rules/, for every input on which they r
 
 The database checks at every commit that a package's portions and what's left of it add up to its weight and its price.
 
-The rest is only tested. That includes loading the right rows for those functions and saving their answers, adding portions up into debts, converting units, who finished a package, pricing a part of a package, which of several packages goes first, what's running low, who counts as a shopper, who receives a replacement, keeping kitchens apart, and simultaneous or repeated requests. Random runs compare the balances with a separate count from the receipts. slow/largest.py fills every quota, and then the balances take about a second, and a meal that uses 50,000 packages about 17.
+The rest is only tested. That includes loading the right rows for those functions and saving their answers, adding portions up into debts, converting units, who finished a package, accepting a meal that's short only by earlier meals' crumbs, pricing a part of a package, which of several packages goes first, what's running low, who counts as a shopper, who receives a replacement, keeping kitchens apart, and simultaneous or repeated requests. Random runs compare the balances with a separate count from the receipts. slow/largest.py fills every quota, and then the balances take about a second, and a meal that uses 50,000 packages about 17.

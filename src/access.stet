@@ -141,6 +141,16 @@ Portions is tables.OfTenant {
 
 pub fn Housemate.portions(self) -> sql.Writable<Portions> { Portions.writable(@kitchen) }
 
+pub type Crumbs {}
+
+Crumbs is tables.OfTenant {
+  Tenant = Household
+  name = "crumb"
+  tenant_column = "kitchen_id"
+}
+
+pub fn Housemate.crumbs(self) -> sql.Writable<Crumbs> { Crumbs.writable(@kitchen) }
+
 pub type Absences {}
 
 Absences is tables.OfTenant {

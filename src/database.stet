@@ -175,5 +175,19 @@ pub Migrations is db.Schema {
             = (select coalesce(sum(cents), 0) from portion where package_id = package.id)
         """,
     ),
+    db.step(
+      "create_crumb",
+      """
+        create table crumb (
+          kitchen_id bigint not null,
+          meal_id bigint not null,
+          food_id bigint not null,
+          specks bigint not null,
+          primary key (kitchen_id, meal_id, food_id),
+          foreign key (kitchen_id, meal_id) references meal (kitchen_id, id),
+          foreign key (kitchen_id, food_id) references food (kitchen_id, id));
+        create index crumb_by_food on crumb (kitchen_id, food_id, meal_id)
+        """,
+    ),
   ]
 }

@@ -686,6 +686,25 @@ test "a portion of under a milligram counts as eaten, and can be undone and fini
   })
 }
 
+test "crumbs that finished earlier packages don't add up to a shortage" {
+  with_kitchen((ann, bo, cy) => {
+    cartons = List.filled_by(3, _ => ann.buy(milk, "500 ml", 60))  // 1550 g in all
+    _ = bo.eat([bo], milk, "516.666 g")
+    expect bo.delete("/meals/{bo.eat([bo], milk, "516.666 g").int_at("id")}").status() == 204
+    _ = bo.eat([bo], milk, "516.666 g")
+
+    expect cy.eat([cy], milk, "516.669 g").text_at("code") == "not_enough"
+    expect packages_in(cy.eat([cy], milk, "516.668 g")) == [cartons[2]]
+    expect cartons[..2].all(carton => bo.has_finished(carton)) and cy.has_finished(cartons[2])
+
+    // They only count once.
+    _ = ann.buy(milk, "1 kg", 120)
+    expect cy.eat([cy], milk, "1000.002 g").text_at("code") == "not_enough"
+    _ = ann.buy(milk, "500 ml", 60)
+    expect cy.eat([cy], milk, "1516.668 g").text_at("code") == "not_enough"
+  })
+}
+
 test "a liter is running low after three glasses" {
   with_kitchen((ann, bo, _) => {
     _ = ann.buy(milk, "1 l", 120)

@@ -10,6 +10,7 @@ import server/row
 import server/row_ids { Id }
 import server/verbs { Verbs }
 import ./access { Housemate, Meals }
+import ./crumbs
 import ./days
 import ./foods
 import ./kitchens
@@ -133,12 +134,20 @@ fn take_from_shelf(
     """)
 
   served = serving.serve(shelf, eaters, amount) catch e {
-    missing = shown_milligrams(amount - e.in_stock)
-    fail error.conflict(
-      "Food {food_id} is {Grams.units(missing)} g short. Log its purchase first, or use less.",
-      code: "not_enough",
-    )
+    missing = amount - e.in_stock
+    if e.in_stock == 0 or not crumbs.explain(me, edit tx, food_id, missing) {
+      grams = Grams.units(shown_milligrams(missing))
+      fail error.conflict(
+        "Food {food_id} is {grams} g short. Log its purchase first, or use less.",
+        code: "not_enough",
+      )
+    }
+
+    serving.serve(shelf, eaters, e.in_stock) catch _ { panic("what's in stock can be served") }
   }
+
+  taken = served.portions.sum(portion => portion.specks)
+  crumbs.record(me, edit tx, meal_id, food_id, taken - amount)
 
   for at, package in served.shelf {
     if package != shelf[at] { tx.save(me.packages(), shelf[at], package) }
@@ -170,5 +179,6 @@ fn undo_meal(me: Housemate, edit tx: Tx, id: Int) {
     where id in (select portion.package_id from {portions})
     """)
   tx.execute("delete from {portions}")
+  tx.execute("delete from {me.crumbs()} where meal_id = {id}")
   tx.must_change("delete from {me.meals()} where id = {id}")
 }
