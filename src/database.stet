@@ -189,5 +189,25 @@ pub Migrations is db.Schema {
         create index crumb_by_food on crumb (kitchen_id, food_id, meal_id)
         """,
     ),
+    // A package that was logged in milligrams may be a whole number of milliliters, rounded down.
+    // It gets the fraction back, or it would fall short of meals that are weighed exactly. If it's
+    // finished, that goes to its last portion. No weight that's shown for it changes.
+    db.step(
+      "restore_volumes",
+      """
+        with gap as (
+          select package.id, specks_left = 0 as is_finished, ml - specks % ml as lost
+          from package join (select id, (grams_per_cup * 1000000)::bigint as ml from food) food
+            on food.id = food_id
+          where specks % 240000000 > 0 and specks % ml > 0 and ml - specks % ml < 240000),
+        eaten as (
+          update portion set specks = specks + lost from gap
+          where is_finished and portion.id = (select max(id) from portion where package_id = gap.id))
+        update package
+        set specks = specks + lost,
+          specks_left = case when is_finished then 0 else specks_left + lost end
+        from gap where package.id = gap.id
+        """,
+    ),
   ]
 }

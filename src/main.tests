@@ -3,6 +3,7 @@
 import error
 import json
 import keys { FakeKeys }
+import sql
 import tasks
 import server/access_test { Customer }
 import server/db { Schema }
@@ -713,6 +714,35 @@ test "a liter is running low after three glasses" {
     }
 
     expect ann.draw_up() == [(milk, bo.id, ann.id)]
+  })
+}
+
+test "packages that were logged in milligrams keep their weights, and finish exactly" {
+  old_rows: Sql = """
+    insert into kitchen (name, time_zone) values ('Flat 4', 'UTC');
+    insert into housemate (kitchen_id, name, name_key, moved_in, token_hash)
+      values (1, 'Ann', 'ann', '2027-01-01', 'a'), (1, 'Bo', 'bo', '2027-01-01', 'b');
+    insert into food (kitchen_id, name, name_key, grams_per_cup) values (1, 'milk', 'milk', 248);
+    insert into meal (kitchen_id, eaten_on, logged_by, eater_ids)
+      values (1, '2027-02-02', 2, array[2]);
+    with bought as (insert into package (kitchen_id, food_id, buyer_id, owner_id, is_private, bought_on,
+        milligrams, cents, milligrams_left, cents_left)
+      values (1, 1, 1, 1, false, '2027-02-01', 1033333, 120, 0, 0),
+        (1, 1, 1, 1, false, '2027-02-01', 516666, 60, 516666, 60),
+        (1, 1, 1, 1, false, '2027-02-01', 1000000, 100, 750000, 75))
+    insert into portion (kitchen_id, meal_id, package_id, eater_id, milligrams, cents)
+      values (1, 1, 1, 2, 1033333, 120), (1, 1, 3, 2, 250000, 25)
+    """
+  test_db.run(main, database.Migrations.steps[..12], inserts: [old_rows], () => {
+    token = operator().post("/housemates/2/token", "").text_at("token")
+    bo = Mate { id: 2, home: "/kitchens/1", client: with_token("Bo", token) }
+    expect bo.grams_left(milk) == ["0.000", "516.666", "750.000"]
+    expect bo.get("/meals/1").json_at("portions.0.grams") == "1033.333"
+    expect bo.has_finished(1) and bo.balances() == [145, -145]
+
+    expect bo.delete("/meals/1").status() == 204
+    expect packages_in(bo.eat([bo], milk, "1.5 l")) == [1, 2]
+    expect bo.grams_left(milk) == ["0.000", "0.000", "1000.000"]
   })
 }
 
