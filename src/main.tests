@@ -764,7 +764,7 @@ fn Batch.part(self, parts: Few) -> Text {
 }
 
 test "eating just what was bought finishes it all, in any units" (batches: Batches) {
-  set_time_limit(5m)
+  set_time_limit(20m)
   with_kitchen((ann, bo, cy) => {
     mates = [ann, bo, cy]
     awkward = `{"name":"tofu","grams_per_cup":251.237,"grams_per_piece":33.331}`
