@@ -17,8 +17,9 @@ pub data Package {
 
 pub Package is Row
 
-// What one eater had from one package. `at` is the package's position on the shelf.
-pub data Portion { at: Size, eater_id: Int, specks: Specks, cents: Cents }
+// What one eater had from one package. `at` is the package's position on the shelf. `crumb` is the
+// part of `specks` that wasn't eaten, and was only taken to finish the package.
+pub data Portion { at: Size, eater_id: Int, specks: Specks, cents: Cents, crumb: Specks = 0 }
 
 pub data NotEnough { in_stock: Specks }
 
@@ -70,6 +71,35 @@ pub fn serve(shelf: [Package], eaters: [Int], amount: Specks) -> Served {
   // A meal is accepted if there's enough that it may use, and refused if it's a milligram short.
   claim if available(shelf, eaters) >= amount { succeeds }
   claim if available(shelf, eaters) <= amount - milligram { fails }
+  claim if fails NotEnough { in_stock } { in_stock == available(shelf, eaters) }
+
+  // A smaller shortage is refused just if people could see it.
+  claim if amount - milligram < available(shelf, eaters) < amount {
+    fails == looks_less(available(shelf, eaters), amount)
+  }
+
+  // Crumbs aside, the portions add up to the amount, or to all that there is if that's less.
+  spec due = min(amount, available(shelf, eaters))
+  claim if succeeds { all_eaten(result.portions) == due }
+
+  // They go only to the eaters, in helpings that are equal to within a milligram.
+  claim if succeeds {
+    every portion in result.portions { eaters.has(portion.eater_id) }
+  }
+
+  claim if succeeds {
+    every eater in eaters {
+      0 <= eaten(result.portions, eater) - due / milligram / eaters.size * milligram <= milligram
+    }
+  }
+
+  // A package gives under a milligram in crumbs, and none unless that finishes it.
+  claim if succeeds { has_only_crumbs(result) }
+
+  // Nobody is given a portion of a package that they ate none of.
+  claim if succeeds {
+    every portion in result.portions { portion.crumb < portion.specks }
+  }
 
   // Each package loses just the food and the cents that are in its portions.
   claim if succeeds { is_accounted_for(shelf, result.shelf, result.portions) }
@@ -124,9 +154,11 @@ fn Served.add_crumbs(
 
   // A milligram or more stays on the shelf.
   claim keeps_remainders(old @shelf, @shelf)
+  claim has_same_helpings(old @portions, @portions)
 
   for nth in reverse 0..@portions.size {
     invariant is_sound(self, first_shelf, eaters) and keeps_remainders(old @shelf, @shelf)
+    invariant has_same_helpings(old @portions, @portions)
     invariant every done in nth..@portions.size {
       not (0 < @shelf[@portions[done].at].specks_left < milligram)
     }
@@ -139,6 +171,7 @@ fn Served.add_crumbs(
         ..@portions[nth],
         specks: @portions[nth].specks + left,
         cents: @portions[nth].cents + cents,
+        crumb: @portions[nth].crumb + left,
       }
     }
   }
@@ -157,7 +190,10 @@ fn serve_exactly(shelf: [Package], eaters: [Int], amount: Specks) -> Served {
   claim if succeeds { is_accounted_for(shelf, result.shelf, result.portions) }
 
   // The eaters get the whole amount, in helpings that are equal to within a milligram.
-  claim if succeeds { result.portions.sum(portion => portion.specks) == amount }
+  claim if succeeds {
+    all_eaten(result.portions) == amount and has_no_crumbs(result.portions)
+  }
+
   claim if succeeds {
     every portion in result.portions { eaters.has(portion.eater_id) }
   }
@@ -237,7 +273,7 @@ type Meal {
   claim every seat in 0..@eaters.size {
     eaten(@portions, @eaters[seat]) + @wanted[seat] == @helpings[seat]
   }
-  claim @portions.sum(portion => portion.specks) + @wanted.sum() == @helpings.sum()
+  claim all_eaten(@portions) + @wanted.sum() == @helpings.sum() and has_no_crumbs(@portions)
   claim available(@shelf, @eaters) - @wanted.sum()
     == available(@first_shelf, @eaters) - @helpings.sum()
   claim every portion in @portions { is_best_choice(portion, @shelf, @eaters) }
@@ -266,6 +302,7 @@ fn Meal.take_turn(edit self, seat: Size, rank: Int) {
 // Gives an eater as much of a package as they want.
 fn Meal.help(edit self, seat: Size, at: Size) {
   proved require seat < @eaters.size and at < @shelf.size
+  proved require @wanted[seat] > 0 and @shelf[at].specks_left > 0
   proved require is_best_choice(
     Portion { at, eater_id: @eaters[seat], specks: 0, cents: 0 },
     @shelf,
@@ -295,7 +332,27 @@ spec fn available(shelf: [Package], eaters: [Int]) -> Int {
 }
 
 spec fn eaten(portions: [Portion], eater: Int) -> Int {
-  portions.sum(portion => if portion.eater_id == eater { portion.specks } else { 0 })
+  portions.sum(portion => if portion.eater_id == eater {
+    portion.specks - portion.crumb
+  } else {
+    0
+  })
+}
+
+spec fn all_eaten(portions: [Portion]) -> Int {
+  portions.sum(portion => portion.specks - portion.crumb)
+}
+
+// A weight is shown rounded down to a milligram, but never to nothing.
+spec fn looks_less(stock: Int, amount: Int) -> Bool {
+  stock == 0 or max(stock / milligram, 1) < amount / milligram
+}
+
+spec fn has_only_crumbs(served: Served) -> Bool {
+  every at, package in served.shelf {
+    served.portions.sum(portion => if portion.at == at { portion.crumb } else { 0 })
+      <= if package.specks_left == 0 { milligram - 1 } else { 0 }
+  }
 }
 
 spec fn has_none_left(shelf: [Package], owner: Int) -> Bool {
@@ -339,7 +396,18 @@ spec fn is_best_choice(portion: Portion, shelf: [Package], eaters: [Int]) -> Boo
 spec fn is_sound(served: Served, first_shelf: [Package], eaters: [Int]) -> Bool {
   eaters.size <= Size.max_items()
     and is_accounted_for(first_shelf, served.shelf, served.portions)
+    and has_only_crumbs(served)
+    and (every portion in served.portions { portion.crumb < portion.specks })
     and every portion in served.portions { is_best_choice(portion, served.shelf, eaters) }
+}
+
+spec fn has_no_crumbs(portions: [Portion]) -> Bool {
+  every portion in portions { portion.crumb == 0 and portion.specks > 0 }
+}
+
+spec fn has_same_helpings(before: [Portion], after: [Portion]) -> Bool {
+  all_eaten(after) == all_eaten(before)
+    and every eater: Int { eaten(after, eater) == eaten(before, eater) }
 }
 
 spec fn is_ready_for(meal: Meal, seat: Int, rank: Int) -> Bool {

@@ -52,6 +52,14 @@ test "an eater's private food is shared at the table only after their communal f
   expect served(shelf, [ann, bo], 20) == [(ann, 1, 10), (bo, 2, 4), (bo, 1, 6)]
 }
 
+test "a crumb goes to the last eater who had from its package, on top of their helping" {
+  size = 10 * milligram + 7
+  carton = Package { ..communal(cy, 10), specks: size, specks_left: size }
+  portions = serve([carton], [ann, bo], 10 * milligram).portions
+  expect portions.map(portion => (portion.specks, portion.crumb))
+    == [(5 * milligram, 0), (5 * milligram + 7, 7)]
+}
+
 type Spoonful = Int where 1 <= it <= 40
 
 test "each spoonful costs within a cent of its worth, and they add up to the price" (
