@@ -33,7 +33,7 @@ fn Package.use(edit self, amount: Specks) -> Cents {
     cents_left: old @cents_left - result,
   }
 
-  claim if @specks_left == 0 { @cents_left == 0 }
+  claim @cents_left == min(old @cents_left, worth_of(@specks_left, self))
 
   @specks_left -= amount
 
@@ -103,6 +103,25 @@ pub fn serve(shelf: [Package], eaters: [Int], amount: Specks) -> Served {
 
   // Each package loses just the food and the cents that are in its portions.
   claim if succeeds { is_accounted_for(shelf, result.shelf, result.portions) }
+
+  // A portion costs its part of the price, rounded up or down. If undone meals have left the
+  // package some odd cents over or under, it may be off by those too, but a meal adds none.
+  claim if succeeds {
+    every portion in result.portions {
+      is_fair_price(portion.cents, portion.specks, shelf[portion.at])
+    }
+  }
+
+  claim if succeeds {
+    every at, package in shelf { adds_no_odd_cents(package, result.shelf[at]) }
+  }
+
+  // A package that it finishes has no cents left.
+  claim if succeeds {
+    every portion in result.portions {
+      result.shelf[portion.at].specks_left > 0 or result.shelf[portion.at].cents_left == 0
+    }
+  }
 
   // No package that it uses is left looking empty, for the next person to finish.
   claim if succeeds {
@@ -189,6 +208,8 @@ fn serve_exactly(shelf: [Package], eaters: [Int], amount: Specks) -> Served {
   // Each package loses just the food and the cents that are in its portions.
   claim if succeeds { is_accounted_for(shelf, result.shelf, result.portions) }
 
+  claim if succeeds { is_priced(shelf, result.shelf, result.portions) }
+
   // The eaters get the whole amount, in helpings that are equal to within a milligram.
   claim if succeeds {
     all_eaten(result.portions) == amount and has_no_crumbs(result.portions)
@@ -270,6 +291,7 @@ type Meal {
 }
   claim are_distinct(@eaters) and @wanted.size == @eaters.size and @helpings.size == @eaters.size
   claim is_accounted_for(@first_shelf, @shelf, @portions)
+  claim is_priced(@first_shelf, @shelf, @portions)
   claim every seat in 0..@eaters.size {
     eaten(@portions, @eaters[seat]) + @wanted[seat] == @helpings[seat]
   }
@@ -315,6 +337,7 @@ fn Meal.help(edit self, seat: Size, at: Size) {
   cents = @shelf[at].use(specks)
   @portions.push(Portion { at, eater_id: @eaters[seat], specks, cents })
   @wanted[seat] -= specks
+  proof worths_add_up(specks, @shelf[at].specks_left, @first_shelf[at])
 }
 
 pub fn are_distinct(eaters: [Int]) -> Bool {
@@ -353,6 +376,28 @@ spec fn has_only_crumbs(served: Served) -> Bool {
     served.portions.sum(portion => if portion.at == at { portion.crumb } else { 0 })
       <= if package.specks_left == 0 { milligram - 1 } else { 0 }
   }
+}
+
+// A weight's part of a package's price, rounded down.
+spec fn worth_of(specks: Int, package: Package) -> Int { package.cents * specks / package.specks }
+
+spec fn worth_rounded_up(specks: Int, package: Package) -> Int {
+  (package.cents * specks + package.specks - 1) / package.specks
+}
+
+// This is 0 for a new package. An undone meal gives back what it was charged, with its rounding.
+spec fn odd_cents(package: Package) -> Int {
+  package.cents_left - worth_of(package.specks_left, package)
+}
+
+spec fn is_fair_price(cents: Int, specks: Int, package: Package) -> Bool {
+  worth_of(specks, package) + min(odd_cents(package), 0)
+    <= cents
+    <= worth_rounded_up(specks, package) + max(odd_cents(package), 0)
+}
+
+spec fn adds_no_odd_cents(before: Package, after: Package) -> Bool {
+  min(odd_cents(before), 0) <= odd_cents(after) <= max(odd_cents(before), 0)
 }
 
 spec fn has_none_left(shelf: [Package], owner: Int) -> Bool {
@@ -396,9 +441,33 @@ spec fn is_best_choice(portion: Portion, shelf: [Package], eaters: [Int]) -> Boo
 spec fn is_sound(served: Served, first_shelf: [Package], eaters: [Int]) -> Bool {
   eaters.size <= Size.max_items()
     and is_accounted_for(first_shelf, served.shelf, served.portions)
+    and is_priced(first_shelf, served.shelf, served.portions)
     and has_only_crumbs(served)
     and (every portion in served.portions { portion.crumb < portion.specks })
     and every portion in served.portions { is_best_choice(portion, served.shelf, eaters) }
+}
+
+// A package's last portion would still be fairly priced if it were given all the rest.
+spec fn is_priced(before: [Package], after: [Package], portions: [Portion]) -> Bool {
+  after.size == before.size
+    and (every at, package in before { adds_no_odd_cents(package, after[at]) })
+    and every nth, portion in portions {
+      portion.at < before.size
+        and odd_cents(after[portion.at]) <= 0
+        and is_fair_price(portion.cents, portion.specks, before[portion.at])
+        and ((any later in nth + 1..portions.size { portions[later].at == portion.at })
+          or is_fair_price(
+            portion.cents + after[portion.at].cents_left,
+            portion.specks + after[portion.at].specks_left,
+            before[portion.at],
+          ))
+    }
+}
+
+proof fn worths_add_up(part: Specks, rest: Specks, package: Package) {
+  claim worth_of(part, package)
+    <= worth_of(part + rest, package) - worth_of(rest, package)
+    <= worth_rounded_up(part, package)
 }
 
 spec fn has_no_crumbs(portions: [Portion]) -> Bool {

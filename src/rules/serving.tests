@@ -60,6 +60,13 @@ test "a crumb goes to the last eater who had from its package, on top of their h
     == [(5 * milligram, 0), (5 * milligram + 7, 7)]
 }
 
+test "the next portion makes up for the rounding of meals that were undone" {
+  // It's 2.5 cents a milligram, so meals of one each cost 3 and 2 by turns. Four have been undone.
+  (cents_left, cost) = each((12, 7), (10, 5), (8, 3))
+  bag = Package { ..communal(cy, 8, 20), specks_left: 4 * milligram, cents_left }
+  expect serve([bag], [ann, bo], 4 * milligram).portions.map(portion => portion.cents) == [cost, 5]
+}
+
 type Spoonful = Int where 1 <= it <= 40
 
 test "each spoonful costs within a cent of its worth, and they add up to the price" (
