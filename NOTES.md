@@ -29,7 +29,7 @@
 
 **Meals**
 - Each food is split equally among the eaters. Anyone may log a meal for any housemates, even ones who are marked as away.
-- An eater's helping comes from their own private food, their own communal food, the other eaters' communal food, the other eaters' private food, and last everyone else's communal food. Within each, the earliest bought goes first.
+- An eater's helping comes from their own private food, their own communal food, the other eaters' communal food, the other eaters' private food, and last everyone else's communal food. Within each, the earliest bought goes first, and of one day's, the first logged.
 - So an eater's private food may feed the others at that meal, and its owner is credited for it.
 - A meal only uses packages that were bought by its day, and that are still on the shelf when it's logged. If that's too little of any food, the whole meal is refused with 409 `not_enough`.
 - A shortage of 0.001 g is too little. A smaller one is, only if the meal and the stock would show as different weights.

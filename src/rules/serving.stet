@@ -1,5 +1,6 @@
 // Decides whose packages a meal used, and what each eater's part of them cost.
 import sql { Row }
+import time { Date }
 import ./measures { Specks, milligram, shown_milligrams }
 import ./money { Cents }
 
@@ -9,6 +10,7 @@ pub data Package {
   id: Int,
   owner_id: Int,
   is_private: Bool,
+  bought_on: Date,
   specks: PackageSize,
   cents: Cents,
   specks_left: Specks,
@@ -67,6 +69,7 @@ pub data Served { shelf: List<Package>, portions: List<Portion> }
 // one is neither a shortage nor a remainder.
 pub fn serve(shelf: [Package], eaters: [Int], amount: Specks) -> Served {
   require not eaters.is_empty() and are_distinct(eaters)
+  require is_oldest_first(shelf)
 
   // A meal is accepted if there's enough that it may use, and refused if it's a milligram short.
   claim if available(shelf, eaters) >= amount { succeeds }
@@ -151,6 +154,28 @@ pub fn serve(shelf: [Package], eaters: [Int], amount: Specks) -> Served {
     }
   }
 
+  // Nobody has another's food while some of their own goes to someone else.
+  claim if succeeds {
+    every borrowed in result.portions {
+      every lent in result.portions {
+        shelf[borrowed.at].owner_id == borrowed.eater_id
+          or shelf[lent.at].owner_id != borrowed.eater_id
+          or lent.eater_id == borrowed.eater_id
+      }
+    }
+  }
+
+  // A package is used only if all that come before it, for that eater, are finished.
+  claim if succeeds {
+    every portion in result.portions {
+      every at, package in shelf {
+        not comes_before(package, shelf[portion.at], portion.eater_id, eaters)
+          or result.shelf[at].specks_left == 0
+      }
+    }
+  }
+
+  proof oldest_first_throughout(shelf)
   var served = serve_exactly(shelf, eaters, amount) catch e {
     if amount - e.in_stock >= milligram { fail e }
     if shown_milligrams(e.in_stock) < shown_milligrams(amount) { fail e }
@@ -209,6 +234,7 @@ fn serve_exactly(shelf: [Package], eaters: [Int], amount: Specks) -> Served {
   claim if succeeds { is_accounted_for(shelf, result.shelf, result.portions) }
 
   claim if succeeds { is_priced(shelf, result.shelf, result.portions) }
+  claim if succeeds { has_no_swap(result.portions, shelf) }
 
   // The eaters get the whole amount, in helpings that are equal to within a milligram.
   claim if succeeds {
@@ -261,7 +287,12 @@ fn serve_exactly(shelf: [Package], eaters: [Int], amount: Specks) -> Served {
   }
 
   missing = meal.wanted.sum()
-  if missing > 0 { fail NotEnough { in_stock: amount - missing } }
+  if missing > 0 {
+    // Someone is still hungry after every rank, so all that the meal may use is gone.
+    proof hunger_means_bare_shelf(meal.shelf, eaters, meal.wanted)
+    fail NotEnough { in_stock: amount - missing }
+  }
+
   Served { shelf: meal.shelf, portions: meal.portions }
 }
 
@@ -299,10 +330,15 @@ type Meal {
   claim available(@shelf, @eaters) - @wanted.sum()
     == available(@first_shelf, @eaters) - @helpings.sum()
   claim every portion in @portions { is_best_choice(portion, @shelf, @eaters) }
+  claim has_no_swap(@portions, @first_shelf)
+  claim every portion in @portions {
+    is_spare(@first_shelf[portion.at].owner_id, portion.eater_id, @eaters, @wanted)
+  }
 
 // Serves one eater from the packages of one rank.
 fn Meal.take_turn(edit self, seat: Size, rank: Int) {
-  proved require seat < @eaters.size and rank < off_limits and is_ready_for(self, seat, rank)
+  proved require seat < @eaters.size and rank < off_limits
+  proved require every other in 0..@eaters.size { is_ready_for(self, other, rank) }
   claim follows(old self, self)
   claim is_ready_for(self, seat, rank + 1)
 
@@ -330,6 +366,7 @@ fn Meal.help(edit self, seat: Size, at: Size) {
     @shelf,
     @eaters,
   )
+  proved require is_spare(@shelf[at].owner_id, @eaters[seat], @eaters, @wanted)
   claim follows(old self, self)
   claim @wanted[seat] == 0 or @shelf[at].specks_left == 0
 
@@ -346,7 +383,38 @@ pub fn are_distinct(eaters: [Int]) -> Bool {
   }
 }
 
+fn is_oldest_first(shelf: [Package]) -> Bool {
+  every at in 1..shelf.size {
+    (shelf[at - 1].bought_on.day_number(), shelf[at - 1].id)
+      <= (shelf[at].bought_on.day_number(), shelf[at].id)
+  }
+}
+
 // ## What the claims mean
+
+// The order in NOTES.md. It's written out apart from `rank_of`, so that it checks that table.
+spec fn preference(package: Package, eater: Int, eaters: [Int]) -> Int {
+  if package.owner_id == eater {
+    return if package.is_private { 1 } else { 2 }
+  }
+
+  if eaters.has(package.owner_id) {
+    return if package.is_private { 4 } else { 3 }
+  }
+
+  if package.is_private { 6 } else { 5 }
+}
+
+// Of two that were bought on one day, the older is the one that was logged first.
+spec fn is_older(a: Package, b: Package) -> Bool {
+  a.bought_on.day_number() < b.bought_on.day_number()
+    or (a.bought_on.day_number() == b.bought_on.day_number() and a.id < b.id)
+}
+
+spec fn comes_before(a: Package, b: Package, eater: Int, eaters: [Int]) -> Bool {
+  preference(a, eater, eaters) < preference(b, eater, eaters)
+    or (preference(a, eater, eaters) == preference(b, eater, eaters) and is_older(a, b))
+}
 
 spec fn available(shelf: [Package], eaters: [Int]) -> Int {
   shelf.sum(package => {
@@ -435,7 +503,42 @@ spec fn has_nothing_under(rank: Int, shelf: [Package], eater: Int, eaters: [Int]
 spec fn is_best_choice(portion: Portion, shelf: [Package], eaters: [Int]) -> Bool {
   if portion.at >= shelf.size or not eaters.has(portion.eater_id) { return false }
   rank = shelf[portion.at].rank(portion.eater_id, eaters)
-  rank < off_limits and has_nothing_under(rank, shelf, portion.eater_id, eaters)
+  rank < off_limits
+    and has_nothing_under(rank, shelf, portion.eater_id, eaters)
+    and every at in 0..portion.at {
+      shelf[at].specks_left == 0 or shelf[at].rank(portion.eater_id, eaters) != rank
+    }
+}
+
+spec fn has_no_swap(portions: [Portion], shelf: [Package]) -> Bool {
+  (every portion in portions { portion.at < shelf.size }) and every borrowed in portions {
+    every lent in portions {
+      shelf[borrowed.at].owner_id == borrowed.eater_id
+        or shelf[lent.at].owner_id != borrowed.eater_id
+        or lent.eater_id == borrowed.eater_id
+    }
+  }
+}
+
+// An owner's food can go to another eater once the owner wants no more.
+spec fn is_spare(owner: Int, eater: Int, eaters: [Int], wanted: [Size]) -> Bool {
+  owner == eater or every seat, other in eaters { other != owner or wanted.get(seat) == 0 }
+}
+
+proof fn hunger_means_bare_shelf(shelf: [Package], eaters: [Int], wanted: [Size]) {
+  require eaters.size <= Size.max_items() and wanted.size == eaters.size and wanted.sum() > 0
+  require every seat, eater in eaters {
+    wanted[seat] == 0 or has_nothing_under(off_limits, shelf, eater, eaters)
+  }
+
+  claim available(shelf, eaters) == 0
+}
+
+proof fn oldest_first_throughout(shelf: [Package]) {
+  require every at in 1..shelf.size { not is_older(shelf[at], shelf[at - 1]) }
+  claim every at in 0..shelf.size {
+    every earlier in 0..at { not is_older(shelf[at], shelf[earlier]) }
+  }
 }
 
 spec fn is_sound(served: Served, first_shelf: [Package], eaters: [Int]) -> Bool {
@@ -443,6 +546,7 @@ spec fn is_sound(served: Served, first_shelf: [Package], eaters: [Int]) -> Bool 
     and is_accounted_for(first_shelf, served.shelf, served.portions)
     and is_priced(first_shelf, served.shelf, served.portions)
     and has_only_crumbs(served)
+    and has_no_swap(served.portions, first_shelf)
     and (every portion in served.portions { portion.crumb < portion.specks })
     and every portion in served.portions { is_best_choice(portion, served.shelf, eaters) }
 }

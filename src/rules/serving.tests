@@ -9,6 +9,7 @@ fn communal(owner_id: Int, milligrams: Int, price: Cents? = none) -> Package {
     id: 0,
     owner_id,
     is_private: false,
+    bought_on: Date { year: 2027, month: 3, day: 1 },
     specks: milligrams * milligram,
     cents,
     specks_left: milligrams * milligram,
@@ -50,6 +51,15 @@ test "an eater's food goes to the others only after they've had their helping" {
 test "an eater's private food is shared at the table only after their communal food" {
   shelf: List<Package> = [communal(cy, 50), private(ann, 50), communal(ann, 4)]
   expect served(shelf, [ann, bo], 20) == [(ann, 1, 10), (bo, 2, 4), (bo, 1, 6)]
+}
+
+test "of packages that rank the same, the earliest bought goes first" {
+  kind = each(private(ann, 10), communal(ann, 10), communal(bo, 10))
+  shelf = [(3, 1), (1, 2), (2, 2)].map(((id, day)) => {
+    Package { ..kind, id, bought_on: kind.bought_on.with_day(day) }
+  })
+
+  expect served(shelf, [ann], 15) == [(ann, 0, 10), (ann, 1, 5)]
 }
 
 test "a crumb goes to the last eater who had from its package, on top of their helping" {
