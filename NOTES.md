@@ -15,6 +15,7 @@
 7. Nobody outside my kitchen can see or change it.
 8. I'm not said to have finished a package that someone ate from on a later day.
 9. If we eat exactly what we bought, in any units, no meal is refused and nothing is left. That needn't hold across a correction of the food's weights.
+10. No shortage is forgiven that would bring what's been forgiven of a food to more than the crumbs that were taken of it. An undone meal counts on neither side.
 
 ## Other rules
 

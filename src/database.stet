@@ -209,5 +209,23 @@ pub Migrations is db.Schema {
         from gap where package.id = gap.id
         """,
     ),
+    // An older shortage of under a milligram is taken to have been too small to show.
+    db.step(
+      "mark_forgiven",
+      """
+        alter table crumb add is_forgiven boolean not null default false;
+        update crumb set is_forgiven = true where specks <= -240000
+        """,
+    ),
+    db_rules.on_insert(
+      "only_crumbs_are_forgiven",
+      "crumb",
+      """
+        not new.is_forgiven or 0 <= (
+          select sum(specks) from crumb
+          where kitchen_id = new.kitchen_id and food_id = new.food_id
+            and (specks > 0 or is_forgiven))
+        """,
+    ),
   ]
 }

@@ -706,6 +706,40 @@ test "crumbs that finished earlier packages don't add up to a shortage" {
   })
 }
 
+test "crumbs aren't forgiven again when the meals that took them are undone and logged anew" {
+  with_kitchen((ann, bo, cy) => {
+    for _ in 0..3 { _ = ann.buy(milk, "500 ml", 60) }
+    meals = List.filled_by(2, _ => bo.eat([bo], milk, "516.666 g").int_at("id"))
+    expect cy.eat([cy], milk, "516.668 g").status() == 201
+    for meal in meals {
+      expect bo.delete("/meals/{meal}").status() == 204
+      expect bo.eat([bo], milk, "516.666 g").status() == 201
+    }
+
+    _ = ann.buy(milk, "500 ml", 60)
+    expect cy.eat([cy], milk, "516.668 g").status() == 409
+  })
+}
+
+test "the database refuses to forgive more than the crumbs that were taken" {
+  with_kitchen((ann, _, _) => {
+    _ = (ann.buy(milk, "1 l", 120), ann.eat([ann], milk, "1033.333 g"))  // a crumb of 80,000 specks
+    _ = ann.buy(milk, "1 kg", 120)
+    meal = ann.eat([ann], milk, "1 kg").int_at("id")
+    with db.Pool = db.new_pool(), db.Db = test_db.of_scene() {
+      expect forgive_by_hand(meal, 80_001) fails error.Error { status: 500, .. }
+      expect forgive_by_hand(meal, 80_000) succeeds
+    }
+  })
+}
+
+fn forgive_by_hand(meal: Int, specks: Int) {
+  db.transaction(tx => tx.execute("""
+    insert into crumb (kitchen_id, meal_id, food_id, specks, is_forgiven)
+    values (1, {meal}, {milk}, {-specks}, true)
+    """))
+}
+
 test "a liter is running low after three glasses" {
   with_kitchen((ann, bo, _) => {
     _ = ann.buy(milk, "1 l", 120)
@@ -743,6 +777,22 @@ test "packages that were logged in milligrams keep their weights, and finish exa
     expect bo.delete("/meals/1").status() == 204
     expect packages_in(bo.eat([bo], milk, "1.5 l")) == [1, 2]
     expect bo.grams_left(milk) == ["0.000", "0.000", "1000.000"]
+  })
+}
+
+test "a shortage that an older build forgave still counts as forgiven" {
+  old_rows: Sql = """
+    insert into kitchen (name, time_zone) values ('Flat 4', 'UTC');
+    insert into housemate (kitchen_id, name, name_key, moved_in, token_hash)
+      values (1, 'Ann', 'ann', '2027-01-01', 'a');
+    insert into food (kitchen_id, name, name_key) values (1, 'milk', 'milk');
+    insert into meal (kitchen_id, eaten_on, logged_by, eater_ids)
+      select 1, '2027-02-02', 1, array[1] from generate_series(1, 3);
+    insert into crumb (kitchen_id, meal_id, food_id, specks)
+      values (1, 1, 1, -80000), (1, 2, 1, 240000), (1, 3, 1, -240000)
+    """
+  test_db.run(main, database.Migrations.steps[..17], inserts: [old_rows], () => {
+    expect test_db.rows("select meal_id from crumb where is_forgiven") == [["3"]]
   })
 }
 

@@ -16,6 +16,7 @@ import ./foods
 import ./kitchens
 import ./names { Name }
 import ./quotas
+import ./rules/forgiving { Entry }
 import ./rules/measures { Grams, Quantity, Specks, Unit, milligram, shown_milligrams }
 import ./rules/serving { Package }
 
@@ -133,6 +134,7 @@ fn take_from_shelf(
     order by bought_on, id
     """)
 
+  var is_forgiven = false
   served = serving.serve(shelf, eaters, amount) catch e {
     missing = amount - e.in_stock
     if e.in_stock == 0 or not crumbs.explain(me, edit tx, food_id, missing) {
@@ -143,11 +145,12 @@ fn take_from_shelf(
       )
     }
 
+    is_forgiven = true
     serving.serve(shelf, eaters, e.in_stock) catch _ { panic("what's in stock can be served") }
   }
 
   taken = served.portions.sum(portion => portion.specks)
-  crumbs.record(me, edit tx, meal_id, food_id, taken - amount)
+  crumbs.record(me, edit tx, meal_id, food_id, Entry { specks: taken - amount, is_forgiven })
 
   for at, package in served.shelf {
     if package != shelf[at] { tx.save(me.packages(), shelf[at], package) }
