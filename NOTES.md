@@ -35,6 +35,7 @@
 - A meal only uses packages that were bought by its day, and that are still on the shelf when it's logged. If that's too little of any food, the whole meal is refused with 409 `not_enough`.
 - A shortage of 0.001 g is too little. A smaller one is, only if the meal and the stock would show as different weights.
 - A meal that would leave under 0.001 g in a package takes that crumb too, and finishes it. A later meal that's short by just what such crumbs came to is accepted, and finishes what's there.
+- Crumbs that I took of my own packages don't count for a meal that may not use them, being private or bought after its day. They do once I've been at a meal that used any other package of that food, since I may have made up for them from it.
 - A portion costs its part of the package's price, rounded up or down to a cent. An undone meal gives back what it was charged, and the next portions make up for its rounding, so after several undos one can be several cents off.
 - Of the meals that used a finished package, the one eaten on the latest day finished it. If that day has several, it's the one logged last. `finished_by` lists those who had some of the package in that meal.
 - A meal can be undone by its eaters, or by whoever logged it. Later meals keep their packages. If a package has spoiled since, the food that goes back spoils with it.

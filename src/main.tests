@@ -721,6 +721,68 @@ test "crumbs aren't forgiven again when the meals that took them are undone and 
   })
 }
 
+test "crumbs of food that a meal may not use don't excuse its shortage" {
+  with_kitchen((ann, bo, cy) => {
+    _ = ann.buy(milk, "500 ml", 60, on: february(1))
+    (is_private, day) = each((true, 1), (false, 3))
+    for _ in 0..2 {
+      _ = cy.buy(milk, "500 ml", 60, is_private, february(day))
+      expect cy.eat([cy], milk, "516.666 g").status() == 201
+    }
+
+    expect bo.eat([bo], milk, "516.668 g", on: february(2)).status() == 409
+    expect bo.eat([bo, cy], milk, "516.668 g", on: february(3)).status() == 201
+  })
+}
+
+// Who finishes their next carton, and whether they first log that and undo it.
+type Turns = List<(Seat, Bool)> where it.size <= 6
+
+test "crumbs never refuse those who each drink what they bought, in any order" (
+  turns: Turns,
+  is_anns_private: Bool,
+) {
+  set_time_limit(10m)
+  first_round: Turns = [(0, false), (1, false), (2, false)]
+  drink_in_turns(first_round + turns, is_anns_private)
+}
+
+test "another's crumbs in between don't hide those that explain a shortage" {
+  drink_in_turns(
+    [(1, false), (0, false), (1, false), (2, false), (1, false), (0, false), (2, false)],
+    each(true, false),
+  )
+}
+
+// Each drinks a carton by the weight that it shows, and at their last turn all the rest of what
+// they bought. Cy's milk is private. Bo logs his meals late, for a day before Ann bought hers.
+fn drink_in_turns(turns: [(Seat, Bool)], is_anns_private: Bool) {
+  with_kitchen((ann, bo, cy) => {
+    mates = [ann, bo, cy]
+
+    // So a carton of 1000.001 pieces weighs 700.0007 g, and its crumb is 0.001 of a piece.
+    _ = ann.put("/foods/{milk}", `{"name":"milk","grams_per_piece":0.7}`)
+    for (who, _) in turns {
+      is_private = [is_anns_private, false, true][who]
+      _ = mates[who].buy(milk, "1000.001 piece", 60, is_private, february([3, 1, 1][who]))
+    }
+
+    for at, (who, is_redone) in turns {
+      is_last = turns[at + 1..].all(turn => turn.0 != who)
+      extra = if is_last { turns.count(turn => turn.0 == who) } else { 0 }
+      (mate, size, day) = (mates[who], "1000.00{extra} piece", february([4, 2, 4][who]))
+      if is_redone {
+        meal = mate.eat([mate], milk, size, day).int_at("id")
+        expect mate.delete("/meals/{meal}").status() == 204
+      }
+
+      expect mate.eat([mate], milk, size, day).status() == 201
+    }
+
+    expect ann.shelf() == []
+  })
+}
+
 test "the database refuses to forgive more than the crumbs that were taken" {
   with_kitchen((ann, _, _) => {
     _ = (ann.buy(milk, "1 l", 120), ann.eat([ann], milk, "1033.333 g"))  // a crumb of 80,000 specks

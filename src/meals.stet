@@ -16,7 +16,7 @@ import ./foods
 import ./kitchens
 import ./names { Name }
 import ./quotas
-import ./rules/forgiving { Entry }
+import ./rules/forgiving
 import ./rules/measures { Grams, Quantity, Specks, Unit, milligram, shown_milligrams }
 import ./rules/serving { Package }
 
@@ -137,7 +137,8 @@ fn take_from_shelf(
   var is_forgiven = false
   served = serving.serve(shelf, eaters, amount) catch e {
     missing = amount - e.in_stock
-    if e.in_stock == 0 or not crumbs.explain(me, edit tx, food_id, missing) {
+    if e.in_stock == 0
+        or not forgiving.forgives(crumbs.history(me, edit tx, food_id, eaters, eaten_on), missing) {
       grams = Grams.units(shown_milligrams(missing))
       fail error.conflict(
         "Food {food_id} is {grams} g short. Log its purchase first, or use less.",
@@ -150,7 +151,7 @@ fn take_from_shelf(
   }
 
   taken = served.portions.sum(portion => portion.specks)
-  crumbs.record(me, edit tx, meal_id, food_id, Entry { specks: taken - amount, is_forgiven })
+  crumbs.record(me, edit tx, meal_id, food_id, taken - amount, is_forgiven)
 
   for at, package in served.shelf {
     if package != shelf[at] { tx.save(me.packages(), shelf[at], package) }

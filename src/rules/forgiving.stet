@@ -5,8 +5,9 @@ import ./measures { Specks, tonne }
 type Difference = Int where -tonne <= it <= tonne
 
 // What one meal took of a food, less what was eaten. That's positive for crumbs. It's negative if
-// the meal was short, either by too little to show, or by crumbs that it was forgiven.
-pub data Entry { specks: Difference, is_forgiven: Bool }
+// the meal was short, either by too little to show, or by crumbs that it was forgiven. An entry
+// is out of reach if it can't have changed what's there for the meal that's short now.
+pub data Entry { specks: Difference, is_forgiven: Bool, is_in_reach: Bool }
 pub Entry is Row
 
 // `history` has one food's entries, newest first.
@@ -14,7 +15,7 @@ pub fn forgives(history: [Entry], missing: Specks) -> Bool {
   // What's forgiven never comes to more than the crumbs that were taken.
   claim if result { forgiven(history) + missing <= crumbs_taken(history) }
 
-  // Within that, a shortage is forgiven just if it's what the entries come to since some meal.
+  // Within that, it's forgiven just if it's what the entries in reach come to since some meal.
   claim if forgiven(history) + missing <= crumbs_taken(history) {
     result == any count in 1..=history.size { net(history[..count]) == missing }
   }
@@ -34,7 +35,7 @@ pub fn forgives(history: [Entry], missing: Specks) -> Bool {
     invariant since == net(history[..done])
     invariant every count in 1..=done { net(history[..count]) != missing }
 
-    since += entry.specks
+    if entry.is_in_reach { since += entry.specks }
     prove since == net(history[..done + 1])
     if since == missing { return true }
   }
@@ -48,4 +49,6 @@ spec fn forgiven(history: [Entry]) -> Int {
   history.sum(entry => if entry.is_forgiven { max(-entry.specks, 0) } else { 0 })
 }
 
-spec fn net(history: [Entry]) -> Int { history.sum(entry => entry.specks) }
+spec fn net(history: [Entry]) -> Int {
+  history.sum(entry => if entry.is_in_reach { entry.specks } else { 0 })
+}
