@@ -24,3 +24,7 @@ expect assigned([300], [10, -10, 0]) == [(1, 1)]
 // Someone who's away can be paid back, but only shops if everyone is away.
 expect assigned([100], [400, -100, -300], at_home: [1]) == [(1, 0)]
 expect assigned([100], [400, -100, -300], at_home: []) == [(2, 0)]
+
+// A tie between buyers, or between receivers, goes to whoever was added first.
+expect assigned([100], [200, -100, -100]) == [(1, 0)]
+expect assigned([100], [-200, 100, 100]) == [(0, 1)]
