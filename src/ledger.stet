@@ -1,36 +1,27 @@
 // Who owes whom. Nothing here is stored. It's worked out from what's been logged each time, so an
 // entry that's late or undone can't leave a balance wrong.
-import json { Json }
 import server/db { Tx }
 import server/http
 import server/verbs { Verbs }
 import ./access { Housemate }
 import ./kitchens
-import ./rules/debts { Balance, Debt }
+import ./rules/debts { Debt, Statement }
 import ./spoilage
 
 pub fn add_routes(edit router: http.Router<Text>) {
   router.query("GET /kitchens/:kitchen/balances", statement)
 }
 
-pub data Statement is Json { balances: List<Balance>, debts: List<Debt> }
-
 pub fn statement(me: Housemate, edit tx: Tx) -> Statement {
   housemates = kitchens.people(me, edit tx).map(person => person.id)
-  left = debts.cancel_circles(favors(me, edit tx))
-  Statement {
-    balances: debts.balances(housemates, left),
-    debts: left.sorted_by(debt => (debt.debtor_id, debt.creditor_id)),
-  }
+  debts.settle(housemates, favors(me, edit tx))
 }
 
-// Returns what each housemate has had from each other.
+// Returns what housemates have had from each other.
 fn favors(me: Housemate, edit tx: Tx) -> List<Debt> {
-  var totals = debts.Totals()
-  totals.add(eaten(me, edit tx))
-  totals.add(handed_over(me, edit tx))
-  totals.add(spoilage.shares_of(me, edit tx, me.packages().read_only()))
-  totals.list()
+  eaten(me, edit tx)
+    + handed_over(me, edit tx)
+    + spoilage.shares_of(me, edit tx, me.packages().read_only())
 }
 
 fn eaten(me: Housemate, edit tx: Tx) -> List<Debt> {

@@ -24,19 +24,91 @@ pub spec fn owed(debtor: Int, creditor: Int, debts: [Debt]) -> Int {
   })
 }
 
+pub data Statement { balances: List<Balance>, debts: List<Debt> }
+pub Statement is Json
+
+// Returns each balance, and the debts that are left once circles are canceled.
+pub fn settle(housemates: [Int], favors: [Debt]) -> Statement {
+  // Each balance counts every favor, and they add up to zero.
+  claim result.balances.size == housemates.size and every at, who in housemates {
+    result.balances[at].housemate_id == who and result.balances[at].cents == balance_of(who, favors)
+  }
+
+  claim result.balances.sum(balance => balance.cents) == 0
+
+  // The debts come to the same balances, and nobody owes anyone more than they had from them.
+  claim every who: Int { balance_of(who, result.debts) == balance_of(who, favors) }
+  claim every debtor: Int {
+    every creditor: Int {
+      owed(debtor, creditor, result.debts) <= owed(debtor, creditor, favors)
+    }
+  }
+
+  var totals = Totals()
+  totals.add(favors)
+  left = cancel_circles(totals.list())
+  Statement {
+    balances: balances(housemates, left),
+    debts: left.sorted_by(debt => (debt.debtor_id, debt.creditor_id)),
+  }
+}
+
 // Adds debts up, so that there's one for each debtor and creditor.
 pub type Totals { cents: Map<(Int, Int), Size> }
 
-pub fn Totals.new() -> Totals { Totals { cents: Map() } }
+pub spec fn Totals.owed(self, debtor: Int, creditor: Int) -> Int {
+  @cents.get((debtor, creditor)) else 0
+}
+
+pub spec fn Totals.balance_of(self, who: Int) -> Int {
+  @cents.entry_list().sum(entry => {
+    (if entry.key.1 == who { entry.value } else { 0 })
+      - (if entry.key.0 == who { entry.value } else { 0 })
+  })
+}
+
+pub fn Totals.new() -> Totals {
+  claim every who: Int { result.balance_of(who) == 0 }
+  claim every debtor: Int {
+    every creditor: Int { result.owed(debtor, creditor) == 0 }
+  }
+
+  Totals { cents: Map() }
+}
 
 pub fn Totals.add(edit self, debts: [Debt]) {
-  for debt in debts {
+  // Each debt is counted once, between the same two people.
+  claim has_added(old self, self, debts)
+
+  for done, debt in debts {
+    invariant has_added(old self, self, debts[..done])
+
     @cents.get_or_insert((debt.debtor_id, debt.creditor_id), 0) += debt.cents
   }
 }
 
+pub spec fn has_added(before: Totals, after: Totals, debts: [Debt]) -> Bool {
+  (every who: Int {
+    after.balance_of(who) == before.balance_of(who) + balance_of(who, debts)
+  })
+    and every debtor: Int {
+      every creditor: Int {
+        after.owed(debtor, creditor)
+          == before.owed(debtor, creditor) + owed(debtor, creditor, debts)
+      }
+    }
+}
+
 // The order doesn't depend on how they were added, so the same circles are canceled each time.
 pub fn Totals.list(self) -> List<Debt> {
+  // Nothing that was added is left out, and each debt is its pair's whole total.
+  claim every who: Int { balance_of(who, result) == @balance_of(who) }
+  claim every debtor: Int {
+    every creditor: Int { owed(debtor, creditor, result) == @owed(debtor, creditor) }
+  }
+
+  claim every debt in result { debt.cents == @owed(debt.debtor_id, debt.creditor_id) }
+
   @cents
     .map((pair, cents) => Debt { debtor_id: pair.0, creditor_id: pair.1, cents })
     .sorted_by(debt => (debt.debtor_id, debt.creditor_id))

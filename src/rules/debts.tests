@@ -41,3 +41,9 @@ test "no debt that's left can be followed back to its debtor" (
     expect debt.cents > 0 and not reached.has(debt.debtor_id)
   }
 }
+
+test "a statement adds favors up, cancels their circles, and has everyone's balance" {
+  statement = settle([1, 2, 3, 4], [owes(3, 1, 4), owes(2, 1, 5), owes(1, 2, 7), owes(2, 1, 6)])
+  expect statement.debts == [owes(2, 1, 4), owes(3, 1, 4)]
+  expect statement.balances.map(balance => balance.cents) == [8, -4, -4, 0]
+}
