@@ -28,9 +28,28 @@ pub type Unmeasurable = no_cup_weight | no_piece_weight | under_a_milligram | ov
 
 // This rounds nothing, so amounts that add up have weights that add up.
 pub fn weigh(quantity: Quantity, unit: Unit, food: Measures) -> Specks {
+  spec exact = quantity.units * specks_per(unit, food)  // in thousandths of a speck
+  claim if succeeds { result * 1000 == exact }
+  claim succeeds == (1000 * milligram <= exact <= 1000 * tonne)
+
   specks = i128(quantity.units) * weigh_thousandth(unit, food)
   if specks < milligram { fail Unmeasurable.under_a_milligram }
   Specks.of(specks) else fail Unmeasurable.over_a_tonne
+}
+
+// This is 0 if the food can't be measured that way.
+spec fn specks_per(unit: Unit, food: Measures) -> Int {
+  cup = (food.grams_per_cup?.units else 0) * milligram
+  match unit {
+    :g => 1000 * milligram
+    :kg => 1_000_000 * milligram
+    :ml => cup / 240
+    :l => cup * 1000 / 240
+    :tsp => cup / 48
+    :tbsp => cup / 16
+    :cup => cup
+    :piece => (food.grams_per_piece?.units else 0) * milligram
+  }
 }
 
 fn weigh_thousandth(unit: Unit, food: Measures) -> Int {
