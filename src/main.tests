@@ -9,6 +9,7 @@ import server/access_test { Customer }
 import server/db { Schema }
 import server/scenarios { Reply, TestClient, anonymous, as_user }
 import server/test_db
+import ./model
 import ./rules/measures
 
 with scenarios
@@ -35,12 +36,13 @@ fn Mate.post(self, path: Str, body: Str) -> Reply { @client.post("{@home}{path}"
 fn Mate.delete(self, path: Str) -> Reply { @client.delete("{@home}{path}") }
 fn Mate.put(self, path: Str, body: Str) -> Reply { @client.put("{@home}{path}", body) }
 
-fn newcomer(name: Str) -> json.Writer {
-  json.object().put("name", name).put("moved_in", "2027-01-01")
+fn newcomer(name: Str, moved_in: Str) -> json.Writer {
+  json.object().put("name", name).put("moved_in", moved_in)
 }
 
-fn open_kitchen(founder: Str) -> Mate {
-  body = json.object().put("name", "{founder}'s flat").object("housemate", newcomer(founder))
+fn open_kitchen(founder: Str, moved_in: Str = "2027-01-01") -> Mate {
+  body =
+    json.object().put("name", "{founder}'s flat").object("housemate", newcomer(founder, moved_in))
   reply = operator().post("/kitchens", body.finish())
   Mate {
     id: reply.int_at("housemate_id"),
@@ -49,8 +51,8 @@ fn open_kitchen(founder: Str) -> Mate {
   }
 }
 
-fn Mate.add(self, name: Str) -> Mate {
-  reply = @post("/housemates", newcomer(name).finish())
+fn Mate.add(self, name: Str, moved_in: Str = "2027-01-01") -> Mate {
+  reply = @post("/housemates", newcomer(name, moved_in).finish())
   Mate { id: reply.int_at("id"), home: @home, client: with_token(name, reply.text_at("token")) }
 }
 
@@ -910,33 +912,148 @@ type SomeFood = Int where milk <= it <= eggs
 type SomeGrams = Int where 1 <= it <= 9
 type SomeDay = Int where 1 <= it <= 4
 
+// Day 5 is today.
+type NearDay = Int where 1 <= it <= 6
+
+// A package's or a meal's place among those that the model has.
+type Nth = Int where 0 <= it <= 7
+
+// A milliliter of either food weighs a whole number of milligrams and a crumb.
+type Measure = grams(SomeGrams) | ml(SomeGrams)
+
+// The last two go by the weights that people see, which is how crumbs and shortages come about.
+type Helping = measured(Measure) | as_shown(Nth) | all_shown_and(Milligrams)
+type Milligrams = Int where 0 <= it <= 2
+
 type Step =
-  | buy(Seat, SomeFood, SomeGrams, u8, Bool, SomeDay)
-  | eat(Seat, Seat, SomeFood, SomeGrams)
-  | spoil(Seat, Seat, SomeDay)
-  | leave(Seat, SomeDay, SomeDay)
-  | undo_meal(Seat, Seat)
-  | undo_purchase(Seat, Seat)
+  | buy(Seat, SomeFood, Measure, u8, Bool, NearDay)
+  | eat([Seat; 3], SomeFood, Helping, NearDay)
+  | spoil(Seat, Nth, NearDay)
+  | put_back(Seat, Nth)
+  | leave(Seat, NearDay, NearDay)
+  | undo_meal(Seat, Nth)
+  | undo_purchase(Seat, Nth)
   | draw_up
 
-type Steps = List<Step> where it.size <= 12
+// Every step is checked, so these cover the shorter sequences too.
+type Steps = List<Step> where 20 <= it.size <= 30
 
 fn february(day: SomeDay) -> Text { "2027-02-0{day}" }
 
-fn take_step(mates: [Mate], step: Step) -> Reply {
-  match step {
-    :buy(who, food, grams, cents, is_private, day) =>
-      mates[who].try_buy(food, "{grams} g", cents, is_private, february(day))
-    :eat(who, guest, food, grams) => {
-      eaters = if who == guest { [mates[who]][..] } else { [mates[who], mates[guest]][..] }
-      mates[who].eat(eaters, food, "{grams} g")
-    }
-    :spoil(who, nth, day) => mates[who].spoil(nth + 1, on: february(day))
-    :leave(who, first, last) => mates[who].leave(february(first), february(last))
-    :undo_meal(who, nth) => mates[who].delete("/meals/{nth + 1}")
-    :undo_purchase(who, nth) => mates[who].delete("/packages/{nth + 1}")
-    :draw_up => mates[0].post("/shopping-list", "")
+fn date_of(day: NearDay) -> Text {
+  if day < model.today { "2027-02-{24 + day}" } else { "2027-03-0{day - 4}" }
+}
+
+// Returns what a request says, and what that weighs in specks.
+fn Measure.of(self, food: SomeFood) -> (Text, Int) {
+  match self {
+    :grams(count) => ("{count} g", count * 1000 * model.milligram)
+    :ml(count) => ("{count} ml", count * if food == milk { 248_000_000 } else { 220_000_000 })
   }
+}
+
+// A kitchen on the server, and a model that has taken the same steps.
+data Twins { mates: List<Mate>, plain: model.Kitchen }
+
+fn Twins.new(moved_in: [NearDay; 3]) -> Twins {
+  ann = open_kitchen("Ann", date_of(moved_in[0]))
+  _ = ann.put("/foods/{eggs}", `{"name":"eggs","grams_per_cup":220}`)
+  Twins {
+    mates: [ann, ann.add("Bo", date_of(moved_in[1])), ann.add("Cy", date_of(moved_in[2]))],
+    plain: model.Kitchen {},
+  }
+}
+
+fn Twins.package_id(self, nth: Nth) -> Int {
+  @plain.packages.get(nth % max(@plain.packages.size, 1))?.id else 0
+}
+
+fn Twins.meal_id(self, nth: Nth) -> Int {
+  @plain.meals.get(nth % max(@plain.meals.size, 1))?.id else 0
+}
+
+// Returns the size that a request gives, and the meal for the model, which has no id yet.
+fn Twins.plan(
+  self,
+  seats: [Seat; 3],
+  food: SomeFood,
+  helping: Helping,
+  day: NearDay,
+) -> (Text, model.Meal) {
+  meal = model.Meal {
+    id: 0,
+    eaters: Set.of(seats).map(seat => @mates[seat].id),
+    food,
+    day,
+    specks: 0,
+  }
+
+  shelf = @plain.shelf(meal).map(package => model.shown(@plain.left(package)))
+  (size, specks) = match helping {
+    :measured(measure) => measure.of(food)
+    :as_shown(nth) => by_weight(shelf.get(nth % max(shelf.size, 1)) else 1)
+    :all_shown_and(more) => by_weight(max(model.shown(@plain.stock(meal)) + more, 1))
+  }
+
+  (size, model.Meal { ..meal, specks })
+}
+
+fn by_weight(milligrams: Int) -> (Text, Int) {
+  ("{measures.Grams.units(milligrams)} g", milligrams * model.milligram)
+}
+
+fn Twins.send(self, step: Step) -> Reply {
+  match step {
+    :buy(who, food, measure, cents, is_private, day) =>
+      @mates[who].try_buy(food, measure.of(food).0, cents, is_private, date_of(day))
+    :eat(seats, food, helping, day) => {
+      eaters = Set.of(seats).map(seat => @mates[seat])
+      eaters[0].eat(eaters, food, @plan(seats, food, helping, day).0, date_of(day))
+    }
+    :spoil(who, nth, day) => @mates[who].spoil(@package_id(nth), on: date_of(day))
+    :put_back(who, nth) => @mates[who].delete("/packages/{@package_id(nth)}/spoilage")
+    :leave(who, first, last) => @mates[who].leave(date_of(first), date_of(last))
+    :undo_meal(who, nth) => @mates[who].delete("/meals/{@meal_id(nth)}")
+    :undo_purchase(who, nth) => @mates[who].delete("/packages/{@package_id(nth)}")
+    :draw_up => @mates[0].post("/shopping-list", "")
+  }
+}
+
+// Takes a step in both, and expects the same outcome.
+fn Twins.take_step(edit self, step: Step) {
+  reply = @send(step)
+  expect reply.status() < 500
+  is_done = reply.status() < 300
+  is_allowed = match step {
+    :buy(who, food, measure, cents, is_private, bought_on) => {
+      (id, owner) = if is_done { (reply.int_at("id"), reply.int_at("owner_id")) } else { (0, 0) }
+      (buyer, specks) = (@mates[who].id, measure.of(food).1)
+      @plain.buy(model.Package { id, food, buyer, owner, is_private, bought_on, specks, cents })
+    }
+    :eat(seats, food, helping, day) => {
+      id = if is_done { reply.int_at("id") } else { 0 }
+      @plain.eat(model.Meal { ..@plan(seats, food, helping, day).1, id })
+    }
+    :spoil(who, nth, day) => @plain.spoil(@mates[who].id, @package_id(nth), day)
+    :put_back(who, nth) => @plain.spoil(@mates[who].id, @package_id(nth), none)
+    :leave(_, first, last) => first <= last
+    :undo_meal(who, nth) => @plain.undo_meal(@mates[who].id, @meal_id(nth))
+    :undo_purchase(who, nth) => @plain.undo_purchase(@mates[who].id, @package_id(nth))
+    :draw_up => true
+  }
+
+  expect is_done == is_allowed
+  @compare_portions()
+}
+
+fn Twins.compare_portions(self) {
+  saved =
+    test_db.rows("select concat_ws(' ', meal_id, eater_id, package_id, specks, cents) from portion")
+  expected = @plain.meals.flat_map(meal => {
+    meal.portions.map(one => "{meal.id} {one.eater} {one.package} {one.specks} {one.cents}")
+  })
+
+  expect saved.filter_map(row => row[0]).sorted() == expected.sorted()
 }
 
 // Works out a balance without any debts: it's what they paid at the till, less what they ate, their
@@ -950,7 +1067,7 @@ fn balance_by_receipts(who: Int) -> Int {
       from package, housemate
       where spoiled_on is not null and not is_private and exists (
         select from generate_series(bought_on, spoiled_on, '1 day') day
-        where not exists (
+        where day >= moved_in and not exists (
           select from absence
           where housemate_id = housemate.id and day between first_day and last_day))),
     entry (housemate_id, cents) as (
@@ -967,19 +1084,33 @@ fn balance_by_receipts(who: Int) -> Int {
   found[1]?.to_int() else panic("a sum of cents is a number")
 }
 
-test "the balances agree with the receipts, and private food stays at its owner's table" (
+// Both foods have lost crumbs, some of them private, and someone has a replacement to buy.
+const first_steps: List<Step> = [
+  :buy(0, milk, :ml(8), 200, false, 2),
+  :buy(0, eggs, :ml(7), 99, false, 2),
+  :buy(2, eggs, :ml(1), 10, true, 1),
+  :eat([1, 1, 1], milk, :as_shown(0), 4),
+  :eat([2, 2, 2], eggs, :as_shown(0), 3),
+  :buy(0, milk, :ml(2), 50, false, 1),
+  :buy(2, eggs, :ml(4), 41, true, 1),
+  :draw_up,
+]
+
+test "any steps go as in a plain kitchen, and the balances agree with the receipts" (
+  moved_in: [NearDay; 3],
   steps: Steps,
 ) {
-  set_time_limit(5m)
-  with_kitchen((ann, bo, cy) => {
-    mates = [ann, bo, cy]
+  set_time_limit(20m)
+  with_server(() => {
+    var twins = Twins(moved_in)
+    for step in first_steps + steps { twins.take_step(step) }
 
-    // Someone already has a replacement to buy.
-    _ = (ann.buy(milk, "9 g", 200, on: february(1)), ann.buy(eggs, "9 g", 99, on: february(2)))
-    _ = (bo.eat([bo], milk, "8 g"), ann.draw_up())
+    ann = twins.mates[0]
+    for package in twins.plain.packages {
+      expect ann.finishers(package.id) == twins.plain.finishers(package)
+    }
 
-    for step in steps { expect take_step(mates, step).status() < 500 }
-    expect ann.balances() == mates.map(mate => balance_by_receipts(mate.id))
+    expect ann.balances() == twins.mates.map(mate => balance_by_receipts(mate.id))
     expect test_db.rows("""
       select portion.id from portion
         join package on package.id = package_id join meal on meal.id = meal_id
@@ -1017,21 +1148,31 @@ test "a package is finished by its latest meal, in whatever order they're logged
 }
 
 test "housemates who all act at once leave the books right" {
-  with_kitchen((ann, bo, cy) => {
-    mates = [ann, bo, cy]
-    raid_the_fridge(ann, bo, cy)
-    _ = (ann.buy(eggs, "9 g", 100, on: february(1)), ann.draw_up())
+  with_server(() => {
+    var twins = Twins([1, 1, 1])
+
+    // Bo finishes Ann's eggs, and Cy her milk.
+    earlier: List<Step> = [
+      :buy(0, milk, :ml(9), 120, false, 5),
+      :buy(0, eggs, :grams(9), 240, false, 5),
+      :eat([1, 1, 1], eggs, :as_shown(0), 5),
+      :eat([2, 2, 2], milk, :as_shown(0), 5),
+      :buy(0, eggs, :grams(2), 100, false, 1),
+      :draw_up,
+    ]
+    for step in earlier { twins.take_step(step) }
+
     steps: List<Step> = [
-      :buy(1, eggs, 9, 250, false, 2),
-      :eat(2, 1, eggs, 5),
+      :buy(1, eggs, :grams(9), 250, false, 2),
+      :eat([2, 1, 1], eggs, :measured(:grams(1)), 5),
       :spoil(0, 2, 3),
       :undo_meal(1, 0),
       :leave(2, 1, 4),
       :draw_up,
     ]
-    statuses = tasks.map_index(steps.size, at => take_step(mates, steps[at]).status())
+    statuses = tasks.map_index(steps.size, at => twins.send(steps[at]).status())
     expect statuses.all(status => status < 300 or status == 409)
-    expect ann.balances() == mates.map(mate => balance_by_receipts(mate.id))
+    expect twins.mates[0].balances() == twins.mates.map(mate => balance_by_receipts(mate.id))
   })
 }
 

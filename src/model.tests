@@ -1,0 +1,188 @@
+// A plain kitchen, written from NOTES.md, for main.tests to compare the server with. It calls none
+// of the server's code. Days are small numbers, and weights are in specks.
+
+pub const milligram = 240_000
+pub const today = 5
+
+pub data Package {
+  id: Int,
+  food: Int,
+  buyer: Int,
+  owner: Int,
+  is_private: Bool,
+  bought_on: Int,
+  specks: Int,
+  cents: Int,
+  spoiled_on: Int? = none,
+}
+
+pub data Portion { eater: Int, package: Int, specks: Int, cents: Int }
+
+pub data Meal {
+  id: Int,
+  eaters: List<Int>,
+  food: Int,
+  day: Int,
+  specks: Int,
+  portions: List<Portion> = [],
+  is_forgiven: Bool = false,
+}
+
+pub data Kitchen { packages: List<Package> = [], meals: List<Meal> = [] }
+
+pub fn shown(specks: Int) -> Int { max(specks / milligram, min(specks, 1)) }
+
+// ## Packages
+
+fn Kitchen.package(self, id: Int) -> Package {
+  @packages.first_where(package => package.id == id) else panic("it's been bought")
+}
+
+fn Kitchen.portions_of(self, package: Package) -> List<Portion> {
+  @meals.flat_map(meal => meal.portions.filter(portion => portion.package == package.id))
+}
+
+pub fn Kitchen.left(self, package: Package) -> Int {
+  package.specks - @portions_of(package).sum(portion => portion.specks)
+}
+
+fn Kitchen.cents_left(self, package: Package) -> Int {
+  package.cents - @portions_of(package).sum(portion => portion.cents)
+}
+
+// Each change says whether it's allowed, and is only made if so.
+pub fn Kitchen.buy(edit self, package: Package) -> Bool {
+  if package.bought_on > today { return false }
+  @packages.push(package)
+  true
+}
+
+pub fn Kitchen.undo_purchase(edit self, who: Int, id: Int) -> Bool {
+  at = @packages.find_where(package => package.id == id and package.buyer == who) else return false
+  if not @portions_of(@packages[at]).is_empty() { return false }
+  _ = @packages.remove(at)
+  true
+}
+
+// Without a day, this undoes the report.
+pub fn Kitchen.spoil(edit self, who: Int, id: Int, day: Int?) -> Bool {
+  at = @packages.find_where(package => package.id == id) else return false
+  package = @packages[at]
+  if package.is_private and package.owner != who { return false }
+  is_possible = match day {
+    some(spoiled_on) => package.bought_on <= spoiled_on <= today and @left(package) > 0
+    none => package.spoiled_on is not none
+  }
+
+  if is_possible { @packages[at].spoiled_on = day }
+  is_possible
+}
+
+pub fn Kitchen.finishers(self, package: Package) -> List<Int> {
+  if @left(package) > 0 { return [] }
+  users = @meals.filter(meal => meal.portions.any(portion => portion.package == package.id))
+  last = users.max_by(meal => (meal.day, meal.id)) else panic("someone ate it")
+  last.portions.filter(one => one.package == package.id).map(one => one.eater).sorted()
+}
+
+// ## Meals
+
+fn Meal.may_use(self, package: Package) -> Bool {
+  package.food == @food
+    and package.bought_on <= @day
+    and (not package.is_private or @eaters.has(package.owner))
+}
+
+// Returns the packages that are there for this meal, earliest bought first.
+pub fn Kitchen.shelf(self, meal: Meal) -> List<Package> {
+  @packages
+    .filter(package => meal.may_use(package) and package.spoiled_on is none and @left(package) > 0)
+    .sorted_by(package => package.bought_on)
+}
+
+pub fn Kitchen.stock(self, meal: Meal) -> Int { @shelf(meal).sum(package => @left(package)) }
+
+pub fn Kitchen.eat(edit self, meal: Meal) -> Bool {
+  if meal.day > today { return false }
+  (shelf, stock) = (@shelf(meal), @stock(meal))
+  is_short = meal.specks - stock >= milligram or shown(meal.specks) > shown(stock)
+  if is_short and (stock == 0 or not @forgives(meal, meal.specks - stock)) { return false }
+  @meals.push(Meal { ..meal, is_forgiven: is_short })
+
+  due = min(meal.specks, stock)
+  is_whole = due % milligram == 0 and shelf.all(package => @left(package) % milligram == 0)
+  step = if is_whole { milligram } else { 1 }
+  var wanted =
+    List.filled_by(meal.eaters.size, seat => step * share(due / step, seat, meal.eaters.size))
+  for source in Source.all {
+    for seat, eater in meal.eaters {
+      for package in shelf.filter(one => meal.source(one, eater) == source) {
+        specks = min(wanted[seat], @left(package))
+        wanted[seat] -= specks
+        if specks > 0 { @hand_out(eater, package, specks) }
+      }
+    }
+  }
+
+  for package in shelf { @take_crumb(package) }
+  true
+}
+
+pub fn Kitchen.undo_meal(edit self, who: Int, id: Int) -> Bool {
+  at = @meals.find_where(meal => meal.id == id and meal.eaters.has(who)) else return false
+  _ = @meals.remove(at)
+  true
+}
+
+// The first places get what's left over.
+fn share(total: Int, place: Int, count: Int) -> Int { (total + count - 1 - place) / count }
+
+// In the order that they're used.
+type Source = own_private | own_communal | eaters_communal | eaters_private | others_communal
+
+fn Meal.source(self, package: Package, eater: Int) -> Source {
+  if not @eaters.has(package.owner) { return :others_communal }
+  if package.is_private {
+    return if package.owner == eater { :own_private } else { :eaters_private }
+  }
+
+  if package.owner == eater { :own_communal } else { :eaters_communal }
+}
+
+// Adds a portion to the latest meal.
+fn Kitchen.hand_out(edit self, eater: Int, package: Package, specks: Int) {
+  worth_after = package.cents * (@left(package) - specks) / package.specks
+  cents = max(@cents_left(package) - worth_after, 0)
+  @meals[@meals.size - 1].portions.push(Portion { eater, package: package.id, specks, cents })
+}
+
+fn Kitchen.take_crumb(edit self, package: Package) {
+  if @left(package) >= milligram { return }
+  latest = @meals.size - 1
+  at = @meals[latest].portions.find_last_where(one => one.package == package.id) else return
+  eater = @meals[latest].portions.remove(at).eater
+  @hand_out(eater, package, @left(package))
+}
+
+// ## Crumbs
+
+fn Meal.excess(self) -> Int { @portions.sum(portion => portion.specks) - @specks }
+
+fn Kitchen.forgives(self, meal: Meal, missing: Int) -> Bool {
+  history = @meals.filter(earlier => earlier.food == meal.food)
+  unspent = history.filter(one => one.excess() > 0 or one.is_forgiven).sum(one => one.excess())
+  in_reach = history.filter(earlier => not @is_kept_from(meal, earlier))
+  missing <= unspent and in_reach.any(first => {
+    in_reach.filter(one => one.id >= first.id).sum(one => one.excess()) == missing
+  })
+}
+
+// Has one of the earlier meal's eaters kept to packages of their own that this one may not use?
+fn Kitchen.is_kept_from(self, meal: Meal, earlier: Meal) -> Bool {
+  earlier.eaters.any(eater => {
+    @meals
+      .filter(one => one.food == meal.food and one.id >= earlier.id and one.eaters.has(eater))
+      .flat_map(one => one.portions.map(portion => @package(portion.package)))
+      .all(package => package.owner == eater and not meal.may_use(package))
+  })
+}
