@@ -958,10 +958,13 @@ data Twins { mates: List<Mate>, plain: model.Kitchen }
 fn Twins.new(moved_in: [NearDay; 3]) -> Twins {
   ann = open_kitchen("Ann", date_of(moved_in[0]))
   _ = ann.put("/foods/{eggs}", `{"name":"eggs","grams_per_cup":220}`)
-  Twins {
-    mates: [ann, ann.add("Bo", date_of(moved_in[1])), ann.add("Cy", date_of(moved_in[2]))],
-    plain: model.Kitchen {},
-  }
+  mates: List<Mate> = [
+    ann,
+    ann.add("Bo", date_of(moved_in[1])),
+    ann.add("Cy", date_of(moved_in[2])),
+  ]
+  people = List.filled_by(3, seat => model.Person { id: mates[seat].id, moved_in: moved_in[seat] })
+  Twins { mates, plain: model.Kitchen { people } }
 }
 
 fn Twins.package_id(self, nth: Nth) -> Int {
@@ -1026,9 +1029,18 @@ fn Twins.take_step(edit self, step: Step) {
   is_done = reply.status() < 300
   is_allowed = match step {
     :buy(who, food, measure, cents, is_private, bought_on) => {
-      (id, owner) = if is_done { (reply.int_at("id"), reply.int_at("owner_id")) } else { (0, 0) }
+      id = if is_done { reply.int_at("id") } else { 0 }
       (buyer, specks) = (@mates[who].id, measure.of(food).1)
-      @plain.buy(model.Package { id, food, buyer, owner, is_private, bought_on, specks, cents })
+      @plain.buy(model.Package {
+        id,
+        food,
+        buyer,
+        owner: buyer,
+        is_private,
+        bought_on,
+        specks,
+        cents,
+      })
     }
     :eat(seats, food, helping, day) => {
       id = if is_done { reply.int_at("id") } else { 0 }
@@ -1036,14 +1048,31 @@ fn Twins.take_step(edit self, step: Step) {
     }
     :spoil(who, nth, day) => @plain.spoil(@mates[who].id, @package_id(nth), day)
     :put_back(who, nth) => @plain.spoil(@mates[who].id, @package_id(nth), none)
-    :leave(_, first, last) => first <= last
+    :leave(who, first, last) => @plain.leave(model.Absence { who: @mates[who].id, first, last })
     :undo_meal(who, nth) => @plain.undo_meal(@mates[who].id, @meal_id(nth))
     :undo_purchase(who, nth) => @plain.undo_purchase(@mates[who].id, @package_id(nth))
-    :draw_up => true
+    :draw_up => {
+      @plain.draw_up()
+      true
+    }
   }
 
   expect is_done == is_allowed
   @compare_portions()
+  @compare_lists()
+  expect @mates[0].balances() == @mates.map(mate => @plain.balance(mate.id))
+}
+
+fn Twins.compare_lists(self) {
+  saved = test_db.rows("""
+    select concat_ws(' ', food_id, specks, cents, buyer_id, receiver_id, coalesce(package_id, 0))
+    from errand
+    """)
+  expected = @plain.list.map(item => {
+    "{item.food} {item.specks} {item.cents} {item.buyer} {item.receiver} {item.package else 0}"
+  })
+
+  expect saved.filter_map(row => row[0]).sorted() == expected.sorted()
 }
 
 fn Twins.compare_portions(self) {

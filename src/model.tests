@@ -28,7 +28,25 @@ pub data Meal {
   is_forgiven: Bool = false,
 }
 
-pub data Kitchen { packages: List<Package> = [], meals: List<Meal> = [] }
+pub data Person { id: Int, moved_in: Int }
+pub data Absence { who: Int, first: Int, last: Int }
+
+pub data Item {
+  food: Int,
+  specks: Int,
+  cents: Int,
+  buyer: Int,
+  receiver: Int,
+  package: Int? = none,
+}
+
+pub data Kitchen {
+  people: List<Person>,
+  absences: List<Absence> = [],
+  packages: List<Package> = [],
+  meals: List<Meal> = [],
+  list: List<Item> = [],
+}
 
 pub fn shown(specks: Int) -> Int { max(specks / milligram, min(specks, 1)) }
 
@@ -53,7 +71,16 @@ fn Kitchen.cents_left(self, package: Package) -> Int {
 // Each change says whether it's allowed, and is only made if so.
 pub fn Kitchen.buy(edit self, package: Package) -> Bool {
   if package.bought_on > today { return false }
-  @packages.push(package)
+  var owner = package.buyer
+  open_item = @list.find_where(item => item.food == package.food and item.package is none)
+  if not package.is_private and open_item is some(at) {
+    item = @list[at]
+    squares_up = brings_nearer(@balance(item.buyer), @balance(item.receiver), package.cents)
+    if item.buyer == package.buyer and squares_up { owner = item.receiver }
+    @list[at].package = package.id
+  }
+
+  @packages.push(Package { ..package, owner })
   true
 }
 
@@ -61,6 +88,10 @@ pub fn Kitchen.undo_purchase(edit self, who: Int, id: Int) -> Bool {
   at = @packages.find_where(package => package.id == id and package.buyer == who) else return false
   if not @portions_of(@packages[at]).is_empty() { return false }
   _ = @packages.remove(at)
+  for edit item in @list {
+    if item.package == id { item.package = none }
+  }
+
   true
 }
 
@@ -185,4 +216,80 @@ fn Kitchen.is_kept_from(self, meal: Meal, earlier: Meal) -> Bool {
       .flat_map(one => one.portions.map(portion => @package(portion.package)))
       .all(package => package.owner == eater and not meal.may_use(package))
   })
+}
+
+// ## Who's home, and what they owe
+
+pub fn Kitchen.leave(edit self, absence: Absence) -> Bool {
+  if absence.last < absence.first { return false }
+  @absences.push(absence)
+  true
+}
+
+// Returns those who were home on any of these days, in the order that they were added.
+fn Kitchen.home(self, first: Int, last: Int) -> List<Int> {
+  @people
+    .filter(person => any day in max(first, person.moved_in)..=last {
+      @absences.all(away => away.who != person.id or day < away.first or day > away.last)
+    })
+    .map(person => person.id)
+}
+
+// What they paid at the till, less what they ate, still own, or lost by spoiling.
+pub fn Kitchen.balance(self, who: Int) -> Int {
+  @packages.sum(package => {
+    paid = if package.buyer == who { package.cents } else { 0 }
+    eaten = @portions_of(package).filter(one => one.eater == who).sum(one => one.cents)
+    bearers = @bearers(package)
+    place = bearers.find(who) else return paid - eaten
+    paid - eaten - share(@cents_left(package), place, bearers.size)
+  })
+}
+
+// Returns those who bear the cost of what's left.
+fn Kitchen.bearers(self, package: Package) -> List<Int> {
+  spoiled_on = package.spoiled_on else return [package.owner]
+  if package.is_private { return [package.owner] }
+  home = @home(package.bought_on, spoiled_on)
+  if home.is_empty() { [package.buyer] } else { home }
+}
+
+// ## The shopping list
+
+pub fn Kitchen.draw_up(edit self) {
+  everyone = @people.map(person => person.id)
+  home = @home(today, today)
+  shoppers = if home.is_empty() { everyone } else { home }
+  @list = []
+  for usual in @running_low().sorted_by(package => (-package.cents, package.food)) {
+    buyer = shoppers.sorted_by(who => @balance(who) + @to_buy(who))[0]
+    best_off = everyone.sorted_by(who => -@credit(who))[0]
+    is_handed_over = brings_nearer(@credit(buyer), @credit(best_off), usual.cents)
+    receiver = if is_handed_over { best_off } else { buyer }
+    @list.push(Item { food: usual.food, specks: usual.specks, cents: usual.cents, buyer, receiver })
+  }
+}
+
+// Returns the latest communal package of each food that's to be listed.
+fn Kitchen.running_low(self) -> List<Package> {
+  communal = @packages.filter(package => not package.is_private)
+  communal.filter(usual => {
+    same = communal.filter(package => package.food == usual.food)
+    stock = same.filter(package => package.spoiled_on is none).sum(package => @left(package))
+    4 * stock <= usual.specks
+      and same.all(package => (package.bought_on, package.id) <= (usual.bought_on, usual.id))
+  })
+}
+
+fn Kitchen.to_buy(self, who: Int) -> Int {
+  @list.filter(item => item.buyer == who).sum(item => item.cents)
+}
+
+// Their balance once the list has been bought.
+fn Kitchen.credit(self, who: Int) -> Int {
+  @balance(who) + @to_buy(who) - @list.filter(item => item.receiver == who).sum(item => item.cents)
+}
+
+fn brings_nearer(buyers: Int, receivers: Int, cents: Int) -> Bool {
+  (buyers + cents).abs() + (receivers - cents).abs() < buyers.abs() + receivers.abs()
 }
