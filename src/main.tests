@@ -732,8 +732,64 @@ test "crumbs of food that a meal may not use don't excuse its shortage" {
       expect cy.eat([cy], milk, "516.666 g").status() == 201
     }
 
+    // Another food makes no difference.
+    _ = (ann.buy(rice, "1 kg", 200, on: february(1)), cy.eat([cy], rice, "1 cup"))
     expect bo.eat([bo], milk, "516.668 g", on: february(2)).status() == 409
     expect bo.eat([bo, cy], milk, "516.668 g", on: february(3)).status() == 201
+  })
+}
+
+// A carton of 1000.001 pieces then weighs 700.0007 g, and its crumb is 0.001 of a piece.
+fn Mate.count_milk_in_pieces(self) {
+  expect @put("/foods/{milk}", `{"name":"milk","grams_per_piece":0.7}`).status() == 200
+}
+
+test "a private crumb counts once its owner has made up for it from communal food" {
+  with_kitchen((ann, bo, cy) => {
+    ann.count_milk_in_pieces()
+    _ = (ann.buy(milk, "700 g", 60, is_private: true), bo.buy(milk, "1 kg", 90))
+    for _ in 0..2 { _ = cy.buy(milk, "1000.001 piece", 60, is_private: true) }
+    eaters = [cy, ann][..each(1, 2)]
+    _ = (cy.eat(eaters, milk, "{700 * eaters.size} g"), cy.eat([cy], milk, "1000.002 piece"))
+    expect bo.grams_left(milk)[1] == "999.999" and bo.eat([bo], milk, "1 kg").status() == 201
+  })
+}
+
+test "a crumb that's been passed along the shelf counts for a meal that's logged late" {
+  with_kitchen((ann, bo, cy) => {
+    ann.count_milk_in_pieces()
+    for _ in 0..2 { _ = ann.buy(milk, "1000.001 piece", 60) }
+    _ = bo.buy(milk, "1 kg", 90)
+    _ = (cy.eat([cy], milk, "700 g"), cy.eat([cy], milk, "1000.002 piece"))
+    _ = (cy.buy(milk, "1 kg", 90, on: february(1)), bo.eat([bo], milk, "1 kg"))
+    expect cy.grams_left(milk)[3] == "999.999"
+    expect cy.eat([cy], milk, "1 kg", on: february(2)).status() == 201 and ann.shelf() == []
+  })
+}
+
+test "older crumbs, and another food's, don't hide those that explain a shortage" {
+  with_kitchen((ann, _, _) => {
+    _ = (ann.buy(milk, "1 l", 120), ann.eat([ann], milk, "1033.333 g"))
+    ann.count_milk_in_pieces()
+    both = "[{amount(milk, "700 g").finish()},{amount(oil, "916.666 g").finish()}]"
+    body = json.object().put("eater_ids", [ann.id]).raw("ingredients", both).finish()
+    for _ in 0..3 {
+      _ = (ann.buy(milk, "1000.001 piece", 60), ann.buy(oil, "1 l", 450))
+    }
+
+    for _ in 0..2 { expect ann.post("/meals", body).status() == 201 }
+    expect ann.eat([ann], milk, "1000.003 piece").status() == 201
+  })
+}
+
+// This is open question 1 in NOTES.md.
+test "a meal of crumbs alone is refused" {
+  with_kitchen((ann, _, _) => {
+    for _ in 0..3 {
+      _ = (ann.buy(milk, "1 l", 120), ann.eat([ann], milk, "1033.333 g"))
+    }
+
+    expect ann.eat([ann], milk, "0.001 g").text_at("code") == "not_enough"
   })
 }
 
@@ -762,8 +818,7 @@ fn drink_in_turns(turns: [(Seat, Bool)], is_anns_private: Bool) {
   with_kitchen((ann, bo, cy) => {
     mates = [ann, bo, cy]
 
-    // So a carton of 1000.001 pieces weighs 700.0007 g, and its crumb is 0.001 of a piece.
-    _ = ann.put("/foods/{milk}", `{"name":"milk","grams_per_piece":0.7}`)
+    ann.count_milk_in_pieces()
     for (who, _) in turns {
       is_private = [is_anns_private, false, true][who]
       _ = mates[who].buy(milk, "1000.001 piece", 60, is_private, february([3, 1, 1][who]))
