@@ -303,6 +303,13 @@ test "undoing a meal puts its food back" {
   })
 }
 
+test "whoever logged a meal can undo it, even if they didn't eat" {
+  with_kitchen((ann, bo, _) => {
+    _ = ann.buy(rice, "1 kg", 200)
+    expect ann.delete("/meals/{ann.eat([bo], rice, "1 cup").int_at("id")}").status() == 204
+  })
+}
+
 test "when three housemates reach for the last of the milk, one gets it" {
   with_kitchen((ann, bo, cy) => {
     _ = ann.buy(milk, "300 ml", 60)
@@ -477,6 +484,21 @@ test "a meal that's undone goes back into a package that has since spoiled" {
   })
 }
 
+test "each spoiled package is counted once, however many batches they're read in" {
+  with_kitchen((ann, _, _) => {
+    with db.Pool = db.new_pool(), db.Db = test_db.of_scene() {
+      db.transaction(tx => tx.execute("""
+        insert into package (kitchen_id, food_id, buyer_id, owner_id, is_private, bought_on,
+          spoiled_on, specks, cents, specks_left, cents_left)
+        select 1, 1, 1, 1, false, '2027-02-01', '2027-02-02', 240000, 3, 240000, 3
+        from generate_series(1, 2001)
+        """))
+    }
+
+    expect ann.balances() == [4002, -2001, -2001]
+  })
+}
+
 // ## The shopping list
 
 // Draws up a list, and returns each item's food, buyer and receiver.
@@ -533,6 +555,25 @@ test "the list has communal food that's low or spoiled, like its latest package"
 
     _ = ann.put("/foods/{rice}", `{"name":"rice","is_restocked":false}`)
     expect ann.draw_up().map(errand => errand.0) == [milk]
+  })
+}
+
+test "of packages that were bought on one day, the list goes by the last that was logged" {
+  with_kitchen((ann, _, _) => {
+    _ = (ann.buy(rice, "1 kg", 250), ann.buy(rice, "2 kg", 400), ann.eat([ann], rice, "2.5 kg"))
+    expect ann.post("/shopping-list", "").int_at("items.0.cents") == 400
+  })
+}
+
+test "a replacement that spoils while everyone is away is its buyer's loss" {
+  with_kitchen((ann, bo, cy) => {
+    raid_the_fridge(ann, bo, cy)
+    _ = ann.draw_up()
+    for mate in [ann, bo, cy] { _ = mate.leave("2027-03-01", "2027-03-01") }
+    replacement = bo.buy(eggs, "12 piece", 360)
+    expect ann.balances() == [120, 0, -120]
+    _ = ann.spoil(replacement)
+    expect ann.balances() == [480, -360, -120]
   })
 }
 
