@@ -142,6 +142,34 @@ def one_huge_meal():
     kitchen.call("DELETE", f"/meals/{meal['id']}", status=204)
 
 
+def many_crumbs():
+    """Each of 49,000 meals for ten finished a package of the same food, and took a speck too."""
+    kitchen = FullKitchen()
+    person, food = kitchen.people[0], kitchen.foods[0]
+    sql(f"""
+        with bought as (
+          insert into package (kitchen_id, food_id, buyer_id, owner_id, is_private, bought_on,
+              specks, cents, specks_left, cents_left)
+            select {kitchen.id}, {food}, {person}, {person}, false, '2020-01-01', {10 * GRAM}, 10, 0, 0
+            from generate_series(1, 49000) returning id),
+        eaten as (
+          insert into meal (kitchen_id, eaten_on, logged_by, eater_ids)
+            select {kitchen.id}, '2020-01-01', {person}, array(select generate_series({person}, {person + 9}))
+            from generate_series(1, 49000) returning id)
+        insert into portion (kitchen_id, meal_id, package_id, eater_id, specks, cents)
+          select {kitchen.id}, (select min(id) from eaten) + n, (select min(id) from bought) + n,
+            {person} + seat, {GRAM}, 1
+          from generate_series(0, 48999) n, generate_series(0, 9) seat;
+        insert into crumb (kitchen_id, meal_id, food_id, specks)
+          select kitchen_id, id, {food}, 1 from meal where kitchen_id = {kitchen.id};
+        insert into package (kitchen_id, food_id, buyer_id, owner_id, is_private, bought_on,
+            specks, cents, specks_left, cents_left)
+          values ({kitchen.id}, {food}, {person}, {person}, false, '2020-01-01', {GRAM - 49000}, 1, {GRAM - 49000}, 1)""")
+    sql("analyze package, portion, meal, crumb")
+    assert kitchen.eat([food], 2, 409)["code"] == "not_enough"
+    kitchen.eat([food], 1)
+
+
 def wait_until_up():
     for _ in range(300):
         try:
@@ -156,6 +184,7 @@ try:
     wait_until_up()
     long_history()
     one_huge_meal()
+    many_crumbs()
 finally:
     server.terminate()
     server.wait()
