@@ -3,6 +3,9 @@
 ## Open questions about the spec
 
 1. **May a meal be made of crumbs alone?** Eating 1033.333 g from each of three 1 l cartons finishes them, and is 0.001 g less than was bought. A meal of that 0.001 g is refused, despite rule 9, since finished packages give nothing to a later meal.
+2. **May a meal be short by only part of the crumbs?** It's refused unless it's short by just what they've come to since some meal, so that old crumbs don't hide real shortages. A household that goes on to buy more, and in the end eats exactly what it bought, can meet that refusal on the way, despite rule 9.
+3. **May a late meal move other meals to newer packages?** If today's meal took last week's carton, one that's then logged for last week is refused, even with today's carton full. That's also despite rule 9.
+4. **Should a forgiven meal stand if the meal that took its crumbs is undone?** It does, so more has then been forgiven than is still taken. Nothing more of that food is forgiven until new crumbs have made up for it.
 
 ## What must always hold
 

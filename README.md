@@ -63,12 +63,21 @@ Packages and meals come 100 at a time, or `limit`. Pass a page's `next` as `afte
 
 These are proved of the functions in src/rules/, for every input on which they return:
 
-- **Meals.** A meal takes no private food from anyone who isn't eating. An eater gets another's food only when they have none of their own left, and the meal gets an outsider's only when no eater has any. Each package loses just the weight and cents that were served from it. A food is served if there's enough that may be used, and found short if a milligram or more is missing. No package that a meal uses is left with a crumb of under a milligram, and adding those crumbs to the portions takes no larger remainder. Before they're added, helpings are equal to within a milligram.
+- **Weights.** An amount in any unit is weighed exactly. It's refused just if it's under a milligram or over a tonne, or the food has no weight for that unit.
+- **Helpings.** A food is served if there's enough that may be used. It's found short just if a milligram is missing, or the meal and the stock would show as different weights. Crumbs aside, the portions add up to the amount, or to the stock if that's less. They go only to the eaters, in helpings that are equal to within a milligram. A package gives under a milligram in crumbs, only if that finishes it, and none that's used is left with a crumb.
+- **Whose food.** A meal takes no private food from anyone who isn't eating. An eater has from a package only if the meal finishes all that come before it: their own private food, their own communal food, the other eaters' communal and then private food, and last everyone else's communal food, with the earliest bought first in each. Nobody has another's food while their own goes to someone else.
+- **Prices.** Each package loses just the weight and cents that were served from it, and one that a meal finishes has no cents left. A portion costs its part of the price, rounded up or down. If undone meals have left a package some odd cents over or under, a portion may be off by those too, but a meal adds none.
+- **Crumbs.** Given a food's history, a shortage is forgiven just if it's what the entries in reach come to since some meal, and all that's been forgiven would still be no more than the crumbs that were taken. A shortage that's too small to show needs no forgiving, and isn't counted in that limit.
 - **Spoiled food.** Its shares add up to the loss, are equal to within a cent, and fall on just those who were home on some day from its purchase to its spoiling. If nobody was, the buyer pays.
-- **Balances.** Each is what that housemate is owed less what they owe, and they add up to exactly zero.
+- **Balances.** Adding favors up drops none and counts none twice. Each balance is what that housemate is owed less what they owe, over all the favors, and they add up to exactly zero. The debts that are listed come to the same balances.
 - **Circles.** Canceling them changes no balance, adds to no debt, and leaves no circle.
-- **Shopping.** Each item goes to the shopper who's furthest behind, counting the items that they already have. So nobody gets an item before every shopper who owes more has one. A handover is allowed just when it goes from a debtor to a creditor and brings their balances nearer to zero in total.
+- **Shopping.** The shoppers are those at home, or everyone if nobody is. Each item goes to the shopper who's furthest behind, counting the items that they already have. So nobody is sent while someone at home who owes more has nothing to buy. An item is for whoever has the most credit after the items before it, if that goes from a debtor to a creditor and brings their balances nearer to zero in total. Otherwise it's for its buyer.
 
-The database checks at every commit that a package's portions and what's left of it add up to its weight and its price.
+These are checked as it runs:
 
-The rest is only tested. That includes loading the right rows for those functions and saving their answers, adding portions up into debts, converting units, who finished a package, accepting a meal that's short only by earlier meals' crumbs, pricing a part of a package, which of several packages goes first, what's running low, who counts as a shopper, who receives a replacement, keeping kitchens apart, and simultaneous or repeated requests. Random runs compare the balances with a separate count from the receipts. slow/largest.py fills every quota, and then the balances take about a second, and a meal that uses 50,000 packages about 17.
+- At every commit, the database checks that a package's portions and what's left of it add up to its weight and its price, and that a newly forgiven shortage is covered by crumbs.
+- Every meal checks that its packages were loaded in the order that they were bought.
+
+The rest is only tested. The proofs stop at the database, so that includes loading the right rows for those functions and saving their answers: which packages are on a meal's shelf, which crumbs are in its reach, serving it once it's forgiven, adding portions up into favors, and who's at home today. It also includes who finished a package, undoing things, what's running low, ties on the shopping list, who owns a replacement once it's bought, keeping kitchens apart, and simultaneous or repeated requests.
+
+Random sequences of steps run on both the server and a plain kitchen (src/model.tests), with late meals, late move-ins, private food, volumes and undos. After each step, the two have to agree on whether it's allowed, on every portion, on the shopping list and on the balances. slow/largest.py fills every quota, and then the balances take about a second, as does a short meal after 49,000 crumbs, and a meal that uses 50,000 packages about 15.
