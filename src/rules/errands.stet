@@ -144,10 +144,6 @@ pub fn assign(prices: [Cents], household: [Balance], at_home: [Int]) -> List<Err
         and cents == credit_after(errands, one.housemate_id, prices, household)
     }
 
-    invariant every done, errand in errands {
-      has_right_receiver(errand, errands[..done], prices, household)
-    }
-
     invariant every done in 0..=item {
       every who, shopper in shoppers {
         bought(shopper.housemate_id, errands[..done], prices) == spent(who, done, buyers, prices)

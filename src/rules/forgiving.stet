@@ -33,10 +33,8 @@ pub fn forgives(history: [Entry], missing: Specks) -> Bool {
   var since: i128 = 0
   for done, entry in history {
     invariant since == net(history[..done])
-    invariant every count in 1..=done { net(history[..count]) != missing }
 
     if entry.is_in_reach { since += entry.specks }
-    prove since == net(history[..done + 1])
     if since == missing { return true }
   }
 

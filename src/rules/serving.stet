@@ -175,7 +175,6 @@ pub fn serve(shelf: [Package], eaters: [Int], amount: Specks) -> Served {
     }
   }
 
-  proof oldest_first_throughout(shelf)
   var served = serve_exactly(shelf, eaters, amount) catch e {
     if amount - e.in_stock >= milligram { fail e }
     if shown_milligrams(e.in_stock) < shown_milligrams(amount) { fail e }
@@ -272,12 +271,12 @@ fn serve_exactly(shelf: [Package], eaters: [Int], amount: Specks) -> Served {
     invariant meal.eaters == eaters
       and meal.first_shelf == shelf
       and meal.helpings == first_helpings
+
+    // Whoever is still hungry has nothing of a lower rank left.
     invariant every seat in 0..eaters.size { is_ready_for(meal, seat, rank) }
 
     for seat in 0..eaters.size {
-      invariant meal.eaters == eaters
-        and meal.first_shelf == shelf
-        and meal.helpings == first_helpings
+      // Those who've had their turn have nothing of this rank left either.
       invariant every other in 0..eaters.size {
         is_ready_for(meal, other, if other < seat { rank + 1 } else { rank })
       }
@@ -532,13 +531,6 @@ proof fn hunger_means_bare_shelf(shelf: [Package], eaters: [Int], wanted: [Size]
   }
 
   claim available(shelf, eaters) == 0
-}
-
-proof fn oldest_first_throughout(shelf: [Package]) {
-  require every at in 1..shelf.size { not is_older(shelf[at], shelf[at - 1]) }
-  claim every at in 0..shelf.size {
-    every earlier in 0..at { not is_older(shelf[at], shelf[earlier]) }
-  }
 }
 
 spec fn is_sound(served: Served, first_shelf: [Package], eaters: [Int]) -> Bool {

@@ -31,9 +31,8 @@ pub fn Resident.was_home(self, days: Days) -> Bool {
   claim result == any day in days.first..=days.last { @is_home(day) }
 
   var first_home: Int = max(days.first, @moved_in)
-  for done, away in @absences {
+  for away in @absences {
     invariant every day in days.first..first_home { not @is_home(day) }
-    invariant every past in @absences[..done] { past.last < first_home }
 
     if away.first > first_home { break }
     first_home = max(first_home, away.last + 1)
