@@ -44,6 +44,9 @@ pub fn settle(housemates: [Int], favors: [Debt]) -> Statement {
     }
   }
 
+  // They run in no circle.
+  claim any order: [Debt] { is_permutation(order, result.debts) and has_no_circle(order) }
+
   var totals = Totals()
   totals.add(favors)
   left = cancel_circles(totals.list())
