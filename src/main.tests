@@ -108,6 +108,33 @@ test "a new token ends the last one" {
   })
 }
 
+// Sends a request slowly, and runs `meanwhile` once its headers have arrived but its body hasn't.
+fn half_sent(
+  mate: Mate,
+  method: Str,
+  path: Str,
+  body: Str,
+  meanwhile: fn() -> Reply,
+) -> (Reply, Reply) {
+  tasks.all(
+    () => mate.client.with_slow_body(1s).call(method, "{mate.home}{path}", body),
+    () => {
+      scenarios.wait(500ms)
+      meanwhile()
+    },
+  )
+}
+
+fn reissue(mate: Mate) -> Reply { operator().post("/housemates/{mate.id}/token", "") }
+
+test "a thief who keeps a request half sent can't take back a token that's been replaced" {
+  with_kitchen((_, bo, _) => {
+    (thiefs, reissued) = half_sent(bo, "POST", "/token", `{"slow":true}`, () => reissue(bo))
+    expect thiefs.status() == 401
+    expect with_token("Bo", reissued.text_at("token")).get(bo.home).status() == 200
+  })
+}
+
 // ## Foods
 
 test "a kitchen starts with staples, and can add and correct foods" {
