@@ -135,6 +135,16 @@ test "a thief who keeps a request half sent can't take back a token that's been 
   })
 }
 
+test "of several who replace one token at once, just one gets the next" {
+  with_kitchen((_, bo, _) => {
+    replies = tasks.map_index(3, _ => bo.post("/token", ""))
+    expect replies.map(reply => reply.status()).sorted() == [201, 401, 401]
+    for reply in replies.filter(one => one.status() == 201) {
+      expect with_token("Bo", reply.text_at("token")).get(bo.home).status() == 200
+    }
+  })
+}
+
 // ## Foods
 
 test "a kitchen starts with staples, and can add and correct foods" {
@@ -1329,6 +1339,47 @@ test "housemates who all act at once leave the books right" {
 }
 
 // ## Every route
+
+// All that the kitchen shows, as one text.
+fn Mate.everything(self) -> Text {
+  ["", "/foods", "/packages", "/meals", "/absences", "/shopping-list"]
+    .map(path => @get(path).body)
+    .join("\n")
+}
+
+test "no write is saved once its token has been replaced" {
+  with_kitchen((ann, first_bo, _) => {
+    var bo = copy first_bo
+    _ = (bo.buy(milk, "1 l", 120), bo.spoil(bo.buy(eggs, "6 piece", 180)))
+    _ = (bo.buy(rice, "1 kg", 200), bo.eat([bo], rice, "1 cup"), bo.leave(february(1), february(2)))
+    milk_by_cup = amount(milk, "1 cup")
+    writes: List<(Text, Text, Text)> = [
+      ("POST", "/token", `{}`),
+      ("POST", "/housemates", `{"name":"Di"}`),
+      ("POST", "/foods", `{"name":"tofu"}`),
+      ("PUT", "/foods/1", `{"name":"cream"}`),
+      ("POST", "/packages", milk_by_cup.put("cents", 30).finish()),
+      ("DELETE", "/packages/1", `{}`),
+      ("PUT", "/packages/1/spoilage", `{}`),
+      ("DELETE", "/packages/2/spoilage", `{}`),
+      ("POST", "/meals", `{"eater_ids":[2],"ingredients":[` + milk_by_cup.finish() + "]}"),
+      ("DELETE", "/meals/1", `{}`),
+      ("POST", "/absences", `{"first_day":"2027-02-03","last_day":"2027-02-04"}`),
+      ("DELETE", "/absences/1", `{}`),
+      ("POST", "/shopping-list", `{}`),
+    ]
+
+    (before, is_by_operator) = (ann.everything(), each(true, false))
+    for (method, path, body) in writes {
+      (late, replaced) = half_sent(bo, method, path, body, () => {
+        if is_by_operator { reissue(bo) } else { bo.post("/token", "") }
+      })
+
+      bo.client = with_token("Bo", replaced.text_at("token"))
+      expect late.status() == 401 and bo.everything() == before
+    }
+  })
+}
 
 fn set_up_household(name: Str) -> Customer {
   first = open_kitchen(name)
