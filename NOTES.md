@@ -15,7 +15,7 @@
 4. The household's credits and debts add up to exactly zero cents, and a package is never charged for more than it cost. A finished one has been charged for exactly its price.
 5. Canceling a circle of favors changes nobody's balance, and leaves no circle.
 6. I'm not sent shopping while someone at home who owes more has nothing to buy.
-7. Nobody outside my kitchen can see or change it.
+7. Nobody outside my kitchen can see or change it. Once my token has been replaced, nothing more is saved with it, even by a request that had already begun.
 8. I'm not said to have finished a package that someone ate from on a later day.
 9. If we eat exactly what we bought, in any units, no meal is refused and nothing is left. That needn't hold across a correction of the food's weights.
 10. No shortage is forgiven that would bring what's been forgiven of a food to more than the crumbs that were taken of it. An undone meal counts on neither side.

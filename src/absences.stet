@@ -7,12 +7,12 @@ import server/db { Tx }
 import server/http { Created }
 import server/row
 import server/verbs { Verbs }
-import ./access { Housemate }
+import ./access { Bearer, Housemate }
 import ./kitchens
 import ./quotas
 import ./rules/waste { Days, Resident }
 
-pub fn add_routes(edit router: http.Router<Text>) {
+pub fn add_routes(edit router: http.Router<Bearer>) {
   router.change("POST /kitchens/:kitchen/absences", log_absence)
   router.query("GET /kitchens/:kitchen/absences", list_absences)
   router.change("DELETE /kitchens/:kitchen/absences/:id", undo_absence)

@@ -1,6 +1,7 @@
 // Who is calling, and which rows they may reach. A statement takes each table from one of these
 // functions, and the library adds the kitchen's condition, so a handler can't forget it.
 
+import error
 import keys
 import sql { Row }
 import time { Date }
@@ -18,25 +19,39 @@ import server/verbs
 
 // The operator runs the service, and lives in no kitchen.
 pub const operator_role = 1
-const operator_id: Str = "0"
 const housemate_role = 0
 
-data TokenOwner is Row { id: Int }
+// Who sent a request, as of when its headers arrived.
+pub type Bearer = operator | housemate(TokenOwner)
+pub data TokenOwner is Row { id: Int, token_hash: [u8; 32] }
+
+fn Bearer.account_id(self) -> Text {
+  match self {
+    :operator => "0"
+    :housemate(owner) => "{owner.id}"
+  }
+}
 
 // The operator's token is a setting. Every other is stored, as its hash.
-pub fn sign_in(request: http.SignInRequest, admin_token: keys.Key) -> auth.SignIn<Text> {
+pub fn sign_in(request: http.SignInRequest, admin_token: keys.Key) -> auth.SignIn<Bearer> {
   proof = auth.verify_key("ADMIN_TOKEN", request.bearer(), admin_token) catch e {
     return auth.key_unavailable(e)
   }
 
   if proof is not none {
-    return auth.by_proof_lookup(proof, _ => :found(copy operator_id, operator_role))
+    return auth.by_proof_lookup_with_id(
+      proof,
+      _ => :found(Bearer.operator, operator_role),
+      Bearer.account_id,
+    )
   }
 
-  auth.by_hash(request.bearer(), hash => {
-    owner = Housemates.whole().find_by_token<TokenOwner>("token_hash", hash) else return :unknown
-    :found("{owner.id}", housemate_role)
-  })
+  auth.by_hash_with_id(request.bearer(), find_housemate, Bearer.account_id)
+}
+
+fn find_housemate(take hash: [u8; 32]) -> auth.LookupResult<Bearer> {
+  owner = Housemates.whole().find_by_token<TokenOwner>("token_hash", hash) else return :unknown
+  :found(:housemate(owner), housemate_role)
 }
 
 // ## Housemates
@@ -47,17 +62,22 @@ pub check Housemate { pub id: Int, pub today: Date, kitchen: owned.TenantOf<Hous
 
 data InKitchen { kitchen: Int }
 
-pub Housemate is verbs.Caller<Text> {
+pub Housemate is verbs.Caller<Bearer> {
   checks = ["housemate"]
 
-  fn admit(take by: SignedIn<Text>, given: InKitchen, edit tx: Tx) -> Housemate {
+  fn admit(take by: SignedIn<Bearer>, given: InKitchen, edit tx: Tx) -> Housemate {
+    :housemate(sender) = by.id else fail error.not_found()
     (kitchen, _) = Housemates.admit_in(edit tx, by.owner(), "{given.kitchen}")
+
+    // Their token may have been replaced while the request arrived, or waited for the lock. Their
+    // row is locked too, so it can't be replaced from here on.
+    current = tx.find<TokenOwner>(Housemates.readable(kitchen), sender.id)
+    if current != sender { fail error.new(401) }
+
     time_zone = row.required(tx.one<Text>("select time_zone from {Kitchens.readable(kitchen)}"))
-    Housemate { id: number(by.id), today: today_in(time_zone), kitchen }
+    Housemate { id: sender.id, today: today_in(time_zone), kitchen }
   }
 }
-
-fn number(id: Str) -> Int { id.to_int() else panic("every id is a bigint") }
 
 pub fn today_in(time_zone: Str) -> Date {
   zone = tzdata.load(time_zone) else panic("a time zone is checked before it's saved")
@@ -179,15 +199,15 @@ pub fn Housemate.errands(self) -> sql.Writable<Errands> { Errands.writable(@kitc
 
 pub data EmptyKitchen { id: Int, housemates: sql.Writable<Housemates>, foods: sql.Writable<Foods> }
 
-pub fn add_kitchen(_: Staff<Text>, edit tx: Tx, name: Str, time_zone: Str) -> EmptyKitchen {
+pub fn add_kitchen(_: Staff<Bearer>, edit tx: Tx, name: Str, time_zone: Str) -> EmptyKitchen {
   kitchen = Kitchens.add_tenant(edit tx, "name = {name}, time_zone = {time_zone}")
   EmptyKitchen {
-    id: number(kitchen.id),
+    id: kitchen.id.to_int() else panic("every id is a bigint"),
     housemates: Housemates.writable(kitchen),
     foods: Foods.writable(kitchen),
   }
 }
 
-pub fn all_housemates(operator: Staff<Text>) -> sql.Writable<Housemates, sql.Everyone> {
+pub fn all_housemates(operator: Staff<Bearer>) -> sql.Writable<Housemates, sql.Everyone> {
   Housemates.whole().for_staff(operator)
 }

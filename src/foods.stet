@@ -7,12 +7,12 @@ import server/db { Tx }
 import server/http { Created }
 import server/row_ids { Id }
 import server/verbs { Verbs }
-import ./access { Foods, Housemate }
+import ./access { Bearer, Foods, Housemate }
 import ./names { Name }
 import ./quotas
 import ./rules/measures { Measures, Quantity, Specks, Unit, Weight }
 
-pub fn add_routes(edit router: http.Router<Text>) {
+pub fn add_routes(edit router: http.Router<Bearer>) {
   router.query("GET /kitchens/:kitchen/foods", list_foods)
   router.change("POST /kitchens/:kitchen/foods", add_food)
   router.change("PUT /kitchens/:kitchen/foods/:id", replace_food)

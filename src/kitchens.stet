@@ -10,12 +10,12 @@ import server/db { Tx }
 import server/http { Staff }
 import server/row
 import server/verbs { Verbs }
-import ./access { Housemate, Housemates }
+import ./access { Bearer, Housemate, Housemates }
 import ./foods
 import ./names { Name }
 import ./quotas
 
-pub fn add_routes(edit router: http.Router<Text>) {
+pub fn add_routes(edit router: http.Router<Bearer>) {
   router.change("POST /kitchens", open_kitchen)
   router.query("GET /kitchens/:kitchen", show_kitchen)
   router.change("POST /kitchens/:kitchen/housemates", add_housemate)
@@ -30,7 +30,7 @@ type ZoneName = Text where tzdata.load(it) is not none, "must be a time zone, su
 data NewHousemate is Json { name: Name, moved_in: Date? = none }
 data NewKitchen is Json { name: Name, time_zone: ZoneName = "UTC", housemate: NewHousemate }
 
-fn open_kitchen(operator: Staff<Text>, edit tx: Tx, new: NewKitchen) -> http.Response {
+fn open_kitchen(operator: Staff<Bearer>, edit tx: Tx, new: NewKitchen) -> http.Response {
   kitchen = access.add_kitchen(operator, edit tx, new.name, new.time_zone)
   foods.add_staples(edit tx, kitchen.foods)
   token = auth.new_token()
@@ -88,7 +88,7 @@ fn replace_own_token(me: Housemate, edit tx: Tx) -> http.Response {
   http.json_with_token(201, "token", token)
 }
 
-fn replace_lost_token(operator: Staff<Text>, edit tx: Tx, id: Int) -> http.Response {
+fn replace_lost_token(operator: Staff<Bearer>, edit tx: Tx, id: Int) -> http.Response {
   token = auth.new_token()
   tx.must_change(
     "update {access.all_housemates(operator)} set token_hash = {token.hash} where id = {id}"

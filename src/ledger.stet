@@ -3,12 +3,12 @@
 import server/db { Tx }
 import server/http
 import server/verbs { Verbs }
-import ./access { Housemate }
+import ./access { Bearer, Housemate }
 import ./kitchens
 import ./rules/debts { Debt, Statement }
 import ./spoilage
 
-pub fn add_routes(edit router: http.Router<Text>) {
+pub fn add_routes(edit router: http.Router<Bearer>) {
   router.query("GET /kitchens/:kitchen/balances", statement)
 }
 

@@ -9,7 +9,7 @@ import server/config
 import server/db { Db, Tx }
 import server/http
 import ./absences
-import ./access
+import ./access { Bearer }
 import ./database
 import ./foods
 import ./kitchens
@@ -19,7 +19,7 @@ import ./packages
 import ./shopping
 import ./spoilage
 
-fn add_routes(edit router: http.Router<Text>) {
+fn add_routes(edit router: http.Router<Bearer>) {
   kitchens.add_routes(edit router)
   foods.add_routes(edit router)
   packages.add_routes(edit router)

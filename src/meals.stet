@@ -9,7 +9,7 @@ import server/owned
 import server/row
 import server/row_ids { Id }
 import server/verbs { Verbs }
-import ./access { Housemate, Meals }
+import ./access { Bearer, Housemate, Meals }
 import ./crumbs
 import ./days
 import ./foods
@@ -20,7 +20,7 @@ import ./rules/forgiving
 import ./rules/measures { Grams, Quantity, Specks, Unit, milligram, shown_milligrams }
 import ./rules/serving { Package }
 
-pub fn add_routes(edit router: http.Router<Text>) {
+pub fn add_routes(edit router: http.Router<Bearer>) {
   router.change("POST /kitchens/:kitchen/meals", log_meal)
   router.query("GET /kitchens/:kitchen/meals", list_meals)
   router.query("GET /kitchens/:kitchen/meals/:id", show_meal)

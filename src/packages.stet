@@ -8,7 +8,7 @@ import server/http { Created }
 import server/owned
 import server/row
 import server/verbs { Verbs }
-import ./access { Housemate }
+import ./access { Bearer, Housemate }
 import ./days
 import ./foods
 import ./quotas
@@ -16,7 +16,7 @@ import ./rules/measures { Grams, Quantity, Unit, milligram }
 import ./rules/money { Cents }
 import ./shopping
 
-pub fn add_routes(edit router: http.Router<Text>) {
+pub fn add_routes(edit router: http.Router<Bearer>) {
   router.change("POST /kitchens/:kitchen/packages", log_purchase)
   router.query("GET /kitchens/:kitchen/packages", list_packages)
   router.query("GET /kitchens/:kitchen/packages/:id", show_package)

@@ -5,13 +5,13 @@ import server/db { Tx }
 import server/http { Created }
 import server/verbs { Verbs }
 import ./absences
-import ./access { Housemate }
+import ./access { Bearer, Housemate }
 import ./ledger
 import ./rules/errands
 import ./rules/measures { Grams, milligram }
 import ./rules/money { Cents }
 
-pub fn add_routes(edit router: http.Router<Text>) {
+pub fn add_routes(edit router: http.Router<Bearer>) {
   router.change("POST /kitchens/:kitchen/shopping-list", draw_up)
   router.query("GET /kitchens/:kitchen/shopping-list", show_list)
 }

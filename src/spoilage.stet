@@ -8,14 +8,14 @@ import server/db { Tx }
 import server/http
 import server/verbs { Verbs }
 import ./absences
-import ./access { Housemate }
+import ./access { Bearer, Housemate }
 import ./days
 import ./packages { PackageView }
 import ./rules/debts { Debt }
 import ./rules/money { Cents }
 import ./rules/waste { Spoiled }
 
-pub fn add_routes(edit router: http.Router<Text>) {
+pub fn add_routes(edit router: http.Router<Bearer>) {
   router.change("PUT /kitchens/:kitchen/packages/:id/spoilage", throw_out)
   router.query("GET /kitchens/:kitchen/packages/:id/spoilage", show_spoilage)
   router.change("DELETE /kitchens/:kitchen/packages/:id/spoilage", put_back)
