@@ -521,6 +521,18 @@ test "a meal that's undone goes back into a package that has since spoiled" {
   })
 }
 
+test "a meal that's logged late uses its eater's own food that has spoiled since" {
+  with_kitchen((ann, bo, _) => {
+    _ = ann.buy(milk, "1 l", 120, on: february(1))
+    own = bo.buy(milk, "1 l", 120, on: february(1))
+    _ = bo.spoil(own, on: february(4))
+
+    expect packages_in(bo.eat([bo], milk, "500 ml", on: february(2))) == [own]
+    expect ann.get("/packages/{own}/spoilage").int_at("cents") == 60
+    expect ann.balances() == [-20, 40, -20]
+  })
+}
+
 test "each spoiled package is counted once, however many batches they're read in" {
   with_kitchen((ann, _, _) => {
     with db.Pool = db.new_pool(), db.Db = test_db.of_scene() {
