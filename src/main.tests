@@ -1321,6 +1321,41 @@ test "a package is finished by its latest meal, in whatever order they're logged
   })
 }
 
+data Carton { owner: Seat, is_private: Bool, spoiled_on: SomeDay? }
+type Cartons = List<Carton> where 2 <= it.size <= 3
+
+test "meals use the same food whether they're logged before or after a later day's spoiling" (
+  cartons: Cartons,
+  sittings: Sittings,
+) {
+  set_time_limit(5m)
+  with_kitchen((ann, bo, cy) => {
+    mates = [ann, bo, cy]
+    var milks = List<Int>()
+
+    // The milk is logged day by day. The rice is the same, but all its spoiling is reported first.
+    for carton in cartons {
+      owner = mates[carton.owner]
+      milks.push(owner.buy(milk, "5 g", 50, carton.is_private, february(1)))
+      bag = owner.buy(rice, "5 g", 50, carton.is_private, february(1))
+      if carton.spoiled_on is some(day) { _ = owner.spoil(bag, february(day)) }
+    }
+
+    for day in 1..=4 {
+      for at, carton in cartons {
+        if carton.spoiled_on == day { _ = mates[carton.owner].spoil(milks[at], february(day)) }
+      }
+
+      for sitting in sittings.filter(one => one.day == day) {
+        eaters = Set.of([sitting.host, sitting.guest]).map(seat => mates[seat])
+        on_time = ann.eat(eaters, milk, "2 g", february(day))
+        expect ann.eat(eaters, rice, "2 g", february(day)).status() == on_time.status()
+        expect ann.grams_left(rice) == ann.grams_left(milk)
+      }
+    }
+  })
+}
+
 test "housemates who all act at once leave the books right" {
   with_server(() => {
     var twins = Twins([1, 1, 1])
