@@ -35,7 +35,7 @@
 - Each food is split equally among the eaters. Anyone may log a meal for any housemates, even ones who are marked as away.
 - An eater's helping comes from their own private food, their own communal food, the other eaters' communal food, the other eaters' private food, and last everyone else's communal food. Within each, the earliest bought goes first, and of one day's, the first logged.
 - So an eater's private food may feed the others at that meal, and its owner is credited for it.
-- A meal only uses packages that were bought by its day, and that are still on the shelf when it's logged. If that's too little of any food, the whole meal is refused with 409 `not_enough`.
+- A meal uses what's left, when it's logged, of the packages that were bought by its day and hadn't spoiled by it. If that's too little of any food, the whole meal is refused with 409 `not_enough`.
 - A shortage of 0.001 g is too little. A smaller one is, only if the meal and the stock would show as different weights.
 - A meal that would leave under 0.001 g in a package takes that crumb too, and finishes it. A later meal that's short by just what such crumbs came to is accepted, and finishes what's there.
 - Crumbs that I took of my own packages don't count for a meal that may not use them, being private or bought after its day. They do once I've been at a meal that used any other package of that food, since I may have made up for them from it.
@@ -47,6 +47,7 @@
 
 **Spoiled food**
 - Food spoils when someone reports it. Anyone may report communal food, or undo a report. Private food is for its owner alone to report, and is their loss.
+- A meal that's logged after the report, for a day before the spoiling, can use that package, and then less of it was lost, or none. A meal on the day itself can't, unless the report is undone first.
 - "Away" means on every day from the purchase to the spoiling, both included. Someone who was home on any one of those days pays a full share.
 - The days before someone moved in count as away. Absences that touch or overlap count as one.
 - Odd cents go to the housemates who were added first.

@@ -533,6 +533,21 @@ test "a meal that's logged late uses its eater's own food that has spoiled since
   })
 }
 
+test "if late meals turn out to have finished a spoiled package, nothing of it was lost" {
+  with_kitchen((ann, bo, _) => {
+    carton = ann.buy(milk, "1 l", 120, on: february(1))
+    _ = ann.spoil(carton, on: february(4))
+    expect bo.eat([bo], milk, "1 l", on: february(4)).text_at("code") == "not_enough"
+
+    meal = bo.eat([bo], milk, "1 l", on: february(3)).int_at("id")
+    expect bo.has_finished(carton) and ann.balances() == [120, -120, 0]
+    expect ann.get("/packages/{carton}/spoilage").int_at("cents") == 0
+
+    _ = bo.delete("/meals/{meal}")
+    expect ann.shelf() == [] and ann.balances() == [80, -40, -40]
+  })
+}
+
 test "each spoiled package is counted once, however many batches they're read in" {
   with_kitchen((ann, _, _) => {
     with db.Pool = db.new_pool(), db.Db = test_db.of_scene() {

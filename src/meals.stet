@@ -129,8 +129,8 @@ fn take_from_shelf(
 ) -> List<PortionRow> {
   shelf = tx.all<Package>("""
     select * from {me.packages()}
-    where food_id = {food_id} and specks_left > 0 and spoiled_on is null
-      and bought_on <= {eaten_on}
+    where food_id = {food_id} and specks_left > 0
+      and bought_on <= {eaten_on} and (spoiled_on is null or spoiled_on > {eaten_on})
     order by bought_on, id
     """)
 

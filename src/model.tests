@@ -127,7 +127,8 @@ fn Meal.may_use(self, package: Package) -> Bool {
 // Returns the packages that are there for this meal, earliest bought first.
 pub fn Kitchen.shelf(self, meal: Meal) -> List<Package> {
   @packages
-    .filter(package => meal.may_use(package) and package.spoiled_on is none and @left(package) > 0)
+    .filter(package => meal.may_use(package) and @left(package) > 0)
+    .filter(package => not (package.spoiled_on is some(day) and day <= meal.day))
     .sorted_by(package => package.bought_on)
 }
 
