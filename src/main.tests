@@ -669,6 +669,17 @@ test "undoing a replacement brings back the debt and the errand" {
   })
 }
 
+test "undoing a purchase doesn't bring back an errand that someone else has run too" {
+  with_kitchen((ann, bo, cy) => {
+    raid_the_fridge(ann, bo, cy)
+    _ = ann.draw_up()
+    mistake = ann.buy(eggs, "12 piece", 360)
+    real = cy.buy(eggs, "12 piece", 360)
+    expect ann.delete("/packages/{mistake}").status() == 204
+    expect ann.get("/shopping-list").int_at("items.0.package_id") == real
+  })
+}
+
 test "a purchase isn't handed over if it's private, too dear, or someone else's errand" {
   with_kitchen((ann, bo, cy) => {
     raid_the_fridge(ann, bo, cy)
