@@ -1382,6 +1382,38 @@ test "meals use the same food whether they're logged before or after a later day
   })
 }
 
+type Receipt = logged(buyer: Seat, is_private: Bool) | undone(Nth)
+type Receipts = List<Receipt> where 6 <= it.size <= 10
+
+test "an item is ticked off by the first communal purchase since the list that still stands" (
+  receipts: Receipts,
+) {
+  set_time_limit(5m)
+  with_kitchen((ann, bo, cy) => {
+    mates = [ann, bo, cy]
+    raid_the_fridge(ann, bo, cy)
+    _ = (ann.draw_up(), ann.buy(eggs, "6 piece", 180))
+
+    var standing = List<(Seat, Bool, Int)>()
+    for receipt in [Receipt.logged(0, false), :logged(1, true), :logged(2, false)] + receipts {
+      match receipt {
+        :logged(buyer, is_private) => {
+          standing.push((buyer, is_private, mates[buyer].buy(milk, "1 l", 120, is_private)))
+          _ = ann.buy(rice, "1 kg", 200)
+        }
+        :undone(nth) => if not standing.is_empty() {
+          (buyer, _, id) = standing.remove(nth % standing.size)
+          expect mates[buyer].delete("/packages/{id}").status() == 204
+        }
+      }
+
+      item = json.parse(ann.get("/shopping-list").json_at("items.1"))
+      expect item.at("package_id").opt_int()
+        == standing.first_where(one => not one.1).map(one => one.2)
+    }
+  })
+}
+
 test "housemates who all act at once leave the books right" {
   with_server(() => {
     var twins = Twins([1, 1, 1])
