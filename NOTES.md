@@ -59,7 +59,7 @@
 - Items are assigned dearest first, to those who are home on the day that the list is drawn up, or to anyone if nobody is. A tie goes to whoever was added first.
 - An item's receiver is whoever has the most credit, counting the items before it. If handing it over wouldn't bring the two nearer to square, the buyer is its receiver.
 - When the buyer logs that purchase, the package becomes the receiver's communal food, and its price counts as a favor to them. That's tested again with the real price and the balances of that moment, and otherwise the buyer keeps it.
-- Anyone's communal purchase of a food ticks its item off. A list doesn't otherwise change until the next one replaces it.
+- Anyone's communal purchase of a food ticks its item off. If that's undone, the next one does, and keeps its owner. A list doesn't otherwise change until the next one replaces it.
 
 **Quotas**
 - A kitchen may have 40 housemates with 200 absences each, 1,000 foods, 50,000 packages and 500,000 portions, where a portion is what one eater had from one package in one meal. Past that, a write gets 409 `over_quota`.

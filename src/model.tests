@@ -87,9 +87,10 @@ pub fn Kitchen.buy(edit self, package: Package) -> Bool {
 pub fn Kitchen.undo_purchase(edit self, who: Int, id: Int) -> Bool {
   at = @packages.find_where(package => package.id == id and package.buyer == who) else return false
   if not @portions_of(@packages[at]).is_empty() { return false }
-  _ = @packages.remove(at)
+  food = @packages.remove(at).food
+  next = @packages[at..].first_where(one => one.food == food and not one.is_private)?.id
   for edit item in @list {
-    if item.package == id { item.package = none }
+    if item.package == id { item.package = next }
   }
 
   true

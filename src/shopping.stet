@@ -106,6 +106,13 @@ pub fn tick_off(me: Housemate, edit tx: Tx, food_id: Int, package_id: Int) {
     """)
 }
 
+// If the food has been bought again since this package, that purchase ticks the item off instead.
 pub fn untick(me: Housemate, edit tx: Tx, package_id: Int) {
-  tx.execute("update {me.errands()} set package_id = null where package_id = {package_id}")
+  tx.execute("""
+    update {me.errands()} set package_id = (
+      select min(package.id) from {me.packages()}
+      where package.food_id = errand.food_id and not package.is_private
+        and package.id > {package_id})
+    where package_id = {package_id}
+    """)
 }
