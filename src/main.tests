@@ -1443,6 +1443,45 @@ test "housemates who all act at once leave the books right" {
   })
 }
 
+// ## Kitchens that share a server
+
+// It takes a round trip to the database for each of its hundred ingredients.
+fn Mate.feast(self) -> Reply {
+  ingredients = List.filled(100, amount(rice, "1 g").finish()).join(",")
+  @post(
+    "/meals",
+    json.object().put("eater_ids", [@id]).raw("ingredients", "[{ingredients}]").finish(),
+  )
+}
+
+// Starts a meal that takes over five seconds, and then `flood`. Both have to succeed, and meanwhile
+// the neighbor's kitchen has to be answered within a second.
+fn expect_no_hold_up(host: Mate, neighbor: Mate, flood: concurrent fn() -> List<Reply>) {
+  _ = host.buy(rice, "1 kg", 200)
+  scenarios.set_peer("sql", :slow(50ms))
+  _ = tasks.all(
+    () => { expect host.feast().status() == 201 },
+    () => {
+      scenarios.wait(1s)
+      expect flood().all(reply => reply.status() < 300)
+    },
+    () => {
+      scenarios.wait(3s)
+      began = Clock.monotonic()
+      expect neighbor.get("").status() == 200
+      expect Clock.monotonic() - began < 1s
+    },
+  )
+}
+
+test "writes that queue up in one kitchen don't hold up another" {
+  with_kitchen((ann, bo, _) => {
+    expect_no_hold_up(ann, open_kitchen("Di"), () => {
+      tasks.map_index(20, _ => bo.try_buy(milk, "1 l", 120))
+    })
+  })
+}
+
 // ## Every route
 
 // All that the kitchen shows, as one text.
