@@ -1470,6 +1470,7 @@ fn expect_no_hold_up(host: Mate, neighbor: Mate, flood: concurrent fn() -> List<
       began = Clock.monotonic()
       expect neighbor.get("").status() == 200
       expect Clock.monotonic() - began < 1s
+      scenarios.set_peer("sql", :ok)
     },
   )
 }
@@ -1479,6 +1480,26 @@ test "writes that queue up in one kitchen don't hold up another" {
     expect_no_hold_up(ann, open_kitchen("Di"), () => {
       tasks.map_index(20, _ => bo.try_buy(milk, "1 l", 120))
     })
+  })
+}
+
+test "a full house can all call at once, and none is refused or holds up another kitchen" {
+  set_time_limit(5m)
+  with_kitchen((ann, bo, cy) => {
+    mates = [ann, bo, cy] + List.filled_by(37, n => ann.add("Student {n}"))
+    _ = ann.buy(milk, "1 l", 120)
+    first_kind = each(0, 3)
+    expect_no_hold_up(ann, open_kitchen("Di"), () => tasks.map_index(mates.size, at => {
+      mate = mates[at]
+      match first_kind + at % 3 {
+        0 => mate.eat([mate], milk, "1 tsp")
+        1 => mate.try_buy(eggs, "6 piece", 180)
+        2 => mate.leave(february(1), february(2))
+        3 => mate.post("/shopping-list", "")
+        4 => mate.post("/token", "")
+        else => mate.get("/balances")
+      }
+    }))
   })
 }
 
