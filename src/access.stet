@@ -23,12 +23,20 @@ const housemate_role = 0
 
 // Who sent a request, as of when its headers arrived.
 pub type Bearer = operator | housemate(TokenOwner)
-pub data TokenOwner is Row { id: Int, token_hash: [u8; 32] }
+pub data TokenOwner is Row { id: Int, kitchen_id: Int, token_hash: [u8; 32] }
 
 fn Bearer.account_id(self) -> Text {
   match self {
     :operator => "0"
     :housemate(owner) => "{owner.id}"
+  }
+}
+
+// An overloaded server shares itself out among kitchens, however many live in each.
+fn Bearer.tenant(self) -> Text {
+  match self {
+    :operator => "operator"
+    :housemate(owner) => "kitchen {owner.kitchen_id}"
   }
 }
 
@@ -47,6 +55,7 @@ pub fn sign_in(request: http.SignInRequest, admin_token: keys.Key) -> auth.SignI
   }
 
   auth.by_hash_with_id(request.bearer(), find_housemate, Bearer.account_id)
+    .limit_by_tenant(Bearer.tenant)
 }
 
 fn find_housemate(take hash: [u8; 32]) -> auth.LookupResult<Bearer> {

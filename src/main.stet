@@ -18,6 +18,7 @@ import ./meals
 import ./packages
 import ./shopping
 import ./spoilage
+import ./turns
 
 fn add_routes(edit router: http.Router<Bearer>) {
   kitchens.add_routes(edit router)
@@ -41,7 +42,7 @@ fn main() {
     fail config.invalid("ADMIN_TOKEN", "it's under 16 bytes, so it could be guessed")
   }
 
-  http_config = http.Config { max_body: 65_536, staff_role: access.operator_role }
+  http_config = http.Config { max_body: turns.max_body, staff_role: access.operator_role }
 
   // Check the settings first, since a migration can't be undone.
   http_config.validate(host)
@@ -63,6 +64,7 @@ fn main() {
         request => access.sign_in(request, admin_token),
         http.json_errors,
         add_routes,
+        order: turns.ByKitchen {},
       )
     }
   })

@@ -1503,6 +1503,31 @@ test "a full house can all call at once, and none is refused or holds up another
   })
 }
 
+test "housemates whose requests arrive slowly don't hold up the others" {
+  with_kitchen((ann, bo, _) => {
+    slow_bo = Mate { ..bo, client: bo.client.with_slow_body(10s) }
+    _ = tasks.all(
+      () => {
+        expect tasks.map_index(5, _ => slow_bo.try_buy(milk, "1 l", 120).status()) == [201; 5]
+      },
+      () => {
+        scenarios.wait(1s)
+        expect ann.buy(rice, "1 kg", 200) == 1
+      },
+    )
+  })
+}
+
+test "a request that waits too long for its turn is refused, and isn't saved" {
+  set_time_limit(5m)
+  with_kitchen((ann, _, _) => {
+    scenarios.set_peer("sql", :slow(200ms))
+    statuses = tasks.map_index(30, _ => ann.try_buy(milk, "1 l", 120).status())
+    expect Set.of(statuses) == Set.of([201, 429])
+    expect ann.shelf().size == statuses.count(status => status == 201)
+  })
+}
+
 // ## Every route
 
 // All that the kitchen shows, as one text.
