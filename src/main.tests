@@ -1528,6 +1528,30 @@ test "a request that waits too long for its turn is refused, and isn't saved" {
   })
 }
 
+fn Mate.with_key(self, key: Str) -> Mate {
+  Mate { ..self, client: @client.with_header("idempotency-key", key) }
+}
+
+test "a kitchen has replies stored for 2,000 keys a day, which is 50 for each of a full house" {
+  set_time_limit(10m)
+  with_kitchen((ann, bo, _) => {
+    for n in 0..2000 {
+      expect [ann, bo][n % 2].with_key("{n}").put("/foods/{milk}", `{"name":"milk"}`).status()
+        == 200
+    }
+
+    expect bo.with_key("more").post("/shopping-list", "").status() == 429
+    expect test_db.rows("select count(*) from acted_once") == [["2000"]]
+
+    // It can still read, and write without a key, and other kitchens have their own allowance.
+    expect bo.with_key("more").get("").status() == 200 and bo.draw_up() == []
+    expect open_kitchen("Di").with_key("more").draw_up() == []
+
+    scenarios.move_clock(28h)
+    expect bo.with_key("more").draw_up() == []
+  })
+}
+
 // ## Every route
 
 // All that the kitchen shows, as one text.
