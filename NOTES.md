@@ -63,5 +63,6 @@
 
 **Quotas**
 - A kitchen may have 40 housemates with 200 absences each, 1,000 foods, 50,000 packages and 500,000 portions, where a portion is what one eater had from one package in one meal. Past that, a write gets 409 `over_quota`.
+- A kitchen may send 2,000 writes with an `idempotency-key` in any 24 hours, counting retries and refusals. More get 429, and writes without a key aren't limited. Each copy of the server counts for itself, since it started.
 - A server runs two of a kitchen's reads at once, and two of its writes, so that a busy kitchen doesn't hold up the others. The rest wait, and after 25 seconds get 429 `busy`.
 - A meal has up to 100 ingredients. A package weighs up to a tonne, and costs up to 10,000,000 cents.

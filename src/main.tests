@@ -359,7 +359,7 @@ test "when three housemates reach for the last of the milk, one gets it" {
 test "a retry doesn't log a meal twice, even if a reply is lost" {
   with_kitchen((ann, _, _) => {
     _ = ann.buy(rice, "1 kg", 200)
-    retrying = Mate { ..ann, client: ann.client.with_header("idempotency-key", "k") }
+    retrying = ann.with_key("k")
     _ = simulate(only: [:lost_reply], () => retrying.eat([ann], rice, "100 g"))
     expect retrying.eat([ann], rice, "100 g").status() == 201
     expect ann.grams_left(rice) == ["900.000"]
@@ -1547,7 +1547,7 @@ test "a kitchen has replies stored for 2,000 keys a day, which is 50 for each of
     expect bo.with_key("more").get("").status() == 200 and bo.draw_up() == []
     expect open_kitchen("Di").with_key("more").draw_up() == []
 
-    scenarios.move_clock(28h)
+    scenarios.wait(24h + 1m)
     expect bo.with_key("more").draw_up() == []
   })
 }

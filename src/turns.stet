@@ -1,9 +1,11 @@
-// Keeps a busy kitchen from taking the database's connections, which all kitchens share. Its
-// requests wait for their turn here, before they take one.
+// Keeps a busy kitchen from taking the database's connections or its disk, which all kitchens
+// share. Its requests wait for their turn here, before they take a connection.
 import error
 import server/http
+import server/rate
 import server/slots
 import ./access { Bearer }
+import ./quotas
 
 pub const max_body = 65_536
 
@@ -25,9 +27,14 @@ pub ByKitchen is http.Order<Bearer> {
     route = arrived.require_route()
     some(:housemate(sender)) = arrived.caller() else return arrived.run(steps, route)
 
+    is_read = arrived.request().method is "GET" | "HEAD"
+    if not is_read and arrived.request().header("idempotency-key") is not none {
+      rate.enforce(quotas.keyed_writes, "{sender.kitchen_id}")
+    }
+
     // Someone whose body arrives slowly doesn't keep a turn meanwhile.
     arrived.read_body(steps, max_body)
-    kind = if arrived.request().method is "GET" | "HEAD" { "reads" } else { "writes" }
+    kind = if is_read { "reads" } else { "writes" }
     slots.run_when_free(
       "{kind} of {sender.kitchen_id}",
       () => at_once,
