@@ -11,3 +11,4 @@ fn is_name(text: Str) -> Bool {
 
 expect Name.of("Zoë") is not none and Name.of("é".repeat(100)) is not none
 expect Name.of(each("", "  ", "a\nb", "a".repeat(101))) is none
+expect Name.of("a{Char(u8(each(0x7f..=0x9f)))}b") is none
