@@ -6,7 +6,7 @@ pub type Name = Text where is_name(it), "must have 1 to 100 characters, and no c
 fn is_name(text: Str) -> Bool {
   not unicode.trim(text).is_empty()
     and text.char_count() <= 100
-    and not text.bytes.any(byte => byte < 32 or byte == 127)
+    and not text.chars.any(char => unicode.category(char) is :control)
 }
 
 expect Name.of("Zoë") is not none and Name.of("é".repeat(100)) is not none
