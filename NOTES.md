@@ -4,8 +4,10 @@
 
 1. **May a meal be made of crumbs alone?** Eating 1033.333 g from each of three 1 l cartons finishes them, and is 0.001 g less than was bought. A meal of that 0.001 g is refused, despite rule 9, since finished packages give nothing to a later meal.
 2. **May a meal be short by only part of the crumbs?** It's refused unless it's short by just what they've come to since some meal, so that old crumbs don't hide real shortages. A household that goes on to buy more, and in the end eats exactly what it bought, can meet that refusal on the way, despite rule 9.
-3. **May a late meal move other meals to newer packages?** If today's meal took last week's carton, one that's then logged for last week is refused, even with today's carton full. That's also despite rule 9.
-4. **Should a forgiven meal stand if the meal that took its crumbs is undone?** It does, so more has then been forgiven than is still taken. Nothing more of that food is forgiven until new crumbs have made up for it.
+3. **May a late meal move other meals to newer packages?** If today's meal took last week's carton, one that's then logged for last week is refused, even with today's carton full. That's also despite rule 9, and it happens with everyday amounts. Undoing today's meal, and logging the two in order, gets past it. The service could do that itself, but portions that people have seen would then change. Or the late meal could use today's carton, and be said to have finished it before it was bought.
+4. **Should a forgiven meal stand if the meal that took its crumbs is undone?** It does, so more has then been forgiven than is still taken. Nothing more of that food is forgiven until new crumbs have made up for it. What was forgiven is back on the shelf too, so a household that eats exactly what it bought can have 0.001 g left, despite rule 9.
+5. **May a package have spoiled before a meal that used it?** The report is accepted, since the service only guessed which package that meal used, and the meal keeps it. So someone who was away until the reported day pays no share, even if they ate from the package later. Refusing such a day would stop that, and would also refuse some true reports.
+6. **Is the operator outside rule 7?** They can replace anyone's token, and so get into any kitchen. Ids come from sequences that all kitchens share, so their gaps also hint at how busy the others are. Random ids would hide that, and change every path.
 
 ## What must always hold
 

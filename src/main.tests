@@ -563,6 +563,16 @@ test "each spoiled package is counted once, however many batches they're read in
   })
 }
 
+// This is open question 5 in NOTES.md.
+test "a package can be reported to have spoiled before a meal that used it" {
+  with_kitchen((ann, bo, _) => {
+    carton = ann.buy(milk, "1 l", 120, on: february(1))
+    _ = (bo.leave(february(1), february(2)), bo.eat([bo], milk, "500 ml", on: february(4)))
+    expect bo.spoil(carton, on: february(2)).status() == 200
+    expect ann.balances() == [90, -60, -30]
+  })
+}
+
 // ## The shopping list
 
 // Draws up a list, and returns each item's food, buyer and receiver.
@@ -906,6 +916,44 @@ test "a meal of crumbs alone is refused" {
     }
 
     expect ann.eat([ann], milk, "0.001 g").text_at("code") == "not_enough"
+  })
+}
+
+// This is open question 2.
+test "a meal that's short by only part of the crumbs is refused" {
+  with_kitchen((ann, _, _) => {
+    for _ in 0..3 {
+      _ = (ann.buy(milk, "500 ml", 60), ann.eat([ann], milk, "516.666 g"))
+    }
+
+    _ = ann.buy(milk, "1 kg", 120)
+    expect ann.eat([ann], milk, "1000.001 g").text_at("code") == "not_enough"
+    expect ann.eat([ann], milk, "1000.002 g").status() == 201
+  })
+}
+
+// This is open question 3.
+test "a late meal is refused until the later one that took its package is undone" {
+  with_kitchen((ann, bo, cy) => {
+    _ = (ann.buy(milk, "1 l", 120, on: february(1)), ann.buy(milk, "1 l", 120))
+    todays = bo.eat([bo], milk, "1 l").int_at("id")
+    expect cy.eat([cy], milk, "1 l", on: february(2)).text_at("code") == "not_enough"
+
+    _ = bo.delete("/meals/{todays}")
+    expect cy.eat([cy], milk, "1 l", on: february(2)).status() == 201
+    expect bo.eat([bo], milk, "1 l").status() == 201 and ann.shelf() == []
+  })
+}
+
+// This is open question 4.
+test "what was forgiven stays on the shelf if the meals that took its crumbs are undone" {
+  with_kitchen((ann, bo, cy) => {
+    for _ in 0..3 { _ = ann.buy(milk, "500 ml", 60) }  // 1550 g in all
+    meals = List.filled_by(2, _ => bo.eat([bo], milk, "516.666 g").int_at("id"))
+    expect cy.eat([cy], milk, "516.668 g").status() == 201
+    for meal in meals { _ = bo.delete("/meals/{meal}") }
+    expect bo.eat([bo], milk, "1033.332 g").status() == 201
+    expect ann.grams_left(milk) == ["0.000", "0.001", "0.000"]
   })
 }
 
@@ -1610,15 +1658,44 @@ fn set_up_household(name: Str) -> Customer {
   _ = (first.spoil(stale), first.get("/packages/{stale}/spoilage"))
   _ = (first.eat([second], cake, "1400 g"), first.draw_up())
   for _ in 0..2 { _ = first.buy(cake, "500 g", 400) }
-  Customer { people: [first.client, second.client] }
+  _ = first.spoil(first.buy(cake, "1 piece", 90, is_private: true))
+  _ = first.buy(cake, "1 piece", 90, is_private: true)
+  _ = first.eat([first], cake, "1 g")
+  leaver = first.add("{name} senior")
+  Customer {
+    people: [first.client, second.client],
+    never_changes: [
+      ([second.client], "select * from absence where housemate_id = {first.id}"),
+      (
+        [second.client],
+        "select name, moved_in, token_hash::text from housemate where id = {first.id}",
+      ),
+      ([second.client], "select id from package where buyer_id = {first.id}"),
+      (
+        [second.client],
+        "select id, spoiled_on from package where is_private and owner_id = {first.id}",
+      ),
+      (
+        [second.client],
+        "select id from meal where logged_by = {first.id} and eater_ids = array[{first.id}::int8]",
+      ),
+    ],
+    leavers: [(leaver.client, operator().new_request("POST", "/housemates/{leaver.id}/token", ""))],
+  }
 }
 
-// This finds each route by itself, and fails if one kitchen can see or change another's data.
+// This finds each route by itself, and fails if one kitchen can see or change another's data, a
+// housemate can change what's another's alone, or a replaced token still works.
 test "each route keeps kitchens apart" {
   set_time_limit(5m)
-  access_test.run(with_server, set_up_household, [
-    // Only the operator can call these.
-    :untested("POST /kitchens"),
-    :untested("/housemates/*"),
-  ])
+  access_test.run(
+    with_server,
+    set_up_household,
+    [
+      // Only the operator can call these.
+      :untested("POST /kitchens"),
+      :untested("/housemates/*"),
+    ],
+    read_rows: test_db.rows,
+  )
 }
