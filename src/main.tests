@@ -667,6 +667,16 @@ test "buying the replacements squares the household" {
   })
 }
 
+test "a replacement squares up any two housemates, whoever was added first" {
+  with_kitchen((ann, bo, cy) => {
+    (owner, eater) = each((ann, cy), (cy, ann), (bo, cy), (cy, bo))
+    _ = (owner.buy(milk, "1 l", 120), eater.eat([eater], milk, "1 l"))
+    expect ann.draw_up() == [(milk, eater.id, owner.id)]
+    expect eater.try_buy(milk, "1 l", 120).int_at("owner_id") == owner.id
+    expect ann.balances() == [0, 0, 0] and ann.debts() == []
+  })
+}
+
 test "undoing a replacement brings back the debt and the errand" {
   with_kitchen((ann, bo, cy) => {
     raid_the_fridge(ann, bo, cy)
