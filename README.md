@@ -34,7 +34,7 @@ Once it's ready, Bo can finish Ann's milk and replace it. On an empty database, 
 
 ## Routes
 
-Bodies are JSON, and a field with `?` is optional. Days look like `2027-03-01`, and default to today in the kitchen's time zone. A `unit` is `g`, `kg`, `ml`, `l`, `tsp`, `tbsp`, `cup` or `piece`, and a `quantity` has up to three decimal places. A write may carry an `idempotency-key` header, so that a retry isn't logged twice.
+Bodies are JSON, and a field with `?` is optional. Days look like `2027-03-01`, and default to today in the kitchen's time zone. A `unit` is `g`, `kg`, `ml`, `l`, `tsp`, `tbsp`, `cup` or `piece`, and a `quantity` has up to three decimal places. A write may carry an `idempotency-key` header, so that a retry isn't logged twice. A kitchen may send 2,000 of those a day.
 
 | For the operator | |
 |-|-|
@@ -78,6 +78,6 @@ These are checked as it runs:
 - At every commit, the database checks that a package's portions and what's left of it add up to its weight and its price, and that a newly forgiven shortage is covered by crumbs.
 - Every meal checks that its packages were loaded in the order that they were bought.
 
-The rest is only tested. The proofs stop at the database, so that includes loading the right rows for those functions and saving their answers: which packages are on a meal's shelf, which crumbs are in its reach, serving it once it's forgiven, adding portions up into favors, and who's at home today. It also includes who finished a package, undoing things, what's running low, ties on the shopping list, who owns a replacement once it's bought, keeping kitchens apart, and simultaneous or repeated requests.
+The rest is only tested. The proofs stop at the database, so that includes loading the right rows for those functions and saving their answers: which packages are on a meal's shelf, which crumbs are in its reach, serving it once it's forgiven, adding portions up into favors, and who's at home today. It also includes who finished a package, undoing things, what's running low, ties on the shopping list, who owns a replacement once it's bought, keeping kitchens apart, ending a replaced token, keeping a busy kitchen from holding up the others, and simultaneous or repeated requests.
 
-Random sequences of steps run on both the server and a plain kitchen (src/model.tests), with late meals, late move-ins, private food, volumes and undos. After each step, the two have to agree on whether it's allowed, on every portion, on the shopping list and on the balances. slow/largest.py fills every quota, and then the balances take about a second, as does a short meal after 49,000 crumbs, and a meal that uses 50,000 packages about 15.
+Random sequences of steps run on both the server and a plain kitchen (src/model.tests), with late meals, late move-ins, private food, volumes and undos. After each step, the two have to agree on whether it's allowed, on every portion, on the shopping list and on the balances. slow/largest.py fills every quota, and then the balances take about a second, as does a short meal after 49,000 crumbs, and a meal that uses 50,000 packages 15 to 20.
