@@ -2,12 +2,8 @@
 
 ## Open questions about the spec
 
-1. **May a meal be made of crumbs alone?** Eating 1033.333 g from each of three 1 l cartons finishes them, and is 0.001 g less than was bought. A meal of that 0.001 g is refused, despite rule 9, since finished packages give nothing to a later meal.
-2. **May a meal be short by only part of the crumbs?** It's refused unless it's short by just what they've come to since some meal, so that old crumbs don't hide real shortages. A household that goes on to buy more, and in the end eats exactly what it bought, can meet that refusal on the way, despite rule 9.
-3. **May a late meal move other meals to newer packages?** If today's meal took last week's carton, one that's then logged for last week is refused, even with today's carton full. That's also despite rule 9, and it happens with everyday amounts. Undoing today's meal, and logging the two in order, gets past it. The service could do that itself, but portions that people have seen would then change. Or the late meal could use today's carton, and be said to have finished it before it was bought.
-4. **Should a forgiven meal stand if the meal that took its crumbs is undone?** It does, so more has then been forgiven than is still taken. Nothing more of that food is forgiven until new crumbs have made up for it. What was forgiven is back on the shelf too, so a household that eats exactly what it bought can have 0.001 g left, despite rule 9.
-5. **May a package have spoiled before a meal that used it?** The report is accepted, since the service only guessed which package that meal used, and the meal keeps it. So someone who was away until the reported day pays no share, even if they ate from the package later. Refusing such a day would stop that, and would also refuse some true reports.
-6. **Is the operator outside rule 7?** They can replace anyone's token, and so get into any kitchen. Ids come from sequences that all kitchens share, so their gaps also hint at how busy the others are. Random ids would hide that, and change every path.
+1. **May a late meal move other meals to newer packages?** If today's meal took last week's carton, one that's then logged for last week is refused, even with today's carton full. That's despite rule 9, and it happens with everyday amounts. Undoing today's meal, and logging the two in order, gets past it. The service could do that itself, but portions that people have seen would then change. Or the late meal could use today's carton, and be said to have finished it before it was bought.
+2. **May a package have spoiled before a meal that used it?** The report is accepted, since the service only guessed which package that meal used, and the meal keeps it. So someone who was away until the reported day pays no share, even if they ate from the package later. Refusing such a day would stop that, and would also refuse some true reports.
 
 ## What must always hold
 
@@ -17,9 +13,13 @@
 4. The household's credits and debts add up to exactly zero cents, and a package is never charged for more than it cost. A finished one has been charged for exactly its price.
 5. Canceling a circle of favors changes nobody's balance, and leaves no circle.
 6. I'm not sent shopping while someone at home who owes more has nothing to buy.
-7. Nobody outside my kitchen can see or change it. Once my token has been replaced, nothing more is saved with it, even by a request that had already begun.
+7. Nobody outside my kitchen can see or change it. Once my token has been replaced, nothing more is saved with it, even by a request that had already begun. The operator is outside this rule, since they can replace anyone's token. Ids come from sequences that all kitchens share, so their gaps hint at how busy the others are.
 8. I'm not said to have finished a package that someone ate from on a later day.
-9. If we eat exactly what we bought, in any units, no meal is refused and nothing is left. That needn't hold across a correction of the food's weights.
+9. If we eat exactly what we bought, in any units, no meal is refused and nothing is left. The exceptions are:
+   - A meal of crumbs alone is refused, since finished packages give nothing to a later meal.
+   - A meal that's short by only part of the crumbs is refused, so that old crumbs don't hide real shortages. It has to be short by just what they've come to since some meal.
+   - A forgiven meal stands if the meal that took its crumbs is undone. What was forgiven is then back on the shelf, and nothing more of that food is forgiven until new crumbs have made up for it.
+   - It needn't hold across a correction of the food's weights.
 10. No shortage is forgiven that would bring what's been forgiven of a food to more than the crumbs that were taken of it. An undone meal counts on neither side.
 
 ## Other rules

@@ -563,7 +563,7 @@ test "each spoiled package is counted once, however many batches they're read in
   })
 }
 
-// This is open question 5 in NOTES.md.
+// This is open question 2 in NOTES.md.
 test "a package can be reported to have spoiled before a meal that used it" {
   with_kitchen((ann, bo, _) => {
     carton = ann.buy(milk, "1 l", 120, on: february(1))
@@ -918,7 +918,7 @@ test "older crumbs, and another food's, don't hide those that explain a shortage
   })
 }
 
-// This is open question 1 in NOTES.md.
+// This is an exception to rule 9 in NOTES.md.
 test "a meal of crumbs alone is refused" {
   with_kitchen((ann, _, _) => {
     for _ in 0..3 {
@@ -929,7 +929,7 @@ test "a meal of crumbs alone is refused" {
   })
 }
 
-// This is open question 2.
+// This is an exception to rule 9.
 test "a meal that's short by only part of the crumbs is refused" {
   with_kitchen((ann, _, _) => {
     for _ in 0..3 {
@@ -942,7 +942,7 @@ test "a meal that's short by only part of the crumbs is refused" {
   })
 }
 
-// This is open question 3.
+// This is open question 1.
 test "a late meal is refused until the later one that took its package is undone" {
   with_kitchen((ann, bo, cy) => {
     _ = (ann.buy(milk, "1 l", 120, on: february(1)), ann.buy(milk, "1 l", 120))
@@ -955,7 +955,7 @@ test "a late meal is refused until the later one that took its package is undone
   })
 }
 
-// This is open question 4.
+// This is an exception to rule 9.
 test "what was forgiven stays on the shelf if the meals that took its crumbs are undone" {
   with_kitchen((ann, bo, cy) => {
     for _ in 0..3 { _ = ann.buy(milk, "500 ml", 60) }  // 1550 g in all
