@@ -10,15 +10,12 @@ import server/row
 import server/row_ids { Id }
 import server/verbs { Verbs }
 import ./access { Bearer, Housemate, Meals }
-import ./crumbs
 import ./days
 import ./foods
 import ./kitchens
 import ./names { Name }
-import ./quotas
-import ./rules/forgiving
-import ./rules/measures { Grams, Quantity, Specks, Unit, milligram, shown_milligrams }
-import ./rules/serving { Package }
+import ./portions { Dish, Eaters }
+import ./rules/measures { Grams, Quantity, Specks, Unit, milligram }
 
 pub fn add_routes(edit router: http.Router<Bearer>) {
   router.change("POST /kitchens/:kitchen/meals", log_meal)
@@ -72,9 +69,6 @@ fn show_meal(me: Housemate, edit tx: Tx, id: Int) -> MealView {
 data Ingredient { food_id: Int, quantity: Quantity, unit: Unit }
 type Ingredients = List<Ingredient> where 1 <= it.size <= 100, "must have 1 to 100 items"
 
-type Eaters = List<Int>
-  where 1 <= it.size <= quotas.housemates and serving.are_distinct(it), "must name each eater once"
-
 data NewMeal is Json {
   name: Name? = none,
   eaten_on: Date? = none,
@@ -94,13 +88,11 @@ fn log_meal(me: Housemate, edit tx: Tx, new: NewMeal) -> Created<MealView> {
     values ({new.name}, {eaten_on}, {me.id}, {new.eater_ids}::int8[]) returning id
     """))
 
-  var portions = List<PortionRow>()
-  for food_id, amount in weigh_all(me, edit tx, new.ingredients) {
-    portions += take_from_shelf(me, edit tx, id, eaten_on, new.eater_ids, food_id, amount)
-  }
+  dishes = weigh_all(me, edit tx, new.ingredients).map((food_id, amount) => {
+    Dish { meal_id: id, food_id, eaten_on, eater_ids: new.eater_ids, amount }
+  })
 
-  quotas.require_room(edit tx, me.portions().read_only(), quotas.portions, added: portions.size)
-  _ = tx.insert_all(me.portions(), portions)
+  portions.serve_meal(me, edit tx, dishes)
   Created(show_meal(me, edit tx, id))
 }
 
@@ -116,56 +108,6 @@ fn weigh_all(me: Housemate, edit tx: Tx, ingredients: [Ingredient]) -> Map<Int, 
   amounts
 }
 
-data PortionRow is Row { meal_id: Int, package_id: Int, eater_id: Int, specks: Int, cents: Int }
-
-fn take_from_shelf(
-  me: Housemate,
-  edit tx: Tx,
-  meal_id: Int,
-  eaten_on: Date,
-  eaters: Eaters,
-  food_id: Int,
-  amount: Specks,
-) -> List<PortionRow> {
-  shelf = tx.all<Package>("""
-    select * from {me.packages()}
-    where food_id = {food_id} and specks_left > 0
-      and bought_on <= {eaten_on} and (spoiled_on is null or spoiled_on > {eaten_on})
-    order by bought_on, id
-    """)
-
-  var is_forgiven = false
-  served = serving.serve(shelf, eaters, amount) catch e {
-    missing = amount - e.in_stock
-    if e.in_stock == 0
-        or not forgiving.forgives(crumbs.history(me, edit tx, food_id, eaters, eaten_on), missing) {
-      grams = Grams.units(shown_milligrams(missing))
-      fail error.conflict(
-        "Food {food_id} is {grams} g short. Log its purchase first, or use less.",
-        code: "not_enough",
-      )
-    }
-
-    is_forgiven = true
-    serving.serve(shelf, eaters, e.in_stock) catch _ { panic("what's in stock can be served") }
-  }
-
-  taken = served.portions.sum(portion => portion.specks)
-  crumbs.record(me, edit tx, meal_id, food_id, taken - amount, is_forgiven)
-
-  for at, package in served.shelf {
-    if package != shelf[at] { tx.save(me.packages(), shelf[at], package) }
-  }
-
-  served.portions.map(portion => PortionRow {
-    meal_id,
-    package_id: shelf[portion.at].id,
-    eater_id: portion.eater_id,
-    specks: portion.specks,
-    cents: portion.cents,
-  })
-}
-
 // Later meals keep the packages that they were given.
 fn undo_meal(me: Housemate, edit tx: Tx, id: Int) {
   meal = error.found(tx.find<Meal>(me.meals(), id))
@@ -173,16 +115,7 @@ fn undo_meal(me: Housemate, edit tx: Tx, id: Int) {
     fail error.forbidden("Only its eaters and whoever logged it can undo a meal.")
   }
 
-  portions = me.portions().where("meal_id = {id}")
-  tx.execute("""
-    update {me.packages()}
-    set specks_left = specks_left
-        + (select sum(portion.specks) from {portions} where portion.package_id = package.id),
-      cents_left = cents_left
-        + (select sum(portion.cents) from {portions} where portion.package_id = package.id)
-    where id in (select portion.package_id from {portions})
-    """)
-  tx.execute("delete from {portions}")
+  portions.take_back(me, edit tx, me.portions().where("meal_id = {id}"))
   tx.execute("delete from {me.crumbs()} where meal_id = {id}")
   tx.must_change("delete from {me.meals()} where id = {id}")
 }
