@@ -942,19 +942,6 @@ test "a meal that's short by only part of the crumbs is refused" {
   })
 }
 
-// This is open question 1.
-test "a late meal is refused until the later one that took its package is undone" {
-  with_kitchen((ann, bo, cy) => {
-    _ = (ann.buy(milk, "1 l", 120, on: february(1)), ann.buy(milk, "1 l", 120))
-    todays = bo.eat([bo], milk, "1 l").int_at("id")
-    expect cy.eat([cy], milk, "1 l", on: february(2)).text_at("code") == "not_enough"
-
-    _ = bo.delete("/meals/{todays}")
-    expect cy.eat([cy], milk, "1 l", on: february(2)).status() == 201
-    expect bo.eat([bo], milk, "1 l").status() == 201 and ann.shelf() == []
-  })
-}
-
 // This is an exception to rule 9.
 test "what was forgiven stays on the shelf if the meals that took its crumbs are undone" {
   with_kitchen((ann, bo, cy) => {
@@ -1131,6 +1118,56 @@ test "eating just what was bought finishes it all, in any units" (batches: Batch
     expect ann.shelf() == [] and charged == paid
     expect ann.eat([ann], tofu, "0.001 g").text_at("code") == "not_enough"
     expect ann.balances() == mates.map(mate => balance_by_receipts(mate.id))
+  })
+}
+
+// ## Serving again
+
+type Weekday = Int where 1 <= it <= 7
+
+fn last_week(day: Weekday) -> Text { "2027-02-{21 + day}" }
+
+// The first kitchen's first two packages.
+const carton_a = 1
+const carton_b = 2
+
+// Ann bought carton A on day 1, and Cy bought carton B on day 5.
+fn with_cartons(scene: fn(Mate, Mate, Mate)) {
+  with_kitchen((ann, bo, cy) => {
+    _ = ann.buy(milk, "1000 g", 100, on: last_week(1))
+    _ = cy.buy(milk, "1000 g", 200, on: last_week(5))
+    scene(ann, bo, cy)
+  })
+}
+
+fn Mate.try_drink(self, grams: Int, day: Weekday) -> Reply {
+  @eat([self], milk, "{grams} g", last_week(day))
+}
+
+// Returns the meal's id.
+fn Mate.drink(self, grams: Int, day: Weekday) -> Int { @try_drink(grams, day).int_at("id") }
+
+// Returns each portion's package, grams and cents.
+fn Mate.portions(self, meal: Int) -> List<(Int, measures.Grams, Int)> {
+  shown = @get("/meals/{meal}")
+  List.filled_by(
+    shown.int_at("portions.size"),
+    at => (
+      shown.int_at("portions.{at}.package_id"),
+      json.decode<measures.Grams>(shown.json_at("portions.{at}.grams")),
+      shown.int_at("portions.{at}.cents"),
+    ),
+  )
+}
+
+test "a late meal moves a later one on to a newer carton" {
+  with_cartons((ann, bo, _) => {
+    later = bo.drink(1000, day: 6)
+    late = ann.try_drink(400, day: 2)
+    expect late.status() == 201 and ann.get("/meals/{late.int_at("id")}").body == late.body
+    expect ann.portions(late.int_at("id")) == [(carton_a, 400, 40)]
+    expect bo.portions(later) == [(carton_a, 600, 60), (carton_b, 400, 80)]
+    expect bo.has_finished(carton_a) and ann.balances() == [60, -140, 80]
   })
 }
 
