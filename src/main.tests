@@ -1171,6 +1171,74 @@ test "a late meal moves a later one on to a newer carton" {
   })
 }
 
+// Some milk and some rice, which are bought or eaten together.
+data Basket { grams: [Few; 2], day: SomeDay, host: Seat, guest: Seat }
+type Baskets = List<Basket> where 6 <= it.size <= 9
+
+fn grams_by(day: Int, baskets: [Basket], nth_food: Int) -> Int {
+  baskets.filter(basket => basket.day <= day).sum(basket => basket.grams[nth_food])
+}
+
+fn Mate.eat_both(self, eaters: [Mate], milk_grams: Int, rice_grams: Int, on: Str) -> Reply {
+  both = "[{amount(milk, "{milk_grams} g").finish()},{amount(rice, "{rice_grams} g").finish()}]"
+  body = json.object().put("eater_ids", eaters.map(eater => eater.id)).put("eaten_on", on)
+  @post("/meals", body.raw("ingredients", both).finish())
+}
+
+// All that meals and reports can change, down to the rows' ids.
+fn books() -> List<List<Text?>> {
+  test_db.rows("""
+    select package::text from package union all select meal::text from meal
+    union all select portion::text from portion union all select crumb::text from crumb order by 1
+    """)
+}
+
+test "in any order, communal meals are refused only if more was eaten than bought by some day" (
+  purchases: [Basket; 3],
+  meals: Baskets,
+) {
+  set_time_limit(5m)
+  with_kitchen((ann, bo, cy) => {
+    mates = [ann, bo, cy]
+
+    // There's a purchase on each of days 1 to 3, which is about two meals' worth.
+    bought = List.filled_by(3, at => Basket { ..purchases[at], day: at + 1 })
+    for basket in bought {
+      for nth, food in [milk, rice] {
+        _ = mates[basket.host].buy(food, "{2 * basket.grams[nth]} g", 50, on: february(basket.day))
+      }
+    }
+
+    var eaten = List<Basket>()
+    for meal in meals + bought + bought {
+      fits = every day in 1..=4 {
+        every nth in 0..2 {
+          grams_by(day, eaten + [meal], nth) <= 2 * grams_by(day, bought, nth)
+        }
+      }
+
+      before = books()
+      eaters = Set.of([meal.host, meal.guest]).map(seat => mates[seat])
+      reply = ann.eat_both(eaters, meal.grams[0], meal.grams[1], february(meal.day))
+      if fits {
+        expect reply.status() == 201
+        eaten.push(meal)
+      } else {
+        expect reply.text_at("code") == "not_enough" and books() == before
+      }
+    }
+
+    // Each meal has the weight that it was logged with, from food that was there by its day.
+    had = test_db.rows("""
+      select sum(portion.specks)
+      from portion join package on package.id = package_id join meal on meal.id = meal_id
+      where bought_on <= eaten_on group by meal_id, food_id order by meal_id, food_id
+      """)
+    expect had.map(row => row[0]?.to_int())
+      == eaten.flat_map(meal => meal.grams.map(n => some(n * 1000 * model.milligram)))
+  })
+}
+
 // ## Any sequence of steps
 
 type Seat = Int where 0 <= it <= 2
