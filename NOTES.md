@@ -2,8 +2,7 @@
 
 ## Open questions about the spec
 
-1. **May a late meal move other meals to newer packages?** If today's meal took last week's carton, one that's then logged for last week is refused, even with today's carton full. That's despite rule 9, and it happens with everyday amounts. Undoing today's meal, and logging the two in order, gets past it. The service could do that itself, but portions that people have seen would then change. Or the late meal could use today's carton, and be said to have finished it before it was bought.
-2. **May a package have spoiled before a meal that used it?** The report is accepted, since the service only guessed which package that meal used, and the meal keeps it. So someone who was away until the reported day pays no share, even if they ate from the package later. Refusing such a day would stop that, and would also refuse some true reports.
+1. **May a package have spoiled before a meal that used it?** The report is accepted, since the service only guessed which package that meal used, and the meal keeps it. So someone who was away until the reported day pays no share, even if they ate from the package later. Refusing such a day would stop that, and would also refuse some true reports.
 
 ## What must always hold
 
@@ -18,9 +17,11 @@
 9. If we eat exactly what we bought, in any units, no meal is refused and nothing is left. The exceptions are:
    - A meal of crumbs alone is refused, since finished packages give nothing to a later meal.
    - A meal that's short by only part of the crumbs is refused, so that old crumbs don't hide real shortages. It has to be short by just what they've come to since some meal.
-   - A forgiven meal stands if the meal that took its crumbs is undone. What was forgiven is then back on the shelf, and nothing more of that food is forgiven until new crumbs have made up for it.
+   - A forgiven meal stands if the meal that took its crumbs is undone, or gives them back when it's served again. What was forgiven is then back on the shelf, and nothing more of that food is forgiven until new crumbs have made up for it.
    - It needn't hold across a correction of the food's weights.
 10. No shortage is forgiven that would bring what's been forgiven of a food to more than the crumbs that were taken of it. An undone meal counts on neither side.
+11. If our food is all communal and none has spoiled, meals that would be accepted in the order of their days are accepted in any order, crumbs aside.
+12. A refused request changes nothing, and all of these rules also hold of meals that were served again.
 
 ## Other rules
 
@@ -37,7 +38,7 @@
 - Each food is split equally among the eaters. Anyone may log a meal for any housemates, even ones who are marked as away.
 - An eater's helping comes from their own private food, their own communal food, the other eaters' communal food, the other eaters' private food, and last everyone else's communal food. Within each, the earliest bought goes first, and of one day's, the first logged.
 - So an eater's private food may feed the others at that meal, and its owner is credited for it.
-- A meal uses what's left, when it's logged, of the packages that were bought by its day and hadn't spoiled by it. If that's too little of any food, the whole meal is refused with 409 `not_enough`.
+- A meal uses what's left, when it's logged, of the packages that were bought by its day and hadn't spoiled by it. If that's enough, it moves nothing. Otherwise each food that it's short of is served again after its day, with this meal going first. If it or any of those meals is then short, the whole meal is refused with 409 `not_enough`.
 - A shortage of 0.001 g is too little. A smaller one is, only if the meal and the stock would show as different weights.
 - A meal that would leave under 0.001 g in a package takes that crumb too, and finishes it. A later meal that's short by just what such crumbs came to is accepted, and finishes what's there.
 - Crumbs that I took of my own packages don't count for a meal that may not use them, being private or bought after its day. They do once I've been at a meal that used any other package of that food, since I may have made up for them from it.
@@ -46,6 +47,12 @@
 - A meal can be undone by its eaters, or by whoever logged it. Later meals keep their packages. If a package has spoiled since, the food that goes back spoils with it.
 - Only its buyer can undo a purchase, and only while none of it has been eaten.
 - Nothing can be bought, eaten or spoiled on a day that hasn't come.
+
+**Serving again**
+- To serve a food again after a day, all that meals on later days had of it is taken back, as by an undo. It's then served to them by the ordinary rules, earliest day first, and within a day in the order logged.
+- Each meal keeps its id, name, day, eaters, logger, other foods, and the weight that it was logged with, even if the food's weights have been corrected since.
+- A meal may still use a package that it had until then, and that spoiled on the meal's own day.
+- Packages, `finished_by`, losses and balances follow the new portions. The shopping list and who owns each package don't change.
 
 **Spoiled food**
 - Food spoils when someone reports it. Anyone may report communal food, or undo a report. Private food is for its owner alone to report, and is their loss.

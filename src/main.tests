@@ -563,7 +563,7 @@ test "each spoiled package is counted once, however many batches they're read in
   })
 }
 
-// This is open question 2 in NOTES.md.
+// This is open question 1 in NOTES.md.
 test "a package can be reported to have spoiled before a meal that used it" {
   with_kitchen((ann, bo, _) => {
     carton = ann.buy(milk, "1 l", 120, on: february(1))
@@ -1160,6 +1160,16 @@ fn Mate.portions(self, meal: Int) -> List<(Int, measures.Grams, Int)> {
   )
 }
 
+// Returns what a spoiled package's loss is, and who bears how much.
+fn Mate.loss(self, package: Int) -> (Int, List<(Int, Int)>) {
+  shown = @get("/packages/{package}/spoilage")
+  shares = List.filled_by(
+    shown.int_at("shares.size"),
+    at => (shown.int_at("shares.{at}.housemate_id"), shown.int_at("shares.{at}.cents")),
+  )
+  (shown.int_at("cents"), shares)
+}
+
 test "a late meal moves a later one on to a newer carton" {
   with_cartons((ann, bo, _) => {
     later = bo.drink(1000, day: 6)
@@ -1168,6 +1178,99 @@ test "a late meal moves a later one on to a newer carton" {
     expect ann.portions(late.int_at("id")) == [(carton_a, 400, 40)]
     expect bo.portions(later) == [(carton_a, 600, 60), (carton_b, 400, 80)]
     expect bo.has_finished(carton_a) and ann.balances() == [60, -140, 80]
+  })
+}
+
+test "later meals are served again in the order of their days" {
+  with_cartons((ann, bo, _) => {
+    (seventh, sixth, second) =
+      (bo.drink(600, day: 7), ann.drink(400, day: 6), bo.drink(700, day: 2))
+    expect bo.portions(second) == [(carton_a, 700, 70)]
+    expect bo.portions(sixth) == [(carton_a, 300, 30), (carton_b, 100, 20)]
+    expect bo.portions(seventh) == [(carton_b, 600, 120)]
+    expect ann.has_finished(carton_a) and ann.balances() == [50, -190, 140]
+  })
+}
+
+test "one day's meals are served again in the order logged, and the late meal's day stays" {
+  with_cartons((ann, bo, _) => {
+    (same_day, first, second) =
+      (bo.drink(100, day: 2), bo.drink(500, day: 6), ann.drink(400, day: 6))
+    _ = ann.drink(600, day: 2)
+    expect bo.portions(same_day) == [(carton_a, 100, 10)]
+    expect bo.portions(first) == [(carton_a, 300, 30), (carton_b, 200, 40)]
+    expect bo.portions(second) == [(carton_b, 400, 80)]
+  })
+}
+
+test "a late meal is refused if it's still short, or a later one would need private food" {
+  with_kitchen((ann, bo, cy) => {
+    (grams, is_private, reason) =
+      each((1001, false, "1.000 g short."), (400, true, "400.000 g short for meal 1."))
+    _ = ann.buy(milk, "1000 g", 100, on: last_week(1))
+    _ = cy.buy(milk, "1000 g", 200, is_private, last_week(5))
+    later = bo.drink(1000, day: 6)
+
+    before = books()
+    refused = ann.try_drink(grams, day: 2)
+    expect refused.status() == 409 and refused.text_at("code") == "not_enough"
+    expect refused.contains("Food 1 is {reason}") and books() == before
+    expect bo.portions(later) == [(carton_a, 1000, 100)] and ann.balances() == [100, -100, 0]
+  })
+}
+
+test "a late meal that can be served from what's left moves nothing" {
+  with_kitchen((ann, bo, cy) => {
+    _ = ann.buy(milk, "1000 g", 100, on: last_week(1))
+    _ = cy.buy(milk, "1000 g", 200, on: last_week(1))
+    (later, late) = (bo.drink(1000, day: 6), ann.drink(400, day: 2))
+    expect ann.portions(late) == [(carton_b, 400, 80)]
+    expect bo.portions(later) == [(carton_a, 1000, 100)] and ann.balances() == [20, -100, 80]
+  })
+}
+
+test "a meal that's served again may use a package that it had, and that spoiled on its day" {
+  with_cartons((ann, bo, cy) => {
+    later = bo.drink(1200, day: 5)
+    _ = cy.spoil(carton_b, last_week(5))
+    expect ann.portions(ann.drink(400, day: 2)) == [(carton_a, 400, 40)]
+    expect bo.portions(later) == [(carton_a, 600, 60), (carton_b, 600, 120)]
+    expect ann.loss(carton_b) == (80, [(ann.id, 27), (bo.id, 27), (cy.id, 26)])
+    expect ann.balances() == [33, -207, 174]
+  })
+}
+
+test "a meal that's served again gets no other package that had spoiled by its day" {
+  with_cartons((ann, bo, cy) => {
+    _ = (bo.drink(1000, day: 6), cy.spoil(carton_b, last_week(each(5, 6))))
+    expect ann.try_drink(400, day: 2).text_at("code") == "not_enough"
+  })
+}
+
+test "a meal that's served again keeps its weight, its other foods and all else" {
+  with_cartons((ann, bo, cy) => {
+    _ = ann.buy(rice, "1 kg", 300, on: last_week(1))
+    both = "[{amount(milk, "4 cup").finish()},{amount(rice, "500 g").finish()}]"
+    body =
+      json.object().put("name", "Pudding").put("eater_ids", [bo.id]).put("eaten_on", last_week(6))
+    later = cy.post("/meals", body.raw("ingredients", both).finish()).int_at("id")
+    (listed, list) = (ann.get("/meals").json_at("items.0"), ann.post("/shopping-list", "").body)
+
+    // Served again, Bo's rice would come from his own bag, and his cups would be lighter.
+    _ = bo.buy(rice, "1 kg", 900, on: last_week(4))
+    _ = ann.put("/foods/{milk}", `{"name":"milk","grams_per_cup":100}`)
+    expect ann.eat_both([ann], 400, 100, last_week(2)).status() == 201
+    expect bo.portions(later) == [(carton_a, 600, 60), (carton_b, 392, 79), (3, 500, 150)]
+    expect ann.get("/meals").json_at("items.1") == listed and ann.get("/shopping-list").body == list
+  })
+}
+
+test "a meal that's served again doesn't count the crumb that it took as eaten" {
+  with_kitchen((ann, bo, cy) => {
+    _ = (ann.buy(milk, "1 l", 100, on: last_week(1)), cy.buy(milk, "1 l", 200, on: last_week(5)))
+    _ = bo.eat([bo], milk, "1033.333 g", last_week(6))
+    expect ann.eat([ann], milk, "1 l", last_week(2)).status() == 201 and bo.has_finished(carton_b)
+    expect test_db.rows("select meal_id, specks from crumb") == [["1", "80000"]]
   })
 }
 
@@ -1377,7 +1480,7 @@ fn Twins.take_step(edit self, step: Step) {
       })
     }
     :eat(seats, food, helping, day) => {
-      id = if is_done { reply.int_at("id") } else { 0 }
+      id = if is_done { reply.int_at("id") } else { Int.max_value() }
       @plain.eat(model.Meal { ..@plan(seats, food, helping, day).1, id })
     }
     :spoil(who, nth, day) => @plain.spoil(@mates[who].id, @package_id(nth), day)

@@ -14,8 +14,8 @@ import ./days
 import ./foods
 import ./kitchens
 import ./names { Name }
-import ./portions { Dish, Eaters }
-import ./rules/measures { Grams, Quantity, Specks, Unit, milligram }
+import ./portions { Dish, Eaters, Shortage }
+import ./rules/measures { Grams, Quantity, Specks, Unit, milligram, shown_milligrams }
 
 pub fn add_routes(edit router: http.Router<Bearer>) {
   router.change("POST /kitchens/:kitchen/meals", log_meal)
@@ -92,8 +92,23 @@ fn log_meal(me: Housemate, edit tx: Tx, new: NewMeal) -> Created<MealView> {
     Dish { meal_id: id, food_id, eaten_on, eater_ids: new.eater_ids, amount }
   })
 
-  portions.serve_meal(me, edit tx, dishes)
+  portions.serve_meal(me, edit tx, dishes) catch Shortage(shortage) {
+    fail not_enough(shortage, id)
+  }
+
   Created(show_meal(me, edit tx, id))
+}
+
+fn not_enough(shortage: Shortage, new_meal_id: Int) -> error.Error {
+  Shortage { meal_id, food_id, missing } = shortage
+  grams = Grams.units(shown_milligrams(missing))
+  reason: error.Sentence = if meal_id == new_meal_id {
+    "Food {food_id} is {grams} g short. Log its purchase first, or use less."
+  } else {
+    "Food {food_id} is {grams} g short for meal {meal_id}. Log its purchase first, or use less."
+  }
+
+  error.conflict(reason, code: "not_enough")
 }
 
 // A recipe may list a food twice, as with butter for the dough and for the pan.

@@ -112,7 +112,7 @@ pub fn Kitchen.spoil(edit self, who: Int, id: Int, day: Int?) -> Bool {
 
 pub fn Kitchen.finishers(self, package: Package) -> List<Int> {
   if @left(package) > 0 { return [] }
-  users = @meals.filter(meal => meal.portions.any(portion => portion.package == package.id))
+  users = @meals.filter(meal => meal.has_used(package))
   last = users.max_by(meal => (meal.day, meal.id)) else panic("someone ate it")
   last.portions.filter(one => one.package == package.id).map(one => one.eater).sorted()
 }
@@ -125,22 +125,45 @@ fn Meal.may_use(self, package: Package) -> Bool {
     and (not package.is_private or @eaters.has(package.owner))
 }
 
+fn Meal.has_used(self, package: Package) -> Bool {
+  @portions.any(portion => portion.package == package.id)
+}
+
+fn Meal.is_in_time_for(self, package: Package) -> Bool {
+  spoiled_on = package.spoiled_on else return true
+  if @has_used(package) { @day <= spoiled_on } else { @day < spoiled_on }
+}
+
 // Returns the packages that are there for this meal, earliest bought first.
 pub fn Kitchen.shelf(self, meal: Meal) -> List<Package> {
   @packages
     .filter(package => meal.may_use(package) and @left(package) > 0)
-    .filter(package => not (package.spoiled_on is some(day) and day <= meal.day))
+    .filter(package => meal.is_in_time_for(package))
     .sorted_by(package => package.bought_on)
 }
 
 pub fn Kitchen.stock(self, meal: Meal) -> Int { @shelf(meal).sum(package => @left(package)) }
 
 pub fn Kitchen.eat(edit self, meal: Meal) -> Bool {
-  if meal.day > today { return false }
+  meal.day <= today and (@serve(meal) or @serve_again(meal.food, meal.day, first: [meal]))
+}
+
+fn Kitchen.serve_again(edit self, food: Int, day: Int, first: List<Meal>) -> Bool {
+  later = @meals.filter(meal => meal.food == food and meal.day > day)
+  var trial = Kitchen { ..self, meals: @meals.filter(meal => not later.has(meal)) }
+  for meal in first + later.sorted_by(one => (one.day, one.id)) {
+    if not trial.serve(meal) { return false }
+  }
+
+  @meals = trial.meals
+  true
+}
+
+fn Kitchen.serve(edit self, meal: Meal) -> Bool {
   (shelf, stock) = (@shelf(meal), @stock(meal))
   is_short = meal.specks - stock >= milligram or shown(meal.specks) > shown(stock)
   if is_short and (stock == 0 or not @forgives(meal, meal.specks - stock)) { return false }
-  @meals.push(Meal { ..meal, is_forgiven: is_short })
+  @meals.push(Meal { ..meal, portions: [], is_forgiven: is_short })
 
   due = min(meal.specks, stock)
   is_whole = due % milligram == 0 and shelf.all(package => @left(package) % milligram == 0)

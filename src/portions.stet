@@ -1,6 +1,5 @@
 // What meals have from packages. Serving a meal takes its food from the shelf, and taking its
-// portions back returns that.
-import error
+// portions back returns that. What's logged late can have later meals served again.
 import sql { Row }
 import time { Date }
 import server/db { Tx }
@@ -8,45 +7,106 @@ import ./access { Housemate, Portions }
 import ./crumbs
 import ./quotas
 import ./rules/forgiving
-import ./rules/measures { Grams, Specks, shown_milligrams }
+import ./rules/measures { Specks }
 import ./rules/serving { Package }
 
 pub type Eaters = List<Int>
   where 1 <= it.size <= quotas.housemates and serving.are_distinct(it), "must name each eater once"
 
-// What one meal ate of one food.
-pub data Dish { meal_id: Int, food_id: Int, eaten_on: Date, eater_ids: Eaters, amount: Specks }
+// What one meal ate of one food. If it's being served again, `used_ids` are the packages that it
+// had.
+pub data Dish {
+  meal_id: Int,
+  food_id: Int,
+  eaten_on: Date,
+  eater_ids: Eaters,
+  amount: Specks,
+  used_ids: List<Int> = [],
+}
+
+Dish is Row
+
+pub data Shortage { meal_id: Int, food_id: Int, missing: Specks }
 
 data PortionRow is Row { meal_id: Int, package_id: Int, eater_id: Int, specks: Int, cents: Int }
 
-// Serves the foods of a new meal.
+// Serves the foods of a new meal from what's left. Any that it's short of are served again, with
+// this meal going first.
 pub fn serve_meal(me: Housemate, edit tx: Tx, dishes: [Dish]) {
-  var rows = List<PortionRow>()
-  for dish in dishes { rows += take_from_shelf(me, edit tx, dish) }
+  var rows = List<PortionRow>(), short = List<Dish>()
+  for dish in dishes {
+    var stock = Stock.load(me, edit tx, [dish])
+    rows += stock.serve(me, edit tx, dish) catch Shortage(_) {
+      short.push(dish)
+      continue
+    }
+
+    stock.save(me, edit tx)
+  }
+
+  if short.first() is some(first) {
+    later = take_back_after(me, edit tx, first.eaten_on, short.map(dish => dish.food_id))
+    serve_in_turn(me, edit tx, short + later)
+  }
 
   quotas.require_room(edit tx, me.portions().read_only(), quotas.portions, added: rows.size)
   _ = tx.insert_all(me.portions(), rows)
 }
 
-fn take_from_shelf(me: Housemate, edit tx: Tx, dish: Dish) -> List<PortionRow> {
-  Dish { meal_id, food_id, eaten_on, eater_ids: eaters, amount } = dish
-  shelf = tx.all<Package>("""
+// Each food's dishes have to be in the order of their days.
+fn serve_in_turn(me: Housemate, edit tx: Tx, dishes: [Dish]) {
+  for _, queue in dishes.group_by(dish => dish.food_id) {
+    var stock = Stock.load(me, edit tx, queue)
+
+    // Portions are saved one dish at a time, since the next one's crumbs are found by them.
+    for dish in queue {
+      rows = stock.serve(me, edit tx, dish)
+      _ = tx.insert_all(me.portions(), rows)
+    }
+
+    stock.save(me, edit tx)
+  }
+}
+
+// ## One food's packages
+
+// They're loaded and saved once, however many meals are served from them. The oldest is first.
+type Stock { loaded: List<Package>, packages: List<Package> }
+
+// `queue` has one food's dishes, in the order of their days.
+fn Stock.load(me: Housemate, edit tx: Tx, queue: [Dish]) -> Stock {
+  (first, last) = (queue[0], queue[queue.size - 1])
+  loaded = tx.all<Package>("""
     select * from {me.packages()}
-    where food_id = {food_id} and specks_left > 0
-      and bought_on <= {eaten_on} and (spoiled_on is null or spoiled_on > {eaten_on})
+    where food_id = {first.food_id} and specks_left > 0
+      and bought_on <= {last.eaten_on} and (spoiled_on is null or spoiled_on >= {first.eaten_on})
     order by bought_on, id
     """)
+  Stock { loaded, packages: loaded }
+}
 
+// A meal that used a package on the day that it spoiled was in time for it.
+fn Dish.has_on_shelf(self, package: Package) -> Bool {
+  if package.specks_left == 0 or package.bought_on > @eaten_on { return false }
+  spoiled_on = package.spoiled_on else return true
+  spoiled_on > @eaten_on or (spoiled_on == @eaten_on and @used_ids.has(package.id))
+}
+
+// Returns the dish's portions, for the caller to save. A shortage changes nothing.
+fn Stock.serve(edit self, me: Housemate, edit tx: Tx, dish: Dish) -> List<PortionRow> {
+  Dish { meal_id, food_id, eaten_on, eater_ids: eaters, amount, .. } = dish
+  var places = List<Size>()
+  for place, package in @packages {
+    if dish.has_on_shelf(package) { places.push(place) }
+  }
+
+  shelf = places.map(place => @packages[place])
   var is_forgiven = false
   served = serving.serve(shelf, eaters, amount) catch e {
     missing = amount - e.in_stock
     if e.in_stock == 0
         or not forgiving.forgives(crumbs.history(me, edit tx, food_id, eaters, eaten_on), missing) {
-      grams = Grams.units(shown_milligrams(missing))
-      fail error.conflict(
-        "Food {food_id} is {grams} g short. Log its purchase first, or use less.",
-        code: "not_enough",
-      )
+      fail Shortage { meal_id, food_id, missing }
     }
 
     is_forgiven = true
@@ -55,10 +115,7 @@ fn take_from_shelf(me: Housemate, edit tx: Tx, dish: Dish) -> List<PortionRow> {
 
   taken = served.portions.sum(portion => portion.specks)
   crumbs.record(me, edit tx, meal_id, food_id, taken - amount, is_forgiven)
-
-  for at, package in served.shelf {
-    if package != shelf[at] { tx.save(me.packages(), shelf[at], package) }
-  }
+  for portion in served.portions { @packages[places[portion.at]] = served.shelf[portion.at] }
 
   served.portions.map(portion => PortionRow {
     meal_id,
@@ -67,6 +124,45 @@ fn take_from_shelf(me: Housemate, edit tx: Tx, dish: Dish) -> List<PortionRow> {
     specks: portion.specks,
     cents: portion.cents,
   })
+}
+
+fn Stock.save(self, me: Housemate, edit tx: Tx) {
+  for place, package in @packages {
+    if package != @loaded[place] { tx.save(me.packages(), @loaded[place], package) }
+  }
+}
+
+// ## Taking back
+
+// Takes back all that meals on later days had of these foods, and returns what they ate of them,
+// earliest day first, and within a day in the order logged.
+fn take_back_after(me: Housemate, edit tx: Tx, day: Date, food_ids: List<Int>) -> List<Dish> {
+  ids = tx.all<Int>("""
+    select portion.id from {me.portions()}
+      join {me.packages()} on package.id = package_id
+      join {me.meals()} on meal.id = meal_id
+    where food_id = any ({food_ids}) and eaten_on > {day}
+    """)
+
+  // A meal was logged with the weight of its portions, less its entry among the crumbs.
+  portions = me.portions().where("portion.id = any ({ids})")
+  dishes = tx.all<Dish>("""
+    select meal.id as meal_id, package.food_id, eaten_on, eater_ids,
+      (sum(portion.specks) - coalesce(crumb.specks, 0))::bigint as amount,
+      array_agg(package_id) as used_ids
+    from {portions}
+      join {me.packages()} on package.id = package_id
+      join {me.meals()} on meal.id = portion.meal_id
+      left join {me.crumbs()} on crumb.meal_id = meal.id and crumb.food_id = package.food_id
+    group by 1, 2, 3, 4, crumb.specks order by eaten_on, meal.id
+    """)
+
+  take_back(me, edit tx, portions)
+  tx.execute("""
+    delete from {me.crumbs()}
+    where food_id = any ({food_ids}) and meal_id = any ({dishes.map(dish => dish.meal_id)})
+    """)
+  dishes
 }
 
 // Returns their food and their cents to the packages that they came from.

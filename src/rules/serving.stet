@@ -11,6 +11,7 @@ pub data Package {
   owner_id: Int,
   is_private: Bool,
   bought_on: Date,
+  spoiled_on: Date? = none,
   specks: PackageSize,
   cents: Cents,
   specks_left: Specks,
