@@ -52,6 +52,7 @@
 - To serve a food again after a day, all that meals on later days had of it is taken back, as by an undo. It's then served to them by the ordinary rules, earliest day first, and within a day in the order logged.
 - Each meal keeps its id, name, day, eaters, logger, other foods, and the weight that it was logged with, even if the food's weights have been corrected since.
 - A meal may still use a package that it had until then, and that spoiled on the meal's own day.
+- Its crumbs count as if it had just been logged.
 - Packages, `finished_by`, losses and balances follow the new portions. The shopping list and who owns each package don't change.
 
 **Spoiled food**

@@ -21,7 +21,8 @@ pub fn record(
     """)
 }
 
-// Returns the food's entries, newest first, as a meal of these eaters on this day sees them.
+// Returns the food's entries, newest first, as a meal of these eaters on this day sees them. A meal
+// that's served again keeps its id, so it's the portions' ids that say which was served last.
 //
 // An earlier meal has a keeper if it only used that eater's packages, and this one may use none of
 // them. Its crumbs are out of reach until the keeper eats a meal that isn't like that, since they
@@ -35,7 +36,7 @@ pub fn history(
 ) -> List<Entry> {
   tx.all<Entry>("""
     with earlier as (
-      select meal_id, eater_ids,
+      select meal_id, eater_ids, max(portion.id) as turn,
         case when min(owner_id) = max(owner_id) and min(owner_id) = any (eater_ids)
           and bool_and(bought_on > {eaten_on} or (is_private and owner_id <> all ({eaters}::int8[])))
         then min(owner_id) end as keeper_id
@@ -44,13 +45,13 @@ pub fn history(
         join {me.meals()} on meal.id = meal_id
       where food_id = {food_id} group by 1, 2),
     strayed as (
-      select eater_id, max(meal_id) as latest_id from earlier, unnest(eater_ids) eater_id
+      select eater_id, max(turn) as latest_turn from earlier, unnest(eater_ids) eater_id
       where keeper_id is distinct from eater_id group by 1)
     select specks, is_forgiven,
-      keeper_id is null or coalesce(latest_id, 0) > crumb.meal_id as is_in_reach
+      keeper_id is null or coalesce(latest_turn, 0) > turn as is_in_reach
     from {me.crumbs()}
       join earlier on earlier.meal_id = crumb.meal_id
       left join strayed on eater_id = keeper_id
-    where food_id = {food_id} order by crumb.meal_id desc
+    where food_id = {food_id} order by turn desc
     """)
 }

@@ -1274,6 +1274,33 @@ test "a meal that's served again doesn't count the crumb that it took as eaten" 
   })
 }
 
+// The late meal is logged last, but its crumb isn't among the latest, which explain the shortage.
+test "crumbs count in the order that meals were served, and not logged" {
+  with_kitchen((ann, bo, cy) => {
+    _ = ann.buy(milk, "1 l", 120, on: last_week(1))
+    for _ in 0..3 { _ = cy.buy(milk, "500 ml", 60, on: last_week(5)) }  // 1550 g in all
+    for size in ["516.666 g", "516.666 g", "516.668 g"] {
+      _ = bo.eat([bo], milk, size, last_week(6))
+    }
+
+    expect ann.eat([ann], milk, "1033.333 g", last_week(2)).status() == 201
+    expect ann.shelf() == [] and ann.balances() == [0, -180, 180]
+  })
+}
+
+test "a meal that was forgiven takes its whole weight when it's served again from enough" {
+  with_kitchen((ann, bo, cy) => {
+    for _ in 0..3 { _ = ann.buy(milk, "500 ml", 60, on: last_week(1)) }
+    for _ in 0..2 { _ = bo.eat([bo], milk, "516.666 g", last_week(1)) }
+    forgiven = bo.eat([bo], milk, "516.668 g", last_week(6)).int_at("id")
+    newer = cy.buy(milk, "1 kg", 100, on: last_week(5))
+
+    expect ann.eat([ann], milk, "500 ml", last_week(2)).status() == 201
+    expect bo.portions(forgiven) == [(newer, 516.668, 52)]
+    expect test_db.rows("select meal_id from crumb where is_forgiven").is_empty()
+  })
+}
+
 // Some milk and some rice, which are bought or eaten together.
 data Basket { grams: [Few; 2], day: SomeDay, host: Seat, guest: Seat }
 type Baskets = List<Basket> where 6 <= it.size <= 9

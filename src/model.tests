@@ -44,7 +44,7 @@ pub data Kitchen {
   people: List<Person>,
   absences: List<Absence> = [],
   packages: List<Package> = [],
-  meals: List<Meal> = [],
+  meals: List<Meal> = [],  // in the order that they were last served
   list: List<Item> = [],
 }
 
@@ -228,16 +228,16 @@ fn Kitchen.forgives(self, meal: Meal, missing: Int) -> Bool {
   history = @meals.filter(earlier => earlier.food == meal.food)
   unspent = history.filter(one => one.excess() > 0 or one.is_forgiven).sum(one => one.excess())
   in_reach = history.filter(earlier => not @is_kept_from(meal, earlier))
-  missing <= unspent and in_reach.any(first => {
-    in_reach.filter(one => one.id >= first.id).sum(one => one.excess()) == missing
-  })
+  missing <= unspent
+    and any first in 0..in_reach.size { in_reach[first..].sum(one => one.excess()) == missing }
 }
 
 // Has one of the earlier meal's eaters kept to packages of their own that this one may not use?
 fn Kitchen.is_kept_from(self, meal: Meal, earlier: Meal) -> Bool {
+  since = @meals.find(earlier) else panic("it's been served")
   earlier.eaters.any(eater => {
-    @meals
-      .filter(one => one.food == meal.food and one.id >= earlier.id and one.eaters.has(eater))
+    @meals[since..]
+      .filter(one => one.food == meal.food and one.eaters.has(eater))
       .flat_map(one => one.portions.map(portion => @package(portion.package)))
       .all(package => package.owner == eater and not meal.may_use(package))
   })
