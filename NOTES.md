@@ -18,9 +18,10 @@
    - A meal of crumbs alone is refused, since finished packages give nothing to a later meal.
    - A meal that's short by only part of the crumbs is refused, so that old crumbs don't hide real shortages. It has to be short by just what they've come to since some meal.
    - A forgiven meal stands if the meal that took its crumbs is undone, or gives them back when it's served again. What was forgiven is then back on the shelf, and nothing more of that food is forgiven until new crumbs have made up for it.
+   - A meal is refused if it would take back too many portions to serve again.
    - It needn't hold across a correction of the food's weights.
 10. No shortage is forgiven that would bring what's been forgiven of a food to more than the crumbs that were taken of it. An undone meal counts on neither side.
-11. If our food is all communal and none has spoiled, meals that would be accepted in the order of their days are accepted in any order, crumbs aside.
+11. If our food is all communal and none has spoiled, meals that would be accepted in the order of their days are accepted in any order, crumbs and the limit on serving again aside.
 12. A refused request changes nothing, and all of these rules also hold of meals that were served again.
 
 ## Other rules
@@ -54,6 +55,7 @@
 - A meal may still use a package that it had until then, and that spoiled on the meal's own day.
 - Its crumbs count as if it had just been logged.
 - Packages, `finished_by`, losses and balances follow the new portions. The shopping list and who owns each package don't change.
+- A request that would take back more than 2,000 portions in all gets 409 `too_late`, whether or not there would have been enough.
 
 **Spoiled food**
 - Food spoils when someone reports it. Anyone may report communal food, or undo a report. Private food is for its owner alone to report, and is their loss.

@@ -1323,6 +1323,38 @@ fn books() -> List<List<Text?>> {
     """)
 }
 
+test "a late meal may take back 2,000 portions in all, of the foods that it's short of" {
+  set_time_limit(5m)
+  with_cartons((ann, bo, cy) => {
+    everyone = [ann, bo, cy] + List.filled_by(37, n => ann.add("Student {n}"))
+    _ = (
+      ann.buy(rice, "1040 g", 100, on: last_week(1)),
+      cy.buy(rice, "1 kg", 200, on: last_week(5)),
+    )
+
+    // The first of these isn't taken back. The others have 1,001 portions of milk, and 1,000 of
+    // rice.
+    _ = ann.eat(everyone, rice, "40 g", last_week(2))
+    for _ in 0..25 {
+      expect ann.eat_both(everyone, 40, 40, last_week(6)).status() == 201
+    }
+
+    extra = bo.drink(1, day: 7)
+
+    before = books()
+    refused = ann.eat_both([ann], 40, 40, last_week(2))
+    expect refused.status() == 409 and refused.text_at("code") == "too_late" and books() == before
+
+    if each(true, false) {
+      _ = bo.delete("/meals/{extra}")
+    } else {
+      _ = ann.buy(rice, "40 g", 4, on: last_week(1))
+    }
+
+    expect ann.eat_both([ann], 40, 40, last_week(2)).status() == 201
+  })
+}
+
 test "in any order, communal meals are refused only if more was eaten than bought by some day" (
   purchases: [Basket; 3],
   meals: Baskets,

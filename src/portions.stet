@@ -1,5 +1,6 @@
 // What meals have from packages. Serving a meal takes its food from the shelf, and taking its
 // portions back returns that. What's logged late can have later meals served again.
+import error
 import sql { Row }
 import time { Date }
 import server/db { Tx }
@@ -141,8 +142,11 @@ fn take_back_after(me: Housemate, edit tx: Tx, day: Date, food_ids: List<Int>) -
     select portion.id from {me.portions()}
       join {me.packages()} on package.id = package_id
       join {me.meals()} on meal.id = meal_id
-    where food_id = any ({food_ids}) and eaten_on > {day}
+    where food_id = any ({food_ids}) and eaten_on > {day} limit {quotas.taken_back + 1}
     """)
+  if ids.size > quotas.taken_back {
+    fail error.conflict("Too much has been eaten since that day to serve again.", code: "too_late")
+  }
 
   // A meal was logged with the weight of its portions, less its entry among the crumbs.
   portions = me.portions().where("portion.id = any ({ids})")

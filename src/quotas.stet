@@ -13,6 +13,9 @@ pub const packages = 50_000
 // A portion is what one eater had from one package, and every meal has at least one.
 pub const portions = 500_000
 
+// One request may take back this many portions, to serve them again.
+pub const taken_back = 2000
+
 // A write with an idempotency key has its reply stored for a day, and that may be a megabyte.
 pub const keyed_writes = rate.Rate { name: "keyed writes", n: 2000, per: 24h }
 
