@@ -563,16 +563,6 @@ test "each spoiled package is counted once, however many batches they're read in
   })
 }
 
-// This is open question 1 in NOTES.md.
-test "a package can be reported to have spoiled before a meal that used it" {
-  with_kitchen((ann, bo, _) => {
-    carton = ann.buy(milk, "1 l", 120, on: february(1))
-    _ = (bo.leave(february(1), february(2)), bo.eat([bo], milk, "500 ml", on: february(4)))
-    expect bo.spoil(carton, on: february(2)).status() == 200
-    expect ann.balances() == [90, -60, -30]
-  })
-}
-
 // ## The shopping list
 
 // Draws up a list, and returns each item's food, buyer and receiver.
@@ -1398,6 +1388,20 @@ test "in any order, communal meals are refused only if more was eaten than bough
       """)
     expect had.map(row => row[0]?.to_int())
       == eaten.flat_map(meal => meal.grams.map(n => some(n * 1000 * model.milligram)))
+  })
+}
+
+test "a late report moves later meals off the carton, even if they had emptied it" {
+  with_cartons((ann, bo, cy) => {
+    (grams, cents) = each((500, 100), (1000, 200))
+    _ = bo.leave(last_week(1), last_week(3))
+    later = bo.drink(grams, day: 6)
+
+    expect ann.spoil(carton_a, last_week(3)).status() == 200
+    expect bo.portions(later) == [(carton_b, measures.Grams.units(1000 * grams), cents)]
+    expect ann.loss(carton_a) == (100, [(ann.id, 50), (cy.id, 50)])
+    expect ann.finishers(carton_a) == [] and bo.has_finished(carton_b) == (grams == 1000)
+    expect ann.balances() == [50, -cents, cents - 50]
   })
 }
 
