@@ -227,5 +227,15 @@ pub Migrations is db.Schema {
             and (specks > 0 or is_forgiven))
         """,
     ),
+    // This only checks a day that changes, since older builds stored reports that break it.
+    db_rules.on_update(
+      "spoils_after_its_meals",
+      "package",
+      """
+        new.spoiled_on is not distinct from old.spoiled_on or not exists (
+          select from portion join meal on meal.id = portion.meal_id
+          where portion.package_id = new.id and meal.eaten_on > new.spoiled_on)
+        """,
+    ),
   ]
 }

@@ -1405,6 +1405,63 @@ test "a late report moves later meals off the carton, even if they had emptied i
   })
 }
 
+test "the database refuses to have a package spoil before a meal that used it" {
+  with_cartons((_, bo, _) => {
+    _ = bo.drink(400, day: 6)
+    with db.Pool = db.new_pool(), db.Db = test_db.of_scene() {
+      expect db.transaction(
+        tx => tx.execute("update package set spoiled_on = '2027-02-26' where id = {carton_a}")
+      ) fails error.Error { status: 500, .. }
+    }
+  })
+}
+
+test "a late report leaves the same food as one that's made on its day" (
+  cartons: [(Seat, Bool); 3],
+  sittings: Sittings,
+  spoiled_on: Few,
+) {
+  set_time_limit(5m)
+  with_kitchen((ann, bo, cy) => {
+    mates = [ann, bo, cy]
+    spoiled = each(0..3)
+    (seat_of_owner, _) = cartons[spoiled]
+    owner = mates[seat_of_owner]
+    [milks, bags] = [milk, rice].map(food => cartons.map(((seat, is_private)) => {
+      mates[seat].buy(food, "3 g", 50, is_private, february(1))
+    })) else panic("there are two foods")
+
+    // The milk's report is made after all of its meals, of which the last is its owner's.
+    last = Sitting { host: seat_of_owner, guest: seat_of_owner, day: 4 }
+    var eaten = List<(List<Mate>, SomeDay)>()
+    for sitting in sittings.sorted_by(one => one.day) + [last] {
+      eaters = Set.of([sitting.host, sitting.guest]).map(seat => mates[seat])
+      if ann.eat(eaters, milk, "2 g", february(sitting.day)).status() == 201 {
+        eaten.push((eaters, sitting.day))
+      }
+    }
+
+    before = books()
+    late = owner.spoil(milks[spoiled], february(spoiled_on))
+    expect late.status() == 200 or books() == before
+
+    // The rice is the same, but its report is made on the evening that it spoiled.
+    for (eaters, day) in eaten.filter(meal => meal.1 <= spoiled_on) {
+      expect ann.eat(eaters, rice, "2 g", february(day)).status() == 201
+    }
+
+    on_time = owner.spoil(bags[spoiled], february(spoiled_on))
+    for (eaters, day) in eaten.filter(meal => meal.1 > spoiled_on) {
+      if ann.eat(eaters, rice, "2 g", february(day)).status() != 201 {
+        expect late.text_at("code") == "eaten_later"
+        return
+      }
+    }
+
+    expect late.body == on_time.body and ann.grams_left(milk) == ann.grams_left(rice)
+  })
+}
+
 // ## Any sequence of steps
 
 type Seat = Int where 0 <= it <= 2
@@ -1558,6 +1615,12 @@ fn Twins.take_step(edit self, step: Step) {
   }
 
   expect is_done == is_allowed
+  expect test_db.rows("""
+    select portion.id from portion
+      join package on package.id = package_id join meal on meal.id = meal_id
+    where (eaten_on > spoiled_on or eaten_on < bought_on)
+    """)
+    .is_empty()
   @compare_portions()
   @compare_lists()
   expect @mates[0].balances() == @mates.map(mate => @plain.balance(mate.id))
