@@ -2,7 +2,7 @@
 
 ## Open questions about the spec
 
-1. **May a package have spoiled before a meal that used it?** The report is accepted, since the service only guessed which package that meal used, and the meal keeps it. So someone who was away until the reported day pays no share, even if they ate from the package later. Refusing such a day would stop that, and would also refuse some true reports.
+None.
 
 ## What must always hold
 
@@ -22,7 +22,8 @@
    - It needn't hold across a correction of the food's weights.
 10. No shortage is forgiven that would bring what's been forgiven of a food to more than the crumbs that were taken of it. An undone meal counts on neither side.
 11. If our food is all communal and none has spoiled, meals that would be accepted in the order of their days are accepted in any order, crumbs and the limit on serving again aside.
-12. A refused request changes nothing, and all of these rules also hold of meals that were served again.
+12. Once a report is accepted, no meal from a later day has anything from that package.
+13. A refused request changes nothing, and all of these rules also hold of meals that were served again.
 
 ## Other rules
 
@@ -56,9 +57,12 @@
 - Its crumbs count as if it had just been logged.
 - Packages, `finished_by`, losses and balances follow the new portions. The shopping list and who owns each package don't change.
 - A request that would take back more than 2,000 portions in all gets 409 `too_late`, whether or not there would have been enough.
+- Stored meals and reports stay as they are until a request serves them again. So a meal that an older build stored may still have from a package that spoiled before its day. Reporting that again mends it.
 
 **Spoiled food**
 - Food spoils when someone reports it. Anyone may report communal food, or undo a report. Private food is for its owner alone to report, and is their loss.
+- If a meal on a later day used the package, a report or a correction of its day has that food served again after the reported day, without the package. If any of those meals is then short, the report gets 409 `eaten_later`.
+- A report gets 409 `finished` only if meals up to and including its day emptied the package. Undoing a report moves no meals.
 - A meal that's logged after the report, for a day before the spoiling, can use that package, and then less of it was lost, or none. A meal on the day itself can't, unless the report is undone first.
 - "Away" means on every day from the purchase to the spoiling, both included. Someone who was home on any one of those days pays a full share.
 - The days before someone moved in count as away. Absences that touch or overlap count as one.

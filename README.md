@@ -57,7 +57,7 @@ Bodies are JSON, and a field with `?` is optional. Days look like `2027-03-01`, 
 | `GET /balances` | Each balance, with credits positive, and the debts that are left once circles are canceled |
 | `POST /shopping-list`, `GET /shopping-list` | Draws up the next list, or shows the last. To tick an item off, log its purchase |
 
-A late meal that finds too little left has that food served again to the meals of later days, which may move them to other packages. One request may take back up to 2,000 portions for that, where a portion is what one eater had from one package in one meal. Past that, it gets 409 `too_late`.
+A late meal that finds too little left has that food served again to the meals of later days, which may move them to other packages. So does a report of spoiling, if one of those meals used the package. One request may take back up to 2,000 portions for that, where a portion is what one eater had from one package in one meal. Past that, it gets 409 `too_late`.
 
 Packages and meals come 100 at a time, or `limit`. Pass a page's `next` as `after`. A refusal has an `error`, and may have a `code` or a `field`. NOTES.md has the finer rules.
 

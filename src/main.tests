@@ -1405,6 +1405,91 @@ test "a late report moves later meals off the carton, even if they had emptied i
   })
 }
 
+test "a report is refused if a later meal would be short, and the meal's own day moves nothing" {
+  with_kitchen((ann, bo, cy) => {
+    _ = (ann.buy(milk, "1000 g", 100, on: last_week(1)), bo.leave(last_week(1), last_week(3)))
+    later = bo.drink(400, day: 6)
+
+    before = books()
+    refused = ann.spoil(carton_a, last_week(3))
+    expect refused.status() == 409 and refused.text_at("code") == "eaten_later"
+    expect books() == before and ann.balances() == [40, -40, 0]
+
+    expect ann.spoil(carton_a, last_week(6)).status() == 200
+    expect bo.portions(later) == [(carton_a, 400, 40)] and ann.balances() == [80, -60, -20]
+    expect ann.loss(carton_a) == (60, [(ann.id, 20), (bo.id, 20), (cy.id, 20)])
+  })
+}
+
+test "a report moves nothing unless a later meal used that package, which may be finished by then" {
+  with_cartons((ann, bo, cy) => {
+    later = (bo.drink(1000, day: 3), bo.drink(500, day: 6)).1
+    expect ann.spoil(carton_a, last_week(3)).text_at("code") == "finished"
+
+    // Served again, Bo's meal would come from his own carton.
+    _ = bo.buy(milk, "1000 g", 300, on: last_week(4))
+    expect ann.spoil(cy.buy(milk, "1000 g", 200, on: last_week(4)), last_week(4)).status() == 200
+    expect bo.portions(later) == [(carton_b, 500, 100)]
+  })
+}
+
+test "correcting a report to an earlier day moves meals, and a later day or an undo doesn't" {
+  with_cartons((ann, bo, _) => {
+    (fifth, sixth) = (bo.drink(300, day: 5), bo.drink(200, day: 6))
+    expect ann.spoil(carton_a, last_week(6)).int_at("cents") == 50
+    expect ann.spoil(carton_a, last_week(5)).int_at("cents") == 70
+
+    expect ann.spoil(carton_a, last_week(7)).int_at("cents") == 70
+    expect ann.delete("/packages/{carton_a}/spoilage").status() == 204
+    expect bo.portions(fifth) == [(carton_a, 300, 30)]
+      and bo.portions(sixth) == [(carton_b, 200, 40)]
+  })
+}
+
+test "a report may take back 2,000 portions, counting those of the food's other packages" {
+  set_time_limit(5m)
+  with_cartons((ann, bo, cy) => {
+    everyone = [ann, bo, cy] + List.filled_by(37, n => ann.add("Student {n}"))
+    for _ in 0..50 {
+      expect ann.eat(everyone, milk, "4 g", last_week(6)).status() == 201
+    }
+
+    extra = cy.drink(1, day: 7)
+
+    before = books()
+    refused = ann.spoil(carton_a, last_week(3))
+    expect refused.status() == 409 and refused.text_at("code") == "too_late" and books() == before
+
+    _ = cy.delete("/meals/{extra}")
+    expect ann.spoil(carton_a, last_week(3)).int_at("cents") == 100
+  })
+}
+
+test "a meal that an older build left on a spoiled package stays until it's served again" {
+  old_rows: Sql = """
+    insert into kitchen (name, time_zone) values ('Flat 4', 'UTC');
+    insert into housemate (kitchen_id, name, name_key, moved_in, token_hash)
+      values (1, 'Ann', 'ann', '2027-01-01', 'a');
+    insert into food (kitchen_id, name, name_key) values (1, 'milk', 'milk');
+    insert into meal (kitchen_id, eaten_on, logged_by, eater_ids)
+      values (1, '2027-02-27', 1, array[1]);
+    with bought as (insert into package (kitchen_id, food_id, buyer_id, owner_id, is_private,
+        bought_on, spoiled_on, specks, cents, specks_left, cents_left)
+      values (1, 1, 1, 1, false, '2027-02-22', '2027-02-24', 2400000000, 100, 1200000000, 50))
+    insert into portion (kitchen_id, meal_id, package_id, eater_id, specks, cents)
+      values (1, 1, 1, 1, 1200000000, 50)
+    """
+  test_db.run(main, database.Migrations.steps[..19], inserts: [old_rows], () => {
+    token = operator().post("/housemates/1/token", "").text_at("token")
+    ann = Mate { id: 1, home: "/kitchens/1", client: with_token("Ann", token) }
+    _ = (ann.buy(milk, "10 g", 200, on: last_week(5)), ann.drink(1, day: 2))
+    expect ann.portions(1) == [(carton_a, 5, 50)]
+
+    served_again = if each(true, false) { ann.spoil(carton_a) } else { ann.try_drink(6, day: 2) }
+    expect served_again.status() < 300 and ann.portions(1) == [(carton_b, 5, 100)]
+  })
+}
+
 test "the database refuses to have a package spoil before a meal that used it" {
   with_cartons((_, bo, _) => {
     _ = bo.drink(400, day: 6)

@@ -101,12 +101,22 @@ pub fn Kitchen.spoil(edit self, who: Int, id: Int, day: Int?) -> Bool {
   at = @packages.find_where(package => package.id == id) else return false
   package = @packages[at]
   if package.is_private and package.owner != who { return false }
-  is_possible = match day {
-    some(spoiled_on) => package.bought_on <= spoiled_on <= today and @left(package) > 0
-    none => package.spoiled_on is not none
+  spoiled_on = day else {
+    @packages[at].spoiled_on = none
+    return package.spoiled_on is not none
   }
 
-  if is_possible { @packages[at].spoiled_on = day }
+  eaten_by_then = @meals
+    .filter(meal => meal.day <= spoiled_on)
+    .sum(meal => meal.portions.filter(one => one.package == id).sum(one => one.specks))
+  if not (package.bought_on <= spoiled_on <= today) or eaten_by_then == package.specks {
+    return false
+  }
+
+  @packages[at].spoiled_on = spoiled_on
+  is_used_later = @meals.any(meal => meal.day > spoiled_on and meal.has_used(package))
+  is_possible = not is_used_later or @serve_again(package.food, spoiled_on, first: [])
+  if not is_possible { @packages[at] = package }
   is_possible
 }
 

@@ -54,6 +54,13 @@ pub fn serve_meal(me: Housemate, edit tx: Tx, dishes: [Dish]) {
   _ = tx.insert_all(me.portions(), rows)
 }
 
+// Serves a food again to the meals of later days.
+pub fn serve_again(me: Housemate, edit tx: Tx, food_id: Int, day: Date) {
+  later = take_back_after(me, edit tx, day, [food_id])
+  serve_in_turn(me, edit tx, later)
+  quotas.require_room(edit tx, me.portions().read_only(), quotas.portions, added: 0)
+}
+
 // Each food's dishes have to be in the order of their days.
 fn serve_in_turn(me: Housemate, edit tx: Tx, dishes: [Dish]) {
   for _, queue in dishes.group_by(dish => dish.food_id) {

@@ -11,6 +11,7 @@ import ./absences
 import ./access { Bearer, Housemate }
 import ./days
 import ./packages { PackageView }
+import ./portions { Shortage }
 import ./rules/debts { Debt }
 import ./rules/money { Cents }
 import ./rules/waste { Spoiled }
@@ -25,7 +26,7 @@ data Report is Json { spoiled_on: Date? = none }
 data Share is Json { housemate_id: Int, cents: Int }
 data Spoilage is Json { spoiled_on: Date, cents: Int, shares: List<Share> }
 
-// Reporting it again corrects the day.
+// Reporting it again corrects the day. If meals on later days used it, they get other food.
 fn throw_out(me: Housemate, edit tx: Tx, id: Int, report: Report) -> Spoilage {
   package = find_to_handle(me, edit tx, id)
   spoiled_on = days.not_in_future("spoiled_on", report.spoiled_on else package.spoiled_on, me.today)
@@ -33,14 +34,33 @@ fn throw_out(me: Housemate, edit tx: Tx, id: Int, report: Report) -> Spoilage {
     fail error.with_field(error.bad_request("That's before it was bought."), "spoiled_on")
   }
 
-  if package.grams_left == 0 {
+  is_eaten_later = was_eaten_after(me, edit tx, id, spoiled_on)
+  if package.grams_left == 0 and not is_eaten_later {
     fail error.conflict("It's all been eaten.", code: "finished")
   }
 
   tx.must_change("update {me.packages()} set spoiled_on = {spoiled_on} where id = {id}")
+  if is_eaten_later {
+    portions.serve_again(me, edit tx, package.food_id, spoiled_on) catch Shortage(shortage) {
+      fail error.conflict(
+        "Meal {shortage.meal_id} came after that day, and would be short without it.",
+        code: "eaten_later",
+      )
+    }
+  }
+
   show_spoilage(me, edit tx, id)
 }
 
+fn was_eaten_after(me: Housemate, edit tx: Tx, package_id: Int, day: Date) -> Bool {
+  tx.one<Int>("""
+    select meal.id from {me.portions()} join {me.meals()} on meal.id = meal_id
+    where package_id = {package_id} and eaten_on > {day} limit 1
+    """)
+    is not none
+}
+
+// Meals that the report moved stay where they are.
 fn put_back(me: Housemate, edit tx: Tx, id: Int) {
   _ = error.found(find_to_handle(me, edit tx, id).spoiled_on)
   tx.must_change("update {me.packages()} set spoiled_on = null where id = {id}")
