@@ -1778,9 +1778,57 @@ test "any steps go as in a plain kitchen, and the balances agree with the receip
   steps: Steps,
 ) {
   set_time_limit(20m)
+  expect_plain_outcome(moved_in, first_steps + steps)
+}
+
+// There's milk from each day, some of it private, and the last days' meals have taken the oldest.
+const crowded_shelf: List<Step> = [
+  :buy(0, milk, :ml(8), 200, false, 1),
+  :buy(1, milk, :ml(5), 99, false, 2),
+  :buy(2, milk, :ml(4), 41, true, 3),
+  :buy(2, milk, :ml(7), 150, false, 3),
+  :buy(1, milk, :grams(9), 77, false, 4),
+  :buy(0, milk, :ml(8), 101, false, 4),
+  :eat([0, 0, 0], milk, :as_shown(0), 5),
+  :eat([1, 2, 2], milk, :measured(:ml(5)), 4),
+  :eat([1, 1, 1], milk, :as_shown(0), 3),
+]
+
+type LateStep = eat([Seat; 3], Helping, Few) | spoil(Seat, Nth, SomeDay) | other(Step)
+type LateSteps = List<LateStep> where 10 <= it.size <= 15
+
+// The steps above are spread over two foods and many kinds, so they seldom serve anything again.
+test "late meals and reports go as in a plain kitchen" (steps: LateSteps) {
+  set_time_limit(20m)
+  expect_plain_outcome(
+    [1, 1, 2],
+    crowded_shelf + steps.map(step => match step {
+      :eat(seats, helping, day) => Step.eat(seats, milk, helping, day)
+      :spoil(who, nth, day) => Step.spoil(who, nth, day)
+      :other(other) => other
+    }),
+  )
+}
+
+// Ann and Bo end up sharing a milligram, beside Cy's private carton, which isn't in whole ones.
+test "the plain kitchen splits a milligram as the server does" {
+  steps: List<Step> = [
+    :eat([0, 0, 0], milk, :all_shown_and(0), 3),
+    :undo_meal(0, 0),
+    :eat([0, 0, 0], milk, :all_shown_and(0), 1),
+    :spoil(0, 0, 1),
+    :eat([1, 0, 0], milk, :as_shown(0), 3),
+    :spoil(0, 0, 1),
+    :eat([0, 0, 0], milk, :as_shown(0), 1),
+    :eat([0, 0, 0], milk, :as_shown(0), 2),
+  ]
+  expect_plain_outcome([1, 1, 2], crowded_shelf + steps)
+}
+
+fn expect_plain_outcome(moved_in: [NearDay; 3], steps: [Step]) {
   with_server(() => {
     var twins = Twins(moved_in)
-    for step in first_steps + steps { twins.take_step(step) }
+    for step in steps { twins.take_step(step) }
 
     ann = twins.mates[0]
     for package in twins.plain.packages {
@@ -1917,6 +1965,22 @@ test "housemates who all act at once leave the books right" {
     statuses = tasks.map_index(steps.size, at => twins.send(steps[at]).status())
     expect statuses.all(status => status < 300 or status == 409)
     expect twins.mates[0].balances() == twins.mates.map(mate => balance_by_receipts(mate.id))
+  })
+}
+
+test "late meals and a late report that arrive at once are all served" {
+  with_cartons((ann, bo, cy) => {
+    _ = (cy.buy(milk, "1000 g", 300, on: last_week(5)), bo.drink(1000, day: 6))
+    statuses = tasks.map_index(4, at => match at {
+      0 => ann.try_drink(300, day: 2).status()
+      1 => ann.spoil(carton_a, last_week(4)).status()
+      2 => cy.try_drink(400, day: 3).status()
+      else => bo.try_drink(500, day: 7).status()
+    })
+
+    expect statuses == [201, 200, 201, 201]
+    expect ann.grams_left(milk) == ["300.000", "0.000", "500.000"]
+    expect ann.balances() == [ann, bo, cy].map(mate => balance_by_receipts(mate.id))
   })
 }
 

@@ -144,12 +144,16 @@ fn Meal.is_in_time_for(self, package: Package) -> Bool {
   if @has_used(package) { @day <= spoiled_on } else { @day < spoiled_on }
 }
 
+// This includes private food that the meal may not use.
+fn Kitchen.all_there(self, meal: Meal) -> List<Package> {
+  @packages
+    .filter(package => package.food == meal.food and package.bought_on <= meal.day)
+    .filter(package => @left(package) > 0 and meal.is_in_time_for(package))
+}
+
 // Returns the packages that are there for this meal, earliest bought first.
 pub fn Kitchen.shelf(self, meal: Meal) -> List<Package> {
-  @packages
-    .filter(package => meal.may_use(package) and @left(package) > 0)
-    .filter(package => meal.is_in_time_for(package))
-    .sorted_by(package => package.bought_on)
+  @all_there(meal).filter(package => meal.may_use(package)).sorted_by(package => package.bought_on)
 }
 
 pub fn Kitchen.stock(self, meal: Meal) -> Int { @shelf(meal).sum(package => @left(package)) }
@@ -176,7 +180,7 @@ fn Kitchen.serve(edit self, meal: Meal) -> Bool {
   @meals.push(Meal { ..meal, portions: [], is_forgiven: is_short })
 
   due = min(meal.specks, stock)
-  is_whole = due % milligram == 0 and shelf.all(package => @left(package) % milligram == 0)
+  is_whole = due % milligram == 0 and @all_there(meal).all(one => @left(one) % milligram == 0)
   step = if is_whole { milligram } else { 1 }
   var wanted =
     List.filled_by(meal.eaters.size, seat => step * share(due / step, seat, meal.eaters.size))
