@@ -103,11 +103,7 @@ fn Dish.has_on_shelf(self, package: Package) -> Bool {
 // Returns the dish's portions, for the caller to save. A shortage changes nothing.
 fn Stock.serve(edit self, me: Housemate, edit tx: Tx, dish: Dish) -> List<PortionRow> {
   Dish { meal_id, food_id, eaten_on, eater_ids: eaters, amount, .. } = dish
-  var places = List<Size>()
-  for place, package in @packages {
-    if dish.has_on_shelf(package) { places.push(place) }
-  }
-
+  places = serving.shortlist(@packages, amount, package => dish.has_on_shelf(package))
   shelf = places.map(place => @packages[place])
   var is_forgiven = false
   served = serving.serve(shelf, eaters, amount) catch e {

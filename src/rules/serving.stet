@@ -377,6 +377,26 @@ fn Meal.help(edit self, seat: Size, at: Size) {
   proof worths_add_up(specks, @shelf[at].specks_left, @first_shelf[at])
 }
 
+// Returns the places of those packages that are there and could make a difference to a meal, so
+// that serving it again and again stays quick on a long shelf. A meal takes an owner's private or
+// communal food in order, and at most `amount` of it. Any one fraction decides how `split_helpings`
+// goes.
+pub fn shortlist(packages: [Package], amount: Specks, is_there: fn(Package) -> Bool) -> List<Size> {
+  var places = List<Size>(), listed = Map<(Int, Bool), Int>(), has_fraction = false
+  for place, package in packages {
+    if not is_there(package) { continue }
+    edit specks = listed.get_or_insert((package.owner_id, package.is_private), 0)
+    is_fraction = package.specks_left % milligram != 0
+    if specks < amount or (is_fraction and not has_fraction) {
+      places.push(place)
+      specks += package.specks_left
+      if is_fraction { has_fraction = true }
+    }
+  }
+
+  places
+}
+
 pub fn are_distinct(eaters: [Int]) -> Bool {
   every seat in 0..eaters.size {
     every other in 0..seat { eaters[other] != eaters[seat] }

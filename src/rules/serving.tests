@@ -94,3 +94,31 @@ test "each spoonful costs within a cent of its worth, and they add up to the pri
 
   expect paid == price
 }
+
+type Person = Int where ann <= it <= cy
+type Small = Int where 1 <= it <= 6
+data Carton { owner: Person, is_private: Bool, milligrams: Small, has_fraction: Bool }
+
+// Returns each portion's package, eater, weight and price, or else what's in stock.
+fn outcome(shelf: [Package], eaters: [Int], amount: Specks) -> Text {
+  result = serve(shelf, eaters, amount) catch e { return "{e.in_stock} in stock" }
+  "{result.portions.map(one => (shelf[one.at].id, one.eater_id, one.specks, one.cents))}"
+}
+
+test "a meal goes the same from its shortlist as from the whole shelf" (
+  cartons: List<Carton>,
+  guests: [Person; 3],
+) {
+  shelf = List.filled_by(cartons.size, id => {
+    Carton { owner, is_private, milligrams, has_fraction } = cartons[id]
+    specks = milligrams * milligram + if has_fraction { 7 } else { 0 }
+    Package { ..communal(owner, milligrams, 100), id, is_private, specks, specks_left: specks }
+  })
+
+  eaters = Set.of(guests).map(guest => Int(guest))
+  for milligrams in 1..=20 {
+    amount = milligrams * milligram
+    listed = shortlist(shelf, amount, _ => true).map(place => shelf[place])
+    expect outcome(listed, eaters, amount) == outcome(shelf, eaters, amount)
+  }
+}
