@@ -130,9 +130,25 @@ fn Stock.serve(edit self, me: Housemate, edit tx: Tx, dish: Dish) -> List<Portio
   })
 }
 
+const batch_size = 1000
+
+// A statement for each package would take ten seconds for the largest meal.
 fn Stock.save(self, me: Housemate, edit tx: Tx) {
+  var used = List<Package>()
   for place, package in @packages {
-    if package != @loaded[place] { tx.save(me.packages(), @loaded[place], package) }
+    if package != @loaded[place] { used.push(package) }
+  }
+
+  for batch in used.chunks(batch_size) {
+    ids = batch.map(package => package.id)
+    specks = batch.map(package => Int(package.specks_left))
+    cents = batch.map(package => Int(package.cents_left))
+    tx.execute("""
+      update {me.packages()}
+      set specks_left = ({specks}::int8[])[array_position({ids}::int8[], id)],
+        cents_left = ({cents}::int8[])[array_position({ids}::int8[], id)]
+      where id = any ({ids})
+      """)
   }
 }
 
