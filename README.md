@@ -77,9 +77,11 @@ These are proved of the functions in src/rules/, for every input on which they r
 
 These are checked as it runs:
 
-- At every commit, the database checks that a package's portions and what's left of it add up to its weight and its price, and that a newly forgiven shortage is covered by crumbs.
+- At every commit, the database checks that a package's portions and what's left of it add up to its weight and its price, that a newly forgiven shortage is covered by crumbs, and that a newly reported day of spoiling isn't before a meal that used the package.
 - Every meal checks that its packages were loaded in the order that they were bought.
 
-The rest is only tested. The proofs stop at the database, so that includes loading the right rows for those functions and saving their answers: which packages are on a meal's shelf, which crumbs are in its reach, serving it once it's forgiven, adding portions up into favors, and who's at home today. It also includes who finished a package, undoing things, what's running low, ties on the shopping list, who owns a replacement once it's bought, keeping kitchens apart, ending a replaced token, keeping a busy kitchen from holding up the others, and simultaneous or repeated requests.
+The rest is only tested. The proofs stop at the database, so that includes loading the right rows for those functions and saving their answers: which packages are on a meal's shelf, which crumbs are in its reach, serving it once it's forgiven, adding portions up into favors, and who's at home today. It also includes serving again: which meals are taken back, their order and their weights. Each is then served by the same proved functions as a new one. And it includes who finished a package, undoing things, what's running low, ties on the shopping list, who owns a replacement once it's bought, keeping kitchens apart, ending a replaced token, keeping a busy kitchen from holding up the others, and simultaneous or repeated requests.
 
-Random sequences of steps run on both the server and a plain kitchen (src/model.tests), with late meals, late move-ins, private food, volumes and undos. After each step, the two have to agree on whether it's allowed, on every portion, on the shopping list and on the balances. slow/largest.py fills every quota, and then the balances take about a second, as does a short meal after 49,000 crumbs, and a meal that uses 50,000 packages 15 to 20.
+Random sequences of steps run on both the server and a plain kitchen (src/model.tests), with late meals, late reports, late move-ins, private food, volumes and undos. After each step, the two have to agree on whether it's allowed, on every portion, on the shopping list and on the balances. Other random tests expect communal meals to be accepted in any order if the food had been bought, a late report to leave the same food as one that's on time, and a refusal of either to change no row.
+
+slow/largest.py fills every quota. The balances then take about a second, a short meal after 49,000 crumbs one or two, and a meal that uses 50,000 packages about 15. Serving 2,000 portions again takes 1 to 4 seconds, or 15 if that uses 48,000 packages, or 12 if a third of those meals have to be forgiven. Each meal that's forgiven reads its food's whole history, so a few dozen of them, after 500,000 portions of one food, would use up the request's 30 seconds.

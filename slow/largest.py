@@ -57,9 +57,37 @@ class FullKitchen:
     def call(self, method, path, body=None, status=200):
         return call(self.token, method, f"/kitchens/{self.id}{path}", body, status)
 
-    def eat(self, foods, grams, status=201):
+    def eat(self, foods, grams, status=201, on=None):
         ingredients = [{"food_id": food, "quantity": grams, "unit": "g"} for food in foods]
-        return self.call("POST", "/meals", {"eater_ids": self.people, "ingredients": ingredients}, status)
+        meal = {"eater_ids": self.people, "ingredients": ingredients, "eaten_on": on}
+        return self.call("POST", "/meals", meal, status)
+
+    def stock(self, food, count, specks, on):
+        """Adds packages of a cent each, which the last housemate bought. Returns the first one's id."""
+        return int(sql(f"""
+            with bought as (
+              insert into package (kitchen_id, food_id, buyer_id, owner_id, is_private, bought_on,
+                  specks, cents, specks_left, cents_left)
+                select {self.id}, {food}, {self.people[-1]}, {self.people[-1]}, false, '{on}',
+                  {specks}, 1, {specks}, 1
+                from generate_series(1, {count}) returning id)
+            select min(id) from bought""")[0])
+
+    def use_up(self, package, meals, eaters, portions, on):
+        """Adds equal meals that finish a package. The first `portions` of their eaters have some."""
+        sql(f"""
+            with eaten as (
+              insert into meal (kitchen_id, eaten_on, logged_by, eater_ids)
+                select {self.id}, '{on}', {eaters[0]}, array{eaters}
+                from generate_series(1, {meals}) returning id)
+            insert into portion (kitchen_id, meal_id, package_id, eater_id, specks, cents)
+              select {self.id}, eaten.id, {package}, eater_id, specks / {meals * portions},
+                (row_number() over () = 1)::int
+              from eaten, unnest(array{eaters[:portions]}) eater_id, package where package.id = {package};
+            update package set specks_left = 0, cents_left = 0 where id = {package}""")
+
+    def spoil(self, package, on, status=200):
+        return self.call("PUT", f"/packages/{package}/spoilage", {"spoiled_on": on}, status)
 
     def buy(self, food, status=201):
         return self.call("POST", "/packages", {"food_id": food, "quantity": 1, "unit": "kg", "cents": 1}, status)
@@ -170,6 +198,71 @@ def many_crumbs():
     kitchen.eat([food], 1)
 
 
+def served_again_from_a_full_shelf():
+    """2,000 portions are served again, each time from 50,000 packages. The last meals use them all."""
+    for meals, eaters, portions, specks in [
+        (2000, 39, 1, GRAM // 1000),
+        (50, 40, 40, 40 * GRAM),
+        (2000, 1, 1, 24 * GRAM),
+    ]:
+        kitchen = FullKitchen()
+        food = kitchen.foods[0]
+        first = kitchen.stock(food, 1, meals * specks, "2020-01-01")
+        kitchen.stock(food, 49999, GRAM, "2020-01-05")
+        kitchen.use_up(first, meals, kitchen.people[:eaters], portions, "2020-01-06")
+        sql("analyze package, portion, meal")
+        assert kitchen.spoil(first, "2020-01-03")["cents"] == 1
+        kitchen.balances()
+
+
+def served_again_after_a_long_history():
+    """A late meal is short of 100 foods, takes back 2,000 portions, and fills their quota."""
+    kitchen = FullKitchen()
+    foods = kitchen.foods[:100]
+    for food in foods:
+        eaten = kitchen.stock(food, 1, 4940 * GRAM, "2020-01-01")
+        kitchen.use_up(eaten, 494, kitchen.people[:10], 10, "2020-01-01")
+        wanted = kitchen.stock(food, 1, 20 * GRAM, "2020-01-01")
+        kitchen.use_up(wanted, 20, kitchen.people[:1], 1, "2020-01-06")
+        kitchen.stock(food, 1, GRAM // 1000, "2020-01-01")
+        newer = kitchen.stock(food, 1, 20 * GRAM, "2020-01-03")
+    sql("analyze package, portion, meal")
+    assert kitchen.eat(foods, 21, 409, on="2020-01-02")["code"] == "not_enough"
+
+    # A milligram that's left over splits one later portion of each food in two.
+    assert kitchen.eat(foods, 20, 409, on="2020-01-02")["code"] == "over_quota"
+    sql(f"delete from package where kitchen_id = {kitchen.id} and specks = {GRAM // 1000}")
+    assert len(kitchen.eat(foods, 20, on="2020-01-02")["portions"]) == 4000
+
+    kitchen.stock(food, 40, GRAM // 2, "2020-01-05")
+    assert kitchen.spoil(newer, "2020-01-04", 409)["code"] == "over_quota"
+
+
+def forgiven_again():
+    """Of 1,998 meals that are served again, every third is short by the crumbs of the two before."""
+    kitchen = FullKitchen()
+    person, food = kitchen.people[0], kitchen.foods[0]
+    milligram = GRAM // 1000
+    first = kitchen.stock(food, 1, 666 * (3 * GRAM + 2 * milligram), "2020-01-01")
+    sql(f"""
+        insert into package (kitchen_id, food_id, buyer_id, owner_id, is_private, bought_on,
+            specks, cents, specks_left, cents_left)
+          select {kitchen.id}, {food}, {person}, {person}, false, date '2020-01-02' + n / 3,
+            {GRAM + milligram * 2 // 3}, 1, {GRAM + milligram * 2 // 3}, 1
+          from generate_series(0, 1997) n;
+        with eaten as (
+          insert into meal (kitchen_id, eaten_on, logged_by, eater_ids)
+            select {kitchen.id}, date '2020-01-02' + n / 3, {person}, array[{person}]
+            from generate_series(0, 1997) n returning id)
+        insert into portion (kitchen_id, meal_id, package_id, eater_id, specks, cents)
+          select {kitchen.id}, id, {first}, {person}, {GRAM} + (nth % 3 = 0)::int * {2 * milligram}, (nth = 1)::int
+          from (select id, row_number() over (order by id) as nth from eaten) numbered;
+        update package set specks_left = 0, cents_left = 0 where id = {first}""")
+    sql("analyze package, portion, meal, crumb")
+    kitchen.spoil(first, "2020-01-01")
+    assert sql(f"select count(*) from crumb where kitchen_id = {kitchen.id} and is_forgiven") == ["666"]
+
+
 def wait_until_up():
     for _ in range(300):
         try:
@@ -185,6 +278,9 @@ try:
     long_history()
     one_huge_meal()
     many_crumbs()
+    served_again_from_a_full_shelf()
+    served_again_after_a_long_history()
+    forgiven_again()
 finally:
     server.terminate()
     server.wait()
