@@ -2,7 +2,7 @@
 
 ## Open questions about the spec
 
-None.
+1. **Is private food another exception to rule 9?** Ann and Bo share 100 g of her private milk. She also has 100 g of communal milk, and the order of helpings takes Bo's half from that. So Cy's meal of the communal 100 g is refused, with 50 g of each left. Serving again doesn't help, since it goes by the same order. Rule 11 is only about communal food, so this is left as it is.
 
 ## What must always hold
 

@@ -1066,6 +1066,19 @@ test "a shortage that an older build forgave still counts as forgiven" {
   })
 }
 
+// This is open question 1 in NOTES.md.
+test "a meal can be refused while private food that was shared in its place is left" {
+  with_kitchen((ann, bo, cy) => {
+    _ = ann.buy(milk, "100 g", 10, is_private: true, on: february(1))
+    _ = (
+      ann.buy(milk, "100 g", 10, on: february(1)),
+      ann.eat([ann, bo], milk, "100 g", february(2)),
+    )
+    expect cy.eat([cy], milk, "100 g", february(3)).text_at("code") == "not_enough"
+    expect ann.grams_left(milk) == ["50.000", "50.000"]
+  })
+}
+
 // An amount that's bought in equal packages and eaten in equal meals.
 data Batch {
   unit: measures.Unit,
