@@ -2,7 +2,7 @@
 
 ## Open questions about the spec
 
-1. **Is private food another exception to rule 9?** Ann and Bo share 100 g of her private milk. She also has 100 g of communal milk, and the order of helpings takes Bo's half from that. So Cy's meal of the communal 100 g is refused, with 50 g of each left. Serving again doesn't help, since it goes by the same order. Rule 11 is only about communal food, so this is left as it is.
+None.
 
 ## What must always hold
 
@@ -11,7 +11,7 @@
 3. I don't pay for communal food that was bought and spoiled while I was away, even if I log the trip afterward.
 4. The household's credits and debts add up to exactly zero cents, and a package is never charged for more than it cost. A finished one has been charged for exactly its price.
 5. Canceling a circle of favors changes nobody's balance, and leaves no circle.
-6. I'm not sent shopping while someone at home who owes more has nothing to buy.
+6. However long the list, I'm not sent shopping while someone at home who owes more has nothing to buy.
 7. Nobody outside my kitchen can see or change it. Once my token has been replaced, nothing more is saved with it, even by a request that had already begun. The operator is outside this rule, since they can replace anyone's token. Ids come from sequences that all kitchens share, so their gaps hint at how busy the others are.
 8. I'm not said to have finished a package that someone ate from on a later day.
 9. If we eat exactly what we bought, in any units, no meal is refused and nothing is left. The exceptions are:
@@ -19,11 +19,14 @@
    - A meal that's short by only part of the crumbs is refused, so that old crumbs don't hide real shortages. It has to be short by just what they've come to since some meal.
    - A forgiven meal stands if the meal that took its crumbs is undone, or gives them back when it's served again. What was forgiven is then back on the shelf, and nothing more of that food is forgiven until new crumbs have made up for it.
    - A meal is refused if it would take back too many portions to serve again.
+   - A meal can be refused while private food is left. If I share a meal of my private food and have communal food too, the others' helpings come from that first, and a later meal that wanted it may not use my private food instead.
    - It needn't hold across a correction of the food's weights.
 10. No shortage is forgiven that would bring what's been forgiven of a food to more than the crumbs that were taken of it. An undone meal counts on neither side.
 11. If our food is all communal and none has spoiled, meals that would be accepted in the order of their days are accepted in any order, crumbs and the limit on serving again aside.
 12. Once a report is accepted, no meal from a later day has anything from that package.
 13. A refused request changes nothing, and all of these rules also hold of meals that were served again.
+14. Buying the forecast's packages leaves enough of each food for its need, the limit of 20 aside. None is to spare, except the one for a food that's running low.
+15. What I eat from private packages never adds to the need.
 
 ## Other rules
 
@@ -69,13 +72,24 @@
 - Odd cents go to the housemates who were added first.
 - If everyone was away the whole time, the buyer bears the loss. That's the one exception to rule 3, since the money has been spent.
 
+**The forecast**
+- It looks at 1 to 31 days, beginning with today, and has each food that `is_restocked` and has a communal package, even a finished or spoiled one.
+- A food's past days are the 28 before today, less any before its earliest communal package was bought.
+- A housemate's rate is what they had from its communal packages on the past days when they were home, divided by the number of those days. What was thrown out isn't counted, but what was eaten from a package before it spoiled is.
+- Someone who was home on no past day gets the household's rate: all that was counted, divided by everyone's past days at home, added up. If there are none, it's 0.
+- Each needs their rate times the coming days on which they'll be home, rounded down to 0.001 g, and the need is the sum. Days before moving in count as away. What's been eaten today doesn't lessen it.
+- The stock is what's left in the food's unspoiled communal packages. A food is running low if that's at most a quarter of its latest communal package.
+- `packages` is the fewest, each the size of that package, that bring the stock up to the need. It's at least 1 if the food is running low, and at most 20. It goes by exact weights, and not the ones that are shown.
+
 **The shopping list**
-- A food is listed if it `is_restocked`, and its communal stock is at most a quarter of its latest communal package. The item has that package's size and price. Private food is never listed.
+- A list for some `days` has an item for each package of that forecast. Without `days`, it has one for each restocked food that's running low. An item has the size and price of the food's latest communal package. Private food is never listed.
+- A `days` of null counts as left out, and the body's other fields are ignored.
 - Whoever has the lowest balance has "eaten the most of others' food".
-- Items are assigned dearest first, to those who are home on the day that the list is drawn up, or to anyone if nobody is. A tie goes to whoever was added first.
+- Items are assigned and shown dearest first, then by `food_id`, and one food's are shown in the order assigned. They go one by one to those who are home on the day that the list is drawn up, or to anyone if nobody is, so a food may be split among several buyers. A tie goes to whoever was added first.
 - An item's receiver is whoever has the most credit, counting the items before it. If handing it over wouldn't bring the two nearer to square, the buyer is its receiver.
-- When the buyer logs that purchase, the package becomes the receiver's communal food, and its price counts as a favor to them. That's tested again with the real price and the balances of that moment, and otherwise the buyer keeps it.
-- Anyone's communal purchase of a food ticks its item off. If that's undone, the next one does, and keeps its owner. A list doesn't otherwise change until the next one replaces it.
+- A communal purchase ticks off as many of that food's open items as its exact weight holds whole, and at least one. It takes its buyer's own items first, from the top of the list, and then other people's, from the bottom.
+- If it ticks off any of the buyer's own, the whole package becomes the communal food of the first one's receiver, and its price counts as a favor to them. That's tested again with the real price and the balances of that moment, and otherwise the buyer keeps it.
+- After a purchase is undone, the ticks are as if only the remaining purchases had been logged since the list was drawn up, in the order logged. No package changes its owner. A list doesn't otherwise change until the next one replaces it.
 
 **Quotas**
 - A kitchen may have 40 housemates with 200 absences each, 1,000 foods, 50,000 packages and 500,000 portions, where a portion is what one eater had from one package in one meal. Past that, a write gets 409 `over_quota`.

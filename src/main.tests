@@ -1066,7 +1066,7 @@ test "a shortage that an older build forgave still counts as forgiven" {
   })
 }
 
-// This is open question 1 in NOTES.md.
+// This is one of the exceptions to rule 9 in NOTES.md.
 test "a meal can be refused while private food that was shared in its place is left" {
   with_kitchen((ann, bo, cy) => {
     _ = ann.buy(milk, "100 g", 10, is_private: true, on: february(1))
