@@ -12,6 +12,7 @@ import ./absences
 import ./access { Bearer }
 import ./database
 import ./foods
+import ./forecast
 import ./kitchens
 import ./ledger
 import ./meals
@@ -28,6 +29,7 @@ fn add_routes(edit router: http.Router<Bearer>) {
   ledger.add_routes(edit router)
   absences.add_routes(edit router)
   spoilage.add_routes(edit router)
+  forecast.add_routes(edit router)
   shopping.add_routes(edit router)
   router.health("/healthz", () => true)
 }

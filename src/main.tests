@@ -5,6 +5,7 @@ import json
 import keys { FakeKeys }
 import sql
 import tasks
+import time
 import server/access_test { Customer }
 import server/db { Schema }
 import server/scenarios { Reply, TestClient, anonymous, as_user }
@@ -701,6 +702,124 @@ test "a purchase isn't handed over if it's private, too dear, or someone else's 
     expect cy.try_buy(eggs, "6 piece", 180).int_at("owner_id") == cy.id
     expect bo.try_buy(eggs, "12 piece", 360).int_at("owner_id") == bo.id
     expect ann.balances() == [480, -360, -120]
+  })
+}
+
+// ## The forecast
+
+// Day 0 is today.
+fn day_at(offset: Int) -> Text {
+  today = time.Date.of(2027, 3, 1) else panic("that's a date")
+  "{today.plus_days(offset) else panic("it's a near day")}"
+}
+
+// Returns each food's need, stock and packages.
+fn Mate.forecast(self, days: Int = 7) -> List<(measures.Grams, measures.Grams, Int)> {
+  shown = @get("/forecast?days={days}")
+  List.filled_by(
+    shown.int_at("items.size"),
+    at => (
+      json.decode<measures.Grams>(shown.json_at("items.{at}.grams_needed")),
+      json.decode<measures.Grams>(shown.json_at("items.{at}.grams_in_stock")),
+      shown.int_at("items.{at}.packages"),
+    ),
+  )
+}
+
+fn Mate.buy_carton(self, day: Int = 0) -> Int { @buy(milk, "1000 g", 100, on: day_at(day)) }
+
+fn Mate.have_milk(self, grams: Int, day: Int) {
+  expect @eat([self], milk, "{grams} g", day_at(day)).status() == 201
+}
+
+// Ann bought four cartons a week ago, and yesterday Bo and Cy ate all but half of one.
+fn with_a_week_of_milk(scene: fn(Mate, Mate, Mate)) {
+  with_kitchen((ann, bo, cy) => {
+    for _ in 0..4 { _ = ann.buy_carton(day: -7) }
+    bo.have_milk(2100, day: -1)
+    cy.have_milk(1400, day: -1)
+    expect ann.balances() == [350, -210, -140]
+    scene(ann, bo, cy)
+  })
+}
+
+test "the forecast carries on what was eaten, for a week unless it's told, and changes nothing" {
+  with_a_week_of_milk((ann, _, _) => {
+    before = ann.everything()
+    expect ann.get("/forecast").body
+      == `{"items":[{"food_id":1,"grams_needed":3500.000,"grams_in_stock":500.000,"packages":3}]}`
+    expect ann.forecast(days: 8) == [(4000, 500, 4)] and ann.forecast(days: 1) == [(500, 500, 0)]
+    expect ann.everything() == before and ann.draw_up() == []
+  })
+}
+
+test "nobody needs food for the days that they'll be away" {
+  with_a_week_of_milk((ann, bo, _) => {
+    _ = bo.leave(day_at(2), day_at(6))
+    expect ann.forecast() == [(2000, 500, 2)]
+  })
+}
+
+test "a rate goes by the days at home, and what was eaten on those" {
+  with_a_week_of_milk((ann, _, cy) => {
+    trip = cy.leave(day_at(-7), day_at(-4)).int_at("id")
+    expect ann.forecast() == [(5366.666, 500, 5)]
+    _ = (cy.delete("/absences/{trip}"), cy.leave(day_at(-1), day_at(-1)))
+    expect ann.forecast() == [(2100, 500, 2)]
+  })
+}
+
+test "a newcomer needs the household's rate, once they've moved in" {
+  with_a_week_of_milk((ann, _, _) => {
+    _ = ann.add("Di", moved_in: day_at(3))
+    expect ann.forecast() == [(4166.666, 500, 4)]
+  })
+}
+
+test "private food and spoiled food aren't counted as eaten, or as stock" {
+  with_a_week_of_milk((ann, bo, _) => {
+    _ = bo.buy(milk, "1000 g", 100, is_private: true, on: day_at(-3))
+    bo.have_milk(700, day: -2)
+    expect ann.spoil(4).status() == 200
+    expect ann.forecast() == [(3500, 0, 4)]
+
+    // Nor does an older private package give the food more past days.
+    _ = bo.buy(milk, "1000 g", 100, is_private: true, on: day_at(-20))
+    expect ann.forecast() == [(3500, 0, 4)]
+  })
+}
+
+test "the forecast looks back 28 days, and buys up to 20 of the latest package" {
+  with_kitchen((ann, bo, _) => {
+    for _ in 0..3 { _ = ann.buy_carton(day: -40) }
+    for (grams, day) in [(1000, -29), (1400, -28), (300, 0)] { bo.have_milk(grams, day) }
+    expect ann.forecast() == [(350, 300, 1)]
+    _ = ann.buy(milk, "10 g", 1)
+    expect ann.forecast(days: 31) == [(1550, 310, 20)]
+  })
+}
+
+test "a food with no past days needs nothing, but is bought if it's running low" {
+  with_kitchen((ann, bo, _) => {
+    _ = ann.buy_carton()
+    bo.have_milk(800, day: 0)
+    expect ann.forecast() == [(0, 200, 1)]
+    for days in ["0", "32", "1.5", "-1", "week", ""] {
+      expect ann.get("/forecast?days={days}").status() == 400
+    }
+  })
+}
+
+test "the forecast has the restocked foods that have a communal package, in order" {
+  with_kitchen((ann, bo, _) => {
+    expect ann.forecast() == []
+    _ = (ann.buy(oil, "1 kg", 900, on: day_at(-1)), ann.buy(rice, "1 kg", 200, on: day_at(-2)))
+    _ = (ann.buy(eggs, "6 piece", 180, is_private: true), ann.buy(milk, "1 l", 120))
+    _ = (ann.eat([ann, bo], rice, "1 kg", day_at(-1)), bo.eat([bo], oil, "10 g", day_at(-1)))
+    expect ann.forecast() == [(0, 1033.333, 0), (3500, 0, 4), (70, 990, 0)]
+
+    _ = ann.put("/foods/{rice}", `{"name":"rice","is_restocked":false}`)
+    expect ann.forecast() == [(0, 1033.333, 0), (70, 990, 0)]
   })
 }
 

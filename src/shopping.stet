@@ -6,6 +6,7 @@ import server/http { Created }
 import server/verbs { Verbs }
 import ./absences
 import ./access { Bearer, Housemate }
+import ./forecast { Stock }
 import ./ledger
 import ./rules/errands
 import ./rules/measures { Grams, milligram }
@@ -63,20 +64,9 @@ fn draw_up(me: Housemate, edit tx: Tx) -> Created<ShoppingList> {
   Created(show_list(me, edit tx))
 }
 
-// A food's latest communal package, and how much is left in all of its communal packages.
-data Stock is Row { food_id: Int, specks: Int, cents: Cents, in_stock: i128 }
-
 // Returns the dearest first.
 fn running_low(me: Housemate, edit tx: Tx) -> List<Stock> {
-  stocks = tx.all<Stock>("""
-    select distinct on (food_id) food_id, specks, cents,
-      (sum(case when spoiled_on is null then specks_left else 0 end)
-        over (partition by food_id))::text as in_stock
-    from {me.packages()} join {me.foods()} on food.id = package.food_id
-    where not is_private and is_restocked
-    order by food_id, bought_on desc, package.id desc
-    """)
-  stocks
+  forecast.stocks(me, edit tx)
     .filter(stock => errands.is_running_low(stock.in_stock, stock.specks))
     .sorted_by(stock => -stock.cents)
 }

@@ -1,0 +1,101 @@
+// What the household will eat before the next shop. It's worked out from the meals each time.
+import json { Json }
+import sql { Row }
+import time { Date }
+import server/db { Tx }
+import server/http
+import server/verbs { Verbs }
+import ./absences
+import ./access { Bearer, Housemate }
+import ./rules/measures { Grams, Specks, milligram }
+import ./rules/money { Cents }
+import ./rules/needs { Calendar, Horizon, TotalSpecks }
+
+pub fn add_routes(edit router: http.Router<Bearer>) {
+  router.query("GET /kitchens/:kitchen/forecast", show_forecast)
+}
+
+data Wanted is http.Query { days: Horizon = 7 }
+data Item is Json { food_id: Int, grams_needed: Grams, grams_in_stock: Grams, packages: Int }
+data Forecast is Json { items: List<Item> }
+
+fn show_forecast(me: Housemate, edit tx: Tx, wanted: Wanted) -> Forecast {
+  Forecast {
+    items: for_days(me, edit tx, wanted.days).map(need => Item {
+      food_id: need.stock.food_id,
+      grams_needed: Grams.units(Int(need.milligrams)),
+      grams_in_stock: need.stock.grams_in_stock,
+      packages: need.packages,
+    }),
+  }
+}
+
+// A food's latest communal package, and how much is left in all of its communal packages.
+pub data Stock is Row {
+  food_id: Int,
+  specks: Specks,
+  cents: Cents,
+  in_stock: TotalSpecks,
+  grams_in_stock: Grams,
+  first_bought_on: Date,
+}
+
+// Returns each restocked food that has a communal package, in the order of their ids.
+pub fn stocks(me: Housemate, edit tx: Tx) -> List<Stock> {
+  tx.all<Stock>("""
+    select food_id, specks, cents, in_stock::text, first_bought_on,
+      greatest(div(in_stock, {milligram}), least(in_stock, 1)) * 0.001 as grams_in_stock
+    from (
+      select distinct on (food_id) food_id, specks, cents,
+        sum(case when spoiled_on is null then specks_left else 0 end) over same_food as in_stock,
+        min(bought_on) over same_food as first_bought_on
+      from {me.packages()} join {me.foods()} on food.id = package.food_id
+      where not is_private and is_restocked
+      window same_food as (partition by food_id)
+      order by food_id, bought_on desc, package.id desc) latest
+    order by food_id
+    """)
+}
+
+pub data Need { stock: Stock, milligrams: i128, packages: Size }
+
+pub fn for_days(me: Housemate, edit tx: Tx, days: Horizon) -> List<Need> {
+  today = me.today.day_number()
+  calendars = absences.residents(me, edit tx).map(resident => Calendar(resident, today, days))
+  eaten = eaten_at_home(me, edit tx, calendars)
+  stocks(me, edit tx).map(stock => {
+    first_bought_on = stock.first_bought_on.day_number()
+    milligrams = needs.milligrams_needed(calendars.map(calendar => {
+      calendar.appetite(eaten.get((stock.food_id, calendar.id)) else 0, first_bought_on)
+    }))
+
+    Need {
+      stock,
+      milligrams,
+      packages: needs.packages_to_buy(milligrams, stock.in_stock, stock.specks),
+    }
+  })
+}
+
+data Eaten is Row { food_id: Int, eater_id: Int, specks: TotalSpecks }
+
+// Returns what was had from communal packages on each eater's past days at home, by food and eater.
+// No meal uses a package before it's bought, so all of that was on the food's own past days.
+fn eaten_at_home(
+  me: Housemate,
+  edit tx: Tx,
+  calendars: [Calendar],
+) -> Map<(Int, Int), TotalSpecks> {
+  ids = calendars.flat_map(calendar => calendar.past.map(_ => calendar.id))
+  days = calendars.flat_map(calendar => calendar.past.map(day => Date.from_day_number(day)))
+  rows = tx.all<Eaten>("""
+    select food_id, eater_id, sum(portion.specks)::text as specks
+    from {me.portions()}
+      join {me.packages()} on package.id = package_id
+      join {me.meals()} on meal.id = meal_id
+    where not is_private
+      and (eater_id, eaten_on) in (select * from unnest({ids}::int8[], {days}::date[]))
+    group by 1, 2
+    """)
+  Map.of(rows, one => ((one.food_id, one.eater_id), one.specks))
+}
