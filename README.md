@@ -56,7 +56,7 @@ Bodies are JSON, and a field with `?` is optional. Days look like `2027-03-01`, 
 | `POST /absences`, `GET /absences`, `DELETE /absences/:id` | The caller is away from `first_day` through `last_day`. The list has everyone's |
 | `GET /balances` | Each balance, with credits positive, and the debts that are left once circles are canceled |
 | `GET /forecast` | Looks at `days` (7), from 1 to 31, beginning with today. Gives each restocked communal food's `grams_needed`, `grams_in_stock`, and the `packages` to buy, which is at most 20 |
-| `POST /shopping-list`, `GET /shopping-list` | Draws up the next list, or shows the last. To tick an item off, log its purchase |
+| `POST /shopping-list`, `GET /shopping-list` | Draws up the next list, or shows the last. With `days?`, it has an item for each package of that forecast, and otherwise one for each food that's running low. To tick an item off, log its purchase |
 
 A late meal that finds too little left has that food served again to the meals of later days, which may move them to other packages. So does a report of spoiling, if one of those meals used the package. One request may take back up to 2,000 portions for that, where a portion is what one eater had from one package in one meal. Past that, it gets 409 `too_late`.
 

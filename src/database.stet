@@ -237,5 +237,15 @@ pub Migrations is db.Schema {
           where portion.package_id = new.id and meal.eaten_on > new.spoiled_on)
         """,
     ),
+    // A list may have several items of one food. An older one has a single item of each.
+    db.step(
+      "number_errands",
+      """
+        alter table errand
+          add place bigint not null default 0,
+          drop constraint errand_pkey,
+          add primary key (kitchen_id, food_id, place)
+        """,
+    ),
   ]
 }

@@ -823,6 +823,67 @@ test "the forecast has the restocked foods that have a communal package, in orde
   })
 }
 
+// ## A list that lasts
+
+fn Mate.try_draw_up_for(self, days: Str) -> Reply {
+  @post("/shopping-list", json.object().raw("days", days).finish())
+}
+
+fn Mate.draw_up_for(self, days: Int) -> List<(Int, Int, Int)> {
+  errands_in(@try_draw_up_for("{days}"))
+}
+
+test "each package of the forecast is an item, and one food is split among several buyers" {
+  with_a_week_of_milk((ann, bo, cy) => {
+    expect ann.draw_up_for(days: 7)
+      == [(milk, bo.id, ann.id), (milk, cy.id, ann.id), (milk, bo.id, ann.id)]
+    list = cy.get("/shopping-list")
+    for at in 0..3 {
+      expect list.json_at("items.{at}.grams") == "1000.000"
+        and list.int_at("items.{at}.cents") == 100
+    }
+
+    expect ann.draw_up_for(days: 1) == []
+  })
+}
+
+test "items are assigned and shown dearest first, and then by food" {
+  with_a_week_of_milk((ann, bo, cy) => {
+    for (food, cents) in [(oil, 100), (rice, 101)] {
+      _ = ann.buy(food, "700 g", cents, on: day_at(-7))
+      _ = ann.eat([ann], food, "700 g", day_at(-2))
+    }
+
+    list = ann.draw_up_for(days: 8)
+    expect list.map(item => item.0) == [rice, rice, milk, milk, milk, milk, oil, oil]
+    expect list.map(item => item.1) == [bo, cy, bo, cy, bo, cy, bo, cy].map(mate => mate.id)
+  })
+}
+
+test "a body without days draws up the list of what's running low" {
+  with_a_week_of_milk((ann, bo, _) => {
+    bo.have_milk(250, day: 0)
+    for body in ["", `{}`, `{"days":null}`, `{"note":"for Friday"}`] {
+      expect errands_in(ann.post("/shopping-list", body)) == [(milk, bo.id, ann.id)]
+    }
+  })
+}
+
+test "days that are out of bounds are refused, and the last list stays" {
+  with_kitchen((ann, bo, _) => {
+    _ = ann.buy_carton()
+    bo.have_milk(800, day: 0)
+    expect ann.draw_up_for(days: 7) == [(milk, bo.id, ann.id)]
+
+    // Any list that's drawn up from here on would be empty.
+    _ = ann.buy_carton()
+    before = ann.get("/shopping-list").body
+    for days in ["0", "32", "1.5", "-1", `"7"`] { expect ann.try_draw_up_for(days).status() == 400 }
+    expect ann.post("/shopping-list", `{"days":7`).status() == 400
+    expect ann.get("/shopping-list").body == before
+  })
+}
+
 // ## Amounts that add up exactly
 
 fn Mate.shelf(self) -> List<Int> {

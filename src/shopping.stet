@@ -11,9 +11,13 @@ import ./ledger
 import ./rules/errands
 import ./rules/measures { Grams, milligram }
 import ./rules/money { Cents }
+import ./rules/needs { Horizon }
 
 pub fn add_routes(edit router: http.Router<Bearer>) {
-  router.change("POST /kitchens/:kitchen/shopping-list", draw_up)
+  router.with(http.Options { ignores_unknown_names: true }, group => {
+    group.change("POST /kitchens/:kitchen/shopping-list", draw_up)
+  })
+
   router.query("GET /kitchens/:kitchen/shopping-list", show_list)
 }
 
@@ -33,28 +37,45 @@ fn show_list(me: Housemate, edit tx: Tx) -> ShoppingList {
   ShoppingList {
     items: tx.all<Item>("""
       select *, greatest(div(specks, {milligram}), least(specks, 1)) * 0.001 as grams
-      from {me.errands()} order by cents desc, food_id
+      from {me.errands()} order by cents desc, food_id, place
       """),
   }
 }
 
-data ErrandRow is Row { food_id: Int, specks: Int, cents: Int, buyer_id: Int, receiver_id: Int }
+// `place` keeps one food's items in the order that they were assigned.
+data ErrandRow is Row {
+  food_id: Int,
+  place: Int,
+  specks: Int,
+  cents: Int,
+  buyer_id: Int,
+  receiver_id: Int,
+}
+
+data NewList is Json { days: Horizon? = none }
 
 // The new list replaces the last one.
-fn draw_up(me: Housemate, edit tx: Tx) -> Created<ShoppingList> {
-  needs = running_low(me, edit tx)
+fn draw_up(
+  me: Housemate,
+  edit tx: Tx,
+  body: http.Body,
+  new: http.Later<NewList>,
+) -> Created<ShoppingList> {
+  days = if body.bytes.is_empty() { none } else { new.read().days }
+  wanted = to_buy(me, edit tx, days).sorted_by(stock => (-stock.cents, stock.food_id))
   today = absences.between(me.today, me.today)
   at_home = absences.residents(me, edit tx).filter(resident => resident.was_home(today))
   assigned = errands.assign(
-    needs.map(need => need.cents),
+    wanted.map(stock => stock.cents),
     ledger.statement(me, edit tx).balances,
     at_home.map(resident => resident.id),
   )
 
-  rows = List.filled_by(needs.size, at => ErrandRow {
-    food_id: needs[at].food_id,
-    specks: needs[at].specks,
-    cents: needs[at].cents,
+  rows = List.filled_by(wanted.size, at => ErrandRow {
+    food_id: wanted[at].food_id,
+    place: at,
+    specks: wanted[at].specks,
+    cents: wanted[at].cents,
     buyer_id: assigned[at].buyer_id,
     receiver_id: assigned[at].receiver_id,
   })
@@ -64,11 +85,14 @@ fn draw_up(me: Housemate, edit tx: Tx) -> Created<ShoppingList> {
   Created(show_list(me, edit tx))
 }
 
-// Returns the dearest first.
-fn running_low(me: Housemate, edit tx: Tx) -> List<Stock> {
-  forecast.stocks(me, edit tx)
-    .filter(stock => errands.is_running_low(stock.in_stock, stock.specks))
-    .sorted_by(stock => -stock.cents)
+// Returns a food's stock once for each package that's to be bought of it.
+fn to_buy(me: Housemate, edit tx: Tx, days: Horizon?) -> List<Stock> {
+  if days is some(horizon) {
+    return forecast.for_days(me, edit tx, horizon)
+      .flat_map(need => List.filled(need.packages, need.stock))
+  }
+
+  forecast.stocks(me, edit tx).filter(stock => errands.is_running_low(stock.in_stock, stock.specks))
 }
 
 // Returns who is to own the communal food that the caller has bought. That's the caller, unless
