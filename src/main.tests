@@ -884,6 +884,106 @@ test "days that are out of bounds are refused, and the last list stays" {
   })
 }
 
+// Returns the package that ticked off each item, or 0 if it's open.
+fn Mate.ticks(self) -> List<Int> {
+  list = json.parse(@get("/shopping-list").body)
+  list.at("items").items().map(item => item.at("package_id").opt_int() else 0)
+}
+
+fn Mate.owner_of(self, package: Int) -> Int {
+  @get("/packages/{package}").int_at("package.owner_id")
+}
+
+test "buying a week's list squares things up, and leaves enough for the week" {
+  with_a_week_of_milk((ann, bo, cy) => {
+    _ = ann.draw_up_for(days: 7)
+    cartons = [bo, cy, bo].map(buyer => buyer.buy_carton())
+    expect ann.ticks() == cartons and cartons.all(carton => ann.owner_of(carton) == ann.id)
+    expect ann.balances() == [50, -10, -40] and ann.forecast() == [(3500, 3500, 0)]
+  })
+}
+
+test "a large package ticks off several items, and others once an earlier purchase is undone" {
+  with_a_week_of_milk((ann, bo, _) => {
+    _ = ann.draw_up_for(days: 7)
+    carton = ann.buy_carton()
+    expect ann.ticks() == [0, 0, carton] and ann.owner_of(carton) == ann.id
+
+    jug = bo.buy(milk, "2500 g", 250)
+    expect ann.ticks() == [jug, jug, carton] and ann.owner_of(jug) == ann.id
+    expect ann.balances() == [100, 40, -140]
+
+    expect ann.delete("/packages/{carton}").status() == 204
+    expect ann.ticks() == [jug, 0, jug] and ann.owner_of(jug) == ann.id
+  })
+}
+
+test "the whole package is for the receiver of its buyer's first open item" {
+  with_kitchen((ann, bo, cy) => {
+    _ = (ann.buy_carton(day: -7), cy.buy(milk, "1000 g", 150, on: day_at(-7)))
+    bo.have_milk(2000, day: -1)
+    expect ann.draw_up_for(days: 7) == [(milk, bo.id, cy.id), (milk, bo.id, ann.id)]
+
+    jug = bo.buy(milk, "2 kg", 200)
+    expect ann.ticks() == [jug, jug] and ann.owner_of(jug) == cy.id
+    _ = bo.delete("/packages/{jug}")
+    expect [bo.buy_carton(), bo.buy_carton()].map(id => ann.owner_of(id)) == [cy.id, ann.id]
+  })
+}
+
+test "an undo counts only communal purchases since the list, in the order logged" {
+  with_a_week_of_milk((ann, bo, cy) => {
+    before_list = [bo.buy(milk, "1 g", 0, on: day_at(-7)), bo.buy(milk, "1 g", 0, on: day_at(-7))]
+    _ = ann.buy(milk, "1000 g", 100, on: day_at(-7))
+    expect ann.draw_up_for(days: 9).map(item => item.1) == [bo.id, cy.id, bo.id]
+
+    jug = ann.buy(milk, "3 kg", 300)
+    _ = (cy.buy(milk, "3 kg", 300, is_private: true), cy.buy(rice, "3 kg", 300))
+    (first, second) = (ann.buy_carton(), bo.buy(milk, "2 kg", 200, on: day_at(-3)))
+    expect bo.delete("/packages/{before_list[0]}").status() == 204
+    expect ann.ticks() == [jug, jug, jug]
+
+    // Bo's package now ticks off his own item, but he bought it when none was open, and keeps it.
+    _ = ann.delete("/packages/{jug}")
+    expect ann.ticks() == [second, second, first] and ann.owner_of(second) == bo.id
+  })
+}
+
+test "purchases that arrive at once each tick off an item of their own" {
+  with_a_week_of_milk((ann, bo, cy) => {
+    _ = ann.draw_up_for(days: 7)
+    buyers = [bo, bo, cy]
+    cartons = tasks.map_index(3, at => buyers[at].buy_carton())
+    expect ann.ticks().sorted() == cartons.sorted() and ann.balances() == [50, -10, -40]
+  })
+}
+
+test "a list that an older build stored keeps its items and ticks, and works as before" {
+  old_rows: Sql = """
+    insert into kitchen (name, time_zone) values ('Flat 4', 'UTC');
+    insert into housemate (kitchen_id, name, name_key, moved_in, token_hash)
+      values (1, 'Ann', 'ann', '2027-01-01', 'a'), (1, 'Bo', 'bo', '2027-01-01', 'b');
+    insert into food (kitchen_id, name, name_key) values (1, 'milk', 'milk'), (1, 'eggs', 'eggs');
+    insert into package (kitchen_id, food_id, buyer_id, owner_id, is_private, bought_on,
+        specks, cents, specks_left, cents_left)
+      select 1, 1, 2, 2, false, '2027-02-01', 240000000, 100, 240000000, 100
+      from generate_series(1, 3);
+    insert into errand (kitchen_id, food_id, specks, cents, buyer_id, receiver_id, package_id)
+      values (1, 1, 240000000, 100, 2, 1, 2), (1, 2, 240000000, 360, 2, 1, null)
+    """
+  test_db.run(main, database.Migrations.steps[..20], inserts: [old_rows], () => {
+    token = operator().post("/housemates/2/token", "").text_at("token")
+    bo = Mate { id: 2, home: "/kitchens/1", client: with_token("Bo", token) }
+    expect errands_in(bo.get("/shopping-list")) == [(eggs, 2, 1), (milk, 2, 1)]
+    expect bo.ticks() == [0, 2]
+
+    expect bo.delete("/packages/2").status() == 204 and bo.ticks() == [0, 3]
+    expect bo.delete("/packages/3").status() == 204 and bo.ticks() == [0, 0]
+    box = bo.buy(eggs, "5 g", 360)
+    expect bo.ticks() == [box, 0]
+  })
+}
+
 // ## Amounts that add up exactly
 
 fn Mate.shelf(self) -> List<Int> {

@@ -65,12 +65,17 @@ fn log_purchase(me: Housemate, edit tx: Tx, new: Purchase) -> Created<PackageVie
   bought_on = days.not_in_future("bought_on", new.bought_on, me.today)
   specks = foods.weigh(me, edit tx, new.food_id, new.quantity, new.unit)
   quotas.require_room(edit tx, me.packages().read_only(), quotas.packages)
-  owner_id = if new.is_private {
-    me.id
+  items: List<shopping.OpenItem> = if new.is_private {
+    []
   } else {
-    shopping.receiver(me, edit tx, new.food_id, new.cents)
+    shopping.covered_by(me, edit tx, shopping.Purchase {
+      food_id: new.food_id,
+      buyer_id: me.id,
+      specks,
+    })
   }
 
+  owner_id = shopping.receiver(me, edit tx, items, new.cents)
   id = row.required(tx.execute_one<Int>("""
     insert into {me.packages()} (
       food_id, buyer_id, owner_id, is_private, bought_on, specks, cents,
@@ -81,7 +86,7 @@ fn log_purchase(me: Housemate, edit tx: Tx, new: Purchase) -> Created<PackageVie
     returning id
     """))
 
-  if not new.is_private { shopping.tick_off(me, edit tx, new.food_id, id) }
+  shopping.tick_off(me, edit tx, items, id)
   Created(find(me, edit tx, id))
 }
 
@@ -133,6 +138,6 @@ fn undo_purchase(me: Housemate, edit tx: Tx, id: Int) {
     fail error.conflict("Some of it has been eaten. Undo those meals first.", code: "in_use")
   }
 
-  shopping.untick(me, edit tx, id)
+  shopping.untick(me, edit tx, package.food_id, id)
   tx.must_change("delete from {me.packages()} where id = {id}")
 }

@@ -9,7 +9,7 @@ import ./access { Bearer, Housemate }
 import ./forecast { Stock }
 import ./ledger
 import ./rules/errands
-import ./rules/measures { Grams, milligram }
+import ./rules/measures { Grams, Specks, milligram }
 import ./rules/money { Cents }
 import ./rules/needs { Horizon }
 
@@ -95,38 +95,73 @@ fn to_buy(me: Housemate, edit tx: Tx, days: Horizon?) -> List<Stock> {
   forecast.stocks(me, edit tx).filter(stock => errands.is_running_low(stock.in_stock, stock.specks))
 }
 
-// Returns who is to own the communal food that the caller has bought. That's the caller, unless
-// it's their errand and handing it over still squares things up, at the price that they paid.
-pub fn receiver(me: Housemate, edit tx: Tx, food_id: Int, price: Cents) -> Int {
-  receiver_id = tx.one<Int>("""
-    select receiver_id from {me.errands()}
-    where food_id = {food_id} and buyer_id = {me.id} and package_id is null
-    """)
-    else return me.id
+pub data Purchase is Row { food_id: Int, buyer_id: Int, specks: Specks }
 
+pub data OpenItem is Row {
+  food_id: Int,
+  place: Int,
+  buyer_id: Int,
+  receiver_id: Int,
+  specks: Specks,
+}
+
+// Returns the items that a communal purchase ticks off, in the order that it takes them. Whoever
+// buys the food, nobody else has to.
+pub fn covered_by(me: Housemate, edit tx: Tx, purchase: Purchase) -> List<OpenItem> {
+  open = tx.all<OpenItem>("""
+    select * from {me.errands()}
+    where food_id = {purchase.food_id} and package_id is null order by place
+    """)
+
+  // All of a food's items are the same size.
+  first = open.first() else return []
+  errands.ticked_off(
+    open.map(item => item.buyer_id),
+    purchase.buyer_id,
+    purchase.specks,
+    first.specks,
+  ).map(at => open[at])
+}
+
+// Returns who is to own a package that the caller bought for these items. That's the caller, unless
+// one is their errand and handing it over still squares things up, at the price that they paid.
+pub fn receiver(me: Housemate, edit tx: Tx, items: [OpenItem], price: Cents) -> Int {
+  own = items.first_where(item => item.buyer_id == me.id) else return me.id
   balances = Map.of(ledger.statement(me, edit tx).balances, one => (one.housemate_id, one.cents))
-  if errands.squares_up(balances[me.id], balances[receiver_id], price) {
-    receiver_id
+  if errands.squares_up(balances[me.id], balances[own.receiver_id], price) {
+    own.receiver_id
   } else {
     me.id
   }
 }
 
-// Whoever buys the food, nobody else has to.
-pub fn tick_off(me: Housemate, edit tx: Tx, food_id: Int, package_id: Int) {
+// The items are all of one food.
+pub fn tick_off(me: Housemate, edit tx: Tx, items: [OpenItem], package_id: Int) {
+  first = items.first() else return
   tx.execute("""
     update {me.errands()} set package_id = {package_id}
-    where food_id = {food_id} and package_id is null
+    where food_id = {first.food_id} and place = any ({items.map(item => item.place)})
     """)
 }
 
-// If the food has been bought again since this package, that purchase ticks the item off instead.
-pub fn untick(me: Housemate, edit tx: Tx, package_id: Int) {
-  tx.execute("""
-    update {me.errands()} set package_id = (
-      select min(package.id) from {me.packages()}
-      where package.food_id = errand.food_id and not package.is_private
-        and package.id > {package_id})
-    where package_id = {package_id}
+data LaterPackage is Row { id: Int, purchase: Purchase }
+
+// Leaves the ticks as if this package had never been logged. If it ticked nothing off, they already
+// are. Otherwise the food's later purchases also came after the list, and they tick it off again.
+pub fn untick(me: Housemate, edit tx: Tx, food_id: Int, package_id: Int) {
+  items = me.errands().where("food_id = {food_id}")
+  ticks = tx.all<Int?>("select package_id from {items}")
+  if not ticks.has(package_id) { return }
+  tx.execute("update {items} set package_id = null where package_id >= {package_id}")
+
+  // Each ticks off at least one item, so any more would find none open.
+  later = tx.all<LaterPackage>("""
+    select * from {me.packages()}
+    where food_id = {food_id} and not is_private and id > {package_id}
+    order by id limit {ticks.size}
     """)
+  for package in later {
+    covered = covered_by(me, edit tx, package.purchase)
+    tick_off(me, edit tx, covered, package.id)
+  }
 }

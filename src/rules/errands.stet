@@ -1,5 +1,6 @@
-// Decides what needs replacing, who buys it, and whom they buy it for.
+// Decides what needs replacing, who buys it, whom they buy it for, and what a purchase ticks off.
 import ./debts { Balance }
+import ./measures { Specks }
 import ./money { Cents }
 
 // A food is replaced once the communal stock is down to a quarter of its usual package.
@@ -220,4 +221,32 @@ spec fn has_right_receiver(
         credit_after(earlier, other.housemate_id, prices, household) <= most
       }
   }
+}
+
+// Takes the buyer of each of a food's open items, from the top of the list, and returns the
+// positions of those that a purchase ticks off, in the order that it takes them.
+pub fn ticked_off(buyer_ids: [Int], buyer_id: Int, package: Specks, item: Specks) -> List<Size> {
+  require item > 0
+
+  // It's as many as the package holds whole, and at least one.
+  claim result.size == min(max(package / item, 1), buyer_ids.size)
+  claim every nth, at in result { at < buyer_ids.size and not result[..nth].has(at) }
+
+  // Its buyer's own go first, from the top, and then other people's, from the bottom.
+  claim every at in result {
+    every open in 0..buyer_ids.size {
+      result.has(open)
+        or if buyer_ids[at] == buyer_id {
+          buyer_ids[open] != buyer_id or at < open
+        } else {
+          buyer_ids[open] != buyer_id and at > open
+        }
+    }
+  }
+
+  size = buyer_ids.size
+  in_turn = List
+    .filled_by(size, at => Size(at))
+    .sorted_by(at => if buyer_ids[at] == buyer_id { at } else { 2 * size - at })
+  copy in_turn.first_items(max(package / item, 1))
 }

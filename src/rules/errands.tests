@@ -28,3 +28,11 @@ expect assigned([100], [400, -100, -300], at_home: []) == [(2, 0)]
 // A tie between buyers, or between receivers, goes to whoever was added first.
 expect assigned([100], [200, -100, -100]) == [(1, 0)]
 expect assigned([100], [-200, 100, 100]) == [(0, 1)]
+
+// A purchase ticks off as many items as it holds whole, and at least one.
+expect ticked_off([1, 1, 1], 1, package: each(1, 1000, 1999), item: 1000) == [0]
+expect ticked_off([1, 1, 1], 1, package: 2000, item: 1000) == [0, 1]
+expect ticked_off([], 1, package: 2000, item: 1000) == []
+
+// Its buyer's own go first, from the top, and then other people's, from the bottom.
+expect ticked_off([2, 1, 3, 1, 2], 1, package: 9000, item: 1000) == [1, 3, 4, 2, 0]
