@@ -984,6 +984,52 @@ test "a list that an older build stored keeps its items and ticks, and works as 
   })
 }
 
+data Snack { eater: Seat, grams: SomeGrams, days_ago: SomeDay }
+type Snacks = List<Snack> where 1 <= it.size <= 5
+
+test "once a list has been bought there's enough for its days, and no package to spare" (
+  snacks: Snacks,
+  size: SomeGrams,
+  days: Horizon,
+) {
+  set_time_limit(10m)
+  with_kitchen((ann, bo, cy) => {
+    mates = [ann, bo, cy]
+    _ = ann.buy(milk, "45 g", 450, on: day_at(-4))
+    for snack in snacks {
+      mates[snack.eater].have_milk(snack.grams, day: -snack.days_ago)
+    }
+
+    _ = bo.buy(milk, "{size} g", 30)
+
+    list = ann.draw_up_for(days)
+    for (_, buyer_id, _) in list { _ = mates[buyer_id - ann.id].buy(milk, "{size} g", 30) }
+    (needed, in_stock, _) = ann.forecast(days)[0]
+    expect not ann.ticks().has(0) and (in_stock >= needed or list.size == 20)
+    expect list.is_empty() or in_stock.units - 1000 * size < needed.units
+  })
+}
+
+test "what's eaten from private packages never adds to the need" (shared: Snacks, own: Snacks) {
+  set_time_limit(10m)
+  with_kitchen((ann, bo, cy) => {
+    mates = [ann, bo, cy]
+    _ = (ann.buy(milk, "45 g", 450, on: day_at(-4)), ann.add("Di", moved_in: day_at(1)))
+    for snack in shared {
+      mates[snack.eater].have_milk(snack.grams, day: -snack.days_ago)
+    }
+
+    before = ann.forecast()
+    for snack in own {
+      eater = mates[snack.eater]
+      _ = eater.buy(milk, "9 g", 90, is_private: true, on: day_at(-2 * snack.days_ago))
+      eater.have_milk(snack.grams, day: -2 * snack.days_ago)
+    }
+
+    expect ann.forecast() == before
+  })
+}
+
 // ## Amounts that add up exactly
 
 fn Mate.shelf(self) -> List<Int> {
@@ -1859,6 +1905,7 @@ type Measure = grams(SomeGrams) | ml(SomeGrams)
 // The last two go by the weights that people see, which is how crumbs and shortages come about.
 type Helping = measured(Measure) | as_shown(Nth) | all_shown_and(Milligrams)
 type Milligrams = Int where 0 <= it <= 2
+type Horizon = Int where 1 <= it <= 31
 
 type Step =
   | buy(Seat, SomeFood, Measure, u8, Bool, NearDay)
@@ -1868,7 +1915,7 @@ type Step =
   | leave(Seat, NearDay, NearDay)
   | undo_meal(Seat, Nth)
   | undo_purchase(Seat, Nth)
-  | draw_up
+  | draw_up(Horizon?)
 
 // Every step is checked, so these cover the shorter sequences too.
 type Steps = List<Step> where 20 <= it.size <= 30
@@ -1953,7 +2000,8 @@ fn Twins.send(self, step: Step) -> Reply {
     :leave(who, first, last) => @mates[who].leave(date_of(first), date_of(last))
     :undo_meal(who, nth) => @mates[who].delete("/meals/{@meal_id(nth)}")
     :undo_purchase(who, nth) => @mates[who].delete("/packages/{@package_id(nth)}")
-    :draw_up => @mates[0].post("/shopping-list", "")
+    :draw_up(none) => @mates[0].post("/shopping-list", "")
+    :draw_up(some(days)) => @mates[0].try_draw_up_for("{days}")
   }
 }
 
@@ -1986,8 +2034,9 @@ fn Twins.take_step(edit self, step: Step) {
     :leave(who, first, last) => @plain.leave(model.Absence { who: @mates[who].id, first, last })
     :undo_meal(who, nth) => @plain.undo_meal(@mates[who].id, @meal_id(nth))
     :undo_purchase(who, nth) => @plain.undo_purchase(@mates[who].id, @package_id(nth))
-    :draw_up => {
-      @plain.draw_up()
+    :draw_up(days) => {
+      @compare_forecasts(days else 7)
+      @plain.draw_up(days)
       true
     }
   }
@@ -2004,16 +2053,28 @@ fn Twins.take_step(edit self, step: Step) {
   expect @mates[0].balances() == @mates.map(mate => @plain.balance(mate.id))
 }
 
+fn Twins.compare_forecasts(self, days: Int) {
+  expected = @plain.forecast(days).map(need => {
+    (
+      measures.Grams.units(need.milligrams),
+      measures.Grams.units(model.shown(need.stock)),
+      need.packages,
+    )
+  })
+
+  expect @mates[0].forecast(days) == expected
+}
+
 fn Twins.compare_lists(self) {
   saved = test_db.rows("""
     select concat_ws(' ', food_id, specks, cents, buyer_id, receiver_id, coalesce(package_id, 0))
-    from errand
+    from errand order by cents desc, food_id, place
     """)
   expected = @plain.list.map(item => {
     "{item.food} {item.specks} {item.cents} {item.buyer} {item.receiver} {item.package else 0}"
   })
 
-  expect saved.filter_map(row => row[0]).sorted() == expected.sorted()
+  expect saved.filter_map(row => row[0]) == expected
 }
 
 fn Twins.compare_portions(self) {
@@ -2063,7 +2124,7 @@ const first_steps: List<Step> = [
   :eat([2, 2, 2], eggs, :as_shown(0), 3),
   :buy(0, milk, :ml(2), 50, false, 1),
   :buy(2, eggs, :ml(4), 41, true, 1),
-  :draw_up,
+  :draw_up(none),
 ]
 
 test "any steps go as in a plain kitchen, and the balances agree with the receipts" (
@@ -2103,6 +2164,43 @@ test "late meals and reports go as in a plain kitchen" (steps: LateSteps) {
   )
 }
 
+// Bo and Cy have had milk of Ann's and of Bo's, and there are several small cartons to buy.
+const long_list: List<Step> = [
+  :buy(0, milk, :ml(9), 250, false, 1),
+  :buy(1, milk, :ml(5), 200, false, 1),
+  :eat([1, 2, 2], milk, :measured(:grams(9)), 3),
+  :eat([2, 2, 2], milk, :measured(:ml(4)), 4),
+  :buy(0, milk, :grams(3), 30, false, 4),
+  :draw_up(7),
+]
+
+// An undo is of one of the newest packages, by its buyer.
+type ShopStep = buy(Seat, Measure, u8, SomeDay) | undo(Nth) | other(Step)
+type ShopSteps = List<ShopStep> where 10 <= it.size <= 15
+
+// The steps above seldom undo a purchase that has ticked something off.
+test "purchases and undos tick off a long list as in a plain kitchen" (steps: ShopSteps) {
+  set_time_limit(20m)
+  with_server(() => {
+    var twins = Twins([1, 1, 2])
+    for step in long_list { twins.take_step(step) }
+    expect twins.plain.list.size == 8
+    for step in steps {
+      twins.take_step(match step {
+        :buy(who, measure, cents, day) => :buy(who, milk, measure, cents, false, day)
+        :undo(nth) => twins.undo_of_recent(nth)
+        :other(other) => other
+      })
+    }
+  })
+}
+
+fn Twins.undo_of_recent(self, nth: Nth) -> Step {
+  at = min(max(@plain.packages.size - 1 - nth % 4, 0), 7)
+  buyer = @plain.packages.get(at)?.buyer
+  :undo_purchase(@mates.find_where(mate => mate.id == buyer) else 0, at)
+}
+
 // Ann and Bo end up sharing a milligram, beside Cy's private carton, which isn't in whole ones.
 test "the plain kitchen splits a milligram as the server does" {
   steps: List<Step> = [
@@ -2123,6 +2221,7 @@ fn expect_plain_outcome(moved_in: [NearDay; 3], steps: [Step]) {
     var twins = Twins(moved_in)
     for step in steps { twins.take_step(step) }
 
+    twins.compare_forecasts(days: 7)
     ann = twins.mates[0]
     for package in twins.plain.packages {
       expect ann.finishers(package.id) == twins.plain.finishers(package)
@@ -2243,7 +2342,7 @@ test "housemates who all act at once leave the books right" {
       :eat([1, 1, 1], eggs, :as_shown(0), 5),
       :eat([2, 2, 2], milk, :as_shown(0), 5),
       :buy(0, eggs, :grams(2), 100, false, 1),
-      :draw_up,
+      :draw_up(none),
     ]
     for step in earlier { twins.take_step(step) }
 
@@ -2253,7 +2352,7 @@ test "housemates who all act at once leave the books right" {
       :spoil(0, 2, 3),
       :undo_meal(1, 0),
       :leave(2, 1, 4),
-      :draw_up,
+      :draw_up(none),
     ]
     statuses = tasks.map_index(steps.size, at => twins.send(steps[at]).status())
     expect statuses.all(status => status < 300 or status == 409)

@@ -46,6 +46,7 @@ pub data Kitchen {
   packages: List<Package> = [],
   meals: List<Meal> = [],  // in the order that they were last served
   list: List<Item> = [],
+  bought_since_list: List<Package> = [],
 }
 
 pub fn shown(specks: Int) -> Int { max(specks / milligram, min(specks, 1)) }
@@ -72,12 +73,12 @@ fn Kitchen.cents_left(self, package: Package) -> Int {
 pub fn Kitchen.buy(edit self, package: Package) -> Bool {
   if package.bought_on > today { return false }
   var owner = package.buyer
-  open_item = @list.find_where(item => item.food == package.food and item.package is none)
-  if not package.is_private and open_item is some(at) {
-    item = @list[at]
-    squares_up = brings_nearer(@balance(item.buyer), @balance(item.receiver), package.cents)
-    if item.buyer == package.buyer and squares_up { owner = item.receiver }
-    @list[at].package = package.id
+  @bought_since_list.push(package)
+  @tick_list()
+  if @list.first_where(item => item.package == package.id and item.buyer == owner) is some(item) {
+    if brings_nearer(@balance(item.buyer), @balance(item.receiver), package.cents) {
+      owner = item.receiver
+    }
   }
 
   @packages.push(Package { ..package, owner })
@@ -87,12 +88,9 @@ pub fn Kitchen.buy(edit self, package: Package) -> Bool {
 pub fn Kitchen.undo_purchase(edit self, who: Int, id: Int) -> Bool {
   at = @packages.find_where(package => package.id == id and package.buyer == who) else return false
   if not @portions_of(@packages[at]).is_empty() { return false }
-  food = @packages.remove(at).food
-  next = @packages[at..].first_where(one => one.food == food and not one.is_private)?.id
-  for edit item in @list {
-    if item.package == id { item.package = next }
-  }
-
+  _ = @packages.remove(at)
+  @bought_since_list.retain(package => package.id != id)
+  @tick_list()
   true
 }
 
@@ -293,14 +291,89 @@ fn Kitchen.bearers(self, package: Package) -> List<Int> {
   if home.is_empty() { [package.buyer] } else { home }
 }
 
+// ## The forecast
+
+// `usual` is the food's latest communal package.
+pub data Need { usual: Package, milligrams: Int, stock: Int, packages: Int }
+
+pub fn Kitchen.forecast(self, days: Int) -> List<Need> {
+  @usual_packages().map(usual => {
+    milligrams = @people.sum(person => @need(person.id, usual.food, days))
+    stock = @communal_stock(usual.food)
+    var packages = if @is_running_low(usual) { 1 } else { 0 }
+    while packages < 20 and stock + packages * usual.specks < milligrams * milligram {
+      packages += 1
+    }
+
+    Need { usual, milligrams, stock, packages }
+  })
+}
+
+fn Kitchen.need(self, who: Int, food: Int, days: Int) -> Int {
+  var had = 0, days_home = 0
+  counted = if @past_days(who, food).is_empty() { @people.map(person => person.id) } else { [who] }
+  for eater in counted {
+    for day in @past_days(eater, food) {
+      had += @had_on(day, eater, food)
+      days_home += 1
+    }
+  }
+
+  if days_home == 0 { return 0 }
+  had * @days_home(who, today, today + days - 1).size / (days_home * milligram)
+}
+
+fn Kitchen.past_days(self, who: Int, food: Int) -> List<Int> {
+  @days_home(who, today - 28, today - 1)
+    .filter(day => @communal(food).any(package => package.bought_on <= day))
+}
+
+fn Kitchen.days_home(self, who: Int, first: Int, last: Int) -> List<Int> {
+  List.filled_by(last - first + 1, nth => first + nth).filter(day => @home(day, day).has(who))
+}
+
+fn Kitchen.had_on(self, day: Int, eater: Int, food: Int) -> Int {
+  @meals
+    .filter(meal => meal.day == day and meal.food == food)
+    .flat_map(meal => meal.portions)
+    .filter(portion => portion.eater == eater and not @package(portion.package).is_private)
+    .sum(portion => portion.specks)
+}
+
+fn Kitchen.communal(self, food: Int) -> List<Package> {
+  @packages.filter(package => package.food == food and not package.is_private)
+}
+
+fn Kitchen.communal_stock(self, food: Int) -> Int {
+  @communal(food).filter(package => package.spoiled_on is none).sum(package => @left(package))
+}
+
+// Returns the latest communal package of each food.
+fn Kitchen.usual_packages(self) -> List<Package> {
+  @packages
+    .filter(usual => @communal(usual.food).max_by(one => (one.bought_on, one.id))?.id == usual.id)
+    .sorted_by(usual => usual.food)
+}
+
+fn Kitchen.is_running_low(self, usual: Package) -> Bool {
+  4 * @communal_stock(usual.food) <= usual.specks
+}
+
 // ## The shopping list
 
-pub fn Kitchen.draw_up(edit self) {
+pub fn Kitchen.draw_up(edit self, days: Int?) {
   everyone = @people.map(person => person.id)
   home = @home(today, today)
   shoppers = if home.is_empty() { everyone } else { home }
+  wanted = if days is some(count) {
+    @forecast(count).flat_map(need => List.filled(need.packages, need.usual))
+  } else {
+    @usual_packages().filter(usual => @is_running_low(usual))
+  }
+
   @list = []
-  for usual in @running_low().sorted_by(package => (-package.cents, package.food)) {
+  @bought_since_list = []
+  for usual in wanted.sorted_by(package => (-package.cents, package.food)) {
     buyer = shoppers.sorted_by(who => @balance(who) + @to_buy(who))[0]
     best_off = everyone.sorted_by(who => -@credit(who))[0]
     is_handed_over = brings_nearer(@credit(buyer), @credit(best_off), usual.cents)
@@ -309,16 +382,25 @@ pub fn Kitchen.draw_up(edit self) {
   }
 }
 
-// Returns the latest communal package of each food that's to be listed.
-fn Kitchen.running_low(self) -> List<Package> {
-  communal = @packages.filter(package => not package.is_private)
-  communal.filter(usual => {
-    same = communal.filter(package => package.food == usual.food)
-    stock = same.filter(package => package.spoiled_on is none).sum(package => @left(package))
-    4 * stock <= usual.specks
-      and same.all(package => (package.bought_on, package.id) <= (usual.bought_on, usual.id))
-  })
+// Works out every tick afresh.
+fn Kitchen.tick_list(edit self) {
+  for edit item in @list { item.package = none }
+  for package in @bought_since_list.filter(one => not one.is_private) {
+    var specks_left = package.specks
+    while @next_item(package) is some(at) {
+      if specks_left < @list[at].specks and specks_left < package.specks { break }
+      @list[at].package = package.id
+      specks_left -= @list[at].specks
+    }
+  }
 }
+
+fn Kitchen.next_item(self, package: Package) -> Int? {
+  @list.find_where(item => item.is_open_for(package) and item.buyer == package.buyer)
+    else @list.find_last_where(item => item.is_open_for(package))
+}
+
+fn Item.is_open_for(self, package: Package) -> Bool { @food == package.food and @package is none }
 
 fn Kitchen.to_buy(self, who: Int) -> Int {
   @list.filter(item => item.buyer == who).sum(item => item.cents)
