@@ -88,13 +88,16 @@ fn eaten_at_home(
 ) -> Map<(Int, Int), TotalSpecks> {
   ids = calendars.flat_map(calendar => calendar.past.map(_ => calendar.id))
   days = calendars.flat_map(calendar => calendar.past.map(day => Date.from_day_number(day)))
+  first_day = days.min() else return Map()
+
+  // Without `is true`, Postgres joins the days, and goes through the portions up to 40 times.
   rows = tx.all<Eaten>("""
     select food_id, eater_id, sum(portion.specks)::text as specks
     from {me.portions()}
       join {me.packages()} on package.id = package_id
       join {me.meals()} on meal.id = meal_id
-    where not is_private
-      and (eater_id, eaten_on) in (select * from unnest({ids}::int8[], {days}::date[]))
+    where not is_private and eaten_on >= {first_day}
+      and ((eater_id, eaten_on) in (select * from unnest({ids}::int8[], {days}::date[]))) is true
     group by 1, 2
     """)
   Map.of(rows, one => ((one.food_id, one.eater_id), one.specks))
