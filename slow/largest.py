@@ -4,6 +4,7 @@
 It takes the built program from PROGRAM, a free port from PORT and an empty database from
 DATABASE_URL, and needs psql.
 """
+import datetime
 import json
 import os
 import subprocess
@@ -263,6 +264,64 @@ def forgiven_again():
     assert sql(f"select count(*) from crumb where kitchen_id = {kitchen.id} and is_forgiven") == ["666"]
 
 
+def longest_list():
+    """Everyone has lately eaten every food, in 490,000 portions, so the list has 20,000 items."""
+    kitchen = FullKitchen()
+    person, food = kitchen.people[0], kitchen.foods[0]
+    today = datetime.datetime.now(datetime.timezone.utc).date()
+    sql(f"""
+        with bought as (
+          insert into package (kitchen_id, food_id, buyer_id, owner_id, is_private, bought_on,
+              specks, cents, specks_left, cents_left)
+            select {kitchen.id}, {food} + n % 1000, {person} + n % 7, {person} + n % 7, false,
+              date '{today}' - 28, {10 * GRAM}, 10 * (1 + n % 97), 0, 0
+            from generate_series(0, 48999) n returning id, cents),
+        eaten as (
+          insert into meal (kitchen_id, eaten_on, logged_by, eater_ids)
+            select {kitchen.id}, date '{today}' - 1 - n % 27, {person}, array{kitchen.people}
+            from generate_series(0, 48999) n returning id),
+        first as (select (select min(id) from bought) as package, (select min(id) from eaten) as meal)
+        insert into portion (kitchen_id, meal_id, package_id, eater_id, specks, cents)
+          select {kitchen.id}, meal + id - package, id, {person} + ((id - package) / 1000 * 10 + seat) % 40,
+            {GRAM}, cents / 10
+          from bought, first, generate_series(0, 9) seat""")
+    sql("analyze package, portion, meal")
+
+    forecast = kitchen.call("GET", "/forecast?days=31")["items"]
+    assert [item["packages"] for item in forecast] == [20] * 1000
+    for _ in range(2):
+        assert len(kitchen.call("POST", "/shopping-list", {"days": 31}, 201)["items"]) == 20_000
+
+    # One package ticks off all of a food's items, and once it's undone the next twenty do.
+    sack = kitchen.buy(food)["id"]
+    small = {"food_id": food, "quantity": 10, "unit": "g", "cents": 1}
+    later = [kitchen.call("POST", "/packages", small, 201)["id"] for _ in range(21)]
+    kitchen.call("DELETE", f"/packages/{sack}", status=204)
+    items = kitchen.call("GET", "/shopping-list")["items"]
+    assert sorted(item["package_id"] for item in items if "package_id" in item) == later[:20]
+
+
+def heaviest_forecast():
+    """Someone ate 49,999 tonnes of one food in a day, which is more specks than 64 bits hold."""
+    kitchen = FullKitchen()
+    person, food = kitchen.people[0], kitchen.foods[0]
+    yesterday = datetime.datetime.now(datetime.timezone.utc).date() - datetime.timedelta(days=1)
+    kitchen.stock(food, 49999, 10**6 * GRAM, yesterday)
+    sql("analyze package, food")
+    assert kitchen.call("GET", "/forecast")["items"][0]["grams_in_stock"] == 49999 * 10**6
+    sql(f"""
+        with eaten as (
+          insert into meal (kitchen_id, eaten_on, logged_by, eater_ids)
+            values ({kitchen.id}, '{yesterday}', {person}, array[{person}]) returning id)
+        insert into portion (kitchen_id, meal_id, package_id, eater_id, specks, cents)
+          select kitchen_id, eaten.id, package.id, {person}, specks, cents
+          from eaten, package where kitchen_id = {kitchen.id};
+        update package set specks_left = 0, cents_left = 0 where kitchen_id = {kitchen.id}""")
+    sql("analyze package, portion, meal")
+    [item] = kitchen.call("GET", "/forecast?days=31")["items"]
+    assert (item["grams_needed"], item["packages"]) == (31 * 49999 * 10**6, 20)
+
+
 def wait_until_up():
     for _ in range(300):
         try:
@@ -281,6 +340,8 @@ try:
     served_again_from_a_full_shelf()
     served_again_after_a_long_history()
     forgiven_again()
+    longest_list()
+    heaviest_forecast()
 finally:
     server.terminate()
     server.wait()
