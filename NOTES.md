@@ -83,7 +83,7 @@ None.
 
 **The shopping list**
 - A list for some `days` has an item for each package of that forecast. Without `days`, it has one for each restocked food that's running low. An item has the size and price of the food's latest communal package. Private food is never listed.
-- A `days` of null counts as left out, and the body's other fields are ignored.
+- A `days` of null counts as left out, and the body's other fields are ignored. A body that isn't a JSON object gets 400.
 - Whoever has the lowest balance has "eaten the most of others' food".
 - Items are assigned and shown dearest first, then by `food_id`, and one food's are shown in the order assigned. They go one by one to those who are home on the day that the list is drawn up, or to anyone if nobody is, so a food may be split among several buyers. A tie goes to whoever was added first.
 - An item's receiver is whoever has the most credit, counting the items before it. If handing it over wouldn't bring the two nearer to square, the buyer is its receiver.

@@ -23,14 +23,32 @@ Once it's ready, Bo can finish Ann's milk and replace it. On an empty database, 
     api() { t=$1 p=$2; shift 2; curl -s -H "Authorization: Bearer $t" "127.0.0.1:8080$p" "$@"; }
     token() { sed 's/.*"token":"\([^"]*\)".*/\1/'; }
 
-    ANN=$(api $ADMIN_TOKEN /kitchens --json '{"name":"Flat 4","housemate":{"name":"Ann"}}' | token)
-    BO=$(api $ANN /kitchens/1/housemates --json '{"name":"Bo"}' | token)
+    ANN=$(api $ADMIN_TOKEN /kitchens --json '{"name":"Flat 4","housemate":{"name":"Ann","moved_in":"2026-09-01"}}' | token)
+    BO=$(api $ANN /kitchens/1/housemates --json '{"name":"Bo","moved_in":"2026-09-01"}' | token)
     api $ANN /kitchens/1/packages --json '{"food_id":1,"quantity":4,"unit":"cup","cents":120}'
     api $BO /kitchens/1/meals --json '{"eater_ids":[2],"ingredients":[{"food_id":1,"quantity":4,"unit":"cup"}]}'
     api $ANN /kitchens/1/packages/1              # "finished_by":[2]
     api $ANN /kitchens/1/shopping-list -X POST   # Bo is to buy milk for Ann
     api $BO /kitchens/1/packages --json '{"food_id":1,"quantity":4,"unit":"cup","cents":120}'
     api $ANN /kitchens/1/balances                # both are back to 0
+
+### A weekly shop
+
+Before the shop, draw up a list for the days until the next one. Here Ann bought two bags of rice, which is food 3, a week ago, and Bo has eaten both.
+
+    ago() { date -u -d "$1 days ago" +%F; }
+    for bag in 1 2; do
+      api $ANN /kitchens/1/packages --json '{"food_id":3,"quantity":1,"unit":"kg","cents":200,"bought_on":"'$(ago 7)'"}'
+    done
+    api $BO /kitchens/1/meals --json '{"eater_ids":[2],"ingredients":[{"food_id":3,"quantity":2,"unit":"kg"}],"eaten_on":"'$(ago 1)'"}'
+
+    api $ANN '/kitchens/1/forecast?days=7'                  # 2,000 g of rice, in 2 packages
+    api $ANN /kitchens/1/shopping-list --json '{"days":7}'  # Bo is to buy both for Ann
+    api $BO /kitchens/1/packages --json '{"food_id":3,"quantity":2,"unit":"kg","cents":400}'
+    api $ANN /kitchens/1/shopping-list                      # his large bag has ticked both off
+    api $ANN /kitchens/1/balances                           # both are back to 0
+
+The forecast goes by what each housemate had of communal food on their days at home in the last four weeks, so log any trips first. It buys at most 20 packages of one food.
 
 ## Routes
 
@@ -74,15 +92,17 @@ These are proved of the functions in src/rules/, for every input on which they r
 - **Spoiled food.** Its shares add up to the loss, are equal to within a cent, and fall on just those who were home on some day from its purchase to its spoiling. If nobody was, the buyer pays.
 - **Balances.** Adding favors up drops none and counts none twice. Each balance is what that housemate is owed less what they owe, over all the favors, and they add up to exactly zero. The debts that are listed come to the same balances.
 - **Circles.** Canceling them changes no balance, adds to no debt, and leaves no circle.
-- **Shopping.** The shoppers are those at home, or everyone if nobody is. Each item goes to the shopper who's furthest behind, counting the items that they already have. So nobody is sent while someone at home who owes more has nothing to buy. An item is for whoever has the most credit after the items before it, if that goes from a debtor to a creditor and brings their balances nearer to zero in total. Otherwise it's for its buyer.
+- **The forecast.** A housemate's days at home, of the 28 before today and of those that are forecast, are just those on which they've moved in and aren't away. Given what each had of a food, and over how many days, the need is each one's rate times their coming days, rounded down to a milligram and added up. Someone with no past days gets the household's rate. The packages bring the stock up to the need, unless there are 20, and there are never more. A food that's running low gets at least one, and apart from that one, none is to spare.
+- **Shopping.** The shoppers are those at home, or everyone if nobody is. Each item goes to the shopper who's furthest behind, counting the items that they already have. So however long the list, nobody is sent while someone at home who owes more has nothing to buy. An item is for whoever has the most credit after the items before it, if that goes from a debtor to a creditor and brings their balances nearer to zero in total. Otherwise it's for its buyer.
+- **Ticking off.** Of a food's open items, a purchase takes as many as it holds whole and at least one, or all if there are fewer. It leaves none of its buyer's own for someone else's, and takes its buyer's from the top and other people's from the bottom.
 
 These are checked as it runs:
 
 - At every commit, the database checks that a package's portions and what's left of it add up to its weight and its price, that a newly forgiven shortage is covered by crumbs, and that a newly reported day of spoiling isn't before a meal that used the package.
 - Every meal checks that its packages were loaded in the order that they were bought.
 
-The rest is only tested. The proofs stop at the database, so that includes loading the right rows for those functions and saving their answers: which packages are on a meal's shelf, which crumbs are in its reach, serving it once it's forgiven, adding portions up into favors, and who's at home today. It also includes serving again: which meals are taken back, their order and their weights. Each is then served by the same proved functions as a new one. And it includes who finished a package, undoing things, what's running low, ties on the shopping list, who owns a replacement once it's bought, keeping kitchens apart, ending a replaced token, keeping a busy kitchen from holding up the others, and simultaneous or repeated requests.
+The rest is only tested. The proofs stop at the database, so that includes loading the right rows for those functions and saving their answers: which packages are on a meal's shelf, which crumbs are in its reach, serving it once it's forgiven, adding portions up into favors, and who's at home today. It also includes serving again: which meals are taken back, their order and their weights. Each is then served by the same proved functions as a new one. It includes what goes into a forecast: what each housemate had on their days at home, leaving out private food, a food's first past day, its stock and its latest package. And it includes who finished a package, undoing things, the ticks after an undo, what's running low on a list without `days`, turning a forecast into items, order and ties on the shopping list, who owns a replacement once it's bought, keeping kitchens apart, ending a replaced token, keeping a busy kitchen from holding up the others, and simultaneous or repeated requests.
 
-Random sequences of steps run on both the server and a plain kitchen (src/model.tests), with late meals, late reports, late move-ins, private food, volumes and undos. After each step, the two have to agree on whether it's allowed, on every portion, on the shopping list and on the balances. Other random tests expect communal meals to be accepted in any order if the food had been bought, a late report to leave the same food as one that's on time, and a refusal of either to change no row.
+Random sequences of steps run on both the server and a plain kitchen (src/model.tests), with late meals, late reports, late move-ins, private food, volumes and undos. After each step, the two have to agree on whether it's allowed, on every portion, on the shopping list and on the balances, and on the forecast whenever a list is drawn up. Other random tests expect communal meals to be accepted in any order if the food had been bought, a late report to leave the same food as one that's on time, a refusal of either to change no row, a list that's been bought to leave enough with none to spare, and private meals to leave the forecast as it was.
 
-slow/largest.py fills every quota. The balances then take about a second, a short meal after 49,000 crumbs one or two, and a meal that uses 50,000 packages about 15. Serving 2,000 portions again takes 1 to 4 seconds, or 15 if that uses 48,000 packages, or 12 if a third of those meals have to be forgiven. Each meal that's forgiven reads its food's whole history, so a few dozen of them, after 500,000 portions of one food, would use up the request's 30 seconds.
+slow/largest.py fills every quota. The balances, a forecast or a list of 20,000 items then take about a second, a short meal after 49,000 crumbs one or two, and a meal that uses 50,000 packages about 15. Serving 2,000 portions again takes 1 to 4 seconds, or 15 if that uses 48,000 packages, or 12 if a third of those meals have to be forgiven. Each meal that's forgiven reads its food's whole history, so a few dozen of them, after 500,000 portions of one food, would use up the request's 30 seconds.
