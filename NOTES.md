@@ -2,11 +2,11 @@
 
 ## Open questions about the spec
 
-None.
+1. Should sharing reach back to the days before it? The ticket keeps a shared package's day of purchase, and makes what's left "communal food like any other", so for now it does. A meal that's logged after the sharing may use what's left for an earlier day, and anyone may report that it spoiled on one. Someone who was home only while it was private still shares its loss.
 
 ## What must always hold
 
-1. Nobody takes my private food for a meal that I'm not eating.
+1. Nobody takes my private food for a meal that I'm not eating. That includes what was eaten of a package before I shared it.
 2. A meal doesn't touch anyone else's food while its eaters have their own.
 3. I don't pay for communal food that was bought and spoiled while I was away, even if I log the trip afterward.
 4. The household's credits and debts add up to exactly zero cents, and a package is never charged for more than it cost. A finished one has been charged for exactly its price.
@@ -19,14 +19,16 @@ None.
    - A meal that's short by only part of the crumbs is refused, so that old crumbs don't hide real shortages. It has to be short by just what they've come to since some meal.
    - A forgiven meal stands if the meal that took its crumbs is undone, or gives them back when it's served again. What was forgiven is then back on the shelf, and nothing more of that food is forgiven until new crumbs have made up for it.
    - A meal is refused if it would take back too many portions to serve again.
-   - A meal can be refused while private food is left. If I share a meal of my private food and have communal food too, the others' helpings come from that first, and a later meal that wanted it may not use my private food instead.
+   - A meal can be refused while private food is left. If I share a meal of my private food and have communal food too, the others' helpings come from that first, and a later meal that wanted it may not use my private food instead. Nor may a late meal use what was eaten of a package before I shared it.
    - It needn't hold across a correction of the food's weights.
 10. No shortage is forgiven that would bring what's been forgiven of a food to more than the crumbs that were taken of it. An undone meal counts on neither side.
 11. If our food is all communal and none has spoiled, meals that would be accepted in the order of their days are accepted in any order, crumbs and the limit on serving again aside.
 12. Once a report is accepted, no meal from a later day has anything from that package.
 13. A refused request changes nothing, and all of these rules also hold of meals that were served again.
 14. Buying the forecast's packages leaves enough of each food for its need, the limit of 20 aside. None is to spare, except the one for a food that's running low.
-15. What I eat from private packages never adds to the need.
+15. What I eat from private packages never adds to the need, even once I've shared the rest.
+16. Only I can share my private food.
+17. Sharing a package changes nobody's balance, and no meal that's been logged.
 
 ## Other rules
 
@@ -53,11 +55,19 @@ None.
 - Only its buyer can undo a purchase, and only while none of it has been eaten.
 - Nothing can be bought, eaten or spoiled on a day that hasn't come.
 
+**Sharing**
+- A request to share is refused with 404 if the package isn't in the kitchen, and then with 403 for anyone but its owner. One that's already communal gets 200, and nothing changes. Otherwise it's 409 `spoiled` if it's been reported spoiled, and then 409 `finished` if it's finished.
+- A shared package is a communal one from then on, for good, with the same id, buyer, owner, day of purchase, weight and price. So it may be its food's earliest or latest communal package.
+- Sharing isn't a purchase. A shared package is never handed over, and never ticks an item off, even after an undo.
+- It's when a meal is logged that counts, and not its day. What it had before the sharing was private food, and one that's logged afterward has communal food.
+- Food that an undone meal gives back to a shared package is communal.
+
 **Serving again**
 - To serve a food again after a day, all that meals on later days had of it is taken back, as by an undo. It's then served to them by the ordinary rules, earliest day first, and within a day in the order logged.
 - Each meal keeps its id, name, day, eaters, logger, other foods, and the weight that it was logged with, even if the food's weights have been corrected since.
 - A meal may still use a package that it had until then, and that spoiled on the meal's own day.
 - Its crumbs count as if it had just been logged.
+- What's taken back into a shared package is still private if it was eaten as private food. Meals that its owner is eating have that first, and use the package as a private one until it's gone. Other meals may only use the rest. Any that no meal has again is communal afterward.
 - Packages, `finished_by`, losses and balances follow the new portions. The shopping list and who owns each package don't change.
 - A request that would take back more than 2,000 portions in all gets 409 `too_late`, whether or not there would have been enough.
 - Stored meals and reports stay as they are until a request serves them again. So a meal that an older build stored may still have from a package that spoiled before its day. Reporting that again mends it.
@@ -75,7 +85,7 @@ None.
 **The forecast**
 - It looks at 1 to 31 days, beginning with today, and has each food that `is_restocked` and has a communal package, even a finished or spoiled one.
 - A food's past days are the 28 before today, less any before its earliest communal package was bought.
-- A housemate's rate is what they had from its communal packages on the past days when they were home, divided by the number of those days. What was thrown out isn't counted, but what was eaten from a package before it spoiled is.
+- A housemate's rate is what they had of it as communal food on the past days when they were home, divided by the number of those days. What was thrown out isn't counted, but what was eaten from a package before it spoiled is.
 - Someone who was home on no past day gets the household's rate: all that was counted, divided by everyone's past days at home, added up. If there are none, it's 0.
 - Each needs their rate times the coming days on which they'll be home, rounded down to 0.001 g, and the need is the sum. Days before moving in count as away. What's been eaten today doesn't lessen it.
 - The stock is what's left in the food's unspoiled communal packages. A food is running low if that's at most a quarter of its latest communal package.
