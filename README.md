@@ -68,6 +68,7 @@ Bodies are JSON, and a field with `?` is optional. Days look like `2027-03-01`, 
 | `POST /packages` | Logs a purchase: `food_id`, `quantity`, `unit`, `cents`, `is_private?` (false), `bought_on?` |
 | `GET /packages` | Newest first. Takes `food_id` and `on_shelf=true` |
 | `GET /packages/:id`, `DELETE /packages/:id` | Says who ate it and who finished it, or undoes the purchase |
+| `POST /packages/:id/share` | Makes what's left of the caller's private package communal, for good. It has no body, and returns the package. One that's `spoiled` or `finished` gets 409 |
 | `PUT`, `GET`, `DELETE /packages/:id/spoilage` | Throws out what's left (`spoiled_on?`), shows the shares, or undoes that |
 | `POST /meals` | `eater_ids`, `ingredients` (each with `food_id`, `quantity`, `unit`), `name?`, `eaten_on?`. Returns whose packages were used |
 | `GET /meals`, `GET /meals/:id`, `DELETE /meals/:id` | Lists, shows or undoes meals |

@@ -247,5 +247,14 @@ pub Migrations is db.Schema {
           add primary key (kitchen_id, food_id, place)
         """,
     ),
+    // A shared package was bought as a private one. It's communal now, and still its buyer's.
+    db.step(
+      "add_sharing",
+      """
+        alter table package
+          add is_shared boolean not null default false,
+          add check (not is_shared or (not is_private and buyer_id = owner_id))
+        """,
+    ),
   ]
 }

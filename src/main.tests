@@ -1886,6 +1886,178 @@ test "a late report leaves the same food as one that's made on its day" (
   })
 }
 
+// ## Sharing
+
+fn Mate.buy_private_carton(self, day: Int = 0) -> Int {
+  @buy(milk, "1000 g", 100, is_private: true, on: day_at(day))
+}
+
+fn Mate.share(self, package: Int) -> Reply { @post("/packages/{package}/share", "") }
+
+fn Mate.is_private(self, package: Int) -> Bool {
+  @get("/packages/{package}").json_at("package.is_private") == "true"
+}
+
+test "once a private carton is shared, anyone may have it, and its owner is credited" {
+  with_kitchen((ann, bo, _) => {
+    bought = ann.try_buy(milk, "1000 g", 100, is_private: true)
+    refused = bo.eat([bo], milk, "300 g")
+    expect refused.status() == 409 and refused.text_at("code") == "not_enough"
+
+    shared = ann.share(bought.int_at("id"))
+    expect shared.status() == 200
+    expect shared.body == bought.body.replace(`"is_private":true`, `"is_private":false`)
+    expect shared.int_at("owner_id") == ann.id and shared.json_at("grams_left") == "1000.000"
+    expect ann.get("/packages").json_at("items.0") == shared.body and ann.balances() == [0, 0, 0]
+
+    bo.have_milk(300, day: 0)
+    expect ann.balances() == [30, -30, 0]
+  })
+}
+
+test "whoever finishes a shared carton replaces it" {
+  with_kitchen((ann, bo, _) => {
+    carton = ann.buy_private_carton()
+    ann.have_milk(400, day: 0)
+    expect ann.share(carton).json_at("grams_left") == "600.000"
+    bo.have_milk(600, day: 0)
+    expect bo.has_finished(carton) and ann.balances() == [60, -60, 0]
+    expect ann.draw_up() == [(milk, bo.id, ann.id)]
+
+    list = ann.get("/shopping-list")
+    expect list.json_at("items.0.grams") == "1000.000" and list.int_at("items.0.cents") == 100
+  })
+}
+
+test "a shared carton is used in the order of its purchase" {
+  with_kitchen((ann, bo, cy) => {
+    anns = ann.buy_private_carton(day: -5)
+    bos = bo.buy(milk, "1000 g", 200, on: day_at(-2))
+    _ = ann.share(anns)
+    meal = cy.eat([cy], milk, "1200 g").int_at("id")
+    expect cy.portions(meal) == [(anns, 1000, 100), (bos, 200, 40)]
+    expect ann.balances() == [100, 40, -140]
+  })
+}
+
+test "anyone may report a shared carton spoiled, and everyone bears the loss" {
+  with_kitchen((ann, bo, cy) => {
+    carton = ann.buy_private_carton()
+    _ = ann.share(carton)
+    bo.have_milk(100, day: 0)
+    expect cy.spoil(carton).status() == 200
+    expect ann.loss(carton) == (90, [(ann.id, 30), (bo.id, 30), (cy.id, 30)])
+    expect ann.balances() == [70, -40, -30]
+  })
+}
+
+// Bo has finished Ann's carton, and is to buy her another.
+fn with_an_errand(scene: fn(Mate, Mate, Mate)) {
+  with_kitchen((ann, bo, cy) => {
+    _ = ann.buy_carton(day: -7)
+    bo.have_milk(1000, day: -1)
+    expect ann.draw_up_for(days: 7) == [(milk, bo.id, ann.id)]
+    scene(ann, bo, cy)
+  })
+}
+
+test "a shared carton is stock, but ticks nothing off and isn't handed over" {
+  with_an_errand((ann, bo, _) => {
+    carton = bo.buy_private_carton()
+    expect bo.share(carton).status() == 200
+    expect ann.ticks() == [0] and ann.owner_of(carton) == bo.id
+    expect ann.balances() == [100, -100, 0] and ann.forecast() == [(1000, 1000, 0)]
+  })
+}
+
+test "a shared carton ticks nothing off when an earlier purchase is undone" {
+  with_an_errand((ann, bo, cy) => {
+    cys = cy.buy_carton()
+    expect bo.share(bo.buy_private_carton()).status() == 200 and ann.ticks() == [cys]
+    expect cy.delete("/packages/{cys}").status() == 204 and ann.ticks() == [0]
+  })
+}
+
+test "a communal purchase still ticks off after an undo, though its owner has asked to share it" {
+  with_an_errand((ann, bo, cy) => {
+    (cys, bos, anns) = (cy.buy_carton(), bo.buy_private_carton(), ann.buy_carton())
+    expect bo.share(bos).status() == 200 and ann.share(anns).status() == 200
+    expect cy.delete("/packages/{cys}").status() == 204 and ann.ticks() == [anns]
+  })
+}
+
+test "only its owner shares a package, and sharing it again changes nothing" {
+  with_kitchen((ann, bo, _) => {
+    carton = ann.buy_private_carton()
+    expect bo.share(carton).status() == 403 and ann.is_private(carton)
+
+    (first, second) = (ann.share(carton), ann.share(carton))
+    expect first.status() == 200 and second.status() == 200 and second.body == first.body
+    expect bo.share(carton).status() == 403
+
+    di = open_kitchen("Di")
+    theirs = di.buy(di.get("/foods").int_at("items.0.id"), "1000 g", 100, is_private: true)
+    expect ann.share(theirs).status() == 404 and di.is_private(theirs)
+  })
+}
+
+test "a package that's finished or spoiled stays private" {
+  with_kitchen((ann, bo, _) => {
+    (first, second) = (ann.buy_private_carton(day: -2), ann.buy_private_carton(day: -2))
+    ann.have_milk(1000, day: 0)
+    _ = ann.spoil(second)
+    for (carton, code) in [(first, "finished"), (second, "spoiled")] {
+      refused = ann.share(carton)
+      expect refused.status() == 409 and refused.text_at("code") == code
+      expect bo.share(carton).status() == 403 and ann.is_private(carton)
+    }
+
+    expect ann.balances() == [0, 0, 0]
+
+    // A late meal finishes the spoiled one too.
+    ann.have_milk(1000, day: -1)
+    expect ann.has_finished(second) and ann.share(second).text_at("code") == "spoiled"
+  })
+}
+
+test "a communal package gets 200 for its owner, and not its buyer, even if it's gone" {
+  with_an_errand((ann, bo, _) => {
+    replacement = bo.buy_carton()
+    _ = bo.spoil(replacement)
+    before = books()
+    expect bo.share(replacement).status() == 403
+    expect ann.share(replacement).status() == 200 and ann.share(carton_a).status() == 200
+    expect books() == before
+  })
+}
+
+test "a share, a report and a meal that arrive at once go in some order" {
+  with_kitchen((ann, bo, _) => {
+    carton = ann.buy_private_carton()
+    first = each(0..3)
+    statuses = tasks.map_index(3, at => match (first + at) % 3 {
+      0 => (0, ann.share(carton).status())
+      1 => (1, ann.spoil(carton).status())
+      else => (2, bo.eat([bo], milk, "100 g").status())
+    })
+
+    outcome = (statuses.sorted().map(one => one.1), ann.balances())
+    expect outcome == ([409, 200, 409], [0, 0, 0])
+      or outcome == ([200, 200, 409], [66, -33, -33])
+      or outcome == ([200, 200, 201], [70, -40, -30])
+  })
+}
+
+test "the database refuses to make a shared package private again, or to hand it over" {
+  with_kitchen((ann, _, _) => {
+    _ = ann.share(ann.buy_private_carton())
+    with db.Pool = db.new_pool(), db.Db = test_db.of_scene() {
+      expect db.transaction(tx => tx.execute("update package set is_private = true")) fails
+      expect db.transaction(tx => tx.execute("update package set owner_id = 2")) fails
+    }
+  })
+}
+
 // ## Any sequence of steps
 
 type Seat = Int where 0 <= it <= 2
@@ -2499,6 +2671,7 @@ test "no write is saved once its token has been replaced" {
     var bo = copy first_bo
     _ = (bo.buy(milk, "1 l", 120), bo.spoil(bo.buy(eggs, "6 piece", 180)))
     _ = (bo.buy(rice, "1 kg", 200), bo.eat([bo], rice, "1 cup"), bo.leave(february(1), february(2)))
+    _ = bo.buy_private_carton()
     milk_by_cup = amount(milk, "1 cup")
     writes: List<(Text, Text, Text)> = [
       ("POST", "/token", `{}`),
@@ -2507,6 +2680,7 @@ test "no write is saved once its token has been replaced" {
       ("PUT", "/foods/1", `{"name":"cream"}`),
       ("POST", "/packages", milk_by_cup.put("cents", 30).finish()),
       ("DELETE", "/packages/1", `{}`),
+      ("POST", "/packages/4/share", `{}`),
       ("PUT", "/packages/1/spoilage", `{}`),
       ("DELETE", "/packages/2/spoilage", `{}`),
       ("POST", "/meals", `{"eater_ids":[2],"ingredients":[` + milk_by_cup.finish() + "]}"),
@@ -2545,6 +2719,7 @@ fn set_up_household(name: Str) -> Customer {
   for _ in 0..2 { _ = first.buy(cake, "500 g", 400) }
   _ = first.spoil(first.buy(cake, "1 piece", 90, is_private: true))
   _ = first.buy(cake, "1 piece", 90, is_private: true)
+  _ = first.share(first.buy(cake, "1 piece", 90, is_private: true))
   _ = first.eat([first], cake, "1 g")
   leaver = first.add("{name} senior")
   Customer {

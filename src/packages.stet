@@ -1,4 +1,5 @@
 // Purchases. Each one puts a package on the shelf, which is communal unless it's marked private.
+// Its owner can share what's left of a private one.
 import error
 import json { Json }
 import sql { Row }
@@ -21,6 +22,7 @@ pub fn add_routes(edit router: http.Router<Bearer>) {
   router.query("GET /kitchens/:kitchen/packages", list_packages)
   router.query("GET /kitchens/:kitchen/packages/:id", show_package)
   router.change("DELETE /kitchens/:kitchen/packages/:id", undo_purchase)
+  router.change("POST /kitchens/:kitchen/packages/:id/share", share)
 }
 
 // If a package has spoiled, what's left is what was thrown out.
@@ -140,4 +142,20 @@ fn undo_purchase(me: Housemate, edit tx: Tx, id: Int) {
 
   shopping.untick(me, edit tx, package.food_id, id)
   tx.must_change("delete from {me.packages()} where id = {id}")
+}
+
+fn share(me: Housemate, edit tx: Tx, id: Int) -> PackageView {
+  package = find(me, edit tx, id)
+  if package.owner_id != me.id { fail error.forbidden("Only its owner can share a package.") }
+  if not package.is_private { return package }
+  if package.spoiled_on is not none {
+    fail error.conflict("It's been reported spoiled.", code: "spoiled")
+  }
+
+  if package.grams_left == 0 {
+    fail error.conflict("It's all been eaten.", code: "finished")
+  }
+
+  tx.must_change("update {me.packages()} set is_private = false, is_shared = true where id = {id}")
+  PackageView { ..package, is_private: false }
 }

@@ -154,10 +154,10 @@ pub fn untick(me: Housemate, edit tx: Tx, food_id: Int, package_id: Int) {
   if not ticks.has(package_id) { return }
   tx.execute("update {items} set package_id = null where package_id >= {package_id}")
 
-  // Each ticks off at least one item, so any more would find none open.
+  // Each that was bought as communal ticks off at least one item, so any more would find none open.
   later = tx.all<LaterPackage>("""
     select * from {me.packages()}
-    where food_id = {food_id} and not is_private and id > {package_id}
+    where food_id = {food_id} and not is_private and not is_shared and id > {package_id}
     order by id limit {ticks.size}
     """)
   for package in later {
