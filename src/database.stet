@@ -256,5 +256,16 @@ pub Migrations is db.Schema {
           add check (not is_shared or (not is_private and buyer_id = owner_id))
         """,
     ),
+    // A portion says how much of it was private food, since its package may be shared later. An
+    // older build would leave that out.
+    db.step(
+      "mark_private_portions",
+      """
+        alter table portion
+          add private_specks bigint not null default 0 check (private_specks between 0 and specks);
+        update portion set private_specks = specks
+        where package_id in (select id from package where is_private)
+        """,
+    ).block_rollback(),
   ]
 }

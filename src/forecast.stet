@@ -79,7 +79,7 @@ pub fn for_days(me: Housemate, edit tx: Tx, days: Horizon) -> List<Need> {
 
 data Eaten is Row { food_id: Int, eater_id: Int, specks: TotalSpecks }
 
-// Returns what was had from communal packages on each eater's past days at home, by food and eater.
+// Returns what was had as communal food on each eater's past days at home, by food and eater.
 // No meal uses a package before it's bought, so all of that was on the food's own past days.
 fn eaten_at_home(
   me: Housemate,
@@ -92,7 +92,7 @@ fn eaten_at_home(
 
   // Without `is true`, Postgres joins the days, and goes through the portions up to 40 times.
   rows = tx.all<Eaten>("""
-    select food_id, eater_id, sum(portion.specks)::text as specks
+    select food_id, eater_id, sum(portion.specks - private_specks)::text as specks
     from {me.portions()}
       join {me.packages()} on package.id = package_id
       join {me.meals()} on meal.id = meal_id

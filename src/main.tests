@@ -1020,13 +1020,19 @@ test "what's eaten from private packages never adds to the need" (shared: Snacks
     }
 
     before = ann.forecast()
+    var cartons = List<(Mate, Int)>()
     for snack in own {
       eater = mates[snack.eater]
-      _ = eater.buy(milk, "9 g", 90, is_private: true, on: day_at(-2 * snack.days_ago))
-      eater.have_milk(snack.grams, day: -2 * snack.days_ago)
+      day = -2 * snack.days_ago
+      cartons.push((eater, eater.buy(milk, "9 g", 90, is_private: true, on: day_at(day))))
+      eater.have_milk(snack.grams, day)
     }
 
     expect ann.forecast() == before
+
+    // An older carton may give the food more past days, and so lessen the need.
+    for (owner, carton) in cartons { _ = owner.share(carton) }
+    expect ann.forecast()[0].0 <= before[0].0
   })
 }
 
@@ -2055,6 +2061,64 @@ test "the database refuses to make a shared package private again, or to hand it
       expect db.transaction(tx => tx.execute("update package set is_private = true")) fails
       expect db.transaction(tx => tx.execute("update package set owner_id = 2")) fails
     }
+  })
+}
+
+test "what was eaten before a carton was shared doesn't add to the need, and later meals do" {
+  with_kitchen((ann, bo, _) => {
+    carton = ann.buy_private_carton(day: -7)
+    meal = ann.eat([ann, bo], milk, "400 g", day_at(-1))
+    expect ann.forecast() == [] and ann.balances() == [20, -20, 0]
+
+    _ = ann.share(carton)
+    expect ann.forecast() == [(0, 600, 0)] and ann.balances() == [20, -20, 0]
+    expect ann.get("/meals/{meal.int_at("id")}").body == meal.body
+
+    ann.have_milk(100, day: -1)
+    bo.have_milk(200, day: -2)
+    expect ann.forecast() == [(300, 300, 0)]
+  })
+}
+
+test "a shared carton gives the list its size and price only if it's the latest" {
+  with_a_week_of_milk((ann, _, _) => {
+    (day, forecast, cents) = each((-3, (3500, 1000, 5), 80), (-14, (1750, 1000, 1), 100))
+    _ = ann.share(ann.buy(milk, "500 g", 80, is_private: true, on: day_at(day)))
+    expect ann.forecast().map(one => (one.0.units / 1000, one.1.units / 1000, one.2)) == [forecast]
+    expect ann.try_draw_up_for("7").int_at("items.0.cents") == cents
+  })
+}
+
+test "what an undone meal gives back to a shared carton is communal" {
+  with_kitchen((ann, bo, _) => {
+    carton = ann.buy_private_carton(day: -7)
+    meal = ann.eat([ann], milk, "400 g").int_at("id")
+    _ = (ann.share(carton), ann.delete("/meals/{meal}"))
+    bo.have_milk(1000, day: -1)
+    expect ann.forecast() == [(1000, 0, 1)]
+  })
+}
+
+test "a private package that an older build stored can be shared, and its meals stay private" {
+  old_rows: Sql = """
+    insert into kitchen (name, time_zone) values ('Flat 4', 'UTC');
+    insert into housemate (kitchen_id, name, name_key, moved_in, token_hash)
+      values (1, 'Ann', 'ann', '2027-01-01', 'a');
+    insert into food (kitchen_id, name, name_key) values (1, 'milk', 'milk');
+    insert into meal (kitchen_id, eaten_on, logged_by, eater_ids)
+      select 1, '2027-02-27', 1, array[1] from generate_series(1, 2);
+    with bought as (insert into package (kitchen_id, food_id, buyer_id, owner_id, is_private,
+        bought_on, specks, cents, specks_left, cents_left)
+      values (1, 1, 1, 1, false, '2027-02-22', 2400000000, 100, 1680000000, 70),
+        (1, 1, 1, 1, true, '2027-02-22', 2400000000, 100, 1200000000, 50))
+    insert into portion (kitchen_id, meal_id, package_id, eater_id, specks, cents)
+      values (1, 1, 1, 1, 720000000, 30), (1, 2, 2, 1, 1200000000, 50)
+    """
+  test_db.run(main, database.Migrations.steps[..21], inserts: [old_rows], () => {
+    token = operator().post("/housemates/1/token", "").text_at("token")
+    ann = Mate { id: 1, home: "/kitchens/1", client: with_token("Ann", token) }
+    expect ann.forecast() == [(3, 7, 0)]
+    expect ann.share(2).status() == 200 and ann.forecast() == [(3, 12, 0)]
   })
 }
 

@@ -29,7 +29,15 @@ Dish is Row
 
 pub data Shortage { meal_id: Int, food_id: Int, missing: Specks }
 
-data PortionRow is Row { meal_id: Int, package_id: Int, eater_id: Int, specks: Int, cents: Int }
+// `private_specks` is the part of `specks` that was private food when it was served.
+data PortionRow is Row {
+  meal_id: Int,
+  package_id: Int,
+  eater_id: Int,
+  specks: Int,
+  private_specks: Int,
+  cents: Int,
+}
 
 // Serves the foods of a new meal from what's left. Any that it's short of are served again, with
 // this meal going first.
@@ -126,6 +134,7 @@ fn Stock.serve(edit self, me: Housemate, edit tx: Tx, dish: Dish) -> List<Portio
     package_id: shelf[portion.at].id,
     eater_id: portion.eater_id,
     specks: portion.specks,
+    private_specks: if shelf[portion.at].is_private { portion.specks } else { 0 },
     cents: portion.cents,
   })
 }
