@@ -2122,6 +2122,74 @@ test "a private package that an older build stored can be shared, and its meals 
   })
 }
 
+// Ann bought private carton A on day -7, and Cy bought carton B on day -2. Ann ate 400 g of hers on
+// day -2, and has shared the rest.
+fn with_a_shared_rest(scene: fn(Mate, Mate, Mate)) {
+  with_kitchen((ann, bo, cy) => {
+    _ = (ann.buy_private_carton(day: -7), cy.buy(milk, "1000 g", 200, on: day_at(-2)))
+    ann.have_milk(400, day: -2)
+    expect ann.share(carton_a).status() == 200
+    scene(ann, bo, cy)
+  })
+}
+
+test "another's late meal may have what was shared, but not what was eaten before that" {
+  with_a_shared_rest((ann, bo, _) => {
+    bo.have_milk(600, day: -1)
+    before = books()
+    expect bo.eat([bo], milk, "601 g", day_at(-3)).contains("1.000 g short") and books() == before
+
+    bo.have_milk(600, day: -3)
+    expect ann.portions(1) == [(carton_a, 400, 40)] and ann.portions(2) == [(carton_b, 600, 120)]
+    expect ann.forecast() == [(1200, 400, 1)] and ann.balances() == [60, -180, 120]
+  })
+}
+
+test "its owner's late meal may have what was eaten before the sharing, which stays private" {
+  with_a_shared_rest((ann, _, _) => {
+    ann.have_milk(800, day: -3)
+    expect ann.portions(2) == [(carton_a, 800, 80)]
+    expect ann.portions(1) == [(carton_a, 200, 20), (carton_b, 200, 40)]
+    expect ann.forecast() == [(800, 800, 0)]
+  })
+}
+
+test "a private meal for two stays private, however often it's served again after the sharing" {
+  with_kitchen((ann, bo, cy) => {
+    older = ann.buy_carton(day: -7)
+    cy.have_milk(1000, day: -1)
+    carton = ann.buy_private_carton(day: -4)
+    meal = ann.eat([ann, bo], milk, "400 g", day_at(-1))
+    _ = ann.share(carton)
+
+    for grams in [1200, 1400, 1600] {
+      cy.have_milk(200, day: -5)
+      expect ann.get("/meals/{meal.int_at("id")}").body == meal.body
+      expect ann.forecast()[0].0.units == 1000 * grams
+    }
+
+    expect ann.portions(1) == [(older, 400, 40), (carton, 600, 60)]
+  })
+}
+
+test "a meal from before the sharing has communal food if it's moved on to a shared carton" {
+  with_kitchen((ann, bo, cy) => {
+    _ = cy.buy_carton(day: -7)
+    ann.have_milk(1000, day: -1)
+    carton = ann.buy_private_carton(day: -4)
+    _ = ann.share(carton)
+    bo.have_milk(400, day: -5)
+    expect ann.portions(1) == [(carton, 1000, 100)] and ann.forecast() == [(1400, 600, 1)]
+  })
+}
+
+test "a shared carton that spoiled before a private meal loses that meal" {
+  with_a_shared_rest((ann, bo, _) => {
+    expect bo.spoil(carton_a, day_at(-3)).int_at("cents") == 100
+    expect ann.portions(1) == [(carton_b, 400, 80)] and ann.balances() == [-14, -33, 47]
+  })
+}
+
 // ## Any sequence of steps
 
 type Seat = Int where 0 <= it <= 2

@@ -10,6 +10,7 @@ import ./quotas
 import ./rules/forgiving
 import ./rules/measures { Specks }
 import ./rules/serving { Package }
+import ./rules/sharing { Contents }
 
 pub type Eaters = List<Int>
   where 1 <= it.size <= quotas.housemates and serving.are_distinct(it), "must name each eater once"
@@ -44,7 +45,7 @@ data PortionRow is Row {
 pub fn serve_meal(me: Housemate, edit tx: Tx, dishes: [Dish]) {
   var rows = List<PortionRow>(), short = List<Dish>()
   for dish in dishes {
-    var stock = Stock.load(me, edit tx, [dish])
+    var stock = Stock.load(me, edit tx, [dish], Map())
     rows += stock.serve(me, edit tx, dish) catch Shortage(_) {
       short.push(dish)
       continue
@@ -55,7 +56,7 @@ pub fn serve_meal(me: Housemate, edit tx: Tx, dishes: [Dish]) {
 
   if short.first() is some(first) {
     later = take_back_after(me, edit tx, first.eaten_on, short.map(dish => dish.food_id))
-    serve_in_turn(me, edit tx, short + later)
+    serve_in_turn(me, edit tx, short + later.dishes, later.private_food)
   }
 
   quotas.require_room(edit tx, me.portions().read_only(), quotas.portions, added: rows.size)
@@ -65,14 +66,14 @@ pub fn serve_meal(me: Housemate, edit tx: Tx, dishes: [Dish]) {
 // Serves a food again to the meals of later days.
 pub fn serve_again(me: Housemate, edit tx: Tx, food_id: Int, day: Date) {
   later = take_back_after(me, edit tx, day, [food_id])
-  serve_in_turn(me, edit tx, later)
+  serve_in_turn(me, edit tx, later.dishes, later.private_food)
   quotas.require_room(edit tx, me.portions().read_only(), quotas.portions, added: 0)
 }
 
 // Each food's dishes have to be in the order of their days.
-fn serve_in_turn(me: Housemate, edit tx: Tx, dishes: [Dish]) {
+fn serve_in_turn(me: Housemate, edit tx: Tx, dishes: [Dish], private_food: PrivateFood) {
   for _, queue in dishes.group_by(dish => dish.food_id) {
-    var stock = Stock.load(me, edit tx, queue)
+    var stock = Stock.load(me, edit tx, queue, private_food)
 
     // Portions are saved one dish at a time, since the next one's crumbs are found by them.
     for dish in queue {
@@ -87,10 +88,10 @@ fn serve_in_turn(me: Housemate, edit tx: Tx, dishes: [Dish]) {
 // ## One food's packages
 
 // They're loaded and saved once, however many meals are served from them. The oldest is first.
-type Stock { loaded: List<Package>, packages: List<Package> }
+type Stock { loaded: List<Package>, contents: List<Contents> }
 
 // `queue` has one food's dishes, in the order of their days.
-fn Stock.load(me: Housemate, edit tx: Tx, queue: [Dish]) -> Stock {
+fn Stock.load(me: Housemate, edit tx: Tx, queue: [Dish], private_food: PrivateFood) -> Stock {
   (first, last) = (queue[0], queue[queue.size - 1])
   loaded = tx.all<Package>("""
     select * from {me.packages()}
@@ -98,7 +99,8 @@ fn Stock.load(me: Housemate, edit tx: Tx, queue: [Dish]) -> Stock {
       and bought_on <= {last.eaten_on} and (spoiled_on is null or spoiled_on >= {first.eaten_on})
     order by bought_on, id
     """)
-  Stock { loaded, packages: loaded }
+  contents = loaded.map(package => Contents(package, private_food.get(package.id) else 0))
+  Stock { loaded, contents }
 }
 
 // A meal that used a package on the day that it spoiled was in time for it.
@@ -111,8 +113,12 @@ fn Dish.has_on_shelf(self, package: Package) -> Bool {
 // Returns the dish's portions, for the caller to save. A shortage changes nothing.
 fn Stock.serve(edit self, me: Housemate, edit tx: Tx, dish: Dish) -> List<PortionRow> {
   Dish { meal_id, food_id, eaten_on, eater_ids: eaters, amount, .. } = dish
-  places = serving.shortlist(@packages, amount, package => dish.has_on_shelf(package))
-  shelf = places.map(place => @packages[place])
+  places = serving.shortlist(@contents, amount, contents => {
+    package = contents.as_seen_by(eaters)
+    if dish.has_on_shelf(package) { package } else { none }
+  })
+
+  shelf = places.map(place => @contents[place].as_seen_by(eaters))
   var is_forgiven = false
   served = serving.serve(shelf, eaters, amount) catch e {
     missing = amount - e.in_stock
@@ -127,15 +133,17 @@ fn Stock.serve(edit self, me: Housemate, edit tx: Tx, dish: Dish) -> List<Portio
 
   taken = served.portions.sum(portion => portion.specks)
   crumbs.record(me, edit tx, meal_id, food_id, taken - amount, is_forgiven)
-  for portion in served.portions { @packages[places[portion.at]] = served.shelf[portion.at] }
 
-  served.portions.map(portion => PortionRow {
-    meal_id,
-    package_id: shelf[portion.at].id,
-    eater_id: portion.eater_id,
-    specks: portion.specks,
-    private_specks: if shelf[portion.at].is_private { portion.specks } else { 0 },
-    cents: portion.cents,
+  served.portions.map(portion => {
+    given = @contents[places[portion.at]].give(portion, eaters)
+    PortionRow {
+      meal_id,
+      package_id: shelf[portion.at].id,
+      eater_id: portion.eater_id,
+      specks: portion.specks,
+      private_specks: given.private_specks,
+      cents: given.cents,
+    }
   })
 }
 
@@ -144,8 +152,8 @@ const batch_size = 1000
 // A statement for each package would take ten seconds for the largest meal.
 fn Stock.save(self, me: Housemate, edit tx: Tx) {
   var used = List<Package>()
-  for place, package in @packages {
-    if package != @loaded[place] { used.push(package) }
+  for place, contents in @contents {
+    if contents.package != @loaded[place] { used.push(contents.package) }
   }
 
   for batch in used.chunks(batch_size) {
@@ -163,9 +171,16 @@ fn Stock.save(self, me: Housemate, edit tx: Tx) {
 
 // ## Taking back
 
-// Takes back all that meals on later days had of these foods, and returns what they ate of them,
-// earliest day first, and within a day in the order logged.
-fn take_back_after(me: Housemate, edit tx: Tx, day: Date, food_ids: List<Int>) -> List<Dish> {
+// How much private food went back into each package, by its id.
+type PrivateFood = Map<Int, Specks>
+
+data PrivatePart is Row { package_id: Int, specks: Specks }
+
+// What the meals ate comes earliest day first, and within a day in the order logged.
+data TakenBack { dishes: List<Dish>, private_food: PrivateFood }
+
+// Takes back all that meals on later days had of these foods.
+fn take_back_after(me: Housemate, edit tx: Tx, day: Date, food_ids: List<Int>) -> TakenBack {
   ids = tx.all<Int>("""
     select portion.id from {me.portions()}
       join {me.packages()} on package.id = package_id
@@ -188,13 +203,17 @@ fn take_back_after(me: Housemate, edit tx: Tx, day: Date, food_ids: List<Int>) -
       left join {me.crumbs()} on crumb.meal_id = meal.id and crumb.food_id = package.food_id
     group by 1, 2, 3, 4, crumb.specks order by eaten_on, meal.id
     """)
+  private_parts = tx.all<PrivatePart>("""
+    select package_id, sum(private_specks)::bigint as specks
+    from {portions} where private_specks > 0 group by 1
+    """)
 
   take_back(me, edit tx, portions)
   tx.execute("""
     delete from {me.crumbs()}
     where food_id = any ({food_ids}) and meal_id = any ({dishes.map(dish => dish.meal_id)})
     """)
-  dishes
+  TakenBack { dishes, private_food: Map.of(private_parts, part => (part.package_id, part.specks)) }
 }
 
 // Returns their food and their cents to the packages that they came from.
