@@ -2190,6 +2190,39 @@ test "a shared carton that spoiled before a private meal loses that meal" {
   })
 }
 
+test "sharing changes no meal or balance, and others' late meals never have the private ones' food" (
+  own: Snacks,
+  late: Snacks,
+) {
+  set_time_limit(10m)
+  with_kitchen((ann, bo, cy) => {
+    mates = [ann, bo, cy]
+
+    // Ann eats her carton down to 6 g, at times with a guest. Then Cy's milk arrives.
+    carton = ann.buy(milk, "{own.sum(snack => snack.grams) + 6} g", 101, true, day_at(-7))
+    meals = own.map(snack => {
+      eaters = Set.of([0, snack.eater]).map(seat => mates[seat])
+      ann.eat(eaters, milk, "{snack.grams} g", day_at(-1)).int_at("id")
+    })
+
+    _ = cy.buy(milk, "60 g", 600, on: day_at(-1))
+    (portions, balances) = (meals.map(meal => ann.portions(meal)), ann.balances())
+    expect ann.share(carton).status() == 200
+    expect meals.map(meal => ann.portions(meal)) == portions and ann.balances() == balances
+
+    var early = 0
+    for snack in late {
+      eater = mates[max(snack.eater, 1)]
+      fits = early + snack.grams <= 6
+      reply = eater.eat([eater], milk, "{snack.grams} g", day_at(-1 - snack.days_ago))
+      expect reply.status() == if fits { 201 } else { 409 }
+      if fits { early += snack.grams }
+    }
+
+    expect ann.forecast()[0].0.units == 1000 * early
+  })
+}
+
 // ## Any sequence of steps
 
 type Seat = Int where 0 <= it <= 2
@@ -2216,6 +2249,7 @@ type Step =
   | eat([Seat; 3], SomeFood, Helping, NearDay)
   | spoil(Seat, Nth, NearDay)
   | put_back(Seat, Nth)
+  | share(Seat, Nth)
   | leave(Seat, NearDay, NearDay)
   | undo_meal(Seat, Nth)
   | undo_purchase(Seat, Nth)
@@ -2301,6 +2335,7 @@ fn Twins.send(self, step: Step) -> Reply {
     }
     :spoil(who, nth, day) => @mates[who].spoil(@package_id(nth), on: date_of(day))
     :put_back(who, nth) => @mates[who].delete("/packages/{@package_id(nth)}/spoilage")
+    :share(who, nth) => @mates[who].share(@package_id(nth))
     :leave(who, first, last) => @mates[who].leave(date_of(first), date_of(last))
     :undo_meal(who, nth) => @mates[who].delete("/meals/{@meal_id(nth)}")
     :undo_purchase(who, nth) => @mates[who].delete("/packages/{@package_id(nth)}")
@@ -2335,6 +2370,7 @@ fn Twins.take_step(edit self, step: Step) {
     }
     :spoil(who, nth, day) => @plain.spoil(@mates[who].id, @package_id(nth), day)
     :put_back(who, nth) => @plain.spoil(@mates[who].id, @package_id(nth), none)
+    :share(who, nth) => @plain.share(@mates[who].id, @package_id(nth))
     :leave(who, first, last) => @plain.leave(model.Absence { who: @mates[who].id, first, last })
     :undo_meal(who, nth) => @plain.undo_meal(@mates[who].id, @meal_id(nth))
     :undo_purchase(who, nth) => @plain.undo_purchase(@mates[who].id, @package_id(nth))
@@ -2382,10 +2418,13 @@ fn Twins.compare_lists(self) {
 }
 
 fn Twins.compare_portions(self) {
-  saved =
-    test_db.rows("select concat_ws(' ', meal_id, eater_id, package_id, specks, cents) from portion")
+  saved = test_db.rows(
+    "select concat_ws(' ', meal_id, eater_id, package_id, specks, private_specks, cents) from portion"
+  )
   expected = @plain.meals.flat_map(meal => {
-    meal.portions.map(one => "{meal.id} {one.eater} {one.package} {one.specks} {one.cents}")
+    meal.portions.map(
+      one => "{meal.id} {one.eater} {one.package} {one.specks} {one.private_specks} {one.cents}"
+    )
   })
 
   expect saved.filter_map(row => row[0]).sorted() == expected.sorted()
@@ -2455,17 +2494,41 @@ const crowded_shelf: List<Step> = [
 type LateStep = eat([Seat; 3], Helping, Few) | spoil(Seat, Nth, SomeDay) | other(Step)
 type LateSteps = List<LateStep> where 10 <= it.size <= 15
 
+fn LateStep.of_milk(self) -> Step {
+  match self {
+    :eat(seats, helping, day) => :eat(seats, milk, helping, day)
+    :spoil(who, nth, day) => :spoil(who, nth, day)
+    :other(other) => other
+  }
+}
+
 // The steps above are spread over two foods and many kinds, so they seldom serve anything again.
 test "late meals and reports go as in a plain kitchen" (steps: LateSteps) {
   set_time_limit(20m)
-  expect_plain_outcome(
-    [1, 1, 2],
-    crowded_shelf + steps.map(step => match step {
-      :eat(seats, helping, day) => Step.eat(seats, milk, helping, day)
-      :spoil(who, nth, day) => Step.spoil(who, nth, day)
-      :other(other) => other
-    }),
-  )
+  expect_plain_outcome([1, 1, 2], crowded_shelf + steps.map(step => step.of_milk()))
+}
+
+// Ann and Cy have had private milk on the last days, and Ann has shared the rest of hers.
+const shared_shelf: List<Step> = [
+  :buy(0, milk, :ml(8), 200, true, 1),
+  :buy(2, milk, :ml(7), 99, true, 2),
+  :buy(1, milk, :ml(8), 77, false, 4),
+  :buy(1, milk, :grams(9), 101, false, 4),
+  :eat([0, 1, 1], milk, :measured(:ml(4)), 4),
+  :eat([2, 2, 2], milk, :measured(:grams(3)), 4),
+  :share(0, 0),
+  :eat([1, 1, 1], milk, :as_shown(0), 5),
+  :eat([2, 0, 0], milk, :measured(:ml(1)), 5),
+]
+
+// The steps above seldom share a package, and then serve it again.
+test "shared packages are served again as in a plain kitchen" (
+  is_cys_shared: Bool,
+  steps: LateSteps,
+) {
+  set_time_limit(20m)
+  cys: List<Step> = if is_cys_shared { [:share(2, 1)] } else { [] }
+  expect_plain_outcome([1, 1, 2], shared_shelf + cys + steps.map(step => step.of_milk()))
 }
 
 // Bo and Cy have had milk of Ann's and of Bo's, and there are several small cartons to buy.
@@ -2479,7 +2542,12 @@ const long_list: List<Step> = [
 ]
 
 // An undo is of one of the newest packages, by its buyer.
-type ShopStep = buy(Seat, Measure, u8, SomeDay) | undo(Nth) | other(Step)
+type ShopStep =
+  | buy(Seat, Measure, u8, SomeDay)
+  | buy_and_share(Seat, Measure)
+  | undo(Nth)
+  | other(Step)
+
 type ShopSteps = List<ShopStep> where 10 <= it.size <= 15
 
 // The steps above seldom undo a purchase that has ticked something off.
@@ -2492,6 +2560,10 @@ test "purchases and undos tick off a long list as in a plain kitchen" (steps: Sh
     for step in steps {
       twins.take_step(match step {
         :buy(who, measure, cents, day) => :buy(who, milk, measure, cents, false, day)
+        :buy_and_share(who, measure) => {
+          twins.take_step(:buy(who, milk, measure, 30, true, model.today))
+          :share(who, min(twins.plain.packages.size - 1, 7))
+        }
         :undo(nth) => twins.undo_of_recent(nth)
         :other(other) => other
       })
@@ -2535,7 +2607,7 @@ fn expect_plain_outcome(moved_in: [NearDay; 3], steps: [Step]) {
     expect test_db.rows("""
       select portion.id from portion
         join package on package.id = package_id join meal on meal.id = meal_id
-      where is_private and owner_id <> all (eater_ids)
+      where (is_private or private_specks > 0) and owner_id <> all (eater_ids)
       """)
       .is_empty()
   })

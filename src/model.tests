@@ -16,7 +16,7 @@ pub data Package {
   spoiled_on: Int? = none,
 }
 
-pub data Portion { eater: Int, package: Int, specks: Int, cents: Int }
+pub data Portion { eater: Int, package: Int, specks: Int, private_specks: Int, cents: Int }
 
 pub data Meal {
   id: Int,
@@ -46,7 +46,8 @@ pub data Kitchen {
   packages: List<Package> = [],
   meals: List<Meal> = [],  // in the order that they were last served
   list: List<Item> = [],
-  bought_since_list: List<Package> = [],
+  bought_since_list: List<Package> = [],  // as they were bought
+  meals_before: List<Meal> = [],          // only while a food is being served again
 }
 
 pub fn shown(specks: Int) -> Int { max(specks / milligram, min(specks, 1)) }
@@ -67,6 +68,22 @@ pub fn Kitchen.left(self, package: Package) -> Int {
 
 fn Kitchen.cents_left(self, package: Package) -> Int {
   package.cents - @portions_of(package).sum(portion => portion.cents)
+}
+
+// Returns the private food that's been taken back into a shared package, and not yet served again.
+fn Kitchen.private_left(self, package: Package) -> Int {
+  if @meals_before.is_empty() or @package(package.id).is_private { return 0 }
+  had_privately(@meals_before, package) - had_privately(@meals, package)
+}
+
+fn had_privately(meals: [Meal], package: Package) -> Int {
+  meals
+    .flat_map(meal => meal.portions.filter(portion => portion.package == package.id))
+    .sum(portion => portion.private_specks)
+}
+
+fn Kitchen.left_for(self, meal: Meal, package: Package) -> Int {
+  @left(package) - if meal.eaters.has(package.owner) { 0 } else { @private_left(package) }
 }
 
 // Each change says whether it's allowed, and is only made if so.
@@ -91,6 +108,14 @@ pub fn Kitchen.undo_purchase(edit self, who: Int, id: Int) -> Bool {
   _ = @packages.remove(at)
   @bought_since_list.retain(package => package.id != id)
   @tick_list()
+  true
+}
+
+pub fn Kitchen.share(edit self, who: Int, id: Int) -> Bool {
+  at = @packages.find_where(package => package.id == id and package.owner == who) else return false
+  package = @packages[at]
+  if package.is_private and (package.spoiled_on is not none or @left(package) == 0) { return false }
+  @packages[at].is_private = false
   true
 }
 
@@ -146,7 +171,12 @@ fn Meal.is_in_time_for(self, package: Package) -> Bool {
 fn Kitchen.all_there(self, meal: Meal) -> List<Package> {
   @packages
     .filter(package => package.food == meal.food and package.bought_on <= meal.day)
-    .filter(package => @left(package) > 0 and meal.is_in_time_for(package))
+    .filter(package => @left_for(meal, package) > 0 and meal.is_in_time_for(package))
+    .map(package => Package {
+      ..package,
+      is_private: package.is_private
+        or (meal.eaters.has(package.owner) and @private_left(package) > 0),
+    })
 }
 
 // Returns the packages that are there for this meal, earliest bought first.
@@ -154,7 +184,9 @@ pub fn Kitchen.shelf(self, meal: Meal) -> List<Package> {
   @all_there(meal).filter(package => meal.may_use(package)).sorted_by(package => package.bought_on)
 }
 
-pub fn Kitchen.stock(self, meal: Meal) -> Int { @shelf(meal).sum(package => @left(package)) }
+pub fn Kitchen.stock(self, meal: Meal) -> Int {
+  @shelf(meal).sum(package => @left_for(meal, package))
+}
 
 pub fn Kitchen.eat(edit self, meal: Meal) -> Bool {
   meal.day <= today and (@serve(meal) or @serve_again(meal.food, meal.day, first: [meal]))
@@ -162,7 +194,12 @@ pub fn Kitchen.eat(edit self, meal: Meal) -> Bool {
 
 fn Kitchen.serve_again(edit self, food: Int, day: Int, first: List<Meal>) -> Bool {
   later = @meals.filter(meal => meal.food == food and meal.day > day)
-  var trial = Kitchen { ..self, meals: @meals.filter(meal => not later.has(meal)) }
+  var trial = Kitchen {
+    ..self,
+    meals: @meals.filter(meal => not later.has(meal)),
+    meals_before: @meals,
+  }
+
   for meal in first + later.sorted_by(one => (one.day, one.id)) {
     if not trial.serve(meal) { return false }
   }
@@ -178,21 +215,22 @@ fn Kitchen.serve(edit self, meal: Meal) -> Bool {
   @meals.push(Meal { ..meal, portions: [], is_forgiven: is_short })
 
   due = min(meal.specks, stock)
-  is_whole = due % milligram == 0 and @all_there(meal).all(one => @left(one) % milligram == 0)
+  is_whole =
+    due % milligram == 0 and @all_there(meal).all(one => @left_for(meal, one) % milligram == 0)
   step = if is_whole { milligram } else { 1 }
   var wanted =
     List.filled_by(meal.eaters.size, seat => step * share(due / step, seat, meal.eaters.size))
   for source in Source.all {
     for seat, eater in meal.eaters {
       for package in shelf.filter(one => meal.source(one, eater) == source) {
-        specks = min(wanted[seat], @left(package))
+        specks = min(wanted[seat], @left_for(meal, package))
         wanted[seat] -= specks
         if specks > 0 { @hand_out(eater, package, specks) }
       }
     }
   }
 
-  for package in shelf { @take_crumb(package) }
+  for package in shelf { @take_crumb(meal, package) }
   true
 }
 
@@ -221,15 +259,29 @@ fn Meal.source(self, package: Package, eater: Int) -> Source {
 fn Kitchen.hand_out(edit self, eater: Int, package: Package, specks: Int) {
   worth_after = package.cents * (@left(package) - specks) / package.specks
   cents = max(@cents_left(package) - worth_after, 0)
-  @meals[@meals.size - 1].portions.push(Portion { eater, package: package.id, specks, cents })
+  private_specks = if @package(package.id).is_private {
+    specks
+  } else if package.is_private {
+    min(specks, @private_left(package))
+  } else {
+    0
+  }
+
+  @meals[@meals.size - 1].portions.push(Portion {
+    eater,
+    package: package.id,
+    specks,
+    private_specks,
+    cents,
+  })
 }
 
-fn Kitchen.take_crumb(edit self, package: Package) {
-  if @left(package) >= milligram { return }
+fn Kitchen.take_crumb(edit self, meal: Meal, package: Package) {
+  if @left_for(meal, package) >= milligram { return }
   latest = @meals.size - 1
   at = @meals[latest].portions.find_last_where(one => one.package == package.id) else return
   eater = @meals[latest].portions.remove(at).eater
-  @hand_out(eater, package, @left(package))
+  @hand_out(eater, package, @left_for(meal, package))
 }
 
 // ## Crumbs
@@ -336,8 +388,8 @@ fn Kitchen.had_on(self, day: Int, eater: Int, food: Int) -> Int {
   @meals
     .filter(meal => meal.day == day and meal.food == food)
     .flat_map(meal => meal.portions)
-    .filter(portion => portion.eater == eater and not @package(portion.package).is_private)
-    .sum(portion => portion.specks)
+    .filter(portion => portion.eater == eater)
+    .sum(portion => portion.specks - portion.private_specks)
 }
 
 fn Kitchen.communal(self, food: Int) -> List<Package> {
