@@ -264,6 +264,39 @@ def forgiven_again():
     assert sql(f"select count(*) from crumb where kitchen_id = {kitchen.id} and is_forgiven") == ["666"]
 
 
+def shared_after_private_meals():
+    """A package is shared after 497,990 portions, and then 2,000 shared ones are served again."""
+    kitchen = FullKitchen()
+    person, (milk, eggs) = kitchen.people[0], kitchen.foods[:2]
+    yesterday = datetime.datetime.now(datetime.timezone.utc).date() - datetime.timedelta(days=1)
+    vat = kitchen.stock(eggs, 1, 497990 * GRAM, yesterday)
+    kitchen.use_up(vat, 49799, kitchen.people[:10], 10, yesterday)
+    first = kitchen.stock(milk, 49999, 2 * GRAM, "2020-01-05")
+    sql(f"""
+        update package set specks = specks + {GRAM}, specks_left = {GRAM} where id = {vat};
+        update package set buyer_id = {person}, owner_id = {person}, is_private = id = {vat},
+            is_shared = id <> {vat}
+          where id between {vat} and {first + 1999};
+        with eaten as (
+          insert into meal (kitchen_id, eaten_on, logged_by, eater_ids)
+            select {kitchen.id}, '2020-01-06', {person}, array[{person}]
+            from generate_series(1, 2000) returning id)
+        insert into portion (kitchen_id, meal_id, package_id, eater_id, specks, cents)
+          select {kitchen.id}, id, {first - 1} + row_number() over (order by id), {person}, {GRAM}, 1 from eaten;
+        update package set specks_left = {GRAM}, cents_left = 0 where id between {first} and {first + 1999};
+        update portion set private_specks = specks where kitchen_id = {kitchen.id}""")
+    sql("analyze package, portion, meal")
+
+    before = kitchen.balances()
+    assert not kitchen.call("POST", f"/packages/{vat}/share")["is_private"]
+    assert kitchen.balances() == before
+    assert [item["grams_needed"] for item in kitchen.call("GET", "/forecast")["items"]] == [0, 0]
+
+    kitchen.spoil(first, "2020-01-05")
+    had = sql(f"select sum(private_specks) from portion where package_id between {first} and {first + 1999}")
+    assert had == [str(1999 * GRAM)], had
+
+
 def longest_list():
     """Everyone has lately eaten every food, in 490,000 portions, so the list has 20,000 items."""
     kitchen = FullKitchen()
@@ -340,6 +373,7 @@ try:
     served_again_from_a_full_shelf()
     served_again_after_a_long_history()
     forgiven_again()
+    shared_after_private_meals()
     longest_list()
     heaviest_forecast()
 finally:
