@@ -46,6 +46,7 @@ pub fn Contents.as_seen_by(self, eaters: [Int]) -> Package {
 pub data Given { cents: Cents, private_specks: Specks }
 
 // Takes out a portion that was served from the package as these eaters saw it.
+// allow(slow-guard): its requirements only go through the eaters, as it does itself
 pub fn Contents.give(edit self, portion: Portion, eaters: [Int]) -> Given {
   require portion.specks <= @as_seen_by(eaters).specks_left and portion.cents <= @package.cents_left
   require not @package.is_private or eaters.has(@package.owner_id)
