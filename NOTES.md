@@ -2,7 +2,7 @@
 
 ## Open questions about the spec
 
-1. Should sharing reach back to the days before it? The ticket keeps a shared package's day of purchase, and makes what's left "communal food like any other", so for now it does. A meal that's logged after the sharing may use what's left for an earlier day, and anyone may report that it spoiled on one. Someone who was home only while it was private still shares its loss.
+1. Should sharing reach back to the days before it? The ticket keeps a shared package's day of purchase, and makes what's left "communal food like any other", so for now it does. A meal that's logged after the sharing may use what's left for an earlier day, and anyone may report that it spoiled on one. Someone who was home only while it was private still shares its loss. And if it's the food's earliest package, the forecast spreads what was eaten over more past days, which lessens the need.
 
 ## What must always hold
 

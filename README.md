@@ -50,6 +50,17 @@ Before the shop, draw up a list for the days until the next one. Here Ann bought
 
 The forecast goes by what each housemate had of communal food on their days at home in the last four weeks, so log any trips first. It buys at most 20 packages of one food.
 
+### Going away
+
+Ann has private eggs, which are food 2, and leaves them for the others. Following on from above, they're package 6.
+
+    api $ANN /kitchens/1/packages --json '{"food_id":2,"quantity":6,"unit":"piece","cents":180,"is_private":true}'
+    api $ANN /kitchens/1/packages/6/share -X POST   # "is_private":false
+    api $BO /kitchens/1/meals --json '{"eater_ids":[2],"ingredients":[{"food_id":2,"quantity":2,"unit":"piece"}]}'
+    api $ANN /kitchens/1/balances                   # Bo owes Ann 60 cents
+
+Only what's left is shared. What was eaten before that stays private, so it doesn't count toward the forecast, and a late meal without Ann can't have it.
+
 ## Routes
 
 Bodies are JSON, and a field with `?` is optional. Days look like `2027-03-01`, and default to today in the kitchen's time zone. A `unit` is `g`, `kg`, `ml`, `l`, `tsp`, `tbsp`, `cup` or `piece`, and a `quantity` has up to three decimal places. A write may carry an `idempotency-key` header, so that a retry isn't logged twice. A kitchen may send 2,000 of those a day.
@@ -88,7 +99,8 @@ These are proved of the functions in src/rules/, for every input on which they r
 - **Weights.** An amount in any unit is weighed exactly. It's refused just if it's under a milligram or over a tonne, or the food has no weight for that unit.
 - **Helpings.** A food is served if there's enough that may be used. It's found short just if a milligram is missing, or the meal and the stock would show as different weights. Crumbs aside, the portions add up to the amount, or to the stock if that's less. They go only to the eaters, in helpings that are equal to within a milligram. A package gives under a milligram in crumbs, only if that finishes it, and none that's used is left with a crumb.
 - **Whose food.** A meal takes no private food from anyone who isn't eating. An eater has from a package only if the meal finishes all that come before it: their own private food, their own communal food, the other eaters' communal and then private food, and last everyone else's communal food, with the earliest bought first in each. Nobody has another's food while their own goes to someone else.
-- **Prices.** Each package loses just the weight and cents that were served from it, and one that a meal finishes has no cents left. A portion costs its part of the price, rounded up or down. If undone meals have left a package some odd cents over or under, a portion may be off by those too, but a meal adds none.
+- **Shared packages.** Given how much private food was taken back into one, a meal without its owner is offered just the rest, and has none of the private food. A meal with its owner is offered all of it, and has the private food first.
+- **Prices.** Each package loses just the weight and cents that were served from it, and one that a meal finishes has no cents left. A portion costs its part of the price, rounded up or down. If undone meals have left a package some odd cents over or under, a portion may be off by those too, but a meal adds none. The price is only tested for a portion that's served to others while a shared package holds private food.
 - **Crumbs.** Given a food's history, a shortage is forgiven just if it's what the entries in reach come to since some meal, and all that's been forgiven would still be no more than the crumbs that were taken. A shortage that's too small to show needs no forgiving, and isn't counted in that limit.
 - **Spoiled food.** Its shares add up to the loss, are equal to within a cent, and fall on just those who were home on some day from its purchase to its spoiling. If nobody was, the buyer pays.
 - **Balances.** Adding favors up drops none and counts none twice. Each balance is what that housemate is owed less what they owe, over all the favors, and they add up to exactly zero. The debts that are listed come to the same balances.
@@ -99,11 +111,11 @@ These are proved of the functions in src/rules/, for every input on which they r
 
 These are checked as it runs:
 
-- At every commit, the database checks that a package's portions and what's left of it add up to its weight and its price, that a newly forgiven shortage is covered by crumbs, and that a newly reported day of spoiling isn't before a meal that used the package.
-- Every meal checks that its packages were loaded in the order that they were bought.
+- At every commit, the database checks that a package's portions and what's left of it add up to its weight and its price, that a shared package is communal and still its buyer's, that a newly forgiven shortage is covered by crumbs, and that a newly reported day of spoiling isn't before a meal that used the package.
+- Every meal checks that its packages were loaded in the order that they were bought, and that no portion is more than it was offered.
 
-The rest is only tested. The proofs stop at the database, so that includes loading the right rows for those functions and saving their answers: which packages are on a meal's shelf, which crumbs are in its reach, serving it once it's forgiven, adding portions up into favors, and who's at home today. It also includes serving again: which meals are taken back, their order and their weights. Each is then served by the same proved functions as a new one. It includes what goes into a forecast: what each housemate had on their days at home, leaving out private food, a food's first past day, its stock and its latest package. And it includes who finished a package, undoing things, the ticks after an undo, what's running low on a list without `days`, turning a forecast into items, order and ties on the shopping list, who owns a replacement once it's bought, keeping kitchens apart, ending a replaced token, keeping a busy kitchen from holding up the others, and simultaneous or repeated requests.
+The rest is only tested. The proofs stop at the database, so that includes loading the right rows for those functions and saving their answers: which packages are on a meal's shelf, which crumbs are in its reach, serving it once it's forgiven, adding portions up into favors, and who's at home today. It also includes serving again: which meals are taken back, their order, their weights and how much of that was private. Each is then served by the same proved functions as a new one. It includes what goes into a forecast: what each housemate had on their days at home, leaving out private food, a food's first past day, its stock and its latest package. And it includes who may share a package and when, that sharing changes no balance or meal and ticks nothing off, who finished a package, undoing things, the ticks after an undo, what's running low on a list without `days`, turning a forecast into items, order and ties on the shopping list, who owns a replacement once it's bought, keeping kitchens apart, ending a replaced token, keeping a busy kitchen from holding up the others, and simultaneous or repeated requests.
 
-Random sequences of steps run on both the server and a plain kitchen (src/model.tests), with late meals, late reports, late move-ins, private food, volumes and undos. After each step, the two have to agree on whether it's allowed, on every portion, on the shopping list and on the balances, and on the forecast whenever a list is drawn up. Other random tests expect communal meals to be accepted in any order if the food had been bought, a late report to leave the same food as one that's on time, a refusal of either to change no row, a list that's been bought to leave enough with none to spare, and private meals to leave the forecast as it was.
+Random sequences of steps run on both the server and a plain kitchen (src/model.tests), with late meals, late reports, late move-ins, private food, sharing, volumes and undos. After each step, the two have to agree on whether it's allowed, on every portion, on the shopping list and on the balances, and on the forecast whenever a list is drawn up. Other random tests expect communal meals to be accepted in any order if the food had been bought, a late report to leave the same food as one that's on time, a refusal of either to change no row, a list that's been bought to leave enough with none to spare, private meals to leave the forecast as it was and add no need once the rest is shared, and others' late meals to get no more than was shared.
 
 slow/largest.py fills every quota. The balances, a forecast or a list of 20,000 items then take about a second, a short meal after 49,000 crumbs one or two, and a meal that uses 50,000 packages about 15. Serving 2,000 portions again takes 1 to 4 seconds, or 15 if that uses 48,000 packages, or 12 if a third of those meals have to be forgiven. Each meal that's forgiven reads its food's whole history, so a few dozen of them, after 500,000 portions of one food, would use up the request's 30 seconds.

@@ -48,3 +48,9 @@ item="$item"',"package_id":5'
 same "$(api "$ANN" /kitchens/1/shopping-list)" "{\"items\":[{$item},{$item}]}"
 same "$(api "$ANN" /kitchens/1/balances)" \
   '{"balances":[{"housemate_id":1,"cents":0},{"housemate_id":2,"cents":0}],"debts":[]}'
+
+# Going away.
+api "$ANN" /kitchens/1/packages --json '{"food_id":2,"quantity":6,"unit":"piece","cents":180,"is_private":true}'
+api "$ANN" /kitchens/1/packages/6/share -X POST | grep -F '"is_private":false'
+api "$BO" /kitchens/1/meals --json '{"eater_ids":[2],"ingredients":[{"food_id":2,"quantity":2,"unit":"piece"}]}'
+api "$ANN" /kitchens/1/balances | grep -F '"debts":[{"debtor_id":2,"creditor_id":1,"cents":60}]'
