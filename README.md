@@ -94,27 +94,42 @@ Packages and meals come 100 at a time, or `limit`. Pass a page's `next` as `afte
 
 ## What's proved, and what isn't
 
-These are proved of the functions in src/rules/, for every input on which they return:
+These are proved of the functions in src/rules/, for every input on which they return. A crumb is a remainder of under a milligram, which a meal takes to finish a package.
 
 - **Weights.** An amount in any unit is weighed exactly. It's refused just if it's under a milligram or over a tonne, or the food has no weight for that unit.
-- **Helpings.** A food is served if there's enough that may be used. It's found short just if a milligram is missing, or the meal and the stock would show as different weights. Crumbs aside, the portions add up to the amount, or to the stock if that's less. They go only to the eaters, in helpings that are equal to within a milligram. A package gives under a milligram in crumbs, only if that finishes it, and none that's used is left with a crumb.
+- **Helpings.** A food is served if there's enough that the meal may use. It's short just if a milligram is missing, or the meal and the stock would show as different weights. Crumbs aside, the portions add up to the amount, or to the stock if that's less. They go only to the eaters, in helpings that are equal to within a milligram. A meal takes a crumb only to finish a package, and leaves none in a package that it uses.
 - **Whose food.** A meal takes no private food from anyone who isn't eating. An eater has from a package only if the meal finishes all that come before it: their own private food, their own communal food, the other eaters' communal and then private food, and last everyone else's communal food, with the earliest bought first in each. Nobody has another's food while their own goes to someone else.
-- **Shared packages.** Given how much private food was taken back into one, a meal without its owner is offered just the rest, and has none of the private food. A meal with its owner is offered all of it, and has the private food first.
-- **Prices.** Each package loses just the weight and cents that were served from it, and one that a meal finishes has no cents left. A portion costs its part of the price, rounded up or down. If undone meals have left a package some odd cents over or under, a portion may be off by those too, but a meal adds none. The price is only tested for a portion that's served to others while a shared package holds private food.
-- **Crumbs.** Given a food's history, a shortage is forgiven just if it's what the entries in reach come to since some meal, and all that's been forgiven would still be no more than the crumbs that were taken. A shortage that's too small to show needs no forgiving, and isn't counted in that limit.
-- **Spoiled food.** Its shares add up to the loss, are equal to within a cent, and fall on just those who were home on some day from its purchase to its spoiling. If nobody was, the buyer pays.
+- **Shared packages.** When meals are served again, what they ate before the sharing goes back into the package as private food. Given how much that is, a meal without the owner is offered just the rest, and has none of the private food. A meal with the owner is offered the whole package, and what it takes from it comes from the private part first. This has gaps, which are listed below.
+- **Prices.** Each package loses just the weight and cents that were served from it, and one that a meal finishes has no cents left. A portion costs its part of the price, rounded up or down. If undone meals have left a package some odd cents over or under, a portion may be off by those too, but a meal adds none.
+- **Crumbs.** A short meal may be forgiven, and go ahead, because earlier meals took crumbs. Given which of those count, it's forgiven just if two things hold: it's short by exactly what they've taken beyond what they ate, since some meal, and all that's been forgiven would still be no more than the crumbs that were taken. A shortage that's too small to show needs no forgiving, and isn't counted in that limit.
+- **Spoiled communal food.** Its shares add up to the loss, are equal to within a cent, and fall on just those who were home on some day from its purchase to its spoiling. If nobody was, the buyer pays. For a shared package, that includes the days when it was private.
 - **Balances.** Adding favors up drops none and counts none twice. Each balance is what that housemate is owed less what they owe, over all the favors, and they add up to exactly zero. The debts that are listed come to the same balances.
 - **Circles.** Canceling them changes no balance, adds to no debt, and leaves no circle.
-- **The forecast.** A housemate's days at home, of the 28 before today and of those that are forecast, are just those on which they've moved in and aren't away. Given what each had of a food, and over how many days, the need is each one's rate times their coming days, rounded down to a milligram and added up. Someone with no past days gets the household's rate. The packages bring the stock up to the need, unless there are 20, and there are never more. A food that's running low gets at least one, and apart from that one, none is to spare.
+- **The forecast.** A housemate is counted as home on just the days when they've moved in and aren't away, over the 28 before today and those that are forecast. Given what each had of a food, and their numbers of past and coming days at home, the need is each one's daily rate times their coming days, rounded down to a milligram and added up. Someone with no past days gets the household's rate. The packages to buy bring the stock up to the need, unless that would take more than the limit of 20. A food that's running low gets at least one, and apart from that one, none is to spare.
 - **Shopping.** The shoppers are those at home, or everyone if nobody is. Each item goes to the shopper who's furthest behind, counting the items that they already have. So however long the list, nobody is sent while someone at home who owes more has nothing to buy. An item is for whoever has the most credit after the items before it, if that goes from a debtor to a creditor and brings their balances nearer to zero in total. Otherwise it's for its buyer.
 - **Ticking off.** Of a food's open items, a purchase takes as many as it holds whole and at least one, or all if there are fewer. It leaves none of its buyer's own for someone else's, and takes its buyer's from the top and other people's from the bottom.
+
+The proofs say less than you might expect of a shared package that's served again. REVIEWS.md has a case of each of the first three:
+
+- Private food that no meal has again becomes communal, even if it was someone else who had the meals served again.
+- While it holds any private food, a meal with its owner ranks the whole package as private. So its communal part can be used out of order.
+- The private food goes to its owner's earliest meals, which may not be the ones that had it. That can change the forecast.
+- What a meal without its owner pays for it, while it holds private food, is only tested.
 
 These are checked as it runs:
 
 - At every commit, the database checks that a package's portions and what's left of it add up to its weight and its price, that a shared package is communal and still its buyer's, that a newly forgiven shortage is covered by crumbs, and that a newly reported day of spoiling isn't before a meal that used the package.
 - Every meal checks that its packages were loaded in the order that they were bought, and that no portion is more than it was offered.
 
-The rest is only tested. The proofs stop at the database, so that includes loading the right rows for those functions and saving their answers: which packages are on a meal's shelf, which crumbs are in its reach, serving it once it's forgiven, adding portions up into favors, and who's at home today. It also includes serving again: which meals are taken back, their order, their weights and how much of that was private. Each is then served by the same proved functions as a new one. It includes what goes into a forecast: what each housemate had on their days at home, leaving out private food, a food's first past day, its stock and its latest package. And it includes who may share a package and when, that sharing changes no balance or meal and ticks nothing off, who finished a package, undoing things, the ticks after an undo, what's running low on a list without `days`, turning a forecast into items, order and ties on the shopping list, who owns a replacement once it's bought, keeping kitchens apart, ending a replaced token, keeping a busy kitchen from holding up the others, and simultaneous or repeated requests.
+The rest is only tested. The proofs stop at the database, so that includes loading the right rows for those functions and saving their answers:
+
+- **Meals.** Which packages are on a meal's shelf, which earlier crumbs count for it, serving it once it's forgiven, and who finished a package.
+- **Serving again.** Which meals are taken back, their order, their weights and how much of that was private. Each is then served by the same proved functions as a new one.
+- **Sharing.** Who may share a package and when, and that it changes no balance or meal and ticks nothing off.
+- **Balances.** Turning portions, losses and replacements into favors, and leaving spoiled private food as its owner's loss.
+- **The forecast.** What each housemate had on their days at home, leaving out private food, counting a food's past and coming days, its stock and its latest package.
+- **Shopping.** Who's at home today, what's running low on a list without `days`, turning a forecast into items, their order and ties, who owns a replacement once it's bought, and the ticks after an undo.
+- **Requests.** Undoing things, keeping kitchens apart, ending a replaced token, keeping a busy kitchen from holding up the others, and simultaneous or repeated requests.
 
 Random sequences of steps run on both the server and a plain kitchen (src/model.tests), with late meals, late reports, late move-ins, private food, sharing, volumes and undos. After each step, the two have to agree on whether it's allowed, on every portion, on the shopping list and on the balances, and on the forecast whenever a list is drawn up. Other random tests expect communal meals to be accepted in any order if the food had been bought, a late report to leave the same food as one that's on time, a refusal of either to change no row, a list that's been bought to leave enough with none to spare, private meals to leave the forecast as it was and add no need once the rest is shared, and others' late meals to get no more than was shared.
 
