@@ -46,3 +46,40 @@ These do what README.md or NOTES.md says, but could hurt someone. I saw each hap
 6. **Someone who has left can't be paid back.** Ann is owed 900 cents, and is away for good. Bo is sent to buy milk for her. It becomes hers, he drinks it, and he owes her 900 again.
 7. **The buyer pays if everyone was away,** even though the buyer was too. The spec has no such exception.
 8. **A late report can time out.** After 490,000 portions of one food, a report that served 180 meals again, in amounts that make every third need forgiving, got 503 after 30 seconds, and saved nothing. A real kitchen is unlikely to get there.
+
+## 2027-01-07, a second review, of e566614
+
+I looked where the review above didn't, and found one bug, which is about time. I found no new wrong answer. The code hasn't changed since that review, so its three bugs stand.
+
+**What I tried.** None of these found anything, apart from the last:
+
+- Upgrades from four older builds (707297d, 83bd2dc, bfb7d3f and 7e6ed43), each with 15 kitchens of random history, and then more requests. Nothing that's shown changed, except the first build's `finished_by`, which a ticket has corrected since. Upgrading 500,000 portions took 5 to 14 seconds.
+- 30,000 random steps, spread over two copies of the server, against a model that I wrote from NOTES.md. They agreed on refusals, balances, the list, its ticks, the forecast and who finished each package. The model used grams, and only shared unopened packages.
+- 1,500 kitchens that bought by volume and then ate just that by weight, logged in any order, and 24,000 random steps with amounts of a few milligrams.
+- Killing either of two copies 55 times while 12 clients retried with keys. No write was lost or doubled. Also the operator replacing tokens during writes, odd and reused keys, and time zones, including one that's already in tomorrow.
+- slow/largest.py, which passes.
+- A kitchen with two years of history, alone and among thousands of others.
+
+Cases are set up as in the review above, unless they say otherwise.
+
+### Bugs
+
+**1. Among thousands of small kitchens, a large one is 100 times slower, and can time out.**
+
+- Input, all through the API, on one server and Postgres 15: a kitchen of ten logs two years. Each day it buys 1,000 g of each of the eight staples, and has 12 meals of 200 g of each of three, for 1, 1, 2, 4 or 10 eaters at random. That came to 5,848 packages and 97,954 portions, a fifth of the quota. Then 5,000 kitchens of three each log one carton and five meals, four of them for two eaters. Wait a minute, for Postgres to update its statistics by itself. Ninety of the small kitchens each ask for their balances, a forecast, a list, and a late meal that's short. Then the large one makes its requests.
+- Right answer: about as quick as when it's alone, which is 0.1 seconds for its balances, a forecast, a list, or refusing a late meal that's short. README.md gives the first three about a second with every quota full.
+- What it did: the balances took 9 to 11 seconds, the forecast 12, and a list about 20. A report that an old package spoiled yesterday, which served today's meals again, took 29. In a run where 30 small kitchens went first, three times over, a short meal for day -5 got 503 after 30 seconds, and not 409.
+- It comes and goes, and the same request is sometimes quick. Just after a restart, the balances, the forecast and the list took 0.1 seconds on the same data.
+- It takes many kitchens that are nearly empty. I didn't see it with 5,000 that had one meal each, 1,000 with two packages each, or 300 with twenty. I did with 3,000 like those above, filled by SQL, and it went away once 1,000 more had 100 packages each.
+
+### For the owner to decide
+
+These do what README.md or NOTES.md says, or aren't covered there, but could hurt someone. I saw each happen.
+
+1. **Logging an old purchase ticks off today's list.** Bo is to buy milk for Ann. His meal for day -9 is refused with "Log its purchase first", so Cy logs a forgotten carton for day -10, and the meal finishes it. The item shows as bought, with no milk in the kitchen. If Bo logs the old carton, it's also handed over to Ann.
+2. **A housemate who's added by mistake is there for good.** No route removes one, or corrects `moved_in`. With Di added twice, each Di bore 100 cents of a 500-cent loss, and a later list sent the first one shopping. Only that housemate's token can log them as away.
+3. **A lost reply strands a newcomer.** Retrying `POST /housemates` with its key gets 409 `already_done` and no token, and without the key `name_taken`. Only the operator can let them in, and adding them under another name leads to the case above. README.md doesn't warn of it.
+4. **Breakfast is charged to the wrong carton if the spoiling is logged first.** Ann reports that her 100-cent carton spoiled today, and then logs the 250 g that she had from it this morning. She pays 125 cents for Cy's dearer milk, and everyone shares the loss of her whole carton.
+5. **Another eater can free private food by an undo.** Ann and Bo have 900 g of her private carton, and she shares the last 100 g. Bo undoes their meal, and his own meal of 1,000 g, which was refused before, is accepted. That's bug 1 of the review above by another way, though here Ann's meal is gone too.
+6. **Any amount pays off a debt.** Bo owes Ann 1,000 cents, and is to buy her a carton. He logs 1 g for 1,000 cents. It's handed over and ticks the item off, and both are at 0.
+7. **A small debtor can be made to pay a large one's debt.** Ann is owed 10 cents by Bo, and 990 by Cy, who's away today. Bo is sent for a 1,000-cent carton for her, and pays 999. The balances are then 1, 989 and -990.
