@@ -2223,6 +2223,87 @@ test "sharing changes no meal or balance, and others' late meals never have the 
   })
 }
 
+// ## Meals that are kept
+
+// Has milk served again after day -8, with nothing but his own private food.
+fn Mate.report_own_milk(self) {
+  bottles = [-9, -8].map(day => @buy(milk, "100 g", 10, is_private: true, on: day_at(day)))
+  @have_milk(100, day: -5)
+  expect @spoil(bottles[0], day_at(-8)).status() == 200
+}
+
+// Ann ate 900 g of private carton A, has since logged an older one, B, and has shared A's rest.
+fn with_an_older_private_carton(scene: fn(Mate, Mate, Mate)) {
+  with_kitchen((ann, bo, cy) => {
+    _ = ann.buy_private_carton(day: -5)
+    ann.have_milk(900, day: -2)
+    _ = (ann.buy_private_carton(day: -6), ann.share(carton_a))
+    scene(ann, bo, cy)
+  })
+}
+
+test "another's late meal doesn't move a private meal off a shared carton" {
+  with_an_older_private_carton((ann, bo, cy) => {
+    cy.have_milk(100, day: 0)
+    _ = cy.buy(milk, "100 g", 10)
+    bo.have_milk(100, day: -3)
+    expect ann.grams_left(milk) == ["0.000", "1000.000", "0.000"]
+
+    refused = bo.eat([bo], milk, "900 g")
+    expect refused.status() == 409 and refused.text_at("code") == "not_enough"
+    expect ann.balances() == [10, -10, 0]
+  })
+}
+
+test "another's report doesn't move a private meal off a shared carton" {
+  with_an_older_private_carton((ann, bo, cy) => {
+    cy.report_own_milk()
+    expect ann.grams_left(milk)[..2] == ["100.000", "1000.000"]
+    expect bo.eat([bo], milk, "101 g").text_at("code") == "not_enough"
+  })
+}
+
+test "a shared carton keeps its place in the order when it's served again" {
+  with_kitchen((ann, bo, cy) => {
+    _ = (ann.buy_private_carton(day: -5), cy.buy(milk, "1000 g", 500, on: day_at(-4)))
+    ann.have_milk(10, day: 0)
+    _ = (ann.share(carton_a), ann.eat([ann, bo, cy], milk, "900 g", day_at(-1)))
+    expect ann.balances() == [30, -30, 0]
+
+    cy.report_own_milk()
+    expect ann.balances() == [30, -30, 0]
+  })
+}
+
+test "serving again doesn't change which of an owner's meals were private" {
+  with_kitchen((ann, bo, cy) => {
+    _ = bo.buy_carton(day: -7)
+    bo.have_milk(1000, day: -7)
+    carton = ann.buy_private_carton(day: -7)
+    ann.have_milk(500, day: 0)
+    _ = ann.share(carton)
+    ann.have_milk(400, day: -1)
+    expect ann.forecast()[0].0 == 1400
+
+    cy.report_own_milk()
+    expect ann.forecast()[0].0 == 1400
+  })
+}
+
+test "no package spoils before a kept meal that used it, even a communal one" {
+  with_kitchen((ann, bo, _) => {
+    anns = ann.buy_private_carton(day: -5)
+    bos = (bo.buy_carton(day: -5), bo.buy_carton(day: -4)).0
+    _ = (ann.eat([ann, bo], milk, "200 g", day_at(-1)), ann.share(anns))
+
+    before = books()
+    refused = bo.spoil(bos, day_at(-2))
+    expect refused.status() == 409 and refused.text_at("code") == "eaten_later"
+    expect books() == before
+    expect bo.spoil(bos, day_at(-1)).status() == 200 and ann.balances() == [-30, 60, -30]
+  })
+}
+
 // ## Any sequence of steps
 
 type Seat = Int where 0 <= it <= 2
