@@ -267,5 +267,15 @@ pub Migrations is db.Schema {
         where package_id in (select id from package where is_private)
         """,
     ).block_rollback(),
+    // What was had of a package before it was shared only goes back if its meal is undone.
+    db_rules.on_delete(
+      "private_food_stays_eaten",
+      "portion",
+      """
+        old.private_specks = 0
+          or exists (select from package where id = old.package_id and is_private)
+          or not exists (select from meal where id = old.meal_id)
+        """,
+    ),
   ]
 }

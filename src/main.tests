@@ -2304,6 +2304,65 @@ test "no package spoils before a kept meal that used it, even a communal one" {
   })
 }
 
+test "the database refuses to take back what was had of a carton before it was shared" {
+  with_an_older_private_carton((_, _, _) => {
+    with db.Pool = db.new_pool(), db.Db = test_db.of_scene() {
+      expect db.transaction(tx => {
+        tx.execute("delete from portion")
+        tx.execute("update package set specks_left = specks, cents_left = cents")
+      }) fails error.Error { status: 500, .. }
+    }
+  })
+}
+
+// What's logged after a carton has been shared. A report is of a package of the reporter's own.
+type Afterthought = meal(Sitting, SomeGrams) | carton(Seat, Bool, SomeDay) | report(Seat, SomeDay)
+type Afterthoughts = List<Afterthought> where 4 <= it.size <= 8
+
+test "whatever is logged later, private meals stay as they were, and no more is shared" (
+  own: Snacks,
+  afterthoughts: Afterthoughts,
+) {
+  set_time_limit(10m)
+  with_kitchen((ann, bo, cy) => {
+    mates = [ann, bo, cy]
+
+    // Ann has her carton, at times with a guest, who begins with Bo's. She shares what's left.
+    carton = ann.buy(milk, "50 g", 101, is_private: true, on: day_at(-7))
+    _ = bo.buy(milk, "3 g", 30, on: day_at(-7))
+    meals = own.map(snack => {
+      eaters = Set.of([0, snack.eater]).map(seat => mates[seat])
+      ann.eat(eaters, milk, "{snack.grams} g", day_at(1 - snack.days_ago)).int_at("id")
+    })
+
+    receipts = meals.map(meal => ann.get("/meals/{meal}").body)
+    shared = ann.share(carton).json_at("grams_left")
+    for afterthought in afterthoughts {
+      match afterthought {
+        :meal(sitting, grams) => {
+          eaters = Set.of([sitting.host, sitting.guest]).map(seat => mates[seat])
+          expect ann.eat(eaters, milk, "{3 * grams} g", day_at(-sitting.day)).status() is 201 | 409
+        }
+        :carton(seat, is_private, days_ago) =>
+          _ = mates[seat].buy(milk, "9 g", 90, is_private, day_at(-5 - days_ago))
+        :report(seat, days_ago) => {
+          sour = mates[seat].buy(milk, "1 g", 10, is_private: true, on: day_at(-10))
+          mates[seat].have_milk(1, day: 1 - days_ago)
+          expect mates[seat].spoil(sour, day_at(-days_ago)).status() is 200 | 409
+        }
+      }
+
+      expect meals.map(meal => ann.get("/meals/{meal}").body) == receipts
+      expect test_db.rows("""
+        select round((specks_left + sum(portion.specks - private_specks)) / 240000000, 3)
+        from package join portion on package_id = package.id
+        where package.id = {carton} group by package.id
+        """)
+        == [[shared]]
+    }
+  })
+}
+
 // ## Any sequence of steps
 
 type Seat = Int where 0 <= it <= 2

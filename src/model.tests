@@ -47,7 +47,6 @@ pub data Kitchen {
   meals: List<Meal> = [],  // in the order that they were last served
   list: List<Item> = [],
   bought_since_list: List<Package> = [],  // as they were bought
-  meals_before: List<Meal> = [],          // only while a food is being served again
 }
 
 pub fn shown(specks: Int) -> Int { max(specks / milligram, min(specks, 1)) }
@@ -68,22 +67,6 @@ pub fn Kitchen.left(self, package: Package) -> Int {
 
 fn Kitchen.cents_left(self, package: Package) -> Int {
   package.cents - @portions_of(package).sum(portion => portion.cents)
-}
-
-// Returns the private food that's been taken back into a shared package, and not yet served again.
-fn Kitchen.private_left(self, package: Package) -> Int {
-  if @meals_before.is_empty() or @package(package.id).is_private { return 0 }
-  had_privately(@meals_before, package) - had_privately(@meals, package)
-}
-
-fn had_privately(meals: [Meal], package: Package) -> Int {
-  meals
-    .flat_map(meal => meal.portions.filter(portion => portion.package == package.id))
-    .sum(portion => portion.private_specks)
-}
-
-fn Kitchen.left_for(self, meal: Meal, package: Package) -> Int {
-  @left(package) - if meal.eaters.has(package.owner) { 0 } else { @private_left(package) }
 }
 
 // Each change says whether it's allowed, and is only made if so.
@@ -136,9 +119,10 @@ pub fn Kitchen.spoil(edit self, who: Int, id: Int, day: Int?) -> Bool {
     return false
   }
 
+  later_users = @meals.filter(meal => meal.day > spoiled_on and meal.has_used(package))
+  if later_users.any(meal => @is_kept(meal)) { return false }
   @packages[at].spoiled_on = spoiled_on
-  is_used_later = @meals.any(meal => meal.day > spoiled_on and meal.has_used(package))
-  is_possible = not is_used_later or @serve_again(package.food, spoiled_on, first: [])
+  is_possible = later_users.is_empty() or @serve_again(package.food, spoiled_on, first: [])
   if not is_possible { @packages[at] = package }
   is_possible
 }
@@ -171,12 +155,7 @@ fn Meal.is_in_time_for(self, package: Package) -> Bool {
 fn Kitchen.all_there(self, meal: Meal) -> List<Package> {
   @packages
     .filter(package => package.food == meal.food and package.bought_on <= meal.day)
-    .filter(package => @left_for(meal, package) > 0 and meal.is_in_time_for(package))
-    .map(package => Package {
-      ..package,
-      is_private: package.is_private
-        or (meal.eaters.has(package.owner) and @private_left(package) > 0),
-    })
+    .filter(package => @left(package) > 0 and meal.is_in_time_for(package))
 }
 
 // Returns the packages that are there for this meal, earliest bought first.
@@ -184,22 +163,20 @@ pub fn Kitchen.shelf(self, meal: Meal) -> List<Package> {
   @all_there(meal).filter(package => meal.may_use(package)).sorted_by(package => package.bought_on)
 }
 
-pub fn Kitchen.stock(self, meal: Meal) -> Int {
-  @shelf(meal).sum(package => @left_for(meal, package))
-}
+pub fn Kitchen.stock(self, meal: Meal) -> Int { @shelf(meal).sum(package => @left(package)) }
 
 pub fn Kitchen.eat(edit self, meal: Meal) -> Bool {
   meal.day <= today and (@serve(meal) or @serve_again(meal.food, meal.day, first: [meal]))
 }
 
-fn Kitchen.serve_again(edit self, food: Int, day: Int, first: List<Meal>) -> Bool {
-  later = @meals.filter(meal => meal.food == food and meal.day > day)
-  var trial = Kitchen {
-    ..self,
-    meals: @meals.filter(meal => not later.has(meal)),
-    meals_before: @meals,
-  }
+// It had private food from a package that has since been shared.
+fn Kitchen.is_kept(self, meal: Meal) -> Bool {
+  meal.portions.any(one => one.private_specks > 0 and not @package(one.package).is_private)
+}
 
+fn Kitchen.serve_again(edit self, food: Int, day: Int, first: List<Meal>) -> Bool {
+  later = @meals.filter(meal => meal.food == food and meal.day > day and not @is_kept(meal))
+  var trial = Kitchen { ..self, meals: @meals.filter(meal => not later.has(meal)) }
   for meal in first + later.sorted_by(one => (one.day, one.id)) {
     if not trial.serve(meal) { return false }
   }
@@ -215,22 +192,21 @@ fn Kitchen.serve(edit self, meal: Meal) -> Bool {
   @meals.push(Meal { ..meal, portions: [], is_forgiven: is_short })
 
   due = min(meal.specks, stock)
-  is_whole =
-    due % milligram == 0 and @all_there(meal).all(one => @left_for(meal, one) % milligram == 0)
+  is_whole = due % milligram == 0 and @all_there(meal).all(one => @left(one) % milligram == 0)
   step = if is_whole { milligram } else { 1 }
   var wanted =
     List.filled_by(meal.eaters.size, seat => step * share(due / step, seat, meal.eaters.size))
   for source in Source.all {
     for seat, eater in meal.eaters {
       for package in shelf.filter(one => meal.source(one, eater) == source) {
-        specks = min(wanted[seat], @left_for(meal, package))
+        specks = min(wanted[seat], @left(package))
         wanted[seat] -= specks
         if specks > 0 { @hand_out(eater, package, specks) }
       }
     }
   }
 
-  for package in shelf { @take_crumb(meal, package) }
+  for package in shelf { @take_crumb(package) }
   true
 }
 
@@ -259,14 +235,7 @@ fn Meal.source(self, package: Package, eater: Int) -> Source {
 fn Kitchen.hand_out(edit self, eater: Int, package: Package, specks: Int) {
   worth_after = package.cents * (@left(package) - specks) / package.specks
   cents = max(@cents_left(package) - worth_after, 0)
-  private_specks = if @package(package.id).is_private {
-    specks
-  } else if package.is_private {
-    min(specks, @private_left(package))
-  } else {
-    0
-  }
-
+  private_specks = if package.is_private { specks } else { 0 }
   @meals[@meals.size - 1].portions.push(Portion {
     eater,
     package: package.id,
@@ -276,12 +245,12 @@ fn Kitchen.hand_out(edit self, eater: Int, package: Package, specks: Int) {
   })
 }
 
-fn Kitchen.take_crumb(edit self, meal: Meal, package: Package) {
-  if @left_for(meal, package) >= milligram { return }
+fn Kitchen.take_crumb(edit self, package: Package) {
+  if @left(package) >= milligram { return }
   latest = @meals.size - 1
   at = @meals[latest].portions.find_last_where(one => one.package == package.id) else return
   eater = @meals[latest].portions.remove(at).eater
-  @hand_out(eater, package, @left_for(meal, package))
+  @hand_out(eater, package, @left(package))
 }
 
 // ## Crumbs
