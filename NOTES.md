@@ -19,16 +19,18 @@
    - A meal that's short by only part of the crumbs is refused, so that old crumbs don't hide real shortages. It has to be short by just what they've come to since some meal.
    - A forgiven meal stands if the meal that took its crumbs is undone, or gives them back when it's served again. What was forgiven is then back on the shelf, and nothing more of that food is forgiven until new crumbs have made up for it.
    - A meal is refused if it would take back too many portions to serve again.
-   - A meal can be refused while private food is left. If I share a meal of my private food and have communal food too, the others' helpings come from that first, and a later meal that wanted it may not use my private food instead. Nor may a late meal use what was eaten of a package before I shared it.
+   - A meal can be refused while private food is left. If I share a meal of my private food and have communal food too, the others' helpings come from that first, and a later meal that wanted it may not use my private food instead.
+   - A late meal can be refused because a kept meal has the food that it needs (see Serving again).
    - It needn't hold across a correction of the food's weights.
 10. No shortage is forgiven that would bring what's been forgiven of a food to more than the crumbs that were taken of it. An undone meal counts on neither side.
-11. If our food is all communal and none has spoiled, meals that would be accepted in the order of their days are accepted in any order, crumbs and the limit on serving again aside.
+11. If our food was all bought as communal and none has spoiled, meals that would be accepted in the order of their days are accepted in any order, crumbs and the limit on serving again aside.
 12. Once a report is accepted, no meal from a later day has anything from that package.
 13. A refused request changes nothing, and all of these rules also hold of meals that were served again.
 14. Buying the forecast's packages leaves enough of each food for its need, the limit of 20 aside. None is to spare, except the one for a food that's running low.
 15. What I eat from private packages never adds to the need, even once I've shared the rest.
 16. Only I can share my private food.
 17. Sharing a package changes nobody's balance, and no meal that's been logged.
+18. Serving again never makes my private food communal, and never changes what I had of a package before I shared it.
 
 ## Other rules
 
@@ -63,18 +65,18 @@
 - Food that an undone meal gives back to a shared package is communal.
 
 **Serving again**
-- To serve a food again after a day, all that meals on later days had of it is taken back, as by an undo. It's then served to them by the ordinary rules, earliest day first, and within a day in the order logged.
+- To serve a food again after a day, all that meals on later days had of it is taken back, as by an undo, unless it's kept. It's then served to them by the ordinary rules, earliest day first, and within a day in the order logged.
 - Each meal keeps its id, name, day, eaters, logger, other foods, and the weight that it was logged with, even if the food's weights have been corrected since.
 - A meal may still use a package that it had until then, and that spoiled on the meal's own day.
 - Its crumbs count as if it had just been logged.
-- What's taken back into a shared package is still private if it was eaten as private food. Meals that its owner is eating have that first, and use the package as a private one until it's gone. Other meals may only use the rest. Any that no meal has again is communal afterward.
+- A meal that had private food from a package that has since been shared is *kept*. All of its portions of that food stay as they are, even those from other packages, and so do its crumbs. Its other foods may be served again.
 - Packages, `finished_by`, losses and balances follow the new portions. The shopping list and who owns each package don't change.
-- A request that would take back more than 2,000 portions in all gets 409 `too_late`, whether or not there would have been enough.
-- Stored meals and reports stay as they are until a request serves them again. So a meal that an older build stored may still have from a package that spoiled before its day. Reporting that again mends it.
+- A request that would take back more than 2,000 portions in all gets 409 `too_late`, whether or not there would have been enough. Kept portions don't count.
+- Stored meals and reports stay as they are until a request serves them again. So a meal that an older build stored may still have from a package that spoiled before its day. Reporting that again mends it, unless the meal is kept.
 
 **Spoiled food**
 - Food spoils when someone reports it. Anyone may report communal food, or undo a report. Private food is for its owner alone to report, and is their loss.
-- If a meal on a later day used the package, a report or a correction of its day has that food served again after the reported day, without the package. If any of those meals is then short, the report gets 409 `eaten_later`.
+- If a meal on a later day used the package, a report or a correction of its day has that food served again after the reported day, without the package. If any of those meals is then short, the report gets 409 `eaten_later`. So it does if one that used the package is kept, however many portions there are to take back.
 - A report gets 409 `finished` only if meals up to and including its day emptied the package. Undoing a report moves no meals.
 - A meal that's logged after the report, for a day before the spoiling, can use that package, and then less of it was lost, or none. A meal on the day itself can't, unless the report is undone first.
 - "Away" means on every day from the purchase to the spoiling, both included. Someone who was home on any one of those days pays a full share.

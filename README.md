@@ -59,7 +59,7 @@ Ann has private eggs, which are food 2, and leaves them for the others. Followin
     api $BO /kitchens/1/meals --json '{"eater_ids":[2],"ingredients":[{"food_id":2,"quantity":2,"unit":"piece"}]}'
     api $ANN /kitchens/1/balances                   # Bo owes Ann 60 cents
 
-Only what's left is shared. What was eaten before that stays private, so it doesn't count toward the forecast, and a late meal without Ann can't have it.
+Only what's left is shared. What was eaten before that stays private, so it doesn't count toward the forecast, and no late meal can have it.
 
 ## Routes
 
@@ -90,6 +90,8 @@ Bodies are JSON, and a field with `?` is optional. Days look like `2027-03-01`, 
 
 A late meal that finds too little left has that food served again to the meals of later days, which may move them to other packages. So does a report of spoiling, if one of those meals used the package. One request may take back up to 2,000 portions for that, where a portion is what one eater had from one package in one meal. Past that, it gets 409 `too_late`.
 
+A meal that had private food from a package that has since been shared keeps all of its portions of that food, and isn't served again. So a late meal that would need any of them gets 409 `not_enough`, and a report that one of their packages spoiled before that meal's day gets 409 `eaten_later`, even if there's other food. To get past that, undo the meal and log it again. What it gives back to the shared package is then communal.
+
 Packages and meals come 100 at a time, or `limit`. Pass a page's `next` as `after`. A refusal has an `error`, and may have a `code` or a `field`. NOTES.md has the finer rules.
 
 ## What's proved, and what isn't
@@ -99,7 +101,6 @@ These are proved of the functions in src/rules/, for every input on which they r
 - **Weights.** An amount in any unit is weighed exactly. It's refused just if it's under a milligram or over a tonne, or the food has no weight for that unit.
 - **Helpings.** A food is served if there's enough that the meal may use. It's short just if a milligram is missing, or the meal and the stock would show as different weights. Crumbs aside, the portions add up to the amount, or to the stock if that's less. They go only to the eaters, in helpings that are equal to within a milligram. A meal takes a crumb only to finish a package, and leaves none in a package that it uses.
 - **Whose food.** A meal takes no private food from anyone who isn't eating. An eater has from a package only if the meal finishes all that come before it: their own private food, their own communal food, the other eaters' communal and then private food, and last everyone else's communal food, with the earliest bought first in each. Nobody has another's food while their own goes to someone else.
-- **Shared packages.** When meals are served again, what they ate before the sharing goes back into the package as private food. Given how much that is, a meal without the owner is offered just the rest, and has none of the private food. A meal with the owner is offered the whole package, and what it takes from it comes from the private part first. This has gaps, which are listed below.
 - **Prices.** Each package loses just the weight and cents that were served from it, and one that a meal finishes has no cents left. A portion costs its part of the price, rounded up or down. If undone meals have left a package some odd cents over or under, a portion may be off by those too, but a meal adds none.
 - **Crumbs.** A short meal may be forgiven, and go ahead, because earlier meals took crumbs. Given which of those count, it's forgiven just if two things hold: it's short by exactly what they've taken beyond what they ate, since some meal, and all that's been forgiven would still be no more than the crumbs that were taken. A shortage that's too small to show needs no forgiving, and isn't counted in that limit.
 - **Spoiled communal food.** Its shares add up to the loss, are equal to within a cent, and fall on just those who were home on some day from its purchase to its spoiling. If nobody was, the buyer pays. For a shared package, that includes the days when it was private.
@@ -109,28 +110,21 @@ These are proved of the functions in src/rules/, for every input on which they r
 - **Shopping.** The shoppers are those at home, or everyone if nobody is. Each item goes to the shopper who's furthest behind, counting the items that they already have. So however long the list, nobody is sent while someone at home who owes more has nothing to buy. An item is for whoever has the most credit after the items before it, if that goes from a debtor to a creditor and brings their balances nearer to zero in total. Otherwise it's for its buyer.
 - **Ticking off.** Of a food's open items, a purchase takes as many as it holds whole and at least one, or all if there are fewer. It leaves none of its buyer's own for someone else's, and takes its buyer's from the top and other people's from the bottom.
 
-The proofs say less than you might expect of a shared package that's served again. REVIEWS.md has a case of each of the first three:
-
-- Private food that no meal has again becomes communal, even if it was someone else who had the meals served again.
-- While it holds any private food, a meal with its owner ranks the whole package as private. So its communal part can be used out of order.
-- The private food goes to its owner's earliest meals, which may not be the ones that had it. That can change the forecast.
-- What a meal without its owner pays for it, while it holds private food, is only tested.
-
 These are checked as it runs:
 
-- At every commit, the database checks that a package's portions and what's left of it add up to its weight and its price, that a shared package is communal and still its buyer's, that a newly forgiven shortage is covered by crumbs, and that a newly reported day of spoiling isn't before a meal that used the package.
+- At every commit, the database checks that a package's portions and what's left of it add up to its weight and its price, that a shared package is communal and still its buyer's, that what was had of it as private food is only taken back with its meal, that a newly forgiven shortage is covered by crumbs, and that a newly reported day of spoiling isn't before a meal that used the package.
 - Every meal checks that its packages were loaded in the order that they were bought, and that no portion is more than it was offered.
 
 The rest is only tested. The proofs stop at the database, so that includes loading the right rows for those functions and saving their answers:
 
 - **Meals.** Which packages are on a meal's shelf, which earlier crumbs count for it, serving it once it's forgiven, and who finished a package.
-- **Serving again.** Which meals are taken back, their order, their weights and how much of that was private. Each is then served by the same proved functions as a new one.
+- **Serving again.** Which meals are kept and which are taken back, their order and their weights. Each is then served by the same proved functions as a new one.
 - **Sharing.** Who may share a package and when, and that it changes no balance or meal and ticks nothing off.
 - **Balances.** Turning portions, losses and replacements into favors, and leaving spoiled private food as its owner's loss.
 - **The forecast.** What each housemate had on their days at home, leaving out private food, counting a food's past and coming days, its stock and its latest package.
 - **Shopping.** Who's at home today, what's running low on a list without `days`, turning a forecast into items, their order and ties, who owns a replacement once it's bought, and the ticks after an undo.
 - **Requests.** Undoing things, keeping kitchens apart, ending a replaced token, keeping a busy kitchen from holding up the others, and simultaneous or repeated requests.
 
-Random sequences of steps run on both the server and a plain kitchen (src/model.tests), with late meals, late reports, late move-ins, private food, sharing, volumes and undos. After each step, the two have to agree on whether it's allowed, on every portion, on the shopping list and on the balances, and on the forecast whenever a list is drawn up. Other random tests expect communal meals to be accepted in any order if the food had been bought, a late report to leave the same food as one that's on time, a refusal of either to change no row, a list that's been bought to leave enough with none to spare, private meals to leave the forecast as it was and add no need once the rest is shared, and others' late meals to get no more than was shared.
+Random sequences of steps run on both the server and a plain kitchen (src/model.tests), with late meals, late reports, late move-ins, private food, sharing, volumes and undos. After each step, the two have to agree on whether it's allowed, on every portion, on the shopping list and on the balances, and on the forecast whenever a list is drawn up. Other random tests expect communal meals to be accepted in any order if the food had been bought, a late report to leave the same food as one that's on time, a refusal of either to change no row, a list that's been bought to leave enough with none to spare, private meals to leave the forecast as it was and add no need once the rest is shared, others' late meals to get no more than was shared, and nothing that's logged later to change a meal that had a package before it was shared.
 
 slow/largest.py fills every quota. The balances, a forecast or a list of 20,000 items then take about a second, a short meal after 49,000 crumbs one or two, and a meal that uses 50,000 packages about 15. Serving 2,000 portions again takes 1 to 4 seconds, or 15 if that uses 48,000 packages, or 12 if a third of those meals have to be forgiven. Each meal that's forgiven reads its food's whole history, so a few dozen of them, after 500,000 portions of one food, would use up the request's 30 seconds.

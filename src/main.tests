@@ -2145,12 +2145,13 @@ test "another's late meal may have what was shared, but not what was eaten befor
   })
 }
 
-test "its owner's late meal may have what was eaten before the sharing, which stays private" {
+test "its owner's late meal can't have what was eaten before the sharing either" {
   with_a_shared_rest((ann, _, _) => {
-    ann.have_milk(800, day: -3)
-    expect ann.portions(2) == [(carton_a, 800, 80)]
-    expect ann.portions(1) == [(carton_a, 200, 20), (carton_b, 200, 40)]
-    expect ann.forecast() == [(800, 800, 0)]
+    refused = ann.eat([ann], milk, "800 g", day_at(-3))
+    expect refused.text_at("code") == "not_enough" and refused.contains("200.000 g short")
+
+    ann.have_milk(600, day: -3)
+    expect ann.portions(1) == [(carton_a, 400, 40)] and ann.forecast() == [(600, 1000, 0)]
   })
 }
 
@@ -2183,10 +2184,10 @@ test "a meal from before the sharing has communal food if it's moved on to a sha
   })
 }
 
-test "a shared carton that spoiled before a private meal loses that meal" {
+test "a shared carton can't have spoiled before a private meal that used it" {
   with_a_shared_rest((ann, bo, _) => {
-    expect bo.spoil(carton_a, day_at(-3)).int_at("cents") == 100
-    expect ann.portions(1) == [(carton_b, 400, 80)] and ann.balances() == [-14, -33, 47]
+    expect bo.spoil(carton_a, day_at(-3)).text_at("code") == "eaten_later"
+    expect ann.portions(1) == [(carton_a, 400, 40)] and ann.balances() == [0, 0, 0]
   })
 }
 
@@ -2301,6 +2302,42 @@ test "no package spoils before a kept meal that used it, even a communal one" {
     expect refused.status() == 409 and refused.text_at("code") == "eaten_later"
     expect books() == before
     expect bo.spoil(bos, day_at(-1)).status() == 200 and ann.balances() == [-30, 60, -30]
+  })
+}
+
+test "a meal that keeps one food keeps its crumb too, and is served its other foods again" {
+  with_kitchen((ann, bo, cy) => {
+    carton = ann.buy_private_carton(day: -5)
+    bottle = bo.buy(milk, "500 ml", 50, on: day_at(-5))
+    bag = bo.buy(rice, "600 g", 60, on: day_at(-5))
+
+    // Bo's helping leaves a crumb in his bottle, which the meal takes.
+    both = "[{amount(milk, "1033.332 g").finish()},{amount(rice, "600 g").finish()}]"
+    body = json.object().put("eater_ids", [ann.id, bo.id]).put("eaten_on", day_at(-1))
+    meal = ann.post("/meals", body.raw("ingredients", both).finish()).int_at("id")
+    _ = ann.share(carton)
+    cy.have_milk(400, day: 0)
+    _ = cy.buy(milk, "400 g", 40)
+    newer_bag = cy.buy(rice, "600 g", 120, on: day_at(-1))
+
+    expect cy.eat_both([cy], 400, 600, day_at(-3)).status() == 201 and cy.has_finished(bag)
+    expect packages_in(ann.get("/meals/{meal}")) == [carton, bottle, newer_bag, newer_bag]
+    expect test_db.rows("select meal_id, specks from crumb") == [["{meal}", "160000"]]
+  })
+}
+
+test "kept portions don't count toward the 2,000 that may be taken back" {
+  set_time_limit(5m)
+  with_kitchen((ann, bo, cy) => {
+    everyone = [ann, bo, cy] + List.filled_by(37, n => ann.add("Student {n}"))
+    carton = ann.buy_private_carton(day: -7)
+    for _ in 0..51 {
+      expect ann.eat(everyone, milk, "4 g", day_at(-1)).status() == 201
+    }
+
+    expect ann.eat([ann], milk, "800 g", day_at(-2)).text_at("code") == "too_late"
+    _ = ann.share(carton)
+    expect ann.eat([ann], milk, "800 g", day_at(-2)).text_at("code") == "not_enough"
   })
 }
 

@@ -10,7 +10,6 @@ import ./quotas
 import ./rules/forgiving
 import ./rules/measures { Specks }
 import ./rules/serving { Package }
-import ./rules/sharing { Contents }
 
 pub type Eaters = List<Int>
   where 1 <= it.size <= quotas.housemates and serving.are_distinct(it), "must name each eater once"
@@ -45,7 +44,7 @@ data PortionRow is Row {
 pub fn serve_meal(me: Housemate, edit tx: Tx, dishes: [Dish]) {
   var rows = List<PortionRow>(), short = List<Dish>()
   for dish in dishes {
-    var stock = Stock.load(me, edit tx, [dish], Map())
+    var stock = Stock.load(me, edit tx, [dish])
     rows += stock.serve(me, edit tx, dish) catch Shortage(_) {
       short.push(dish)
       continue
@@ -56,7 +55,7 @@ pub fn serve_meal(me: Housemate, edit tx: Tx, dishes: [Dish]) {
 
   if short.first() is some(first) {
     later = take_back_after(me, edit tx, first.eaten_on, short.map(dish => dish.food_id))
-    serve_in_turn(me, edit tx, short + later.dishes, later.private_food)
+    serve_in_turn(me, edit tx, short + later)
   }
 
   quotas.require_room(edit tx, me.portions().read_only(), quotas.portions, added: rows.size)
@@ -66,14 +65,14 @@ pub fn serve_meal(me: Housemate, edit tx: Tx, dishes: [Dish]) {
 // Serves a food again to the meals of later days.
 pub fn serve_again(me: Housemate, edit tx: Tx, food_id: Int, day: Date) {
   later = take_back_after(me, edit tx, day, [food_id])
-  serve_in_turn(me, edit tx, later.dishes, later.private_food)
+  serve_in_turn(me, edit tx, later)
   quotas.require_room(edit tx, me.portions().read_only(), quotas.portions, added: 0)
 }
 
 // Each food's dishes have to be in the order of their days.
-fn serve_in_turn(me: Housemate, edit tx: Tx, dishes: [Dish], private_food: PrivateFood) {
+fn serve_in_turn(me: Housemate, edit tx: Tx, dishes: [Dish]) {
   for _, queue in dishes.group_by(dish => dish.food_id) {
-    var stock = Stock.load(me, edit tx, queue, private_food)
+    var stock = Stock.load(me, edit tx, queue)
 
     // Portions are saved one dish at a time, since the next one's crumbs are found by them.
     for dish in queue {
@@ -88,10 +87,10 @@ fn serve_in_turn(me: Housemate, edit tx: Tx, dishes: [Dish], private_food: Priva
 // ## One food's packages
 
 // They're loaded and saved once, however many meals are served from them. The oldest is first.
-type Stock { loaded: List<Package>, contents: List<Contents> }
+type Stock { loaded: List<Package>, packages: List<Package> }
 
 // `queue` has one food's dishes, in the order of their days.
-fn Stock.load(me: Housemate, edit tx: Tx, queue: [Dish], private_food: PrivateFood) -> Stock {
+fn Stock.load(me: Housemate, edit tx: Tx, queue: [Dish]) -> Stock {
   (first, last) = (queue[0], queue[queue.size - 1])
   loaded = tx.all<Package>("""
     select * from {me.packages()}
@@ -99,8 +98,7 @@ fn Stock.load(me: Housemate, edit tx: Tx, queue: [Dish], private_food: PrivateFo
       and bought_on <= {last.eaten_on} and (spoiled_on is null or spoiled_on >= {first.eaten_on})
     order by bought_on, id
     """)
-  contents = loaded.map(package => Contents(package, private_food.get(package.id) else 0))
-  Stock { loaded, contents }
+  Stock { loaded, packages: loaded }
 }
 
 // A meal that used a package on the day that it spoiled was in time for it.
@@ -113,12 +111,8 @@ fn Dish.has_on_shelf(self, package: Package) -> Bool {
 // Returns the dish's portions, for the caller to save. A shortage changes nothing.
 fn Stock.serve(edit self, me: Housemate, edit tx: Tx, dish: Dish) -> List<PortionRow> {
   Dish { meal_id, food_id, eaten_on, eater_ids: eaters, amount, .. } = dish
-  places = serving.shortlist(@contents, amount, contents => {
-    package = contents.as_seen_by(eaters)
-    if dish.has_on_shelf(package) { package } else { none }
-  })
-
-  shelf = places.map(place => @contents[place].as_seen_by(eaters))
+  places = serving.shortlist(@packages, amount, package => dish.has_on_shelf(package))
+  shelf = places.map(place => @packages[place])
   var is_forgiven = false
   served = serving.serve(shelf, eaters, amount) catch e {
     missing = amount - e.in_stock
@@ -133,17 +127,15 @@ fn Stock.serve(edit self, me: Housemate, edit tx: Tx, dish: Dish) -> List<Portio
 
   taken = served.portions.sum(portion => portion.specks)
   crumbs.record(me, edit tx, meal_id, food_id, taken - amount, is_forgiven)
+  for portion in served.portions { @packages[places[portion.at]] = served.shelf[portion.at] }
 
-  served.portions.map(portion => {
-    given = @contents[places[portion.at]].give(portion, eaters)
-    PortionRow {
-      meal_id,
-      package_id: shelf[portion.at].id,
-      eater_id: portion.eater_id,
-      specks: portion.specks,
-      private_specks: given.private_specks,
-      cents: given.cents,
-    }
+  served.portions.map(portion => PortionRow {
+    meal_id,
+    package_id: shelf[portion.at].id,
+    eater_id: portion.eater_id,
+    specks: portion.specks,
+    private_specks: if shelf[portion.at].is_private { portion.specks } else { 0 },
+    cents: portion.cents,
   })
 }
 
@@ -152,8 +144,8 @@ const batch_size = 1000
 // A statement for each package would take ten seconds for the largest meal.
 fn Stock.save(self, me: Housemate, edit tx: Tx) {
   var used = List<Package>()
-  for place, contents in @contents {
-    if contents.package != @loaded[place] { used.push(contents.package) }
+  for place, package in @packages {
+    if package != @loaded[place] { used.push(package) }
   }
 
   for batch in used.chunks(batch_size) {
@@ -171,21 +163,46 @@ fn Stock.save(self, me: Housemate, edit tx: Tx) {
 
 // ## Taking back
 
-// How much private food went back into each package, by its id.
-type PrivateFood = Map<Int, Specks>
+// What a meal has of one food. If any was private food from a package that has since been shared,
+// all of it is kept, and is never served again. Going back would make that food communal.
+data LaterDish is Row {
+  meal_id: Int,
+  portion_ids: List<Int>,
+  package_ids: List<Int>,
+  is_kept: Bool,
+}
 
-data PrivatePart is Row { package_id: Int, specks: Specks }
-
-// What the meals ate comes earliest day first, and within a day in the order logged.
-data TakenBack { dishes: List<Dish>, private_food: PrivateFood }
-
-// Takes back all that meals on later days had of these foods.
-fn take_back_after(me: Housemate, edit tx: Tx, day: Date, food_ids: List<Int>) -> TakenBack {
-  ids = tx.all<Int>("""
-    select portion.id from {me.portions()}
+fn dishes_after(me: Housemate, day: Date, food_ids: List<Int>) -> sql.Rows<LaterDish> {
+  """
+    select meal_id, array_agg(portion.id) as portion_ids, array_agg(package_id) as package_ids,
+      bool_or(private_specks > 0 and not is_private) as is_kept
+    from {me.portions()}
       join {me.packages()} on package.id = package_id
       join {me.meals()} on meal.id = meal_id
-    where food_id = any ({food_ids}) and eaten_on > {day} limit {quotas.taken_back + 1}
+    where food_id = any ({food_ids}) and eaten_on > {day} group by meal_id, food_id
+    """
+}
+
+// Returns a meal after this day that used the package, and that serving again would leave on it.
+pub fn kept_meal_after(
+  me: Housemate,
+  edit tx: Tx,
+  day: Date,
+  food_id: Int,
+  package_id: Int,
+) -> Int? {
+  tx.one<Int>("""
+    select meal_id from {dishes_after(me, day, [food_id])} dish
+    where is_kept and {package_id} = any (package_ids) order by meal_id limit 1
+    """)
+}
+
+// Takes back what meals on later days had of these foods, unless it's kept. Returns what they ate
+// of them, earliest day first, and within a day in the order logged.
+fn take_back_after(me: Housemate, edit tx: Tx, day: Date, food_ids: List<Int>) -> List<Dish> {
+  ids = tx.all<Int>("""
+    select unnest(portion_ids) from {dishes_after(me, day, food_ids)} dish
+    where not is_kept limit {quotas.taken_back + 1}
     """)
   if ids.size > quotas.taken_back {
     fail error.conflict("Too much has been eaten since that day to serve again.", code: "too_late")
@@ -203,17 +220,16 @@ fn take_back_after(me: Housemate, edit tx: Tx, day: Date, food_ids: List<Int>) -
       left join {me.crumbs()} on crumb.meal_id = meal.id and crumb.food_id = package.food_id
     group by 1, 2, 3, 4, crumb.specks order by eaten_on, meal.id
     """)
-  private_parts = tx.all<PrivatePart>("""
-    select package_id, sum(private_specks)::bigint as specks
-    from {portions} where private_specks > 0 group by 1
-    """)
 
   take_back(me, edit tx, portions)
-  tx.execute("""
-    delete from {me.crumbs()}
-    where food_id = any ({food_ids}) and meal_id = any ({dishes.map(dish => dish.meal_id)})
-    """)
-  TakenBack { dishes, private_food: Map.of(private_parts, part => (part.package_id, part.specks)) }
+  for food_id, queue in dishes.group_by(dish => dish.food_id) {
+    tx.execute("""
+      delete from {me.crumbs()}
+      where food_id = {food_id} and meal_id = any ({queue.map(dish => dish.meal_id)})
+      """)
+  }
+
+  dishes
 }
 
 // Returns their food and their cents to the packages that they came from.

@@ -41,6 +41,13 @@ fn throw_out(me: Housemate, edit tx: Tx, id: Int, report: Report) -> Spoilage {
 
   tx.must_change("update {me.packages()} set spoiled_on = {spoiled_on} where id = {id}")
   if is_eaten_later {
+    if portions.kept_meal_after(me, edit tx, spoiled_on, package.food_id, id) is some(meal_id) {
+      fail error.conflict(
+        "Meal {meal_id} used it after that day, and can't be served again.",
+        code: "eaten_later",
+      )
+    }
+
     portions.serve_again(me, edit tx, package.food_id, spoiled_on) catch Shortage(shortage) {
       fail error.conflict(
         "Meal {shortage.meal_id} came after that day, and would be short without it.",

@@ -28,7 +28,7 @@ pub data NotEnough { in_stock: Specks }
 
 // Returns what the amount cost. What's left is priced from the whole package, so rounding doesn't
 // pile up over many spoonfuls, and whoever finishes it pays the last cent.
-pub fn Package.use(edit self, amount: Specks) -> Cents {
+fn Package.use(edit self, amount: Specks) -> Cents {
   require amount <= @specks_left
   claim self == Package {
     ..old self,
@@ -380,11 +380,11 @@ fn Meal.help(edit self, seat: Size, at: Size) {
 // Returns the places of those packages that are there and could make a difference to a meal, so
 // that serving it again and again stays quick on a long shelf. A meal takes an owner's private or
 // communal food in order, and at most `amount` of it. Any one fraction decides how `split_helpings`
-// goes. `on_shelf` returns the package as the meal sees it, if it's there.
-pub fn shortlist<T>(stock: [T], amount: Specks, on_shelf: fn(T) -> Package?) -> List<Size> {
+// goes.
+pub fn shortlist(packages: [Package], amount: Specks, is_there: fn(Package) -> Bool) -> List<Size> {
   var places = List<Size>(), listed = Map<(Int, Bool), Int>(), has_fraction = false
-  for place, item in stock {
-    package = on_shelf(item) else continue
+  for place, package in packages {
+    if not is_there(package) { continue }
     edit specks = listed.get_or_insert((package.owner_id, package.is_private), 0)
     is_fraction = package.specks_left % milligram != 0
     if specks < amount or (is_fraction and not has_fraction) {

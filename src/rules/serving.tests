@@ -118,7 +118,7 @@ test "a meal goes the same from its shortlist as from the whole shelf" (
   eaters = Set.of(guests).map(guest => Int(guest))
   for milligrams in 1..=20 {
     amount = milligrams * milligram
-    listed = shortlist(shelf, amount, package => package).map(place => shelf[place])
+    listed = shortlist(shelf, amount, _ => true).map(place => shelf[place])
     expect outcome(listed, eaters, amount) == outcome(shelf, eaters, amount)
   }
 }
