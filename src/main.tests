@@ -2400,6 +2400,37 @@ test "whatever is logged later, private meals stay as they were, and no more is 
   })
 }
 
+// ## The day of sharing
+
+test "nobody pays for a shared carton if they were only home while it was private" {
+  with_kitchen((ann, bo, cy) => {
+    carton = ann.buy(milk, "1000 g", 300, is_private: true, on: day_at(-5))
+    _ = (bo.leave(day_at(-4), day_at(7)), ann.share(carton))
+    expect cy.spoil(carton).status() == 200 and ann.balances() == [150, 0, -150]
+  })
+}
+
+test "a shared carton can't have spoiled while it was private" {
+  with_kitchen((ann, bo, cy) => {
+    carton = ann.buy(milk, "1000 g", 300, is_private: true, on: day_at(-5))
+    _ = (bo.leave(day_at(-4), day_at(7)), ann.share(carton))
+    refused = cy.spoil(carton, day_at(-1))
+    expect refused.status() == 400 and refused.text_at("field") == "spoiled_on"
+    expect cy.spoil(carton).status() == 200 and ann.balances() == [150, 0, -150]
+  })
+}
+
+test "sharing an old scrap doesn't spread what was eaten over more days" {
+  with_kitchen((ann, bo, cy) => {
+    scrap = ann.buy_private_carton(day: -28)
+    ann.have_milk(950, day: -10)
+    _ = bo.buy_carton(day: -4)
+    for day in -4..=-1 { _ = bo.eat([bo, cy], milk, "240 g", day_at(day)) }
+    expect ann.forecast() == [(1680, 40, 2)]
+    expect ann.share(scrap).status() == 200 and ann.forecast() == [(1680, 90, 2)]
+  })
+}
+
 // ## Any sequence of steps
 
 type Seat = Int where 0 <= it <= 2
