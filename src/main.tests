@@ -8,7 +8,7 @@ import tasks
 import time
 import server/access_test { Customer }
 import server/db { Schema }
-import server/scenarios { Reply, TestClient, anonymous, as_user }
+import server/scenarios { Reply, TestClient, anonymous, as_user, move_clock }
 import server/test_db
 import ./model
 import ./rules/measures
@@ -1030,9 +1030,8 @@ test "what's eaten from private packages never adds to the need" (shared: Snacks
 
     expect ann.forecast() == before
 
-    // An older carton may give the food more past days, and so lessen the need.
     for (owner, carton) in cartons { _ = owner.share(carton) }
-    expect ann.forecast()[0].0 <= before[0].0
+    expect ann.forecast()[0].0 == before[0].0
   })
 }
 
@@ -2431,6 +2430,41 @@ test "sharing an old scrap doesn't spread what was eaten over more days" {
   })
 }
 
+// The days that someone is away.
+data Trip { first: TripDay, length: SomeDay }
+type TripDay = Int where -3 <= it <= 2
+
+test "a shared carton's loss falls on just those who were home while it was communal" (
+  trips: [Trip; 3],
+  days_until_report: Few,
+) {
+  set_time_limit(5m)
+  with_kitchen((ann, bo, cy) => {
+    mates = [ann, bo, cy]
+    carton = bo.buy(milk, "1000 g", 60, is_private: true, on: day_at(-5))
+    for seat, trip in trips {
+      _ = mates[seat].leave(day_at(trip.first), day_at(trip.first + trip.length))
+    }
+
+    // Asking to share it again doesn't change the day.
+    for _ in 0..days_until_report {
+      expect bo.share(carton).status() == 200
+      move_clock(24h)
+    }
+
+    expect cy.spoil(carton, day_at(-1)).status() == 400
+    for day in 0..=days_until_report {
+      seats = [0, 1, 2].filter(seat => {
+        trips[seat].first > 0 or trips[seat].first + trips[seat].length < day
+      })
+
+      payers: List<Int> = if seats.is_empty() { [bo.id] } else { seats.map(seat => mates[seat].id) }
+      expect cy.spoil(carton, day_at(day)).status() == 200
+      expect ann.loss(carton) == (60, payers.map(id => (id, 60 / payers.size)))
+    }
+  })
+}
+
 // ## Any sequence of steps
 
 type Seat = Int where 0 <= it <= 2
@@ -2438,7 +2472,7 @@ type SomeFood = Int where milk <= it <= eggs
 type SomeGrams = Int where 1 <= it <= 9
 type SomeDay = Int where 1 <= it <= 4
 
-// Day 5 is today.
+// Day 5 is today, however many days have passed.
 type NearDay = Int where 1 <= it <= 6
 
 // A package's or a meal's place among those that the model has.
@@ -2462,15 +2496,15 @@ type Step =
   | undo_meal(Seat, Nth)
   | undo_purchase(Seat, Nth)
   | draw_up(Horizon?)
+  | next_day
 
 // Every step is checked, so these cover the shorter sequences too.
 type Steps = List<Step> where 20 <= it.size <= 30
 
 fn february(day: SomeDay) -> Text { "2027-02-0{day}" }
 
-fn date_of(day: NearDay) -> Text {
-  if day < model.today { "2027-02-{24 + day}" } else { "2027-03-0{day - 4}" }
-}
+// `day` is one of the model's.
+fn date_of(day: Int) -> Text { day_at(day - model.first_today) }
 
 // Returns what a request says, and what that weighs in specks.
 fn Measure.of(self, food: SomeFood) -> (Text, Int) {
@@ -2495,6 +2529,11 @@ fn Twins.new(moved_in: [NearDay; 3]) -> Twins {
   Twins { mates, plain: model.Kitchen { people } }
 }
 
+// Returns the model's number for the day.
+fn Twins.day(self, day: NearDay) -> Int { day + @plain.today - model.first_today }
+
+fn Twins.date(self, day: NearDay) -> Text { date_of(@day(day)) }
+
 fn Twins.package_id(self, nth: Nth) -> Int {
   @plain.packages.get(nth % max(@plain.packages.size, 1))?.id else 0
 }
@@ -2515,7 +2554,7 @@ fn Twins.plan(
     id: 0,
     eaters: Set.of(seats).map(seat => @mates[seat].id),
     food,
-    day,
+    day: @day(day),
     specks: 0,
   }
 
@@ -2536,19 +2575,23 @@ fn by_weight(milligrams: Int) -> (Text, Int) {
 fn Twins.send(self, step: Step) -> Reply {
   match step {
     :buy(who, food, measure, cents, is_private, day) =>
-      @mates[who].try_buy(food, measure.of(food).0, cents, is_private, date_of(day))
+      @mates[who].try_buy(food, measure.of(food).0, cents, is_private, @date(day))
     :eat(seats, food, helping, day) => {
       eaters = Set.of(seats).map(seat => @mates[seat])
-      eaters[0].eat(eaters, food, @plan(seats, food, helping, day).0, date_of(day))
+      eaters[0].eat(eaters, food, @plan(seats, food, helping, day).0, @date(day))
     }
-    :spoil(who, nth, day) => @mates[who].spoil(@package_id(nth), on: date_of(day))
+    :spoil(who, nth, day) => @mates[who].spoil(@package_id(nth), on: @date(day))
     :put_back(who, nth) => @mates[who].delete("/packages/{@package_id(nth)}/spoilage")
     :share(who, nth) => @mates[who].share(@package_id(nth))
-    :leave(who, first, last) => @mates[who].leave(date_of(first), date_of(last))
+    :leave(who, first, last) => @mates[who].leave(@date(first), @date(last))
     :undo_meal(who, nth) => @mates[who].delete("/meals/{@meal_id(nth)}")
     :undo_purchase(who, nth) => @mates[who].delete("/packages/{@package_id(nth)}")
     :draw_up(none) => @mates[0].post("/shopping-list", "")
     :draw_up(some(days)) => @mates[0].try_draw_up_for("{days}")
+    :next_day => {
+      move_clock(24h)
+      @mates[0].get("")
+    }
   }
 }
 
@@ -2558,7 +2601,7 @@ fn Twins.take_step(edit self, step: Step) {
   expect reply.status() < 500
   is_done = reply.status() < 300
   is_allowed = match step {
-    :buy(who, food, measure, cents, is_private, bought_on) => {
+    :buy(who, food, measure, cents, is_private, day) => {
       id = if is_done { reply.int_at("id") } else { 0 }
       (buyer, specks) = (@mates[who].id, measure.of(food).1)
       @plain.buy(model.Package {
@@ -2567,7 +2610,7 @@ fn Twins.take_step(edit self, step: Step) {
         buyer,
         owner: buyer,
         is_private,
-        bought_on,
+        bought_on: @day(day),
         specks,
         cents,
       })
@@ -2576,15 +2619,20 @@ fn Twins.take_step(edit self, step: Step) {
       id = if is_done { reply.int_at("id") } else { Int.max_value() }
       @plain.eat(model.Meal { ..@plan(seats, food, helping, day).1, id })
     }
-    :spoil(who, nth, day) => @plain.spoil(@mates[who].id, @package_id(nth), day)
+    :spoil(who, nth, day) => @plain.spoil(@mates[who].id, @package_id(nth), @day(day))
     :put_back(who, nth) => @plain.spoil(@mates[who].id, @package_id(nth), none)
     :share(who, nth) => @plain.share(@mates[who].id, @package_id(nth))
-    :leave(who, first, last) => @plain.leave(model.Absence { who: @mates[who].id, first, last })
+    :leave(who, first, last) =>
+      @plain.leave(model.Absence { who: @mates[who].id, first: @day(first), last: @day(last) })
     :undo_meal(who, nth) => @plain.undo_meal(@mates[who].id, @meal_id(nth))
     :undo_purchase(who, nth) => @plain.undo_purchase(@mates[who].id, @package_id(nth))
     :draw_up(days) => {
       @compare_forecasts(days else 7)
       @plain.draw_up(days)
+      true
+    }
+    :next_day => {
+      @plain.today += 1
       true
     }
   }
@@ -2729,14 +2777,18 @@ const shared_shelf: List<Step> = [
   :eat([2, 0, 0], milk, :measured(:ml(1)), 5),
 ]
 
+type Wait = Int where 0 <= it <= 3
+
 // The steps above seldom share a package, and then serve it again.
 test "shared packages are served again as in a plain kitchen" (
   is_cys_shared: Bool,
+  days_later: Wait,
   steps: LateSteps,
 ) {
   set_time_limit(20m)
   cys: List<Step> = if is_cys_shared { [:share(2, 1)] } else { [] }
-  expect_plain_outcome([1, 1, 2], shared_shelf + cys + steps.map(step => step.of_milk()))
+  nights = List.filled(days_later, Step.next_day)
+  expect_plain_outcome([1, 1, 2], shared_shelf + cys + nights + steps.map(step => step.of_milk()))
 }
 
 // Bo and Cy have had milk of Ann's and of Bo's, and there are several small cartons to buy.
@@ -2769,7 +2821,7 @@ test "purchases and undos tick off a long list as in a plain kitchen" (steps: Sh
       twins.take_step(match step {
         :buy(who, measure, cents, day) => :buy(who, milk, measure, cents, false, day)
         :buy_and_share(who, measure) => {
-          twins.take_step(:buy(who, milk, measure, 30, true, model.today))
+          twins.take_step(:buy(who, milk, measure, 30, true, model.first_today))
           :share(who, min(twins.plain.packages.size - 1, 7))
         }
         :undo(nth) => twins.undo_of_recent(nth)

@@ -2,7 +2,7 @@
 // of the server's code. Days are small numbers, and weights are in specks.
 
 pub const milligram = 240_000
-pub const today = 5
+pub const first_today = 5
 
 pub data Package {
   id: Int,
@@ -13,6 +13,7 @@ pub data Package {
   bought_on: Int,
   specks: Int,
   cents: Int,
+  shared_on: Int? = none,
   spoiled_on: Int? = none,
 }
 
@@ -41,6 +42,7 @@ pub data Item {
 }
 
 pub data Kitchen {
+  today: Int = first_today,
   people: List<Person>,
   absences: List<Absence> = [],
   packages: List<Package> = [],
@@ -52,6 +54,8 @@ pub data Kitchen {
 pub fn shown(specks: Int) -> Int { max(specks / milligram, min(specks, 1)) }
 
 // ## Packages
+
+fn Package.communal_since(self) -> Int { @shared_on else @bought_on }
 
 fn Kitchen.package(self, id: Int) -> Package {
   @packages.first_where(package => package.id == id) else panic("it's been bought")
@@ -71,7 +75,7 @@ fn Kitchen.cents_left(self, package: Package) -> Int {
 
 // Each change says whether it's allowed, and is only made if so.
 pub fn Kitchen.buy(edit self, package: Package) -> Bool {
-  if package.bought_on > today { return false }
+  if package.bought_on > @today { return false }
   var owner = package.buyer
   @bought_since_list.push(package)
   @tick_list()
@@ -97,8 +101,9 @@ pub fn Kitchen.undo_purchase(edit self, who: Int, id: Int) -> Bool {
 pub fn Kitchen.share(edit self, who: Int, id: Int) -> Bool {
   at = @packages.find_where(package => package.id == id and package.owner == who) else return false
   package = @packages[at]
-  if package.is_private and (package.spoiled_on is not none or @left(package) == 0) { return false }
-  @packages[at].is_private = false
+  if not package.is_private { return true }
+  if package.spoiled_on is not none or @left(package) == 0 { return false }
+  @packages[at] = Package { ..package, is_private: false, shared_on: @today }
   true
 }
 
@@ -115,7 +120,7 @@ pub fn Kitchen.spoil(edit self, who: Int, id: Int, day: Int?) -> Bool {
   eaten_by_then = @meals
     .filter(meal => meal.day <= spoiled_on)
     .sum(meal => meal.portions.filter(one => one.package == id).sum(one => one.specks))
-  if not (package.bought_on <= spoiled_on <= today) or eaten_by_then == package.specks {
+  if not (package.communal_since() <= spoiled_on <= @today) or eaten_by_then == package.specks {
     return false
   }
 
@@ -166,7 +171,7 @@ pub fn Kitchen.shelf(self, meal: Meal) -> List<Package> {
 pub fn Kitchen.stock(self, meal: Meal) -> Int { @shelf(meal).sum(package => @left(package)) }
 
 pub fn Kitchen.eat(edit self, meal: Meal) -> Bool {
-  meal.day <= today and (@serve(meal) or @serve_again(meal.food, meal.day, first: [meal]))
+  meal.day <= @today and (@serve(meal) or @serve_again(meal.food, meal.day, first: [meal]))
 }
 
 // It had private food from a package that has since been shared.
@@ -308,7 +313,7 @@ pub fn Kitchen.balance(self, who: Int) -> Int {
 fn Kitchen.bearers(self, package: Package) -> List<Int> {
   spoiled_on = package.spoiled_on else return [package.owner]
   if package.is_private { return [package.owner] }
-  home = @home(package.bought_on, spoiled_on)
+  home = @home(package.communal_since(), spoiled_on)
   if home.is_empty() { [package.buyer] } else { home }
 }
 
@@ -341,12 +346,12 @@ fn Kitchen.need(self, who: Int, food: Int, days: Int) -> Int {
   }
 
   if days_home == 0 { return 0 }
-  had * @days_home(who, today, today + days - 1).size / (days_home * milligram)
+  had * @days_home(who, @today, @today + days - 1).size / (days_home * milligram)
 }
 
 fn Kitchen.past_days(self, who: Int, food: Int) -> List<Int> {
-  @days_home(who, today - 28, today - 1)
-    .filter(day => @communal(food).any(package => package.bought_on <= day))
+  @days_home(who, @today - 28, @today - 1)
+    .filter(day => @communal(food).any(package => package.communal_since() <= day))
 }
 
 fn Kitchen.days_home(self, who: Int, first: Int, last: Int) -> List<Int> {
@@ -384,7 +389,7 @@ fn Kitchen.is_running_low(self, usual: Package) -> Bool {
 
 pub fn Kitchen.draw_up(edit self, days: Int?) {
   everyone = @people.map(person => person.id)
-  home = @home(today, today)
+  home = @home(@today, @today)
   shoppers = if home.is_empty() { everyone } else { home }
   wanted = if days is some(count) {
     @forecast(count).flat_map(need => List.filled(need.packages, need.usual))
