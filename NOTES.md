@@ -2,13 +2,13 @@
 
 ## Open questions about the spec
 
-1. Should sharing reach back to the days before it? The ticket keeps a shared package's day of purchase, and makes what's left "communal food like any other", so for now it does. A meal that's logged after the sharing may use what's left for an earlier day, and anyone may report that it spoiled on one. Someone who was home only while it was private still shares its loss. And if it's the food's earliest package, the forecast spreads what was eaten over more past days, which lessens the need.
+None.
 
 ## What must always hold
 
 1. Nobody takes my private food for a meal that I'm not eating. That includes what was eaten of a package before I shared it.
 2. A meal doesn't touch anyone else's food while its eaters have their own.
-3. I don't pay for communal food that was bought and spoiled while I was away, even if I log the trip afterward.
+3. I don't pay for communal food that was bought and spoiled while I was away, even if I log the trip afterward. Nor do I pay for a shared package if I was away for all the time that it was communal.
 4. The household's credits and debts add up to exactly zero cents, and a package is never charged for more than it cost. A finished one has been charged for exactly its price.
 5. Canceling a circle of favors changes nobody's balance, and leaves no circle.
 6. However long the list, I'm not sent shopping while someone at home who owes more has nothing to buy.
@@ -29,7 +29,7 @@
 14. Buying the forecast's packages leaves enough of each food for its need, the limit of 20 aside. None is to spare, except the one for a food that's running low.
 15. What I eat from private packages never adds to the need, even once I've shared the rest.
 16. Only I can share my private food.
-17. Sharing a package changes nobody's balance, and no meal that's been logged.
+17. Sharing a package changes nobody's balance, and no meal that's been logged. It changes no food's need on the day that I share it.
 18. Serving again never makes my private food communal, and never changes what I had of a package before I shared it.
 
 ## Other rules
@@ -59,7 +59,9 @@
 
 **Sharing**
 - A request to share is refused with 404 if the package isn't in the kitchen, and then with 403 for anyone but its owner. One that's already communal gets 200, and nothing changes. Otherwise it's 409 `spoiled` if it's been reported spoiled, and then 409 `finished` if it's finished.
-- A shared package is a communal one from then on, for good, with the same id, buyer, owner, day of purchase, weight and price. So it may be its food's earliest or latest communal package.
+- A shared package is a communal one from then on, for good, with the same id, buyer, owner, day of purchase, weight and price. So it may be its food's latest communal package, and it's used in the order of its purchase, even by a meal that's logged afterward for a day before the sharing.
+- Its day of sharing is the kitchen's today when it's first shared. For its spoiling, and for the forecast's past days, it counts as bought on that day. So a report for an earlier day gets 400.
+- A package that an older build shared counts as shared on its day of purchase.
 - Sharing isn't a purchase. A shared package is never handed over, and never ticks an item off, even after an undo.
 - It's when a meal is logged that counts, and not its day. What it had before the sharing was private food, and one that's logged afterward has communal food.
 - Food that an undone meal gives back to a shared package is communal.
@@ -79,14 +81,14 @@
 - If a meal on a later day used the package, a report or a correction of its day has that food served again after the reported day, without the package. If any of those meals is then short, the report gets 409 `eaten_later`. So it does if one that used the package is kept, however many portions there are to take back.
 - A report gets 409 `finished` only if meals up to and including its day emptied the package. Undoing a report moves no meals.
 - A meal that's logged after the report, for a day before the spoiling, can use that package, and then less of it was lost, or none. A meal on the day itself can't, unless the report is undone first.
-- "Away" means on every day from the purchase to the spoiling, both included. Someone who was home on any one of those days pays a full share.
+- "Away" means on every day from the purchase, or the sharing, to the spoiling, both included. Someone who was home on any one of those days pays a full share.
 - The days before someone moved in count as away. Absences that touch or overlap count as one.
 - Odd cents go to the housemates who were added first.
 - If everyone was away the whole time, the buyer bears the loss. That's the one exception to rule 3, since the money has been spent.
 
 **The forecast**
 - It looks at 1 to 31 days, beginning with today, and has each food that `is_restocked` and has a communal package, even a finished or spoiled one.
-- A food's past days are the 28 before today, less any before its earliest communal package was bought.
+- A food's past days are the 28 before today, less any before it first had a communal package, whether bought or shared. What a late meal had of a shared package before those days isn't counted.
 - A housemate's rate is what they had of it as communal food on the past days when they were home, divided by the number of those days. What was thrown out isn't counted, but what was eaten from a package before it spoiled is.
 - Someone who was home on no past day gets the household's rate: all that was counted, divided by everyone's past days at home, added up. If there are none, it's 0.
 - Each needs their rate times the coming days on which they'll be home, rounded down to 0.001 g, and the need is the sum. Days before moving in count as away. What's been eaten today doesn't lessen it.

@@ -277,5 +277,22 @@ pub Migrations is db.Schema {
           or not exists (select from meal where id = old.meal_id)
         """,
     ),
+    // A package that an older build shared counts as shared on its day of purchase.
+    db.step(
+      "date_sharing",
+      """
+        alter table package add shared_on date;
+        update package set shared_on = bought_on where is_shared
+        """,
+    ).block_rollback(),
+    db.step(
+      "drop_is_shared",
+      """
+        alter table package
+          drop is_shared,
+          add check (shared_on is null or (not is_private and buyer_id = owner_id)),
+          add check (spoiled_on >= shared_on)
+        """,
+    ),
   ]
 }

@@ -30,6 +30,26 @@ fn show_forecast(me: Housemate, edit tx: Tx, wanted: Wanted) -> Forecast {
   }
 }
 
+// `communal_since` is the first day on which its food had a communal package, bought or shared.
+data CommunalPackage is Row {
+  id: Int,
+  food_id: Int,
+  bought_on: Date,
+  spoiled_on: Date?,
+  specks: Int,
+  cents: Int,
+  specks_left: Int,
+  communal_since: Date,
+}
+
+fn communal_packages(me: Housemate) -> sql.Rows<CommunalPackage> {
+  """
+    select id, food_id, bought_on, spoiled_on, specks, cents, specks_left,
+      min(coalesce(shared_on, bought_on)) over (partition by food_id) as communal_since
+    from {me.packages()} where not is_private
+    """
+}
+
 // A food's latest communal package, and how much is left in all of its communal packages.
 pub data Stock is Row {
   food_id: Int,
@@ -37,20 +57,19 @@ pub data Stock is Row {
   cents: Cents,
   in_stock: TotalSpecks,
   grams_in_stock: Grams,
-  first_bought_on: Date,
+  communal_since: Date,
 }
 
 // Returns each restocked food that has a communal package, in the order of their ids.
 pub fn stocks(me: Housemate, edit tx: Tx) -> List<Stock> {
   tx.all<Stock>("""
-    select food_id, specks, cents, in_stock::text, first_bought_on,
+    select food_id, specks, cents, in_stock::text, communal_since,
       greatest(div(in_stock, {milligram}), least(in_stock, 1)) * 0.001 as grams_in_stock
     from (
-      select distinct on (food_id) food_id, specks, cents,
-        sum(case when spoiled_on is null then specks_left else 0 end) over same_food as in_stock,
-        min(bought_on) over same_food as first_bought_on
-      from {me.packages()} join {me.foods()} on food.id = package.food_id
-      where not is_private and is_restocked
+      select distinct on (food_id) food_id, specks, cents, communal_since,
+        sum(case when spoiled_on is null then specks_left else 0 end) over same_food as in_stock
+      from {communal_packages(me)} package join {me.foods()} on food.id = package.food_id
+      where is_restocked
       window same_food as (partition by food_id)
       order by food_id, bought_on desc, package.id desc) latest
     order by food_id
@@ -64,9 +83,9 @@ pub fn for_days(me: Housemate, edit tx: Tx, days: Horizon) -> List<Need> {
   calendars = absences.residents(me, edit tx).map(resident => Calendar(resident, today, days))
   eaten = eaten_at_home(me, edit tx, calendars)
   stocks(me, edit tx).map(stock => {
-    first_bought_on = stock.first_bought_on.day_number()
+    communal_since = stock.communal_since.day_number()
     milligrams = needs.milligrams_needed(calendars.map(calendar => {
-      calendar.appetite(eaten.get((stock.food_id, calendar.id)) else 0, first_bought_on)
+      calendar.appetite(eaten.get((stock.food_id, calendar.id)) else 0, communal_since)
     }))
 
     Need {
@@ -80,7 +99,7 @@ pub fn for_days(me: Housemate, edit tx: Tx, days: Horizon) -> List<Need> {
 data Eaten is Row { food_id: Int, eater_id: Int, specks: TotalSpecks }
 
 // Returns what was had as communal food on each eater's past days at home, by food and eater.
-// No meal uses a package before it's bought, so all of that was on the food's own past days.
+// A late meal may use a shared package before the food's own past days begin, and is left out.
 fn eaten_at_home(
   me: Housemate,
   edit tx: Tx,
@@ -94,9 +113,9 @@ fn eaten_at_home(
   rows = tx.all<Eaten>("""
     select food_id, eater_id, sum(portion.specks - private_specks)::text as specks
     from {me.portions()}
-      join {me.packages()} on package.id = package_id
+      join {communal_packages(me)} package on package.id = package_id
       join {me.meals()} on meal.id = meal_id
-    where not is_private and eaten_on >= {first_day}
+    where eaten_on >= {first_day} and eaten_on >= communal_since
       and ((eater_id, eaten_on) in (select * from unnest({ids}::int8[], {days}::date[]))) is true
     group by 1, 2
     """)

@@ -2053,14 +2053,20 @@ test "a share, a report and a meal that arrive at once go in some order" {
   })
 }
 
-test "the database refuses to make a shared package private again, or to hand it over" {
+test "the database refuses to make a shared package private again, hand it over or spoil it before" {
   with_kitchen((ann, _, _) => {
-    _ = ann.share(ann.buy_private_carton())
+    _ = ann.share(ann.buy_private_carton(day: -1))
     with db.Pool = db.new_pool(), db.Db = test_db.of_scene() {
       expect db.transaction(tx => tx.execute("update package set is_private = true")) fails
       expect db.transaction(tx => tx.execute("update package set owner_id = 2")) fails
+      expect db.transaction(tx => tx.execute("update package set spoiled_on = bought_on")) fails
     }
   })
+}
+
+// Gives milk a week of past days, with a free carton that spoiled at once.
+fn Mate.begin_the_week(self) {
+  expect @spoil(@buy(milk, "1000 g", 0, on: day_at(-7)), day_at(-7)).status() == 200
 }
 
 test "what was eaten before a carton was shared doesn't add to the need, and later meals do" {
@@ -2069,6 +2075,7 @@ test "what was eaten before a carton was shared doesn't add to the need, and lat
     meal = ann.eat([ann, bo], milk, "400 g", day_at(-1))
     expect ann.forecast() == [] and ann.balances() == [20, -20, 0]
 
+    ann.begin_the_week()
     _ = ann.share(carton)
     expect ann.forecast() == [(0, 600, 0)] and ann.balances() == [20, -20, 0]
     expect ann.get("/meals/{meal.int_at("id")}").body == meal.body
@@ -2081,7 +2088,7 @@ test "what was eaten before a carton was shared doesn't add to the need, and lat
 
 test "a shared carton gives the list its size and price only if it's the latest" {
   with_a_week_of_milk((ann, _, _) => {
-    (day, forecast, cents) = each((-3, (3500, 1000, 5), 80), (-14, (1750, 1000, 1), 100))
+    (day, forecast, cents) = each((-3, (3500, 1000, 5), 80), (-14, (3500, 1000, 3), 100))
     _ = ann.share(ann.buy(milk, "500 g", 80, is_private: true, on: day_at(day)))
     expect ann.forecast().map(one => (one.0.units / 1000, one.1.units / 1000, one.2)) == [forecast]
     expect ann.try_draw_up_for("7").int_at("items.0.cents") == cents
@@ -2091,6 +2098,7 @@ test "a shared carton gives the list its size and price only if it's the latest"
 test "what an undone meal gives back to a shared carton is communal" {
   with_kitchen((ann, bo, _) => {
     carton = ann.buy_private_carton(day: -7)
+    ann.begin_the_week()
     meal = ann.eat([ann], milk, "400 g").int_at("id")
     _ = (ann.share(carton), ann.delete("/meals/{meal}"))
     bo.have_milk(1000, day: -1)
@@ -2126,6 +2134,7 @@ test "a private package that an older build stored can be shared, and its meals 
 fn with_a_shared_rest(scene: fn(Mate, Mate, Mate)) {
   with_kitchen((ann, bo, cy) => {
     _ = (ann.buy_private_carton(day: -7), cy.buy(milk, "1000 g", 200, on: day_at(-2)))
+    ann.begin_the_week()
     ann.have_milk(400, day: -2)
     expect ann.share(carton_a).status() == 200
     scene(ann, bo, cy)
@@ -2185,7 +2194,7 @@ test "a meal from before the sharing has communal food if it's moved on to a sha
 
 test "a shared carton can't have spoiled before a private meal that used it" {
   with_a_shared_rest((ann, bo, _) => {
-    expect bo.spoil(carton_a, day_at(-3)).text_at("code") == "eaten_later"
+    expect bo.spoil(carton_a, day_at(-3)).text_at("field") == "spoiled_on"
     expect ann.portions(1) == [(carton_a, 400, 40)] and ann.balances() == [0, 0, 0]
   })
 }
@@ -2206,6 +2215,7 @@ test "sharing changes no meal or balance, and others' late meals never have the 
     })
 
     _ = cy.buy(milk, "60 g", 600, on: day_at(-1))
+    ann.begin_the_week()
     (portions, balances) = (meals.map(meal => ann.portions(meal)), ann.balances())
     expect ann.share(carton).status() == 200
     expect meals.map(meal => ann.portions(meal)) == portions and ann.balances() == balances
@@ -2401,15 +2411,7 @@ test "whatever is logged later, private meals stay as they were, and no more is 
 
 // ## The day of sharing
 
-test "nobody pays for a shared carton if they were only home while it was private" {
-  with_kitchen((ann, bo, cy) => {
-    carton = ann.buy(milk, "1000 g", 300, is_private: true, on: day_at(-5))
-    _ = (bo.leave(day_at(-4), day_at(7)), ann.share(carton))
-    expect cy.spoil(carton).status() == 200 and ann.balances() == [150, 0, -150]
-  })
-}
-
-test "a shared carton can't have spoiled while it was private" {
+test "a shared carton's days as a private one don't count for its spoiling" {
   with_kitchen((ann, bo, cy) => {
     carton = ann.buy(milk, "1000 g", 300, is_private: true, on: day_at(-5))
     _ = (bo.leave(day_at(-4), day_at(7)), ann.share(carton))
@@ -2427,6 +2429,72 @@ test "sharing an old scrap doesn't spread what was eaten over more days" {
     for day in -4..=-1 { _ = bo.eat([bo, cy], milk, "240 g", day_at(day)) }
     expect ann.forecast() == [(1680, 40, 2)]
     expect ann.share(scrap).status() == 200 and ann.forecast() == [(1680, 90, 2)]
+  })
+}
+
+test "a late meal may have a shared carton before its sharing, and counts only on past days" {
+  with_kitchen((ann, bo, cy) => {
+    carton = ann.buy_private_carton(day: -7)
+    _ = ann.share(carton)
+    bo.have_milk(100, day: -5)
+    bo.have_milk(200, day: -2)
+    expect ann.forecast() == [(0, 700, 0)] and ann.balances() == [30, -30, 0]
+
+    _ = cy.buy_carton(day: -2)
+    expect ann.forecast() == [(700, 1700, 0)]
+  })
+}
+
+test "a food's past days begin on the day that its first carton was shared" {
+  with_kitchen((ann, bo, _) => {
+    _ = ann.share(ann.buy_private_carton(day: -7))
+    move_clock(48h)
+    bo.have_milk(100, day: 0)
+    expect ann.forecast() == [(350, 900, 0)]
+  })
+}
+
+test "the day of sharing is the kitchen's own" {
+  with_server(() => {
+    body = json.object().put("name", "Flat 4").put("time_zone", "Pacific/Honolulu")
+    opened =
+      operator().post("/kitchens", body.object("housemate", newcomer("Ann", day_at(-9))).finish())
+    ann = Mate { id: 1, home: "/kitchens/1", client: with_token("Ann", opened.text_at("token")) }
+
+    // It's still yesterday there.
+    carton = ann.buy_private_carton(day: -5)
+    _ = ann.share(carton)
+    expect [-2, -1].map(day => ann.spoil(carton, day_at(day)).status()) == [400, 200]
+  })
+}
+
+test "a package that an older build shared counts as shared on its day of purchase" {
+  // Carton A has spoiled. Ann's meal had 5 g of carton B, of which 3 g were private.
+  old_rows: Sql = """
+    insert into kitchen (name, time_zone) values ('Flat 4', 'UTC');
+    insert into housemate (kitchen_id, name, name_key, moved_in, token_hash)
+      values (1, 'Ann', 'ann', '2027-01-01', 'a'), (1, 'Bo', 'bo', '2027-01-01', 'b');
+    insert into absence (kitchen_id, housemate_id, first_day, last_day)
+      values (1, 2, '2027-02-23', '2027-03-31');
+    insert into food (kitchen_id, name, name_key) values (1, 'milk', 'milk');
+    insert into meal (kitchen_id, eaten_on, logged_by, eater_ids)
+      values (1, '2027-02-27', 1, array[1]);
+    with bought as (insert into package (kitchen_id, food_id, buyer_id, owner_id, is_private,
+        is_shared, bought_on, spoiled_on, specks, cents, specks_left, cents_left)
+      values (1, 1, 1, 1, false, true, '2027-02-22', '2027-02-24', 2400000000, 100, 2400000000, 100),
+        (1, 1, 1, 1, false, true, '2027-02-22', null, 2400000000, 100, 1200000000, 50))
+    insert into portion (kitchen_id, meal_id, package_id, eater_id, specks, private_specks, cents)
+      values (1, 1, 2, 1, 1200000000, 720000000, 50)
+    """
+  test_db.run(main, database.Migrations.steps[..23], inserts: [old_rows], () => {
+    token = operator().post("/housemates/1/token", "").text_at("token")
+    ann = Mate { id: 1, home: "/kitchens/1", client: with_token("Ann", token) }
+    expect ann.balances() == [50, -50] and ann.forecast() == [(2, 5, 0)]
+
+    _ = ann.buy_carton(day: -7)
+    expect ann.spoil(carton_a, day_at(-7)).status() == 200
+    expect ann.spoil(carton_b, day_at(-3)).text_at("code") == "eaten_later"
+    expect ann.portions(1) == [(carton_b, 5, 50)]
   })
 }
 
@@ -2696,7 +2764,7 @@ fn balance_by_receipts(who: Int) -> Int {
         row_number() over (partition by package.id order by housemate.id) as place
       from package, housemate
       where spoiled_on is not null and not is_private and exists (
-        select from generate_series(bought_on, spoiled_on, '1 day') day
+        select from generate_series(coalesce(shared_on, bought_on), spoiled_on, '1 day') day
         where day >= moved_in and not exists (
           select from absence
           where housemate_id = housemate.id and day between first_day and last_day))),

@@ -156,6 +156,8 @@ fn share(me: Housemate, edit tx: Tx, id: Int) -> PackageView {
     fail error.conflict("It's all been eaten.", code: "finished")
   }
 
-  tx.must_change("update {me.packages()} set is_private = false, is_shared = true where id = {id}")
+  tx.must_change(
+    "update {me.packages()} set is_private = false, shared_on = {me.today} where id = {id}"
+  )
   PackageView { ..package, is_private: false }
 }

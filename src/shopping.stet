@@ -157,7 +157,7 @@ pub fn untick(me: Housemate, edit tx: Tx, food_id: Int, package_id: Int) {
   // Each that was bought as communal ticks off at least one item, so any more would find none open.
   later = tx.all<LaterPackage>("""
     select * from {me.packages()}
-    where food_id = {food_id} and not is_private and not is_shared and id > {package_id}
+    where food_id = {food_id} and not is_private and shared_on is null and id > {package_id}
     order by id limit {ticks.size}
     """)
   for package in later {

@@ -6,6 +6,7 @@ import sql { Row }
 import time { Date }
 import server/db { Tx }
 import server/http
+import server/row
 import server/verbs { Verbs }
 import ./absences
 import ./access { Bearer, Housemate }
@@ -32,6 +33,11 @@ fn throw_out(me: Housemate, edit tx: Tx, id: Int, report: Report) -> Spoilage {
   spoiled_on = days.not_in_future("spoiled_on", report.spoiled_on else package.spoiled_on, me.today)
   if spoiled_on < package.bought_on {
     fail error.with_field(error.bad_request("That's before it was bought."), "spoiled_on")
+  }
+
+  shared_on = row.required(tx.one<Date?>("select shared_on from {me.packages()} where id = {id}"))
+  if shared_on is some(day) and spoiled_on < day {
+    fail error.with_field(error.bad_request("That's before it was shared."), "spoiled_on")
   }
 
   is_eaten_later = was_eaten_after(me, edit tx, id, spoiled_on)
@@ -96,11 +102,12 @@ data Loss is Row {
   owner_id: Int,
   cents_left: Cents,
   bought_on: Date,
+  shared_on: Date?,
   spoiled_on: Date,
 }
 
 fn Loss.spoiled(self) -> Spoiled {
-  on_shelf = absences.between(@bought_on, @spoiled_on)
+  on_shelf = absences.between(@shared_on else @bought_on, @spoiled_on)
   Spoiled { buyer_id: @buyer_id, owner_id: @owner_id, cents: @cents_left, on_shelf }
 }
 

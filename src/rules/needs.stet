@@ -58,11 +58,11 @@ fn days_home(resident: Resident, days: Days) -> List<DayNumber> {
 // What a housemate had of a food on its past days at home, and how many days they're home.
 pub data Appetite { specks: TotalSpecks, past_days: Size, coming_days: Size }
 
-// A food's past days begin no earlier than its first communal package.
-pub fn Calendar.appetite(self, specks: TotalSpecks, first_bought_on: DayNumber) -> Appetite {
+// A food's past days begin no earlier than the day when it first had a communal package.
+pub fn Calendar.appetite(self, specks: TotalSpecks, communal_since: DayNumber) -> Appetite {
   Appetite {
     specks,
-    past_days: @past.count(day => day >= first_bought_on),
+    past_days: @past.count(day => day >= communal_since),
     coming_days: @coming.size,
   }
 }

@@ -3,7 +3,7 @@ const gram = 1000 * milligram
 test "a calendar has the 28 days before today, and the coming ones from today" {
   calendar = Calendar(Resident(1, 0, [Days { first: 74, last: 100 }]), today: 100, horizon: 3)
   expect calendar.past == [72, 73] and calendar.coming == [101, 102]
-  expect calendar.appetite(5, first_bought_on: 73)
+  expect calendar.appetite(5, communal_since: 73)
     == Appetite { specks: 5, past_days: 1, coming_days: 2 }
 }
 

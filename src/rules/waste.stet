@@ -43,7 +43,7 @@ pub fn Resident.was_home(self, days: Days) -> Bool {
   first_home <= days.last
 }
 
-// What was left of a communal package, and the days from its purchase to its spoiling.
+// What was left of a communal package, and the days from its purchase or sharing to its spoiling.
 pub data Spoiled { buyer_id: Int, owner_id: Int, cents: Cents, on_shelf: Days }
 
 // Returns what each resident owes the owner. The owner's own share is a debt to themselves.
