@@ -2533,6 +2533,33 @@ test "a shared carton's loss falls on just those who were home while it was comm
   })
 }
 
+// ## Forgotten purchases
+
+test "a purchase from before the list's day ticks nothing off, and stays its buyer's" {
+  with_kitchen((ann, bo, cy) => {
+    _ = ann.buy_carton(day: -3)
+    bo.have_milk(1000, day: -1)
+    expect ann.draw_up() == [(milk, bo.id, ann.id)]
+    expect ann.owner_of(bo.buy_carton(day: -10)) == bo.id and ann.ticks() == [0]
+
+    cys = cy.buy_carton()
+    expect ann.ticks() == [cys]
+    expect cy.delete("/packages/{cys}").status() == 204 and ann.ticks() == [0]
+
+    bos = bo.buy_carton()
+    expect ann.ticks() == [bos] and ann.owner_of(bos) == ann.id and ann.balances() == [0, 0, 0]
+  })
+}
+
+test "a forgotten purchase ticks nothing off when an earlier one is undone" {
+  with_an_errand((ann, bo, cy) => {
+    cys = cy.buy_carton()
+    _ = (bo.buy_carton(day: -1), bo.buy_carton(day: -1))
+    anns = ann.buy_carton()
+    expect cy.delete("/packages/{cys}").status() == 204 and ann.ticks() == [anns]
+  })
+}
+
 // ## Any sequence of steps
 
 type Seat = Int where 0 <= it <= 2
