@@ -2910,7 +2910,9 @@ test "purchases and undos tick off a long list as in a plain kitchen" (steps: Sh
   set_time_limit(20m)
   with_server(() => {
     var twins = Twins([1, 1, 2])
-    for step in long_list { twins.take_step(step) }
+
+    // Two days on, half of the purchases are dated before the list.
+    for step in long_list + [:next_day, :next_day] { twins.take_step(step) }
     expect twins.plain.list.size == 8
     for step in steps {
       twins.take_step(match step {
@@ -3030,7 +3032,11 @@ test "meals use the same food whether they're logged before or after a later day
   })
 }
 
-type Receipt = logged(buyer: Seat, is_private: Bool) | undone(Nth)
+type Receipt =
+  | logged(buyer: Seat, is_private: Bool, nth_day: Few)
+  | forgotten(Seat, Few)
+  | undone(Nth)
+
 type Receipts = List<Receipt> where 6 <= it.size <= 10
 
 test "an item is ticked off by the first communal purchase since the list that still stands" (
@@ -3041,13 +3047,22 @@ test "an item is ticked off by the first communal purchase since the list that s
     mates = [ann, bo, cy]
     raid_the_fridge(ann, bo, cy)
     _ = (ann.draw_up(), ann.buy(eggs, "6 piece", 180))
+    move_clock(48h)
 
+    // Each has its buyer, whether it doesn't count, and its id.
     var standing = List<(Seat, Bool, Int)>()
-    for receipt in [Receipt.logged(0, false), :logged(1, true), :logged(2, false)] + receipts {
+    for receipt in [Receipt.logged(0, false, 1), :logged(1, true, 1), :logged(2, false, 1)]
+        + receipts {
       match receipt {
-        :logged(buyer, is_private) => {
-          standing.push((buyer, is_private, mates[buyer].buy(milk, "1 l", 120, is_private)))
+        :logged(buyer, is_private, nth_day) => {
+          id = mates[buyer].buy(milk, "1 l", 120, is_private, day_at(nth_day - 1))
+          standing.push((buyer, is_private, id))
           _ = ann.buy(rice, "1 kg", 200)
+        }
+        :forgotten(buyer, days_before) => {
+          id = mates[buyer].buy(milk, "1 l", 120, on: day_at(-days_before))
+          standing.push((buyer, true, id))
+          expect ann.owner_of(id) == mates[buyer].id
         }
         :undone(nth) => if not standing.is_empty() {
           (buyer, _, id) = standing.remove(nth % standing.size)

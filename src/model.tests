@@ -48,6 +48,7 @@ pub data Kitchen {
   packages: List<Package> = [],
   meals: List<Meal> = [],  // in the order that they were last served
   list: List<Item> = [],
+  drawn_on: Int = 0,
   bought_since_list: List<Package> = [],  // as they were bought
 }
 
@@ -398,6 +399,7 @@ pub fn Kitchen.draw_up(edit self, days: Int?) {
   }
 
   @list = []
+  @drawn_on = @today
   @bought_since_list = []
   for usual in wanted.sorted_by(package => (-package.cents, package.food)) {
     buyer = shoppers.sorted_by(who => @balance(who) + @to_buy(who))[0]
@@ -411,7 +413,9 @@ pub fn Kitchen.draw_up(edit self, days: Int?) {
 // Works out every tick afresh.
 fn Kitchen.tick_list(edit self) {
   for edit item in @list { item.package = none }
-  for package in @bought_since_list.filter(one => not one.is_private) {
+  for package in @bought_since_list.filter(
+    one => not one.is_private and one.bought_on >= @drawn_on
+  ) {
     var specks_left = package.specks
     while @next_item(package) is some(at) {
       if specks_left < @list[at].specks and specks_left < package.specks { break }
