@@ -102,6 +102,7 @@ None.
 - Items are assigned and shown dearest first, then by `food_id`, and one food's are shown in the order assigned. They go one by one to those who are home on the day that the list is drawn up, or to anyone if nobody is, so a food may be split among several buyers. A tie goes to whoever was added first.
 - An item's receiver is whoever has the most credit, counting the items before it. If handing it over wouldn't bring the two nearer to square, the buyer is its receiver.
 - A communal purchase ticks off as many of that food's open items as its exact weight holds whole, and at least one. It takes its buyer's own items first, from the top of the list, and then other people's, from the bottom.
+- A purchase that's dated before the day on which the list was drawn up ticks nothing off, even after an undo, and is never handed over. A list that an older build stored has no such day.
 - If it ticks off any of the buyer's own, the whole package becomes the communal food of the first one's receiver, and its price counts as a favor to them. That's tested again with the real price and the balances of that moment, and otherwise the buyer keeps it.
 - After a purchase is undone, the ticks are as if only the remaining purchases had been logged since the list was drawn up, in the order logged. No package changes its owner. A list doesn't otherwise change until the next one replaces it.
 

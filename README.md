@@ -86,7 +86,7 @@ Bodies are JSON, and a field with `?` is optional. Days look like `2027-03-01`, 
 | `POST /absences`, `GET /absences`, `DELETE /absences/:id` | The caller is away from `first_day` through `last_day`. The list has everyone's |
 | `GET /balances` | Each balance, with credits positive, and the debts that are left once circles are canceled |
 | `GET /forecast` | Looks at `days` (7), from 1 to 31, beginning with today. Gives each restocked communal food's `grams_needed`, `grams_in_stock`, and the `packages` to buy, which is at most 20 |
-| `POST /shopping-list`, `GET /shopping-list` | Draws up the next list, or shows the last. With `days?`, it has an item for each package of that forecast, and otherwise one for each food that's running low. To tick an item off, log its purchase |
+| `POST /shopping-list`, `GET /shopping-list` | Draws up the next list, or shows the last. With `days?`, it has an item for each package of that forecast, and otherwise one for each food that's running low. To tick an item off, log its purchase. One that's dated before the list's day doesn't count |
 
 A late meal that finds too little left has that food served again to the meals of later days, which may move them to other packages. So does a report of spoiling, if one of those meals used the package. One request may take back up to 2,000 portions for that, where a portion is what one eater had from one package in one meal. Past that, it gets 409 `too_late`.
 
@@ -122,7 +122,7 @@ The rest is only tested. The proofs stop at the database, so that includes loadi
 - **Sharing.** Who may share a package and when, and that it changes no balance or meal and ticks nothing off.
 - **Balances.** Turning portions, losses and replacements into favors, counting a spoiled package's days on the shelf from its purchase or its sharing, and leaving spoiled private food as its owner's loss.
 - **The forecast.** What each housemate had on their days at home, leaving out private food, counting a food's past and coming days, its stock and its latest package.
-- **Shopping.** Who's at home today, what's running low on a list without `days`, turning a forecast into items, their order and ties, who owns a replacement once it's bought, and the ticks after an undo.
+- **Shopping.** Who's at home today, what's running low on a list without `days`, turning a forecast into items, their order and ties, leaving out a purchase from before the list's day, who owns a replacement once it's bought, and the ticks after an undo.
 - **Requests.** Undoing things, keeping kitchens apart, ending a replaced token, keeping a busy kitchen from holding up the others, and simultaneous or repeated requests.
 
 Random sequences of steps run on both the server and a plain kitchen (src/model.tests), with late meals, late reports, late move-ins, private food, sharing, volumes, undos and days that pass. After each step, the two have to agree on whether it's allowed, on every portion, on the shopping list and on the balances, and on the forecast whenever a list is drawn up. Other random tests expect communal meals to be accepted in any order if the food had been bought, a late report to leave the same food as one that's on time, a refusal of either to change no row, a list that's been bought to leave enough with none to spare, private meals to leave the forecast as it was and sharing the rest to leave the need, a shared package's loss to fall on just those who were home since its sharing, others' late meals to get no more than was shared, and nothing that's logged later to change a meal that had a package before it was shared.

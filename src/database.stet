@@ -294,5 +294,7 @@ pub Migrations is db.Schema {
           add check (spoiled_on >= shared_on)
         """,
     ),
+    // An older list has no day, and a purchase of any day ticks it off.
+    db.step("date_errands", "alter table errand add drawn_on date"),
   ]
 }

@@ -939,7 +939,8 @@ test "an undo counts only communal purchases since the list, in the order logged
 
     jug = ann.buy(milk, "3 kg", 300)
     _ = (cy.buy(milk, "3 kg", 300, is_private: true), cy.buy(rice, "3 kg", 300))
-    (first, second) = (ann.buy_carton(), bo.buy(milk, "2 kg", 200, on: day_at(-3)))
+    move_clock(24h)
+    (first, second) = (ann.buy_carton(day: 1), bo.buy(milk, "2 kg", 200, on: day_at(0)))
     expect bo.delete("/packages/{before_list[0]}").status() == 204
     expect ann.ticks() == [jug, jug, jug]
 
@@ -979,8 +980,12 @@ test "a list that an older build stored keeps its items and ticks, and works as 
 
     expect bo.delete("/packages/2").status() == 204 and bo.ticks() == [0, 3]
     expect bo.delete("/packages/3").status() == 204 and bo.ticks() == [0, 0]
-    box = bo.buy(eggs, "5 g", 360)
+    box = bo.buy(eggs, "5 g", 360, on: day_at(each(0, -10)))
     expect bo.ticks() == [box, 0]
+
+    expect bo.eat([bo], milk, "1 g").status() == 201 and bo.draw_up() == [(milk, 1, 1)]
+    _ = bo.buy_carton(day: -1)
+    expect bo.ticks() == [0]
   })
 }
 
@@ -3093,7 +3098,7 @@ test "housemates who all act at once leave the books right" {
     for step in earlier { twins.take_step(step) }
 
     steps: List<Step> = [
-      :buy(1, eggs, :grams(9), 250, false, 2),
+      :buy(1, eggs, :grams(9), 250, false, 5),
       :eat([2, 1, 1], eggs, :measured(:grams(1)), 5),
       :spoil(0, 2, 3),
       :undo_meal(1, 0),

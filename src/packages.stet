@@ -73,6 +73,7 @@ fn log_purchase(me: Housemate, edit tx: Tx, new: Purchase) -> Created<PackageVie
     shopping.covered_by(me, edit tx, shopping.Purchase {
       food_id: new.food_id,
       buyer_id: me.id,
+      bought_on,
       specks,
     })
   }

@@ -1,8 +1,10 @@
 // The shopping list. It's saved when it's drawn up, so that it holds still while people shop.
 import json { Json }
 import sql { Row }
+import time { Date }
 import server/db { Tx }
 import server/http { Created }
+import server/row
 import server/verbs { Verbs }
 import ./absences
 import ./access { Bearer, Housemate }
@@ -50,6 +52,7 @@ data ErrandRow is Row {
   cents: Int,
   buyer_id: Int,
   receiver_id: Int,
+  drawn_on: Date,
 }
 
 data NewList is Json { days: Horizon? = none }
@@ -78,6 +81,7 @@ fn draw_up(
     cents: wanted[at].cents,
     buyer_id: assigned[at].buyer_id,
     receiver_id: assigned[at].receiver_id,
+    drawn_on: me.today,
   })
 
   tx.execute("delete from {me.errands()}")
@@ -95,7 +99,7 @@ fn to_buy(me: Housemate, edit tx: Tx, days: Horizon?) -> List<Stock> {
   forecast.stocks(me, edit tx).filter(stock => errands.is_running_low(stock.in_stock, stock.specks))
 }
 
-pub data Purchase is Row { food_id: Int, buyer_id: Int, specks: Specks }
+pub data Purchase is Row { food_id: Int, buyer_id: Int, bought_on: Date, specks: Specks }
 
 pub data OpenItem is Row {
   food_id: Int,
@@ -106,11 +110,14 @@ pub data OpenItem is Row {
 }
 
 // Returns the items that a communal purchase ticks off, in the order that it takes them. Whoever
-// buys the food, nobody else has to.
+// buys the food, nobody else has to. But what was bought before the list's day wasn't bought for
+// it.
 pub fn covered_by(me: Housemate, edit tx: Tx, purchase: Purchase) -> List<OpenItem> {
   open = tx.all<OpenItem>("""
     select * from {me.errands()}
-    where food_id = {purchase.food_id} and package_id is null order by place
+    where food_id = {purchase.food_id} and package_id is null
+      and (drawn_on is null or drawn_on <= {purchase.bought_on})
+    order by place
     """)
 
   // All of a food's items are the same size.
@@ -154,10 +161,12 @@ pub fn untick(me: Housemate, edit tx: Tx, food_id: Int, package_id: Int) {
   if not ticks.has(package_id) { return }
   tx.execute("update {items} set package_id = null where package_id >= {package_id}")
 
-  // Each that was bought as communal ticks off at least one item, so any more would find none open.
+  // Each of these ticks off at least one item, so any more would find none open.
+  drawn_on = row.required(tx.one<Date?>("select drawn_on from {items} limit 1"))
   later = tx.all<LaterPackage>("""
     select * from {me.packages()}
     where food_id = {food_id} and not is_private and shared_on is null and id > {package_id}
+      and ({drawn_on}::date is null or {drawn_on} <= bought_on)
     order by id limit {ticks.size}
     """)
   for package in later {
