@@ -1,0 +1,175 @@
+#!/usr/bin/env python3
+"""Times a large kitchen's requests when it's alone, and then among 5,000 small ones.
+
+It takes the built program from PROGRAM, a free port from PORT and an empty database from
+DATABASE_URL, and needs psql.
+"""
+import contextlib
+import datetime
+import json
+import os
+import subprocess
+import time
+import urllib.error
+import urllib.request
+
+ADMIN_TOKEN = "the operator's token for scripts"
+URL = f"http://127.0.0.1:{os.environ['PORT']}"
+GRAM = 240_000_000  # in specks
+TODAY = datetime.datetime.now(datetime.timezone.utc).date()
+
+
+def day(offset):
+    return str(TODAY + datetime.timedelta(days=offset))
+
+
+def call(token, method, path, body=None):
+    data = None if body is None else json.dumps(body).encode()
+    headers = {"authorization": f"Bearer {token}", "content-type": "application/json"}
+    try:
+        reply = urllib.request.urlopen(urllib.request.Request(URL + path, data, headers, method=method))
+    except urllib.error.HTTPError as refusal:
+        reply = refusal
+    return reply.status, json.loads(reply.read() or "{}")
+
+
+def sql(statements):
+    command = ["psql", os.environ["DATABASE_URL"], "-qAt1", "-v", "ON_ERROR_STOP=1", "-c", statements]
+    return subprocess.run(command, check=True, stdout=subprocess.PIPE, text=True).stdout.split()
+
+
+@contextlib.contextmanager
+def server():
+    """Each has new connections, on which Postgres has planned nothing yet."""
+    process = subprocess.Popen([os.environ["PROGRAM"]], env={**os.environ, "ADMIN_TOKEN": ADMIN_TOKEN},
+                               stdout=subprocess.DEVNULL, stderr=open("server.log", "a"))
+    try:
+        for _ in range(600):
+            with contextlib.suppress(OSError):
+                urllib.request.urlopen(URL + "/healthz")
+                break
+            time.sleep(0.1)
+        yield
+    finally:
+        process.terminate()
+        process.wait()
+
+
+class Kitchen:
+    def __init__(self):
+        founder = {"name": "Ann", "moved_in": day(-800)}
+        _, opened = call(ADMIN_TOKEN, "POST", "/kitchens", {"name": "Hall", "housemate": founder})
+        self.id, self.token, self.ann = opened["id"], opened["token"], opened["housemate_id"]
+        self.milk = call(self.token, "GET", f"/kitchens/{self.id}/foods")[1]["items"][0]["id"]
+        self.seconds = {}
+
+    def call(self, name, method, path, body=None, status=200):
+        began = time.monotonic()
+        got, reply = call(self.token, method, f"/kitchens/{self.id}{path}", body)
+        self.seconds[name] = time.monotonic() - began
+        assert got == status, (name, got, reply)
+        return reply
+
+    def eat(self, name, grams, on, status=201):
+        milk = {"food_id": self.milk, "quantity": grams, "unit": "g"}
+        meal = {"eater_ids": [self.ann], "ingredients": [milk], "eaten_on": day(on)}
+        return self.call(name, "POST", "/meals", meal, status)
+
+    def time_requests(self):
+        """Returns how long each took."""
+        self.seconds = {}
+        self.call("balances", "GET", "/balances")
+        self.call("forecast", "GET", "/forecast?days=7")
+        self.call("list", "POST", "/shopping-list", {"days": 7}, 201)
+        assert self.eat("short late meal", 900_000, -5, 409)["code"] == "not_enough"
+        return self.seconds
+
+
+def add_housemates(kitchens, count):
+    sql(f"""
+        insert into housemate (kitchen_id, name, name_key, moved_in, token_hash)
+          select id, n, n, '{day(-800)}', sha256((id || '/' || n)::bytea)
+          from kitchen, generate_series(1, {count}) n
+          where {kitchens} and n > (select count(*) from housemate where kitchen_id = kitchen.id)
+          order by id, n""")
+
+
+def large_kitchen():
+    """Ten have logged two years. Each day they buy every staple, and have 12 meals of three."""
+    kitchen = Kitchen()
+    add_housemates(f"id = {kitchen.id}", 10)
+    sql(f"""
+        create temp table purchase as
+          select nextval('package_id_seq') as id, ago, food
+          from generate_series(730, 0, -1) ago, generate_series(0, 7) food;
+        create temp table sitting as
+          select nextval('meal_id_seq') as id, ago, nth, array(
+              select {kitchen.ann} + (ago + nth + seat) % 10
+              from generate_series(1, (array[1, 1, 2, 4, 10])[1 + (ago + nth) % 5]) seat) as eaters
+          from generate_series(730, 0, -1) ago, generate_series(0, 11) nth;
+        insert into package (id, kitchen_id, food_id, buyer_id, owner_id, is_private, bought_on,
+            specks, cents, specks_left, cents_left)
+          select id, {kitchen.id}, {kitchen.milk} + food, {kitchen.ann} + id % 10, {kitchen.ann} + id % 10,
+            false, date '{TODAY}' - ago, {1000 * GRAM}, 100, food / 4 * {200 * GRAM}, food / 4 * 20
+          from purchase;
+        insert into meal (id, kitchen_id, eaten_on, logged_by, eater_ids)
+          select id, {kitchen.id}, date '{TODAY}' - ago, eaters[1], eaters from sitting;
+        insert into portion (kitchen_id, meal_id, package_id, eater_id, specks, cents)
+          select {kitchen.id}, sitting.id, purchase.id, unnest(eaters),
+            {200 * GRAM} / cardinality(eaters), 20 / cardinality(eaters)
+          from sitting join purchase using (ago) where (food + 40 - 3 * nth) % 8 < 3
+          order by sitting.id""")
+    return kitchen
+
+
+def small_kitchens():
+    """Each of 5,000 has three housemates, a carton and five meals. Returns 90 of them."""
+    callers = [Kitchen() for _ in range(90)]
+    small = f"kitchen.id >= {callers[0].id}"
+    sql("insert into kitchen (name, time_zone) select 'Flat', 'UTC' from generate_series(91, 5000)")
+    add_housemates(small, 3)
+    sql(f"""
+        insert into food (kitchen_id, name, name_key)
+          select id, n, n from kitchen, generate_series(1, 8) n where id > {callers[-1].id} order by id;
+        create temp table flat as
+          select id as kitchen_id, (select min(id) from food where kitchen_id = kitchen.id) as milk,
+            array(select id from housemate where kitchen_id = kitchen.id order by id) as people
+          from kitchen where {small};
+        insert into package (kitchen_id, food_id, buyer_id, owner_id, is_private, bought_on,
+            specks, cents, specks_left, cents_left)
+          select kitchen_id, milk, people[1], people[1], false, '{day(-6)}', {1000 * GRAM}, 100, {500 * GRAM}, 50
+          from flat;
+        insert into meal (kitchen_id, eaten_on, logged_by, eater_ids)
+          select kitchen_id, date '{TODAY}' - ago, people[1], people[1:1 + least(ago, 1)]
+          from flat, generate_series(0, 4) ago order by kitchen_id;
+        insert into portion (kitchen_id, meal_id, package_id, eater_id, specks, cents)
+          select kitchen_id, meal.id, package.id, unnest(eater_ids),
+            {100 * GRAM} / cardinality(eater_ids), 10 / cardinality(eater_ids)
+          from flat join meal using (kitchen_id) join package using (kitchen_id) order by meal.id""")
+    return callers
+
+
+def analyze():
+    """Postgres would do this by itself, within a minute."""
+    sql("analyze kitchen, housemate, food, package, meal, portion, crumb, errand")
+
+
+def expect_as_quick(alone, crowded):
+    for name, seconds in crowded.items():
+        print(f"{name:20} {alone[name]:6.2f} s alone, {seconds:6.2f} s crowded", flush=True)
+
+    # The second bound is for a machine on which a request is slow even alone.
+    assert all(seconds < max(1, 4 * alone[name]) for name, seconds in crowded.items())
+
+
+with server():
+    large = large_kitchen()
+    analyze()
+    alone = large.time_requests()
+    small = small_kitchens()
+    analyze()
+
+with server():
+    for kitchen in small:
+        kitchen.time_requests()
+    expect_as_quick(alone, large.time_requests())
