@@ -265,7 +265,7 @@ def forgiven_again():
 
 
 def shared_after_private_meals():
-    """A package is shared after 497,990 portions, and then 2,000 shared ones are served again."""
+    """A package is shared after 497,990 portions, and late meals and a report pass over kept meals."""
     kitchen = FullKitchen()
     person, (milk, eggs) = kitchen.people[0], kitchen.foods[:2]
     yesterday = datetime.datetime.now(datetime.timezone.utc).date() - datetime.timedelta(days=1)
@@ -275,7 +275,7 @@ def shared_after_private_meals():
     sql(f"""
         update package set specks = specks + {GRAM}, specks_left = {GRAM} where id = {vat};
         update package set buyer_id = {person}, owner_id = {person}, is_private = id = {vat},
-            is_shared = id <> {vat}
+            shared_on = case when id <> {vat} then bought_on end
           where id between {vat} and {first + 1999};
         with eaten as (
           insert into meal (kitchen_id, eaten_on, logged_by, eater_ids)
@@ -288,13 +288,14 @@ def shared_after_private_meals():
     sql("analyze package, portion, meal")
 
     before = kitchen.balances()
+    assert kitchen.eat([eggs], 1, 409, on="2020-01-05")["code"] == "too_late"
     assert not kitchen.call("POST", f"/packages/{vat}/share")["is_private"]
     assert kitchen.balances() == before
     assert [item["grams_needed"] for item in kitchen.call("GET", "/forecast")["items"]] == [0, 0]
 
-    kitchen.spoil(first, "2020-01-05")
-    had = sql(f"select sum(private_specks) from portion where package_id between {first} and {first + 1999}")
-    assert had == [str(1999 * GRAM)], had
+    assert kitchen.spoil(first, "2020-01-05", 409)["code"] == "eaten_later"
+    assert kitchen.eat([milk], 100_000, 409, on="2020-01-05")["code"] == "not_enough"
+    assert kitchen.eat([eggs], 1, 409, on="2020-01-05")["code"] == "not_enough"
 
 
 def longest_list():

@@ -75,13 +75,34 @@ class Kitchen:
         meal = {"eater_ids": [self.ann], "ingredients": [milk], "eaten_on": day(on)}
         return self.call(name, "POST", "/meals", meal, status)
 
+    def buy(self, name, on, is_private=False):
+        carton = {"food_id": self.milk, "quantity": 1000, "unit": "g", "cents": 100}
+        bought = self.call(name, "POST", "/packages", {**carton, "bought_on": day(on), "is_private": is_private}, 201)
+        return f"/packages/{bought['id']}"
+
     def time_requests(self):
-        """Returns how long each took."""
+        """Uses every route that reads packages or meals, and returns how long each request took."""
         self.seconds = {}
         self.call("balances", "GET", "/balances")
         self.call("forecast", "GET", "/forecast?days=7")
         self.call("list", "POST", "/shopping-list", {"days": 7}, 201)
         assert self.eat("short late meal", 900_000, -5, 409)["code"] == "not_enough"
+
+        self.call("long list", "POST", "/shopping-list", {"days": 31}, 201)
+        self.call("undo purchase", "DELETE", self.buy("purchase", 0), status=204)
+        self.call("share", "POST", self.buy("private purchase", 0, is_private=True) + "/share")
+
+        # Ann has this carton before any other, and the report moves her meal off it.
+        carton = self.buy("old purchase", -750)
+        meal = f"/meals/{self.eat('meal', 100, 0)['id']}"
+        assert self.call("late report", "PUT", carton + "/spoilage", {"spoiled_on": day(-1)})["cents"] == 100
+        for path in ["/packages", "/packages?on_shelf=true", "/meals", "/shopping-list"]:
+            self.call(path, "GET", path)
+        self.call("show package", "GET", f"/packages/{self.call('show meal', 'GET', meal)['portions'][0]['package_id']}")
+        self.call("show spoilage", "GET", carton + "/spoilage")
+        self.call("undo report", "DELETE", carton + "/spoilage", status=204)
+        self.call("undo meal", "DELETE", meal, status=204)
+        self.call("undo old purchase", "DELETE", carton, status=204)
         return self.seconds
 
 
@@ -150,16 +171,9 @@ def small_kitchens():
 
 
 def analyze():
-    """Postgres would do this by itself, within a minute."""
-    sql("analyze kitchen, housemate, food, package, meal, portion, crumb, errand")
-
-
-def expect_as_quick(alone, crowded):
-    for name, seconds in crowded.items():
-        print(f"{name:20} {alone[name]:6.2f} s alone, {seconds:6.2f} s crowded", flush=True)
-
-    # The second bound is for a machine on which a request is slow even alone.
-    assert all(seconds < max(1, 4 * alone[name]) for name, seconds in crowded.items())
+    """Postgres would do this by itself, once a tenth of a table has changed."""
+    for table in ["kitchen", "housemate", "food", "package", "meal", "portion"]:
+        sql(f"alter table {table} set (autovacuum_enabled = off); analyze {table}")
 
 
 with server():
@@ -169,7 +183,18 @@ with server():
     small = small_kitchens()
     analyze()
 
+    # Postgres takes this one for a small kitchen, as it does any but the hundred largest.
+    unnoticed = large_kitchen()
+
 with server():
     for kitchen in small:
         kitchen.time_requests()
-    expect_as_quick(alone, large.time_requests())
+    crowded, unknown = large.time_requests(), unnoticed.time_requests()
+
+print(f"{'seconds':24}  alone crowded unnoticed")
+for name in alone:
+    print(f"{name:24} {alone[name]:6.2f} {crowded[name]:7.2f} {unknown[name]:9.2f}")
+
+# The second bound is for a machine on which a request is slow even alone.
+assert all(crowded[name] < max(1, 4 * alone[name]) for name in alone)
+assert all(unknown[name] < max(2, 20 * alone[name]) for name in alone)
