@@ -127,4 +127,6 @@ The rest is only tested. The proofs stop at the database, so that includes loadi
 
 Random sequences of steps run on both the server and a plain kitchen (src/model.tests), with late meals, late reports, late move-ins, private food, sharing, volumes, undos and days that pass. After each step, the two have to agree on whether it's allowed, on every portion, on the shopping list and on the balances, and on the forecast whenever a list is drawn up. Other random tests expect communal meals to be accepted in any order if the food had been bought, a late report to leave the same food as one that's on time, a refusal of either to change no row, a list that's been bought to leave enough with none to spare, private meals to leave the forecast as it was and sharing the rest to leave the need, a shared package's loss to fall on just those who were home since its sharing, others' late meals to get no more than was shared, and nothing that's logged later to change a meal that had a package before it was shared.
 
+test/crowded.py times a kitchen with two years of history, alone and among 5,000 small ones. Either way its balances, a forecast, a list, a short late meal and a late report each take about 0.1 seconds. They take up to 0.3 if Postgres's statistics have missed that it's large.
+
 slow/largest.py fills every quota. The balances, a forecast or a list of 20,000 items then take about a second, a short meal after 49,000 crumbs one or two, and a meal that uses 50,000 packages about 15. Serving 2,000 portions again takes 1 to 4 seconds, or 15 if that uses 48,000 packages, or 12 if a third of those meals have to be forgiven. Each meal that's forgiven reads its food's whole history, so a few dozen of them, after 500,000 portions of one food, would use up the request's 30 seconds.

@@ -14,6 +14,7 @@ import server/row
 import server/row_ids
 import server/tables
 import server/verbs
+import ./plans
 
 // ## Signing in
 
@@ -83,6 +84,7 @@ pub Housemate is verbs.Caller<Bearer> {
     current = tx.find<TokenOwner>(Housemates.readable(kitchen), sender.id)
     if current != sender { fail error.new(401) }
 
+    plans.fit_each_statement(edit tx)
     time_zone = row.required(tx.one<Text>("select time_zone from {Kitchens.readable(kitchen)}"))
     Housemate { id: sender.id, today: today_in(time_zone), kitchen }
   }

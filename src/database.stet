@@ -296,5 +296,14 @@ pub Migrations is db.Schema {
     ),
     // An older list has no day, and a purchase of any day ticks it off.
     db.step("date_errands", "alter table errand add drawn_on date"),
+    // Without the kitchen in this index, Postgres may prefer portion_by_meal for one that it takes
+    // to be small, and go through all of its portions for each package.
+    db.step(
+      "index_portions_by_package_and_kitchen",
+      """
+        drop index portion_by_package;
+        create index portion_by_package on portion (package_id, kitchen_id)
+        """,
+    ),
   ]
 }

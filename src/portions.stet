@@ -6,6 +6,7 @@ import time { Date }
 import server/db { Tx }
 import ./access { Housemate, Portions }
 import ./crumbs
+import ./plans
 import ./quotas
 import ./rules/forgiving
 import ./rules/measures { Specks }
@@ -59,7 +60,7 @@ pub fn serve_meal(me: Housemate, edit tx: Tx, dishes: [Dish]) {
   }
 
   quotas.require_room(edit tx, me.portions().read_only(), quotas.portions, added: rows.size)
-  _ = tx.insert_all(me.portions(), rows)
+  plans.insert_all(edit tx, me.portions(), rows)
 }
 
 // Serves a food again to the meals of later days.
@@ -77,7 +78,7 @@ fn serve_in_turn(me: Housemate, edit tx: Tx, dishes: [Dish]) {
     // Portions are saved one dish at a time, since the next one's crumbs are found by them.
     for dish in queue {
       rows = stock.serve(me, edit tx, dish)
-      _ = tx.insert_all(me.portions(), rows)
+      plans.insert_all(edit tx, me.portions(), rows)
     }
 
     stock.save(me, edit tx)

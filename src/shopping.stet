@@ -10,6 +10,7 @@ import ./absences
 import ./access { Bearer, Housemate }
 import ./forecast { Stock }
 import ./ledger
+import ./plans
 import ./rules/errands
 import ./rules/measures { Grams, Specks, milligram }
 import ./rules/money { Cents }
@@ -85,7 +86,7 @@ fn draw_up(
   })
 
   tx.execute("delete from {me.errands()}")
-  _ = tx.insert_all(me.errands(), rows)
+  plans.insert_all(edit tx, me.errands(), rows)
   Created(show_list(me, edit tx))
 }
 
