@@ -103,7 +103,7 @@ These are proved of the functions in src/rules/, for every input on which they r
 - **Whose food.** A meal takes no private food from anyone who isn't eating. An eater has from a package only if the meal finishes all that come before it: their own private food, their own communal food, the other eaters' communal and then private food, and last everyone else's communal food, with the earliest bought first in each. Nobody has another's food while their own goes to someone else.
 - **Prices.** Each package loses just the weight and cents that were served from it, and one that a meal finishes has no cents left. A portion costs its part of the price, rounded up or down. If undone meals have left a package some odd cents over or under, a portion may be off by those too, but a meal adds none.
 - **Crumbs.** A short meal may be forgiven, and go ahead, because earlier meals took crumbs. Given which of those count, it's forgiven just if two things hold: it's short by exactly what they've taken beyond what they ate, since some meal, and all that's been forgiven would still be no more than the crumbs that were taken. A shortage that's too small to show needs no forgiving, and isn't counted in that limit.
-- **Spoiled communal food.** Its shares add up to the loss, are equal to within a cent, and fall on just those who were home on some day that it was on the shelf. If nobody was, the buyer pays.
+- **Spoiled communal food.** Given the days on which it was communal, its shares add up to the loss, are equal to within a cent, and fall on just those who were home on one of them. If nobody was, the buyer pays.
 - **Balances.** Adding favors up drops none and counts none twice. Each balance is what that housemate is owed less what they owe, over all the favors, and they add up to exactly zero. The debts that are listed come to the same balances.
 - **Circles.** Canceling them changes no balance, adds to no debt, and leaves no circle.
 - **The forecast.** A housemate is counted as home on just the days when they've moved in and aren't away, over the 28 before today and those that are forecast. Given what each had of a food, and their numbers of past and coming days at home, the need is each one's daily rate times their coming days, rounded down to a milligram and added up. Someone with no past days gets the household's rate. The packages to buy bring the stock up to the need, unless that would take more than the limit of 20. A food that's running low gets at least one, and apart from that one, none is to spare.
@@ -113,20 +113,26 @@ These are proved of the functions in src/rules/, for every input on which they r
 These are checked as it runs:
 
 - At every commit, the database checks that a package's portions and what's left of it add up to its weight and its price, that a shared package is communal, is still its buyer's and didn't spoil before its sharing, that what was had of it as private food is only taken back with its meal, that a newly forgiven shortage is covered by crumbs, and that a newly reported day of spoiling isn't before a meal that used the package.
-- Every meal checks that its packages were loaded in the order that they were bought, and that no portion is more than it was offered.
+- Every meal checks that its packages were loaded in the order that they were bought.
 
 The rest is only tested. The proofs stop at the database, so that includes loading the right rows for those functions and saving their answers:
 
 - **Meals.** Which packages are on a meal's shelf, which earlier crumbs count for it, serving it once it's forgiven, and who finished a package.
 - **Serving again.** Which meals are kept and which are taken back, their order and their weights. Each is then served by the same proved functions as a new one.
 - **Sharing.** Who may share a package and when, and that it changes no balance or meal and ticks nothing off.
-- **Balances.** Turning portions, losses and replacements into favors, counting a spoiled package's days on the shelf from its purchase or its sharing, and leaving spoiled private food as its owner's loss.
+- **Balances.** Turning portions, losses and replacements into favors, counting a spoiled package's communal days from its purchase or its sharing, and leaving spoiled private food as its owner's loss.
 - **The forecast.** What each housemate had on their days at home, leaving out private food, counting a food's past and coming days, its stock and its latest package.
 - **Shopping.** Who's at home today, what's running low on a list without `days`, turning a forecast into items, their order and ties, leaving out a purchase from before the list's day, who owns a replacement once it's bought, and the ticks after an undo.
 - **Requests.** Undoing things, keeping kitchens apart, ending a replaced token, keeping a busy kitchen from holding up the others, and simultaneous or repeated requests.
 
-Random sequences of steps run on both the server and a plain kitchen (src/model.tests), with late meals, late reports, late move-ins, private food, sharing, volumes, undos and days that pass. After each step, the two have to agree on whether it's allowed, on every portion, on the shopping list and on the balances, and on the forecast whenever a list is drawn up. Other random tests expect communal meals to be accepted in any order if the food had been bought, a late report to leave the same food as one that's on time, a refusal of either to change no row, a list that's been bought to leave enough with none to spare, private meals to leave the forecast as it was and sharing the rest to leave the need, a shared package's loss to fall on just those who were home since its sharing, others' late meals to get no more than was shared, and nothing that's logged later to change a meal that had a package before it was shared.
+Random sequences of steps run on both the server and a plain kitchen (src/model.tests), with late meals, late reports, late move-ins, private food, sharing, volumes, undos and days that pass. After each step, the two have to agree on whether it's allowed, on every portion, on the shopping list and on the balances, and on the forecast whenever a list is drawn up. Other random tests expect:
+
+- Communal meals to be accepted in any order if the food had been bought, a late report to leave the same food as one that's on time, and a refusal of either to change no row.
+- A list that's been bought to leave enough with none to spare, and only purchases from its day on to tick it off.
+- Private meals to leave the forecast as it was, and sharing the rest to leave the need.
+- Others' late meals to get no more than was shared, and no later meal, purchase or report to change a meal that had a package before it was shared.
+- A shared package's loss to fall on just those who were home since its sharing.
 
 test/crowded.py times a kitchen with two years of history, alone and among 5,000 small ones. Either way its balances, a forecast, a list, a short late meal and a late report each take about 0.1 seconds. They take up to 0.3 if Postgres's statistics have missed that it's large.
 
-slow/largest.py fills every quota. The balances, a forecast or a list of 20,000 items then take about a second, a short meal after 49,000 crumbs one or two, and a meal that uses 50,000 packages about 15. Serving 2,000 portions again takes 1 to 4 seconds, or 15 if that uses 48,000 packages, or 12 if a third of those meals have to be forgiven. Each meal that's forgiven reads its food's whole history, so a few dozen of them, after 500,000 portions of one food, would use up the request's 30 seconds.
+slow/largest.py fills every quota. The balances, a forecast, a list of 20,000 items or refusing a meal that's too late then take about a second, a short meal after 49,000 crumbs one or two, and a meal that uses 50,000 packages about 15. Serving 2,000 portions again takes 1 to 4 seconds, or 15 if that uses 48,000 packages, or 12 if a third of those meals have to be forgiven. Each meal that's forgiven reads its food's whole history, so a few dozen of them, after 500,000 portions of one food, would use up the request's 30 seconds.
