@@ -1,5 +1,5 @@
 // These tests run the real server beside an empty database, on a simulated network and clock. The
-// clock starts on 2027-03-01, just after 09:00 UTC.
+// clock starts on 2027-03-01, just after 09:00 UTC. That's day 0, and the day before it is day -1.
 import error
 import json
 import keys { FakeKeys }
@@ -29,6 +29,13 @@ fn with_token(name: Str, token: Str) -> TestClient {
 
 fn operator() -> TestClient { with_token("operator", admin_token) }
 
+fn date(day: Int) -> Text {
+  first = time.Date.of(2027, 3, 1) else panic("that's a date")
+  "{first.plus_days(day) else panic("it's a near day")}"
+}
+
+type RecentDay = Int where -4 <= it <= -1
+
 // A signed-in housemate. Their paths start from their kitchen's.
 data Mate { id: Int, home: Text, client: TestClient }
 
@@ -37,11 +44,11 @@ fn Mate.post(self, path: Str, body: Str) -> Reply { @client.post("{@home}{path}"
 fn Mate.delete(self, path: Str) -> Reply { @client.delete("{@home}{path}") }
 fn Mate.put(self, path: Str, body: Str) -> Reply { @client.put("{@home}{path}", body) }
 
-fn newcomer(name: Str, moved_in: Str) -> json.Writer {
-  json.object().put("name", name).put("moved_in", moved_in)
+fn newcomer(name: Str, moved_in: Int) -> json.Writer {
+  json.object().put("name", name).put("moved_in", date(moved_in))
 }
 
-fn open_kitchen(founder: Str, moved_in: Str = "2027-01-01") -> Mate {
+fn open_kitchen(founder: Str, moved_in: Int = -60) -> Mate {
   body =
     json.object().put("name", "{founder}'s flat").object("housemate", newcomer(founder, moved_in))
   reply = operator().post("/kitchens", body.finish())
@@ -52,7 +59,7 @@ fn open_kitchen(founder: Str, moved_in: Str = "2027-01-01") -> Mate {
   }
 }
 
-fn Mate.add(self, name: Str, moved_in: Str = "2027-01-01") -> Mate {
+fn Mate.add(self, name: Str, moved_in: Int = -60) -> Mate {
   reply = @post("/housemates", newcomer(name, moved_in).finish())
   Mate { id: reply.int_at("id"), home: @home, client: with_token(name, reply.text_at("token")) }
 }
@@ -77,7 +84,7 @@ test "only the operator opens a kitchen, in a real time zone" {
     // It's still yesterday there.
     opened = operator().post("/kitchens", body)
     kitchen = with_token("Di", opened.text_at("token")).get("/kitchens/{opened.int_at("id")}")
-    expect kitchen.text_at("housemates.0.moved_in") == "2027-02-28"
+    expect kitchen.text_at("housemates.0.moved_in") == date(-1)
   })
 }
 
@@ -183,10 +190,10 @@ fn Mate.try_buy(
   size: Str,
   cents: Int,
   is_private: Bool = false,
-  on: Str? = none,
+  day: Int? = none,
 ) -> Reply {
   body = amount(food_id, size).put("cents", cents).put("is_private", is_private)
-  @post("/packages", body.put("bought_on", on).finish())
+  @post("/packages", body.put("bought_on", day.map(date)).finish())
 }
 
 // Returns the package's id.
@@ -196,15 +203,15 @@ fn Mate.buy(
   size: Str,
   cents: Int,
   is_private: Bool = false,
-  on: Str? = none,
+  day: Int? = none,
 ) -> Int {
-  @try_buy(food_id, size, cents, is_private, on).int_at("id")
+  @try_buy(food_id, size, cents, is_private, day).int_at("id")
 }
 
 test "a purchase is weighed, and goes on the shelf" {
   with_kitchen((ann, bo, _) => {
     bought = ann.try_buy(eggs, "12 piece", 360)
-    expect bought.json_at("grams") == "600.000" and bought.text_at("bought_on") == "2027-03-01"
+    expect bought.json_at("grams") == "600.000" and bought.text_at("bought_on") == date(0)
     expect bought.int_at("owner_id") == ann.id and bought.json_at("is_private") == "false"
 
     _ = bo.buy(rice, "2 cup", 100, is_private: true)
@@ -219,7 +226,7 @@ test "a purchase that makes no sense is refused" {
     expect ann.try_buy(999, "1 kg", 100).text_at("code") == "unknown_food"
     expect ann.try_buy(rice, "0 kg", 100).status() == 400
     expect ann.try_buy(rice, "1 kg", -1).status() == 400
-    expect ann.try_buy(rice, "1 kg", 100, on: "2027-03-02").text_at("field") == "bought_on"
+    expect ann.try_buy(rice, "1 kg", 100, day: 1).text_at("field") == "bought_on"
     expect ann.get("/packages").int_at("items.size") == 0
   })
 }
@@ -235,8 +242,9 @@ test "only its buyer undoes a purchase" {
 
 // ## Meals
 
-fn Mate.eat(self, eaters: [Mate], food_id: Int, size: Str, on: Str? = none) -> Reply {
-  body = json.object().put("eater_ids", eaters.map(eater => eater.id)).put("eaten_on", on)
+fn Mate.eat(self, eaters: [Mate], food_id: Int, size: Str, day: Int? = none) -> Reply {
+  body =
+    json.object().put("eater_ids", eaters.map(eater => eater.id)).put("eaten_on", day.map(date))
   @post("/meals", body.raw("ingredients", "[{amount(food_id, size).finish()}]").finish())
 }
 
@@ -249,9 +257,9 @@ fn Mate.grams_left(self, food_id: Int) -> List<Text> {
 
 test "a meal takes its eaters' own food, and then the oldest communal food" {
   with_kitchen((ann, bo, cy) => {
-    _ = cy.buy(rice, "1 kg", 200, is_private: true, on: "2027-02-01")
+    _ = cy.buy(rice, "1 kg", 200, is_private: true, day: -28)
     _ = cy.buy(rice, "1 kg", 200)
-    oldest = bo.buy(rice, "1 kg", 300, on: "2027-02-20")
+    oldest = bo.buy(rice, "1 kg", 300, day: -9)
     _ = ann.buy(rice, "1 cup", 50)
 
     meal = ann.eat([ann], rice, "2 cup")
@@ -294,8 +302,8 @@ test "a meal needs eaters who live here, and food that had been bought by then" 
     expect ann.eat([], rice, "1 cup").status() == 400
     expect ann.eat([ann, ann], rice, "1 cup").status() == 400
     expect ann.eat([open_kitchen("Di")], rice, "1 cup").text_at("code") == "unknown_eater"
-    expect ann.eat([ann], rice, "1 cup", on: "2027-03-02").status() == 400
-    expect ann.eat([ann], rice, "1 cup", on: "2027-02-28").text_at("code") == "not_enough"
+    expect ann.eat([ann], rice, "1 cup", day: 1).status() == 400
+    expect ann.eat([ann], rice, "1 cup", day: -1).text_at("code") == "not_enough"
   })
 }
 
@@ -319,10 +327,10 @@ fn Mate.finishers(self, package: Int) -> List<Int> {
 
 test "a meal that's logged late doesn't take the blame from a later one" {
   with_kitchen((ann, bo, cy) => {
-    carton = ann.buy(milk, "4 cup", 120, on: "2027-02-20")
-    _ = ann.eat([ann], milk, "1 cup", on: "2027-02-28")
-    _ = bo.eat([bo], milk, "1 cup", on: "2027-02-28")
-    _ = cy.eat([cy], milk, "2 cup", on: "2027-02-24")
+    carton = ann.buy(milk, "4 cup", 120, day: -9)
+    _ = ann.eat([ann], milk, "1 cup", day: -1)
+    _ = bo.eat([bo], milk, "1 cup", day: -1)
+    _ = cy.eat([cy], milk, "2 cup", day: -5)
     expect ann.finishers(carton) == [bo.id]
     expect ann.balances() == [90, -30, -60]
   })
@@ -426,14 +434,15 @@ test "favors that run in a circle cancel" {
 
 // ## Absences
 
-fn Mate.leave(self, first_day: Str, last_day: Str) -> Reply {
-  @post("/absences", json.object().put("first_day", first_day).put("last_day", last_day).finish())
+fn Mate.leave(self, first_day: Int, last_day: Int) -> Reply {
+  body = json.object().put("first_day", date(first_day)).put("last_day", date(last_day))
+  @post("/absences", body.finish())
 }
 
 test "everyone sees an absence, and only its housemate undoes it" {
   with_kitchen((ann, bo, _) => {
-    expect bo.leave("2027-03-10", "2027-03-09").text_at("field") == "last_day"
-    id = bo.leave("2027-03-10", "9999-12-31").int_at("id")
+    expect bo.leave(9, 8).text_at("field") == "last_day"
+    id = bo.post("/absences", `{"first_day":"2027-03-10","last_day":"9999-12-31"}`).int_at("id")
     expect ann.get("/absences").int_at("items.0.housemate_id") == bo.id
     expect ann.delete("/absences/{id}").status() == 404
     expect bo.delete("/absences/{id}").status() == 204
@@ -444,16 +453,18 @@ test "everyone sees an absence, and only its housemate undoes it" {
 // The database has no year 0.
 test "a day that can't be stored is the caller's mistake" {
   with_kitchen((ann, _, _) => {
-    expect ann.leave("0000-01-01", "2027-03-09").status() == 400
-    expect ann.try_buy(rice, "1 kg", 100, on: "0000-01-01").status() == 400
+    trip = `{"first_day":"0000-01-01","last_day":"2027-03-09"}`
+    expect ann.post("/absences", trip).status() == 400
+    purchase = amount(rice, "1 kg").put("cents", 100).put("bought_on", "0000-01-01")
+    expect ann.post("/packages", purchase.finish()).status() == 400
     expect ann.post("/housemates", `{"name":"Di","moved_in":"0000-01-01"}`).status() == 400
   })
 }
 
 // ## Spoiled food
 
-fn Mate.spoil(self, package: Int, on: Str? = none) -> Reply {
-  @put("/packages/{package}/spoilage", json.object().put("spoiled_on", on).finish())
+fn Mate.spoil(self, package: Int, day: Int? = none) -> Reply {
+  @put("/packages/{package}/spoilage", json.object().put("spoiled_on", day.map(date)).finish())
 }
 
 test "what's left of spoiled communal food is shared, and leaves the shelf" {
@@ -474,18 +485,18 @@ test "what's left of spoiled communal food is shared, and leaves the shelf" {
 
 test "nobody pays for food that was bought and spoiled while they were away" {
   with_kitchen((ann, bo, cy) => {
-    package = ann.buy(milk, "1 l", 120, on: "2027-02-10")
-    _ = ann.spoil(package, on: "2027-02-20")
+    package = ann.buy(milk, "1 l", 120, day: -19)
+    _ = ann.spoil(package, day: -9)
     expect ann.balances() == [80, -40, -40]
 
     // Cy logs two trips afterward, which together cover those days.
-    trip = cy.leave("2027-02-15", "2027-02-20").int_at("id")
+    trip = cy.leave(-14, -9).int_at("id")
     expect ann.balances() == [80, -40, -40]
-    _ = cy.leave("2027-02-10", "2027-02-14")
+    _ = cy.leave(-19, -15)
     expect ann.balances() == [60, -60, 0]
 
     // Reporting it again keeps its day, and a newcomer doesn't inherit it.
-    expect bo.spoil(package).text_at("spoiled_on") == "2027-02-20"
+    expect bo.spoil(package).text_at("spoiled_on") == date(-9)
     _ = bo.post("/housemates", `{"name":"Di"}`)
     expect ann.balances() == [60, -60, 0, 0]
 
@@ -505,8 +516,8 @@ test "spoiled private food is its owner's loss, and only theirs to throw out" {
 
 test "food spoils between its purchase and today, and only if some is left" {
   with_kitchen((ann, _, _) => {
-    package = ann.buy(milk, "1 l", 120, on: "2027-02-10")
-    expect ann.spoil(package, on: each("2027-02-09", "2027-03-02")).status() == 400
+    package = ann.buy(milk, "1 l", 120, day: -19)
+    expect ann.spoil(package, day: each(-20, 1)).status() == 400
     _ = ann.eat([ann], milk, "1 l")
     expect ann.spoil(package).text_at("code") == "finished"
   })
@@ -524,11 +535,11 @@ test "a meal that's undone goes back into a package that has since spoiled" {
 
 test "a meal that's logged late uses its eater's own food that has spoiled since" {
   with_kitchen((ann, bo, _) => {
-    _ = ann.buy(milk, "1 l", 120, on: february(1))
-    own = bo.buy(milk, "1 l", 120, on: february(1))
-    _ = bo.spoil(own, on: february(4))
+    _ = ann.buy(milk, "1 l", 120, day: -4)
+    own = bo.buy(milk, "1 l", 120, day: -4)
+    _ = bo.spoil(own, day: -1)
 
-    expect packages_in(bo.eat([bo], milk, "500 ml", on: february(2))) == [own]
+    expect packages_in(bo.eat([bo], milk, "500 ml", day: -3)) == [own]
     expect ann.get("/packages/{own}/spoilage").int_at("cents") == 60
     expect ann.balances() == [-20, 40, -20]
   })
@@ -536,11 +547,11 @@ test "a meal that's logged late uses its eater's own food that has spoiled since
 
 test "if late meals turn out to have finished a spoiled package, nothing of it was lost" {
   with_kitchen((ann, bo, _) => {
-    carton = ann.buy(milk, "1 l", 120, on: february(1))
-    _ = ann.spoil(carton, on: february(4))
-    expect bo.eat([bo], milk, "1 l", on: february(4)).text_at("code") == "not_enough"
+    carton = ann.buy(milk, "1 l", 120, day: -4)
+    _ = ann.spoil(carton, day: -1)
+    expect bo.eat([bo], milk, "1 l", day: -1).text_at("code") == "not_enough"
 
-    meal = bo.eat([bo], milk, "1 l", on: february(3)).int_at("id")
+    meal = bo.eat([bo], milk, "1 l", day: -2).int_at("id")
     expect bo.has_finished(carton) and ann.balances() == [120, -120, 0]
     expect ann.get("/packages/{carton}/spoilage").int_at("cents") == 0
 
@@ -601,14 +612,14 @@ test "those who ate the most of others' food buy the replacements" {
 test "someone who's away today isn't sent shopping" {
   with_kitchen((ann, bo, cy) => {
     raid_the_fridge(ann, bo, cy)
-    _ = (bo.leave("2027-03-01", "2027-03-01"), cy.leave("2027-03-02", "2027-03-09"))
+    _ = (bo.leave(0, 0), cy.leave(1, 8))
     expect ann.draw_up() == [(eggs, cy.id, ann.id), (milk, cy.id, cy.id)]
   })
 }
 
 test "the list has communal food that's low or spoiled, like its latest package" {
   with_kitchen((ann, _, _) => {
-    _ = (ann.buy(rice, "1 kg", 250), ann.buy(rice, "2 kg", 400, on: "2027-02-01"))
+    _ = (ann.buy(rice, "1 kg", 250), ann.buy(rice, "2 kg", 400, day: -28))
     _ = ann.buy(eggs, "6 piece", 180, is_private: true)
     _ = (ann.eat([ann], rice, "2749 g"), ann.eat([ann], eggs, "6 piece"))
     expect ann.draw_up() == []
@@ -634,7 +645,7 @@ test "a replacement that spoils while everyone is away is its buyer's loss" {
   with_kitchen((ann, bo, cy) => {
     raid_the_fridge(ann, bo, cy)
     _ = ann.draw_up()
-    for mate in [ann, bo, cy] { _ = mate.leave("2027-03-01", "2027-03-01") }
+    for mate in [ann, bo, cy] { _ = mate.leave(0, 0) }
     replacement = bo.buy(eggs, "12 piece", 360)
     expect ann.balances() == [120, 0, -120]
     _ = ann.spoil(replacement)
@@ -707,12 +718,6 @@ test "a purchase isn't handed over if it's private, too dear, or someone else's 
 
 // ## The forecast
 
-// Day 0 is today.
-fn day_at(offset: Int) -> Text {
-  today = time.Date.of(2027, 3, 1) else panic("that's a date")
-  "{today.plus_days(offset) else panic("it's a near day")}"
-}
-
 // Returns each food's need, stock and packages.
 fn Mate.forecast(self, days: Int = 7) -> List<(measures.Grams, measures.Grams, Int)> {
   shown = @get("/forecast?days={days}")
@@ -726,18 +731,14 @@ fn Mate.forecast(self, days: Int = 7) -> List<(measures.Grams, measures.Grams, I
   )
 }
 
-fn Mate.buy_carton(self, day: Int = 0) -> Int { @buy(milk, "1000 g", 100, on: day_at(day)) }
-
-fn Mate.have_milk(self, grams: Int, day: Int) {
-  expect @eat([self], milk, "{grams} g", day_at(day)).status() == 201
-}
+fn Mate.buy_carton(self, day: Int = 0) -> Int { @buy(milk, "1000 g", 100, day: day) }
 
 // Ann bought four cartons a week ago, and yesterday Bo and Cy ate all but half of one.
 fn with_a_week_of_milk(scene: fn(Mate, Mate, Mate)) {
   with_kitchen((ann, bo, cy) => {
     for _ in 0..4 { _ = ann.buy_carton(day: -7) }
-    bo.have_milk(2100, day: -1)
-    cy.have_milk(1400, day: -1)
+    _ = bo.drink(2100, day: -1)
+    _ = cy.drink(1400, day: -1)
     expect ann.balances() == [350, -210, -140]
     scene(ann, bo, cy)
   })
@@ -755,36 +756,36 @@ test "the forecast carries on what was eaten, for a week unless it's told, and c
 
 test "nobody needs food for the days that they'll be away" {
   with_a_week_of_milk((ann, bo, _) => {
-    _ = bo.leave(day_at(2), day_at(6))
+    _ = bo.leave(2, 6)
     expect ann.forecast() == [(2000, 500, 2)]
   })
 }
 
 test "a rate goes by the days at home, and what was eaten on those" {
   with_a_week_of_milk((ann, _, cy) => {
-    trip = cy.leave(day_at(-7), day_at(-4)).int_at("id")
+    trip = cy.leave(-7, -4).int_at("id")
     expect ann.forecast() == [(5366.666, 500, 5)]
-    _ = (cy.delete("/absences/{trip}"), cy.leave(day_at(-1), day_at(-1)))
+    _ = (cy.delete("/absences/{trip}"), cy.leave(-1, -1))
     expect ann.forecast() == [(2100, 500, 2)]
   })
 }
 
 test "a newcomer needs the household's rate, once they've moved in" {
   with_a_week_of_milk((ann, _, _) => {
-    _ = ann.add("Di", moved_in: day_at(3))
+    _ = ann.add("Di", moved_in: 3)
     expect ann.forecast() == [(4166.666, 500, 4)]
   })
 }
 
 test "private food and spoiled food aren't counted as eaten, or as stock" {
   with_a_week_of_milk((ann, bo, _) => {
-    _ = bo.buy(milk, "1000 g", 100, is_private: true, on: day_at(-3))
-    bo.have_milk(700, day: -2)
+    _ = bo.buy(milk, "1000 g", 100, is_private: true, day: -3)
+    _ = bo.drink(700, day: -2)
     expect ann.spoil(4).status() == 200
     expect ann.forecast() == [(3500, 0, 4)]
 
     // Nor does an older private package give the food more past days.
-    _ = bo.buy(milk, "1000 g", 100, is_private: true, on: day_at(-20))
+    _ = bo.buy(milk, "1000 g", 100, is_private: true, day: -20)
     expect ann.forecast() == [(3500, 0, 4)]
   })
 }
@@ -792,7 +793,7 @@ test "private food and spoiled food aren't counted as eaten, or as stock" {
 test "the forecast looks back 28 days, and buys up to 20 of the latest package" {
   with_kitchen((ann, bo, _) => {
     for _ in 0..3 { _ = ann.buy_carton(day: -40) }
-    for (grams, day) in [(1000, -29), (1400, -28), (300, 0)] { bo.have_milk(grams, day) }
+    for (grams, day) in [(1000, -29), (1400, -28), (300, 0)] { _ = bo.drink(grams, day) }
     expect ann.forecast() == [(350, 300, 1)]
     _ = ann.buy(milk, "10 g", 1)
     expect ann.forecast(days: 31) == [(1550, 310, 20)]
@@ -802,7 +803,7 @@ test "the forecast looks back 28 days, and buys up to 20 of the latest package" 
 test "a food with no past days needs nothing, but is bought if it's running low" {
   with_kitchen((ann, bo, _) => {
     _ = ann.buy_carton()
-    bo.have_milk(800, day: 0)
+    _ = bo.drink(800, day: 0)
     expect ann.forecast() == [(0, 200, 1)]
     for days in ["0", "32", "1.5", "-1", "week", ""] {
       expect ann.get("/forecast?days={days}").status() == 400
@@ -813,9 +814,9 @@ test "a food with no past days needs nothing, but is bought if it's running low"
 test "the forecast has the restocked foods that have a communal package, in order" {
   with_kitchen((ann, bo, _) => {
     expect ann.forecast() == []
-    _ = (ann.buy(oil, "1 kg", 900, on: day_at(-1)), ann.buy(rice, "1 kg", 200, on: day_at(-2)))
+    _ = (ann.buy(oil, "1 kg", 900, day: -1), ann.buy(rice, "1 kg", 200, day: -2))
     _ = (ann.buy(eggs, "6 piece", 180, is_private: true), ann.buy(milk, "1 l", 120))
-    _ = (ann.eat([ann, bo], rice, "1 kg", day_at(-1)), bo.eat([bo], oil, "10 g", day_at(-1)))
+    _ = (ann.eat([ann, bo], rice, "1 kg", day: -1), bo.eat([bo], oil, "10 g", day: -1))
     expect ann.forecast() == [(0, 1033.333, 0), (3500, 0, 4), (70, 990, 0)]
 
     _ = ann.put("/foods/{rice}", `{"name":"rice","is_restocked":false}`)
@@ -850,8 +851,8 @@ test "each package of the forecast is an item, and one food is split among sever
 test "items are assigned and shown dearest first, and then by food" {
   with_a_week_of_milk((ann, bo, cy) => {
     for (food, cents) in [(oil, 100), (rice, 101)] {
-      _ = ann.buy(food, "700 g", cents, on: day_at(-7))
-      _ = ann.eat([ann], food, "700 g", day_at(-2))
+      _ = ann.buy(food, "700 g", cents, day: -7)
+      _ = ann.eat([ann], food, "700 g", day: -2)
     }
 
     list = ann.draw_up_for(days: 8)
@@ -862,7 +863,7 @@ test "items are assigned and shown dearest first, and then by food" {
 
 test "a body without days draws up the list of what's running low" {
   with_a_week_of_milk((ann, bo, _) => {
-    bo.have_milk(250, day: 0)
+    _ = bo.drink(250, day: 0)
     for body in ["", `{}`, `{"days":null}`, `{"note":"for Friday"}`] {
       expect errands_in(ann.post("/shopping-list", body)) == [(milk, bo.id, ann.id)]
     }
@@ -872,7 +873,7 @@ test "a body without days draws up the list of what's running low" {
 test "days that are out of bounds are refused, and the last list stays" {
   with_kitchen((ann, bo, _) => {
     _ = ann.buy_carton()
-    bo.have_milk(800, day: 0)
+    _ = bo.drink(800, day: 0)
     expect ann.draw_up_for(days: 7) == [(milk, bo.id, ann.id)]
 
     // Any list that's drawn up from here on would be empty.
@@ -920,8 +921,8 @@ test "a large package ticks off several items, and others once an earlier purcha
 
 test "the whole package is for the receiver of its buyer's first open item" {
   with_kitchen((ann, bo, cy) => {
-    _ = (ann.buy_carton(day: -7), cy.buy(milk, "1000 g", 150, on: day_at(-7)))
-    bo.have_milk(2000, day: -1)
+    _ = (ann.buy_carton(day: -7), cy.buy(milk, "1000 g", 150, day: -7))
+    _ = bo.drink(2000, day: -1)
     expect ann.draw_up_for(days: 7) == [(milk, bo.id, cy.id), (milk, bo.id, ann.id)]
 
     jug = bo.buy(milk, "2 kg", 200)
@@ -933,14 +934,14 @@ test "the whole package is for the receiver of its buyer's first open item" {
 
 test "an undo counts only communal purchases since the list, in the order logged" {
   with_a_week_of_milk((ann, bo, cy) => {
-    before_list = [bo.buy(milk, "1 g", 0, on: day_at(-7)), bo.buy(milk, "1 g", 0, on: day_at(-7))]
-    _ = ann.buy(milk, "1000 g", 100, on: day_at(-7))
+    before_list = [bo.buy(milk, "1 g", 0, day: -7), bo.buy(milk, "1 g", 0, day: -7)]
+    _ = ann.buy(milk, "1000 g", 100, day: -7)
     expect ann.draw_up_for(days: 9).map(item => item.1) == [bo.id, cy.id, bo.id]
 
     jug = ann.buy(milk, "3 kg", 300)
     _ = (cy.buy(milk, "3 kg", 300, is_private: true), cy.buy(rice, "3 kg", 300))
     move_clock(24h)
-    (first, second) = (ann.buy_carton(day: 1), bo.buy(milk, "2 kg", 200, on: day_at(0)))
+    (first, second) = (ann.buy_carton(day: 1), bo.buy(milk, "2 kg", 200, day: 0))
     expect bo.delete("/packages/{before_list[0]}").status() == 204
     expect ann.ticks() == [jug, jug, jug]
 
@@ -980,7 +981,7 @@ test "a list that an older build stored keeps its items and ticks, and works as 
 
     expect bo.delete("/packages/2").status() == 204 and bo.ticks() == [0, 3]
     expect bo.delete("/packages/3").status() == 204 and bo.ticks() == [0, 0]
-    box = bo.buy(eggs, "5 g", 360, on: day_at(each(0, -10)))
+    box = bo.buy(eggs, "5 g", 360, day: each(0, -10))
     expect bo.ticks() == [box, 0]
 
     expect bo.eat([bo], milk, "1 g").status() == 201 and bo.draw_up() == [(milk, 1, 1)]
@@ -989,7 +990,7 @@ test "a list that an older build stored keeps its items and ticks, and works as 
   })
 }
 
-data Snack { eater: Seat, grams: SomeGrams, days_ago: SomeDay }
+data Snack { eater: Seat, grams: SomeGrams, day: RecentDay }
 type Snacks = List<Snack> where 1 <= it.size <= 5
 
 test "once a list has been bought there's enough for its days, and no package to spare" (
@@ -1000,10 +1001,8 @@ test "once a list has been bought there's enough for its days, and no package to
   set_time_limit(10m)
   with_kitchen((ann, bo, cy) => {
     mates = [ann, bo, cy]
-    _ = ann.buy(milk, "45 g", 450, on: day_at(-4))
-    for snack in snacks {
-      mates[snack.eater].have_milk(snack.grams, day: -snack.days_ago)
-    }
+    _ = ann.buy(milk, "45 g", 450, day: -4)
+    for snack in snacks { _ = mates[snack.eater].drink(snack.grams, snack.day) }
 
     _ = bo.buy(milk, "{size} g", 30)
 
@@ -1019,18 +1018,16 @@ test "what's eaten from private packages never adds to the need" (shared: Snacks
   set_time_limit(10m)
   with_kitchen((ann, bo, cy) => {
     mates = [ann, bo, cy]
-    _ = (ann.buy(milk, "45 g", 450, on: day_at(-4)), ann.add("Di", moved_in: day_at(1)))
-    for snack in shared {
-      mates[snack.eater].have_milk(snack.grams, day: -snack.days_ago)
-    }
+    _ = (ann.buy(milk, "45 g", 450, day: -4), ann.add("Di", moved_in: 1))
+    for snack in shared { _ = mates[snack.eater].drink(snack.grams, snack.day) }
 
     before = ann.forecast()
     var cartons = List<(Mate, Int)>()
     for snack in own {
       eater = mates[snack.eater]
-      day = -2 * snack.days_ago
-      cartons.push((eater, eater.buy(milk, "9 g", 90, is_private: true, on: day_at(day))))
-      eater.have_milk(snack.grams, day)
+      day = 2 * snack.day
+      cartons.push((eater, eater.buy(milk, "9 g", 90, is_private: true, day: day)))
+      _ = eater.drink(snack.grams, day)
     }
 
     expect ann.forecast() == before
@@ -1187,17 +1184,17 @@ test "crumbs aren't forgiven again when the meals that took them are undone and 
 
 test "crumbs of food that a meal may not use don't excuse its shortage" {
   with_kitchen((ann, bo, cy) => {
-    _ = ann.buy(milk, "500 ml", 60, on: february(1))
-    (is_private, day) = each((true, 1), (false, 3))
+    _ = ann.buy(milk, "500 ml", 60, day: -4)
+    (is_private, day) = each((true, -4), (false, -2))
     for _ in 0..2 {
-      _ = cy.buy(milk, "500 ml", 60, is_private, february(day))
+      _ = cy.buy(milk, "500 ml", 60, is_private, day)
       expect cy.eat([cy], milk, "516.666 g").status() == 201
     }
 
     // Another food makes no difference.
-    _ = (ann.buy(rice, "1 kg", 200, on: february(1)), cy.eat([cy], rice, "1 cup"))
-    expect bo.eat([bo], milk, "516.668 g", on: february(2)).status() == 409
-    expect bo.eat([bo, cy], milk, "516.668 g", on: february(3)).status() == 201
+    _ = (ann.buy(rice, "1 kg", 200, day: -4), cy.eat([cy], rice, "1 cup"))
+    expect bo.eat([bo], milk, "516.668 g", day: -3).status() == 409
+    expect bo.eat([bo, cy], milk, "516.668 g", day: -2).status() == 201
   })
 }
 
@@ -1223,9 +1220,9 @@ test "a crumb that's been passed along the shelf counts for a meal that's logged
     for _ in 0..2 { _ = ann.buy(milk, "1000.001 piece", 60) }
     _ = bo.buy(milk, "1 kg", 90)
     _ = (cy.eat([cy], milk, "700 g"), cy.eat([cy], milk, "1000.002 piece"))
-    _ = (cy.buy(milk, "1 kg", 90, on: february(1)), bo.eat([bo], milk, "1 kg"))
+    _ = (cy.buy(milk, "1 kg", 90, day: -4), bo.eat([bo], milk, "1 kg"))
     expect cy.grams_left(milk)[3] == "999.999"
-    expect cy.eat([cy], milk, "1 kg", on: february(2)).status() == 201 and ann.shelf() == []
+    expect cy.eat([cy], milk, "1 kg", day: -3).status() == 201 and ann.shelf() == []
   })
 }
 
@@ -1308,13 +1305,13 @@ fn drink_in_turns(turns: [(Seat, Bool)], is_anns_private: Bool) {
     ann.count_milk_in_pieces()
     for (who, _) in turns {
       is_private = [is_anns_private, false, true][who]
-      _ = mates[who].buy(milk, "1000.001 piece", 60, is_private, february([3, 1, 1][who]))
+      _ = mates[who].buy(milk, "1000.001 piece", 60, is_private, day: [-2, -4, -4][who])
     }
 
     for at, (who, is_redone) in turns {
       is_last = turns[at + 1..].all(turn => turn.0 != who)
       extra = if is_last { turns.count(turn => turn.0 == who) } else { 0 }
-      (mate, size, day) = (mates[who], "1000.00{extra} piece", february([4, 2, 4][who]))
+      (mate, size, day) = (mates[who], "1000.00{extra} piece", [-1, -3, -1][who])
       if is_redone {
         meal = mate.eat([mate], milk, size, day).int_at("id")
         expect mate.delete("/meals/{meal}").status() == 204
@@ -1405,12 +1402,9 @@ test "a shortage that an older build forgave still counts as forgiven" {
 // This is one of the exceptions to rule 9 in NOTES.md.
 test "a meal can be refused while private food that was shared in its place is left" {
   with_kitchen((ann, bo, cy) => {
-    _ = ann.buy(milk, "100 g", 10, is_private: true, on: february(1))
-    _ = (
-      ann.buy(milk, "100 g", 10, on: february(1)),
-      ann.eat([ann, bo], milk, "100 g", february(2)),
-    )
-    expect cy.eat([cy], milk, "100 g", february(3)).text_at("code") == "not_enough"
+    _ = ann.buy(milk, "100 g", 10, is_private: true, day: -4)
+    _ = (ann.buy(milk, "100 g", 10, day: -4), ann.eat([ann, bo], milk, "100 g", day: -3))
+    expect cy.eat([cy], milk, "100 g", day: -2).text_at("code") == "not_enough"
     expect ann.grams_left(milk) == ["50.000", "50.000"]
   })
 }
@@ -1462,29 +1456,27 @@ test "eating just what was bought finishes it all, in any units" (batches: Batch
 
 // ## Serving again
 
-type Weekday = Int where 1 <= it <= 7
-
-fn last_week(day: Weekday) -> Text { "2027-02-{21 + day}" }
-
 // The first kitchen's first two packages.
 const carton_a = 1
 const carton_b = 2
 
-// Ann bought carton A on day 1, and Cy bought carton B on day 5.
+// Ann bought carton A on day -7, and Cy bought carton B on day -3.
 fn with_cartons(scene: fn(Mate, Mate, Mate)) {
   with_kitchen((ann, bo, cy) => {
-    _ = ann.buy(milk, "1000 g", 100, on: last_week(1))
-    _ = cy.buy(milk, "1000 g", 200, on: last_week(5))
+    _ = ann.buy(milk, "1000 g", 100, day: -7)
+    _ = cy.buy(milk, "1000 g", 200, day: -3)
     scene(ann, bo, cy)
   })
 }
 
-fn Mate.try_drink(self, grams: Int, day: Weekday) -> Reply {
-  @eat([self], milk, "{grams} g", last_week(day))
-}
+fn Mate.try_drink(self, grams: Int, day: Int) -> Reply { @eat([self], milk, "{grams} g", day) }
 
 // Returns the meal's id.
-fn Mate.drink(self, grams: Int, day: Weekday) -> Int { @try_drink(grams, day).int_at("id") }
+fn Mate.drink(self, grams: Int, day: Int) -> Int {
+  meal = @try_drink(grams, day)
+  expect meal.status() == 201
+  meal.int_at("id")
+}
 
 // Returns each portion's package, grams and cents.
 fn Mate.portions(self, meal: Int) -> List<(Int, measures.Grams, Int)> {
@@ -1511,8 +1503,8 @@ fn Mate.loss(self, package: Int) -> (Int, List<(Int, Int)>) {
 
 test "a late meal moves a later one on to a newer carton" {
   with_cartons((ann, bo, _) => {
-    later = bo.drink(1000, day: 6)
-    late = ann.try_drink(400, day: 2)
+    later = bo.drink(1000, day: -2)
+    late = ann.try_drink(400, day: -6)
     expect late.status() == 201 and ann.get("/meals/{late.int_at("id")}").body == late.body
     expect ann.portions(late.int_at("id")) == [(carton_a, 400, 40)]
     expect bo.portions(later) == [(carton_a, 600, 60), (carton_b, 400, 80)]
@@ -1522,11 +1514,11 @@ test "a late meal moves a later one on to a newer carton" {
 
 test "later meals are served again in the order of their days" {
   with_cartons((ann, bo, _) => {
-    (seventh, sixth, second) =
-      (bo.drink(600, day: 7), ann.drink(400, day: 6), bo.drink(700, day: 2))
-    expect bo.portions(second) == [(carton_a, 700, 70)]
-    expect bo.portions(sixth) == [(carton_a, 300, 30), (carton_b, 100, 20)]
-    expect bo.portions(seventh) == [(carton_b, 600, 120)]
+    (last, middle, late) =
+      (bo.drink(600, day: -1), ann.drink(400, day: -2), bo.drink(700, day: -6))
+    expect bo.portions(late) == [(carton_a, 700, 70)]
+    expect bo.portions(middle) == [(carton_a, 300, 30), (carton_b, 100, 20)]
+    expect bo.portions(last) == [(carton_b, 600, 120)]
     expect ann.has_finished(carton_a) and ann.balances() == [50, -190, 140]
   })
 }
@@ -1534,8 +1526,8 @@ test "later meals are served again in the order of their days" {
 test "one day's meals are served again in the order logged, and the late meal's day stays" {
   with_cartons((ann, bo, _) => {
     (same_day, first, second) =
-      (bo.drink(100, day: 2), bo.drink(500, day: 6), ann.drink(400, day: 6))
-    _ = ann.drink(600, day: 2)
+      (bo.drink(100, day: -6), bo.drink(500, day: -2), ann.drink(400, day: -2))
+    _ = ann.drink(600, day: -6)
     expect bo.portions(same_day) == [(carton_a, 100, 10)]
     expect bo.portions(first) == [(carton_a, 300, 30), (carton_b, 200, 40)]
     expect bo.portions(second) == [(carton_b, 400, 80)]
@@ -1546,12 +1538,12 @@ test "a late meal is refused if it's still short, or a later one would need priv
   with_kitchen((ann, bo, cy) => {
     (grams, is_private, reason) =
       each((1001, false, "1.000 g short."), (400, true, "400.000 g short for meal 1."))
-    _ = ann.buy(milk, "1000 g", 100, on: last_week(1))
-    _ = cy.buy(milk, "1000 g", 200, is_private, last_week(5))
-    later = bo.drink(1000, day: 6)
+    _ = ann.buy(milk, "1000 g", 100, day: -7)
+    _ = cy.buy(milk, "1000 g", 200, is_private, day: -3)
+    later = bo.drink(1000, day: -2)
 
     before = books()
-    refused = ann.try_drink(grams, day: 2)
+    refused = ann.try_drink(grams, day: -6)
     expect refused.status() == 409 and refused.text_at("code") == "not_enough"
     expect refused.contains("Food 1 is {reason}") and books() == before
     expect bo.portions(later) == [(carton_a, 1000, 100)] and ann.balances() == [100, -100, 0]
@@ -1560,9 +1552,9 @@ test "a late meal is refused if it's still short, or a later one would need priv
 
 test "a late meal that can be served from what's left moves nothing" {
   with_kitchen((ann, bo, cy) => {
-    _ = ann.buy(milk, "1000 g", 100, on: last_week(1))
-    _ = cy.buy(milk, "1000 g", 200, on: last_week(1))
-    (later, late) = (bo.drink(1000, day: 6), ann.drink(400, day: 2))
+    _ = ann.buy(milk, "1000 g", 100, day: -7)
+    _ = cy.buy(milk, "1000 g", 200, day: -7)
+    (later, late) = (bo.drink(1000, day: -2), ann.drink(400, day: -6))
     expect ann.portions(late) == [(carton_b, 400, 80)]
     expect bo.portions(later) == [(carton_a, 1000, 100)] and ann.balances() == [20, -100, 80]
   })
@@ -1570,9 +1562,9 @@ test "a late meal that can be served from what's left moves nothing" {
 
 test "a meal that's served again may use a package that it had, and that spoiled on its day" {
   with_cartons((ann, bo, cy) => {
-    later = bo.drink(1200, day: 5)
-    _ = cy.spoil(carton_b, last_week(5))
-    expect ann.portions(ann.drink(400, day: 2)) == [(carton_a, 400, 40)]
+    later = bo.drink(1200, day: -3)
+    _ = cy.spoil(carton_b, day: -3)
+    expect ann.portions(ann.drink(400, day: -6)) == [(carton_a, 400, 40)]
     expect bo.portions(later) == [(carton_a, 600, 60), (carton_b, 600, 120)]
     expect ann.loss(carton_b) == (80, [(ann.id, 27), (bo.id, 27), (cy.id, 26)])
     expect ann.balances() == [33, -207, 174]
@@ -1581,24 +1573,23 @@ test "a meal that's served again may use a package that it had, and that spoiled
 
 test "a meal that's served again gets no other package that had spoiled by its day" {
   with_cartons((ann, bo, cy) => {
-    _ = (bo.drink(1000, day: 6), cy.spoil(carton_b, last_week(each(5, 6))))
-    expect ann.try_drink(400, day: 2).text_at("code") == "not_enough"
+    _ = (bo.drink(1000, day: -2), cy.spoil(carton_b, day: each(-3, -2)))
+    expect ann.try_drink(400, day: -6).text_at("code") == "not_enough"
   })
 }
 
 test "a meal that's served again keeps its weight, its other foods and all else" {
   with_cartons((ann, bo, cy) => {
-    _ = ann.buy(rice, "1 kg", 300, on: last_week(1))
+    _ = ann.buy(rice, "1 kg", 300, day: -7)
     both = "[{amount(milk, "4 cup").finish()},{amount(rice, "500 g").finish()}]"
-    body =
-      json.object().put("name", "Pudding").put("eater_ids", [bo.id]).put("eaten_on", last_week(6))
+    body = json.object().put("name", "Pudding").put("eater_ids", [bo.id]).put("eaten_on", date(-2))
     later = cy.post("/meals", body.raw("ingredients", both).finish()).int_at("id")
     (listed, list) = (ann.get("/meals").json_at("items.0"), ann.post("/shopping-list", "").body)
 
     // Served again, Bo's rice would come from his own bag, and his cups would be lighter.
-    _ = bo.buy(rice, "1 kg", 900, on: last_week(4))
+    _ = bo.buy(rice, "1 kg", 900, day: -4)
     _ = ann.put("/foods/{milk}", `{"name":"milk","grams_per_cup":100}`)
-    expect ann.eat_both([ann], 400, 100, last_week(2)).status() == 201
+    expect ann.eat_both([ann], 400, 100, day: -6).status() == 201
     expect bo.portions(later) == [(carton_a, 600, 60), (carton_b, 392, 79), (3, 500, 150)]
     expect ann.get("/meals").json_at("items.1") == listed and ann.get("/shopping-list").body == list
   })
@@ -1606,9 +1597,9 @@ test "a meal that's served again keeps its weight, its other foods and all else"
 
 test "a meal that's served again doesn't count the crumb that it took as eaten" {
   with_kitchen((ann, bo, cy) => {
-    _ = (ann.buy(milk, "1 l", 100, on: last_week(1)), cy.buy(milk, "1 l", 200, on: last_week(5)))
-    _ = bo.eat([bo], milk, "1033.333 g", last_week(6))
-    expect ann.eat([ann], milk, "1 l", last_week(2)).status() == 201 and bo.has_finished(carton_b)
+    _ = (ann.buy(milk, "1 l", 100, day: -7), cy.buy(milk, "1 l", 200, day: -3))
+    _ = bo.eat([bo], milk, "1033.333 g", day: -2)
+    expect ann.eat([ann], milk, "1 l", day: -6).status() == 201 and bo.has_finished(carton_b)
     expect test_db.rows("select meal_id, specks from crumb") == [["1", "80000"]]
   })
 }
@@ -1616,41 +1607,40 @@ test "a meal that's served again doesn't count the crumb that it took as eaten" 
 // The late meal is logged last, but its crumb isn't among the latest, which explain the shortage.
 test "crumbs count in the order that meals were served, and not logged" {
   with_kitchen((ann, bo, cy) => {
-    _ = ann.buy(milk, "1 l", 120, on: last_week(1))
-    for _ in 0..3 { _ = cy.buy(milk, "500 ml", 60, on: last_week(5)) }  // 1550 g in all
-    for size in ["516.666 g", "516.666 g", "516.668 g"] {
-      _ = bo.eat([bo], milk, size, last_week(6))
-    }
+    _ = ann.buy(milk, "1 l", 120, day: -7)
+    for _ in 0..3 { _ = cy.buy(milk, "500 ml", 60, day: -3) }  // 1550 g in all
+    for size in ["516.666 g", "516.666 g", "516.668 g"] { _ = bo.eat([bo], milk, size, day: -2) }
 
-    expect ann.eat([ann], milk, "1033.333 g", last_week(2)).status() == 201
+    expect ann.eat([ann], milk, "1033.333 g", day: -6).status() == 201
     expect ann.shelf() == [] and ann.balances() == [0, -180, 180]
   })
 }
 
 test "a meal that was forgiven takes its whole weight when it's served again from enough" {
   with_kitchen((ann, bo, cy) => {
-    for _ in 0..3 { _ = ann.buy(milk, "500 ml", 60, on: last_week(1)) }
-    for _ in 0..2 { _ = bo.eat([bo], milk, "516.666 g", last_week(1)) }
-    forgiven = bo.eat([bo], milk, "516.668 g", last_week(6)).int_at("id")
-    newer = cy.buy(milk, "1 kg", 100, on: last_week(5))
+    for _ in 0..3 { _ = ann.buy(milk, "500 ml", 60, day: -7) }
+    for _ in 0..2 { _ = bo.eat([bo], milk, "516.666 g", day: -7) }
+    forgiven = bo.eat([bo], milk, "516.668 g", day: -2).int_at("id")
+    newer = cy.buy(milk, "1 kg", 100, day: -3)
 
-    expect ann.eat([ann], milk, "500 ml", last_week(2)).status() == 201
+    expect ann.eat([ann], milk, "500 ml", day: -6).status() == 201
     expect bo.portions(forgiven) == [(newer, 516.668, 52)]
     expect test_db.rows("select meal_id from crumb where is_forgiven").is_empty()
   })
 }
 
 // Some milk and some rice, which are bought or eaten together.
-data Basket { grams: [Few; 2], day: SomeDay, host: Seat, guest: Seat }
+data Basket { grams: [Few; 2], day: RecentDay, host: Seat, guest: Seat }
 type Baskets = List<Basket> where 6 <= it.size <= 9
 
 fn grams_by(day: Int, baskets: [Basket], nth_food: Int) -> Int {
   baskets.filter(basket => basket.day <= day).sum(basket => basket.grams[nth_food])
 }
 
-fn Mate.eat_both(self, eaters: [Mate], milk_grams: Int, rice_grams: Int, on: Str) -> Reply {
+fn Mate.eat_both(self, eaters: [Mate], milk_grams: Int, rice_grams: Int, day: Int?) -> Reply {
   both = "[{amount(milk, "{milk_grams} g").finish()},{amount(rice, "{rice_grams} g").finish()}]"
-  body = json.object().put("eater_ids", eaters.map(eater => eater.id)).put("eaten_on", on)
+  body =
+    json.object().put("eater_ids", eaters.map(eater => eater.id)).put("eaten_on", day.map(date))
   @post("/meals", body.raw("ingredients", both).finish())
 }
 
@@ -1666,31 +1656,28 @@ test "a late meal may take back 2,000 portions in all, of the foods that it's sh
   set_time_limit(5m)
   with_cartons((ann, bo, cy) => {
     everyone = [ann, bo, cy] + List.filled_by(37, n => ann.add("Student {n}"))
-    _ = (
-      ann.buy(rice, "1040 g", 100, on: last_week(1)),
-      cy.buy(rice, "1 kg", 200, on: last_week(5)),
-    )
+    _ = (ann.buy(rice, "1040 g", 100, day: -7), cy.buy(rice, "1 kg", 200, day: -3))
 
     // The first of these isn't taken back. The others have 1,001 portions of milk, and 1,000 of
     // rice.
-    _ = ann.eat(everyone, rice, "40 g", last_week(2))
+    _ = ann.eat(everyone, rice, "40 g", day: -6)
     for _ in 0..25 {
-      expect ann.eat_both(everyone, 40, 40, last_week(6)).status() == 201
+      expect ann.eat_both(everyone, 40, 40, day: -2).status() == 201
     }
 
-    extra = bo.drink(1, day: 7)
+    extra = bo.drink(1, day: -1)
 
     before = books()
-    refused = ann.eat_both([ann], 40, 40, last_week(2))
+    refused = ann.eat_both([ann], 40, 40, day: -6)
     expect refused.status() == 409 and refused.text_at("code") == "too_late" and books() == before
 
     if each(true, false) {
       _ = bo.delete("/meals/{extra}")
     } else {
-      _ = ann.buy(rice, "40 g", 4, on: last_week(1))
+      _ = ann.buy(rice, "40 g", 4, day: -7)
     }
 
-    expect ann.eat_both([ann], 40, 40, last_week(2)).status() == 201
+    expect ann.eat_both([ann], 40, 40, day: -6).status() == 201
   })
 }
 
@@ -1702,17 +1689,17 @@ test "in any order, communal meals are refused only if more was eaten than bough
   with_kitchen((ann, bo, cy) => {
     mates = [ann, bo, cy]
 
-    // There's a purchase on each of days 1 to 3, which is about two meals' worth.
-    bought = List.filled_by(3, at => Basket { ..purchases[at], day: at + 1 })
+    // There's a purchase on each of days -4 to -2, which is about two meals' worth.
+    bought = List.filled_by(3, at => Basket { ..purchases[at], day: at - 4 })
     for basket in bought {
       for nth, food in [milk, rice] {
-        _ = mates[basket.host].buy(food, "{2 * basket.grams[nth]} g", 50, on: february(basket.day))
+        _ = mates[basket.host].buy(food, "{2 * basket.grams[nth]} g", 50, day: basket.day)
       }
     }
 
     var eaten = List<Basket>()
     for meal in meals + bought + bought {
-      fits = every day in 1..=4 {
+      fits = every day in -4..=-1 {
         every nth in 0..2 {
           grams_by(day, eaten + [meal], nth) <= 2 * grams_by(day, bought, nth)
         }
@@ -1720,7 +1707,7 @@ test "in any order, communal meals are refused only if more was eaten than bough
 
       before = books()
       eaters = Set.of([meal.host, meal.guest]).map(seat => mates[seat])
-      reply = ann.eat_both(eaters, meal.grams[0], meal.grams[1], february(meal.day))
+      reply = ann.eat_both(eaters, meal.grams[0], meal.grams[1], meal.day)
       if fits {
         expect reply.status() == 201
         eaten.push(meal)
@@ -1743,10 +1730,10 @@ test "in any order, communal meals are refused only if more was eaten than bough
 test "a late report moves later meals off the carton, even if they had emptied it" {
   with_cartons((ann, bo, cy) => {
     (grams, cents) = each((500, 100), (1000, 200))
-    _ = bo.leave(last_week(1), last_week(3))
-    later = bo.drink(grams, day: 6)
+    _ = bo.leave(-7, -5)
+    later = bo.drink(grams, day: -2)
 
-    expect ann.spoil(carton_a, last_week(3)).status() == 200
+    expect ann.spoil(carton_a, day: -5).status() == 200
     expect bo.portions(later) == [(carton_b, measures.Grams.units(1000 * grams), cents)]
     expect ann.loss(carton_a) == (100, [(ann.id, 50), (cy.id, 50)])
     expect ann.finishers(carton_a) == [] and bo.has_finished(carton_b) == (grams == 1000)
@@ -1756,15 +1743,15 @@ test "a late report moves later meals off the carton, even if they had emptied i
 
 test "a report is refused if a later meal would be short, and the meal's own day moves nothing" {
   with_kitchen((ann, bo, cy) => {
-    _ = (ann.buy(milk, "1000 g", 100, on: last_week(1)), bo.leave(last_week(1), last_week(3)))
-    later = bo.drink(400, day: 6)
+    _ = (ann.buy(milk, "1000 g", 100, day: -7), bo.leave(-7, -5))
+    later = bo.drink(400, day: -2)
 
     before = books()
-    refused = ann.spoil(carton_a, last_week(3))
+    refused = ann.spoil(carton_a, day: -5)
     expect refused.status() == 409 and refused.text_at("code") == "eaten_later"
     expect books() == before and ann.balances() == [40, -40, 0]
 
-    expect ann.spoil(carton_a, last_week(6)).status() == 200
+    expect ann.spoil(carton_a, day: -2).status() == 200
     expect bo.portions(later) == [(carton_a, 400, 40)] and ann.balances() == [80, -60, -20]
     expect ann.loss(carton_a) == (60, [(ann.id, 20), (bo.id, 20), (cy.id, 20)])
   })
@@ -1772,26 +1759,26 @@ test "a report is refused if a later meal would be short, and the meal's own day
 
 test "a report moves nothing unless a later meal used that package, which may be finished by then" {
   with_cartons((ann, bo, cy) => {
-    later = (bo.drink(1000, day: 3), bo.drink(500, day: 6)).1
-    expect ann.spoil(carton_a, last_week(3)).text_at("code") == "finished"
+    later = (bo.drink(1000, day: -5), bo.drink(500, day: -2)).1
+    expect ann.spoil(carton_a, day: -5).text_at("code") == "finished"
 
     // Served again, Bo's meal would come from his own carton.
-    _ = bo.buy(milk, "1000 g", 300, on: last_week(4))
-    expect ann.spoil(cy.buy(milk, "1000 g", 200, on: last_week(4)), last_week(4)).status() == 200
+    _ = bo.buy(milk, "1000 g", 300, day: -4)
+    expect ann.spoil(cy.buy(milk, "1000 g", 200, day: -4), day: -4).status() == 200
     expect bo.portions(later) == [(carton_b, 500, 100)]
   })
 }
 
 test "correcting a report to an earlier day moves meals, and a later day or an undo doesn't" {
   with_cartons((ann, bo, _) => {
-    (fifth, sixth) = (bo.drink(300, day: 5), bo.drink(200, day: 6))
-    expect ann.spoil(carton_a, last_week(6)).int_at("cents") == 50
-    expect ann.spoil(carton_a, last_week(5)).int_at("cents") == 70
+    (first, second) = (bo.drink(300, day: -3), bo.drink(200, day: -2))
+    expect ann.spoil(carton_a, day: -2).int_at("cents") == 50
+    expect ann.spoil(carton_a, day: -3).int_at("cents") == 70
 
-    expect ann.spoil(carton_a, last_week(7)).int_at("cents") == 70
+    expect ann.spoil(carton_a, day: -1).int_at("cents") == 70
     expect ann.delete("/packages/{carton_a}/spoilage").status() == 204
-    expect bo.portions(fifth) == [(carton_a, 300, 30)]
-      and bo.portions(sixth) == [(carton_b, 200, 40)]
+    expect bo.portions(first) == [(carton_a, 300, 30)]
+      and bo.portions(second) == [(carton_b, 200, 40)]
   })
 }
 
@@ -1800,17 +1787,17 @@ test "a report may take back 2,000 portions, counting those of the food's other 
   with_cartons((ann, bo, cy) => {
     everyone = [ann, bo, cy] + List.filled_by(37, n => ann.add("Student {n}"))
     for _ in 0..50 {
-      expect ann.eat(everyone, milk, "4 g", last_week(6)).status() == 201
+      expect ann.eat(everyone, milk, "4 g", day: -2).status() == 201
     }
 
-    extra = cy.drink(1, day: 7)
+    extra = cy.drink(1, day: -1)
 
     before = books()
-    refused = ann.spoil(carton_a, last_week(3))
+    refused = ann.spoil(carton_a, day: -5)
     expect refused.status() == 409 and refused.text_at("code") == "too_late" and books() == before
 
     _ = cy.delete("/meals/{extra}")
-    expect ann.spoil(carton_a, last_week(3)).int_at("cents") == 100
+    expect ann.spoil(carton_a, day: -5).int_at("cents") == 100
   })
 }
 
@@ -1831,17 +1818,17 @@ test "a meal that an older build left on a spoiled package stays until it's serv
   test_db.run(main, database.Migrations.steps[..19], inserts: [old_rows], () => {
     token = operator().post("/housemates/1/token", "").text_at("token")
     ann = Mate { id: 1, home: "/kitchens/1", client: with_token("Ann", token) }
-    _ = (ann.buy(milk, "10 g", 200, on: last_week(5)), ann.drink(1, day: 2))
+    _ = (ann.buy(milk, "10 g", 200, day: -3), ann.drink(1, day: -6))
     expect ann.portions(1) == [(carton_a, 5, 50)]
 
-    served_again = if each(true, false) { ann.spoil(carton_a) } else { ann.try_drink(6, day: 2) }
+    served_again = if each(true, false) { ann.spoil(carton_a) } else { ann.try_drink(6, day: -6) }
     expect served_again.status() < 300 and ann.portions(1) == [(carton_b, 5, 100)]
   })
 }
 
 test "the database refuses to have a package spoil before a meal that used it" {
   with_cartons((_, bo, _) => {
-    _ = bo.drink(400, day: 6)
+    _ = bo.drink(400, day: -2)
     with db.Pool = db.new_pool(), db.Db = test_db.of_scene() {
       expect db.transaction(
         tx => tx.execute("update package set spoiled_on = '2027-02-26' where id = {carton_a}")
@@ -1850,10 +1837,12 @@ test "the database refuses to have a package spoil before a meal that used it" {
   })
 }
 
+type EarlierDay = Int where -4 <= it <= -2
+
 test "a late report leaves the same food as one that's made on its day" (
   cartons: [(Seat, Bool); 3],
   sittings: Sittings,
-  spoiled_on: Few,
+  spoiled_on: EarlierDay,
 ) {
   set_time_limit(5m)
   with_kitchen((ann, bo, cy) => {
@@ -1862,31 +1851,31 @@ test "a late report leaves the same food as one that's made on its day" (
     (seat_of_owner, _) = cartons[spoiled]
     owner = mates[seat_of_owner]
     [milks, bags] = [milk, rice].map(food => cartons.map(((seat, is_private)) => {
-      mates[seat].buy(food, "3 g", 50, is_private, february(1))
+      mates[seat].buy(food, "3 g", 50, is_private, day: -4)
     })) else panic("there are two foods")
 
     // The milk's report is made after all of its meals, of which the last is its owner's.
-    last = Sitting { host: seat_of_owner, guest: seat_of_owner, day: 4 }
-    var eaten = List<(List<Mate>, SomeDay)>()
+    last = Sitting { host: seat_of_owner, guest: seat_of_owner, day: -1 }
+    var eaten = List<(List<Mate>, RecentDay)>()
     for sitting in sittings.sorted_by(one => one.day) + [last] {
       eaters = Set.of([sitting.host, sitting.guest]).map(seat => mates[seat])
-      if ann.eat(eaters, milk, "2 g", february(sitting.day)).status() == 201 {
+      if ann.eat(eaters, milk, "2 g", sitting.day).status() == 201 {
         eaten.push((eaters, sitting.day))
       }
     }
 
     before = books()
-    late = owner.spoil(milks[spoiled], february(spoiled_on))
+    late = owner.spoil(milks[spoiled], spoiled_on)
     expect late.status() == 200 or books() == before
 
     // The rice is the same, but its report is made on the evening that it spoiled.
     for (eaters, day) in eaten.filter(meal => meal.1 <= spoiled_on) {
-      expect ann.eat(eaters, rice, "2 g", february(day)).status() == 201
+      expect ann.eat(eaters, rice, "2 g", day).status() == 201
     }
 
-    on_time = owner.spoil(bags[spoiled], february(spoiled_on))
+    on_time = owner.spoil(bags[spoiled], spoiled_on)
     for (eaters, day) in eaten.filter(meal => meal.1 > spoiled_on) {
-      if ann.eat(eaters, rice, "2 g", february(day)).status() != 201 {
+      if ann.eat(eaters, rice, "2 g", day).status() != 201 {
         expect late.text_at("code") == "eaten_later"
         return
       }
@@ -1899,7 +1888,7 @@ test "a late report leaves the same food as one that's made on its day" (
 // ## Sharing
 
 fn Mate.buy_private_carton(self, day: Int = 0) -> Int {
-  @buy(milk, "1000 g", 100, is_private: true, on: day_at(day))
+  @buy(milk, "1000 g", 100, is_private: true, day: day)
 }
 
 fn Mate.share(self, package: Int) -> Reply { @post("/packages/{package}/share", "") }
@@ -1920,7 +1909,7 @@ test "once a private carton is shared, anyone may have it, and its owner is cred
     expect shared.int_at("owner_id") == ann.id and shared.json_at("grams_left") == "1000.000"
     expect ann.get("/packages").json_at("items.0") == shared.body and ann.balances() == [0, 0, 0]
 
-    bo.have_milk(300, day: 0)
+    _ = bo.drink(300, day: 0)
     expect ann.balances() == [30, -30, 0]
   })
 }
@@ -1928,9 +1917,9 @@ test "once a private carton is shared, anyone may have it, and its owner is cred
 test "whoever finishes a shared carton replaces it" {
   with_kitchen((ann, bo, _) => {
     carton = ann.buy_private_carton()
-    ann.have_milk(400, day: 0)
+    _ = ann.drink(400, day: 0)
     expect ann.share(carton).json_at("grams_left") == "600.000"
-    bo.have_milk(600, day: 0)
+    _ = bo.drink(600, day: 0)
     expect bo.has_finished(carton) and ann.balances() == [60, -60, 0]
     expect ann.draw_up() == [(milk, bo.id, ann.id)]
 
@@ -1942,7 +1931,7 @@ test "whoever finishes a shared carton replaces it" {
 test "a shared carton is used in the order of its purchase" {
   with_kitchen((ann, bo, cy) => {
     anns = ann.buy_private_carton(day: -5)
-    bos = bo.buy(milk, "1000 g", 200, on: day_at(-2))
+    bos = bo.buy(milk, "1000 g", 200, day: -2)
     _ = ann.share(anns)
     meal = cy.eat([cy], milk, "1200 g").int_at("id")
     expect cy.portions(meal) == [(anns, 1000, 100), (bos, 200, 40)]
@@ -1954,7 +1943,7 @@ test "anyone may report a shared carton spoiled, and everyone bears the loss" {
   with_kitchen((ann, bo, cy) => {
     carton = ann.buy_private_carton()
     _ = ann.share(carton)
-    bo.have_milk(100, day: 0)
+    _ = bo.drink(100, day: 0)
     expect cy.spoil(carton).status() == 200
     expect ann.loss(carton) == (90, [(ann.id, 30), (bo.id, 30), (cy.id, 30)])
     expect ann.balances() == [70, -40, -30]
@@ -1965,7 +1954,7 @@ test "anyone may report a shared carton spoiled, and everyone bears the loss" {
 fn with_an_errand(scene: fn(Mate, Mate, Mate)) {
   with_kitchen((ann, bo, cy) => {
     _ = ann.buy_carton(day: -7)
-    bo.have_milk(1000, day: -1)
+    _ = bo.drink(1000, day: -1)
     expect ann.draw_up_for(days: 7) == [(milk, bo.id, ann.id)]
     scene(ann, bo, cy)
   })
@@ -2014,7 +2003,7 @@ test "only its owner shares a package, and sharing it again changes nothing" {
 test "a package that's finished or spoiled stays private" {
   with_kitchen((ann, bo, _) => {
     (first, second) = (ann.buy_private_carton(day: -2), ann.buy_private_carton(day: -2))
-    ann.have_milk(1000, day: 0)
+    _ = ann.drink(1000, day: 0)
     _ = ann.spoil(second)
     for (carton, code) in [(first, "finished"), (second, "spoiled")] {
       refused = ann.share(carton)
@@ -2025,7 +2014,7 @@ test "a package that's finished or spoiled stays private" {
     expect ann.balances() == [0, 0, 0]
 
     // A late meal finishes the spoiled one too.
-    ann.have_milk(1000, day: -1)
+    _ = ann.drink(1000, day: -1)
     expect ann.has_finished(second) and ann.share(second).text_at("code") == "spoiled"
   })
 }
@@ -2071,13 +2060,13 @@ test "the database refuses to make a shared package private again, hand it over 
 
 // Gives milk a week of past days, with a free carton that spoiled at once.
 fn Mate.begin_the_week(self) {
-  expect @spoil(@buy(milk, "1000 g", 0, on: day_at(-7)), day_at(-7)).status() == 200
+  expect @spoil(@buy(milk, "1000 g", 0, day: -7), day: -7).status() == 200
 }
 
 test "what was eaten before a carton was shared doesn't add to the need, and later meals do" {
   with_kitchen((ann, bo, _) => {
     carton = ann.buy_private_carton(day: -7)
-    meal = ann.eat([ann, bo], milk, "400 g", day_at(-1))
+    meal = ann.eat([ann, bo], milk, "400 g", day: -1)
     expect ann.forecast() == [] and ann.balances() == [20, -20, 0]
 
     ann.begin_the_week()
@@ -2085,8 +2074,8 @@ test "what was eaten before a carton was shared doesn't add to the need, and lat
     expect ann.forecast() == [(0, 600, 0)] and ann.balances() == [20, -20, 0]
     expect ann.get("/meals/{meal.int_at("id")}").body == meal.body
 
-    ann.have_milk(100, day: -1)
-    bo.have_milk(200, day: -2)
+    _ = ann.drink(100, day: -1)
+    _ = bo.drink(200, day: -2)
     expect ann.forecast() == [(300, 300, 0)]
   })
 }
@@ -2094,7 +2083,7 @@ test "what was eaten before a carton was shared doesn't add to the need, and lat
 test "a shared carton gives the list its size and price only if it's the latest" {
   with_a_week_of_milk((ann, _, _) => {
     (day, forecast, cents) = each((-3, (3500, 1000, 5), 80), (-14, (3500, 1000, 3), 100))
-    _ = ann.share(ann.buy(milk, "500 g", 80, is_private: true, on: day_at(day)))
+    _ = ann.share(ann.buy(milk, "500 g", 80, is_private: true, day: day))
     expect ann.forecast().map(one => (one.0.units / 1000, one.1.units / 1000, one.2)) == [forecast]
     expect ann.try_draw_up_for("7").int_at("items.0.cents") == cents
   })
@@ -2106,7 +2095,7 @@ test "what an undone meal gives back to a shared carton is communal" {
     ann.begin_the_week()
     meal = ann.eat([ann], milk, "400 g").int_at("id")
     _ = (ann.share(carton), ann.delete("/meals/{meal}"))
-    bo.have_milk(1000, day: -1)
+    _ = bo.drink(1000, day: -1)
     expect ann.forecast() == [(1000, 0, 1)]
   })
 }
@@ -2138,9 +2127,9 @@ test "a private package that an older build stored can be shared, and its meals 
 // day -2, and has shared the rest.
 fn with_a_shared_rest(scene: fn(Mate, Mate, Mate)) {
   with_kitchen((ann, bo, cy) => {
-    _ = (ann.buy_private_carton(day: -7), cy.buy(milk, "1000 g", 200, on: day_at(-2)))
+    _ = (ann.buy_private_carton(day: -7), cy.buy(milk, "1000 g", 200, day: -2))
     ann.begin_the_week()
-    ann.have_milk(400, day: -2)
+    _ = ann.drink(400, day: -2)
     expect ann.share(carton_a).status() == 200
     scene(ann, bo, cy)
   })
@@ -2148,11 +2137,11 @@ fn with_a_shared_rest(scene: fn(Mate, Mate, Mate)) {
 
 test "another's late meal may have what was shared, but not what was eaten before that" {
   with_a_shared_rest((ann, bo, _) => {
-    bo.have_milk(600, day: -1)
+    _ = bo.drink(600, day: -1)
     before = books()
-    expect bo.eat([bo], milk, "601 g", day_at(-3)).contains("1.000 g short") and books() == before
+    expect bo.eat([bo], milk, "601 g", day: -3).contains("1.000 g short") and books() == before
 
-    bo.have_milk(600, day: -3)
+    _ = bo.drink(600, day: -3)
     expect ann.portions(1) == [(carton_a, 400, 40)] and ann.portions(2) == [(carton_b, 600, 120)]
     expect ann.forecast() == [(1200, 400, 1)] and ann.balances() == [60, -180, 120]
   })
@@ -2160,10 +2149,10 @@ test "another's late meal may have what was shared, but not what was eaten befor
 
 test "its owner's late meal can't have what was eaten before the sharing either" {
   with_a_shared_rest((ann, _, _) => {
-    refused = ann.eat([ann], milk, "800 g", day_at(-3))
+    refused = ann.eat([ann], milk, "800 g", day: -3)
     expect refused.text_at("code") == "not_enough" and refused.contains("200.000 g short")
 
-    ann.have_milk(600, day: -3)
+    _ = ann.drink(600, day: -3)
     expect ann.portions(1) == [(carton_a, 400, 40)] and ann.forecast() == [(600, 1000, 0)]
   })
 }
@@ -2171,13 +2160,13 @@ test "its owner's late meal can't have what was eaten before the sharing either"
 test "a private meal for two stays private, however often it's served again after the sharing" {
   with_kitchen((ann, bo, cy) => {
     older = ann.buy_carton(day: -7)
-    cy.have_milk(1000, day: -1)
+    _ = cy.drink(1000, day: -1)
     carton = ann.buy_private_carton(day: -4)
-    meal = ann.eat([ann, bo], milk, "400 g", day_at(-1))
+    meal = ann.eat([ann, bo], milk, "400 g", day: -1)
     _ = ann.share(carton)
 
     for grams in [1200, 1400, 1600] {
-      cy.have_milk(200, day: -5)
+      _ = cy.drink(200, day: -5)
       expect ann.get("/meals/{meal.int_at("id")}").body == meal.body
       expect ann.forecast()[0].0.units == 1000 * grams
     }
@@ -2189,17 +2178,17 @@ test "a private meal for two stays private, however often it's served again afte
 test "a meal from before the sharing has communal food if it's moved on to a shared carton" {
   with_kitchen((ann, bo, cy) => {
     _ = cy.buy_carton(day: -7)
-    ann.have_milk(1000, day: -1)
+    _ = ann.drink(1000, day: -1)
     carton = ann.buy_private_carton(day: -4)
     _ = ann.share(carton)
-    bo.have_milk(400, day: -5)
+    _ = bo.drink(400, day: -5)
     expect ann.portions(1) == [(carton, 1000, 100)] and ann.forecast() == [(1400, 600, 1)]
   })
 }
 
 test "a shared carton can't have spoiled before a private meal that used it" {
   with_a_shared_rest((ann, bo, _) => {
-    expect bo.spoil(carton_a, day_at(-3)).text_at("field") == "spoiled_on"
+    expect bo.spoil(carton_a, day: -3).text_at("field") == "spoiled_on"
     expect ann.portions(1) == [(carton_a, 400, 40)] and ann.balances() == [0, 0, 0]
   })
 }
@@ -2213,13 +2202,13 @@ test "sharing changes no meal or balance, and others' late meals never have the 
     mates = [ann, bo, cy]
 
     // Ann eats her carton down to 6 g, at times with a guest. Then Cy's milk arrives.
-    carton = ann.buy(milk, "{own.sum(snack => snack.grams) + 6} g", 101, true, day_at(-7))
+    carton = ann.buy(milk, "{own.sum(snack => snack.grams) + 6} g", 101, true, day: -7)
     meals = own.map(snack => {
       eaters = Set.of([0, snack.eater]).map(seat => mates[seat])
-      ann.eat(eaters, milk, "{snack.grams} g", day_at(-1)).int_at("id")
+      ann.eat(eaters, milk, "{snack.grams} g", day: -1).int_at("id")
     })
 
-    _ = cy.buy(milk, "60 g", 600, on: day_at(-1))
+    _ = cy.buy(milk, "60 g", 600, day: -1)
     ann.begin_the_week()
     (portions, balances) = (meals.map(meal => ann.portions(meal)), ann.balances())
     expect ann.share(carton).status() == 200
@@ -2229,7 +2218,7 @@ test "sharing changes no meal or balance, and others' late meals never have the 
     for snack in late {
       eater = mates[max(snack.eater, 1)]
       fits = early + snack.grams <= 6
-      reply = eater.eat([eater], milk, "{snack.grams} g", day_at(-1 - snack.days_ago))
+      reply = eater.eat([eater], milk, "{snack.grams} g", day: snack.day - 1)
       expect reply.status() == if fits { 201 } else { 409 }
       if fits { early += snack.grams }
     }
@@ -2242,16 +2231,16 @@ test "sharing changes no meal or balance, and others' late meals never have the 
 
 // Has milk served again after day -8, with nothing but his own private food.
 fn Mate.report_own_milk(self) {
-  bottles = [-9, -8].map(day => @buy(milk, "100 g", 10, is_private: true, on: day_at(day)))
-  @have_milk(100, day: -5)
-  expect @spoil(bottles[0], day_at(-8)).status() == 200
+  bottles = [-9, -8].map(day => @buy(milk, "100 g", 10, is_private: true, day: day))
+  _ = @drink(100, day: -5)
+  expect @spoil(bottles[0], day: -8).status() == 200
 }
 
 // Ann ate 900 g of private carton A, has since logged an older one, B, and has shared A's rest.
 fn with_an_older_private_carton(scene: fn(Mate, Mate, Mate)) {
   with_kitchen((ann, bo, cy) => {
     _ = ann.buy_private_carton(day: -5)
-    ann.have_milk(900, day: -2)
+    _ = ann.drink(900, day: -2)
     _ = (ann.buy_private_carton(day: -6), ann.share(carton_a))
     scene(ann, bo, cy)
   })
@@ -2259,9 +2248,9 @@ fn with_an_older_private_carton(scene: fn(Mate, Mate, Mate)) {
 
 test "another's late meal doesn't move a private meal off a shared carton" {
   with_an_older_private_carton((ann, bo, cy) => {
-    cy.have_milk(100, day: 0)
+    _ = cy.drink(100, day: 0)
     _ = cy.buy(milk, "100 g", 10)
-    bo.have_milk(100, day: -3)
+    _ = bo.drink(100, day: -3)
     expect ann.grams_left(milk) == ["0.000", "1000.000", "0.000"]
 
     refused = bo.eat([bo], milk, "900 g")
@@ -2280,9 +2269,9 @@ test "another's report doesn't move a private meal off a shared carton" {
 
 test "a shared carton keeps its place in the order when it's served again" {
   with_kitchen((ann, bo, cy) => {
-    _ = (ann.buy_private_carton(day: -5), cy.buy(milk, "1000 g", 500, on: day_at(-4)))
-    ann.have_milk(10, day: 0)
-    _ = (ann.share(carton_a), ann.eat([ann, bo, cy], milk, "900 g", day_at(-1)))
+    _ = (ann.buy_private_carton(day: -5), cy.buy(milk, "1000 g", 500, day: -4))
+    _ = ann.drink(10, day: 0)
+    _ = (ann.share(carton_a), ann.eat([ann, bo, cy], milk, "900 g", day: -1))
     expect ann.balances() == [30, -30, 0]
 
     cy.report_own_milk()
@@ -2293,11 +2282,11 @@ test "a shared carton keeps its place in the order when it's served again" {
 test "serving again doesn't change which of an owner's meals were private" {
   with_kitchen((ann, bo, cy) => {
     _ = bo.buy_carton(day: -7)
-    bo.have_milk(1000, day: -7)
+    _ = bo.drink(1000, day: -7)
     carton = ann.buy_private_carton(day: -7)
-    ann.have_milk(500, day: 0)
+    _ = ann.drink(500, day: 0)
     _ = ann.share(carton)
-    ann.have_milk(400, day: -1)
+    _ = ann.drink(400, day: -1)
     expect ann.forecast()[0].0 == 1400
 
     cy.report_own_milk()
@@ -2309,32 +2298,32 @@ test "no package spoils before a kept meal that used it, even a communal one" {
   with_kitchen((ann, bo, _) => {
     anns = ann.buy_private_carton(day: -5)
     bos = (bo.buy_carton(day: -5), bo.buy_carton(day: -4)).0
-    _ = (ann.eat([ann, bo], milk, "200 g", day_at(-1)), ann.share(anns))
+    _ = (ann.eat([ann, bo], milk, "200 g", day: -1), ann.share(anns))
 
     before = books()
-    refused = bo.spoil(bos, day_at(-2))
+    refused = bo.spoil(bos, day: -2)
     expect refused.status() == 409 and refused.text_at("code") == "eaten_later"
     expect books() == before
-    expect bo.spoil(bos, day_at(-1)).status() == 200 and ann.balances() == [-30, 60, -30]
+    expect bo.spoil(bos, day: -1).status() == 200 and ann.balances() == [-30, 60, -30]
   })
 }
 
 test "a meal that keeps one food keeps its crumb too, and is served its other foods again" {
   with_kitchen((ann, bo, cy) => {
     carton = ann.buy_private_carton(day: -5)
-    bottle = bo.buy(milk, "500 ml", 50, on: day_at(-5))
-    bag = bo.buy(rice, "600 g", 60, on: day_at(-5))
+    bottle = bo.buy(milk, "500 ml", 50, day: -5)
+    bag = bo.buy(rice, "600 g", 60, day: -5)
 
     // Bo's helping leaves a crumb in his bottle, which the meal takes.
     both = "[{amount(milk, "1033.332 g").finish()},{amount(rice, "600 g").finish()}]"
-    body = json.object().put("eater_ids", [ann.id, bo.id]).put("eaten_on", day_at(-1))
+    body = json.object().put("eater_ids", [ann.id, bo.id]).put("eaten_on", date(-1))
     meal = ann.post("/meals", body.raw("ingredients", both).finish()).int_at("id")
     _ = ann.share(carton)
-    cy.have_milk(400, day: 0)
+    _ = cy.drink(400, day: 0)
     _ = cy.buy(milk, "400 g", 40)
-    newer_bag = cy.buy(rice, "600 g", 120, on: day_at(-1))
+    newer_bag = cy.buy(rice, "600 g", 120, day: -1)
 
-    expect cy.eat_both([cy], 400, 600, day_at(-3)).status() == 201 and cy.has_finished(bag)
+    expect cy.eat_both([cy], 400, 600, day: -3).status() == 201 and cy.has_finished(bag)
     expect packages_in(ann.get("/meals/{meal}")) == [carton, bottle, newer_bag, newer_bag]
     expect test_db.rows("select meal_id, specks from crumb") == [["{meal}", "160000"]]
   })
@@ -2346,12 +2335,12 @@ test "kept portions don't count toward the 2,000 that may be taken back" {
     everyone = [ann, bo, cy] + List.filled_by(37, n => ann.add("Student {n}"))
     carton = ann.buy_private_carton(day: -7)
     for _ in 0..51 {
-      expect ann.eat(everyone, milk, "4 g", day_at(-1)).status() == 201
+      expect ann.eat(everyone, milk, "4 g", day: -1).status() == 201
     }
 
-    expect ann.eat([ann], milk, "800 g", day_at(-2)).text_at("code") == "too_late"
+    expect ann.eat([ann], milk, "800 g", day: -2).text_at("code") == "too_late"
     _ = ann.share(carton)
-    expect ann.eat([ann], milk, "800 g", day_at(-2)).text_at("code") == "not_enough"
+    expect ann.eat([ann], milk, "800 g", day: -2).text_at("code") == "not_enough"
   })
 }
 
@@ -2367,7 +2356,11 @@ test "the database refuses to take back what was had of a carton before it was s
 }
 
 // What's logged after a carton has been shared. A report is of a package of the reporter's own.
-type Afterthought = meal(Sitting, SomeGrams) | carton(Seat, Bool, SomeDay) | report(Seat, SomeDay)
+type Afterthought =
+  | meal(Sitting, SomeGrams)
+  | carton(Seat, Bool, RecentDay)
+  | report(Seat, RecentDay)
+
 type Afterthoughts = List<Afterthought> where 4 <= it.size <= 8
 
 test "whatever is logged later, private meals stay as they were, and no more is shared" (
@@ -2379,11 +2372,11 @@ test "whatever is logged later, private meals stay as they were, and no more is 
     mates = [ann, bo, cy]
 
     // Ann has her carton, at times with a guest, who begins with Bo's. She shares what's left.
-    carton = ann.buy(milk, "50 g", 101, is_private: true, on: day_at(-7))
-    _ = bo.buy(milk, "3 g", 30, on: day_at(-7))
+    carton = ann.buy(milk, "50 g", 101, is_private: true, day: -7)
+    _ = bo.buy(milk, "3 g", 30, day: -7)
     meals = own.map(snack => {
       eaters = Set.of([0, snack.eater]).map(seat => mates[seat])
-      ann.eat(eaters, milk, "{snack.grams} g", day_at(1 - snack.days_ago)).int_at("id")
+      ann.eat(eaters, milk, "{snack.grams} g", day: snack.day + 1).int_at("id")
     })
 
     receipts = meals.map(meal => ann.get("/meals/{meal}").body)
@@ -2392,14 +2385,14 @@ test "whatever is logged later, private meals stay as they were, and no more is 
       match afterthought {
         :meal(sitting, grams) => {
           eaters = Set.of([sitting.host, sitting.guest]).map(seat => mates[seat])
-          expect ann.eat(eaters, milk, "{3 * grams} g", day_at(-sitting.day)).status() is 201 | 409
+          expect ann.eat(eaters, milk, "{3 * grams} g", sitting.day).status() is 201 | 409
         }
-        :carton(seat, is_private, days_ago) =>
-          _ = mates[seat].buy(milk, "9 g", 90, is_private, day_at(-5 - days_ago))
-        :report(seat, days_ago) => {
-          sour = mates[seat].buy(milk, "1 g", 10, is_private: true, on: day_at(-10))
-          mates[seat].have_milk(1, day: 1 - days_ago)
-          expect mates[seat].spoil(sour, day_at(-days_ago)).status() is 200 | 409
+        :carton(seat, is_private, day) =>
+          _ = mates[seat].buy(milk, "9 g", 90, is_private, day: day - 5)
+        :report(seat, day) => {
+          sour = mates[seat].buy(milk, "1 g", 10, is_private: true, day: -10)
+          _ = mates[seat].drink(1, day + 1)
+          expect mates[seat].spoil(sour, day).status() is 200 | 409
         }
       }
 
@@ -2418,9 +2411,9 @@ test "whatever is logged later, private meals stay as they were, and no more is 
 
 test "a shared carton's days as a private one don't count for its spoiling" {
   with_kitchen((ann, bo, cy) => {
-    carton = ann.buy(milk, "1000 g", 300, is_private: true, on: day_at(-5))
-    _ = (bo.leave(day_at(-4), day_at(7)), ann.share(carton))
-    refused = cy.spoil(carton, day_at(-1))
+    carton = ann.buy(milk, "1000 g", 300, is_private: true, day: -5)
+    _ = (bo.leave(-4, 7), ann.share(carton))
+    refused = cy.spoil(carton, day: -1)
     expect refused.status() == 400 and refused.text_at("field") == "spoiled_on"
     expect cy.spoil(carton).status() == 200 and ann.balances() == [150, 0, -150]
   })
@@ -2429,9 +2422,9 @@ test "a shared carton's days as a private one don't count for its spoiling" {
 test "sharing an old scrap doesn't spread what was eaten over more days" {
   with_kitchen((ann, bo, cy) => {
     scrap = ann.buy_private_carton(day: -28)
-    ann.have_milk(950, day: -10)
+    _ = ann.drink(950, day: -10)
     _ = bo.buy_carton(day: -4)
-    for day in -4..=-1 { _ = bo.eat([bo, cy], milk, "240 g", day_at(day)) }
+    for day in -4..=-1 { _ = bo.eat([bo, cy], milk, "240 g", day) }
     expect ann.forecast() == [(1680, 40, 2)]
     expect ann.share(scrap).status() == 200 and ann.forecast() == [(1680, 90, 2)]
   })
@@ -2441,8 +2434,8 @@ test "a late meal may have a shared carton before its sharing, and counts only o
   with_kitchen((ann, bo, cy) => {
     carton = ann.buy_private_carton(day: -7)
     _ = ann.share(carton)
-    bo.have_milk(100, day: -5)
-    bo.have_milk(200, day: -2)
+    _ = bo.drink(100, day: -5)
+    _ = bo.drink(200, day: -2)
     expect ann.forecast() == [(0, 700, 0)] and ann.balances() == [30, -30, 0]
 
     _ = cy.buy_carton(day: -2)
@@ -2454,7 +2447,7 @@ test "a food's past days begin on the day that its first carton was shared" {
   with_kitchen((ann, bo, _) => {
     _ = ann.share(ann.buy_private_carton(day: -7))
     move_clock(48h)
-    bo.have_milk(100, day: 0)
+    _ = bo.drink(100, day: 0)
     expect ann.forecast() == [(350, 900, 0)]
   })
 }
@@ -2463,13 +2456,13 @@ test "the day of sharing is the kitchen's own" {
   with_server(() => {
     body = json.object().put("name", "Flat 4").put("time_zone", "Pacific/Honolulu")
     opened =
-      operator().post("/kitchens", body.object("housemate", newcomer("Ann", day_at(-9))).finish())
+      operator().post("/kitchens", body.object("housemate", newcomer("Ann", moved_in: -9)).finish())
     ann = Mate { id: 1, home: "/kitchens/1", client: with_token("Ann", opened.text_at("token")) }
 
     // It's still yesterday there.
     carton = ann.buy_private_carton(day: -5)
     _ = ann.share(carton)
-    expect [-2, -1].map(day => ann.spoil(carton, day_at(day)).status()) == [400, 200]
+    expect [-2, -1].map(day => ann.spoil(carton, day).status()) == [400, 200]
   })
 }
 
@@ -2497,15 +2490,16 @@ test "a package that an older build shared counts as shared on its day of purcha
     expect ann.balances() == [50, -50] and ann.forecast() == [(2, 5, 0)]
 
     _ = ann.buy_carton(day: -7)
-    expect ann.spoil(carton_a, day_at(-7)).status() == 200
-    expect ann.spoil(carton_b, day_at(-3)).text_at("code") == "eaten_later"
+    expect ann.spoil(carton_a, day: -7).status() == 200
+    expect ann.spoil(carton_b, day: -3).text_at("code") == "eaten_later"
     expect ann.portions(1) == [(carton_b, 5, 50)]
   })
 }
 
 // The days that someone is away.
-data Trip { first: TripDay, length: SomeDay }
+data Trip { first: TripDay, length: TripLength }
 type TripDay = Int where -3 <= it <= 2
+type TripLength = Int where 1 <= it <= 4
 
 test "a shared carton's loss falls on just those who were home while it was communal" (
   trips: [Trip; 3],
@@ -2514,10 +2508,8 @@ test "a shared carton's loss falls on just those who were home while it was comm
   set_time_limit(5m)
   with_kitchen((ann, bo, cy) => {
     mates = [ann, bo, cy]
-    carton = bo.buy(milk, "1000 g", 60, is_private: true, on: day_at(-5))
-    for seat, trip in trips {
-      _ = mates[seat].leave(day_at(trip.first), day_at(trip.first + trip.length))
-    }
+    carton = bo.buy(milk, "1000 g", 60, is_private: true, day: -5)
+    for seat, trip in trips { _ = mates[seat].leave(trip.first, trip.first + trip.length) }
 
     // Asking to share it again doesn't change the day.
     for _ in 0..days_until_report {
@@ -2525,14 +2517,14 @@ test "a shared carton's loss falls on just those who were home while it was comm
       move_clock(24h)
     }
 
-    expect cy.spoil(carton, day_at(-1)).status() == 400
+    expect cy.spoil(carton, day: -1).status() == 400
     for day in 0..=days_until_report {
       seats = [0, 1, 2].filter(seat => {
         trips[seat].first > 0 or trips[seat].first + trips[seat].length < day
       })
 
       payers: List<Int> = if seats.is_empty() { [bo.id] } else { seats.map(seat => mates[seat].id) }
-      expect cy.spoil(carton, day_at(day)).status() == 200
+      expect cy.spoil(carton, day).status() == 200
       expect ann.loss(carton) == (60, payers.map(id => (id, 60 / payers.size)))
     }
   })
@@ -2543,7 +2535,7 @@ test "a shared carton's loss falls on just those who were home while it was comm
 test "a purchase from before the list's day ticks nothing off, and stays its buyer's" {
   with_kitchen((ann, bo, cy) => {
     _ = ann.buy_carton(day: -3)
-    bo.have_milk(1000, day: -1)
+    _ = bo.drink(1000, day: -1)
     expect ann.draw_up() == [(milk, bo.id, ann.id)]
     expect ann.owner_of(bo.buy_carton(day: -10)) == bo.id and ann.ticks() == [0]
 
@@ -2572,7 +2564,8 @@ type SomeFood = Int where milk <= it <= eggs
 type SomeGrams = Int where 1 <= it <= 9
 type SomeDay = Int where 1 <= it <= 4
 
-// Day 5 is today, however many days have passed.
+// The steps begin on day 5. Their days move on with the clock, so that 5 is always today. Counting
+// from -4 to 1 would have three times as many steps drawn for tomorrow, and refused.
 type NearDay = Int where 1 <= it <= 6
 
 // A package's or a meal's place among those that the model has.
@@ -2601,11 +2594,6 @@ type Step =
 // Every step is checked, so these cover the shorter sequences too.
 type Steps = List<Step> where 20 <= it.size <= 30
 
-fn february(day: SomeDay) -> Text { "2027-02-0{day}" }
-
-// `day` is one of the model's.
-fn date_of(day: Int) -> Text { day_at(day - model.first_today) }
-
 // Returns what a request says, and what that weighs in specks.
 fn Measure.of(self, food: SomeFood) -> (Text, Int) {
   match self {
@@ -2618,21 +2606,16 @@ fn Measure.of(self, food: SomeFood) -> (Text, Int) {
 data Twins { mates: List<Mate>, plain: model.Kitchen }
 
 fn Twins.new(moved_in: [NearDay; 3]) -> Twins {
-  ann = open_kitchen("Ann", date_of(moved_in[0]))
+  move_clock(24h * model.first_today)
+  ann = open_kitchen("Ann", moved_in[0])
   _ = ann.put("/foods/{eggs}", `{"name":"eggs","grams_per_cup":220}`)
-  mates: List<Mate> = [
-    ann,
-    ann.add("Bo", date_of(moved_in[1])),
-    ann.add("Cy", date_of(moved_in[2])),
-  ]
+  mates: List<Mate> = [ann, ann.add("Bo", moved_in[1]), ann.add("Cy", moved_in[2])]
   people = List.filled_by(3, seat => model.Person { id: mates[seat].id, moved_in: moved_in[seat] })
   Twins { mates, plain: model.Kitchen { people } }
 }
 
-// Returns the model's number for the day.
+// Returns the day that a step means.
 fn Twins.day(self, day: NearDay) -> Int { day + @plain.today - model.first_today }
-
-fn Twins.date(self, day: NearDay) -> Text { date_of(@day(day)) }
 
 fn Twins.package_id(self, nth: Nth) -> Int {
   @plain.packages.get(nth % max(@plain.packages.size, 1))?.id else 0
@@ -2675,15 +2658,15 @@ fn by_weight(milligrams: Int) -> (Text, Int) {
 fn Twins.send(self, step: Step) -> Reply {
   match step {
     :buy(who, food, measure, cents, is_private, day) =>
-      @mates[who].try_buy(food, measure.of(food).0, cents, is_private, @date(day))
+      @mates[who].try_buy(food, measure.of(food).0, cents, is_private, @day(day))
     :eat(seats, food, helping, day) => {
       eaters = Set.of(seats).map(seat => @mates[seat])
-      eaters[0].eat(eaters, food, @plan(seats, food, helping, day).0, @date(day))
+      eaters[0].eat(eaters, food, @plan(seats, food, helping, day).0, @day(day))
     }
-    :spoil(who, nth, day) => @mates[who].spoil(@package_id(nth), on: @date(day))
+    :spoil(who, nth, day) => @mates[who].spoil(@package_id(nth), @day(day))
     :put_back(who, nth) => @mates[who].delete("/packages/{@package_id(nth)}/spoilage")
     :share(who, nth) => @mates[who].share(@package_id(nth))
-    :leave(who, first, last) => @mates[who].leave(@date(first), @date(last))
+    :leave(who, first, last) => @mates[who].leave(@day(first), @day(last))
     :undo_meal(who, nth) => @mates[who].delete("/meals/{@meal_id(nth)}")
     :undo_purchase(who, nth) => @mates[who].delete("/packages/{@package_id(nth)}")
     :draw_up(none) => @mates[0].post("/shopping-list", "")
@@ -2975,7 +2958,7 @@ fn expect_plain_outcome(moved_in: [NearDay; 3], steps: [Step]) {
   })
 }
 
-data Sitting { host: Seat, guest: Seat, day: SomeDay }
+data Sitting { host: Seat, guest: Seat, day: RecentDay }
 type Sittings = List<Sitting> where 2 <= it.size <= 5
 
 test "a package is finished by its latest meal, in whatever order they're logged" (
@@ -2984,12 +2967,12 @@ test "a package is finished by its latest meal, in whatever order they're logged
   set_time_limit(5m)
   with_kitchen((ann, bo, cy) => {
     mates = [ann, bo, cy]
-    carton = ann.buy(milk, "{sittings.size} cup", 120, on: february(1))
-    var latest_day = 0, latest_eaters = List<Int>()
+    carton = ann.buy(milk, "{sittings.size} cup", 120, day: -4)
+    var latest_day = -4, latest_eaters = List<Int>()
     for sitting in sittings {
       expect ann.finishers(carton) == []
       eaters = Set.of([sitting.host, sitting.guest]).map(seat => mates[seat])
-      expect ann.eat(eaters, milk, "1 cup", on: february(sitting.day)).status() == 201
+      expect ann.eat(eaters, milk, "1 cup", day: sitting.day).status() == 201
       if sitting.day >= latest_day {
         latest_day = sitting.day
         latest_eaters = eaters.map(eater => eater.id)
@@ -3002,7 +2985,7 @@ test "a package is finished by its latest meal, in whatever order they're logged
   })
 }
 
-data Carton { owner: Seat, is_private: Bool, spoiled_on: SomeDay? }
+data Carton { owner: Seat, is_private: Bool, spoiled_on: RecentDay? }
 type Cartons = List<Carton> where 2 <= it.size <= 3
 
 test "meals use the same food whether they're logged before or after a later day's spoiling" (
@@ -3017,20 +3000,20 @@ test "meals use the same food whether they're logged before or after a later day
     // The milk is logged day by day. The rice is the same, but all its spoiling is reported first.
     for carton in cartons {
       owner = mates[carton.owner]
-      milks.push(owner.buy(milk, "5 g", 50, carton.is_private, february(1)))
-      bag = owner.buy(rice, "5 g", 50, carton.is_private, february(1))
-      if carton.spoiled_on is some(day) { _ = owner.spoil(bag, february(day)) }
+      milks.push(owner.buy(milk, "5 g", 50, carton.is_private, day: -4))
+      bag = owner.buy(rice, "5 g", 50, carton.is_private, day: -4)
+      if carton.spoiled_on is some(day) { _ = owner.spoil(bag, day) }
     }
 
-    for day in 1..=4 {
+    for day in -4..=-1 {
       for at, carton in cartons {
-        if carton.spoiled_on == day { _ = mates[carton.owner].spoil(milks[at], february(day)) }
+        if carton.spoiled_on == day { _ = mates[carton.owner].spoil(milks[at], day) }
       }
 
       for sitting in sittings.filter(one => one.day == day) {
         eaters = Set.of([sitting.host, sitting.guest]).map(seat => mates[seat])
-        on_time = ann.eat(eaters, milk, "2 g", february(day))
-        expect ann.eat(eaters, rice, "2 g", february(day)).status() == on_time.status()
+        on_time = ann.eat(eaters, milk, "2 g", day)
+        expect ann.eat(eaters, rice, "2 g", day).status() == on_time.status()
         expect ann.grams_left(rice) == ann.grams_left(milk)
       }
     }
@@ -3060,12 +3043,12 @@ test "an item is ticked off by the first communal purchase since the list that s
         + receipts {
       match receipt {
         :logged(buyer, is_private, nth_day) => {
-          id = mates[buyer].buy(milk, "1 l", 120, is_private, day_at(nth_day - 1))
+          id = mates[buyer].buy(milk, "1 l", 120, is_private, day: nth_day - 1)
           standing.push((buyer, is_private, id))
           _ = ann.buy(rice, "1 kg", 200)
         }
         :forgotten(buyer, days_before) => {
-          id = mates[buyer].buy(milk, "1 l", 120, on: day_at(-days_before))
+          id = mates[buyer].buy(milk, "1 l", 120, day: -days_before)
           standing.push((buyer, true, id))
           expect ann.owner_of(id) == mates[buyer].id
         }
@@ -3113,12 +3096,12 @@ test "housemates who all act at once leave the books right" {
 
 test "late meals and a late report that arrive at once are all served" {
   with_cartons((ann, bo, cy) => {
-    _ = (cy.buy(milk, "1000 g", 300, on: last_week(5)), bo.drink(1000, day: 6))
+    _ = (cy.buy(milk, "1000 g", 300, day: -3), bo.drink(1000, day: -2))
     statuses = tasks.map_index(4, at => match at {
-      0 => ann.try_drink(300, day: 2).status()
-      1 => ann.spoil(carton_a, last_week(4)).status()
-      2 => cy.try_drink(400, day: 3).status()
-      else => bo.try_drink(500, day: 7).status()
+      0 => ann.try_drink(300, day: -6).status()
+      1 => ann.spoil(carton_a, day: -4).status()
+      2 => cy.try_drink(400, day: -5).status()
+      else => bo.try_drink(500, day: -1).status()
     })
 
     expect statuses == [201, 200, 201, 201]
@@ -3178,7 +3161,7 @@ test "a full house can all call at once, and none is refused or holds up another
       match first_kind + at % 3 {
         0 => mate.eat([mate], milk, "1 tsp")
         1 => mate.try_buy(eggs, "6 piece", 180)
-        2 => mate.leave(february(1), february(2))
+        2 => mate.leave(-4, -3)
         3 => mate.post("/shopping-list", "")
         4 => mate.post("/token", "")
         else => mate.get("/balances")
@@ -3249,7 +3232,7 @@ test "no write is saved once its token has been replaced" {
   with_kitchen((ann, first_bo, _) => {
     var bo = copy first_bo
     _ = (bo.buy(milk, "1 l", 120), bo.spoil(bo.buy(eggs, "6 piece", 180)))
-    _ = (bo.buy(rice, "1 kg", 200), bo.eat([bo], rice, "1 cup"), bo.leave(february(1), february(2)))
+    _ = (bo.buy(rice, "1 kg", 200), bo.eat([bo], rice, "1 cup"), bo.leave(-4, -3))
     _ = bo.buy_private_carton()
     milk_by_cup = amount(milk, "1 cup")
     writes: List<(Text, Text, Text)> = [
@@ -3291,7 +3274,7 @@ fn set_up_household(name: Str) -> Customer {
   _ = first.get("/packages?after={first.get("/packages?limit=1").text_at("next")}")
   for _ in 0..2 { _ = first.eat([first, second], cake, "50 g") }
   _ = first.get("/meals?after={first.get("/meals?limit=1").text_at("next")}")
-  for _ in 0..2 { _ = first.leave("2027-02-10", "2027-02-12") }
+  for _ in 0..2 { _ = first.leave(-19, -17) }
   stale = first.buy(cake, "1 piece", 90)
   _ = (first.spoil(stale), first.get("/packages/{stale}/spoilage"))
   _ = (first.eat([second], cake, "1400 g"), first.draw_up())
