@@ -48,9 +48,10 @@ fn newcomer(name: Str, moved_in: Int) -> json.Writer {
   json.object().put("name", name).put("moved_in", date(moved_in))
 }
 
-fn open_kitchen(founder: Str, moved_in: Int = -60) -> Mate {
-  body =
+fn open_kitchen(founder: Str, moved_in: Int = -60, time_zone: Str? = none) -> Mate {
+  var body =
     json.object().put("name", "{founder}'s flat").object("housemate", newcomer(founder, moved_in))
+  if time_zone is some(zone) { body = body.put("time_zone", zone) }
   reply = operator().post("/kitchens", body.finish())
   Mate {
     id: reply.int_at("housemate_id"),
@@ -70,6 +71,21 @@ fn with_kitchen(scene: fn(Mate, Mate, Mate)) {
     ann = open_kitchen("Ann")
     scene(ann, ann.add("Bo"), ann.add("Cy"))
   })
+}
+
+// Adds housemates up to the quota of 40, and returns them all.
+fn fill_the_house(mates: [Mate]) -> List<Mate> {
+  mates + List.filled_by(40 - mates.size, n => mates[0].add("Student {n}"))
+}
+
+// Returns those in these seats, once each.
+fn seated(mates: [Mate], seats: [Seat]) -> List<Mate> { Set.of(seats).map(seat => mates[seat]) }
+
+// Sends the database one transaction, behind the server's back.
+fn write_by_hand(statements: [sql.Statement]) {
+  with db.Pool = db.new_pool(), db.Db = test_db.of_scene() {
+    db.transaction(tx => for statement in statements { tx.execute(statement) })
+  }
 }
 
 // ## Kitchens and housemates
@@ -98,9 +114,9 @@ test "only its housemates see a kitchen" {
 }
 
 test "a kitchen has up to 40 housemates, with different names" {
-  with_kitchen((ann, _, _) => {
+  with_kitchen((ann, bo, cy) => {
     expect ann.post("/housemates", `{"name":" BO"}`).text_at("code") == "name_taken"
-    for n in 4..=40 { _ = ann.add("Student {n}") }
+    _ = fill_the_house([ann, bo, cy])
     expect ann.post("/housemates", `{"name":"Di"}`).text_at("code") == "over_quota"
   })
 }
@@ -111,7 +127,7 @@ test "a new token ends the last one" {
     expect bo.get("").status() == 401 and renewed.get(bo.home).status() == 200
 
     expect ann.client.post("/housemates/{bo.id}/token", "").status() == 403
-    reissued = with_token("Bo", operator().post("/housemates/{bo.id}/token", "").text_at("token"))
+    reissued = with_token("Bo", reissue(bo).text_at("token"))
     expect renewed.get(bo.home).status() == 401 and reissued.get(bo.home).status() == 200
   })
 }
@@ -242,10 +258,20 @@ test "only its buyer undoes a purchase" {
 
 // ## Meals
 
+// Each ingredient is a food and its amount.
+fn meal_body(eaters: [Mate], ingredients: [(Int, Text)], day: Int? = none) -> json.Writer {
+  json.object()
+    .put("eater_ids", eaters.map(eater => eater.id))
+    .put("eaten_on", day.map(date))
+    .raw_list("ingredients", ingredients.map(((food_id, size)) => amount(food_id, size).finish()))
+}
+
+fn Mate.cook(self, eaters: [Mate], ingredients: [(Int, Text)], day: Int? = none) -> Reply {
+  @post("/meals", meal_body(eaters, ingredients, day).finish())
+}
+
 fn Mate.eat(self, eaters: [Mate], food_id: Int, size: Str, day: Int? = none) -> Reply {
-  body =
-    json.object().put("eater_ids", eaters.map(eater => eater.id)).put("eaten_on", day.map(date))
-  @post("/meals", body.raw("ingredients", "[{amount(food_id, size).finish()}]").finish())
+  @cook(eaters, [(food_id, size)], day)
 }
 
 fn Mate.grams_left(self, food_id: Int) -> List<Text> {
@@ -274,11 +300,9 @@ test "a meal that would need someone else's private food is refused whole" {
   with_kitchen((ann, bo, _) => {
     _ = ann.buy(rice, "1 kg", 200)
     _ = bo.buy(eggs, "6 piece", 180, is_private: true)
-    ingredients = [amount(rice, "1 cup").finish(), amount(eggs, "2 piece").finish()].join(",")
-    body = json.object().put("eater_ids", [ann.id]).raw("ingredients", "[{ingredients}]").finish()
 
     // It makes no difference that the owner is the one who logs it.
-    refused = each(ann, bo).post("/meals", body)
+    refused = each(ann, bo).cook([ann], [(rice, "1 cup"), (eggs, "2 piece")])
     expect refused.status() == 409 and refused.contains("Food 2 is 100.000 g short")
     expect ann.grams_left(rice) == ["1000.000"] and ann.grams_left(eggs) == ["300.000"]
     expect ann.get("/meals").int_at("items.size") == 0
@@ -289,9 +313,7 @@ test "a food that's listed twice is added up" {
   with_kitchen((ann, _, _) => {
     _ = ann.buy(rice, "1 kg", 200)
     (size, status) = each(("400 g", 201), ("600 g", 409), ("600 kg", 400))
-    twice = "[{amount(rice, size).finish()},{amount(rice, size).finish()}]"
-    body = json.object().put("eater_ids", [ann.id]).raw("ingredients", twice).finish()
-    expect ann.post("/meals", body).status() == status
+    expect ann.cook([ann], [(rice, size), (rice, size)]).status() == status
     expect ann.grams_left(rice) == [if status == 201 { "200.000" } else { "1000.000" }]
   })
 }
@@ -378,10 +400,9 @@ test "a retry doesn't log a meal twice, even if a reply is lost" {
 test "the database refuses a package that doesn't add up" {
   with_kitchen((ann, _, _) => {
     _ = ann.buy(rice, "1 kg", 200)
-    with db.Pool = db.new_pool(), db.Db = test_db.of_scene() {
-      expect db.transaction(
-        tx => tx.execute("update package set cents_left = 199")
-      ) fails error.Error { status: 500, .. }
+    expect write_by_hand(["update package set cents_left = 199"]) fails error.Error {
+      status: 500,
+      ..,
     }
   })
 }
@@ -562,14 +583,14 @@ test "if late meals turn out to have finished a spoiled package, nothing of it w
 
 test "each spoiled package is counted once, however many batches they're read in" {
   with_kitchen((ann, _, _) => {
-    with db.Pool = db.new_pool(), db.Db = test_db.of_scene() {
-      db.transaction(tx => tx.execute("""
+    write_by_hand([
+      """
         insert into package (kitchen_id, food_id, buyer_id, owner_id, is_private, bought_on,
           spoiled_on, specks, cents, specks_left, cents_left)
         select 1, 1, 1, 1, false, '2027-02-01', '2027-02-02', 240000, 3, 240000, 3
         from generate_series(1, 2001)
-        """))
-    }
+        """,
+    ])
 
     expect ann.balances() == [4002, -2001, -2001]
   })
@@ -1230,13 +1251,14 @@ test "older crumbs, and another food's, don't hide those that explain a shortage
   with_kitchen((ann, _, _) => {
     _ = (ann.buy(milk, "1 l", 120), ann.eat([ann], milk, "1033.333 g"))
     ann.count_milk_in_pieces()
-    both = "[{amount(milk, "700 g").finish()},{amount(oil, "916.666 g").finish()}]"
-    body = json.object().put("eater_ids", [ann.id]).raw("ingredients", both).finish()
     for _ in 0..3 {
       _ = (ann.buy(milk, "1000.001 piece", 60), ann.buy(oil, "1 l", 450))
     }
 
-    for _ in 0..2 { expect ann.post("/meals", body).status() == 201 }
+    for _ in 0..2 {
+      expect ann.cook([ann], [(milk, "700 g"), (oil, "916.666 g")]).status() == 201
+    }
+
     expect ann.eat([ann], milk, "1000.003 piece").status() == 201
   })
 }
@@ -1329,18 +1351,18 @@ test "the database refuses to forgive more than the crumbs that were taken" {
     _ = (ann.buy(milk, "1 l", 120), ann.eat([ann], milk, "1033.333 g"))  // a crumb of 80,000 specks
     _ = ann.buy(milk, "1 kg", 120)
     meal = ann.eat([ann], milk, "1 kg").int_at("id")
-    with db.Pool = db.new_pool(), db.Db = test_db.of_scene() {
-      expect forgive_by_hand(meal, 80_001) fails error.Error { status: 500, .. }
-      expect forgive_by_hand(meal, 80_000) succeeds
-    }
+    expect forgive_by_hand(meal, 80_001) fails error.Error { status: 500, .. }
+    expect forgive_by_hand(meal, 80_000) succeeds
   })
 }
 
 fn forgive_by_hand(meal: Int, specks: Int) {
-  db.transaction(tx => tx.execute("""
-    insert into crumb (kitchen_id, meal_id, food_id, specks, is_forgiven)
-    values (1, {meal}, {milk}, {-specks}, true)
-    """))
+  write_by_hand([
+    """
+      insert into crumb (kitchen_id, meal_id, food_id, specks, is_forgiven)
+      values (1, {meal}, {milk}, {-specks}, true)
+      """,
+  ])
 }
 
 test "a liter is running low after three glasses" {
@@ -1404,7 +1426,7 @@ test "a meal can be refused while private food that was shared in its place is l
   with_kitchen((ann, bo, cy) => {
     _ = ann.buy(milk, "100 g", 10, is_private: true, day: -4)
     _ = (ann.buy(milk, "100 g", 10, day: -4), ann.eat([ann, bo], milk, "100 g", day: -3))
-    expect cy.eat([cy], milk, "100 g", day: -2).text_at("code") == "not_enough"
+    expect cy.try_drink(100, day: -2).text_at("code") == "not_enough"
     expect ann.grams_left(milk) == ["50.000", "50.000"]
   })
 }
@@ -1514,8 +1536,7 @@ test "a late meal moves a later one on to a newer carton" {
 
 test "later meals are served again in the order of their days" {
   with_cartons((ann, bo, _) => {
-    (last, middle, late) =
-      (bo.drink(600, day: -1), ann.drink(400, day: -2), bo.drink(700, day: -6))
+    (last, middle, late) = (bo.drink(600, day: -1), ann.drink(400, day: -2), bo.drink(700, day: -6))
     expect bo.portions(late) == [(carton_a, 700, 70)]
     expect bo.portions(middle) == [(carton_a, 300, 30), (carton_b, 100, 20)]
     expect bo.portions(last) == [(carton_b, 600, 120)]
@@ -1581,15 +1602,14 @@ test "a meal that's served again gets no other package that had spoiled by its d
 test "a meal that's served again keeps its weight, its other foods and all else" {
   with_cartons((ann, bo, cy) => {
     _ = ann.buy(rice, "1 kg", 300, day: -7)
-    both = "[{amount(milk, "4 cup").finish()},{amount(rice, "500 g").finish()}]"
-    body = json.object().put("name", "Pudding").put("eater_ids", [bo.id]).put("eaten_on", date(-2))
-    later = cy.post("/meals", body.raw("ingredients", both).finish()).int_at("id")
+    pudding = meal_body([bo], [(milk, "4 cup"), (rice, "500 g")], day: -2).put("name", "Pudding")
+    later = cy.post("/meals", pudding.finish()).int_at("id")
     (listed, list) = (ann.get("/meals").json_at("items.0"), ann.post("/shopping-list", "").body)
 
     // Served again, Bo's rice would come from his own bag, and his cups would be lighter.
     _ = bo.buy(rice, "1 kg", 900, day: -4)
     _ = ann.put("/foods/{milk}", `{"name":"milk","grams_per_cup":100}`)
-    expect ann.eat_both([ann], 400, 100, day: -6).status() == 201
+    expect ann.cook([ann], [(milk, "400 g"), (rice, "100 g")], day: -6).status() == 201
     expect bo.portions(later) == [(carton_a, 600, 60), (carton_b, 392, 79), (3, 500, 150)]
     expect ann.get("/meals").json_at("items.1") == listed and ann.get("/shopping-list").body == list
   })
@@ -1637,13 +1657,6 @@ fn grams_by(day: Int, baskets: [Basket], nth_food: Int) -> Int {
   baskets.filter(basket => basket.day <= day).sum(basket => basket.grams[nth_food])
 }
 
-fn Mate.eat_both(self, eaters: [Mate], milk_grams: Int, rice_grams: Int, day: Int?) -> Reply {
-  both = "[{amount(milk, "{milk_grams} g").finish()},{amount(rice, "{rice_grams} g").finish()}]"
-  body =
-    json.object().put("eater_ids", eaters.map(eater => eater.id)).put("eaten_on", day.map(date))
-  @post("/meals", body.raw("ingredients", both).finish())
-}
-
 // All that meals and reports can change, down to the rows' ids.
 fn books() -> List<List<Text?>> {
   test_db.rows("""
@@ -1655,20 +1668,19 @@ fn books() -> List<List<Text?>> {
 test "a late meal may take back 2,000 portions in all, of the foods that it's short of" {
   set_time_limit(5m)
   with_cartons((ann, bo, cy) => {
-    everyone = [ann, bo, cy] + List.filled_by(37, n => ann.add("Student {n}"))
+    everyone = fill_the_house([ann, bo, cy])
     _ = (ann.buy(rice, "1040 g", 100, day: -7), cy.buy(rice, "1 kg", 200, day: -3))
+    both: List<(Int, Text)> = [(milk, "40 g"), (rice, "40 g")]
 
     // The first of these isn't taken back. The others have 1,001 portions of milk, and 1,000 of
     // rice.
     _ = ann.eat(everyone, rice, "40 g", day: -6)
-    for _ in 0..25 {
-      expect ann.eat_both(everyone, 40, 40, day: -2).status() == 201
-    }
+    for _ in 0..25 { expect ann.cook(everyone, both, day: -2).status() == 201 }
 
     extra = bo.drink(1, day: -1)
 
     before = books()
-    refused = ann.eat_both([ann], 40, 40, day: -6)
+    refused = ann.cook([ann], both, day: -6)
     expect refused.status() == 409 and refused.text_at("code") == "too_late" and books() == before
 
     if each(true, false) {
@@ -1677,7 +1689,7 @@ test "a late meal may take back 2,000 portions in all, of the foods that it's sh
       _ = ann.buy(rice, "40 g", 4, day: -7)
     }
 
-    expect ann.eat_both([ann], 40, 40, day: -6).status() == 201
+    expect ann.cook([ann], both, day: -6).status() == 201
   })
 }
 
@@ -1706,8 +1718,8 @@ test "in any order, communal meals are refused only if more was eaten than bough
       }
 
       before = books()
-      eaters = Set.of([meal.host, meal.guest]).map(seat => mates[seat])
-      reply = ann.eat_both(eaters, meal.grams[0], meal.grams[1], meal.day)
+      eaters = seated(mates, [meal.host, meal.guest])
+      reply = ann.cook(eaters, [(milk, "{meal.grams[0]} g"), (rice, "{meal.grams[1]} g")], meal.day)
       if fits {
         expect reply.status() == 201
         eaten.push(meal)
@@ -1785,7 +1797,7 @@ test "correcting a report to an earlier day moves meals, and a later day or an u
 test "a report may take back 2,000 portions, counting those of the food's other packages" {
   set_time_limit(5m)
   with_cartons((ann, bo, cy) => {
-    everyone = [ann, bo, cy] + List.filled_by(37, n => ann.add("Student {n}"))
+    everyone = fill_the_house([ann, bo, cy])
     for _ in 0..50 {
       expect ann.eat(everyone, milk, "4 g", day: -2).status() == 201
     }
@@ -1829,11 +1841,9 @@ test "a meal that an older build left on a spoiled package stays until it's serv
 test "the database refuses to have a package spoil before a meal that used it" {
   with_cartons((_, bo, _) => {
     _ = bo.drink(400, day: -2)
-    with db.Pool = db.new_pool(), db.Db = test_db.of_scene() {
-      expect db.transaction(
-        tx => tx.execute("update package set spoiled_on = '2027-02-26' where id = {carton_a}")
-      ) fails error.Error { status: 500, .. }
-    }
+    expect write_by_hand([
+      "update package set spoiled_on = '2027-02-26' where id = {carton_a}",
+    ]) fails error.Error { status: 500, .. }
   })
 }
 
@@ -1858,7 +1868,7 @@ test "a late report leaves the same food as one that's made on its day" (
     last = Sitting { host: seat_of_owner, guest: seat_of_owner, day: -1 }
     var eaten = List<(List<Mate>, RecentDay)>()
     for sitting in sittings.sorted_by(one => one.day) + [last] {
-      eaters = Set.of([sitting.host, sitting.guest]).map(seat => mates[seat])
+      eaters = seated(mates, [sitting.host, sitting.guest])
       if ann.eat(eaters, milk, "2 g", sitting.day).status() == 201 {
         eaten.push((eaters, sitting.day))
       }
@@ -2050,11 +2060,9 @@ test "a share, a report and a meal that arrive at once go in some order" {
 test "the database refuses to make a shared package private again, hand it over or spoil it before" {
   with_kitchen((ann, _, _) => {
     _ = ann.share(ann.buy_private_carton(day: -1))
-    with db.Pool = db.new_pool(), db.Db = test_db.of_scene() {
-      expect db.transaction(tx => tx.execute("update package set is_private = true")) fails
-      expect db.transaction(tx => tx.execute("update package set owner_id = 2")) fails
-      expect db.transaction(tx => tx.execute("update package set spoiled_on = bought_on")) fails
-    }
+    expect write_by_hand(["update package set is_private = true"]) fails
+    expect write_by_hand(["update package set owner_id = 2"]) fails
+    expect write_by_hand(["update package set spoiled_on = bought_on"]) fails
   })
 }
 
@@ -2139,7 +2147,7 @@ test "another's late meal may have what was shared, but not what was eaten befor
   with_a_shared_rest((ann, bo, _) => {
     _ = bo.drink(600, day: -1)
     before = books()
-    expect bo.eat([bo], milk, "601 g", day: -3).contains("1.000 g short") and books() == before
+    expect bo.try_drink(601, day: -3).contains("1.000 g short") and books() == before
 
     _ = bo.drink(600, day: -3)
     expect ann.portions(1) == [(carton_a, 400, 40)] and ann.portions(2) == [(carton_b, 600, 120)]
@@ -2149,7 +2157,7 @@ test "another's late meal may have what was shared, but not what was eaten befor
 
 test "its owner's late meal can't have what was eaten before the sharing either" {
   with_a_shared_rest((ann, _, _) => {
-    refused = ann.eat([ann], milk, "800 g", day: -3)
+    refused = ann.try_drink(800, day: -3)
     expect refused.text_at("code") == "not_enough" and refused.contains("200.000 g short")
 
     _ = ann.drink(600, day: -3)
@@ -2204,7 +2212,7 @@ test "sharing changes no meal or balance, and others' late meals never have the 
     // Ann eats her carton down to 6 g, at times with a guest. Then Cy's milk arrives.
     carton = ann.buy(milk, "{own.sum(snack => snack.grams) + 6} g", 101, true, day: -7)
     meals = own.map(snack => {
-      eaters = Set.of([0, snack.eater]).map(seat => mates[seat])
+      eaters = seated(mates, [0, snack.eater])
       ann.eat(eaters, milk, "{snack.grams} g", day: -1).int_at("id")
     })
 
@@ -2218,7 +2226,7 @@ test "sharing changes no meal or balance, and others' late meals never have the 
     for snack in late {
       eater = mates[max(snack.eater, 1)]
       fits = early + snack.grams <= 6
-      reply = eater.eat([eater], milk, "{snack.grams} g", day: snack.day - 1)
+      reply = eater.try_drink(snack.grams, day: snack.day - 1)
       expect reply.status() == if fits { 201 } else { 409 }
       if fits { early += snack.grams }
     }
@@ -2315,15 +2323,14 @@ test "a meal that keeps one food keeps its crumb too, and is served its other fo
     bag = bo.buy(rice, "600 g", 60, day: -5)
 
     // Bo's helping leaves a crumb in his bottle, which the meal takes.
-    both = "[{amount(milk, "1033.332 g").finish()},{amount(rice, "600 g").finish()}]"
-    body = json.object().put("eater_ids", [ann.id, bo.id]).put("eaten_on", date(-1))
-    meal = ann.post("/meals", body.raw("ingredients", both).finish()).int_at("id")
+    meal = ann.cook([ann, bo], [(milk, "1033.332 g"), (rice, "600 g")], day: -1).int_at("id")
     _ = ann.share(carton)
     _ = cy.drink(400, day: 0)
     _ = cy.buy(milk, "400 g", 40)
     newer_bag = cy.buy(rice, "600 g", 120, day: -1)
 
-    expect cy.eat_both([cy], 400, 600, day: -3).status() == 201 and cy.has_finished(bag)
+    expect cy.cook([cy], [(milk, "400 g"), (rice, "600 g")], day: -3).status() == 201
+      and cy.has_finished(bag)
     expect packages_in(ann.get("/meals/{meal}")) == [carton, bottle, newer_bag, newer_bag]
     expect test_db.rows("select meal_id, specks from crumb") == [["{meal}", "160000"]]
   })
@@ -2332,26 +2339,24 @@ test "a meal that keeps one food keeps its crumb too, and is served its other fo
 test "kept portions don't count toward the 2,000 that may be taken back" {
   set_time_limit(5m)
   with_kitchen((ann, bo, cy) => {
-    everyone = [ann, bo, cy] + List.filled_by(37, n => ann.add("Student {n}"))
+    everyone = fill_the_house([ann, bo, cy])
     carton = ann.buy_private_carton(day: -7)
     for _ in 0..51 {
       expect ann.eat(everyone, milk, "4 g", day: -1).status() == 201
     }
 
-    expect ann.eat([ann], milk, "800 g", day: -2).text_at("code") == "too_late"
+    expect ann.try_drink(800, day: -2).text_at("code") == "too_late"
     _ = ann.share(carton)
-    expect ann.eat([ann], milk, "800 g", day: -2).text_at("code") == "not_enough"
+    expect ann.try_drink(800, day: -2).text_at("code") == "not_enough"
   })
 }
 
 test "the database refuses to take back what was had of a carton before it was shared" {
   with_an_older_private_carton((_, _, _) => {
-    with db.Pool = db.new_pool(), db.Db = test_db.of_scene() {
-      expect db.transaction(tx => {
-        tx.execute("delete from portion")
-        tx.execute("update package set specks_left = specks, cents_left = cents")
-      }) fails error.Error { status: 500, .. }
-    }
+    expect write_by_hand([
+      "delete from portion",
+      "update package set specks_left = specks, cents_left = cents",
+    ]) fails error.Error { status: 500, .. }
   })
 }
 
@@ -2375,7 +2380,7 @@ test "whatever is logged later, private meals stay as they were, and no more is 
     carton = ann.buy(milk, "50 g", 101, is_private: true, day: -7)
     _ = bo.buy(milk, "3 g", 30, day: -7)
     meals = own.map(snack => {
-      eaters = Set.of([0, snack.eater]).map(seat => mates[seat])
+      eaters = seated(mates, [0, snack.eater])
       ann.eat(eaters, milk, "{snack.grams} g", day: snack.day + 1).int_at("id")
     })
 
@@ -2384,7 +2389,7 @@ test "whatever is logged later, private meals stay as they were, and no more is 
     for afterthought in afterthoughts {
       match afterthought {
         :meal(sitting, grams) => {
-          eaters = Set.of([sitting.host, sitting.guest]).map(seat => mates[seat])
+          eaters = seated(mates, [sitting.host, sitting.guest])
           expect ann.eat(eaters, milk, "{3 * grams} g", sitting.day).status() is 201 | 409
         }
         :carton(seat, is_private, day) =>
@@ -2454,10 +2459,7 @@ test "a food's past days begin on the day that its first carton was shared" {
 
 test "the day of sharing is the kitchen's own" {
   with_server(() => {
-    body = json.object().put("name", "Flat 4").put("time_zone", "Pacific/Honolulu")
-    opened =
-      operator().post("/kitchens", body.object("housemate", newcomer("Ann", moved_in: -9)).finish())
-    ann = Mate { id: 1, home: "/kitchens/1", client: with_token("Ann", opened.text_at("token")) }
+    ann = open_kitchen("Ann", time_zone: "Pacific/Honolulu")
 
     // It's still yesterday there.
     carton = ann.buy_private_carton(day: -5)
@@ -2635,7 +2637,7 @@ fn Twins.plan(
 ) -> (Text, model.Meal) {
   meal = model.Meal {
     id: 0,
-    eaters: Set.of(seats).map(seat => @mates[seat].id),
+    eaters: seated(@mates, seats).map(mate => mate.id),
     food,
     day: @day(day),
     specks: 0,
@@ -2660,7 +2662,7 @@ fn Twins.send(self, step: Step) -> Reply {
     :buy(who, food, measure, cents, is_private, day) =>
       @mates[who].try_buy(food, measure.of(food).0, cents, is_private, @day(day))
     :eat(seats, food, helping, day) => {
-      eaters = Set.of(seats).map(seat => @mates[seat])
+      eaters = seated(@mates, seats)
       eaters[0].eat(eaters, food, @plan(seats, food, helping, day).0, @day(day))
     }
     :spoil(who, nth, day) => @mates[who].spoil(@package_id(nth), @day(day))
@@ -2971,7 +2973,7 @@ test "a package is finished by its latest meal, in whatever order they're logged
     var latest_day = -4, latest_eaters = List<Int>()
     for sitting in sittings {
       expect ann.finishers(carton) == []
-      eaters = Set.of([sitting.host, sitting.guest]).map(seat => mates[seat])
+      eaters = seated(mates, [sitting.host, sitting.guest])
       expect ann.eat(eaters, milk, "1 cup", day: sitting.day).status() == 201
       if sitting.day >= latest_day {
         latest_day = sitting.day
@@ -3011,7 +3013,7 @@ test "meals use the same food whether they're logged before or after a later day
       }
 
       for sitting in sittings.filter(one => one.day == day) {
-        eaters = Set.of([sitting.host, sitting.guest]).map(seat => mates[seat])
+        eaters = seated(mates, [sitting.host, sitting.guest])
         on_time = ann.eat(eaters, milk, "2 g", day)
         expect ann.eat(eaters, rice, "2 g", day).status() == on_time.status()
         expect ann.grams_left(rice) == ann.grams_left(milk)
@@ -3113,13 +3115,7 @@ test "late meals and a late report that arrive at once are all served" {
 // ## Kitchens that share a server
 
 // It takes a round trip to the database for each of its hundred ingredients.
-fn Mate.feast(self) -> Reply {
-  ingredients = List.filled(100, amount(rice, "1 g").finish()).join(",")
-  @post(
-    "/meals",
-    json.object().put("eater_ids", [@id]).raw("ingredients", "[{ingredients}]").finish(),
-  )
-}
+fn Mate.feast(self) -> Reply { @cook([self], List.filled(100, (rice, Text("1 g")))) }
 
 // Starts a meal that takes over five seconds, and then `flood`. Both have to succeed, and meanwhile
 // the neighbor's kitchen has to be answered within a second.
@@ -3153,7 +3149,7 @@ test "writes that queue up in one kitchen don't hold up another" {
 test "a full house can all call at once, and none is refused or holds up another kitchen" {
   set_time_limit(5m)
   with_kitchen((ann, bo, cy) => {
-    mates = [ann, bo, cy] + List.filled_by(37, n => ann.add("Student {n}"))
+    mates = fill_the_house([ann, bo, cy])
     _ = ann.buy(milk, "1 l", 120)
     first_kind = each(0, 3)
     expect_no_hold_up(ann, open_kitchen("Di"), () => tasks.map_index(mates.size, at => {
@@ -3234,18 +3230,17 @@ test "no write is saved once its token has been replaced" {
     _ = (bo.buy(milk, "1 l", 120), bo.spoil(bo.buy(eggs, "6 piece", 180)))
     _ = (bo.buy(rice, "1 kg", 200), bo.eat([bo], rice, "1 cup"), bo.leave(-4, -3))
     _ = bo.buy_private_carton()
-    milk_by_cup = amount(milk, "1 cup")
     writes: List<(Text, Text, Text)> = [
       ("POST", "/token", `{}`),
       ("POST", "/housemates", `{"name":"Di"}`),
       ("POST", "/foods", `{"name":"tofu"}`),
       ("PUT", "/foods/1", `{"name":"cream"}`),
-      ("POST", "/packages", milk_by_cup.put("cents", 30).finish()),
+      ("POST", "/packages", amount(milk, "1 cup").put("cents", 30).finish()),
       ("DELETE", "/packages/1", `{}`),
       ("POST", "/packages/4/share", `{}`),
       ("PUT", "/packages/1/spoilage", `{}`),
       ("DELETE", "/packages/2/spoilage", `{}`),
-      ("POST", "/meals", `{"eater_ids":[2],"ingredients":[` + milk_by_cup.finish() + "]}"),
+      ("POST", "/meals", meal_body([bo], [(milk, "1 cup")]).finish()),
       ("DELETE", "/meals/1", `{}`),
       ("POST", "/absences", `{"first_day":"2027-02-03","last_day":"2027-02-04"}`),
       ("DELETE", "/absences/1", `{}`),
