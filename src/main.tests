@@ -1,92 +1,29 @@
-// These tests run the real server beside an empty database, on a simulated network and clock. The
-// clock starts on 2027-03-01, just after 09:00 UTC. That's day 0, and the day before it is day -1.
+// Runs the real server beside an empty database, on a simulated network and clock.
 import error
 import json
-import keys { FakeKeys }
 import sql
 import tasks
-import time
 import server/access_test { Customer }
 import server/db { Schema }
-import server/scenarios { Reply, TestClient, anonymous, as_user, move_clock }
+import server/scenarios { Reply, anonymous, move_clock }
 import server/test_db
 import ./model
 import ./rules/measures
-
-with scenarios
-
-const admin_token: Str = "the operator's token for tests"
-
-// The test database accepts any client, so its password is empty.
-with Keys, KeyChecks =
-  FakeKeys.with_keys([("DATABASE_URL", "".bytes), ("ADMIN_TOKEN", admin_token.bytes)])
-
-fn with_server(scene: fn()) { test_db.run(main, database.Migrations.steps, scene) }
-
-fn with_token(name: Str, token: Str) -> TestClient {
-  as_user(name).with_header("authorization", "Bearer {token}")
+import ./scenes/helpers {
+  Few, Horizon, Mate, Nth, RecentDay, Seat, Sitting, Sittings, Snacks, SomeGrams, amount,
+  balance_by_receipts, books, carton_a, carton_b, date, eggs, errands_in, fill_the_house, meal_body,
+  milk, oil, open_kitchen, operator, packages_in, raid_the_fridge, reissue, rice, seated,
+  with_a_shared_rest, with_a_week_of_milk, with_an_errand, with_kitchen, with_token, write_by_hand,
 }
 
-fn operator() -> TestClient { with_token("operator", admin_token) }
+with main
 
-fn date(day: Int) -> Text {
-  first = time.Date.of(2027, 3, 1) else panic("that's a date")
-  "{first.plus_days(day) else panic("it's a near day")}"
+// Before the server starts, the database has run the first `migrations`, and then `inserts`.
+pub fn with_server(migrations: Size = all_migrations, inserts: [Sql] = [], scene: fn()) {
+  test_db.run(main, database.Migrations.steps[..migrations], inserts: inserts, scene)
 }
 
-type RecentDay = Int where -4 <= it <= -1
-
-// A signed-in housemate. Their paths start from their kitchen's.
-data Mate { id: Int, home: Text, client: TestClient }
-
-fn Mate.get(self, path: Str) -> Reply { @client.get("{@home}{path}") }
-fn Mate.post(self, path: Str, body: Str) -> Reply { @client.post("{@home}{path}", body) }
-fn Mate.delete(self, path: Str) -> Reply { @client.delete("{@home}{path}") }
-fn Mate.put(self, path: Str, body: Str) -> Reply { @client.put("{@home}{path}", body) }
-
-fn newcomer(name: Str, moved_in: Int) -> json.Writer {
-  json.object().put("name", name).put("moved_in", date(moved_in))
-}
-
-fn open_kitchen(founder: Str, moved_in: Int = -60, time_zone: Str? = none) -> Mate {
-  var body =
-    json.object().put("name", "{founder}'s flat").object("housemate", newcomer(founder, moved_in))
-  if time_zone is some(zone) { body = body.put("time_zone", zone) }
-  reply = operator().post("/kitchens", body.finish())
-  Mate {
-    id: reply.int_at("housemate_id"),
-    home: "/kitchens/{reply.int_at("id")}",
-    client: with_token(founder, reply.text_at("token")),
-  }
-}
-
-fn Mate.add(self, name: Str, moved_in: Int = -60) -> Mate {
-  reply = @post("/housemates", newcomer(name, moved_in).finish())
-  Mate { id: reply.int_at("id"), home: @home, client: with_token(name, reply.text_at("token")) }
-}
-
-// Runs a scene in a kitchen that Ann, Bo and Cy share.
-fn with_kitchen(scene: fn(Mate, Mate, Mate)) {
-  with_server(() => {
-    ann = open_kitchen("Ann")
-    scene(ann, ann.add("Bo"), ann.add("Cy"))
-  })
-}
-
-// Adds housemates up to the quota of 40, and returns them all.
-fn fill_the_house(mates: [Mate]) -> List<Mate> {
-  mates + List.filled_by(40 - mates.size, n => mates[0].add("Student {n}"))
-}
-
-// Returns those in these seats, once each.
-fn seated(mates: [Mate], seats: [Seat]) -> List<Mate> { Set.of(seats).map(seat => mates[seat]) }
-
-// Sends the database one transaction, behind the server's back.
-fn write_by_hand(statements: [sql.Statement]) {
-  with db.Pool = db.new_pool(), db.Db = test_db.of_scene() {
-    db.transaction(tx => for statement in statements { tx.execute(statement) })
-  }
-}
+const all_migrations = database.Migrations.steps.size
 
 // ## Kitchens and housemates
 
@@ -149,8 +86,6 @@ fn half_sent(
   )
 }
 
-fn reissue(housemate_id: Int) -> Reply { operator().post("/housemates/{housemate_id}/token", "") }
-
 test "a thief who keeps a request half sent can't take back a token that's been replaced" {
   with_kitchen((_, bo, _) => {
     (thiefs, reissued) = half_sent(bo, "POST", "/token", `{"slow":true}`, () => reissue(bo.id))
@@ -188,42 +123,6 @@ test "a kitchen starts with staples, and can add and correct foods" {
 
 // ## Purchases
 
-// The first kitchen's staples.
-const milk = 1
-const eggs = 2
-const rice = 3
-const oil = 8
-
-// `text` is a quantity and its unit, such as "2 cup".
-fn amount(food_id: Int, text: Str) -> json.Writer {
-  [quantity, unit] = text.words().list() else panic("an amount has two words")
-  json.object().put("food_id", food_id).raw("quantity", quantity).put("unit", unit)
-}
-
-fn Mate.try_buy(
-  self,
-  food_id: Int,
-  size: Str,
-  cents: Int,
-  is_private: Bool = false,
-  day: Int? = none,
-) -> Reply {
-  body = amount(food_id, size).put("cents", cents).put("is_private", is_private)
-  @post("/packages", body.put("bought_on", day.map(date)).finish())
-}
-
-// Returns the package's id.
-fn Mate.buy(
-  self,
-  food_id: Int,
-  size: Str,
-  cents: Int,
-  is_private: Bool = false,
-  day: Int? = none,
-) -> Int {
-  @try_buy(food_id, size, cents, is_private, day).int_at("id")
-}
-
 test "a purchase is weighed, and goes on the shelf" {
   with_kitchen((ann, bo, _) => {
     bought = ann.try_buy(eggs, "12 piece", 360)
@@ -257,29 +156,6 @@ test "only its buyer undoes a purchase" {
 }
 
 // ## Meals
-
-// Each ingredient is a food and its amount.
-fn meal_body(eaters: [Mate], ingredients: [(Int, Text)], day: Int? = none) -> json.Writer {
-  json.object()
-    .put("eater_ids", eaters.map(eater => eater.id))
-    .put("eaten_on", day.map(date))
-    .raw_list("ingredients", ingredients.map(((food_id, size)) => amount(food_id, size).finish()))
-}
-
-fn Mate.cook(self, eaters: [Mate], ingredients: [(Int, Text)], day: Int? = none) -> Reply {
-  @post("/meals", meal_body(eaters, ingredients, day).finish())
-}
-
-fn Mate.eat(self, eaters: [Mate], food_id: Int, size: Str, day: Int? = none) -> Reply {
-  @cook(eaters, [(food_id, size)], day)
-}
-
-fn Mate.grams_left(self, food_id: Int) -> List<Text> {
-  listed = @get("/packages?food_id={food_id}")
-  List
-    .filled_by(listed.int_at("items.size"), at => listed.json_at("items.{at}.grams_left"))
-    .reversed()
-}
 
 test "a meal takes its eaters' own food, and then the oldest communal food" {
   with_kitchen((ann, bo, cy) => {
@@ -341,10 +217,6 @@ test "a package says who ate it, and who finished it" {
     expect history.int_at("eaters.0.housemate_id") == bo.id
     expect history.json_at("eaters.0.grams") == "500.000" and history.int_at("eaters.0.cents") == 60
   })
-}
-
-fn Mate.finishers(self, package: Int) -> List<Int> {
-  json.decode<List<Int>>(@get("/packages/{package}").json_at("finished_by"))
 }
 
 test "a meal that's logged late doesn't take the blame from a later one" {
@@ -409,27 +281,6 @@ test "the database refuses a package that doesn't add up" {
 
 // ## Balances
 
-// Returns each housemate's balance, in the order that they were added.
-fn Mate.balances(self) -> List<Int> {
-  shown = @get("/balances")
-  cents = List.filled_by(shown.int_at("balances.size"), at => shown.int_at("balances.{at}.cents"))
-  expect cents.sum() == 0
-  cents
-}
-
-// Returns each debt's debtor, creditor and cents.
-fn Mate.debts(self) -> List<(Int, Int, Int)> {
-  shown = @get("/balances")
-  List.filled_by(
-    shown.int_at("debts.size"),
-    at => (
-      shown.int_at("debts.{at}.debtor_id"),
-      shown.int_at("debts.{at}.creditor_id"),
-      shown.int_at("debts.{at}.cents"),
-    ),
-  )
-}
-
 test "eaters owe a package's owner, to the last cent" {
   with_kitchen((ann, bo, cy) => {
     expect ann.balances() == [0, 0, 0]
@@ -455,11 +306,6 @@ test "favors that run in a circle cancel" {
 
 // ## Absences
 
-fn Mate.leave(self, first_day: Int, last_day: Int) -> Reply {
-  body = json.object().put("first_day", date(first_day)).put("last_day", date(last_day))
-  @post("/absences", body.finish())
-}
-
 test "everyone sees an absence, and only its housemate undoes it" {
   with_kitchen((ann, bo, _) => {
     expect bo.leave(9, 8).text_at("field") == "last_day"
@@ -483,10 +329,6 @@ test "a day that can't be stored is the caller's mistake" {
 }
 
 // ## Spoiled food
-
-fn Mate.spoil(self, package: Int, day: Int? = none) -> Reply {
-  @put("/packages/{package}/spoilage", json.object().put("spoiled_on", day.map(date)).finish())
-}
 
 test "what's left of spoiled communal food is shared, and leaves the shelf" {
   with_kitchen((ann, bo, cy) => {
@@ -597,26 +439,6 @@ test "each spoiled package is counted once, however many batches they're read in
 }
 
 // ## The shopping list
-
-// Draws up a list, and returns each item's food, buyer and receiver.
-fn Mate.draw_up(self) -> List<(Int, Int, Int)> { errands_in(@post("/shopping-list", "")) }
-
-fn errands_in(list: Reply) -> List<(Int, Int, Int)> {
-  List.filled_by(
-    list.int_at("items.size"),
-    at => (
-      list.int_at("items.{at}.food_id"),
-      list.int_at("items.{at}.buyer_id"),
-      list.int_at("items.{at}.receiver_id"),
-    ),
-  )
-}
-
-// Bo finishes Ann's eggs, and Cy her milk.
-fn raid_the_fridge(ann: Mate, bo: Mate, cy: Mate) {
-  _ = (ann.buy(milk, "1 l", 120), ann.buy(eggs, "12 piece", 360))
-  _ = (bo.eat([bo], eggs, "12 piece"), cy.eat([cy], milk, "1 l"))
-}
 
 test "those who ate the most of others' food buy the replacements" {
   with_kitchen((ann, bo, cy) => {
@@ -739,32 +561,6 @@ test "a purchase isn't handed over if it's private, too dear, or someone else's 
 
 // ## The forecast
 
-// Returns each food's need, stock and packages.
-fn Mate.forecast(self, days: Int = 7) -> List<(measures.Grams, measures.Grams, Int)> {
-  shown = @get("/forecast?days={days}")
-  List.filled_by(
-    shown.int_at("items.size"),
-    at => (
-      json.decode<measures.Grams>(shown.json_at("items.{at}.grams_needed")),
-      json.decode<measures.Grams>(shown.json_at("items.{at}.grams_in_stock")),
-      shown.int_at("items.{at}.packages"),
-    ),
-  )
-}
-
-fn Mate.buy_carton(self, day: Int = 0) -> Int { @buy(milk, "1000 g", 100, day: day) }
-
-// Ann bought four cartons a week ago, and yesterday Bo and Cy ate all but half of one.
-fn with_a_week_of_milk(scene: fn(Mate, Mate, Mate)) {
-  with_kitchen((ann, bo, cy) => {
-    for _ in 0..4 { _ = ann.buy_carton(day: -7) }
-    _ = bo.drink(2100, day: -1)
-    _ = cy.drink(1400, day: -1)
-    expect ann.balances() == [350, -210, -140]
-    scene(ann, bo, cy)
-  })
-}
-
 test "the forecast carries on what was eaten, for a week unless it's told, and changes nothing" {
   with_a_week_of_milk((ann, _, _) => {
     before = ann.everything()
@@ -847,14 +643,6 @@ test "the forecast has the restocked foods that have a communal package, in orde
 
 // ## A list that lasts
 
-fn Mate.try_draw_up_for(self, days: Str) -> Reply {
-  @post("/shopping-list", json.object().raw("days", days).finish())
-}
-
-fn Mate.draw_up_for(self, days: Int) -> List<(Int, Int, Int)> {
-  errands_in(@try_draw_up_for("{days}"))
-}
-
 test "each package of the forecast is an item, and one food is split among several buyers" {
   with_a_week_of_milk((ann, bo, cy) => {
     expect ann.draw_up_for(days: 7)
@@ -904,12 +692,6 @@ test "days that are out of bounds are refused, and the last list stays" {
     expect ann.post("/shopping-list", `{"days":7`).status() == 400
     expect ann.get("/shopping-list").body == before
   })
-}
-
-// Returns the package that ticked off each item, or 0 if it's open.
-fn Mate.ticks(self) -> List<Int> {
-  list = json.parse(@get("/shopping-list").body)
-  list.at("items").items().map(item => item.at("package_id").opt_int() else 0)
 }
 
 fn Mate.owner_of(self, package: Int) -> Int {
@@ -981,9 +763,6 @@ test "purchases that arrive at once each tick off an item of their own" {
   })
 }
 
-data Snack { eater: Seat, grams: SomeGrams, day: RecentDay }
-type Snacks = List<Snack> where 1 <= it.size <= 5
-
 test "once a list has been bought there's enough for its days, and no package to spare" (
   snacks: Snacks,
   size: SomeGrams,
@@ -1029,23 +808,6 @@ test "what's eaten from private packages never adds to the need" (shared: Snacks
 }
 
 // ## Amounts that add up exactly
-
-fn Mate.shelf(self) -> List<Int> {
-  listed = @get("/packages?on_shelf=true")
-  List.filled_by(listed.int_at("items.size"), at => listed.int_at("items.{at}.id")).reversed()
-}
-
-fn Mate.has_finished(self, package: Int) -> Bool {
-  shown = @get("/packages/{package}")
-  shown.json_at("package.grams_left") == "0.000"
-    and shown.int_at("package.cents_left") == 0
-    and @finishers(package) == [@id]
-    and not @shelf().has(package)
-}
-
-fn packages_in(meal: Reply) -> List<Int> {
-  List.filled_by(meal.int_at("portions.size"), at => meal.int_at("portions.{at}.package_id"))
-}
 
 test "four glasses finish a liter, and undoing one puts it back" {
   with_kitchen((ann, bo, cy) => {
@@ -1366,7 +1128,6 @@ data Batch {
   eaters: Few,
 }
 
-type Few = Int where 1 <= it <= 3
 type Batches = List<Batch> where 1 <= it.size <= 3
 
 fn Batch.part(self, parts: Few) -> Text {
@@ -1403,10 +1164,6 @@ test "eating just what was bought finishes it all, in any units" (batches: Batch
 
 // ## Serving again
 
-// The first kitchen's first two packages.
-const carton_a = 1
-const carton_b = 2
-
 // Ann bought carton A on day -7, and Cy bought carton B on day -3.
 fn with_cartons(scene: fn(Mate, Mate, Mate)) {
   with_kitchen((ann, bo, cy) => {
@@ -1414,38 +1171,6 @@ fn with_cartons(scene: fn(Mate, Mate, Mate)) {
     _ = cy.buy(milk, "1000 g", 200, day: -3)
     scene(ann, bo, cy)
   })
-}
-
-fn Mate.try_drink(self, grams: Int, day: Int) -> Reply { @eat([self], milk, "{grams} g", day) }
-
-// Returns the meal's id.
-fn Mate.drink(self, grams: Int, day: Int) -> Int {
-  meal = @try_drink(grams, day)
-  expect meal.status() == 201
-  meal.int_at("id")
-}
-
-// Returns each portion's package, grams and cents.
-fn Mate.portions(self, meal: Int) -> List<(Int, measures.Grams, Int)> {
-  shown = @get("/meals/{meal}")
-  List.filled_by(
-    shown.int_at("portions.size"),
-    at => (
-      shown.int_at("portions.{at}.package_id"),
-      json.decode<measures.Grams>(shown.json_at("portions.{at}.grams")),
-      shown.int_at("portions.{at}.cents"),
-    ),
-  )
-}
-
-// Returns what a spoiled package's loss is, and who bears how much.
-fn Mate.loss(self, package: Int) -> (Int, List<(Int, Int)>) {
-  shown = @get("/packages/{package}/spoilage")
-  shares = List.filled_by(
-    shown.int_at("shares.size"),
-    at => (shown.int_at("shares.{at}.housemate_id"), shown.int_at("shares.{at}.cents")),
-  )
-  (shown.int_at("cents"), shares)
 }
 
 test "a late meal moves a later one on to a newer carton" {
@@ -1580,14 +1305,6 @@ type Baskets = List<Basket> where 6 <= it.size <= 9
 
 fn grams_by(day: Int, baskets: [Basket], nth_food: Int) -> Int {
   baskets.filter(basket => basket.day <= day).sum(basket => basket.grams[nth_food])
-}
-
-// All that meals and reports can change, down to the rows' ids.
-fn books() -> List<List<Text?>> {
-  test_db.rows("""
-    select package::text from package union all select meal::text from meal
-    union all select portion::text from portion union all select crumb::text from crumb order by 1
-    """)
 }
 
 test "a late meal may take back 2,000 portions in all, of the foods that it's short of" {
@@ -1797,12 +1514,6 @@ test "a late report leaves the same food as one that's made on its day" (
 
 // ## Sharing
 
-fn Mate.buy_private_carton(self, day: Int = 0) -> Int {
-  @buy(milk, "1000 g", 100, is_private: true, day: day)
-}
-
-fn Mate.share(self, package: Int) -> Reply { @post("/packages/{package}/share", "") }
-
 fn Mate.is_private(self, package: Int) -> Bool {
   @get("/packages/{package}").json_at("package.is_private") == "true"
 }
@@ -1857,16 +1568,6 @@ test "anyone may report a shared carton spoiled, and everyone bears the loss" {
     expect cy.spoil(carton).status() == 200
     expect ann.loss(carton) == (90, [(ann.id, 30), (bo.id, 30), (cy.id, 30)])
     expect ann.balances() == [70, -40, -30]
-  })
-}
-
-// Bo has finished Ann's carton, and is to buy her another.
-fn with_an_errand(scene: fn(Mate, Mate, Mate)) {
-  with_kitchen((ann, bo, cy) => {
-    _ = ann.buy_carton(day: -7)
-    _ = bo.drink(1000, day: -1)
-    expect ann.draw_up_for(days: 7) == [(milk, bo.id, ann.id)]
-    scene(ann, bo, cy)
   })
 }
 
@@ -1966,11 +1667,6 @@ test "the database refuses to make a shared package private again, hand it over 
   })
 }
 
-// Gives milk a week of past days, with a free carton that spoiled at once.
-fn Mate.begin_the_week(self) {
-  expect @spoil(@buy(milk, "1000 g", 0, day: -7), day: -7).status() == 200
-}
-
 test "what was eaten before a carton was shared doesn't add to the need, and later meals do" {
   with_kitchen((ann, bo, _) => {
     carton = ann.buy_private_carton(day: -7)
@@ -2005,18 +1701,6 @@ test "what an undone meal gives back to a shared carton is communal" {
     _ = (ann.share(carton), ann.delete("/meals/{meal}"))
     _ = bo.drink(1000, day: -1)
     expect ann.forecast() == [(1000, 0, 1)]
-  })
-}
-
-// Ann bought private carton A on day -7, and Cy bought carton B on day -2. Ann ate 400 g of hers on
-// day -2, and has shared the rest.
-fn with_a_shared_rest(scene: fn(Mate, Mate, Mate)) {
-  with_kitchen((ann, bo, cy) => {
-    _ = (ann.buy_private_carton(day: -7), cy.buy(milk, "1000 g", 200, day: -2))
-    ann.begin_the_week()
-    _ = ann.drink(400, day: -2)
-    expect ann.share(carton_a).status() == 200
-    scene(ann, bo, cy)
   })
 }
 
@@ -2113,13 +1797,6 @@ test "sharing changes no meal or balance, and others' late meals never have the 
 }
 
 // ## Meals that are kept
-
-// Has milk served again after day -8, with nothing but his own private food.
-fn Mate.report_own_milk(self) {
-  bottles = [-9, -8].map(day => @buy(milk, "100 g", 10, is_private: true, day: day))
-  _ = @drink(100, day: -5)
-  expect @spoil(bottles[0], day: -8).status() == 200
-}
 
 // Ann ate 900 g of private carton A, has since logged an older one, B, and has shared A's rest.
 fn with_an_older_private_carton(scene: fn(Mate, Mate, Mate)) {
@@ -2428,7 +2105,7 @@ fn with_rows_from(build: OlderBuild, rows: Sql, scene: fn(Mate, Mate)) {
     insert into food (kitchen_id, name, name_key, grams_per_cup)
       values (1, 'milk', 'milk', 248), (1, 'eggs', 'eggs', null)
     """
-  test_db.run(main, database.Migrations.steps[..build.migrations], inserts: [kitchen, rows], () => {
+  with_server(build.migrations, [kitchen, rows], () => {
     scene(let_in("Ann", id: 1), let_in("Bo", id: 2))
   })
 }
@@ -2558,17 +2235,12 @@ test "a package that an older build shared counts as shared on its day of purcha
 
 // ## Any sequence of steps
 
-type Seat = Int where 0 <= it <= 2
 type SomeFood = Int where milk <= it <= eggs
-type SomeGrams = Int where 1 <= it <= 9
 type SomeDay = Int where 1 <= it <= 4
 
 // The steps begin on day 5. Their days move on with the clock, so that 5 is always today. Counting
 // from -4 to 1 would have three times as many steps drawn for tomorrow, and refused.
 type NearDay = Int where 1 <= it <= 6
-
-// A package's or a meal's place among those that the model has.
-type Nth = Int where 0 <= it <= 7
 
 // A milliliter of either food weighs a whole number of milligrams and a crumb.
 type Measure = grams(SomeGrams) | ml(SomeGrams)
@@ -2576,7 +2248,6 @@ type Measure = grams(SomeGrams) | ml(SomeGrams)
 // The last two go by the weights that people see, which is how crumbs and shortages come about.
 type Helping = measured(Measure) | as_shown(Nth) | all_shown_and(Milligrams)
 type Milligrams = Int where 0 <= it <= 2
-type Horizon = Int where 1 <= it <= 31
 
 type Step =
   | buy(Seat, SomeFood, Measure, u8, Bool, NearDay)
@@ -2768,34 +2439,6 @@ fn Twins.compare_portions(self) {
   expect saved.filter_map(row => row[0]).sorted() == expected.sorted()
 }
 
-// Works out a balance without any debts: it's what they paid at the till, less what they ate, their
-// part of what spoiled, and what they still own.
-fn balance_by_receipts(who: Int) -> Int {
-  rows = test_db.rows("""
-    with sharer as (
-      select package.id as package_id, housemate.id as housemate_id, cents_left,
-        count(*) over (partition by package.id) as sharers,
-        row_number() over (partition by package.id order by housemate.id) as place
-      from package, housemate
-      where spoiled_on is not null and not is_private and exists (
-        select from generate_series(coalesce(shared_on, bought_on), spoiled_on, '1 day') day
-        where day >= moved_in and not exists (
-          select from absence
-          where housemate_id = housemate.id and day between first_day and last_day))),
-    entry (housemate_id, cents) as (
-      select buyer_id, cents from package
-      union all select eater_id, -cents from portion
-      union all select owner_id, -cents_left from package where (spoiled_on is null or is_private)
-      union all select housemate_id, -(cents_left / sharers + (place <= cents_left % sharers)::int)
-        from sharer
-      union all select buyer_id, -cents_left from package
-        where spoiled_on is not null and not is_private and id not in (select package_id from sharer))
-    select housemate_id, sum(cents) from entry group by 1
-    """)
-  found = rows.first_where(row => row[0] == "{who}") else return 0
-  found[1]?.to_int() else panic("a sum of cents is a number")
-}
-
 // Both foods have lost crumbs, some of them private, and someone has a replacement to buy.
 const first_steps: List<Step> = [
   :buy(0, milk, :ml(8), 200, false, 2),
@@ -2956,9 +2599,6 @@ fn expect_plain_outcome(moved_in: [NearDay; 3], steps: [Step]) {
       .is_empty()
   })
 }
-
-data Sitting { host: Seat, guest: Seat, day: RecentDay }
-type Sittings = List<Sitting> where 2 <= it.size <= 5
 
 test "a package is finished by its latest meal, in whatever order they're logged" (
   sittings: Sittings,
@@ -3188,10 +2828,6 @@ test "a request that waits too long for its turn is refused, and isn't saved" {
   })
 }
 
-fn Mate.with_key(self, key: Str) -> Mate {
-  Mate { ..self, client: @client.with_header("idempotency-key", key) }
-}
-
 test "a kitchen has replies stored for 2,000 keys a day, which is 50 for each of a full house" {
   set_time_limit(10m)
   with_kitchen((ann, bo, _) => {
@@ -3213,13 +2849,6 @@ test "a kitchen has replies stored for 2,000 keys a day, which is 50 for each of
 }
 
 // ## Every route
-
-// All that the kitchen shows, as one text.
-fn Mate.everything(self) -> Text {
-  ["", "/foods", "/packages", "/meals", "/absences", "/shopping-list"]
-    .map(path => @get(path).body)
-    .join("\n")
-}
 
 test "no write is saved once its token has been replaced" {
   with_kitchen((ann, first_bo, _) => {
