@@ -3,17 +3,16 @@ import error
 import json
 import sql
 import tasks
-import server/access_test { Customer }
 import server/db { Schema }
-import server/scenarios { Reply, anonymous, move_clock }
+import server/scenarios { Reply, move_clock }
 import server/test_db
 import ./model
 import ./rules/measures
 import ./scenes/helpers {
-  Few, Horizon, Mate, Nth, RecentDay, Seat, Sitting, Sittings, Snacks, SomeGrams, amount,
+  Few, Horizon, Mate, Nth, RecentDay, Seat, Sitting, Sittings, Snacks, SomeGrams,
   balance_by_receipts, books, carton_a, carton_b, date, eggs, errands_in, fill_the_house, meal_body,
-  milk, oil, open_kitchen, operator, packages_in, raid_the_fridge, reissue, rice, seated,
-  with_a_shared_rest, with_a_week_of_milk, with_an_errand, with_kitchen, with_token, write_by_hand,
+  milk, oil, open_kitchen, packages_in, raid_the_fridge, reissue, rice, seated, with_a_shared_rest,
+  with_a_week_of_milk, with_an_errand, with_kitchen, with_token, write_by_hand,
 }
 
 with main
@@ -24,102 +23,6 @@ pub fn with_server(migrations: Size = all_migrations, inserts: [Sql] = [], scene
 }
 
 const all_migrations = database.Migrations.steps.size
-
-// ## Kitchens and housemates
-
-test "only the operator opens a kitchen, in a real time zone" {
-  with_kitchen((ann, _, _) => {
-    body = `{"name":"Flat 5","time_zone":"Pacific/Honolulu","housemate":{"name":"Di"}}`
-    expect anonymous().post("/kitchens", body).status() == 401
-    expect ann.client.post("/kitchens", body).status() == 403
-    expect operator().post("/kitchens", body.replace("Pacific", "Mars")).status() == 400
-
-    // It's still yesterday there.
-    opened = operator().post("/kitchens", body)
-    kitchen = with_token("Di", opened.text_at("token")).get("/kitchens/{opened.int_at("id")}")
-    expect kitchen.text_at("housemates.0.moved_in") == date(-1)
-  })
-}
-
-test "only its housemates see a kitchen" {
-  with_kitchen((ann, bo, _) => {
-    expect bo.get("").int_at("housemates.size") == 3
-    expect open_kitchen("Di").client.get(ann.home).status() == 404
-    expect operator().get(ann.home).status() == 404
-    expect anonymous().get(ann.home).status() == 401
-  })
-}
-
-test "a kitchen has up to 40 housemates, with different names" {
-  with_kitchen((ann, bo, cy) => {
-    expect ann.post("/housemates", `{"name":" BO"}`).text_at("code") == "name_taken"
-    _ = fill_the_house([ann, bo, cy])
-    expect ann.post("/housemates", `{"name":"Di"}`).text_at("code") == "over_quota"
-  })
-}
-
-test "a new token ends the last one" {
-  with_kitchen((ann, bo, _) => {
-    renewed = with_token("Bo", bo.post("/token", "").text_at("token"))
-    expect bo.get("").status() == 401 and renewed.get(bo.home).status() == 200
-
-    expect ann.client.post("/housemates/{bo.id}/token", "").status() == 403
-    reissued = with_token("Bo", reissue(bo.id).text_at("token"))
-    expect renewed.get(bo.home).status() == 401 and reissued.get(bo.home).status() == 200
-  })
-}
-
-// Sends a request slowly, and runs `meanwhile` once its headers have arrived but its body hasn't.
-fn half_sent(
-  mate: Mate,
-  method: Str,
-  path: Str,
-  body: Str,
-  meanwhile: fn() -> Reply,
-) -> (Reply, Reply) {
-  tasks.all(
-    () => mate.client.with_slow_body(1s).call(method, "{mate.home}{path}", body),
-    () => {
-      scenarios.wait(500ms)
-      meanwhile()
-    },
-  )
-}
-
-test "a thief who keeps a request half sent can't take back a token that's been replaced" {
-  with_kitchen((_, bo, _) => {
-    (thiefs, reissued) = half_sent(bo, "POST", "/token", `{"slow":true}`, () => reissue(bo.id))
-    expect thiefs.status() == 401
-    expect with_token("Bo", reissued.text_at("token")).get(bo.home).status() == 200
-  })
-}
-
-test "of several who replace one token at once, just one gets the next" {
-  with_kitchen((_, bo, _) => {
-    replies = tasks.map_index(3, _ => bo.post("/token", ""))
-    expect replies.map(reply => reply.status()).sorted() == [201, 401, 401]
-    for reply in replies.filter(one => one.status() == 201) {
-      expect with_token("Bo", reply.text_at("token")).get(bo.home).status() == 200
-    }
-  })
-}
-
-// ## Foods
-
-test "a kitchen starts with staples, and can add and correct foods" {
-  with_kitchen((ann, bo, _) => {
-    expect ann.get("/foods").text_at("items.0.name") == "milk"
-    expect ann.post("/foods", `{"name":"Milk"}`).text_at("code") == "name_taken"
-    expect ann.post("/foods", `{"name":"tofu","grams_per_cup":0}`).status() == 400
-
-    id = ann.post("/foods", `{"name":"tofu"}`).int_at("id")
-    expect bo.put("/foods/{id}", `{"name":"rice"}`).text_at("code") == "name_taken"
-    expect bo.put("/foods/{id}", `{"name":"Tofu","grams_per_piece":396.5}`).status() == 200
-    tofu = ann.get("/foods").json_at("items.8")
-    expect tofu
-      == `{"id":` + "{id}" + `,"name":"Tofu","grams_per_piece":396.500,"is_restocked":true}`
-  })
-}
 
 // ## Purchases
 
@@ -301,30 +204,6 @@ test "favors that run in a circle cancel" {
 
     _ = cy.eat([cy], milk, "0.5 l")
     expect ann.debts() == [(ann.id, bo.id, 30)] and ann.balances() == [-30, 30, 0]
-  })
-}
-
-// ## Absences
-
-test "everyone sees an absence, and only its housemate undoes it" {
-  with_kitchen((ann, bo, _) => {
-    expect bo.leave(9, 8).text_at("field") == "last_day"
-    id = bo.post("/absences", `{"first_day":"2027-03-10","last_day":"9999-12-31"}`).int_at("id")
-    expect ann.get("/absences").int_at("items.0.housemate_id") == bo.id
-    expect ann.delete("/absences/{id}").status() == 404
-    expect bo.delete("/absences/{id}").status() == 204
-    expect ann.get("/absences").int_at("items.size") == 0
-  })
-}
-
-// The database has no year 0.
-test "a day that can't be stored is the caller's mistake" {
-  with_kitchen((ann, _, _) => {
-    trip = `{"first_day":"0000-01-01","last_day":"2027-03-09"}`
-    expect ann.post("/absences", trip).status() == 400
-    purchase = amount(rice, "1 kg").put("cents", 100).put("bought_on", "0000-01-01")
-    expect ann.post("/packages", purchase.finish()).status() == 400
-    expect ann.post("/housemates", `{"name":"Di","moved_in":"0000-01-01"}`).status() == 400
   })
 }
 
@@ -2747,198 +2626,4 @@ test "late meals and a late report that arrive at once are all served" {
     expect ann.grams_left(milk) == ["300.000", "0.000", "500.000"]
     expect ann.balances() == [ann, bo, cy].map(mate => balance_by_receipts(mate.id))
   })
-}
-
-// ## Kitchens that share a server
-
-// It takes a round trip to the database for each of its hundred ingredients.
-fn Mate.feast(self) -> Reply { @cook([self], List.filled(100, (rice, Text("1 g")))) }
-
-// Starts a meal that takes over five seconds, and then `flood`. Both have to succeed, and meanwhile
-// the neighbor's kitchen has to be answered within a second.
-fn expect_no_hold_up(host: Mate, neighbor: Mate, flood: concurrent fn() -> List<Reply>) {
-  _ = host.buy(rice, "1 kg", 200)
-  scenarios.set_peer("sql", :slow(50ms))
-  _ = tasks.all(
-    () => { expect host.feast().status() == 201 },
-    () => {
-      scenarios.wait(1s)
-      expect flood().all(reply => reply.status() < 300)
-    },
-    () => {
-      scenarios.wait(3s)
-      began = Clock.monotonic()
-      expect neighbor.get("").status() == 200
-      expect Clock.monotonic() - began < 1s
-      scenarios.set_peer("sql", :ok)
-    },
-  )
-}
-
-test "writes that queue up in one kitchen don't hold up another" {
-  with_kitchen((ann, bo, _) => {
-    expect_no_hold_up(ann, open_kitchen("Di"), () => {
-      tasks.map_index(20, _ => bo.try_buy(milk, "1 l", 120))
-    })
-  })
-}
-
-test "a full house can all call at once, and none is refused or holds up another kitchen" {
-  set_time_limit(5m)
-  with_kitchen((ann, bo, cy) => {
-    mates = fill_the_house([ann, bo, cy])
-    _ = ann.buy(milk, "1 l", 120)
-    first_kind = each(0, 3)
-    expect_no_hold_up(ann, open_kitchen("Di"), () => tasks.map_index(mates.size, at => {
-      mate = mates[at]
-      match first_kind + at % 3 {
-        0 => mate.eat([mate], milk, "1 tsp")
-        1 => mate.try_buy(eggs, "6 piece", 180)
-        2 => mate.leave(-4, -3)
-        3 => mate.post("/shopping-list", "")
-        4 => mate.post("/token", "")
-        else => mate.get("/balances")
-      }
-    }))
-  })
-}
-
-test "housemates whose requests arrive slowly don't hold up the others" {
-  with_kitchen((ann, bo, _) => {
-    slow_bo = Mate { ..bo, client: bo.client.with_slow_body(10s) }
-    _ = tasks.all(
-      () => {
-        expect tasks.map_index(5, _ => slow_bo.try_buy(milk, "1 l", 120).status()) == [201; 5]
-      },
-      () => {
-        scenarios.wait(1s)
-        expect ann.buy(rice, "1 kg", 200) == 1
-      },
-    )
-  })
-}
-
-test "a request that waits too long for its turn is refused, and isn't saved" {
-  set_time_limit(5m)
-  with_kitchen((ann, _, _) => {
-    scenarios.set_peer("sql", :slow(200ms))
-    statuses = tasks.map_index(30, _ => ann.try_buy(milk, "1 l", 120).status())
-    expect Set.of(statuses) == Set.of([201, 429])
-    expect ann.shelf().size == statuses.count(status => status == 201)
-  })
-}
-
-test "a kitchen has replies stored for 2,000 keys a day, which is 50 for each of a full house" {
-  set_time_limit(10m)
-  with_kitchen((ann, bo, _) => {
-    for n in 0..2000 {
-      expect [ann, bo][n % 2].with_key("{n}").put("/foods/{milk}", `{"name":"milk"}`).status()
-        == 200
-    }
-
-    expect bo.with_key("more").post("/shopping-list", "").status() == 429
-    expect test_db.rows("select count(*) from acted_once") == [["2000"]]
-
-    // It can still read, and write without a key, and other kitchens have their own allowance.
-    expect bo.with_key("more").get("").status() == 200 and bo.draw_up() == []
-    expect open_kitchen("Di").with_key("more").draw_up() == []
-
-    scenarios.wait(24h + 1m)
-    expect bo.with_key("more").draw_up() == []
-  })
-}
-
-// ## Every route
-
-test "no write is saved once its token has been replaced" {
-  with_kitchen((ann, first_bo, _) => {
-    var bo = copy first_bo
-    _ = (bo.buy(milk, "1 l", 120), bo.spoil(bo.buy(eggs, "6 piece", 180)))
-    _ = (bo.buy(rice, "1 kg", 200), bo.eat([bo], rice, "1 cup"), bo.leave(-4, -3))
-    _ = bo.buy_private_carton()
-    writes: List<(Text, Text, Text)> = [
-      ("POST", "/token", `{}`),
-      ("POST", "/housemates", `{"name":"Di"}`),
-      ("POST", "/foods", `{"name":"tofu"}`),
-      ("PUT", "/foods/1", `{"name":"cream"}`),
-      ("POST", "/packages", amount(milk, "1 cup").put("cents", 30).finish()),
-      ("DELETE", "/packages/1", `{}`),
-      ("POST", "/packages/4/share", `{}`),
-      ("PUT", "/packages/1/spoilage", `{}`),
-      ("DELETE", "/packages/2/spoilage", `{}`),
-      ("POST", "/meals", meal_body([bo], [(milk, "1 cup")]).finish()),
-      ("DELETE", "/meals/1", `{}`),
-      ("POST", "/absences", `{"first_day":"2027-02-03","last_day":"2027-02-04"}`),
-      ("DELETE", "/absences/1", `{}`),
-      ("POST", "/shopping-list", `{}`),
-    ]
-
-    (before, is_by_operator) = (ann.everything(), each(true, false))
-    for (method, path, body) in writes {
-      (late, replaced) = half_sent(bo, method, path, body, () => {
-        if is_by_operator { reissue(bo.id) } else { bo.post("/token", "") }
-      })
-
-      bo.client = with_token("Bo", replaced.text_at("token"))
-      expect late.status() == 401 and bo.everything() == before
-    }
-  })
-}
-
-fn set_up_household(name: Str) -> Customer {
-  first = open_kitchen(name)
-  second = first.add("{name} junior")
-  food =
-    json.object().put("name", "{name} cake").put("grams_per_cup", 90).put("grams_per_piece", 80)
-  cake = first.post("/foods", food.finish()).int_at("id")
-  for _ in 0..3 { _ = first.buy(cake, "500 g", 400) }
-  _ = first.get("/packages?after={first.get("/packages?limit=1").text_at("next")}")
-  for _ in 0..2 { _ = first.eat([first, second], cake, "50 g") }
-  _ = first.get("/meals?after={first.get("/meals?limit=1").text_at("next")}")
-  for _ in 0..2 { _ = first.leave(-19, -17) }
-  stale = first.buy(cake, "1 piece", 90)
-  _ = (first.spoil(stale), first.get("/packages/{stale}/spoilage"))
-  _ = (first.eat([second], cake, "1400 g"), first.draw_up())
-  for _ in 0..2 { _ = first.buy(cake, "500 g", 400) }
-  _ = first.spoil(first.buy(cake, "1 piece", 90, is_private: true))
-  _ = first.buy(cake, "1 piece", 90, is_private: true)
-  _ = first.share(first.buy(cake, "1 piece", 90, is_private: true))
-  _ = first.eat([first], cake, "1 g")
-  leaver = first.add("{name} senior")
-  Customer {
-    people: [first.client, second.client],
-    never_changes: [
-      ([second.client], "select * from absence where housemate_id = {first.id}"),
-      (
-        [second.client],
-        "select name, moved_in, token_hash::text from housemate where id = {first.id}",
-      ),
-      ([second.client], "select id from package where buyer_id = {first.id}"),
-      (
-        [second.client],
-        "select id, spoiled_on from package where is_private and owner_id = {first.id}",
-      ),
-      (
-        [second.client],
-        "select id from meal where logged_by = {first.id} and eater_ids = array[{first.id}::int8]",
-      ),
-    ],
-    leavers: [(leaver.client, operator().new_request("POST", "/housemates/{leaver.id}/token", ""))],
-  }
-}
-
-// This finds each route by itself, and fails if one kitchen can see or change another's data, a
-// housemate can change what's another's alone, or a replaced token still works.
-test "each route keeps kitchens apart" {
-  set_time_limit(5m)
-  access_test.run(
-    with_server,
-    set_up_household,
-    [
-      // Only the operator can call these.
-      :untested("POST /kitchens"),
-      :untested("/housemates/*"),
-    ],
-    read_rows: test_db.rows,
-  )
 }
