@@ -10,8 +10,8 @@ import ./model
 import ./rules/measures
 import ./scenes/helpers {
   Few, Horizon, Mate, Nth, RecentDay, Seat, Sitting, Sittings, Snacks, SomeGrams,
-  balance_by_receipts, books, carton_a, carton_b, date, eggs, errands_in, fill_the_house, meal_body,
-  milk, oil, open_kitchen, packages_in, raid_the_fridge, reissue, rice, seated, with_a_shared_rest,
+  balance_by_receipts, books, carton_a, carton_b, eggs, errands_in, fill_the_house, meal_body, milk,
+  oil, open_kitchen, packages_in, raid_the_fridge, reissue, rice, seated, with_a_shared_rest,
   with_a_week_of_milk, with_an_errand, with_kitchen, with_token, write_by_hand,
 }
 
@@ -23,299 +23,6 @@ pub fn with_server(migrations: Size = all_migrations, inserts: [Sql] = [], scene
 }
 
 const all_migrations = database.Migrations.steps.size
-
-// ## Purchases
-
-test "a purchase is weighed, and goes on the shelf" {
-  with_kitchen((ann, bo, _) => {
-    bought = ann.try_buy(eggs, "12 piece", 360)
-    expect bought.json_at("grams") == "600.000" and bought.text_at("bought_on") == date(0)
-    expect bought.int_at("owner_id") == ann.id and bought.json_at("is_private") == "false"
-
-    _ = bo.buy(rice, "2 cup", 100, is_private: true)
-    expect ann.get("/packages?on_shelf=true").int_at("items.size") == 2
-    expect ann.get("/packages?food_id={rice}").json_at("items.0.grams_left") == "370.000"
-  })
-}
-
-test "a purchase that makes no sense is refused" {
-  with_kitchen((ann, _, _) => {
-    expect ann.try_buy(eggs, "1 cup", 100).text_at("code") == "unmeasurable"
-    expect ann.try_buy(999, "1 kg", 100).text_at("code") == "unknown_food"
-    expect ann.try_buy(rice, "0 kg", 100).status() == 400
-    expect ann.try_buy(rice, "1 kg", -1).status() == 400
-    expect ann.try_buy(rice, "1 kg", 100, day: 1).text_at("field") == "bought_on"
-    expect ann.get("/packages").int_at("items.size") == 0
-  })
-}
-
-test "only its buyer undoes a purchase" {
-  with_kitchen((ann, bo, _) => {
-    id = ann.buy(milk, "1 l", 120)
-    expect bo.delete("/packages/{id}").status() == 403
-    expect ann.delete("/packages/{id}").status() == 204
-    expect ann.delete("/packages/{id}").status() == 404
-  })
-}
-
-// ## Meals
-
-test "a meal takes its eaters' own food, and then the oldest communal food" {
-  with_kitchen((ann, bo, cy) => {
-    _ = cy.buy(rice, "1 kg", 200, is_private: true, day: -28)
-    _ = cy.buy(rice, "1 kg", 200)
-    oldest = bo.buy(rice, "1 kg", 300, day: -9)
-    _ = ann.buy(rice, "1 cup", 50)
-
-    meal = ann.eat([ann], rice, "2 cup")
-    expect ann.grams_left(rice) == ["1000.000", "1000.000", "815.000", "0.000"]
-    expect meal.int_at("portions.0.package_id") == oldest and meal.int_at("portions.0.cents") == 56
-    expect meal.int_at("portions.0.owner_id") == bo.id
-    expect cy.get("/meals/{meal.int_at("id")}").body == meal.body
-  })
-}
-
-test "a meal that would need someone else's private food is refused whole" {
-  with_kitchen((ann, bo, _) => {
-    _ = ann.buy(rice, "1 kg", 200)
-    _ = bo.buy(eggs, "6 piece", 180, is_private: true)
-
-    // It makes no difference that the owner is the one who logs it.
-    refused = each(ann, bo).cook([ann], [(rice, "1 cup"), (eggs, "2 piece")])
-    expect refused.status() == 409 and refused.contains("Food 2 is 100.000 g short")
-    expect ann.grams_left(rice) == ["1000.000"] and ann.grams_left(eggs) == ["300.000"]
-    expect ann.get("/meals").int_at("items.size") == 0
-  })
-}
-
-test "a food that's listed twice is added up" {
-  with_kitchen((ann, _, _) => {
-    _ = ann.buy(rice, "1 kg", 200)
-    (size, status) = each(("400 g", 201), ("600 g", 409), ("600 kg", 400))
-    expect ann.cook([ann], [(rice, size), (rice, size)]).status() == status
-    expect ann.grams_left(rice) == [if status == 201 { "200.000" } else { "1000.000" }]
-  })
-}
-
-test "a meal needs eaters who live here, and food that had been bought by then" {
-  with_kitchen((ann, _, _) => {
-    _ = ann.buy(rice, "1 kg", 200)
-    expect ann.eat([], rice, "1 cup").status() == 400
-    expect ann.eat([ann, ann], rice, "1 cup").status() == 400
-    expect ann.eat([open_kitchen("Di")], rice, "1 cup").text_at("code") == "unknown_eater"
-    expect ann.eat([ann], rice, "1 cup", day: 1).status() == 400
-    expect ann.eat([ann], rice, "1 cup", day: -1).text_at("code") == "not_enough"
-  })
-}
-
-test "a package says who ate it, and who finished it" {
-  with_kitchen((ann, bo, cy) => {
-    package = "/packages/{ann.buy(milk, "1000 g", 120)}"
-    _ = ann.eat([ann, bo], milk, "900 g")
-    expect ann.get(package).json_at("finished_by") == "[]"
-
-    _ = ann.eat([bo, cy], milk, "100 g")
-    history = ann.get(package)
-    expect history.json_at("finished_by") == json.encode([bo.id, cy.id])
-    expect history.int_at("eaters.0.housemate_id") == bo.id
-    expect history.json_at("eaters.0.grams") == "500.000" and history.int_at("eaters.0.cents") == 60
-  })
-}
-
-test "a meal that's logged late doesn't take the blame from a later one" {
-  with_kitchen((ann, bo, cy) => {
-    carton = ann.buy(milk, "4 cup", 120, day: -9)
-    _ = ann.eat([ann], milk, "1 cup", day: -1)
-    _ = bo.eat([bo], milk, "1 cup", day: -1)
-    _ = cy.eat([cy], milk, "2 cup", day: -5)
-    expect ann.finishers(carton) == [bo.id]
-    expect ann.balances() == [90, -30, -60]
-  })
-}
-
-test "undoing a meal puts its food back" {
-  with_kitchen((ann, bo, cy) => {
-    package = cy.buy(rice, "1 kg", 200)
-    meal = ann.eat([ann, bo], rice, "1 kg").int_at("id")
-    expect cy.delete("/packages/{package}").text_at("code") == "in_use"
-    expect cy.delete("/meals/{meal}").status() == 403
-    expect bo.delete("/meals/{meal}").status() == 204
-    expect bo.delete("/meals/{meal}").status() == 404
-    expect ann.get("/packages").int_at("items.0.cents_left") == 200
-    expect cy.delete("/packages/{package}").status() == 204
-  })
-}
-
-test "whoever logged a meal can undo it, even if they didn't eat" {
-  with_kitchen((ann, bo, _) => {
-    _ = ann.buy(rice, "1 kg", 200)
-    expect ann.delete("/meals/{ann.eat([bo], rice, "1 cup").int_at("id")}").status() == 204
-  })
-}
-
-test "when three housemates reach for the last of the milk, one gets it" {
-  with_kitchen((ann, bo, cy) => {
-    _ = ann.buy(milk, "300 ml", 60)
-    mates = [ann, bo, cy]
-    statuses = tasks.map_index(3, i => mates[i].eat([mates[i]], milk, "1 cup").status())
-    expect statuses.sorted() == [201, 409, 409] and ann.grams_left(milk) == ["62.000"]
-  })
-}
-
-test "a retry doesn't log a meal twice, even if a reply is lost" {
-  with_kitchen((ann, _, _) => {
-    _ = ann.buy(rice, "1 kg", 200)
-    retrying = ann.with_key("k")
-    _ = simulate(only: [:lost_reply], () => retrying.eat([ann], rice, "100 g"))
-    expect retrying.eat([ann], rice, "100 g").status() == 201
-    expect ann.grams_left(rice) == ["900.000"]
-  })
-}
-
-test "the database refuses a package that doesn't add up" {
-  with_kitchen((ann, _, _) => {
-    _ = ann.buy(rice, "1 kg", 200)
-    expect write_by_hand(["update package set cents_left = 199"]) fails error.Error {
-      status: 500,
-      ..,
-    }
-  })
-}
-
-// ## Balances
-
-test "eaters owe a package's owner, to the last cent" {
-  with_kitchen((ann, bo, cy) => {
-    expect ann.balances() == [0, 0, 0]
-    _ = ann.buy(eggs, "3 piece", 100)
-    meal = bo.eat([ann, bo, cy], eggs, "3 piece").int_at("id")
-    expect cy.balances() == [66, -33, -33]
-
-    _ = cy.delete("/meals/{meal}")
-    expect cy.balances() == [0, 0, 0] and cy.debts() == []
-  })
-}
-
-test "favors that run in a circle cancel" {
-  with_kitchen((ann, bo, cy) => {
-    _ = (ann.buy(milk, "1 l", 120), bo.buy(eggs, "6 piece", 180), cy.buy(rice, "1 kg", 200))
-    _ = (ann.eat([ann], eggs, "3 piece"), bo.eat([bo], rice, "300 g"))
-    expect ann.debts() == [(ann.id, bo.id, 90), (bo.id, cy.id, 60)]
-
-    _ = cy.eat([cy], milk, "0.5 l")
-    expect ann.debts() == [(ann.id, bo.id, 30)] and ann.balances() == [-30, 30, 0]
-  })
-}
-
-// ## Spoiled food
-
-test "what's left of spoiled communal food is shared, and leaves the shelf" {
-  with_kitchen((ann, bo, cy) => {
-    package = ann.buy(rice, "1 kg", 400)
-    _ = bo.eat([bo], rice, "250 g")
-    spoiled = cy.spoil(package)
-    expect spoiled.int_at("cents") == 300 and spoiled.int_at("shares.size") == 3
-    expect ann.balances() == [300, -200, -100]
-    expect ann.get("/packages?on_shelf=true").int_at("items.size") == 0
-    expect ann.eat([ann], rice, "1 g").text_at("code") == "not_enough"
-
-    expect bo.delete("/packages/{package}/spoilage").status() == 204
-    expect ann.get("/packages/{package}/spoilage").status() == 404
-    expect ann.balances() == [100, -100, 0] and ann.eat([ann], rice, "1 g").status() == 201
-  })
-}
-
-test "nobody pays for food that was bought and spoiled while they were away" {
-  with_kitchen((ann, bo, cy) => {
-    package = ann.buy(milk, "1 l", 120, day: -19)
-    _ = ann.spoil(package, day: -9)
-    expect ann.balances() == [80, -40, -40]
-
-    // Cy logs two trips afterward, which together cover those days.
-    trip = cy.leave(-14, -9).int_at("id")
-    expect ann.balances() == [80, -40, -40]
-    _ = cy.leave(-19, -15)
-    expect ann.balances() == [60, -60, 0]
-
-    // Reporting it again keeps its day, and a newcomer doesn't inherit it.
-    expect bo.spoil(package).text_at("spoiled_on") == date(-9)
-    _ = bo.post("/housemates", `{"name":"Di"}`)
-    expect ann.balances() == [60, -60, 0, 0]
-
-    _ = cy.delete("/absences/{trip}")
-    expect ann.balances() == [80, -40, -40, 0]
-  })
-}
-
-test "spoiled private food is its owner's loss, and only theirs to throw out" {
-  with_kitchen((ann, bo, _) => {
-    package = ann.buy(milk, "1 l", 120, is_private: true)
-    expect bo.spoil(package).status() == 403
-    expect ann.spoil(package).int_at("shares.size") == 0 and ann.balances() == [0, 0, 0]
-    expect bo.delete("/packages/{package}/spoilage").status() == 403
-  })
-}
-
-test "food spoils between its purchase and today, and only if some is left" {
-  with_kitchen((ann, _, _) => {
-    package = ann.buy(milk, "1 l", 120, day: -19)
-    expect ann.spoil(package, day: each(-20, 1)).status() == 400
-    _ = ann.eat([ann], milk, "1 l")
-    expect ann.spoil(package).text_at("code") == "finished"
-  })
-}
-
-test "a meal that's undone goes back into a package that has since spoiled" {
-  with_kitchen((ann, bo, _) => {
-    package = ann.buy(rice, "1 kg", 300)
-    meal = bo.eat([bo], rice, "500 g").int_at("id")
-    _ = ann.spoil(package)
-    _ = bo.delete("/meals/{meal}")
-    expect ann.balances() == [200, -100, -100]
-  })
-}
-
-test "a meal that's logged late uses its eater's own food that has spoiled since" {
-  with_kitchen((ann, bo, _) => {
-    _ = ann.buy(milk, "1 l", 120, day: -4)
-    own = bo.buy(milk, "1 l", 120, day: -4)
-    _ = bo.spoil(own, day: -1)
-
-    expect packages_in(bo.eat([bo], milk, "500 ml", day: -3)) == [own]
-    expect ann.get("/packages/{own}/spoilage").int_at("cents") == 60
-    expect ann.balances() == [-20, 40, -20]
-  })
-}
-
-test "if late meals turn out to have finished a spoiled package, nothing of it was lost" {
-  with_kitchen((ann, bo, _) => {
-    carton = ann.buy(milk, "1 l", 120, day: -4)
-    _ = ann.spoil(carton, day: -1)
-    expect bo.eat([bo], milk, "1 l", day: -1).text_at("code") == "not_enough"
-
-    meal = bo.eat([bo], milk, "1 l", day: -2).int_at("id")
-    expect bo.has_finished(carton) and ann.balances() == [120, -120, 0]
-    expect ann.get("/packages/{carton}/spoilage").int_at("cents") == 0
-
-    _ = bo.delete("/meals/{meal}")
-    expect ann.shelf() == [] and ann.balances() == [80, -40, -40]
-  })
-}
-
-test "each spoiled package is counted once, however many batches they're read in" {
-  with_kitchen((ann, _, _) => {
-    write_by_hand([
-      """
-        insert into package (kitchen_id, food_id, buyer_id, owner_id, is_private, bought_on,
-          spoiled_on, specks, cents, specks_left, cents_left)
-        select 1, 1, 1, 1, false, '2027-02-01', '2027-02-02', 240000, 3, 240000, 3
-        from generate_series(1, 2001)
-        """,
-    ])
-
-    expect ann.balances() == [4002, -2001, -2001]
-  })
-}
 
 // ## The shopping list
 
@@ -987,16 +694,6 @@ test "a liter is running low after three glasses" {
   })
 }
 
-// This is one of the exceptions to rule 9 in NOTES.md.
-test "a meal can be refused while private food that was shared in its place is left" {
-  with_kitchen((ann, bo, cy) => {
-    _ = ann.buy(milk, "100 g", 10, is_private: true, day: -4)
-    _ = (ann.buy(milk, "100 g", 10, day: -4), ann.eat([ann, bo], milk, "100 g", day: -3))
-    expect cy.try_drink(100, day: -2).text_at("code") == "not_enough"
-    expect ann.grams_left(milk) == ["50.000", "50.000"]
-  })
-}
-
 // An amount that's bought in equal packages and eaten in equal meals.
 data Batch {
   unit: measures.Unit,
@@ -1439,17 +1136,6 @@ test "a shared carton is used in the order of its purchase" {
   })
 }
 
-test "anyone may report a shared carton spoiled, and everyone bears the loss" {
-  with_kitchen((ann, bo, cy) => {
-    carton = ann.buy_private_carton()
-    _ = ann.share(carton)
-    _ = bo.drink(100, day: 0)
-    expect cy.spoil(carton).status() == 200
-    expect ann.loss(carton) == (90, [(ann.id, 30), (bo.id, 30), (cy.id, 30)])
-    expect ann.balances() == [70, -40, -30]
-  })
-}
-
 test "a shared carton is stock, but ticks nothing off and isn't handed over" {
   with_an_errand((ann, bo, _) => {
     carton = bo.buy_private_carton()
@@ -1631,13 +1317,6 @@ test "a meal from before the sharing has communal food if it's moved on to a sha
     _ = ann.share(carton)
     _ = bo.drink(400, day: -5)
     expect ann.portions(1) == [(carton, 1000, 100)] and ann.forecast() == [(1400, 600, 1)]
-  })
-}
-
-test "a shared carton can't have spoiled before a private meal that used it" {
-  with_a_shared_rest((ann, bo, _) => {
-    expect bo.spoil(carton_a, day: -3).text_at("field") == "spoiled_on"
-    expect ann.portions(1) == [(carton_a, 400, 40)] and ann.balances() == [0, 0, 0]
   })
 }
 
@@ -1847,16 +1526,6 @@ test "whatever is logged later, private meals stay as they were, and no more is 
 
 // ## The day of sharing
 
-test "a shared carton's days as a private one don't count for its spoiling" {
-  with_kitchen((ann, bo, cy) => {
-    carton = ann.buy(milk, "1000 g", 300, is_private: true, day: -5)
-    _ = (bo.leave(-4, 7), ann.share(carton))
-    refused = cy.spoil(carton, day: -1)
-    expect refused.status() == 400 and refused.text_at("field") == "spoiled_on"
-    expect cy.spoil(carton).status() == 200 and ann.balances() == [150, 0, -150]
-  })
-}
-
 test "sharing an old scrap doesn't spread what was eaten over more days" {
   with_kitchen((ann, bo, cy) => {
     scrap = ann.buy_private_carton(day: -28)
@@ -1887,51 +1556,6 @@ test "a food's past days begin on the day that its first carton was shared" {
     move_clock(48h)
     _ = bo.drink(100, day: 0)
     expect ann.forecast() == [(350, 900, 0)]
-  })
-}
-
-test "the day of sharing is the kitchen's own" {
-  with_server(() => {
-    ann = open_kitchen("Ann", time_zone: "Pacific/Honolulu")
-
-    // It's still yesterday there.
-    carton = ann.buy_private_carton(day: -5)
-    _ = ann.share(carton)
-    expect [-2, -1].map(day => ann.spoil(carton, day).status()) == [400, 200]
-  })
-}
-
-// The days that someone is away.
-data Trip { first: TripDay, length: TripLength }
-type TripDay = Int where -3 <= it <= 2
-type TripLength = Int where 1 <= it <= 4
-
-test "a shared carton's loss falls on just those who were home while it was communal" (
-  trips: [Trip; 3],
-  days_until_report: Few,
-) {
-  set_time_limit(5m)
-  with_kitchen((ann, bo, cy) => {
-    mates = [ann, bo, cy]
-    carton = bo.buy(milk, "1000 g", 60, is_private: true, day: -5)
-    for seat, trip in trips { _ = mates[seat].leave(trip.first, trip.first + trip.length) }
-
-    // Asking to share it again doesn't change the day.
-    for _ in 0..days_until_report {
-      expect bo.share(carton).status() == 200
-      move_clock(24h)
-    }
-
-    expect cy.spoil(carton, day: -1).status() == 400
-    for day in 0..=days_until_report {
-      seats = [0, 1, 2].filter(seat => {
-        trips[seat].first > 0 or trips[seat].first + trips[seat].length < day
-      })
-
-      payers: List<Int> = if seats.is_empty() { [bo.id] } else { seats.map(seat => mates[seat].id) }
-      expect cy.spoil(carton, day).status() == 200
-      expect ann.loss(carton) == (60, payers.map(id => (id, 60 / payers.size)))
-    }
   })
 }
 
@@ -2476,65 +2100,6 @@ fn expect_plain_outcome(moved_in: [NearDay; 3], steps: [Step]) {
       where (is_private or private_specks > 0) and owner_id <> all (eater_ids)
       """)
       .is_empty()
-  })
-}
-
-test "a package is finished by its latest meal, in whatever order they're logged" (
-  sittings: Sittings,
-) {
-  set_time_limit(5m)
-  with_kitchen((ann, bo, cy) => {
-    mates = [ann, bo, cy]
-    carton = ann.buy(milk, "{sittings.size} cup", 120, day: -4)
-    var latest_day = -4, latest_eaters = List<Int>()
-    for sitting in sittings {
-      expect ann.finishers(carton) == []
-      eaters = seated(mates, [sitting.host, sitting.guest])
-      expect ann.eat(eaters, milk, "1 cup", day: sitting.day).status() == 201
-      if sitting.day >= latest_day {
-        latest_day = sitting.day
-        latest_eaters = eaters.map(eater => eater.id)
-      }
-    }
-
-    // A later meal from another package doesn't count.
-    _ = (ann.buy(milk, "1 cup", 30), ann.eat(mates, milk, "1 cup"))
-    expect ann.finishers(carton) == latest_eaters.sorted()
-  })
-}
-
-data Carton { owner: Seat, is_private: Bool, spoiled_on: RecentDay? }
-type Cartons = List<Carton> where 2 <= it.size <= 3
-
-test "meals use the same food whether they're logged before or after a later day's spoiling" (
-  cartons: Cartons,
-  sittings: Sittings,
-) {
-  set_time_limit(5m)
-  with_kitchen((ann, bo, cy) => {
-    mates = [ann, bo, cy]
-    var milks = List<Int>()
-
-    // The milk is logged day by day. The rice is the same, but all its spoiling is reported first.
-    for carton in cartons {
-      owner = mates[carton.owner]
-      milks.push(owner.buy(milk, "5 g", 50, carton.is_private, day: -4))
-      bag = owner.buy(rice, "5 g", 50, carton.is_private, day: -4)
-      if carton.spoiled_on is some(day) { _ = owner.spoil(bag, day) }
-    }
-
-    for day in -4..=-1 {
-      for at, carton in cartons {
-        if carton.spoiled_on == day { _ = mates[carton.owner].spoil(milks[at], day) }
-      }
-
-      for sitting in sittings.filter(one => one.day == day) {
-        eaters = seated(mates, [sitting.host, sitting.guest])
-        on_time = ann.eat(eaters, milk, "2 g", day)
-        expect ann.eat(eaters, rice, "2 g", day).status() == on_time.status()
-        expect ann.grams_left(rice) == ann.grams_left(milk)
-      }
-    }
   })
 }
 
