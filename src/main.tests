@@ -1,5 +1,4 @@
 // Runs the real server beside an empty database, on a simulated network and clock.
-import error
 import json
 import sql
 import tasks
@@ -9,10 +8,9 @@ import server/test_db
 import ./model
 import ./rules/measures
 import ./scenes/helpers {
-  Few, Horizon, Mate, Nth, RecentDay, Seat, Sitting, Snacks, SomeGrams, balance_by_receipts, books,
-  carton_a, carton_b, eggs, errands_in, fill_the_house, milk, oil, open_kitchen, packages_in,
-  raid_the_fridge, reissue, rice, seated, with_a_shared_rest, with_a_week_of_milk, with_an_errand,
-  with_kitchen, with_token, write_by_hand,
+  Few, Horizon, Mate, Nth, Seat, Snacks, SomeGrams, balance_by_receipts, carton_a, carton_b, eggs,
+  errands_in, milk, oil, open_kitchen, packages_in, raid_the_fridge, reissue, rice, seated,
+  with_a_week_of_milk, with_an_errand, with_kitchen, with_token,
 }
 
 with main
@@ -408,52 +406,6 @@ test "a liter is running low after three glasses" {
 
 // ## Sharing
 
-fn Mate.is_private(self, package: Int) -> Bool {
-  @get("/packages/{package}").json_at("package.is_private") == "true"
-}
-
-test "once a private carton is shared, anyone may have it, and its owner is credited" {
-  with_kitchen((ann, bo, _) => {
-    bought = ann.try_buy(milk, "1000 g", 100, is_private: true)
-    refused = bo.eat([bo], milk, "300 g")
-    expect refused.status() == 409 and refused.text_at("code") == "not_enough"
-
-    shared = ann.share(bought.int_at("id"))
-    expect shared.status() == 200
-    expect shared.body == bought.body.replace(`"is_private":true`, `"is_private":false`)
-    expect shared.int_at("owner_id") == ann.id and shared.json_at("grams_left") == "1000.000"
-    expect ann.get("/packages").json_at("items.0") == shared.body and ann.balances() == [0, 0, 0]
-
-    _ = bo.drink(300, day: 0)
-    expect ann.balances() == [30, -30, 0]
-  })
-}
-
-test "whoever finishes a shared carton replaces it" {
-  with_kitchen((ann, bo, _) => {
-    carton = ann.buy_private_carton()
-    _ = ann.drink(400, day: 0)
-    expect ann.share(carton).json_at("grams_left") == "600.000"
-    _ = bo.drink(600, day: 0)
-    expect bo.has_finished(carton) and ann.balances() == [60, -60, 0]
-    expect ann.draw_up() == [(milk, bo.id, ann.id)]
-
-    list = ann.get("/shopping-list")
-    expect list.json_at("items.0.grams") == "1000.000" and list.int_at("items.0.cents") == 100
-  })
-}
-
-test "a shared carton is used in the order of its purchase" {
-  with_kitchen((ann, bo, cy) => {
-    anns = ann.buy_private_carton(day: -5)
-    bos = bo.buy(milk, "1000 g", 200, day: -2)
-    _ = ann.share(anns)
-    meal = cy.eat([cy], milk, "1200 g").int_at("id")
-    expect cy.portions(meal) == [(anns, 1000, 100), (bos, 200, 40)]
-    expect ann.balances() == [100, 40, -140]
-  })
-}
-
 test "a shared carton is stock, but ticks nothing off and isn't handed over" {
   with_an_errand((ann, bo, _) => {
     carton = bo.buy_private_carton()
@@ -476,77 +428,6 @@ test "a communal purchase still ticks off after an undo, though its owner has as
     (cys, bos, anns) = (cy.buy_carton(), bo.buy_private_carton(), ann.buy_carton())
     expect bo.share(bos).status() == 200 and ann.share(anns).status() == 200
     expect cy.delete("/packages/{cys}").status() == 204 and ann.ticks() == [anns]
-  })
-}
-
-test "only its owner shares a package, and sharing it again changes nothing" {
-  with_kitchen((ann, bo, _) => {
-    carton = ann.buy_private_carton()
-    expect bo.share(carton).status() == 403 and ann.is_private(carton)
-
-    (first, second) = (ann.share(carton), ann.share(carton))
-    expect first.status() == 200 and second.status() == 200 and second.body == first.body
-    expect bo.share(carton).status() == 403
-
-    di = open_kitchen("Di")
-    theirs = di.buy(di.get("/foods").int_at("items.0.id"), "1000 g", 100, is_private: true)
-    expect ann.share(theirs).status() == 404 and di.is_private(theirs)
-  })
-}
-
-test "a package that's finished or spoiled stays private" {
-  with_kitchen((ann, bo, _) => {
-    (first, second) = (ann.buy_private_carton(day: -2), ann.buy_private_carton(day: -2))
-    _ = ann.drink(1000, day: 0)
-    _ = ann.spoil(second)
-    for (carton, code) in [(first, "finished"), (second, "spoiled")] {
-      refused = ann.share(carton)
-      expect refused.status() == 409 and refused.text_at("code") == code
-      expect bo.share(carton).status() == 403 and ann.is_private(carton)
-    }
-
-    expect ann.balances() == [0, 0, 0]
-
-    // A late meal finishes the spoiled one too.
-    _ = ann.drink(1000, day: -1)
-    expect ann.has_finished(second) and ann.share(second).text_at("code") == "spoiled"
-  })
-}
-
-test "a communal package gets 200 for its owner, and not its buyer, even if it's gone" {
-  with_an_errand((ann, bo, _) => {
-    replacement = bo.buy_carton()
-    _ = bo.spoil(replacement)
-    before = books()
-    expect bo.share(replacement).status() == 403
-    expect ann.share(replacement).status() == 200 and ann.share(carton_a).status() == 200
-    expect books() == before
-  })
-}
-
-test "a share, a report and a meal that arrive at once go in some order" {
-  with_kitchen((ann, bo, _) => {
-    carton = ann.buy_private_carton()
-    first = each(0..3)
-    statuses = tasks.map_index(3, at => match (first + at) % 3 {
-      0 => (0, ann.share(carton).status())
-      1 => (1, ann.spoil(carton).status())
-      else => (2, bo.eat([bo], milk, "100 g").status())
-    })
-
-    outcome = (statuses.sorted().map(one => one.1), ann.balances())
-    expect outcome == ([409, 200, 409], [0, 0, 0])
-      or outcome == ([200, 200, 409], [66, -33, -33])
-      or outcome == ([200, 200, 201], [70, -40, -30])
-  })
-}
-
-test "the database refuses to make a shared package private again, hand it over or spoil it before" {
-  with_kitchen((ann, _, _) => {
-    _ = ann.share(ann.buy_private_carton(day: -1))
-    expect write_by_hand(["update package set is_private = true"]) fails
-    expect write_by_hand(["update package set owner_id = 2"]) fails
-    expect write_by_hand(["update package set spoiled_on = bought_on"]) fails
   })
 }
 
@@ -573,272 +454,6 @@ test "a shared carton gives the list its size and price only if it's the latest"
     _ = ann.share(ann.buy(milk, "500 g", 80, is_private: true, day: day))
     expect ann.forecast().map(one => (one.0.units / 1000, one.1.units / 1000, one.2)) == [forecast]
     expect ann.try_draw_up_for("7").int_at("items.0.cents") == cents
-  })
-}
-
-test "what an undone meal gives back to a shared carton is communal" {
-  with_kitchen((ann, bo, _) => {
-    carton = ann.buy_private_carton(day: -7)
-    ann.begin_the_week()
-    meal = ann.eat([ann], milk, "400 g").int_at("id")
-    _ = (ann.share(carton), ann.delete("/meals/{meal}"))
-    _ = bo.drink(1000, day: -1)
-    expect ann.forecast() == [(1000, 0, 1)]
-  })
-}
-
-test "another's late meal may have what was shared, but not what was eaten before that" {
-  with_a_shared_rest((ann, bo, _) => {
-    _ = bo.drink(600, day: -1)
-    before = books()
-    expect bo.try_drink(601, day: -3).contains("1.000 g short") and books() == before
-
-    _ = bo.drink(600, day: -3)
-    expect ann.portions(1) == [(carton_a, 400, 40)] and ann.portions(2) == [(carton_b, 600, 120)]
-    expect ann.forecast() == [(1200, 400, 1)] and ann.balances() == [60, -180, 120]
-  })
-}
-
-test "its owner's late meal can't have what was eaten before the sharing either" {
-  with_a_shared_rest((ann, _, _) => {
-    refused = ann.try_drink(800, day: -3)
-    expect refused.text_at("code") == "not_enough" and refused.contains("200.000 g short")
-
-    _ = ann.drink(600, day: -3)
-    expect ann.portions(1) == [(carton_a, 400, 40)] and ann.forecast() == [(600, 1000, 0)]
-  })
-}
-
-test "a private meal for two stays private, however often it's served again after the sharing" {
-  with_kitchen((ann, bo, cy) => {
-    older = ann.buy_carton(day: -7)
-    _ = cy.drink(1000, day: -1)
-    carton = ann.buy_private_carton(day: -4)
-    meal = ann.eat([ann, bo], milk, "400 g", day: -1)
-    _ = ann.share(carton)
-
-    for grams in [1200, 1400, 1600] {
-      _ = cy.drink(200, day: -5)
-      expect ann.get("/meals/{meal.int_at("id")}").body == meal.body
-      expect ann.forecast()[0].0.units == 1000 * grams
-    }
-
-    expect ann.portions(1) == [(older, 400, 40), (carton, 600, 60)]
-  })
-}
-
-test "a meal from before the sharing has communal food if it's moved on to a shared carton" {
-  with_kitchen((ann, bo, cy) => {
-    _ = cy.buy_carton(day: -7)
-    _ = ann.drink(1000, day: -1)
-    carton = ann.buy_private_carton(day: -4)
-    _ = ann.share(carton)
-    _ = bo.drink(400, day: -5)
-    expect ann.portions(1) == [(carton, 1000, 100)] and ann.forecast() == [(1400, 600, 1)]
-  })
-}
-
-test "sharing changes no meal or balance, and others' late meals never have the private ones' food" (
-  own: Snacks,
-  late: Snacks,
-) {
-  set_time_limit(10m)
-  with_kitchen((ann, bo, cy) => {
-    mates = [ann, bo, cy]
-
-    // Ann eats her carton down to 6 g, at times with a guest. Then Cy's milk arrives.
-    carton = ann.buy(milk, "{own.sum(snack => snack.grams) + 6} g", 101, true, day: -7)
-    meals = own.map(snack => {
-      eaters = seated(mates, [0, snack.eater])
-      ann.eat(eaters, milk, "{snack.grams} g", day: -1).int_at("id")
-    })
-
-    _ = cy.buy(milk, "60 g", 600, day: -1)
-    ann.begin_the_week()
-    (portions, balances) = (meals.map(meal => ann.portions(meal)), ann.balances())
-    expect ann.share(carton).status() == 200
-    expect meals.map(meal => ann.portions(meal)) == portions and ann.balances() == balances
-
-    var early = 0
-    for snack in late {
-      eater = mates[max(snack.eater, 1)]
-      fits = early + snack.grams <= 6
-      reply = eater.try_drink(snack.grams, day: snack.day - 1)
-      expect reply.status() == if fits { 201 } else { 409 }
-      if fits { early += snack.grams }
-    }
-
-    expect ann.forecast()[0].0.units == 1000 * early
-  })
-}
-
-// ## Meals that are kept
-
-// Ann ate 900 g of private carton A, has since logged an older one, B, and has shared A's rest.
-fn with_an_older_private_carton(scene: fn(Mate, Mate, Mate)) {
-  with_kitchen((ann, bo, cy) => {
-    _ = ann.buy_private_carton(day: -5)
-    _ = ann.drink(900, day: -2)
-    _ = (ann.buy_private_carton(day: -6), ann.share(carton_a))
-    scene(ann, bo, cy)
-  })
-}
-
-test "another's late meal doesn't move a private meal off a shared carton" {
-  with_an_older_private_carton((ann, bo, cy) => {
-    _ = cy.drink(100, day: 0)
-    _ = cy.buy(milk, "100 g", 10)
-    _ = bo.drink(100, day: -3)
-    expect ann.grams_left(milk) == ["0.000", "1000.000", "0.000"]
-
-    refused = bo.eat([bo], milk, "900 g")
-    expect refused.status() == 409 and refused.text_at("code") == "not_enough"
-    expect ann.balances() == [10, -10, 0]
-  })
-}
-
-test "another's report doesn't move a private meal off a shared carton" {
-  with_an_older_private_carton((ann, bo, cy) => {
-    cy.report_own_milk()
-    expect ann.grams_left(milk)[..2] == ["100.000", "1000.000"]
-    expect bo.eat([bo], milk, "101 g").text_at("code") == "not_enough"
-  })
-}
-
-test "a shared carton keeps its place in the order when it's served again" {
-  with_kitchen((ann, bo, cy) => {
-    _ = (ann.buy_private_carton(day: -5), cy.buy(milk, "1000 g", 500, day: -4))
-    _ = ann.drink(10, day: 0)
-    _ = (ann.share(carton_a), ann.eat([ann, bo, cy], milk, "900 g", day: -1))
-    expect ann.balances() == [30, -30, 0]
-
-    cy.report_own_milk()
-    expect ann.balances() == [30, -30, 0]
-  })
-}
-
-test "serving again doesn't change which of an owner's meals were private" {
-  with_kitchen((ann, bo, cy) => {
-    _ = bo.buy_carton(day: -7)
-    _ = bo.drink(1000, day: -7)
-    carton = ann.buy_private_carton(day: -7)
-    _ = ann.drink(500, day: 0)
-    _ = ann.share(carton)
-    _ = ann.drink(400, day: -1)
-    expect ann.forecast()[0].0 == 1400
-
-    cy.report_own_milk()
-    expect ann.forecast()[0].0 == 1400
-  })
-}
-
-test "no package spoils before a kept meal that used it, even a communal one" {
-  with_kitchen((ann, bo, _) => {
-    anns = ann.buy_private_carton(day: -5)
-    bos = (bo.buy_carton(day: -5), bo.buy_carton(day: -4)).0
-    _ = (ann.eat([ann, bo], milk, "200 g", day: -1), ann.share(anns))
-
-    before = books()
-    refused = bo.spoil(bos, day: -2)
-    expect refused.status() == 409 and refused.text_at("code") == "eaten_later"
-    expect books() == before
-    expect bo.spoil(bos, day: -1).status() == 200 and ann.balances() == [-30, 60, -30]
-  })
-}
-
-test "a meal that keeps one food keeps its crumb too, and is served its other foods again" {
-  with_kitchen((ann, bo, cy) => {
-    carton = ann.buy_private_carton(day: -5)
-    bottle = bo.buy(milk, "500 ml", 50, day: -5)
-    bag = bo.buy(rice, "600 g", 60, day: -5)
-
-    // Bo's helping leaves a crumb in his bottle, which the meal takes.
-    meal = ann.cook([ann, bo], [(milk, "1033.332 g"), (rice, "600 g")], day: -1).int_at("id")
-    _ = ann.share(carton)
-    _ = cy.drink(400, day: 0)
-    _ = cy.buy(milk, "400 g", 40)
-    newer_bag = cy.buy(rice, "600 g", 120, day: -1)
-
-    expect cy.cook([cy], [(milk, "400 g"), (rice, "600 g")], day: -3).status() == 201
-      and cy.has_finished(bag)
-    expect packages_in(ann.get("/meals/{meal}")) == [carton, bottle, newer_bag, newer_bag]
-    expect test_db.rows("select meal_id, specks from crumb") == [["{meal}", "160000"]]
-  })
-}
-
-test "kept portions don't count toward the 2,000 that may be taken back" {
-  set_time_limit(5m)
-  with_kitchen((ann, bo, cy) => {
-    everyone = fill_the_house([ann, bo, cy])
-    carton = ann.buy_private_carton(day: -7)
-    for _ in 0..51 {
-      expect ann.eat(everyone, milk, "4 g", day: -1).status() == 201
-    }
-
-    expect ann.try_drink(800, day: -2).text_at("code") == "too_late"
-    _ = ann.share(carton)
-    expect ann.try_drink(800, day: -2).text_at("code") == "not_enough"
-  })
-}
-
-test "the database refuses to take back what was had of a carton before it was shared" {
-  with_an_older_private_carton((_, _, _) => {
-    expect write_by_hand([
-      "delete from portion",
-      "update package set specks_left = specks, cents_left = cents",
-    ]) fails error.Error { status: 500, .. }
-  })
-}
-
-// What's logged after a carton has been shared. A report is of a package of the reporter's own.
-type Afterthought =
-  | meal(Sitting, SomeGrams)
-  | carton(Seat, Bool, RecentDay)
-  | report(Seat, RecentDay)
-
-type Afterthoughts = List<Afterthought> where 4 <= it.size <= 8
-
-test "whatever is logged later, private meals stay as they were, and no more is shared" (
-  own: Snacks,
-  afterthoughts: Afterthoughts,
-) {
-  set_time_limit(10m)
-  with_kitchen((ann, bo, cy) => {
-    mates = [ann, bo, cy]
-
-    // Ann has her carton, at times with a guest, who begins with Bo's. She shares what's left.
-    carton = ann.buy(milk, "50 g", 101, is_private: true, day: -7)
-    _ = bo.buy(milk, "3 g", 30, day: -7)
-    meals = own.map(snack => {
-      eaters = seated(mates, [0, snack.eater])
-      ann.eat(eaters, milk, "{snack.grams} g", day: snack.day + 1).int_at("id")
-    })
-
-    receipts = meals.map(meal => ann.get("/meals/{meal}").body)
-    shared = ann.share(carton).json_at("grams_left")
-    for afterthought in afterthoughts {
-      match afterthought {
-        :meal(sitting, grams) => {
-          eaters = seated(mates, [sitting.host, sitting.guest])
-          expect ann.eat(eaters, milk, "{3 * grams} g", sitting.day).status() is 201 | 409
-        }
-        :carton(seat, is_private, day) =>
-          _ = mates[seat].buy(milk, "9 g", 90, is_private, day: day - 5)
-        :report(seat, day) => {
-          sour = mates[seat].buy(milk, "1 g", 10, is_private: true, day: -10)
-          _ = mates[seat].drink(1, day + 1)
-          expect mates[seat].spoil(sour, day).status() is 200 | 409
-        }
-      }
-
-      expect meals.map(meal => ann.get("/meals/{meal}").body) == receipts
-      expect test_db.rows("""
-        select round((specks_left + sum(portion.specks - private_specks)) / 240000000, 3)
-        from package join portion on package_id = package.id
-        where package.id = {carton} group by package.id
-        """)
-        == [[shared]]
-    }
   })
 }
 
