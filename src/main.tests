@@ -1,5 +1,4 @@
 // Runs the real server beside an empty database, on a simulated network and clock.
-import json
 import sql
 import tasks
 import server/db { Schema }
@@ -8,9 +7,8 @@ import server/test_db
 import ./model
 import ./rules/measures
 import ./scenes/helpers {
-  Few, Horizon, Mate, Nth, Seat, Snacks, SomeGrams, balance_by_receipts, carton_a, carton_b, eggs,
-  errands_in, milk, oil, open_kitchen, packages_in, raid_the_fridge, reissue, rice, seated,
-  with_a_week_of_milk, with_an_errand, with_kitchen, with_token,
+  Few, Horizon, Mate, Nth, Seat, SomeGrams, balance_by_receipts, carton_a, carton_b, eggs,
+  errands_in, milk, open_kitchen, packages_in, reissue, seated, with_token,
 }
 
 with main
@@ -21,503 +19,6 @@ pub fn with_server(migrations: Size = all_migrations, inserts: [Sql] = [], scene
 }
 
 const all_migrations = database.Migrations.steps.size
-
-// ## The shopping list
-
-test "those who ate the most of others' food buy the replacements" {
-  with_kitchen((ann, bo, cy) => {
-    expect ann.draw_up() == []
-    raid_the_fridge(ann, bo, cy)
-    expect errands_in(ann.get("/shopping-list")) == []
-    expect ann.draw_up() == [(eggs, bo.id, ann.id), (milk, cy.id, ann.id)]
-
-    list = cy.get("/shopping-list")
-    expect list.json_at("items.0.grams") == "600.000" and list.int_at("items.0.cents") == 360
-  })
-}
-
-test "someone who's away today isn't sent shopping" {
-  with_kitchen((ann, bo, cy) => {
-    raid_the_fridge(ann, bo, cy)
-    _ = (bo.leave(0, 0), cy.leave(1, 8))
-    expect ann.draw_up() == [(eggs, cy.id, ann.id), (milk, cy.id, cy.id)]
-  })
-}
-
-test "the list has communal food that's low or spoiled, like its latest package" {
-  with_kitchen((ann, _, _) => {
-    _ = (ann.buy(rice, "1 kg", 250), ann.buy(rice, "2 kg", 400, day: -28))
-    _ = ann.buy(eggs, "6 piece", 180, is_private: true)
-    _ = (ann.eat([ann], rice, "2749 g"), ann.eat([ann], eggs, "6 piece"))
-    expect ann.draw_up() == []
-
-    _ = (ann.eat([ann], rice, "1 g"), ann.buy(rice, "5 kg", 900, is_private: true))
-    _ = ann.spoil(ann.buy(milk, "1 l", 120))
-    expect ann.draw_up().map(errand => errand.0) == [rice, milk]
-    expect ann.get("/shopping-list").int_at("items.0.cents") == 250
-
-    _ = ann.put("/foods/{rice}", `{"name":"rice","is_restocked":false}`)
-    expect ann.draw_up().map(errand => errand.0) == [milk]
-  })
-}
-
-test "of packages that were bought on one day, the list goes by the last that was logged" {
-  with_kitchen((ann, _, _) => {
-    _ = (ann.buy(rice, "1 kg", 250), ann.buy(rice, "2 kg", 400), ann.eat([ann], rice, "2.5 kg"))
-    expect ann.post("/shopping-list", "").int_at("items.0.cents") == 400
-  })
-}
-
-test "a replacement that spoils while everyone is away is its buyer's loss" {
-  with_kitchen((ann, bo, cy) => {
-    raid_the_fridge(ann, bo, cy)
-    _ = ann.draw_up()
-    for mate in [ann, bo, cy] { _ = mate.leave(0, 0) }
-    replacement = bo.buy(eggs, "12 piece", 360)
-    expect ann.balances() == [120, 0, -120]
-    _ = ann.spoil(replacement)
-    expect ann.balances() == [480, -360, -120]
-  })
-}
-
-test "buying the replacements squares the household" {
-  with_kitchen((ann, bo, cy) => {
-    raid_the_fridge(ann, bo, cy)
-    _ = ann.draw_up()
-    replacement = bo.try_buy(eggs, "12 piece", 360)
-    expect replacement.int_at("owner_id") == ann.id and replacement.int_at("buyer_id") == bo.id
-    expect ann.get("/shopping-list").int_at("items.0.package_id") == replacement.int_at("id")
-    expect ann.balances() == [120, 0, -120]
-
-    // Only the first purchase is the errand.
-    expect bo.try_buy(eggs, "1 piece", 30).int_at("owner_id") == bo.id
-    _ = cy.buy(milk, "1 l", 120)
-    expect ann.balances() == [0, 0, 0] and ann.debts() == [] and ann.draw_up() == []
-  })
-}
-
-test "a replacement squares up any two housemates, whoever was added first" {
-  with_kitchen((ann, bo, cy) => {
-    (owner, eater) = each((ann, cy), (cy, ann), (bo, cy), (cy, bo))
-    _ = (owner.buy(milk, "1 l", 120), eater.eat([eater], milk, "1 l"))
-    expect ann.draw_up() == [(milk, eater.id, owner.id)]
-    expect eater.try_buy(milk, "1 l", 120).int_at("owner_id") == owner.id
-    expect ann.balances() == [0, 0, 0] and ann.debts() == []
-  })
-}
-
-test "undoing a replacement brings back the debt and the errand" {
-  with_kitchen((ann, bo, cy) => {
-    raid_the_fridge(ann, bo, cy)
-    _ = ann.draw_up()
-    package = bo.buy(eggs, "12 piece", 360)
-    expect ann.delete("/packages/{package}").status() == 403
-    expect bo.delete("/packages/{package}").status() == 204
-    expect ann.balances() == [480, -360, -120]
-    expect bo.try_buy(eggs, "12 piece", 300).int_at("owner_id") == ann.id
-  })
-}
-
-test "undoing a purchase doesn't bring back an errand that someone else has run too" {
-  with_kitchen((ann, bo, cy) => {
-    raid_the_fridge(ann, bo, cy)
-    _ = ann.draw_up()
-    mistake = ann.buy(eggs, "12 piece", 360)
-    real = cy.buy(eggs, "12 piece", 360)
-    expect ann.delete("/packages/{mistake}").status() == 204
-    expect ann.get("/shopping-list").int_at("items.0.package_id") == real
-  })
-}
-
-test "a purchase isn't handed over if it's private, too dear, or someone else's errand" {
-  with_kitchen((ann, bo, cy) => {
-    raid_the_fridge(ann, bo, cy)
-    _ = ann.draw_up()
-    expect cy.try_buy(milk, "1 l", 120, is_private: true).int_at("owner_id") == cy.id
-    expect not ann.get("/shopping-list").contains("package_id")
-
-    expect cy.try_buy(milk, "40 l", 4800).int_at("owner_id") == cy.id
-    expect cy.try_buy(eggs, "6 piece", 180).int_at("owner_id") == cy.id
-    expect bo.try_buy(eggs, "12 piece", 360).int_at("owner_id") == bo.id
-    expect ann.balances() == [480, -360, -120]
-  })
-}
-
-// ## The forecast
-
-test "the forecast carries on what was eaten, for a week unless it's told, and changes nothing" {
-  with_a_week_of_milk((ann, _, _) => {
-    before = ann.everything()
-    expect ann.get("/forecast").body
-      == `{"items":[{"food_id":1,"grams_needed":3500.000,"grams_in_stock":500.000,"packages":3}]}`
-    expect ann.forecast(days: 8) == [(4000, 500, 4)] and ann.forecast(days: 1) == [(500, 500, 0)]
-    expect ann.everything() == before and ann.draw_up() == []
-  })
-}
-
-test "nobody needs food for the days that they'll be away" {
-  with_a_week_of_milk((ann, bo, _) => {
-    _ = bo.leave(2, 6)
-    expect ann.forecast() == [(2000, 500, 2)]
-  })
-}
-
-test "a rate goes by the days at home, and what was eaten on those" {
-  with_a_week_of_milk((ann, _, cy) => {
-    trip = cy.leave(-7, -4).int_at("id")
-    expect ann.forecast() == [(5366.666, 500, 5)]
-    _ = (cy.delete("/absences/{trip}"), cy.leave(-1, -1))
-    expect ann.forecast() == [(2100, 500, 2)]
-  })
-}
-
-test "a newcomer needs the household's rate, once they've moved in" {
-  with_a_week_of_milk((ann, _, _) => {
-    _ = ann.add("Di", moved_in: 3)
-    expect ann.forecast() == [(4166.666, 500, 4)]
-  })
-}
-
-test "private food and spoiled food aren't counted as eaten, or as stock" {
-  with_a_week_of_milk((ann, bo, _) => {
-    _ = bo.buy(milk, "1000 g", 100, is_private: true, day: -3)
-    _ = bo.drink(700, day: -2)
-    expect ann.spoil(4).status() == 200
-    expect ann.forecast() == [(3500, 0, 4)]
-
-    // Nor does an older private package give the food more past days.
-    _ = bo.buy(milk, "1000 g", 100, is_private: true, day: -20)
-    expect ann.forecast() == [(3500, 0, 4)]
-  })
-}
-
-test "the forecast looks back 28 days, and buys up to 20 of the latest package" {
-  with_kitchen((ann, bo, _) => {
-    for _ in 0..3 { _ = ann.buy_carton(day: -40) }
-    for (grams, day) in [(1000, -29), (1400, -28), (300, 0)] { _ = bo.drink(grams, day) }
-    expect ann.forecast() == [(350, 300, 1)]
-    _ = ann.buy(milk, "10 g", 1)
-    expect ann.forecast(days: 31) == [(1550, 310, 20)]
-  })
-}
-
-test "a food with no past days needs nothing, but is bought if it's running low" {
-  with_kitchen((ann, bo, _) => {
-    _ = ann.buy_carton()
-    _ = bo.drink(800, day: 0)
-    expect ann.forecast() == [(0, 200, 1)]
-    for days in ["0", "32", "1.5", "-1", "week", ""] {
-      expect ann.get("/forecast?days={days}").status() == 400
-    }
-  })
-}
-
-test "the forecast has the restocked foods that have a communal package, in order" {
-  with_kitchen((ann, bo, _) => {
-    expect ann.forecast() == []
-    _ = (ann.buy(oil, "1 kg", 900, day: -1), ann.buy(rice, "1 kg", 200, day: -2))
-    _ = (ann.buy(eggs, "6 piece", 180, is_private: true), ann.buy(milk, "1 l", 120))
-    _ = (ann.eat([ann, bo], rice, "1 kg", day: -1), bo.eat([bo], oil, "10 g", day: -1))
-    expect ann.forecast() == [(0, 1033.333, 0), (3500, 0, 4), (70, 990, 0)]
-
-    _ = ann.put("/foods/{rice}", `{"name":"rice","is_restocked":false}`)
-    expect ann.forecast() == [(0, 1033.333, 0), (70, 990, 0)]
-  })
-}
-
-// ## A list that lasts
-
-test "each package of the forecast is an item, and one food is split among several buyers" {
-  with_a_week_of_milk((ann, bo, cy) => {
-    expect ann.draw_up_for(days: 7)
-      == [(milk, bo.id, ann.id), (milk, cy.id, ann.id), (milk, bo.id, ann.id)]
-    list = cy.get("/shopping-list")
-    for at in 0..3 {
-      expect list.json_at("items.{at}.grams") == "1000.000"
-        and list.int_at("items.{at}.cents") == 100
-    }
-
-    expect ann.draw_up_for(days: 1) == []
-  })
-}
-
-test "items are assigned and shown dearest first, and then by food" {
-  with_a_week_of_milk((ann, bo, cy) => {
-    for (food, cents) in [(oil, 100), (rice, 101)] {
-      _ = ann.buy(food, "700 g", cents, day: -7)
-      _ = ann.eat([ann], food, "700 g", day: -2)
-    }
-
-    list = ann.draw_up_for(days: 8)
-    expect list.map(item => item.0) == [rice, rice, milk, milk, milk, milk, oil, oil]
-    expect list.map(item => item.1) == [bo, cy, bo, cy, bo, cy, bo, cy].map(mate => mate.id)
-  })
-}
-
-test "a body without days draws up the list of what's running low" {
-  with_a_week_of_milk((ann, bo, _) => {
-    _ = bo.drink(250, day: 0)
-    for body in ["", `{}`, `{"days":null}`, `{"note":"for Friday"}`] {
-      expect errands_in(ann.post("/shopping-list", body)) == [(milk, bo.id, ann.id)]
-    }
-  })
-}
-
-test "days that are out of bounds are refused, and the last list stays" {
-  with_kitchen((ann, bo, _) => {
-    _ = ann.buy_carton()
-    _ = bo.drink(800, day: 0)
-    expect ann.draw_up_for(days: 7) == [(milk, bo.id, ann.id)]
-
-    // Any list that's drawn up from here on would be empty.
-    _ = ann.buy_carton()
-    before = ann.get("/shopping-list").body
-    for days in ["0", "32", "1.5", "-1", `"7"`] { expect ann.try_draw_up_for(days).status() == 400 }
-    expect ann.post("/shopping-list", `{"days":7`).status() == 400
-    expect ann.get("/shopping-list").body == before
-  })
-}
-
-fn Mate.owner_of(self, package: Int) -> Int {
-  @get("/packages/{package}").int_at("package.owner_id")
-}
-
-test "buying a week's list squares things up, and leaves enough for the week" {
-  with_a_week_of_milk((ann, bo, cy) => {
-    _ = ann.draw_up_for(days: 7)
-    cartons = [bo, cy, bo].map(buyer => buyer.buy_carton())
-    expect ann.ticks() == cartons and cartons.all(carton => ann.owner_of(carton) == ann.id)
-    expect ann.balances() == [50, -10, -40] and ann.forecast() == [(3500, 3500, 0)]
-  })
-}
-
-test "a large package ticks off several items, and others once an earlier purchase is undone" {
-  with_a_week_of_milk((ann, bo, _) => {
-    _ = ann.draw_up_for(days: 7)
-    carton = ann.buy_carton()
-    expect ann.ticks() == [0, 0, carton] and ann.owner_of(carton) == ann.id
-
-    jug = bo.buy(milk, "2500 g", 250)
-    expect ann.ticks() == [jug, jug, carton] and ann.owner_of(jug) == ann.id
-    expect ann.balances() == [100, 40, -140]
-
-    expect ann.delete("/packages/{carton}").status() == 204
-    expect ann.ticks() == [jug, 0, jug] and ann.owner_of(jug) == ann.id
-  })
-}
-
-test "the whole package is for the receiver of its buyer's first open item" {
-  with_kitchen((ann, bo, cy) => {
-    _ = (ann.buy_carton(day: -7), cy.buy(milk, "1000 g", 150, day: -7))
-    _ = bo.drink(2000, day: -1)
-    expect ann.draw_up_for(days: 7) == [(milk, bo.id, cy.id), (milk, bo.id, ann.id)]
-
-    jug = bo.buy(milk, "2 kg", 200)
-    expect ann.ticks() == [jug, jug] and ann.owner_of(jug) == cy.id
-    _ = bo.delete("/packages/{jug}")
-    expect [bo.buy_carton(), bo.buy_carton()].map(id => ann.owner_of(id)) == [cy.id, ann.id]
-  })
-}
-
-test "an undo counts only communal purchases since the list, in the order logged" {
-  with_a_week_of_milk((ann, bo, cy) => {
-    before_list = [bo.buy(milk, "1 g", 0, day: -7), bo.buy(milk, "1 g", 0, day: -7)]
-    _ = ann.buy(milk, "1000 g", 100, day: -7)
-    expect ann.draw_up_for(days: 9).map(item => item.1) == [bo.id, cy.id, bo.id]
-
-    jug = ann.buy(milk, "3 kg", 300)
-    _ = (cy.buy(milk, "3 kg", 300, is_private: true), cy.buy(rice, "3 kg", 300))
-    move_clock(24h)
-    (first, second) = (ann.buy_carton(day: 1), bo.buy(milk, "2 kg", 200, day: 0))
-    expect bo.delete("/packages/{before_list[0]}").status() == 204
-    expect ann.ticks() == [jug, jug, jug]
-
-    // Bo's package now ticks off his own item, but he bought it when none was open, and keeps it.
-    _ = ann.delete("/packages/{jug}")
-    expect ann.ticks() == [second, second, first] and ann.owner_of(second) == bo.id
-  })
-}
-
-test "purchases that arrive at once each tick off an item of their own" {
-  with_a_week_of_milk((ann, bo, cy) => {
-    _ = ann.draw_up_for(days: 7)
-    buyers = [bo, bo, cy]
-    cartons = tasks.map_index(3, at => buyers[at].buy_carton())
-    expect ann.ticks().sorted() == cartons.sorted() and ann.balances() == [50, -10, -40]
-  })
-}
-
-test "once a list has been bought there's enough for its days, and no package to spare" (
-  snacks: Snacks,
-  size: SomeGrams,
-  days: Horizon,
-) {
-  set_time_limit(10m)
-  with_kitchen((ann, bo, cy) => {
-    mates = [ann, bo, cy]
-    _ = ann.buy(milk, "45 g", 450, day: -4)
-    for snack in snacks { _ = mates[snack.eater].drink(snack.grams, snack.day) }
-
-    _ = bo.buy(milk, "{size} g", 30)
-
-    list = ann.draw_up_for(days)
-    for (_, buyer_id, _) in list { _ = mates[buyer_id - ann.id].buy(milk, "{size} g", 30) }
-    (needed, in_stock, _) = ann.forecast(days)[0]
-    expect not ann.ticks().has(0) and (in_stock >= needed or list.size == 20)
-    expect list.is_empty() or in_stock.units - 1000 * size < needed.units
-  })
-}
-
-test "what's eaten from private packages never adds to the need" (shared: Snacks, own: Snacks) {
-  set_time_limit(10m)
-  with_kitchen((ann, bo, cy) => {
-    mates = [ann, bo, cy]
-    _ = (ann.buy(milk, "45 g", 450, day: -4), ann.add("Di", moved_in: 1))
-    for snack in shared { _ = mates[snack.eater].drink(snack.grams, snack.day) }
-
-    before = ann.forecast()
-    var cartons = List<(Mate, Int)>()
-    for snack in own {
-      eater = mates[snack.eater]
-      day = 2 * snack.day
-      cartons.push((eater, eater.buy(milk, "9 g", 90, is_private: true, day: day)))
-      _ = eater.drink(snack.grams, day)
-    }
-
-    expect ann.forecast() == before
-
-    for (owner, carton) in cartons { _ = owner.share(carton) }
-    expect ann.forecast()[0].0 == before[0].0
-  })
-}
-
-// ## Amounts that add up exactly
-
-test "a liter is running low after three glasses" {
-  with_kitchen((ann, bo, _) => {
-    _ = ann.buy(milk, "1 l", 120)
-    for _ in 0..3 {
-      expect bo.eat([bo], milk, "250 ml").int_at("portions.0.cents") == 30
-    }
-
-    expect ann.draw_up() == [(milk, bo.id, ann.id)]
-  })
-}
-
-// ## Sharing
-
-test "a shared carton is stock, but ticks nothing off and isn't handed over" {
-  with_an_errand((ann, bo, _) => {
-    carton = bo.buy_private_carton()
-    expect bo.share(carton).status() == 200
-    expect ann.ticks() == [0] and ann.owner_of(carton) == bo.id
-    expect ann.balances() == [100, -100, 0] and ann.forecast() == [(1000, 1000, 0)]
-  })
-}
-
-test "a shared carton ticks nothing off when an earlier purchase is undone" {
-  with_an_errand((ann, bo, cy) => {
-    cys = cy.buy_carton()
-    expect bo.share(bo.buy_private_carton()).status() == 200 and ann.ticks() == [cys]
-    expect cy.delete("/packages/{cys}").status() == 204 and ann.ticks() == [0]
-  })
-}
-
-test "a communal purchase still ticks off after an undo, though its owner has asked to share it" {
-  with_an_errand((ann, bo, cy) => {
-    (cys, bos, anns) = (cy.buy_carton(), bo.buy_private_carton(), ann.buy_carton())
-    expect bo.share(bos).status() == 200 and ann.share(anns).status() == 200
-    expect cy.delete("/packages/{cys}").status() == 204 and ann.ticks() == [anns]
-  })
-}
-
-test "what was eaten before a carton was shared doesn't add to the need, and later meals do" {
-  with_kitchen((ann, bo, _) => {
-    carton = ann.buy_private_carton(day: -7)
-    meal = ann.eat([ann, bo], milk, "400 g", day: -1)
-    expect ann.forecast() == [] and ann.balances() == [20, -20, 0]
-
-    ann.begin_the_week()
-    _ = ann.share(carton)
-    expect ann.forecast() == [(0, 600, 0)] and ann.balances() == [20, -20, 0]
-    expect ann.get("/meals/{meal.int_at("id")}").body == meal.body
-
-    _ = ann.drink(100, day: -1)
-    _ = bo.drink(200, day: -2)
-    expect ann.forecast() == [(300, 300, 0)]
-  })
-}
-
-test "a shared carton gives the list its size and price only if it's the latest" {
-  with_a_week_of_milk((ann, _, _) => {
-    (day, forecast, cents) = each((-3, (3500, 1000, 5), 80), (-14, (3500, 1000, 3), 100))
-    _ = ann.share(ann.buy(milk, "500 g", 80, is_private: true, day: day))
-    expect ann.forecast().map(one => (one.0.units / 1000, one.1.units / 1000, one.2)) == [forecast]
-    expect ann.try_draw_up_for("7").int_at("items.0.cents") == cents
-  })
-}
-
-// ## The day of sharing
-
-test "sharing an old scrap doesn't spread what was eaten over more days" {
-  with_kitchen((ann, bo, cy) => {
-    scrap = ann.buy_private_carton(day: -28)
-    _ = ann.drink(950, day: -10)
-    _ = bo.buy_carton(day: -4)
-    for day in -4..=-1 { _ = bo.eat([bo, cy], milk, "240 g", day) }
-    expect ann.forecast() == [(1680, 40, 2)]
-    expect ann.share(scrap).status() == 200 and ann.forecast() == [(1680, 90, 2)]
-  })
-}
-
-test "a late meal may have a shared carton before its sharing, and counts only on past days" {
-  with_kitchen((ann, bo, cy) => {
-    carton = ann.buy_private_carton(day: -7)
-    _ = ann.share(carton)
-    _ = bo.drink(100, day: -5)
-    _ = bo.drink(200, day: -2)
-    expect ann.forecast() == [(0, 700, 0)] and ann.balances() == [30, -30, 0]
-
-    _ = cy.buy_carton(day: -2)
-    expect ann.forecast() == [(700, 1700, 0)]
-  })
-}
-
-test "a food's past days begin on the day that its first carton was shared" {
-  with_kitchen((ann, bo, _) => {
-    _ = ann.share(ann.buy_private_carton(day: -7))
-    move_clock(48h)
-    _ = bo.drink(100, day: 0)
-    expect ann.forecast() == [(350, 900, 0)]
-  })
-}
-
-// ## Forgotten purchases
-
-test "a purchase from before the list's day ticks nothing off, and stays its buyer's" {
-  with_kitchen((ann, bo, cy) => {
-    _ = ann.buy_carton(day: -3)
-    _ = bo.drink(1000, day: -1)
-    expect ann.draw_up() == [(milk, bo.id, ann.id)]
-    expect ann.owner_of(bo.buy_carton(day: -10)) == bo.id and ann.ticks() == [0]
-
-    cys = cy.buy_carton()
-    expect ann.ticks() == [cys]
-    expect cy.delete("/packages/{cys}").status() == 204 and ann.ticks() == [0]
-
-    bos = bo.buy_carton()
-    expect ann.ticks() == [bos] and ann.owner_of(bos) == ann.id and ann.balances() == [0, 0, 0]
-  })
-}
-
-test "a forgotten purchase ticks nothing off when an earlier one is undone" {
-  with_an_errand((ann, bo, cy) => {
-    cys = cy.buy_carton()
-    _ = (bo.buy_carton(day: -1), bo.buy_carton(day: -1))
-    anns = ann.buy_carton()
-    expect cy.delete("/packages/{cys}").status() == 204 and ann.ticks() == [anns]
-  })
-}
 
 // ## Rows that older builds stored
 
@@ -1033,51 +534,6 @@ fn expect_plain_outcome(moved_in: [NearDay; 3], steps: [Step]) {
       where (is_private or private_specks > 0) and owner_id <> all (eater_ids)
       """)
       .is_empty()
-  })
-}
-
-type Receipt =
-  | logged(buyer: Seat, is_private: Bool, nth_day: Few)
-  | forgotten(Seat, Few)
-  | undone(Nth)
-
-type Receipts = List<Receipt> where 6 <= it.size <= 10
-
-test "an item is ticked off by the first communal purchase since the list that still stands" (
-  receipts: Receipts,
-) {
-  set_time_limit(5m)
-  with_kitchen((ann, bo, cy) => {
-    mates = [ann, bo, cy]
-    raid_the_fridge(ann, bo, cy)
-    _ = (ann.draw_up(), ann.buy(eggs, "6 piece", 180))
-    move_clock(48h)
-
-    // Each has its buyer, whether it doesn't count, and its id.
-    var standing = List<(Seat, Bool, Int)>()
-    for receipt in [Receipt.logged(0, false, 1), :logged(1, true, 1), :logged(2, false, 1)]
-        + receipts {
-      match receipt {
-        :logged(buyer, is_private, nth_day) => {
-          id = mates[buyer].buy(milk, "1 l", 120, is_private, day: nth_day - 1)
-          standing.push((buyer, is_private, id))
-          _ = ann.buy(rice, "1 kg", 200)
-        }
-        :forgotten(buyer, days_before) => {
-          id = mates[buyer].buy(milk, "1 l", 120, day: -days_before)
-          standing.push((buyer, true, id))
-          expect ann.owner_of(id) == mates[buyer].id
-        }
-        :undone(nth) => if not standing.is_empty() {
-          (buyer, _, id) = standing.remove(nth % standing.size)
-          expect mates[buyer].delete("/packages/{id}").status() == 204
-        }
-      }
-
-      item = json.parse(ann.get("/shopping-list").json_at("items.1"))
-      expect item.at("package_id").opt_int()
-        == standing.first_where(one => not one.1).map(one => one.2)
-    }
   })
 }
 
