@@ -33,7 +33,7 @@ test "its owner's late meal can't have what was eaten before the sharing either"
   })
 }
 
-test "a private meal for two stays private, however often it's served again after the sharing" {
+test "a private meal for two is kept, while late meals move another on to the shared carton" {
   with_kitchen((ann, bo, cy) => {
     older = ann.buy_carton(day: -7)
     _ = cy.drink(1000, day: -1)

@@ -57,7 +57,7 @@ test "a meal needs eaters who live here, and food that had been bought by then" 
 }
 
 // This is one of the exceptions to rule 9 in NOTES.md.
-test "a meal can be refused while private food that was shared in its place is left" {
+test "a meal can be refused while private food is left that an earlier guest could have had" {
   with_kitchen((ann, bo, cy) => {
     _ = ann.buy(milk, "100 g", 10, is_private: true, day: -4)
     _ = (ann.buy(milk, "100 g", 10, day: -4), ann.eat([ann, bo], milk, "100 g", day: -3))

@@ -179,7 +179,7 @@ test "a shared carton's days as a private one don't count for its spoiling" {
   })
 }
 
-test "a shared carton can't have spoiled before a private meal that used it" {
+test "a report for a day before the sharing is refused, and moves no meal" {
   with_a_shared_rest((ann, bo, _) => {
     expect bo.spoil(carton_a, day: -3).text_at("field") == "spoiled_on"
     expect ann.portions(1) == [(carton_a, 400, 40)] and ann.balances() == [0, 0, 0]
