@@ -33,6 +33,21 @@ fn Mate.count_milk_in_pieces(self) {
   expect @put("/foods/{milk}", `{"name":"milk","grams_per_piece":0.7}`).status() == 200
 }
 
+test "a forgiven food doesn't excuse a meal's other shortage, and is forgiven again without it" {
+  with_kitchen((ann, bo, cy) => {
+    bottles = List.filled_by(3, _ => ann.buy(milk, "500 ml", 60))
+    bag = ann.buy(rice, "1000 g", 200)
+    for _ in 0..2 { _ = bo.eat([bo], milk, "516.666 g") }
+
+    refused = cy.cook([cy], [(milk, "516.668 g"), (rice, "1001 g")])
+    expect refused.status() == 409 and refused.text_at("code") == "not_enough"
+
+    meal = cy.cook([cy], [(milk, "516.668 g"), (rice, "500 g")]).int_at("id")
+    expect cy.portions(meal) == [(bottles[2], 516.666, 60), (bag, 500, 100)]
+    expect ann.balances() == [280, -120, -160]
+  })
+}
+
 test "a private crumb counts once its owner has made up for it from communal food" {
   with_kitchen((ann, bo, cy) => {
     ann.count_milk_in_pieces()

@@ -168,17 +168,55 @@ test "serving again doesn't change which of an owner's meals were private" {
   })
 }
 
-test "no package spoils before a kept meal that used it, even a communal one" {
-  with_kitchen((ann, bo, _) => {
-    anns = ann.buy_private_carton(day: -5)
-    bos = (bo.buy_carton(day: -5), bo.buy_carton(day: -4)).0
-    _ = (ann.eat([ann, bo], milk, "200 g", day: -1), ann.share(anns))
+const carton_c = 2
+const carton_d = 3
 
+// Ann bought private carton A on day -5, and Bo bought carton C that day and D the next. Their meal
+// on day -1, which is meal 1, had 100 g each from A and C. Ann has shared the rest of hers.
+fn with_a_kept_meal_for_two(scene: fn(Mate, Mate, Mate)) {
+  with_kitchen((ann, bo, cy) => {
+    _ = (ann.buy_private_carton(day: -5), bo.buy_carton(day: -5), bo.buy_carton(day: -4))
+    _ = (ann.eat([ann, bo], milk, "200 g", day: -1), ann.share(carton_a))
+    scene(ann, bo, cy)
+  })
+}
+
+test "no package spoils before a kept meal that used it, even a communal one" {
+  with_a_kept_meal_for_two((ann, bo, _) => {
     before = books()
-    refused = bo.spoil(bos, day: -2)
+    refused = bo.spoil(carton_c, day: -2)
     expect refused.status() == 409 and refused.text_at("code") == "eaten_later"
     expect books() == before
-    expect bo.spoil(bos, day: -1).status() == 200 and ann.balances() == [-30, 60, -30]
+    expect bo.spoil(carton_c, day: -1).status() == 200 and ann.balances() == [-30, 60, -30]
+  })
+}
+
+test "a kept meal that's undone and logged again can be served again" {
+  with_a_kept_meal_for_two((ann, bo, _) => {
+    _ = bo.delete("/meals/1")
+    meal = bo.eat([ann, bo], milk, "200 g", day: -1).int_at("id")
+    expect bo.spoil(carton_c, day: -2).status() == 200
+
+    // Ann's portion is listed first.
+    expect bo.portions(meal) == [(carton_a, 100, 10), (carton_d, 100, 10)]
+    expect ann.balances() == [-34, 67, -33]
+  })
+}
+
+test "a report is refused for a kept meal before it's refused as too late" {
+  set_time_limit(5m)
+  with_a_kept_meal_for_two((ann, bo, cy) => {
+    everyone = fill_the_house([ann, bo, cy])
+    for _ in 0..51 {
+      expect ann.eat(everyone, milk, "4 g", day: -1).status() == 201
+    }
+
+    kept = bo.spoil(carton_c, day: -2)
+    expect kept.status() == 409 and kept.text_at("code") == "eaten_later"
+
+    _ = bo.delete("/meals/1")
+    late = bo.spoil(carton_c, day: -2)
+    expect late.status() == 409 and late.text_at("code") == "too_late"
   })
 }
 

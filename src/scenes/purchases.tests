@@ -37,6 +37,16 @@ test "only its buyer undoes a purchase" {
   })
 }
 
+test "undoing the purchase of a package that was shared and has spoiled undoes its loss" {
+  with_kitchen((ann, _, cy) => {
+    carton = ann.buy(milk, "1000 g", 300, is_private: true)
+    _ = (ann.share(carton), cy.spoil(carton))
+    expect ann.balances() == [200, -100, -100]
+    expect ann.delete("/packages/{carton}").status() == 204
+    expect ann.balances() == [0, 0, 0] and ann.forecast() == []
+  })
+}
+
 test "the database refuses a package that doesn't add up" {
   with_kitchen((ann, _, _) => {
     _ = ann.buy(rice, "1 kg", 200)

@@ -34,6 +34,19 @@ test "a late meal moves a later one on to a newer carton" {
   })
 }
 
+test "a carton that a meal was moved on to is in use, until that meal is undone" {
+  with_cartons((ann, bo, cy) => {
+    (later, _) = (bo.drink(1000, day: -2), ann.drink(400, day: -6))
+    refused = cy.delete("/packages/{carton_b}")
+    expect refused.status() == 409 and refused.text_at("code") == "in_use"
+
+    _ = bo.delete("/meals/{later}")
+    expect ann.grams_left(milk)[0] == "600.000" and ann.balances() == [0, 0, 0]
+    expect ann.get("/packages/{carton_a}").int_at("package.cents_left") == 60
+    expect cy.delete("/packages/{carton_b}").status() == 204
+  })
+}
+
 test "later meals are served again in the order of their days" {
   with_cartons((ann, bo, _) => {
     (last, middle, late) = (bo.drink(600, day: -1), ann.drink(400, day: -2), bo.drink(700, day: -6))

@@ -186,6 +186,21 @@ test "a report for a day before the sharing is refused, and moves no meal" {
   })
 }
 
+test "a report is checked against the purchase, then the sharing, and then what's left" {
+  with_kitchen((ann, bo, cy) => {
+    carton = ann.buy_private_carton(day: -5)
+    _ = (ann.share(carton), bo.drink(1000, day: 0))
+    for (day, event) in [(-6, "bought"), (-5, "shared")] {
+      refused = cy.spoil(carton, day)
+      expect refused.status() == 400
+      expect refused.text_at("error") == "spoiled_on: That's before it was {event}."
+    }
+
+    finished = cy.spoil(carton, day: 0)
+    expect finished.status() == 409 and finished.text_at("code") == "finished"
+  })
+}
+
 test "the day of sharing is the kitchen's own" {
   with_server(() => {
     ann = open_kitchen("Ann", time_zone: "Pacific/Honolulu")

@@ -2,10 +2,10 @@
 import json
 import tasks
 import server/scenarios { move_clock }
-import ../main
+import ../main { with_server }
 import ./helpers {
-  Few, Mate, Nth, Seat, eggs, milk, raid_the_fridge, rice, with_a_week_of_milk, with_an_errand,
-  with_kitchen,
+  Few, Mate, Nth, Seat, eggs, milk, open_kitchen, raid_the_fridge, rice, with_a_week_of_milk,
+  with_an_errand, with_kitchen,
 }
 
 with main
@@ -198,6 +198,20 @@ test "a purchase from before the list's day ticks nothing off, and stays its buy
 
     bos = bo.buy_carton()
     expect ann.ticks() == [bos] and ann.owner_of(bos) == ann.id and ann.balances() == [0, 0, 0]
+  })
+}
+
+test "the list's day is the kitchen's own" {
+  with_server(() => {
+    // It's still yesterday there, so her today is day -1.
+    ann = open_kitchen("Ann", time_zone: "Pacific/Honolulu")
+    _ = (ann.buy_carton(day: -1), ann.drink(1000, day: -1))
+    expect ann.draw_up().size == 1
+
+    _ = ann.buy_carton(day: -2)
+    expect ann.ticks() == [0]
+    todays = ann.buy_carton(day: -1)
+    expect ann.ticks() == [todays]
   })
 }
 

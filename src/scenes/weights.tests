@@ -2,7 +2,8 @@
 import ../main
 import ../rules/measures
 import ./helpers {
-  Few, Seat, SomeGrams, balance_by_receipts, milk, oil, packages_in, rice, with_kitchen,
+  Few, Seat, SomeGrams, balance_by_receipts, carton_a, carton_b, milk, oil, packages_in, rice,
+  with_kitchen,
 }
 
 with main
@@ -68,6 +69,41 @@ test "a liter finishes a package that was logged by a liter's weight" {
   with_kitchen((ann, bo, _) => {
     carton = ann.buy(milk, "1033.333 g", 120)
     expect bo.eat([bo], milk, "1 l").status() == 201 and bo.has_finished(carton)
+  })
+}
+
+test "a package with under a milligram left is on the shelf, in stock, and can spoil" {
+  with_kitchen((ann, bo, cy) => {
+    _ = (ann.buy(milk, "1033.333 g", 120), ann.buy(milk, "500 ml", 60))
+    meal = bo.eat([bo], milk, "1 l").int_at("id")
+    expect ann.get("/packages/{carton_b}").json_at("eaters")
+      == `[{"housemate_id":2,"grams":0.001,"cents":1}]`
+
+    _ = (cy.eat([cy], milk, "516.666 g"), bo.delete("/meals/{meal}"), ann.spoil(carton_a))
+    expect ann.shelf() == [carton_b] and ann.grams_left(milk)[1] == "0.001"
+    expect ann.finishers(carton_b) == [] and ann.forecast()[0].1 == 0.001
+
+    list = ann.post("/shopping-list", "")
+    expect list.int_at("items.size") == 1 and list.json_at("items.0.grams") == "516.666"
+    expect ann.spoil(carton_b).status() == 200
+  })
+}
+
+test "a private package with under a milligram left can be shared" {
+  with_kitchen((ann, _, _) => {
+    _ = (ann.buy(milk, "1033.333 g", 120, is_private: true), ann.buy(milk, "500 ml", 60, true))
+    meal = ann.eat([ann], milk, "1 l").int_at("id")
+    _ = (ann.eat([ann], milk, "516.666 g"), ann.delete("/meals/{meal}"))
+    expect ann.share(carton_b).json_at("grams_left") == "0.001"
+  })
+}
+
+test "of eaters whose weights show the same, the one who was added first is listed first" {
+  with_kitchen((ann, bo, cy) => {
+    _ = ann.buy(milk, "4 l", 480)
+    _ = (cy.eat([cy], milk, "1 l"), bo.eat([bo], milk, "1033.333 g"), ann.eat([ann], milk, "1 g"))
+    history = ann.get("/packages/{carton_a}")
+    expect [0, 1, 2].map(at => history.int_at("eaters.{at}.housemate_id")) == [bo.id, cy.id, ann.id]
   })
 }
 
