@@ -1,47 +1,20 @@
 #!/usr/bin/env python3
 """Fills kitchens to their quotas, and sends the largest request to each route that grows with them.
 
-It takes the built program from PROGRAM, a free port from PORT and an empty database from
-DATABASE_URL, and needs psql.
+test/harness.py says what it needs.
 """
-import datetime
-import json
-import os
-import subprocess
-import time
-import urllib.error
-import urllib.request
+import pathlib
+import sys
 
-ADMIN_TOKEN = "the operator's token for scripts"
-URL = f"http://127.0.0.1:{os.environ['PORT']}"
-GRAM = 240_000_000  # in specks
-
-
-def call(token, method, path, body=None, status=200):
-    data = None if body is None else json.dumps(body).encode()
-    headers = {"authorization": f"Bearer {token}", "content-type": "application/json"}
-    began = time.monotonic()
-    try:
-        reply = urllib.request.urlopen(urllib.request.Request(URL + path, data, headers, method=method))
-    except urllib.error.HTTPError as refusal:
-        reply = refusal
-    text = reply.read()
-    print(f"{time.monotonic() - began:6.2f} s {reply.status} {method} {path}", flush=True)
-    assert reply.status == status, text[:500]
-    return json.loads(text) if text else None
-
-
-def sql(statements):
-    command = ["psql", os.environ["DATABASE_URL"], "-qAt1", "-v", "ON_ERROR_STOP=1", "-c", statements]
-    return subprocess.run(command, check=True, stdout=subprocess.PIPE, text=True).stdout.split()
+sys.path.insert(0, str(pathlib.Path(__file__).resolve().parent.parent / "test"))
+from harness import GRAM, TODAY, call, day, open_kitchen, server, sql
 
 
 class FullKitchen:
     """Has 40 housemates with 200 absences each, and 1,000 foods."""
 
     def __init__(self):
-        founder = {"name": "Ann", "moved_in": "2020-01-01"}
-        opened = call(ADMIN_TOKEN, "POST", "/kitchens", {"name": "Hall", "housemate": founder}, 201)
+        opened = open_kitchen(moved_in="2020-01-01")
         self.id, self.token = opened["id"], opened["token"]
         sql(f"""
             insert into housemate (kitchen_id, name, name_key, moved_in, token_hash)
@@ -56,7 +29,9 @@ class FullKitchen:
         self.foods = [food["id"] for food in self.call("GET", "/foods")["items"]]
 
     def call(self, method, path, body=None, status=200):
-        return call(self.token, method, f"/kitchens/{self.id}{path}", body, status)
+        reply, seconds = call(self.token, method, f"/kitchens/{self.id}{path}", body, status)
+        print(f"{seconds:6.2f} s {status} {method} /kitchens/{self.id}{path}", flush=True)
+        return reply
 
     def eat(self, foods, grams, status=201, on=None):
         ingredients = [{"food_id": food, "quantity": grams, "unit": "g"} for food in foods]
@@ -144,12 +119,12 @@ def long_history():
     assert len(meal["portions"]) == 4000
 
     # Now every quota is used up.
-    day = {"first_day": "2021-01-01", "last_day": "2021-01-01"}
+    trip = {"first_day": "2021-01-01", "last_day": "2021-01-01"}
     for refusal in [
         kitchen.eat(kitchen.foods[600:601], 1, 409),
         kitchen.buy(food, 409),
         kitchen.call("POST", "/foods", {"name": "tofu"}, 409),
-        kitchen.call("POST", "/absences", day, 409),
+        kitchen.call("POST", "/absences", trip, 409),
     ]:
         assert refusal["code"] == "over_quota"
     kitchen.call("DELETE", f"/meals/{meal['id']}", status=204)
@@ -268,7 +243,7 @@ def shared_after_private_meals():
     """A package is shared after 497,990 portions, and late meals and a report pass over kept meals."""
     kitchen = FullKitchen()
     person, (milk, eggs) = kitchen.people[0], kitchen.foods[:2]
-    yesterday = datetime.datetime.now(datetime.timezone.utc).date() - datetime.timedelta(days=1)
+    yesterday = day(-1)
     vat = kitchen.stock(eggs, 1, 497990 * GRAM, yesterday)
     kitchen.use_up(vat, 49799, kitchen.people[:10], 10, yesterday)
     first = kitchen.stock(milk, 49999, 2 * GRAM, "2020-01-05")
@@ -302,17 +277,16 @@ def longest_list():
     """Everyone has lately eaten every food, in 490,000 portions, so the list has 20,000 items."""
     kitchen = FullKitchen()
     person, food = kitchen.people[0], kitchen.foods[0]
-    today = datetime.datetime.now(datetime.timezone.utc).date()
     sql(f"""
         with bought as (
           insert into package (kitchen_id, food_id, buyer_id, owner_id, is_private, bought_on,
               specks, cents, specks_left, cents_left)
             select {kitchen.id}, {food} + n % 1000, {person} + n % 7, {person} + n % 7, false,
-              date '{today}' - 28, {10 * GRAM}, 10 * (1 + n % 97), 0, 0
+              date '{TODAY}' - 28, {10 * GRAM}, 10 * (1 + n % 97), 0, 0
             from generate_series(0, 48999) n returning id, cents),
         eaten as (
           insert into meal (kitchen_id, eaten_on, logged_by, eater_ids)
-            select {kitchen.id}, date '{today}' - 1 - n % 27, {person}, array{kitchen.people}
+            select {kitchen.id}, date '{TODAY}' - 1 - n % 27, {person}, array{kitchen.people}
             from generate_series(0, 48999) n returning id),
         first as (select (select min(id) from bought) as package, (select min(id) from eaten) as meal)
         insert into portion (kitchen_id, meal_id, package_id, eater_id, specks, cents)
@@ -339,7 +313,7 @@ def heaviest_forecast():
     """Someone ate 49,999 tonnes of one food in a day, which is more specks than 64 bits hold."""
     kitchen = FullKitchen()
     person, food = kitchen.people[0], kitchen.foods[0]
-    yesterday = datetime.datetime.now(datetime.timezone.utc).date() - datetime.timedelta(days=1)
+    yesterday = day(-1)
     kitchen.stock(food, 49999, 10**6 * GRAM, yesterday)
     sql("analyze package, food")
     assert kitchen.call("GET", "/forecast")["items"][0]["grams_in_stock"] == 49999 * 10**6
@@ -356,18 +330,7 @@ def heaviest_forecast():
     assert (item["grams_needed"], item["packages"]) == (31 * 49999 * 10**6, 20)
 
 
-def wait_until_up():
-    for _ in range(300):
-        try:
-            return urllib.request.urlopen(URL + "/healthz")
-        except OSError:
-            time.sleep(0.1)
-    raise SystemExit("the server didn't start")
-
-
-server = subprocess.Popen([os.environ["PROGRAM"]], env={**os.environ, "ADMIN_TOKEN": ADMIN_TOKEN})
-try:
-    wait_until_up()
+with server():
     long_history()
     one_huge_meal()
     many_crumbs()
@@ -377,6 +340,3 @@ try:
     shared_after_private_meals()
     longest_list()
     heaviest_forecast()
-finally:
-    server.terminate()
-    server.wait()

@@ -1,73 +1,17 @@
 #!/usr/bin/env python3
-"""Times a large kitchen's requests when it's alone, and then among 5,000 small ones.
-
-It takes the built program from PROGRAM, a free port from PORT and an empty database from
-DATABASE_URL, and needs psql.
-"""
-import contextlib
-import datetime
-import json
-import os
-import subprocess
-import time
-import urllib.error
-import urllib.request
-
-ADMIN_TOKEN = "the operator's token for scripts"
-URL = f"http://127.0.0.1:{os.environ['PORT']}"
-GRAM = 240_000_000  # in specks
-TODAY = datetime.datetime.now(datetime.timezone.utc).date()
-
-
-def day(offset):
-    return str(TODAY + datetime.timedelta(days=offset))
-
-
-def call(token, method, path, body=None):
-    data = None if body is None else json.dumps(body).encode()
-    headers = {"authorization": f"Bearer {token}", "content-type": "application/json"}
-    try:
-        reply = urllib.request.urlopen(urllib.request.Request(URL + path, data, headers, method=method))
-    except urllib.error.HTTPError as refusal:
-        reply = refusal
-    return reply.status, json.loads(reply.read() or "{}")
-
-
-def sql(statements):
-    command = ["psql", os.environ["DATABASE_URL"], "-qAt1", "-v", "ON_ERROR_STOP=1", "-c", statements]
-    return subprocess.run(command, check=True, stdout=subprocess.PIPE, text=True).stdout.split()
-
-
-@contextlib.contextmanager
-def server():
-    """Each has new connections, on which Postgres has planned nothing yet."""
-    process = subprocess.Popen([os.environ["PROGRAM"]], env={**os.environ, "ADMIN_TOKEN": ADMIN_TOKEN},
-                               stdout=subprocess.DEVNULL, stderr=open("server.log", "a"))
-    try:
-        for _ in range(600):
-            with contextlib.suppress(OSError):
-                urllib.request.urlopen(URL + "/healthz")
-                break
-            time.sleep(0.1)
-        yield
-    finally:
-        process.terminate()
-        process.wait()
+"""Times a large kitchen's requests when it's alone, and then among 5,000 small ones."""
+from harness import GRAM, TODAY, call, day, open_kitchen, server, sql
 
 
 class Kitchen:
     def __init__(self):
-        founder = {"name": "Ann", "moved_in": day(-800)}
-        _, opened = call(ADMIN_TOKEN, "POST", "/kitchens", {"name": "Hall", "housemate": founder})
+        opened = open_kitchen(moved_in=day(-800))
         self.id, self.token, self.ann = opened["id"], opened["token"], opened["housemate_id"]
-        self.milk = call(self.token, "GET", f"/kitchens/{self.id}/foods")[1]["items"][0]["id"]
+        self.milk = call(self.token, "GET", f"/kitchens/{self.id}/foods")[0]["items"][0]["id"]
         self.seconds = {}
 
     def call(self, name, method, path, body=None, status=200):
-        began = time.monotonic()
-        got, reply = call(self.token, method, f"/kitchens/{self.id}{path}", body)
-        self.seconds[name] = time.monotonic() - began
-        assert got == status, (name, got, reply)
+        reply, self.seconds[name] = call(self.token, method, f"/kitchens/{self.id}{path}", body, status)
         return reply
 
     def eat(self, name, grams, on, status=201):
