@@ -11,10 +11,11 @@ import server/row_ids { Id }
 import server/verbs { Verbs }
 import ./access { Bearer, Housemate, Meals }
 import ./days
+import ./dishes { Dish, Eaters }
 import ./foods
 import ./kitchens
 import ./names { Name }
-import ./portions { Dish, Eaters, Shortage }
+import ./portions { Shortage }
 import ./rules/measures { Grams, Quantity, Specks, Unit, milligram, shown_milligrams }
 
 pub fn add_routes(edit router: http.Router<Bearer>) {
@@ -130,7 +131,6 @@ fn undo_meal(me: Housemate, edit tx: Tx, id: Int) {
     fail error.forbidden("Only its eaters and whoever logged it can undo a meal.")
   }
 
-  portions.take_back(me, edit tx, me.portions().where("meal_id = {id}"))
-  tx.execute("delete from {me.crumbs()} where meal_id = {id}")
+  portions.take_back_meal(me, edit tx, id)
   tx.must_change("delete from {me.meals()} where id = {id}")
 }

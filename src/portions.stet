@@ -6,27 +6,11 @@ import time { Date }
 import server/db { Tx }
 import ./access { Housemate, Portions }
 import ./crumbs
+import ./dishes { Dish }
 import ./plans
 import ./quotas
-import ./rules/forgiving
 import ./rules/measures { Specks }
 import ./rules/serving { Package }
-
-pub type Eaters = List<Int>
-  where 1 <= it.size <= quotas.housemates and serving.are_distinct(it), "must name each eater once"
-
-// What one meal ate of one food. If it's being served again, `used_ids` are the packages that it
-// had.
-pub data Dish {
-  meal_id: Int,
-  food_id: Int,
-  eaten_on: Date,
-  eater_ids: Eaters,
-  amount: Specks,
-  used_ids: List<Int> = [],
-}
-
-Dish is Row
 
 pub data Shortage { meal_id: Int, food_id: Int, missing: Specks }
 
@@ -102,32 +86,22 @@ fn Stock.load(me: Housemate, edit tx: Tx, queue: [Dish]) -> Stock {
   Stock { loaded, packages: loaded }
 }
 
-// A meal that used a package on the day that it spoiled was in time for it.
-fn Dish.has_on_shelf(self, package: Package) -> Bool {
-  if package.specks_left == 0 or package.bought_on > @eaten_on { return false }
-  spoiled_on = package.spoiled_on else return true
-  spoiled_on > @eaten_on or (spoiled_on == @eaten_on and @used_ids.has(package.id))
-}
-
 // Returns the dish's portions, for the caller to save. A shortage changes nothing.
 fn Stock.serve(edit self, me: Housemate, edit tx: Tx, dish: Dish) -> List<PortionRow> {
-  Dish { meal_id, food_id, eaten_on, eater_ids: eaters, amount, .. } = dish
+  Dish { meal_id, food_id, eater_ids: eaters, amount, .. } = dish
   places = serving.shortlist(@packages, amount, package => dish.has_on_shelf(package))
   shelf = places.map(place => @packages[place])
   var is_forgiven = false
   served = serving.serve(shelf, eaters, amount) catch e {
-    missing = amount - e.in_stock
-    if e.in_stock == 0
-        or not forgiving.forgives(crumbs.history(me, edit tx, food_id, eaters, eaten_on), missing) {
-      fail Shortage { meal_id, food_id, missing }
+    if not crumbs.excuse_shortage(me, edit tx, dish, e.in_stock) {
+      fail Shortage { meal_id, food_id, missing: amount - e.in_stock }
     }
 
     is_forgiven = true
     serving.serve(shelf, eaters, e.in_stock) catch _ { panic("what's in stock can be served") }
   }
 
-  taken = served.portions.sum(portion => portion.specks)
-  crumbs.record(me, edit tx, meal_id, food_id, taken - amount, is_forgiven)
+  crumbs.record(me, edit tx, dish, served, is_forgiven)
   for portion in served.portions { @packages[places[portion.at]] = served.shelf[portion.at] }
 
   served.portions.map(portion => PortionRow {
@@ -223,18 +197,18 @@ fn take_back_after(me: Housemate, edit tx: Tx, day: Date, food_ids: List<Int>) -
     """)
 
   take_back(me, edit tx, portions)
-  for food_id, queue in dishes.group_by(dish => dish.food_id) {
-    tx.execute("""
-      delete from {me.crumbs()}
-      where food_id = {food_id} and meal_id = any ({queue.map(dish => dish.meal_id)})
-      """)
-  }
-
+  crumbs.forget_dishes(me, edit tx, dishes)
   dishes
 }
 
+// Takes back all that a meal had, so that it can be deleted.
+pub fn take_back_meal(me: Housemate, edit tx: Tx, meal_id: Int) {
+  take_back(me, edit tx, me.portions().where("meal_id = {meal_id}"))
+  crumbs.forget_meal(me, edit tx, meal_id)
+}
+
 // Returns their food and their cents to the packages that they came from.
-pub fn take_back(me: Housemate, edit tx: Tx, portions: sql.Writable<Portions>) {
+fn take_back(me: Housemate, edit tx: Tx, portions: sql.Writable<Portions>) {
   tx.execute("""
     update {me.packages()}
     set specks_left = specks_left
