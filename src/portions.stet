@@ -7,14 +7,17 @@ import server/db { Tx }
 import ./access { Housemate, Portions }
 import ./crumbs
 import ./dishes { Dish }
+import ./pantry { Pantry }
 import ./plans
 import ./quotas
 import ./rules/measures { Specks }
-import ./rules/serving { Package }
+import ./rules/serving { Package, Portion, Served }
 
 pub data Shortage { meal_id: Int, food_id: Int, missing: Specks }
 
-// `private_specks` is the part of `specks` that was private food when it was served.
+// `private_specks` is all of `specks` if the package was private when this was served, and
+// otherwise
+// 0. Only a row that an older build stored can have something in between.
 data PortionRow is Row {
   meal_id: Int,
   package_id: Int,
@@ -24,18 +27,29 @@ data PortionRow is Row {
   cents: Int,
 }
 
+fn PortionRow.new(dish: Dish, package: Package, portion: Portion) -> PortionRow {
+  PortionRow {
+    meal_id: dish.meal_id,
+    package_id: package.id,
+    eater_id: portion.eater_id,
+    specks: portion.specks,
+    private_specks: if package.is_private { portion.specks } else { 0 },
+    cents: portion.cents,
+  }
+}
+
 // Serves the foods of a new meal from what's left. Any that it's short of are served again, with
 // this meal going first.
 pub fn serve_meal(me: Housemate, edit tx: Tx, dishes: [Dish]) {
   var rows = List<PortionRow>(), short = List<Dish>()
   for dish in dishes {
-    var stock = Stock.load(me, edit tx, [dish])
-    rows += stock.serve(me, edit tx, dish) catch Shortage(_) {
+    var pantry = Pantry.load(me, edit tx, [dish])
+    rows += serve_dish(me, edit tx, edit pantry, dish) catch Shortage(_) {
       short.push(dish)
       continue
     }
 
-    stock.save(me, edit tx)
+    pantry.save(me, edit tx)
   }
 
   if short.first() is some(first) {
@@ -57,83 +71,43 @@ pub fn serve_again(me: Housemate, edit tx: Tx, food_id: Int, day: Date) {
 // Each food's dishes have to be in the order of their days.
 fn serve_in_turn(me: Housemate, edit tx: Tx, dishes: [Dish]) {
   for _, queue in dishes.group_by(dish => dish.food_id) {
-    var stock = Stock.load(me, edit tx, queue)
+    var pantry = Pantry.load(me, edit tx, queue)
 
     // Portions are saved one dish at a time, since the next one's crumbs are found by them.
     for dish in queue {
-      rows = stock.serve(me, edit tx, dish)
+      rows = serve_dish(me, edit tx, edit pantry, dish)
       plans.insert_all(edit tx, me.portions(), rows)
     }
 
-    stock.save(me, edit tx)
+    pantry.save(me, edit tx)
   }
 }
 
-// ## One food's packages
-
-// They're loaded and saved once, however many meals are served from them. The oldest is first.
-type Stock { loaded: List<Package>, packages: List<Package> }
-
-// `queue` has one food's dishes, in the order of their days.
-fn Stock.load(me: Housemate, edit tx: Tx, queue: [Dish]) -> Stock {
-  (first, last) = (queue[0], queue[queue.size - 1])
-  loaded = tx.all<Package>("""
-    select * from {me.packages()}
-    where food_id = {first.food_id} and specks_left > 0
-      and bought_on <= {last.eaten_on} and (spoiled_on is null or spoiled_on >= {first.eaten_on})
-    order by bought_on, id
-    """)
-  Stock { loaded, packages: loaded }
+// Returns the dish's portions, for the caller to save. A shortage changes nothing.
+fn serve_dish(me: Housemate, edit tx: Tx, edit pantry: Pantry, dish: Dish) -> List<PortionRow> {
+  shelf = pantry.shelf_for(dish)
+  (served, is_forgiven) = serve_or_forgive(me, edit tx, dish, shelf.packages)
+  pantry.deduct(shelf, served)
+  crumbs.record(me, edit tx, dish, served, is_forgiven)
+  served.portions.map(portion => PortionRow(dish, served.shelf[portion.at], portion))
 }
 
-// Returns the dish's portions, for the caller to save. A shortage changes nothing.
-fn Stock.serve(edit self, me: Housemate, edit tx: Tx, dish: Dish) -> List<PortionRow> {
-  Dish { meal_id, food_id, eater_ids: eaters, amount, .. } = dish
-  places = serving.shortlist(@packages, amount, package => dish.has_on_shelf(package))
-  shelf = places.map(place => @packages[place])
-  var is_forgiven = false
-  served = serving.serve(shelf, eaters, amount) catch e {
+// Decides whether a dish goes ahead, and returns whether it had to be forgiven:
+// - If there's enough, or it's short by too little to show, it's served.
+// - If crumbs excuse its shortage, it's forgiven, and gets all that's in stock.
+// - Otherwise it fails with a Shortage.
+fn serve_or_forgive(me: Housemate, edit tx: Tx, dish: Dish, shelf: [Package]) -> (Served, Bool) {
+  Dish { meal_id, food_id, eater_ids, amount, .. } = dish
+  served = serving.serve(shelf, eater_ids, amount) catch e {
     if not crumbs.excuse_shortage(me, edit tx, dish, e.in_stock) {
       fail Shortage { meal_id, food_id, missing: amount - e.in_stock }
     }
 
-    is_forgiven = true
-    serving.serve(shelf, eaters, e.in_stock) catch _ { panic("what's in stock can be served") }
+    all = serving.serve(shelf, eater_ids, e.in_stock) catch _ { panic("it's in stock") }
+    return (all, true)
   }
 
-  crumbs.record(me, edit tx, dish, served, is_forgiven)
-  for portion in served.portions { @packages[places[portion.at]] = served.shelf[portion.at] }
-
-  served.portions.map(portion => PortionRow {
-    meal_id,
-    package_id: shelf[portion.at].id,
-    eater_id: portion.eater_id,
-    specks: portion.specks,
-    private_specks: if shelf[portion.at].is_private { portion.specks } else { 0 },
-    cents: portion.cents,
-  })
-}
-
-const batch_size = 1000
-
-// A statement for each package would take ten seconds for the largest meal.
-fn Stock.save(self, me: Housemate, edit tx: Tx) {
-  var used = List<Package>()
-  for place, package in @packages {
-    if package != @loaded[place] { used.push(package) }
-  }
-
-  for batch in used.chunks(batch_size) {
-    ids = batch.map(package => package.id)
-    specks = batch.map(package => Int(package.specks_left))
-    cents = batch.map(package => Int(package.cents_left))
-    tx.execute("""
-      update {me.packages()}
-      set specks_left = ({specks}::int8[])[array_position({ids}::int8[], id)],
-        cents_left = ({cents}::int8[])[array_position({ids}::int8[], id)]
-      where id = any ({ids})
-      """)
-  }
+  (served, false)
 }
 
 // ## Taking back
