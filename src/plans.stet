@@ -12,6 +12,7 @@ pub fn fit_each_statement(edit tx: Tx) {
 // A new row's foreign keys are checked by statements too, and one plan suits every row. Planning
 // for each would add several seconds to the largest meal.
 pub fn insert_all<T: sql.Named, R: sql.Row>(edit tx: Tx, rows: sql.Writable<T>, items: [R]) {
+  if items.is_empty() { return }
   tx.execute("set local plan_cache_mode = auto")
   _ = tx.insert_all(rows, items)
   tx.execute("set local plan_cache_mode = force_custom_plan")

@@ -41,46 +41,50 @@ fn PortionRow.new(dish: Dish, package: Package, portion: Portion) -> PortionRow 
 // Serves the foods of a new meal from what's left. Any that it's short of are served again, with
 // this meal going first.
 pub fn serve_meal(me: Housemate, edit tx: Tx, dishes: [Dish]) {
-  var rows = List<PortionRow>(), short = List<Dish>()
+  var unsaved = List<PortionRow>(), short = List<Dish>()
   for dish in dishes {
-    var pantry = Pantry.load(me, edit tx, [dish])
-    rows += serve_dish(me, edit tx, edit pantry, dish) catch Shortage(_) {
+    unsaved += serve_food(me, edit tx, [dish]) catch Shortage(_) {
       short.push(dish)
       continue
     }
-
-    pantry.save(me, edit tx)
   }
 
   if short.first() is some(first) {
     later = take_back_after(me, edit tx, first.eaten_on, short.map(dish => dish.food_id))
-    serve_in_turn(me, edit tx, short + later)
+    for _, queue in (short + later).group_by(dish => dish.food_id) {
+      unsaved += serve_food(me, edit tx, queue)
+    }
   }
 
+  save_within_quota(me, edit tx, unsaved)
+}
+
+// Serves a food again to the meals of later days. One of them has to have had some that isn't kept.
+pub fn serve_again(me: Housemate, edit tx: Tx, food_id: Int, day: Date) {
+  later = take_back_after(me, edit tx, day, [food_id])
+  unsaved = serve_food(me, edit tx, later)
+  save_within_quota(me, edit tx, unsaved)
+}
+
+// This ends every request that serves something, so it also counts the portions that were saved on
+// the way. Serving again can add some, since one may be split between two packages.
+fn save_within_quota(me: Housemate, edit tx: Tx, rows: [PortionRow]) {
   quotas.require_room(edit tx, me.portions().read_only(), quotas.portions, added: rows.size)
   plans.insert_all(edit tx, me.portions(), rows)
 }
 
-// Serves a food again to the meals of later days.
-pub fn serve_again(me: Housemate, edit tx: Tx, food_id: Int, day: Date) {
-  later = take_back_after(me, edit tx, day, [food_id])
-  serve_in_turn(me, edit tx, later)
-  quotas.require_room(edit tx, me.portions().read_only(), quotas.portions, added: 0)
-}
-
-// Each food's dishes have to be in the order of their days.
-fn serve_in_turn(me: Housemate, edit tx: Tx, dishes: [Dish]) {
-  for _, queue in dishes.group_by(dish => dish.food_id) {
-    var pantry = Pantry.load(me, edit tx, queue)
-
-    // Portions are saved one dish at a time, since the next one's crumbs are found by them.
-    for dish in queue {
-      rows = serve_dish(me, edit tx, edit pantry, dish)
-      plans.insert_all(edit tx, me.portions(), rows)
-    }
-
-    pantry.save(me, edit tx)
+// Serves one food's dishes, which are in the order of their days. Returns the last one's portions
+// unsaved, so that a meal of many foods can save all of its own at once.
+fn serve_food(me: Housemate, edit tx: Tx, queue: [Dish]) -> List<PortionRow> {
+  var pantry = Pantry.load(me, edit tx, queue), unsaved = List<PortionRow>()
+  for dish in queue {
+    // If this dish is short, the crumbs of those before it are found by their portions.
+    plans.insert_all(edit tx, me.portions(), unsaved)
+    unsaved = serve_dish(me, edit tx, edit pantry, dish)
   }
+
+  pantry.save(me, edit tx)
+  unsaved
 }
 
 // Returns the dish's portions, for the caller to save. A shortage changes nothing.
