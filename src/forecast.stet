@@ -7,9 +7,9 @@ import server/http
 import server/verbs { Verbs }
 import ./absences
 import ./access { Bearer, Housemate }
-import ./rules/measures { Grams, Specks, milligram }
+import ./rules/measures { Grams, Specks, TotalSpecks, milligram }
 import ./rules/money { Cents }
-import ./rules/needs { Calendar, Horizon, TotalSpecks }
+import ./rules/needs { Calendar, Horizon }
 
 pub fn add_routes(edit router: http.Router<Bearer>) {
   router.query("GET /kitchens/:kitchen/forecast", show_forecast)

@@ -16,7 +16,7 @@ import ./foods
 import ./kitchens
 import ./names { Name }
 import ./portions { Shortage }
-import ./rules/measures { Grams, Quantity, Specks, Unit, milligram, shown_milligrams }
+import ./rules/measures { Grams, Quantity, Specks, Unit, milligram, shown_grams }
 
 pub fn add_routes(edit router: http.Router<Bearer>) {
   router.change("POST /kitchens/:kitchen/meals", log_meal)
@@ -102,7 +102,7 @@ fn log_meal(me: Housemate, edit tx: Tx, new: NewMeal) -> Created<MealView> {
 
 fn not_enough(shortage: Shortage, new_meal_id: Int) -> error.Error {
   Shortage { meal_id, food_id, missing } = shortage
-  grams = Grams.units(shown_milligrams(missing))
+  grams = shown_grams(missing)
   reason: error.Sentence = if meal_id == new_meal_id {
     "Food {food_id} is {grams} g short. Log its purchase first, or use less."
   } else {

@@ -13,7 +13,7 @@ import ./access { Bearer, Housemate }
 import ./days
 import ./foods
 import ./quotas
-import ./rules/measures { Grams, Quantity, Unit, milligram }
+import ./rules/measures { Grams, Quantity, Specks, Unit, shown_grams }
 import ./rules/money { Cents }
 import ./shopping
 
@@ -26,7 +26,29 @@ pub fn add_routes(edit router: http.Router<Bearer>) {
 }
 
 // If a package has spoiled, what's left is what was thrown out.
-pub data PackageView is Json, Row {
+pub data PackageRow is Row {
+  id: Int,
+  food_id: Int,
+  buyer_id: Int,
+  owner_id: Int,
+  is_private: Bool,
+  bought_on: Date,
+  specks: Specks,
+  cents: Cents,
+  specks_left: Specks,
+  cents_left: Cents,
+  spoiled_on: Date?,
+}
+
+pub fn find(me: Housemate, edit tx: Tx, id: Int) -> PackageRow {
+  error.found(tx.find<PackageRow>(me.packages(), id))
+}
+
+pub fn PackageRow.is_finished(self) -> Bool { @specks_left == 0 }
+
+pub fn all_eaten() -> error.Error { error.conflict("It's all been eaten.", code: "finished") }
+
+data PackageView is Json {
   id: Int,
   food_id: Int,
   buyer_id: Int,
@@ -40,18 +62,20 @@ pub data PackageView is Json, Row {
   spoiled_on: Date?,
 }
 
-fn views(me: Housemate) -> sql.Rows<PackageView> {
-  """
-    select id, food_id, buyer_id, owner_id, is_private, bought_on,
-      greatest(div(specks, {milligram}), least(specks, 1)) * 0.001 as grams,
-      cents, greatest(div(specks_left, {milligram}), least(specks_left, 1)) * 0.001 as grams_left,
-      cents_left, spoiled_on
-    from {me.packages()}
-    """
-}
-
-pub fn find(me: Housemate, edit tx: Tx, id: Int) -> PackageView {
-  error.found(tx.find<PackageView>(views(me), id))
+fn PackageRow.view(self) -> PackageView {
+  PackageView {
+    id: @id,
+    food_id: @food_id,
+    buyer_id: @buyer_id,
+    owner_id: @owner_id,
+    is_private: @is_private,
+    bought_on: @bought_on,
+    grams: shown_grams(@specks),
+    cents: @cents,
+    grams_left: shown_grams(@specks_left),
+    cents_left: @cents_left,
+    spoiled_on: @spoiled_on,
+  }
 }
 
 data Purchase is Json {
@@ -90,7 +114,7 @@ fn log_purchase(me: Housemate, edit tx: Tx, new: Purchase) -> Created<PackageVie
     """))
 
   shopping.tick_off(me, edit tx, items, id)
-  Created(find(me, edit tx, id))
+  Created(find(me, edit tx, id).view())
 }
 
 data Filter is http.Query { food_id: Int? = none, on_shelf: Bool = false }
@@ -101,37 +125,53 @@ fn list_packages(
   filter: Filter,
   paging: owned.Wanted<100>,
 ) -> Page<PackageView> {
-  var rows = views(me)
+  var rows = me.packages()
   if filter.food_id is some(food_id) { rows = rows.where("food_id = {food_id}") }
-  if filter.on_shelf { rows = rows.where("grams_left > 0 and spoiled_on is null") }
-  tx.page<PackageView>(rows, "id desc", paging.page())
+  if filter.on_shelf { rows = rows.where("specks_left > 0 and spoiled_on is null") }
+  page = tx.page<PackageRow>(rows, "id desc", paging.page())
+  Page { items: page.items.map(package => package.view()), next: page.next }
 }
 
-data Eater is Json, Row { housemate_id: Int, grams: Grams, cents: Int }
-
+data Eater is Json { housemate_id: Int, grams: Grams, cents: Int }
 data History is Json { package: PackageView, eaters: List<Eater>, finished_by: List<Int> }
 
-// Says who ate a package, most first, and who had some in the meal that finished it. That's the
-// one that was eaten on the latest day, and of several that day, the one that was logged last.
 fn show_package(me: Housemate, edit tx: Tx, id: Int) -> History {
   package = find(me, edit tx, id)
-  portions = me.portions().where("package_id = {id}")
-  eaters = tx.all<Eater>("""
-    select eater_id as housemate_id,
-      greatest(div(sum(specks), {milligram}), least(sum(specks), 1)) * 0.001 as grams,
-      sum(cents)::bigint as cents
-    from {portions} group by 1 order by 2 desc, 1
-    """)
+  History {
+    package: package.view(),
+    eaters: eaters_of(me, edit tx, id),
+    finished_by: if package.is_finished() { last_eaters_of(me, edit tx, id) } else { [] },
+  }
+}
 
-  if package.grams_left > 0 { return History { package, eaters, finished_by: [] } }
-  finished_by = tx.all<Int>("""
+data EaterTotal is Row { eater_id: Int, specks: Specks, cents: Int }
+
+// Whoever had the most is first, by the weights that are shown.
+fn eaters_of(me: Housemate, edit tx: Tx, package_id: Int) -> List<Eater> {
+  totals = tx.all<EaterTotal>("""
+    select eater_id, sum(specks)::bigint as specks, sum(cents)::bigint as cents
+    from {me.portions()} where package_id = {package_id} group by 1
+    """)
+  totals
+    .map(one => Eater {
+      housemate_id: one.eater_id,
+      grams: shown_grams(one.specks),
+      cents: one.cents,
+    })
+    .sorted_by(eater => (-eater.grams.units, eater.housemate_id))
+}
+
+// Returns who had some in the last meal that used the package. That's the one that was eaten on the
+// latest day, and of several that day, the one that was logged last.
+fn last_eaters_of(me: Housemate, edit tx: Tx, package_id: Int) -> List<Int> {
+  portions = me.portions().where("package_id = {package_id}")
+  tx.all<Int>("""
     select distinct eater_id from {portions}
     where meal_id = (
       select meal.id from {portions} join {me.meals()} on meal.id = portion.meal_id
       order by meal.eaten_on desc, meal.id desc limit 1)
     order by 1
     """)
-  History { package, eaters, finished_by }
 }
 
 fn undo_purchase(me: Housemate, edit tx: Tx, id: Int) {
@@ -148,17 +188,14 @@ fn undo_purchase(me: Housemate, edit tx: Tx, id: Int) {
 fn share(me: Housemate, edit tx: Tx, id: Int) -> PackageView {
   package = find(me, edit tx, id)
   if package.owner_id != me.id { fail error.forbidden("Only its owner can share a package.") }
-  if not package.is_private { return package }
+  if not package.is_private { return package.view() }
   if package.spoiled_on is not none {
     fail error.conflict("It's been reported spoiled.", code: "spoiled")
   }
 
-  if package.grams_left == 0 {
-    fail error.conflict("It's all been eaten.", code: "finished")
-  }
-
+  if package.is_finished() { fail all_eaten() }
   tx.must_change(
     "update {me.packages()} set is_private = false, shared_on = {me.today} where id = {id}"
   )
-  PackageView { ..package, is_private: false }
+  PackageRow { ..package, is_private: false }.view()
 }

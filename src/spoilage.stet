@@ -11,7 +11,7 @@ import server/verbs { Verbs }
 import ./absences
 import ./access { Bearer, Housemate }
 import ./days
-import ./packages { PackageView }
+import ./packages { PackageRow }
 import ./portions { Shortage }
 import ./rules/debts { Debt }
 import ./rules/money { Cents }
@@ -41,10 +41,7 @@ fn throw_out(me: Housemate, edit tx: Tx, id: Int, report: Report) -> Spoilage {
   }
 
   is_eaten_later = was_eaten_after(me, edit tx, id, spoiled_on)
-  if package.grams_left == 0 and not is_eaten_later {
-    fail error.conflict("It's all been eaten.", code: "finished")
-  }
-
+  if package.is_finished() and not is_eaten_later { fail packages.all_eaten() }
   tx.must_change("update {me.packages()} set spoiled_on = {spoiled_on} where id = {id}")
   if is_eaten_later {
     if portions.kept_meal_after(me, edit tx, spoiled_on, package.food_id, id) is some(meal_id) {
@@ -79,7 +76,7 @@ fn put_back(me: Housemate, edit tx: Tx, id: Int) {
   tx.must_change("update {me.packages()} set spoiled_on = null where id = {id}")
 }
 
-fn find_to_handle(me: Housemate, edit tx: Tx, id: Int) -> PackageView {
+fn find_to_handle(me: Housemate, edit tx: Tx, id: Int) -> PackageRow {
   package = packages.find(me, edit tx, id)
   if package.is_private and package.owner_id != me.id {
     fail error.forbidden("That's someone else's private food.")

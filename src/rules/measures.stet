@@ -10,6 +10,9 @@ pub const milligram = 1000 * ml_per_cup
 pub const tonne = 1_000_000_000 * milligram
 pub type Specks = Int where 0 <= it <= tonne
 
+// The specks in many packages, which can be too many for an Int.
+pub type TotalSpecks = i128 where 0 <= it
+
 // What people read and write. Its smallest step is a milligram.
 pub type Grams = Decimal(3)
 pub type Weight = Grams where 0 < it <= 100_000
@@ -74,7 +77,10 @@ fn weigh_microliter(food: Measures) -> Int {
   cup.units
 }
 
-// People see a weight rounded down, but never to nothing. The replies' SQL does the same.
-pub fn shown_milligrams(weight: Specks) -> Int {
+// People see a weight rounded down, but never to nothing.
+pub fn shown_milligrams(weight: TotalSpecks) -> i128 {
   if 0 < weight < milligram { 1 } else { weight / milligram }
 }
+
+// This is for replies. Whether a package is finished, or anything else, goes by its specks.
+pub fn shown_grams(weight: TotalSpecks) -> Grams { Grams.units(Int(shown_milligrams(weight))) }

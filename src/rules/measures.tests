@@ -7,6 +7,14 @@ expect shown_milligrams(weigh(1, :tsp, rice)) == 3854
 expect weigh(240, :ml, rice) == 185_000 * milligram and weigh(1.2, :l, rice) == 925_000 * milligram
 expect weigh(1.5, :piece, egg) == 75_000 * milligram
 
+test shown_grams {
+  0                    => 0
+  1                    => 0.001
+  2 * milligram - 1    => 0.001
+  2 * milligram        => 0.002
+  50_000 * i128(tonne) => 50_000_000_000
+}
+
 expect weigh(1, :cup, egg) fails :no_cup_weight
 expect weigh(1, :piece, rice) fails :no_piece_weight
 expect weigh(0.001, :ml, rice) fails :under_a_milligram

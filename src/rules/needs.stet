@@ -1,7 +1,7 @@
 // Forecasts how much of a food the household will eat, and how many packages that takes.
 import time { DayNumber }
 import ./errands
-import ./measures { Specks, milligram }
+import ./measures { Specks, TotalSpecks, milligram }
 import ./waste { Days, Resident }
 
 // How many days a forecast looks at, beginning with today.
@@ -9,9 +9,6 @@ pub type Horizon = Int where 1 <= it <= 31
 
 const days_looked_back = 28
 const most_packages = 20
-
-// The specks in many packages, which can be too many for an Int.
-pub type TotalSpecks = i128 where 0 <= it
 
 // The days on which a housemate is home, of those before today and those that are forecast.
 pub data Calendar { id: Int, past: List<DayNumber>, coming: List<DayNumber> }
