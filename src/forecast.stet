@@ -7,7 +7,7 @@ import server/http
 import server/verbs { Verbs }
 import ./absences
 import ./access { Bearer, Housemate }
-import ./rules/measures { Grams, Specks, TotalSpecks, milligram }
+import ./rules/measures { Grams, Specks, TotalSpecks, shown_grams }
 import ./rules/money { Cents }
 import ./rules/needs { Calendar, Horizon }
 
@@ -24,7 +24,7 @@ fn show_forecast(me: Housemate, edit tx: Tx, wanted: Wanted) -> Forecast {
     items: for_days(me, edit tx, wanted.days).map(need => Item {
       food_id: need.stock.food_id,
       grams_needed: Grams.units(Int(need.milligrams)),
-      grams_in_stock: need.stock.grams_in_stock,
+      grams_in_stock: shown_grams(need.stock.in_stock),
       packages: need.packages,
     }),
   }
@@ -56,15 +56,13 @@ pub data Stock is Row {
   specks: Specks,
   cents: Cents,
   in_stock: TotalSpecks,
-  grams_in_stock: Grams,
   communal_since: Date,
 }
 
 // Returns each restocked food that has a communal package, in the order of their ids.
 pub fn stocks(me: Housemate, edit tx: Tx) -> List<Stock> {
   tx.all<Stock>("""
-    select food_id, specks, cents, in_stock::text, communal_since,
-      greatest(div(in_stock, {milligram}), least(in_stock, 1)) * 0.001 as grams_in_stock
+    select food_id, specks, cents, in_stock::text, communal_since
     from (
       select distinct on (food_id) food_id, specks, cents, communal_since,
         sum(case when spoiled_on is null then specks_left else 0 end) over same_food as in_stock

@@ -16,7 +16,7 @@ import ./foods
 import ./kitchens
 import ./names { Name }
 import ./portions { Shortage }
-import ./rules/measures { Grams, Quantity, Specks, Unit, milligram, shown_grams }
+import ./rules/measures { Grams, Quantity, Specks, Unit, shown_grams }
 
 pub fn add_routes(edit router: http.Router<Bearer>) {
   router.change("POST /kitchens/:kitchen/meals", log_meal)
@@ -33,13 +33,27 @@ data Meal is Json, Row {
   eater_ids: List<Int>,
 }
 
-data PortionView is Json, Row {
+data MealPortion is Row {
+  eater_id: Int,
+  food_id: Int,
+  package_id: Int,
+  owner_id: Int,
+  specks: Specks,
+  cents: Int,
+}
+
+data PortionView is Json {
   eater_id: Int,
   food_id: Int,
   package_id: Int,
   owner_id: Int,
   grams: Grams,
   cents: Int,
+}
+
+fn MealPortion.view(self) -> PortionView {
+  MealPortion { eater_id, food_id, package_id, owner_id, specks, cents } = self
+  PortionView { eater_id, food_id, package_id, owner_id, grams: shown_grams(specks), cents }
 }
 
 data MealView is Json {
@@ -57,13 +71,12 @@ fn list_meals(me: Housemate, edit tx: Tx, paging: owned.Wanted<100>) -> Page<Mea
 
 fn show_meal(me: Housemate, edit tx: Tx, id: Int) -> MealView {
   Meal { id: _, name, eaten_on, logged_by, eater_ids } = error.found(tx.find<Meal>(me.meals(), id))
-  portions = tx.all<PortionView>("""
-    select eater_id, food_id, package_id, owner_id,
-      greatest(div(portion.specks, {milligram}), least(portion.specks, 1)) * 0.001 as grams,
-      portion.cents
+  rows = tx.all<MealPortion>("""
+    select eater_id, food_id, package_id, owner_id, portion.specks, portion.cents
     from {me.portions()} join {me.packages()} on package.id = portion.package_id
     where meal_id = {id} order by food_id, eater_id, package_id
     """)
+  portions = rows.map(portion => portion.view())
   MealView { id: Id<Meals>(id), name, eaten_on, logged_by, eater_ids, portions }
 }
 

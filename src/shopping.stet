@@ -12,7 +12,7 @@ import ./forecast { Stock }
 import ./ledger
 import ./plans
 import ./rules/errands
-import ./rules/measures { Grams, Specks, milligram }
+import ./rules/measures { Grams, Specks, shown_grams }
 import ./rules/money { Cents }
 import ./rules/needs { Horizon }
 
@@ -24,8 +24,20 @@ pub fn add_routes(edit router: http.Router<Bearer>) {
   router.query("GET /kitchens/:kitchen/shopping-list", show_list)
 }
 
-// An item has a package once it's been bought.
-data Item is Json, Row {
+// An item of the list. `place` keeps one food's items in the order that they were assigned. It has
+// a package once it's been bought, and a day unless an older build stored it.
+data ErrandRow is Row {
+  food_id: Int,
+  place: Int,
+  specks: Int,
+  cents: Int,
+  buyer_id: Int,
+  receiver_id: Int,
+  drawn_on: Date?,
+  package_id: Int? = none,
+}
+
+data Item is Json {
   food_id: Int,
   grams: Grams,
   cents: Int,
@@ -34,26 +46,16 @@ data Item is Json, Row {
   package_id: Int?,
 }
 
+fn ErrandRow.view(self) -> Item {
+  ErrandRow { food_id, specks, cents, buyer_id, receiver_id, package_id, .. } = self
+  Item { food_id, grams: shown_grams(specks), cents, buyer_id, receiver_id, package_id }
+}
+
 data ShoppingList is Json { items: List<Item> }
 
 fn show_list(me: Housemate, edit tx: Tx) -> ShoppingList {
-  ShoppingList {
-    items: tx.all<Item>("""
-      select *, greatest(div(specks, {milligram}), least(specks, 1)) * 0.001 as grams
-      from {me.errands()} order by cents desc, food_id, place
-      """),
-  }
-}
-
-// `place` keeps one food's items in the order that they were assigned.
-data ErrandRow is Row {
-  food_id: Int,
-  place: Int,
-  specks: Int,
-  cents: Int,
-  buyer_id: Int,
-  receiver_id: Int,
-  drawn_on: Date,
+  rows = tx.all<ErrandRow>("select * from {me.errands()} order by cents desc, food_id, place")
+  ShoppingList { items: rows.map(errand => errand.view()) }
 }
 
 data NewList is Json { days: Horizon? = none }
