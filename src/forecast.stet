@@ -7,6 +7,7 @@ import server/http
 import server/verbs { Verbs }
 import ./absences
 import ./access { Bearer, Housemate }
+import ./packages
 import ./rules/measures { Grams, Specks, TotalSpecks, shown_grams }
 import ./rules/money { Cents }
 import ./rules/needs { Calendar, Horizon }
@@ -45,8 +46,8 @@ data CommunalPackage is Row {
 fn communal_packages(me: Housemate) -> sql.Rows<CommunalPackage> {
   """
     select id, food_id, bought_on, spoiled_on, specks, cents, specks_left,
-      min(coalesce(shared_on, bought_on)) over (partition by food_id) as communal_since
-    from {me.packages()} where not is_private
+      min(communal_on) over (partition by food_id) as communal_since
+    from {packages.rows(me)} package where not is_private
     """
 }
 

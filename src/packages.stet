@@ -25,7 +25,8 @@ pub fn add_routes(edit router: http.Router<Bearer>) {
   router.change("POST /kitchens/:kitchen/packages/:id/share", share)
 }
 
-// If a package has spoiled, what's left is what was thrown out.
+// If a package has spoiled, what's left is what was thrown out. `communal_on` is its day of
+// sharing, or else of purchase. Its spoiling and its food's past days can't reach back before that.
 pub data PackageRow is Row {
   id: Int,
   food_id: Int,
@@ -33,6 +34,7 @@ pub data PackageRow is Row {
   owner_id: Int,
   is_private: Bool,
   bought_on: Date,
+  communal_on: Date,
   specks: Specks,
   cents: Cents,
   specks_left: Specks,
@@ -40,8 +42,15 @@ pub data PackageRow is Row {
   spoiled_on: Date?,
 }
 
+const columns: Sql = """
+  id, food_id, buyer_id, owner_id, is_private, bought_on, specks, cents, specks_left, cents_left,
+    spoiled_on, coalesce(shared_on, bought_on) as communal_on
+  """
+
+pub fn rows(me: Housemate) -> sql.Rows<PackageRow> { "select {columns} from {me.packages()}" }
+
 pub fn find(me: Housemate, edit tx: Tx, id: Int) -> PackageRow {
-  error.found(tx.find<PackageRow>(me.packages(), id))
+  error.found(tx.find<PackageRow>(rows(me), id))
 }
 
 pub fn PackageRow.is_finished(self) -> Bool { @specks_left == 0 }
@@ -125,10 +134,13 @@ fn list_packages(
   filter: Filter,
   paging: owned.Wanted<100>,
 ) -> Page<PackageView> {
-  var rows = me.packages()
-  if filter.food_id is some(food_id) { rows = rows.where("food_id = {food_id}") }
-  if filter.on_shelf { rows = rows.where("specks_left > 0 and spoiled_on is null") }
-  page = tx.page<PackageRow>(rows, "id desc", paging.page())
+  var wanted = rows(me)
+  if filter.food_id is some(food_id) { wanted = wanted.where("food_id = {food_id}") }
+  if filter.on_shelf {
+    wanted = wanted.where("specks_left > 0 and spoiled_on is null")
+  }
+
+  page = tx.page<PackageRow>(wanted, "id desc", paging.page())
   Page { items: page.items.map(package => package.view()), next: page.next }
 }
 
@@ -194,8 +206,9 @@ fn share(me: Housemate, edit tx: Tx, id: Int) -> PackageView {
   }
 
   if package.is_finished() { fail all_eaten() }
-  tx.must_change(
-    "update {me.packages()} set is_private = false, shared_on = {me.today} where id = {id}"
-  )
-  PackageRow { ..package, is_private: false }.view()
+  shared = row.required(tx.execute_one<PackageRow>("""
+    update {me.packages()} set is_private = false, shared_on = {me.today}
+    where id = {id} returning {columns}
+    """))
+  shared.view()
 }

@@ -59,10 +59,26 @@ pub fn serve_meal(me: Housemate, edit tx: Tx, dishes: [Dish]) {
   save_within_quota(me, edit tx, unsaved)
 }
 
-// Serves a food again to the meals of later days. One of them has to have had some that isn't kept.
-pub fn serve_again(me: Housemate, edit tx: Tx, food_id: Int, day: Date) {
+pub fn was_eaten_after(me: Housemate, edit tx: Tx, package_id: Int, day: Date) -> Bool {
+  tx.one<Int>("""
+    select meal.id from {me.portions()} join {me.meals()} on meal.id = meal_id
+    where package_id = {package_id} and eaten_on > {day} limit 1
+    """)
+    is not none
+}
+
+// Why a meal, whose id this holds, can't be moved off a package.
+pub type Immovable = kept(Int) | short(Int)
+
+// Serves a food again to the meals of later days, once one of its packages has been marked as
+// spoiled on this day. That package has to have been eaten after it.
+pub fn move_off(me: Housemate, edit tx: Tx, food_id: Int, package_id: Int, day: Date) {
+  if kept_meal_after(me, edit tx, day, food_id, package_id) is some(id) { fail Immovable.kept(id) }
   later = take_back_after(me, edit tx, day, [food_id])
-  unsaved = serve_food(me, edit tx, later)
+  unsaved = serve_food(me, edit tx, later) catch Shortage(shortage) {
+    fail Immovable.short(shortage.meal_id)
+  }
+
   save_within_quota(me, edit tx, unsaved)
 }
 
@@ -137,13 +153,7 @@ fn dishes_after(me: Housemate, day: Date, food_ids: List<Int>) -> sql.Rows<Later
 }
 
 // Returns a meal after this day that used the package, and that serving again would leave on it.
-pub fn kept_meal_after(
-  me: Housemate,
-  edit tx: Tx,
-  day: Date,
-  food_id: Int,
-  package_id: Int,
-) -> Int? {
+fn kept_meal_after(me: Housemate, edit tx: Tx, day: Date, food_id: Int, package_id: Int) -> Int? {
   tx.one<Int>("""
     select meal_id from {dishes_after(me, day, [food_id])} dish
     where is_kept and {package_id} = any (package_ids) order by meal_id limit 1
