@@ -15,7 +15,7 @@ import ./foods
 import ./quotas
 import ./rules/measures { Grams, Quantity, Specks, Unit, shown_grams }
 import ./rules/money { Cents }
-import ./shopping
+import ./ticks
 
 pub fn add_routes(edit router: http.Router<Bearer>) {
   router.change("POST /kitchens/:kitchen/packages", log_purchase)
@@ -34,6 +34,7 @@ pub data PackageRow is Row {
   owner_id: Int,
   is_private: Bool,
   bought_on: Date,
+  shared_on: Date?,
   communal_on: Date,
   specks: Specks,
   cents: Cents,
@@ -44,7 +45,7 @@ pub data PackageRow is Row {
 
 const columns: Sql = """
   id, food_id, buyer_id, owner_id, is_private, bought_on, specks, cents, specks_left, cents_left,
-    spoiled_on, coalesce(shared_on, bought_on) as communal_on
+    spoiled_on, shared_on, coalesce(shared_on, bought_on) as communal_on
   """
 
 pub fn rows(me: Housemate) -> sql.Rows<PackageRow> { "select {columns} from {me.packages()}" }
@@ -87,7 +88,7 @@ fn PackageRow.view(self) -> PackageView {
   }
 }
 
-data Purchase is Json {
+data NewPackage is Json {
   food_id: Int,
   quantity: Quantity,
   unit: Unit,
@@ -96,34 +97,20 @@ data Purchase is Json {
   bought_on: Date? = none,
 }
 
-fn log_purchase(me: Housemate, edit tx: Tx, new: Purchase) -> Created<PackageView> {
+fn log_purchase(me: Housemate, edit tx: Tx, new: NewPackage) -> Created<PackageView> {
   bought_on = days.not_in_future("bought_on", new.bought_on, me.today)
   specks = foods.weigh(me, edit tx, new.food_id, new.quantity, new.unit)
   quotas.require_room(edit tx, me.packages().read_only(), quotas.packages)
-  items: List<shopping.OpenItem> = if new.is_private {
-    []
-  } else {
-    shopping.covered_by(me, edit tx, shopping.Purchase {
-      food_id: new.food_id,
-      buyer_id: me.id,
-      bought_on,
-      specks,
-    })
-  }
-
-  owner_id = shopping.receiver(me, edit tx, items, new.cents)
-  id = row.required(tx.execute_one<Int>("""
+  package = row.required(tx.execute_one<PackageRow>("""
     insert into {me.packages()} (
       food_id, buyer_id, owner_id, is_private, bought_on, specks, cents,
       specks_left, cents_left)
     values (
-      {new.food_id}, {me.id}, {owner_id}, {new.is_private}, {bought_on}, {specks}, {new.cents},
+      {new.food_id}, {me.id}, {me.id}, {new.is_private}, {bought_on}, {specks}, {new.cents},
       {specks}, {new.cents})
-    returning id
+    returning {columns}
     """))
-
-  shopping.tick_off(me, edit tx, items, id)
-  Created(find(me, edit tx, id).view())
+  Created(ticks.count_purchase(me, edit tx, package).view())
 }
 
 data Filter is http.Query { food_id: Int? = none, on_shelf: Bool = false }
@@ -193,7 +180,7 @@ fn undo_purchase(me: Housemate, edit tx: Tx, id: Int) {
     fail error.conflict("Some of it has been eaten. Undo those meals first.", code: "in_use")
   }
 
-  shopping.untick(me, edit tx, package.food_id, id)
+  ticks.forget_purchase(me, edit tx, package)
   tx.must_change("delete from {me.packages()} where id = {id}")
 }
 

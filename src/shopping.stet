@@ -1,10 +1,10 @@
 // The shopping list. It's saved when it's drawn up, so that it holds still while people shop.
+// Ticking it off is in ticks.stet.
 import json { Json }
 import sql { Row }
 import time { Date }
 import server/db { Tx }
 import server/http { Created }
-import server/row
 import server/verbs { Verbs }
 import ./absences
 import ./access { Bearer, Housemate }
@@ -12,8 +12,7 @@ import ./forecast { Stock }
 import ./ledger
 import ./plans
 import ./rules/errands
-import ./rules/measures { Grams, Specks, shown_grams }
-import ./rules/money { Cents }
+import ./rules/measures { Grams, shown_grams }
 import ./rules/needs { Horizon }
 
 pub fn add_routes(edit router: http.Router<Bearer>) {
@@ -100,80 +99,4 @@ fn to_buy(me: Housemate, edit tx: Tx, days: Horizon?) -> List<Stock> {
   }
 
   forecast.stocks(me, edit tx).filter(stock => errands.is_running_low(stock.in_stock, stock.specks))
-}
-
-pub data Purchase is Row { food_id: Int, buyer_id: Int, bought_on: Date, specks: Specks }
-
-pub data OpenItem is Row {
-  food_id: Int,
-  place: Int,
-  buyer_id: Int,
-  receiver_id: Int,
-  specks: Specks,
-}
-
-// Returns the items that a communal purchase ticks off, in the order that it takes them. Whoever
-// buys the food, nobody else has to. But what was bought before the list's day wasn't bought for
-// it.
-pub fn covered_by(me: Housemate, edit tx: Tx, purchase: Purchase) -> List<OpenItem> {
-  open = tx.all<OpenItem>("""
-    select * from {me.errands()}
-    where food_id = {purchase.food_id} and package_id is null
-      and (drawn_on is null or drawn_on <= {purchase.bought_on})
-    order by place
-    """)
-
-  // All of a food's items are the same size.
-  first = open.first() else return []
-  errands.ticked_off(
-    open.map(item => item.buyer_id),
-    purchase.buyer_id,
-    purchase.specks,
-    first.specks,
-  ).map(at => open[at])
-}
-
-// Returns who is to own a package that the caller bought for these items. That's the caller, unless
-// one is their errand and handing it over still squares things up, at the price that they paid.
-pub fn receiver(me: Housemate, edit tx: Tx, items: [OpenItem], price: Cents) -> Int {
-  own = items.first_where(item => item.buyer_id == me.id) else return me.id
-  balances = Map.of(ledger.statement(me, edit tx).balances, one => (one.housemate_id, one.cents))
-  if errands.squares_up(balances[me.id], balances[own.receiver_id], price) {
-    own.receiver_id
-  } else {
-    me.id
-  }
-}
-
-// The items are all of one food.
-pub fn tick_off(me: Housemate, edit tx: Tx, items: [OpenItem], package_id: Int) {
-  first = items.first() else return
-  tx.execute("""
-    update {me.errands()} set package_id = {package_id}
-    where food_id = {first.food_id} and place = any ({items.map(item => item.place)})
-    """)
-}
-
-data LaterPackage is Row { id: Int, purchase: Purchase }
-
-// Leaves the ticks as if this package had never been logged. If it ticked nothing off, they already
-// are. Otherwise the food's later purchases also came after the list, and they tick it off again.
-pub fn untick(me: Housemate, edit tx: Tx, food_id: Int, package_id: Int) {
-  items = me.errands().where("food_id = {food_id}")
-  ticks = tx.all<Int?>("select package_id from {items}")
-  if not ticks.has(package_id) { return }
-  tx.execute("update {items} set package_id = null where package_id >= {package_id}")
-
-  // Each of these ticks off at least one item, so any more would find none open.
-  drawn_on = row.required(tx.one<Date?>("select drawn_on from {items} limit 1"))
-  later = tx.all<LaterPackage>("""
-    select * from {me.packages()}
-    where food_id = {food_id} and not is_private and shared_on is null and id > {package_id}
-      and ({drawn_on}::date is null or {drawn_on} <= bought_on)
-    order by id limit {ticks.size}
-    """)
-  for package in later {
-    covered = covered_by(me, edit tx, package.purchase)
-    tick_off(me, edit tx, covered, package.id)
-  }
 }
