@@ -23,9 +23,9 @@ data Forecast is Json { items: List<Item> }
 fn show_forecast(me: Housemate, edit tx: Tx, wanted: Wanted) -> Forecast {
   Forecast {
     items: for_days(me, edit tx, wanted.days).map(need => Item {
-      food_id: need.stock.food_id,
+      food_id: need.supply.food_id,
       grams_needed: Grams.units(Int(need.milligrams)),
-      grams_in_stock: shown_grams(need.stock.in_stock),
+      grams_in_stock: shown_grams(need.supply.in_stock),
       packages: need.packages,
     }),
   }
@@ -51,19 +51,19 @@ fn communal_packages(me: Housemate) -> sql.Rows<CommunalPackage> {
     """
 }
 
-// A food's latest communal package, and how much is left in all of its communal packages.
-pub data Stock is Row {
+// How much is left in all of a food's communal packages, and the size and price of the latest.
+pub data Supply is Row {
   food_id: Int,
-  specks: Specks,
-  cents: Cents,
   in_stock: TotalSpecks,
+  latest_specks: Specks,
+  latest_cents: Cents,
   communal_since: Date,
 }
 
 // Returns each restocked food that has a communal package, in the order of their ids.
-pub fn stocks(me: Housemate, edit tx: Tx) -> List<Stock> {
-  tx.all<Stock>("""
-    select food_id, specks, cents, in_stock::text, communal_since
+pub fn supplies(me: Housemate, edit tx: Tx) -> List<Supply> {
+  tx.all<Supply>("""
+    select food_id, in_stock::text, specks as latest_specks, cents as latest_cents, communal_since
     from (
       select distinct on (food_id) food_id, specks, cents, communal_since,
         sum(case when spoiled_on is null then specks_left else 0 end) over same_food as in_stock
@@ -75,22 +75,22 @@ pub fn stocks(me: Housemate, edit tx: Tx) -> List<Stock> {
     """)
 }
 
-pub data Need { stock: Stock, milligrams: i128, packages: Size }
+pub data Need { supply: Supply, milligrams: i128, packages: Size }
 
 pub fn for_days(me: Housemate, edit tx: Tx, days: Horizon) -> List<Need> {
   today = me.today.day_number()
   calendars = absences.residents(me, edit tx).map(resident => Calendar(resident, today, days))
   eaten = eaten_at_home(me, edit tx, calendars)
-  stocks(me, edit tx).map(stock => {
-    communal_since = stock.communal_since.day_number()
+  supplies(me, edit tx).map(supply => {
+    communal_since = supply.communal_since.day_number()
     milligrams = needs.milligrams_needed(calendars.map(calendar => {
-      calendar.appetite(eaten.get((stock.food_id, calendar.id)) else 0, communal_since)
+      calendar.appetite(eaten.get((supply.food_id, calendar.id)) else 0, communal_since)
     }))
 
     Need {
-      stock,
+      supply,
       milligrams,
-      packages: needs.packages_to_buy(milligrams, stock.in_stock, stock.specks),
+      packages: needs.packages_to_buy(milligrams, supply.in_stock, supply.latest_specks),
     }
   })
 }

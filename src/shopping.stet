@@ -8,7 +8,7 @@ import server/http { Created }
 import server/verbs { Verbs }
 import ./absences
 import ./access { Bearer, Housemate }
-import ./forecast { Stock }
+import ./forecast { Supply }
 import ./ledger
 import ./plans
 import ./rules/errands
@@ -67,11 +67,11 @@ fn draw_up(
   new: http.Later<NewList>,
 ) -> Created<ShoppingList> {
   days = if body.bytes.is_empty() { none } else { new.read().days }
-  wanted = to_buy(me, edit tx, days).sorted_by(stock => (-stock.cents, stock.food_id))
+  wanted = to_buy(me, edit tx, days).sorted_by(supply => (-supply.latest_cents, supply.food_id))
   today = absences.between(me.today, me.today)
   at_home = absences.residents(me, edit tx).filter(resident => resident.was_home(today))
   assigned = errands.assign(
-    wanted.map(stock => stock.cents),
+    wanted.map(supply => supply.latest_cents),
     ledger.statement(me, edit tx).balances,
     at_home.map(resident => resident.id),
   )
@@ -79,8 +79,8 @@ fn draw_up(
   rows = List.filled_by(wanted.size, at => ErrandRow {
     food_id: wanted[at].food_id,
     place: at,
-    specks: wanted[at].specks,
-    cents: wanted[at].cents,
+    specks: wanted[at].latest_specks,
+    cents: wanted[at].latest_cents,
     buyer_id: assigned[at].buyer_id,
     receiver_id: assigned[at].receiver_id,
     drawn_on: me.today,
@@ -91,12 +91,13 @@ fn draw_up(
   Created(show_list(me, edit tx))
 }
 
-// Returns a food's stock once for each package that's to be bought of it.
-fn to_buy(me: Housemate, edit tx: Tx, days: Horizon?) -> List<Stock> {
+// Returns a food's supply once for each package that's to be bought of it.
+fn to_buy(me: Housemate, edit tx: Tx, days: Horizon?) -> List<Supply> {
   if days is some(horizon) {
     return forecast.for_days(me, edit tx, horizon)
-      .flat_map(need => List.filled(need.packages, need.stock))
+      .flat_map(need => List.filled(need.packages, need.supply))
   }
 
-  forecast.stocks(me, edit tx).filter(stock => errands.is_running_low(stock.in_stock, stock.specks))
+  forecast.supplies(me, edit tx)
+    .filter(supply => errands.is_running_low(supply.in_stock, supply.latest_specks))
 }
