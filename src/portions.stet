@@ -15,9 +15,8 @@ import ./rules/serving { Package, Portion, Served }
 
 pub data Shortage { meal_id: Int, food_id: Int, missing: Specks }
 
-// `private_specks` is all of `specks` if the package was private when this was served, and
-// otherwise
-// 0. Only a row that an older build stored can have something in between.
+// A portion is all private food or none, by what its package was when it was served. So
+// `private_specks` is `specks` or 0, except in rows that an older build stored, which may be mixed.
 data PortionRow is Row {
   meal_id: Int,
   package_id: Int,
