@@ -15,7 +15,7 @@ import ./foods
 import ./quotas
 import ./rules/measures { Grams, Quantity, Specks, Unit, shown_grams }
 import ./rules/money { Cents }
-import ./ticks
+import ./ticks { Purchase }
 
 pub fn add_routes(edit router: http.Router<Bearer>) {
   router.change("POST /kitchens/:kitchen/packages", log_purchase)
@@ -34,7 +34,6 @@ pub data PackageRow is Row {
   owner_id: Int,
   is_private: Bool,
   bought_on: Date,
-  shared_on: Date?,
   communal_on: Date,
   specks: Specks,
   cents: Cents,
@@ -45,7 +44,7 @@ pub data PackageRow is Row {
 
 const columns: Sql = """
   id, food_id, buyer_id, owner_id, is_private, bought_on, specks, cents, specks_left, cents_left,
-    spoiled_on, shared_on, coalesce(shared_on, bought_on) as communal_on
+    spoiled_on, coalesce(shared_on, bought_on) as communal_on
   """
 
 pub fn rows(me: Housemate) -> sql.Rows<PackageRow> { "select {columns} from {me.packages()}" }
@@ -98,19 +97,30 @@ data NewPackage is Json {
 }
 
 fn log_purchase(me: Housemate, edit tx: Tx, new: NewPackage) -> Created<PackageView> {
+  NewPackage { food_id, quantity, unit, cents, is_private, .. } = new
   bought_on = days.not_in_future("bought_on", new.bought_on, me.today)
-  specks = foods.weigh(me, edit tx, new.food_id, new.quantity, new.unit)
+  specks = foods.weigh(me, edit tx, food_id, quantity, unit)
   quotas.require_room(edit tx, me.packages().read_only(), quotas.packages)
-  package = row.required(tx.execute_one<PackageRow>("""
+
+  purchase = Purchase { food_id, buyer_id: me.id, is_private, bought_on, specks, cents }
+  package = ticks.count_purchase(me, edit tx, purchase, (same_tx, owner_id) => {
+    insert(me, edit same_tx, purchase, owner_id)
+  })
+
+  Created(package.view())
+}
+
+fn insert(me: Housemate, edit tx: Tx, purchase: Purchase, owner_id: Int) -> PackageRow {
+  Purchase { food_id, buyer_id, is_private, bought_on, specks, cents, .. } = purchase
+  row.required(tx.execute_one<PackageRow>("""
     insert into {me.packages()} (
       food_id, buyer_id, owner_id, is_private, bought_on, specks, cents,
       specks_left, cents_left)
     values (
-      {new.food_id}, {me.id}, {me.id}, {new.is_private}, {bought_on}, {specks}, {new.cents},
-      {specks}, {new.cents})
+      {food_id}, {buyer_id}, {owner_id}, {is_private}, {bought_on}, {specks}, {cents},
+      {specks}, {cents})
     returning {columns}
     """))
-  Created(ticks.count_purchase(me, edit tx, package).view())
 }
 
 data Filter is http.Query { food_id: Int? = none, on_shelf: Bool = false }
