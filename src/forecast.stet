@@ -46,8 +46,8 @@ data CommunalPackage is Row {
 fn communal_packages(me: Housemate) -> sql.Rows<CommunalPackage> {
   """
     select id, food_id, bought_on, spoiled_on, specks, cents, specks_left,
-      min(communal_on) over (partition by food_id) as communal_since
-    from {packages.rows(me)} package where not is_private
+      min({packages.communal_on}) over (partition by food_id) as communal_since
+    from {me.packages()} where not is_private
     """
 }
 

@@ -5,7 +5,6 @@ import server/http
 import server/verbs { Verbs }
 import ./access { Bearer, Housemate }
 import ./kitchens
-import ./packages
 import ./rules/debts { Debt, Statement }
 import ./spoilage
 
@@ -20,7 +19,9 @@ pub fn statement(me: Housemate, edit tx: Tx) -> Statement {
 
 // Returns what housemates have had from each other.
 fn favors(me: Housemate, edit tx: Tx) -> List<Debt> {
-  eaten(me, edit tx) + handed_over(me, edit tx) + spoilage.shares_of(me, edit tx, packages.rows(me))
+  eaten(me, edit tx)
+    + handed_over(me, edit tx)
+    + spoilage.shares_of(me, edit tx, me.packages().read_only())
 }
 
 fn eaten(me: Housemate, edit tx: Tx) -> List<Debt> {

@@ -25,8 +25,11 @@ pub fn add_routes(edit router: http.Router<Bearer>) {
   router.change("POST /kitchens/:kitchen/packages/:id/share", share)
 }
 
-// If a package has spoiled, what's left is what was thrown out. `communal_on` is its day of
-// sharing, or else of purchase. Its spoiling and its food's past days can't reach back before that.
+// A package's day of sharing, or else of purchase. Its spoiling and its food's past days can't
+// reach back before that.
+pub const communal_on: Sql = "coalesce(shared_on, bought_on)"
+
+// If a package has spoiled, what's left is what was thrown out.
 pub data PackageRow is Row {
   id: Int,
   food_id: Int,
@@ -44,10 +47,10 @@ pub data PackageRow is Row {
 
 const columns: Sql = """
   id, food_id, buyer_id, owner_id, is_private, bought_on, specks, cents, specks_left, cents_left,
-    spoiled_on, coalesce(shared_on, bought_on) as communal_on
+    spoiled_on, {communal_on} as communal_on
   """
 
-pub fn rows(me: Housemate) -> sql.Rows<PackageRow> { "select {columns} from {me.packages()}" }
+fn rows(me: Housemate) -> sql.Rows<PackageRow> { "select {columns} from {me.packages()}" }
 
 pub fn find(me: Housemate, edit tx: Tx, id: Int) -> PackageRow {
   error.found(tx.find<PackageRow>(rows(me), id))

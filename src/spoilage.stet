@@ -83,7 +83,7 @@ fn find_to_handle(me: Housemate, edit tx: Tx, id: Int) -> PackageRow {
 fn show_spoilage(me: Housemate, edit tx: Tx, id: Int) -> Spoilage {
   package = packages.find(me, edit tx, id)
   spoiled_on = error.found(package.spoiled_on)
-  owed = shares_of(me, edit tx, packages.rows(me).where("id = {id}"))
+  owed = shares_of(me, edit tx, me.packages().where("id = {id}").read_only())
   shares = owed.map(debt => Share { housemate_id: debt.debtor_id, cents: debt.cents })
   Spoilage { spoiled_on, cents: package.cents_left, shares }
 }
@@ -106,14 +106,14 @@ const batch_size = 1000
 
 // Returns what each housemate owes each owner for whichever of these packages spoiled. Nobody
 // shares the loss of private food.
-pub fn shares_of(me: Housemate, edit tx: Tx, rows: sql.Rows<PackageRow>) -> List<Debt> {
+pub fn shares_of(me: Housemate, edit tx: Tx, rows: sql.Rows<access.Packages>) -> List<Debt> {
   residents = absences.residents(me, edit tx)
   var totals = debts.Totals(), after = 0
 
   // Other requests get their turn between batches, so a long history doesn't hold them up.
   loop {
     losses = tx.all<Loss>("""
-      select * from {rows} package
+      select *, {packages.communal_on} as communal_on from {rows}
       where spoiled_on is not null and not is_private and id > {after} order by id limit {batch_size}
       """)
     for loss in losses { totals.add(waste.share_out(loss.spoiled(), residents)) }
