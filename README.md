@@ -1,6 +1,10 @@
 # Who Finished the Milk
 
-An HTTP service for a shared student kitchen, on Postgres. Housemates log purchases and meals. It decides whose packages were used, shares out spoiled communal food, cancels favors that run in a circle, and has those who are furthest behind buy the replacements.
+Students who share a kitchen keep using each other's milk, eggs and rice. This service keeps track of that, so that nobody has to do the sums or hand over cash.
+
+Housemates log what they buy and what they eat. The service works out whose packages each meal used, and so who owes whom. It splits the cost of communal food that spoils, and cancels favors that run in a circle. When it's time to shop, it gives the list to those who are furthest behind, and buying the replacements pays off their debts.
+
+It's an HTTP API with no web page, and it keeps its data in Postgres.
 
 ## Running it
 
@@ -12,52 +16,92 @@ Build it with `stet release`, which writes the program to out/. It needs Postgre
 | `ADMIN_TOKEN` | The operator's token, of at least 16 bytes. The operator opens kitchens and replaces lost tokens |
 | `HOST`, `PORT` | Where it listens, which is 127.0.0.1:8080 unless they're set |
 
-To try it on a development database:
+To try it on a development database, run these in the project's folder, and wait until it says that it's listening.
 
     stet build
     export ADMIN_TOKEN=$(openssl rand -hex 16)
     kit/bin/with-database tmp/main &
 
-Once it's ready, Bo can finish Ann's milk and replace it. On an empty database, milk is food 1, and Ann and Bo are housemates 1 and 2.
+## An example
 
-    api() { t=$1 p=$2; shift 2; curl -s -H "Authorization: Bearer $t" "127.0.0.1:8080$p" "$@"; }
+These commands go in the same shell, in order, and need an empty database. Each line that begins with `#` is the answer to the command above it, though your dates will differ.
+
+### Bo finishes Ann's milk
+
+The operator opens a kitchen for Ann, and she adds Bo. They're housemates 1 and 2, and each gets a token.
+
+    api() { t=$1 p=$2; shift 2; curl -s -w '\n' -H "Authorization: Bearer $t" "127.0.0.1:8080$p" "$@"; }
     token() { sed 's/.*"token":"\([^"]*\)".*/\1/'; }
 
     ANN=$(api $ADMIN_TOKEN /kitchens --json '{"name":"Flat 4","housemate":{"name":"Ann","moved_in":"2026-09-01"}}' | token)
     BO=$(api $ANN /kitchens/1/housemates --json '{"name":"Bo","moved_in":"2026-09-01"}' | token)
+
+Ann buys four cups of milk, which is food 1, for 120 cents. Bo drinks it all. He doesn't say whose milk it was, since the service works that out.
+
     api $ANN /kitchens/1/packages --json '{"food_id":1,"quantity":4,"unit":"cup","cents":120}'
+    # {"id":1,"food_id":1,"buyer_id":1,"owner_id":1,"is_private":false,"bought_on":"2027-01-07","grams":992.000,"cents":120,"grams_left":992.000,"cents_left":120}
     api $BO /kitchens/1/meals --json '{"eater_ids":[2],"ingredients":[{"food_id":1,"quantity":4,"unit":"cup"}]}'
-    api $ANN /kitchens/1/packages/1              # "finished_by":[2]
-    api $ANN /kitchens/1/shopping-list -X POST   # Bo is to buy milk for Ann
+    # {"id":1,"eaten_on":"2027-01-07","logged_by":2,"eater_ids":[2],"portions":[{"eater_id":2,"food_id":1,"package_id":1,"owner_id":1,"grams":992.000,"cents":120}]}
+
+Ann asks who finished her milk, and what she's owed. Bo did, and he owes her 120 cents.
+
+    api $ANN /kitchens/1/packages/1
+    # {"package":{"id":1,"food_id":1,"buyer_id":1,"owner_id":1,"is_private":false,"bought_on":"2027-01-07","grams":992.000,"cents":120,"grams_left":0.000,"cents_left":0},"eaters":[{"housemate_id":2,"grams":992.000,"cents":120}],"finished_by":[2]}
+    api $ANN /kitchens/1/balances
+    # {"balances":[{"housemate_id":1,"cents":120},{"housemate_id":2,"cents":-120}],"debts":[{"debtor_id":2,"creditor_id":1,"cents":120}]}
+
+She draws up a shopping list, which has Bo buy milk for her. When he logs that purchase, the new carton becomes hers, and they're square.
+
+    api $ANN /kitchens/1/shopping-list -X POST
+    # {"items":[{"food_id":1,"grams":992.000,"cents":120,"buyer_id":2,"receiver_id":1}]}
     api $BO /kitchens/1/packages --json '{"food_id":1,"quantity":4,"unit":"cup","cents":120}'
-    api $ANN /kitchens/1/balances                # both are back to 0
+    # {"id":2,"food_id":1,"buyer_id":2,"owner_id":1,"is_private":false,"bought_on":"2027-01-07","grams":992.000,"cents":120,"grams_left":992.000,"cents_left":120}
+    api $ANN /kitchens/1/balances
+    # {"balances":[{"housemate_id":1,"cents":0},{"housemate_id":2,"cents":0}],"debts":[]}
 
 ### A weekly shop
 
-Before the shop, draw up a list for the days until the next one. Here Ann bought two bags of rice, which is food 3, a week ago, and Bo has eaten both.
+A list can also cover the days until the next shop. Here Ann bought two bags of rice, which is food 3, a week ago, and Bo ate both yesterday.
 
     ago() { date -u -d "$1 days ago" +%F; }
-    for bag in 1 2; do
-      api $ANN /kitchens/1/packages --json '{"food_id":3,"quantity":1,"unit":"kg","cents":200,"bought_on":"'$(ago 7)'"}'
-    done
+    bag='{"food_id":3,"quantity":1,"unit":"kg","cents":200,"bought_on":"'$(ago 7)'"}'
+    api $ANN /kitchens/1/packages --json "$bag"
+    # {"id":3,"food_id":3,"buyer_id":1,"owner_id":1,"is_private":false,"bought_on":"2026-12-31","grams":1000.000,"cents":200,"grams_left":1000.000,"cents_left":200}
+    api $ANN /kitchens/1/packages --json "$bag"
+    # {"id":4,"food_id":3,"buyer_id":1,"owner_id":1,"is_private":false,"bought_on":"2026-12-31","grams":1000.000,"cents":200,"grams_left":1000.000,"cents_left":200}
     api $BO /kitchens/1/meals --json '{"eater_ids":[2],"ingredients":[{"food_id":3,"quantity":2,"unit":"kg"}],"eaten_on":"'$(ago 1)'"}'
+    # {"id":2,"eaten_on":"2027-01-06","logged_by":2,"eater_ids":[2],"portions":[{"eater_id":2,"food_id":3,"package_id":3,"owner_id":1,"grams":1000.000,"cents":200},{"eater_id":2,"food_id":3,"package_id":4,"owner_id":1,"grams":1000.000,"cents":200}]}
 
-    api $ANN '/kitchens/1/forecast?days=7'                  # 2,000 g of rice, in 2 packages
-    api $ANN /kitchens/1/shopping-list --json '{"days":7}'  # Bo is to buy both for Ann
+At that rate they'll need two more bags this week, and Bo is to buy both for Ann.
+
+    api $ANN '/kitchens/1/forecast?days=7'
+    # {"items":[{"food_id":1,"grams_needed":0.000,"grams_in_stock":992.000,"packages":0},{"food_id":3,"grams_needed":2000.000,"grams_in_stock":0.000,"packages":2}]}
+    api $ANN /kitchens/1/shopping-list --json '{"days":7}'
+    # {"items":[{"food_id":3,"grams":1000.000,"cents":200,"buyer_id":2,"receiver_id":1},{"food_id":3,"grams":1000.000,"cents":200,"buyer_id":2,"receiver_id":1}]}
+
+He buys one large bag instead. It's package 5, which ticks off both items and squares them again.
+
     api $BO /kitchens/1/packages --json '{"food_id":3,"quantity":2,"unit":"kg","cents":400}'
-    api $ANN /kitchens/1/shopping-list                      # his large bag has ticked both off
-    api $ANN /kitchens/1/balances                           # both are back to 0
+    # {"id":5,"food_id":3,"buyer_id":2,"owner_id":1,"is_private":false,"bought_on":"2027-01-07","grams":2000.000,"cents":400,"grams_left":2000.000,"cents_left":400}
+    api $ANN /kitchens/1/shopping-list
+    # {"items":[{"food_id":3,"grams":1000.000,"cents":200,"buyer_id":2,"receiver_id":1,"package_id":5},{"food_id":3,"grams":1000.000,"cents":200,"buyer_id":2,"receiver_id":1,"package_id":5}]}
+    api $ANN /kitchens/1/balances
+    # {"balances":[{"housemate_id":1,"cents":0},{"housemate_id":2,"cents":0}],"debts":[]}
 
 The forecast goes by what each housemate had of communal food on their days at home in the last four weeks, so log any trips first. It buys at most 20 packages of one food.
 
 ### Going away
 
-Ann has private eggs, which are food 2, and leaves them for the others. Following on from above, they're package 6.
+Ann has private eggs, which are food 2. Before a trip she shares them, so Bo may have two. He then owes her 60 cents.
 
     api $ANN /kitchens/1/packages --json '{"food_id":2,"quantity":6,"unit":"piece","cents":180,"is_private":true}'
-    api $ANN /kitchens/1/packages/6/share -X POST   # "is_private":false
+    # {"id":6,"food_id":2,"buyer_id":1,"owner_id":1,"is_private":true,"bought_on":"2027-01-07","grams":300.000,"cents":180,"grams_left":300.000,"cents_left":180}
+    api $ANN /kitchens/1/packages/6/share -X POST
+    # {"id":6,"food_id":2,"buyer_id":1,"owner_id":1,"is_private":false,"bought_on":"2027-01-07","grams":300.000,"cents":180,"grams_left":300.000,"cents_left":180}
     api $BO /kitchens/1/meals --json '{"eater_ids":[2],"ingredients":[{"food_id":2,"quantity":2,"unit":"piece"}]}'
-    api $ANN /kitchens/1/balances                   # Bo owes Ann 60 cents
+    # {"id":3,"eaten_on":"2027-01-07","logged_by":2,"eater_ids":[2],"portions":[{"eater_id":2,"food_id":2,"package_id":6,"owner_id":1,"grams":100.000,"cents":60}]}
+    api $ANN /kitchens/1/balances
+    # {"balances":[{"housemate_id":1,"cents":60},{"housemate_id":2,"cents":-60}],"debts":[{"debtor_id":2,"creditor_id":1,"cents":60}]}
 
 Only what's left is shared. What was eaten before that stays private, so it doesn't count toward the forecast, and no late meal can have it. If the rest spoils, its loss falls on those who were home on some day since the sharing, and it can't be reported to have spoiled before that.
 
