@@ -132,21 +132,47 @@ Bodies are JSON, and a field with `?` is optional. Days look like `2027-03-01`, 
 | `GET /forecast` | Looks at `days` (7), from 1 to 31, beginning with today. Gives each restocked communal food's `grams_needed`, `grams_in_stock`, and the `packages` to buy, which is at most 20 |
 | `POST /shopping-list`, `GET /shopping-list` | Draws up the next list, or shows the last. With `days?`, it has an item for each package of that forecast, and otherwise one for each food that's running low. To tick an item off, log its purchase. One that's dated before the list's day doesn't count |
 
-A late meal that finds too little left has that food served again to the meals of later days, which may move them to other packages. So does a report of spoiling, if one of those meals used the package. One request may take back up to 2,000 portions for that, where a portion is what one eater had from one package in one meal. Past that, it gets 409 `too_late`.
+Packages and meals come 100 at a time, or `limit`. Pass a page's `next` as `after`. A refusal has an `error`, and may have a `code` or a `field`. NOTES.md has the finer rules, and the quotas.
 
-A meal that had private food from a package that has since been shared keeps all of its portions of that food, and isn't served again. So a late meal that would need any of them gets 409 `not_enough`, and a report that one of their packages spoiled before that meal's day gets 409 `eaten_later`, even if there's other food. To get past that, undo the meal and log it again. What it gives back to the shared package is then communal.
+### Logging things late
 
-Packages and meals come 100 at a time, or `limit`. Pass a page's `next` as `after`. A refusal has an `error`, and may have a `code` or a `field`. NOTES.md has the finer rules.
+A late meal that finds too little left has that food served again to the meals of later days, which may move them to other packages. So does a report of spoiling, if one of those meals used the package. One request may take back up to 2,000 portions in all for that, where a portion is what one eater had from one package in one meal. Past that, it gets 409 `too_late`, whether or not there would have been enough.
 
-## What's proved, and what isn't
+A meal that had private food from a package that has since been shared is *kept*. All of its portions of that food stay as they are, with their crumbs, and don't count toward the 2,000. Its other foods may still be served again. So a late meal that would need any of those portions gets 409 `not_enough`. A report that one of their packages spoiled before that meal's day gets 409 `eaten_later`, even if there's other food or it's also too late. To get past that, undo the meal and log it again. What it gives back to the shared package is then communal.
+
+## Limits
+
+Some things can't be put right afterward:
+
+- **A housemate can't be removed,** and their `moved_in` can't be corrected. One who was added by mistake shares losses and is sent shopping, unless they're logged as away, which takes their own token.
+- **Only the operator can let in a newcomer whose token was lost with its reply.** A retry gets 409 `already_done`, or `name_taken` if it has no key. Find their id among the kitchen's housemates, and have the operator replace their token. Adding them under another name leaves a housemate too many.
+- **There's no moving out and no cash payment.** Someone who leaves logs an absence that ends far in the future, and keeps their balance and their token. They can't be paid back. A replacement that's bought for them becomes theirs, and whoever eats it owes them again.
+
+The service takes housemates at their word:
+
+- Anyone may log a meal for any housemates, even ones who are marked as away. That meal can use those eaters' private food, for which they're credited, and it's up to them to notice it and undo it.
+- Any eater may undo a meal. If it had private food from a package that has since been shared, that food becomes communal without its owner being asked.
+- An owner can undo a report of their spoiled private food, share it, and then report that it spoiled today. The others then share the loss.
+- A replacement pays off a debt by its price, whatever it weighs. One gram that's logged at 1,000 cents ticks an item off, and pays off 1,000.
+
+Its rules can give an answer that you wouldn't:
+
+- A meal can't name the package that it really used, so a later meal can be refused while private food is left.
+- Log the day's meals before you report that their package spoiled that day. A meal that's logged afterward is charged for other food, and the whole package is counted as lost.
+- Someone who owes a little can be sent for a dear item, if the one who owes most is away. The one who's away then owes that money to them.
+- A list goes by the size of a food's latest communal package, even one that was shared. After a very small one, its 20 items may not cover the need.
+
+## What's proved, and what's only tested
+
+### Proved
 
 These are proved of the functions in src/rules/, for every input on which they return. A crumb is a remainder of under a milligram, which a meal takes to finish a package.
 
 - **Weights.** An amount in any unit is weighed exactly. It's refused just if it's under a milligram or over a tonne, or the food has no weight for that unit.
 - **Helpings.** A food is served if there's enough that the meal may use. It's short just if a milligram is missing, or the meal and the stock would show as different weights. Crumbs aside, the portions add up to the amount, or to the stock if that's less. They go only to the eaters, in helpings that are equal to within a milligram. A meal takes a crumb only to finish a package, and leaves none in a package that it uses.
-- **Whose food.** A meal takes no private food from anyone who isn't eating. An eater has from a package only if the meal finishes all that come before it: their own private food, their own communal food, the other eaters' communal and then private food, and last everyone else's communal food, with the earliest bought first in each. Nobody has another's food while their own goes to someone else.
+- **Whose food.** A meal takes no private food from anyone who isn't eating. An eater has from a package only if the meal finishes all that come before it: their own private food, their own communal food, the other eaters' communal and then private food, and last everyone else's communal food, with the earliest bought first in each, and of one day's, the first logged. Nobody has another's food while their own goes to someone else.
 - **Prices.** Each package loses just the weight and cents that were served from it, and one that a meal finishes has no cents left. A portion costs its part of the price, rounded up or down. If undone meals have left a package some odd cents over or under, a portion may be off by those too, but a meal adds none.
-- **Crumbs.** A short meal may be forgiven, and go ahead, because earlier meals took crumbs. Given which of those count, it's forgiven just if two things hold: it's short by exactly what they've taken beyond what they ate, since some meal, and all that's been forgiven would still be no more than the crumbs that were taken. A shortage that's too small to show needs no forgiving, and isn't counted in that limit.
+- **Crumbs.** A short meal may be forgiven, and go ahead with what's left, because earlier meals took crumbs. Given that some is left, and which crumbs count, it's forgiven just if two things hold: it's short by exactly what they've taken beyond what they ate, since some meal, and all that's been forgiven would still be no more than the crumbs that were taken. A shortage that's too small to show needs no forgiving, and isn't counted in that limit.
 - **Spoiled communal food.** Given the days on which it was communal, its shares add up to the loss, are equal to within a cent, and fall on just those who were home on one of them. If nobody was, the buyer pays.
 - **Balances.** Adding favors up drops none and counts none twice. Each balance is what that housemate is owed less what they owe, over all the favors, and they add up to exactly zero. The debts that are listed come to the same balances.
 - **Circles.** Canceling them changes no balance, adds to no debt, and leaves no circle.
@@ -154,29 +180,56 @@ These are proved of the functions in src/rules/, for every input on which they r
 - **Shopping.** The shoppers are those at home, or everyone if nobody is. Each item goes to the shopper who's furthest behind, counting the items that they already have. So however long the list, nobody is sent while someone at home who owes more has nothing to buy. An item is for whoever has the most credit after the items before it, if that goes from a debtor to a creditor and brings their balances nearer to zero in total. Otherwise it's for its buyer.
 - **Ticking off.** Of a food's open items, a purchase takes as many as it holds whole and at least one, or all if there are fewer. It leaves none of its buyer's own for someone else's, and takes its buyer's from the top and other people's from the bottom.
 
-These are checked as it runs:
+### Checked as it runs
 
-- At every commit, the database checks that a package's portions and what's left of it add up to its weight and its price, that a shared package is communal, is still its buyer's and didn't spoil before its sharing, that what was had of it as private food is only taken back with its meal, that a newly forgiven shortage is covered by crumbs, and that a newly reported day of spoiling isn't before a meal that used the package.
-- Every meal checks that its packages were loaded in the order that they were bought.
+At every commit, the database checks that:
 
-The rest is only tested. The proofs stop at the database, so that includes loading the right rows for those functions and saving their answers:
+- A package's portions and what's left of it add up to its weight and its price.
+- A shared package is communal, is still its buyer's, and didn't spoil before its sharing.
+- What was had of a shared package as private food is only taken back with its meal.
+- A newly forgiven shortage is covered by crumbs.
+- A newly reported day of spoiling isn't before a meal that used the package.
 
-- **Meals.** Which packages are on a meal's shelf, which earlier crumbs count for it, serving it once it's forgiven, and who finished a package.
-- **Serving again.** Which meals are kept and which are taken back, their order and their weights. Each is then served by the same proved functions as a new one.
-- **Sharing.** Who may share a package and when, and that it changes no balance or meal and ticks nothing off.
-- **Balances.** Turning portions, losses and replacements into favors, counting a spoiled package's communal days from its purchase or its sharing, and leaving spoiled private food as its owner's loss.
-- **The forecast.** What each housemate had on their days at home, leaving out private food, counting a food's past and coming days, its stock and its latest package.
-- **Shopping.** Who's at home today, what's running low on a list without `days`, turning a forecast into items, their order and ties, leaving out a purchase from before the list's day, who owns a replacement once it's bought, and the ticks after an undo.
-- **Requests.** Undoing things, keeping kitchens apart, ending a replaced token, keeping a busy kitchen from holding up the others, and simultaneous or repeated requests.
+Every meal also checks that its packages were loaded in the order that they were bought.
 
-Random sequences of steps run on both the server and a plain kitchen (src/model.tests), with late meals, late reports, late move-ins, private food, sharing, volumes, undos and days that pass. After each step, the two have to agree on whether it's allowed, on every portion, on the shopping list and on the balances, and on the forecast whenever a list is drawn up. Other random tests expect:
+### Only tested
 
-- Communal meals to be accepted in any order if the food had been bought, a late report to leave the same food as one that's on time, and a refusal of either to change no row.
-- A list that's been bought to leave enough with none to spare, and only purchases from its day on to tick it off.
-- Private meals to leave the forecast as it was, and sharing the rest to leave the need.
-- Others' late meals to get no more than was shared, and no later meal, purchase or report to change a meal that had a package before it was shared.
-- A shared package's loss to fall on just those who were home since its sharing.
+The proofs stop at the database. So loading the right rows for those functions, and saving their answers, is only tested, and so is everything else here.
+
+- **Meals.** Tests check which packages are on a meal's shelf, and which earlier crumbs count for it. They also check that a forgiven meal gets what's left, who finished a package, and how a reply rounds its weights.
+- **Serving again.** Tests check which meals are kept and which are taken back, in what order, and with what weights. Each is then served by the same proved functions as a new one.
+- **Sharing.** Tests check who may share a package and when. They also check that sharing changes no balance or meal, and ticks nothing off.
+- **Balances.** Tests check how portions, losses and replacements become favors. That includes counting a spoiled package's communal days from its purchase or its sharing, and leaving spoiled private food as its owner's loss.
+- **The forecast.** Tests check the numbers that go into it. Those are what each housemate had of communal food on their days at home, a food's past and coming days, its stock and its latest package.
+- **Shopping.** Tests check who's at home today, what's running low on a list without `days`, and how a forecast becomes items, with their order and ties. They also check which purchases may tick an item off, who owns a replacement once it's bought, and the ticks after an undo.
+- **Requests.** Tests check that things can be undone, that kitchens are kept apart, and that a replaced token stops working. They also send simultaneous and repeated requests, and check that a busy kitchen doesn't hold up the others.
+
+Those tests are in src/scenes/, with a file for each subject, and `stet test` runs them. Some of them run random sequences of steps on both the server and a plain kitchen, which is src/model.tests. The steps have late meals, late reports, late move-ins, private food, sharing, volumes, undos and days that pass. After each step, the two have to agree on whether it's allowed, on every portion, on the shopping list and on the balances. Whenever a list is drawn up, they have to agree on the forecast too.
+
+Other random tests check these rules:
+
+- Communal meals are accepted in any order if the food had been bought, and a late report leaves the same food as one that's on time. A refusal of either changes no row.
+- A list that's been bought leaves enough with none to spare, and only purchases from its day on tick it off.
+- Private meals leave the forecast as it was, and sharing the rest leaves the need as it was.
+- Other people's late meals get no more than was shared. No later meal, purchase or report changes a meal that had a package before it was shared.
+- A shared package's loss falls on just those who were home since its sharing.
+
+## How long it takes
 
 test/crowded.py times a kitchen with two years of history, alone and among 5,000 small ones. Either way its balances, a forecast, a list, a short late meal and a late report each take about 0.1 seconds. They take up to 0.3 if Postgres's statistics have missed that it's large.
 
-slow/largest.py fills every quota. The balances, a forecast, a list of 20,000 items or refusing a meal that's too late then take about a second, a short meal after 49,000 crumbs one or two, and a meal that uses 50,000 packages about 15. Serving 2,000 portions again takes 1 to 4 seconds, or 15 if that uses 48,000 packages, or 12 if a third of those meals have to be forgiven. Each meal that's forgiven reads its food's whole history, so a few dozen of them, after 500,000 portions of one food, would use up the request's 30 seconds.
+slow/largest.py fills every quota, and then finds these times.
+
+| Request | Seconds |
+|-|-|
+| The balances, a forecast, or a list of 20,000 items | About 1 |
+| Refusing a meal that's too late | About 1 |
+| A short meal after 49,000 crumbs | 1 or 2 |
+| A meal that uses 50,000 packages | About 15 |
+| Serving 2,000 portions again | 1 to 4 |
+| The same, if it uses 48,000 packages | About 15 |
+| The same, if a third of those meals have to be forgiven | About 12 |
+
+Each meal that's forgiven reads its food's whole history. After 500,000 portions of one food, a few dozen of them would use up the request's 30 seconds. It then gets 503, and saves nothing.
+
+When a newer build converts an older one's tables, 500,000 portions have taken 5 to 14 seconds.
