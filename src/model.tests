@@ -1,5 +1,6 @@
-// A plain kitchen, written from NOTES.md, for scenes/twins.tests to compare the server with. It
-// calls none of the server's code. Days are small numbers, and weights are in specks.
+// A plain kitchen, written from README.md and NOTES.md, for scenes/twins.tests to compare the
+// server with. It calls none of the server's code. Days are small numbers, and weights are in
+// specks.
 
 pub const milligram = 240_000
 pub const first_today = 5

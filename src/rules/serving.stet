@@ -412,7 +412,7 @@ fn is_oldest_first(shelf: [Package]) -> Bool {
 
 // ## What the claims mean
 
-// The order in NOTES.md. It's written out apart from `rank_of`, so that it checks that table.
+// The order in README.md. It's written out apart from `rank_of`, so that it checks that table.
 spec fn preference(package: Package, eater: Int, eaters: [Int]) -> Int {
   if package.owner_id == eater {
     return if package.is_private { 1 } else { 2 }
